@@ -1,0 +1,102 @@
+// Two crawlers seldom spell an address alike. This gives each address one spelling: "/a.html" on
+// the site itself, and "//other.example/a.js" elsewhere. What isn't a web address stays as written.
+import url
+
+// The URL library needs a host, so this stands in when an inventory gives only paths.
+const no_host = "site.invalid"
+const common_endings = [".com", ".org", ".net", ".edu", ".gov", ".info"]
+
+// `home` is the site's own host, which its addresses leave out.
+pub fn spell(written: Str, home: Str) -> Text {
+  bare = without_wayback(written)
+  full = if starts_with_host(bare) { "//{bare}" } else { Text(bare) }
+  resolve(full, "/", home)
+}
+
+// Follows a reference from the file at `base`, as a browser would.
+pub fn resolve(reference: Str, base: Str, home: Str) -> Text {
+  base_url = if base.starts_with("//") { "http:{base}" } else { "http://{no_host}{base}" }
+  target = url.resolve(base_url, without_wayback(reference)) else return reference
+  parts = url.parse(target) else return reference
+  if parts.normalized_scheme() is not some("http" | "https") { return reference }
+  host = host_and_port(parts) else return reference
+
+  path = with_plain_escapes(with_one_leading_slash(parts.path))
+  query = if parts.query is some(asked) and not asked.is_empty() { "?{asked}" } else { "" }
+  if host == no_host or host == home { "{path}{query}" } else { "//{host}{path}{query}" }
+}
+
+// The host that most of these addresses are on, or "" if none names a host.
+pub fn commonest_host(addresses: [Text]) -> Text {
+  var counts = Map<Text, Int>()
+  for written in addresses {
+    spelled = spell(written, "")
+    rest = spelled.strip_prefix("//") else continue
+    counts.get_or_insert(rest.cut('/').0, 0) += 1
+  }
+
+  counts.keys().min_by(host => -counts[host]) else ""
+}
+
+// The whole URL, if it's known which host the address is on.
+pub fn full_url(address: Str, home: Str) -> Text? {
+  if address.starts_with("//") { return "http:{address}" }
+  if address.starts_with("/") and not home.is_empty() { "http://{home}{address}" } else { none }
+}
+
+pub fn without_query(address: Str) -> Str { address.cut('?').0 }
+
+// The Wayback Machine serves a URL as web.archive.org/web/20040301120000im_/http://example.com/.
+fn without_wayback(written: Str) -> Str {
+  (_, some(rest)) = written.cut_text("web.archive.org/web/") else return written
+  rest.cut('/').1 else written
+}
+
+// Tells "example.com/a.gif" from "images/a.gif", and "example.com" from "about.html".
+fn starts_with_host(written: Str) -> Bool {
+  (first, rest) = written.cut('/')
+  if not first.has('.') or first.starts_with(".") or first.has('?') { return false }
+  if first.cut(':').1 is some(port) and port.parse_digits(10) is none { return false }
+  name = first.lower_ascii()
+  rest is not none or name.starts_with("www.") or common_endings.any(end => name.ends_with(end))
+}
+
+fn host_and_port(parts: url.Parts) -> Text? {
+  named = try parts.normalized_host()
+  host = named.strip_prefix("www.") else named
+  match parts.port {
+    none | some(80 | 443) => Text(host)
+    some(port) => "{host}:{port}"
+  }
+}
+
+// A path that began with two slashes would look like another host's.
+fn with_one_leading_slash(path: Str) -> Text {
+  var rest = path
+  while rest.strip_prefix("/") is some(shorter) { rest = shorter }
+  "/{rest}"
+}
+
+// Old sites are full of "/%7Eann/", which is "/~ann/". Other escapes only get capital letters.
+fn with_plain_escapes(path: Str) -> Text {
+  pieces = path.split('%').list()
+  var plain = Text(pieces[0])
+  for piece in pieces[1..] {
+    digits = piece.first_bytes(2)
+    if digits.size == 2
+        and u8.of(digits.parse_digits(16) else -1) is some(byte)
+        and is_unreserved(byte) {
+      plain.push(byte)
+    } else {
+      plain.add("%{digits.upper_ascii()}")
+    }
+
+    plain.add(piece[digits.size..])
+  }
+
+  plain
+}
+
+fn is_unreserved(byte: u8) -> Bool {
+  byte is 'a'..='z' | 'A'..='Z' | '0'..='9' | '-' | '.' | '_' | '~'
+}

@@ -1,0 +1,44 @@
+const home = "example.com"
+
+test "the usual spellings of one address agree" {
+  for written in [
+    "http://example.com/~ann/a.html",
+    "HTTPS://WWW.Example.com:443/%7eann/a.html#top",
+    "example.com:80/~ann/./b/../a.html?",
+    "//example.com/~ann/a.html",
+    "http://example.com//~ann/a.html",
+    "/~ann/a.html",
+    "~ann/a.html",
+    "https://web.archive.org/web/20040301120000id_/http://www.example.com/~ann/a.html",
+  ] {
+    expect spell(written, home) == "/~ann/a.html"
+  }
+}
+
+test "addresses that a server could tell apart stay apart" {
+  expect spell("http://example.com/A.html", home) == "/A.html"
+  expect spell("http://example.com/a?page=2", home) == "/a?page=2"
+  expect spell("http://example.com/a%2fb", home) == "/a%2Fb"
+  expect spell("http://example.com:8080/a", home) == "//example.com:8080/a"
+  expect spell("http://img.example.com/a", home) == "//img.example.com/a"
+}
+
+expect spell("www.example.com", home) == "/"
+expect spell("about.html", home) == "/about.html"
+expect spell("/my photo.jpg", home) == spell("/my%20photo.jpg", home)
+expect spell("dns:example.com", home) == "dns:example.com"
+
+expect resolve("../img/a.gif", "/docs/old/page.html", home) == "/docs/img/a.gif"
+expect resolve("font.woff", "//cdn.net/css/a.css", home) == "//cdn.net/css/font.woff"
+expect resolve("http://www.example.com/a.gif", "//cdn.net/a.css", home) == "/a.gif"
+
+expect commonest_host(["http://cdn.net/a", "www.example.com/a", "https://example.com/b"]) == home
+expect commonest_host(["/a", "b.html"]) == ""
+
+expect full_url("/a", home) == "http://example.com/a"
+expect full_url("//cdn.net/a", "") == "http://cdn.net/a"
+expect full_url("/a", "") is none
+
+test "any text has a spelling" (written: Text, base: Text) {
+  _ = resolve(written, spell(base, home), home)
+}
