@@ -1,0 +1,102 @@
+// Works out which cell of an inventory's line is which.
+import csv
+import ./capture_time
+
+pub table Column | headings: Str {
+  address        | "address url uri original path"
+  time           | "time capture_time captured captured_at timestamp date datetime"
+  size           | "size bytes length content_length"
+  fingerprint    | "fingerprint content_fingerprint digest hash checksum sha1 sha256 md5"
+  embeds         | "embeds embedded embedded_files resources assets"
+  status         | "status statuscode status_code http_status"
+  title          | "title"
+  media_type     | "type mimetype mime media_type content_type"
+}
+
+type Separator = tab | comma | semicolon | spaces
+
+// A column that's none is one that this page has no use for.
+pub type Layout { separator: Separator, columns: List<Column?> }
+
+const usual_order: List<Column?> = [
+  some(:address), some(:time), some(:size), some(:fingerprint), some(:embeds),
+]
+
+// A CDX index, as the Wayback Machine gives it, has 7 or 11 columns. Its first is a sorting key.
+const cdx_start: List<Column?> = [
+  none, some(:time), some(:address), some(:media_type), some(:status), some(:fingerprint),
+]
+
+// The layout that this line announces, if it's a row of headings.
+pub fn from_headings(line: Str) -> Layout? {
+  for separator in Separator.all {
+    columns = split(line, separator).map(cell => column_headed(cell))
+    if columns.has(some(:address)) and columns.has(some(:time)) {
+      return Layout { separator, columns }
+    }
+  }
+
+  none
+}
+
+// The layout of a line that has no headings above it.
+pub fn guess(line: Str) -> Layout {
+  words = split(line, :spaces)
+  if is_cdx(words) {
+    ending: List<Column?> = if words.size == 7 { [some(:size)] } else { [none, none, some(:size)] }
+    return Layout { separator: :spaces, columns: cdx_start + ending }
+  }
+
+  // Addresses and lists of files can hold any separator, so the time shows which one is in use.
+  separator = Separator.all.first_where(it => has_time_second(split(line, it)))
+    else (Separator.all.first_where(it => split(line, it).size > 1) else :spaces)
+  Layout { separator, columns: usual_order }
+}
+
+pub fn Layout.cells(self, line: Str) -> Map<Column, Text> {
+  parts = split(line, @separator)
+  var cells = Map<Column, Text>()
+  for at, named in @columns {
+    column = named else continue
+    if at >= parts.size or cells.has(column) { continue }
+
+    // Embedded files that come last may run on over several cells.
+    runs_on = column == :embeds and at == @columns.size - 1
+    cells[column] = if runs_on { parts[at..].join(" ") } else { parts[at] }
+  }
+
+  cells
+}
+
+fn has_time_second(cells: [Text]) -> Bool {
+  cells.size > 1 and capture_time.read(cells[1]) is not none
+}
+
+fn is_cdx(words: [Text]) -> Bool {
+  (words.size == 7 or words.size == 11) and words[0].contains(")/") and words[1].size == 14
+}
+
+fn column_headed(heading: Str) -> Column? {
+  name = heading.lower_ascii().replace(" ", "_").replace("-", "_")
+  Column.all.first_where(column => column.headings.words().list().has(name))
+}
+
+fn split(line: Str, separator: Separator) -> List<Text> {
+  match separator {
+    :tab => split_quoted(line, '\t')
+    :comma => split_quoted(line, ',')
+    :semicolon => split_quoted(line, ';')
+    :spaces => line.words().list().map(word => Text(word))
+  }
+}
+
+// Each line is read alone, so that one stray quote can't swallow the lines after it.
+fn split_quoted(line: Str, mark: csv.Separator) -> List<Text> {
+  if line.has('"') {
+    mended = csv.repair(line, mark, csv.Leniency { quotes: :allow_stray, trim_around_quotes: true })
+    rows = csv.rows(mended, mark) catch _ { [] }
+    if rows.first() is some(cells) { return cells.map(cell => Text(cell.trim())) }
+  }
+
+  line.split(mark).list().map(cell => Text(cell.trim()))
+}

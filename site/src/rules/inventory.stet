@@ -1,0 +1,132 @@
+// Reads a pasted inventory. Each line becomes an entry, or a problem that says what's wrong.
+import csv
+import ./capture_time
+import ./columns { Column, Layout }
+
+// Addresses are still as the inventory wrote them.
+pub data Entry {
+  line: Int,
+  address: Text,
+  time: Moment,
+  size: Size,
+  fingerprint: Text,
+  embeds: List<Text> = [],
+  status: Int? = none,
+  title: Text = "",
+  media_type: Text = "",
+}
+
+// The addresses on a line that can't be read are still in the crawl, so they're remembered.
+pub data Problem { key line: Int, reason: Text, address: Text?, embeds: List<Text> }
+
+pub data Inventory { entries: List<Entry> = [], problems: List<Problem> = [] }
+
+type Unreadable { reason: Text }
+
+pub fn read(text: Str) -> Inventory {
+  var inventory = Inventory {}
+  var headed: Layout? = none
+  for index, line in lines_of(text) {
+    if is_remark(line) { continue }
+    cells = if headed is some(layout) {
+      layout.cells(line)
+    } else {
+      columns.guess(line).cells(line)
+    }
+
+    entry = read_entry(index + 1, cells) catch unreadable {
+      if columns.from_headings(line) is some(layout) {
+        headed = layout
+      } else {
+        inventory.problems.push(problem(index + 1, unreadable.reason, cells))
+      }
+
+      continue
+    }
+
+    inventory.entries.push(entry)
+  }
+
+  inventory
+}
+
+fn lines_of(text: Str) -> List<Text> {
+  unmarked = text.strip_prefix("\u{feff}") else text
+  unmarked.replace("\r\n", "\n").replace("\r", "\n").lines().map(line => Text(line))
+}
+
+// A spreadsheet writes an empty row as its separators alone.
+fn is_remark(line: Str) -> Bool {
+  trimmed = line.trim()
+  trimmed.bytes.all(byte => byte is ',' | ';')
+    or trimmed.starts_with("#")
+    or trimmed.starts_with("CDX ")
+}
+
+fn read_entry(line: Int, cells: Map<Column, Text>) -> Entry {
+  address = required(cells, :address)
+  written_time = required(cells, :time)
+  time = capture_time.read(written_time)
+    else fail Unreadable { reason: "“{written_time}” isn't a time such as 2004-03-01 12:30." }
+  written_size = required(cells, :size)
+  size = read_size(written_size)
+    else fail Unreadable { reason: "“{written_size}” isn't a size in bytes." }
+
+  Entry {
+    line,
+    address,
+    time,
+    size,
+    fingerprint: required(cells, :fingerprint),
+    embeds: split_embeds(cell(cells, :embeds)),
+    status: cell(cells, :status).cut(' ').0.parse_digits(10),
+    title: cell(cells, :title),
+    media_type: cell(cells, :media_type).lower_ascii(),
+  }
+}
+
+fn read_size(written: Str) -> Size? { Size.of(try written.replace(",", "").parse_digits(10)) }
+
+fn problem(line: Int, reason: Str, cells: Map<Column, Text>) -> Problem {
+  written = cell(cells, :address)
+
+  // A line of prose has a first word too, but that isn't an address.
+  if not written.has('/') and not written.has('.') {
+    return Problem { line, reason, address: none, embeds: [] }
+  }
+
+  Problem { line, reason, address: written, embeds: split_embeds(cell(cells, :embeds)) }
+}
+
+// A dash stands for a blank. A cell may also have the mark that kept it from being a formula.
+fn cell(cells: Map<Column, Text>, column: Column) -> Text {
+  written = cells.get(column) else return ""
+  if written == "-" { "" } else { csv.unescape_formula(written) }
+}
+
+fn required(cells: Map<Column, Text>, column: Column) -> Text {
+  written = cell(cells, column)
+  if written.is_empty() { fail Unreadable { reason: "It has no {column.name}." } }
+  written
+}
+
+fn split_embeds(written: Str) -> List<Text> {
+  var references = List<Text>()
+  for word in written.words() {
+    if is_inline(word) { continue }
+    for part in word.replace("|", ";").split(';') { references.extend(split_at_commas(part)) }
+  }
+
+  references
+}
+
+// A comma parts "a.gif,b.gif", but belongs to the name in "/img/a,b.gif".
+fn split_at_commas(written: Str) -> List<Text> {
+  parts = written.split(',').list().filter(part => not part.is_empty()).map(part => Text(part))
+  if parts.size <= 1 or parts.all(part => part.has('.')) { parts } else { [written] }
+}
+
+// These are part of the page that names them, so there's no file to look for.
+fn is_inline(reference: Str) -> Bool {
+  ["data:", "javascript:", "about:"].any(scheme => reference.starts_with(scheme))
+}

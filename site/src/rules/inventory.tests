@@ -1,0 +1,70 @@
+import time
+
+fn home_page(line: Int) -> Entry {
+  Entry {
+    line,
+    address: "/index.html",
+    time: time.parse("2004-03-01T12:30:00Z") else panic("that's a time"),
+    size: 5120,
+    fingerprint: "ab12",
+    embeds: ["a.css", "/b.gif"],
+  }
+}
+
+test "a line needs no headings, whatever separates its cells" {
+  for line in [
+    "/index.html,2004-03-01 12:30,5120,ab12,a.css /b.gif",
+    "/index.html, 2004-03-01 12:30, 5120, ab12, a.css, /b.gif",
+    `/index.html,2004-03-01 12:30,"5,120",ab12,"a.css,/b.gif"`,
+    "/index.html\t2004-03-01 12:30\t5120\tab12\ta.css; /b.gif",
+    "/index.html;2004-03-01 12:30;5120;ab12;a.css|/b.gif",
+    "/index.html   20040301123000  5120  ab12  a.css /b.gif data:image/gif;base64,R0lG",
+    "/index.html 20040301123000 5120 ab12 a.css,/b.gif,,",
+  ] {
+    expect read(line) == Inventory { entries: [home_page(1)] }
+  }
+}
+
+test "headings put the columns in any order, and add more" {
+  text = """
+    \u{feff}# Saved from the club's old laptop
+    Digest,Notes,URL,Embedded files,Capture time,Bytes,Status,Title
+    ,,,,,,,
+    ab12,fine,/index.html,a.css /b.gif,2004-03-01T12:30Z,5120,200 OK,"Home, sweet home"
+    """
+  expect read(text)
+    == Inventory { entries: [Entry { ..home_page(4), status: 200, title: "Home, sweet home" }] }
+}
+
+test "a CDX index is read in both of its usual widths" {
+  start = "com,example)/index.html 20040301123000 /index.html text/html 200 ab12"
+  expected = Entry { ..home_page(2), embeds: [], status: 200, media_type: "text/html" }
+  expect read("\r\n{start} 5120").entries == [expected]
+  expect read(" CDX N b a m s k r M S V g\r{start} - - 5120 77 a.warc.gz").entries == [expected]
+}
+
+test "a bad line is reported with its addresses, and spoils no other" {
+  text = """
+    /a.html,last spring,10,ff,a.gif
+    /b.html,2004-03-01,big,ff
+    /c.html,2004-03-01,10,-
+    Here is what I found
+    "/d.html,2004-03-01
+    /index.html,2004-03-01 12:30,5120,ab12,a.css /b.gif
+    """
+  inventory = read(text)
+  expect inventory.entries == [home_page(6)]
+  expect inventory.problems.map(it => (it.line, it.reason)) == [
+    (1, "“last spring” isn't a time such as 2004-03-01 12:30."),
+    (2, "“big” isn't a size in bytes."),
+    (3, "It has no fingerprint."),
+    (4, "“is” isn't a time such as 2004-03-01 12:30."),
+    (5, "It has no size."),
+  ]
+  expect inventory.problems[0].address == "/a.html" and inventory.problems[0].embeds == ["a.gif"]
+  expect inventory.problems[3].address is none
+}
+
+expect split_embeds("/img/a,b.gif") == ["/img/a,b.gif"]
+
+test "no text makes the reader panic" (text: Text) { _ = read(text) }
