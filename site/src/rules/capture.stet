@@ -1,0 +1,102 @@
+// Turns the entries of both inventories into captures, whose addresses can be compared.
+import ./address
+import ./inventory { Entry, Inventory }
+
+pub table Side | letter: Str {
+  a            | "A"
+  b            | "B"
+}
+
+// One copy of one file. `content` is its fingerprint, spelled so that two can be compared.
+pub data Capture { side: Side, entry: Entry, address: Text, content: Text, embeds: List<Text> }
+
+// `unread` has the addresses that are named on lines which couldn't be read.
+pub data Crawls { home: Text, captures: List<Capture>, unread: List<Text> }
+
+pub fn collect(a: Inventory, b: Inventory) -> Crawls {
+  // No line of either inventory is left out, even one that couldn't be read.
+  claim is_covered(a, :a, result) and is_covered(b, :b, result)
+
+  written = (a.entries + b.entries).map(entry => entry.address)
+  home = address.commonest_host(written)
+  listed = Set.of(written.map(it => address.spell(it, home)))
+  embeds = embeds_by_version(a.entries + b.entries, home, listed)
+  Crawls {
+    home,
+    captures: a.entries.map(entry => capture_of(entry, :a, home, embeds))
+      + b.entries.map(entry => capture_of(entry, :b, home, embeds)),
+    unread: unread_addresses(a, home, listed) + unread_addresses(b, home, listed),
+  }
+}
+
+spec fn is_covered(inventory: Inventory, side: Side, crawls: Crawls) -> Bool {
+  (every entry in inventory.entries {
+    any it in crawls.captures {
+      it.side == side
+        and it.entry == entry
+        and it.address == address.spell(entry.address, crawls.home)
+    }
+  })
+    and (every problem in inventory.problems {
+      if problem.address is some(written) { crawls.unread.has(address.spell(written, crawls.home)) }
+    })
+}
+
+// An address and a content.
+type Version = (Text, Text)
+
+fn capture_of(entry: Entry, side: Side, home: Str, embeds: Map<Version, Set<Text>>) -> Capture {
+  (spelled, content) = (address.spell(entry.address, home), content_of(entry))
+  var pieces = List<Text>()
+  if embeds.get((spelled, content)) is some(named) {
+    for piece in named { pieces.push(piece) }
+  }
+
+  Capture { side, entry, address: spelled, content, embeds: pieces }
+}
+
+// Identical copies embed the same files, even if only one inventory lists them. Without this, a
+// page could avoid being marked as mixed by being kept from the crawl that says less about it.
+fn embeds_by_version(entries: [Entry], home: Str, listed: Set<Text>) -> Map<Version, Set<Text>> {
+  var embeds = Map<Version, Set<Text>>()
+  for entry in entries {
+    base = address.spell(entry.address, home)
+    edit named = embeds.get_or_insert((base, content_of(entry)), Set())
+    for reference in entry.embeds { named.add(locate(reference, base, home, listed)) }
+  }
+
+  embeds
+}
+
+// A reference is read as a browser would read it. If that finds nothing, the inventory may have
+// written it as it writes addresses, from the top of the site.
+fn locate(reference: Str, base: Str, home: Str, listed: Set<Text>) -> Text {
+  followed = address.resolve(reference, base, home)
+  if listed.has(followed) { return followed }
+  as_address = address.spell(reference, home)
+  names_home =
+    not home.is_empty() and reference.contains("{home}/") and not as_address.starts_with("//")
+  if listed.has(as_address) or names_home { as_address } else { followed }
+}
+
+fn unread_addresses(inventory: Inventory, home: Str, listed: Set<Text>) -> List<Text> {
+  claim every problem in inventory.problems {
+    if problem.address is some(written) { result.has(address.spell(written, home)) }
+  }
+
+  var addresses = List<Text>()
+  for problem in inventory.problems {
+    base = address.spell(problem.address else continue, home)
+    addresses.extend(problem.embeds.map(reference => locate(reference, base, home, listed)))
+    addresses.push(base)
+  }
+
+  addresses
+}
+
+// One crawler writes "sha1:ABC" where another writes "abc".
+fn content_of(entry: Entry) -> Text {
+  lowered = entry.fingerprint.lower_ascii()
+  (method, some(digits)) = lowered.cut(':') else return lowered
+  if method.starts_with("sha") or method == "md5" { digits } else { lowered }
+}

@@ -1,0 +1,41 @@
+// The site as the two crawls saw it: every address that either mentions, with its copies.
+import ./capture { Capture, Crawls }
+
+// An address that's only mentioned has no copies.
+pub type Files = Map<Text, List<Capture>>
+
+pub fn gather(crawls: Crawls) -> Files {
+  claim every it in crawls.captures { is_filed(it, result) }
+  claim every it in crawls.captures {
+    every piece in it.embeds { result.has(piece) }
+  }
+
+  claim every address in crawls.unread { result.has(address) }
+
+  var files = Files()
+  for at, it in crawls.captures {
+    invariant every earlier in crawls.captures[..at] { is_filed(earlier, files) }
+
+    files.get_or_insert(it.address, []).push(it)
+  }
+
+  mention(edit files, crawls.captures.flat_map(it => it.embeds))
+  mention(edit files, crawls.unread)
+  files
+}
+
+pub spec fn is_filed(it: Capture, files: Files) -> Bool {
+  files.get(it.address) is some(copies) and copies.has(it)
+}
+
+fn mention(edit files: Files, addresses: [Text]) {
+  claim every address in addresses { files.has(address) }
+  claim every address, copies in old files { files.get(address) == copies }
+
+  for at, address in addresses {
+    invariant every earlier in addresses[..at] { files.has(earlier) }
+    invariant every known, copies in old files { files.get(known) == copies }
+
+    if not files.has(address) { files[address] = [] }
+  }
+}
