@@ -1,5 +1,6 @@
 // Turns the entries of both inventories into captures, whose addresses can be compared.
 import ./address
+import ./health { Health }
 import ./inventory { Entry, Inventory }
 
 pub table Side | letter: Str {
@@ -8,7 +9,14 @@ pub table Side | letter: Str {
 }
 
 // One copy of one file. `content` is its fingerprint, spelled so that two can be compared.
-pub data Capture { side: Side, entry: Entry, address: Text, content: Text, embeds: List<Text> }
+pub data Capture {
+  side: Side,
+  entry: Entry,
+  address: Text,
+  content: Text,
+  embeds: List<Text>,
+  health: Health = :good,
+}
 
 // `unread` has the addresses that are named on lines which couldn't be read.
 pub data Crawls { home: Text, captures: List<Capture>, unread: List<Text> }

@@ -79,7 +79,7 @@ fn read_entry(line: Int, cells: Map<Column, Text>) -> Entry {
     size,
     fingerprint: required(cells, :fingerprint),
     embeds: split_embeds(cell(cells, :embeds)),
-    status: cell(cells, :status).cut(' ').0.parse_digits(10),
+    status: cell(cells, :status).cut(' ').0.to_int(),
     title: cell(cells, :title),
     media_type: cell(cells, :media_type).lower_ascii(),
   }

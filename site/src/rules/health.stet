@@ -1,0 +1,25 @@
+// How far a capture can be trusted, and why.
+
+// An `error` is a recognized error page. A `suspect` may be one, and is left to the volunteer.
+pub type Health = good | suspect(Sign) | error(Sign)
+
+pub type Sign =
+  | marked_by_hand
+  | status(Int)
+  | title
+  | page_in_disguise
+  | same_as_error(address: Text)
+  | repeated(addresses: Int)
+  | empty
+  | shrunken(from_size: Size)
+
+// Lower is better.
+pub fn Health.rank(self) -> Int {
+  match self {
+    :good => 0
+    :suspect(_) => 1
+    :error(_) => 2
+  }
+}
+
+pub fn Health.is_error(self) -> Bool { self is :error(_) }

@@ -1,0 +1,39 @@
+// What sort of file an address names, going by its ending.
+import ./address
+
+pub table Kind | noun: Str    | endings: Str {
+  page         | "page"       | "html htm shtml xhtml php php3 asp aspx jsp cfm cgi pl"
+  style        | "stylesheet" | "css"
+  script       | "script"     | "js mjs"
+  picture      | "picture"    | "gif jpg jpeg png bmp ico svg webp avif tif tiff"
+  other        | "file"       | ""
+}
+
+pub fn of(spelled: Str) -> Kind {
+  name = file_name(spelled)
+  (_, some(written)) = name.cut_last('.') else return :page
+  ending = written.lower_ascii()
+  Kind.all.first_where(kind => kind.endings.words().list().has(ending)) else :other
+}
+
+// "/docs/", "/docs/index.html" and "/docs/?a=1" are one place, which may well have one content.
+pub fn place(spelled: Str) -> Text {
+  path = address.without_query(spelled)
+  name = file_name(spelled)
+  is_index = name.cut('.').0.lower_ascii() is "index" | "default" and of(spelled) == :page
+  folder = if is_index { path.strip_suffix(name) else path } else { path }
+  folder.strip_suffix("/") else folder
+}
+
+pub fn is_front_page(spelled: Str) -> Bool { place(spelled).is_empty() and not spelled.has('?') }
+
+fn file_name(spelled: Str) -> Str {
+  path = address.without_query(spelled)
+  path.cut_last('/').1 else path
+}
+
+expect ["/", "/v1.2/about", "/a.PHP?x=b.gif"].all(it => of(it) == :page)
+expect of("/a.JPG") == :picture and of("//cdn.net/a.css?v=2") == :style and of("/a.pdf") == :other
+expect ["/docs", "/docs/", "/docs/Index.html", "/docs/?a=1"].all(it => place(it) == "/docs")
+expect place("/docs/index.gif") == "/docs/index.gif"
+expect is_front_page("/default.asp") and not is_front_page("/?page=2")

@@ -1,0 +1,123 @@
+// Recognizes error pages that were saved as though they were content. An inventory doesn't have
+// the files themselves, so this goes by each line's own facts, and by fingerprints that repeat.
+import ./capture { Capture }
+import ./health { Health, Sign }
+import ./kind { Kind }
+import ./titles
+
+// What the volunteer has said of a content, which overrules every sign.
+pub type Verdict = real | error
+pub type Verdicts = Map<Text, Verdict>
+
+// Two pages may be copies of each other, but three seldom are.
+const places_for_an_error = 3
+
+// A copy is suspect if another is more than this many times its size.
+const shrink_factor = 4
+
+// Where one content has been seen.
+type Sightings {
+  addresses: Set<Text> = Set(),
+  places: Set<Text> = Set(),
+  kinds: Set<Kind> = Set(),
+  error_at: Text? = none,
+}
+
+// Returns the same captures, each with its health.
+pub fn judge(captures: [Capture], verdicts: Verdicts) -> List<Capture> {
+  claim result.size == captures.size
+  claim every i in 0..captures.size {
+    result[i] == Capture { ..captures[i], health: result[i].health }
+  }
+
+  // Unless the volunteer says otherwise, whatever a server refused is an error page.
+  claim every it in result {
+    if it.entry.status is some(status)
+        and status >= 400
+        and verdicts.get(it.content) != some(:real) {
+      it.health.is_error()
+    }
+  }
+
+  sightings = sightings_of(captures)
+  found = captures.map(it => by_signs(it, sightings[it.content]))
+  largest = largest_good_copies(captures, found)
+  List.filled_by(captures.size, i => {
+    it = captures[i]
+    health: Health = match verdicts.get(it.content) {
+      some(:real) => :good
+      some(:error) => :error(:marked_by_hand)
+      none => if found[i] == :good { by_size(it, largest[it.address]) } else { found[i] }
+    }
+
+    Capture { ..it, health }
+  })
+}
+
+fn sightings_of(captures: [Capture]) -> Map<Text, Sightings> {
+  var sightings = Map<Text, Sightings>()
+  for it in captures {
+    edit seen = sightings.get_or_insert(it.content, Sightings {})
+    seen.addresses.add(it.address)
+    seen.places.add(kind.place(it.address))
+    seen.kinds.add(kind.of(it.address))
+    if seen.error_at is none and by_own_line(it).is_error() { seen.error_at = it.address }
+  }
+
+  sightings
+}
+
+fn by_signs(it: Capture, seen: Sightings) -> Health {
+  own = by_own_line(it)
+  if own.is_error() { return own }
+
+  // All empty files share a fingerprint, so that says nothing about them.
+  if it.entry.size == 0 { return :suspect(:empty) }
+  match by_company(seen) {
+    // Some servers answer every missing address with the front page, which is still real at home.
+    :error(sign) if kind.is_front_page(it.address) => :suspect(sign)
+    :good => own
+    shared => shared
+  }
+}
+
+fn by_own_line(it: Capture) -> Health {
+  status = it.entry.status else 200
+  if status < 200 or (status >= 300 and status != 304) { return :error(:status(status)) }
+  tone = titles.tone(it.entry.title)
+  if tone == :error { return :error(:title) }
+  if it.entry.media_type.starts_with("text/html") and kind.of(it.address) == :picture {
+    return :error(:page_in_disguise)
+  }
+
+  // These two answers hold only a part of the file, or none of it.
+  if status is 206 | 304 { return :suspect(:status(status)) }
+  if tone == :odd { :suspect(:title) } else { :good }
+}
+
+fn by_company(seen: Sightings) -> Health {
+  if seen.error_at is some(address) { return :error(:same_as_error(address)) }
+
+  // A picture is often copied from folder to folder, so that alone is weaker evidence.
+  is_unlikely = seen.kinds.has(:page) or seen.kinds.size > 1
+  repeated = Sign.repeated(seen.addresses.size)
+  if is_unlikely and seen.places.size >= places_for_an_error { return :error(repeated) }
+  if is_unlikely and seen.places.size > 1 { return :suspect(repeated) }
+  if seen.addresses.size >= places_for_an_error { :suspect(repeated) } else { :good }
+}
+
+// An error page may be far larger than the file that it replaced, so only good copies count.
+fn largest_good_copies(captures: [Capture], found: [Health]) -> Map<Text, Capture> {
+  var largest = Map<Text, Capture>()
+  for i, it in captures {
+    if found[i] != :good { continue }
+    if it.entry.size > (largest.get(it.address)?.entry.size else -1) { largest[it.address] = it }
+  }
+
+  largest
+}
+
+fn by_size(it: Capture, largest: Capture) -> Health {
+  is_shrunken = it.content != largest.content and it.entry.size < largest.entry.size / shrink_factor
+  if is_shrunken { :suspect(:shrunken(largest.entry.size)) } else { :good }
+}

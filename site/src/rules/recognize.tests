@@ -1,0 +1,63 @@
+import ./capture
+import ./inventory
+
+// Each row has an address, a size and a fingerprint, and may have a status, a title and a type.
+fn healths(rows: [Str], verdicts: Verdicts = Map()) -> List<Health> {
+  lines = rows.map(row => "2004-03-01,{row}").join("\n")
+  read = inventory.read("time,address,size,fingerprint,status,title,type\n{lines}")
+  judge(capture.collect(read, inventory.Inventory {}).captures, verdicts).map(it => it.health)
+}
+
+test "a status gives an error page away" {
+  expect healths(["/a,9,a,200", "/b,9,b,404", "/c,9,c,302", "/d,9,d,206", "/e,9,e,-6", "/f,9,f"])
+    == [
+      :good, :error(:status(404)), :error(:status(302)), :suspect(:status(206)),
+      :error(:status(-6)), :good,
+    ]
+}
+
+test "so does a title, or a page at a picture's address" {
+  expect healths([
+    "/a,9,a,200,Page not found",
+    "/b,9,b,200,404 Squadron",
+    "/c.gif,9,c,200,,text/html",
+  ]) == [:error(:title), :suspect(:title), :error(:page_in_disguise)]
+}
+
+test "a copy of an error page is one too, though its server said 200" {
+  expect healths(["/a.jpg,9,x,200", "/b,9,x,404"])
+    == [:error(:same_as_error("/b")), :error(:status(404))]
+}
+
+test "one content at three places is an error page, and at two is suspect" {
+  expect healths(["/a,9,x", "/b.gif,9,x", "/c,9,x"]).all(it => it == :error(:repeated(3)))
+  expect healths(["/a.css,9,x", "/b.gif,9,x", "/c.js,9,x"]).all(it => it == :error(:repeated(3)))
+  expect healths(["/a,9,x", "/b,9,x"]).all(it => it == :suspect(:repeated(2)))
+}
+
+test "innocent repeats aren't called error pages" {
+  expect healths(["/docs/,9,x", "/docs/index.html,9,x"]) == [:good, :good]
+  expect healths(["/a,9,x", "/a,9,x", "/a,9,x"]) == [:good, :good, :good]
+  expect healths(["/a/dot.gif,9,x", "/b/dot.gif,9,x"]) == [:good, :good]
+  expect healths(["/a.gif,9,x", "/b.gif,9,x", "/c.gif,9,x"]).all(it => it == :suspect(:repeated(3)))
+  expect healths(["/a.css,0,x", "/b,0,x,404"])[0] == :suspect(:empty)
+}
+
+test "a front page that stands in for missing pages is only suspect at home" {
+  expect healths(["/,9,x", "/a,9,x", "/b,9,x"])
+    == [:suspect(:repeated(3)), :error(:repeated(3)), :error(:repeated(3))]
+}
+
+test "a copy under a quarter of a good one's size is suspect" {
+  expect healths(["/a,4000,x", "/a,999,y", "/a,1000,z"])
+    == [:good, :suspect(:shrunken(4000)), :good]
+  expect healths(["/a,90000,x,404", "/a,500,y"])[1] == :good
+}
+
+test "the volunteer's verdict overrules the signs, wherever that content is" {
+  var verdicts = Verdicts()
+  verdicts["x"] = :real
+  verdicts["y"] = :error
+  expect healths(["/a,9,x,404", "/b,9,x", "/c,9,y"], verdicts: verdicts)
+    == [:good, :good, :error(:marked_by_hand)]
+}
