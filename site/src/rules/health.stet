@@ -13,13 +13,4 @@ pub type Sign =
   | empty
   | shrunken(from_size: Size)
 
-// Lower is better.
-pub fn Health.rank(self) -> Int {
-  match self {
-    :good => 0
-    :suspect(_) => 1
-    :error(_) => 2
-  }
-}
-
 pub fn Health.is_error(self) -> Bool { self is :error(_) }

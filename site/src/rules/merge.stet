@@ -1,0 +1,88 @@
+// Decides what becomes of each address. Whatever the search in propose.stet wishes for, only this
+// file keeps a copy, so the rules about what's kept are proved here.
+import ./capture { Capture, Side }
+import ./site { Files }
+
+// A choice names its copy by what it is, and not by its line, so that it survives an edit.
+pub data CopyId { side: Side, time: Moment, content: Text }
+pub type Choice = keep(CopyId) | give_up
+pub type Choices = Map<Text, Choice>
+
+pub type Gap = no_copy | only_errors | given_up
+pub type Outcome = kept(Capture) | hole(Gap)
+pub type Outcomes = Map<Text, Outcome>
+
+// For each address, the position of the copy that the search would like.
+pub type Wishes = Map<Text, Int>
+
+pub fn id_of(it: Capture) -> CopyId {
+  CopyId { side: it.side, time: it.entry.time, content: it.content }
+}
+
+pub fn merge(files: Files, choices: Choices, wishes: Wishes) -> Outcomes {
+  claim every address: Text { result.has(address) == files.has(address) }
+  claim every address, copies in files { is_fair(result[address], copies, choices.get(address)) }
+
+  var outcomes = Outcomes()
+  for address, copies in files {
+    outcomes[address] = decide(copies, choices.get(address), wishes.get(address) else 0)
+  }
+
+  outcomes
+}
+
+// What the volunteer can count on at one address.
+pub spec fn is_fair(outcome: Outcome, copies: [Capture], choice: Choice?) -> Bool {
+  if choice == some(:give_up) { return outcome == :hole(:given_up) }
+  if choice is some(:keep(id)) and any it in copies { id_of(it) == id } {
+    return outcome is :kept(kept) and copies.has(kept) and id_of(kept) == id
+  }
+
+  match outcome {
+    // Left alone, the page never keeps an error page, or a suspect copy where there's a good one.
+    :kept(kept) => copies.has(kept)
+      and kept.health is not :error(_)
+      and (kept.health == :good or every it in copies { it.health != :good })
+    // Nor does it make a hole where there's anything else to keep.
+    :hole(gap) => (every it in copies { it.health is :error(_) })
+      and gap == if copies.is_empty() { Gap.no_copy } else { Gap.only_errors }
+  }
+}
+
+fn decide(copies: [Capture], choice: Choice?, wish: Int) -> Outcome {
+  claim is_fair(result, copies, choice)
+
+  allowed = candidates(copies, choice)
+  if allowed.has(wish) { return :kept(copies[wish]) }
+  if allowed.first() is some(first) { return :kept(copies[first]) }
+  if choice == some(:give_up) { return :hole(:given_up) }
+  if copies.is_empty() { :hole(:no_copy) } else { :hole(:only_errors) }
+}
+
+// The positions of the copies that may be kept.
+pub fn candidates(copies: [Capture], choice: Choice?) -> List<Int> {
+  if choice == some(:give_up) { return [] }
+  if chosen_position(copies, choice) is some(position) { return [position] }
+
+  has_good = copies.any(it => it.health == :good)
+  List.filled_by(copies.size, i => Int(i)).filter(i => {
+    if has_good { copies[i].health == :good } else { not copies[i].health.is_error() }
+  })
+}
+
+// A choice whose copy has since left the inventory no longer counts.
+pub fn is_settled(copies: [Capture], choice: Choice?) -> Bool {
+  choice == some(:give_up) or chosen_position(copies, choice) is not none
+}
+
+fn chosen_position(copies: [Capture], choice: Choice?) -> Size? {
+  some(:keep(id)) = choice else return none
+  copies.find_where(it => id_of(it) == id)
+}
+
+pub fn Outcome.kept_copy(self) -> read Capture? {
+  match self {
+    :kept(it) => it
+    :hole(_) => none
+  }
+}
