@@ -1,0 +1,67 @@
+fn file(times: [Int], embeds: List<Int> = []) -> List<Version> {
+  times.map(time => Version { time, embeds })
+}
+
+test "an old page draws a shared file back, and the other pages follow" {
+  files = [file([0], embeds: [2]), file([90, 1], embeds: [2]), file([91, 2]), file([92, 3])]
+  expect solve(Puzzle { files, pages: [0, 1], limit: 10 }) == [0, 1, 1, 0]
+}
+
+test "when pages pull both ways, the larger group wins, and a tie goes to the later" {
+  (early, late) = (file([0], embeds: [0]), file([90], embeds: [0]))
+  shared = file([91, 1])
+  expect solve(Puzzle { files: [shared, early, early, late], pages: [1, 2, 3], limit: 10 })[0] == 1
+  expect solve(Puzzle { files: [shared, early, late, late], pages: [1, 2, 3], limit: 10 })[0] == 0
+  expect solve(Puzzle { files: [shared, early, late], pages: [1, 2], limit: 10 })[0] == 0
+}
+
+test "a page that can't be mended moves nothing" {
+  files = [file([0], embeds: [1, 2]), file([91, 1]), file([92])]
+  expect solve(Puzzle { files, pages: [0], limit: 10 }) == [0, 0, 0]
+}
+
+test "an earlier stylesheet is taken if it does without a late picture" {
+  styles: List<Version> = [Version { time: 5, embeds: [2] }, Version { time: 1, embeds: [] }]
+  files = [file([0], embeds: [1]), styles, file([90])]
+  expect solve(Puzzle { files, pages: [0], limit: 10 }) == [0, 1, 0]
+}
+
+type Day = Int where 0 <= it <= 9
+type Slot = Int where 0 <= it <= 4
+data Sketch { days: [Day; 3], copies: Slot, embeds: [Slot; 2], other_embed: Slot }
+
+fn puzzle_of(sketches: [Sketch; 5], versions_differ: Bool) -> Puzzle {
+  files = sketches.map(sketch => {
+    days = sketch.days[..(sketch.copies + 2) % 4].sorted().reversed()
+    List.filled_by(days.size, i => {
+      second = if versions_differ and i == 1 { sketch.other_embed } else { sketch.embeds[1] }
+      Version { time: days[i], embeds: [sketch.embeds[0], second] }
+    })
+  })
+
+  Puzzle { files, pages: [0, 1, 2].filter(page => not files[page].is_empty()), limit: 2 }
+}
+
+fn every_way_to_pick(puzzle: Puzzle) -> List<List<Int>> {
+  var ways: List<List<Int>> = [[]]
+  for versions in puzzle.files {
+    ways = ways.flat_map(way => List.filled_by(max(versions.size, 1), pick => way + [pick]))
+  }
+
+  ways
+}
+
+test "if some choice leaves no page mixed, the latest such is found" (sketches: [Sketch; 5]) {
+  puzzle = puzzle_of(sketches, false)
+  found = solve(puzzle)
+  for way in every_way_to_pick(puzzle) {
+    if mixed_count(puzzle, way) > 0 { continue }
+    expect mixed_count(puzzle, found) == 0
+    for at, pick in way { expect found[at] <= pick }
+  }
+}
+
+test "it never does worse than taking every latest copy" (sketches: [Sketch; 5]) {
+  puzzle = puzzle_of(sketches, true)
+  expect mixed_count(puzzle, solve(puzzle)) <= mixed_count(puzzle, [0, 0, 0, 0, 0])
+}
