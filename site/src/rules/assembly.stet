@@ -24,7 +24,7 @@ pub spec fn is_assembled(it: Assembly, page: Str, outcomes: Outcomes, limit: Lim
     }
 }
 
-spec fn has_every_piece(pieces: [Text], page: Str, outcomes: Outcomes) -> Bool {
+pub spec fn has_every_piece(pieces: [Text], page: Str, outcomes: Outcomes) -> Bool {
   pieces.has(page) and every piece in pieces { has_embeds_of(piece, pieces, outcomes) }
 }
 

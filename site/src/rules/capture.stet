@@ -2,6 +2,7 @@
 import ./address
 import ./health { Health }
 import ./inventory { Entry, Inventory }
+import ./kind
 
 pub table Side | letter: Str {
   a            | "A"
@@ -107,4 +108,13 @@ fn content_of(entry: Entry) -> Text {
   lowered = entry.fingerprint.lower_ascii()
   (method, some(digits)) = lowered.cut(':') else return lowered
   if method.starts_with("sha") or method == "md5" { digits } else { lowered }
+}
+
+// Whatever its ending, a file that embeds others is a page, unless it's a stylesheet or a script.
+pub fn Capture.is_page(self) -> Bool {
+  match kind.of(@address) {
+    :page => true
+    :style | :script => false
+    :picture | :other => not @embeds.is_empty()
+  }
 }

@@ -1,8 +1,19 @@
 // The site as the two crawls saw it: every address that either mentions, with its copies.
 import ./capture { Capture, Crawls }
+import ./recognize { Verdicts }
 
 // An address that's only mentioned has no copies.
 pub type Files = Map<Text, List<Capture>>
+
+pub fn survey(crawls: Crawls, verdicts: Verdicts) -> Files {
+  claim every it in crawls.captures {
+    result.has(it.address) and every piece in it.embeds { result.has(piece) }
+  }
+
+  claim every address in crawls.unread { result.has(address) }
+
+  gather(Crawls { ..crawls, captures: recognize.judge(crawls.captures, verdicts) })
+}
 
 pub fn gather(crawls: Crawls) -> Files {
   claim every it in crawls.captures { is_filed(it, result) }

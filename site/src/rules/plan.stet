@@ -1,0 +1,90 @@
+// The whole merge: what's kept, what's missing and which pages are mixed.
+import ./assembly { Assembly, Limit }
+import ./merge { Choices, Outcomes }
+import ./propose { Era }
+import ./site { Files }
+
+// `kept` and `holes` are addresses, in order.
+pub data Plan {
+  outcomes: Outcomes,
+  kept: List<Text>,
+  holes: List<Text>,
+  pages: Map<Text, Assembly>,
+}
+
+pub fn make(files: Files, choices: Choices, limit: Limit, era: Era) -> Plan {
+  claim every address: Text {
+    times_listed(address, result) == if files.has(address) { 1 } else { 0 }
+  }
+
+  claim every address in result.kept { result.outcomes.get(address) is some(:kept(_)) }
+  claim every address in result.holes { result.outcomes.get(address) is some(:hole(_)) }
+  claim every address, copies in files {
+    result.outcomes.get(address) is some(outcome)
+      and merge.is_fair(outcome, copies, choices.get(address))
+  }
+
+  claim has_every_page(result.pages, result.outcomes, limit)
+
+  outcomes = merge.merge(files, choices, propose.wishes(files, choices, limit, era))
+  (kept, holes) = list_addresses(outcomes)
+  Plan { kept, holes, pages: assemble_pages(outcomes, limit), outcomes }
+}
+
+fn list_addresses(outcomes: Outcomes) -> (List<Text>, List<Text>) {
+  claim every address: Text {
+    result.0.count(it => it == address) + result.1.count(it => it == address)
+      == if outcomes.has(address) { 1 } else { 0 }
+  }
+
+  claim every address in result.0 { outcomes.get(address) is some(:kept(_)) }
+  claim every address in result.1 { outcomes.get(address) is some(:hole(_)) }
+
+  var kept = List<Text>(), holes = List<Text>()
+  for address, outcome in outcomes {
+    invariant every done: Text {
+      kept.count(it => it == done) + holes.count(it => it == done)
+        == if outcomes.has(done) and not _rest.has(done) { 1 } else { 0 }
+    }
+
+    invariant every done in kept { outcomes.get(done) is some(:kept(_)) }
+    invariant every done in holes { outcomes.get(done) is some(:hole(_)) }
+
+    if outcome is :kept(_) { kept.push(address) } else { holes.push(address) }
+  }
+
+  (kept.sorted(), holes.sorted())
+}
+
+pub spec fn times_listed(address: Str, plan: Plan) -> Int {
+  plan.kept.count(it => it == address) + plan.holes.count(it => it == address)
+}
+
+pub spec fn has_every_page(pages: Map<Text, Assembly>, outcomes: Outcomes, limit: Limit) -> Bool {
+  (every address, outcome in outcomes {
+    if outcome is :kept(it) and it.is_page() { pages.has(address) }
+  }) and every address, page in pages { assembly.is_assembled(page, address, outcomes, limit) }
+}
+
+fn assemble_pages(outcomes: Outcomes, limit: Limit) -> Map<Text, Assembly> {
+  claim has_every_page(result, outcomes, limit)
+
+  var pages = Map<Text, Assembly>()
+  for address, outcome in outcomes {
+    invariant every done, fate in outcomes {
+      if not _rest.has(done) and fate is :kept(it) and it.is_page() { pages.has(done) }
+    }
+
+    invariant every done, page in pages { assembly.is_assembled(page, done, outcomes, limit) }
+
+    if outcome is :kept(it) and it.is_page() {
+      pages[address] = assembly.assemble(address, outcomes, limit)
+    }
+  }
+
+  pages
+}
+
+pub fn Plan.is_mixed(self, address: Str) -> Bool { @pages.get(address)?.is_mixed else false }
+
+pub fn Plan.mixed_pages(self) -> List<Text> { @kept.filter(address => @is_mixed(address)) }

@@ -1,0 +1,43 @@
+import ./helpers { copy_on, day_of, files_with }
+
+// One page is only from the early crawl, and one only from the late. They share a stylesheet.
+fn torn_site() -> Files {
+  files_with([
+    copy_on(0, "/old", embeds: ["/s.css", "/lost.gif"]),
+    copy_on(1, "/s.css"),
+    copy_on(2, "/both", embeds: ["/s.css"]),
+    copy_on(90, "/new", embeds: ["/s.css"], side: :b),
+    copy_on(91, "/s.css", side: :b),
+    copy_on(92, "/both", embeds: ["/s.css"], side: :b),
+  ])
+}
+
+fn day_kept(plan: Plan, address: Str) -> Int? { day_of(try plan.outcomes[address].kept_copy()) }
+
+test "where either era would do, the chosen one is kept" {
+  later = make(torn_site(), Map(), 240h, :later)
+  expect later.mixed_pages() == ["/old"] and day_kept(later, "/both") == 92
+  earlier = make(torn_site(), Map(), 240h, :earlier)
+  expect earlier.mixed_pages() == ["/new"] and day_kept(earlier, "/both") == 2
+  expect later.kept == ["/both", "/new", "/old", "/s.css"] and later.holes == ["/lost.gif"]
+}
+
+test "the other files follow a choice that's made by hand" {
+  var choices = Choices()
+  choices["/s.css"] = :keep(merge.id_of(copy_on(1, "/s.css")))
+  made = make(torn_site(), choices, 240h, :later)
+  expect made.mixed_pages() == ["/new"] and day_kept(made, "/both") == 2
+}
+
+test "an error page isn't kept even to stop a page from being mixed" {
+  files = files_with([
+    copy_on(0, "/", embeds: ["/a.gif"]),
+    copy_on(0, "/a.gif", health: :error(:status(404))),
+    copy_on(90, "/a.gif", side: :b),
+  ])
+  made = make(files, Map(), 240h, :later)
+  expect day_kept(made, "/a.gif") == 90 and made.mixed_pages() == ["/"]
+}
+
+expect make(Files(), Map(), 240h, :later)
+  == Plan { outcomes: Map(), kept: [], holes: [], pages: Map() }

@@ -1,0 +1,89 @@
+// The brief's three rules, each stated from the inventories to the plan that the page shows.
+import ./address
+import ./assembly { Limit }
+import ./capture { Capture }
+import ./inventory { Inventory }
+import ./merge { Choices, Outcomes }
+import ./plan { Plan }
+import ./propose { Era }
+import ./recognize { Verdicts }
+import ./site { Files }
+
+// A recognized error page never displaces a good capture automatically.
+pub proof fn good_copies_win(files: Files, choices: Choices, limit: Limit, era: Era, at: Text) {
+  require files.get(at) is some(copies) and any it in copies { it.health == :good }
+  require not choices.has(at)
+  claim if plan.make(files, choices, limit, era) returns made {
+    made.outcomes.get(at) is some(:kept(it)) and it.health == :good
+  }
+}
+
+// A page whose pieces were captured further apart than the limit is always marked as mixed. Each
+// trail leads from the page to one of its pieces, through any number of stylesheets or frames.
+// plan.make claims the first requirement of every plan.
+pub proof fn mixed_pages_are_marked(
+  made: Plan,
+  limit: Limit,
+  page: Text,
+  one: [Text],
+  other: [Text],
+) {
+  require plan.has_every_page(made.pages, made.outcomes, limit)
+  require made.outcomes.get(page) is some(:kept(it)) and it.is_page()
+  require is_trail(one, page, made.outcomes) and is_trail(other, page, made.outcomes)
+  require made.outcomes.get(one[one.size - 1]) is some(:kept(late))
+    and made.outcomes.get(other[other.size - 1]) is some(:kept(early))
+    and late.entry.time - early.entry.time > limit
+  claim made.is_mixed(page)
+
+  trails_stay_within(one, page, made.pages[page].pieces, made.outcomes)
+  trails_stay_within(other, page, made.pages[page].pieces, made.outcomes)
+}
+
+// Every address in either crawl is either kept once or listed as a hole.
+pub proof fn nothing_is_lost(
+  a: Inventory,
+  b: Inventory,
+  verdicts: Verdicts,
+  choices: Choices,
+  limit: Limit,
+  era: Era,
+) {
+  claim if capture.collect(a, b) returns crawls {
+    if site.survey(crawls, verdicts) returns files {
+      if plan.make(files, choices, limit, era) returns made {
+        is_listed_once(a, crawls.home, made)
+          and is_listed_once(b, crawls.home, made)
+          and every it in crawls.captures {
+            every embed in it.embeds { plan.times_listed(embed, made) == 1 }
+          }
+      }
+    }
+  }
+}
+
+spec fn is_listed_once(inventory: Inventory, home: Str, made: Plan) -> Bool {
+  (every entry in inventory.entries {
+    plan.times_listed(address.spell(entry.address, home), made) == 1
+  })
+    and every problem in inventory.problems {
+      if problem.address is some(written) {
+        plan.times_listed(address.spell(written, home), made) == 1
+      }
+    }
+}
+
+spec fn is_trail(trail: [Text], page: Str, outcomes: Outcomes) -> Bool {
+  trail.size > 0 and trail[0] == page and every i in 1..trail.size {
+    outcomes.get(trail[i - 1]) is some(:kept(it)) and it.embeds.has(trail[i])
+  }
+}
+
+proof fn trails_stay_within(trail: [Text], page: Str, pieces: [Text], outcomes: Outcomes) {
+  require is_trail(trail, page, outcomes) and assembly.has_every_piece(pieces, page, outcomes)
+  claim pieces.has(trail[trail.size - 1])
+
+  if trail.size > 1 {
+    trails_stay_within(trail[..trail.size - 1], page, pieces, outcomes)
+  }
+}
