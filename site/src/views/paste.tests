@@ -1,0 +1,60 @@
+import test_tabs { css, open_tab }
+
+with test_tabs
+
+const one_line = "/a.html,2004-03-01,10,ff,a.gif"
+
+test "each inventory is summed up as it's typed, and both are needed" {
+  tab = open_tab("/")
+  tab.type("Inventory of crawl A", "/b.html,2004-05-09,10,ee\n{one_line}\n/c.html,soon,1,dd")
+  expect tab.texts(css(".side-a .reading")) == ["2 captures, 1 Mar 2004 to 9 May 2004"]
+  expect tab.texts(css(".problems li"))
+    == ["Line 3 can't be read. “soon” isn't a time such as 2004-03-01 12:30."]
+  expect tab.is_disabled("Patch them together")
+
+  tab.type("Inventory of crawl B", "/a.html,2006-03-01,10,ff")
+  expect not tab.is_disabled("Patch them together")
+  expect tab.count(css(".side-b .warning")) == 1 and tab.count(css(".side-a .warning")) == 0
+}
+
+test "an inventory outlasts a reload, and follows another tab" {
+  tab = open_tab("/")
+  tab.type("Inventory of crawl B", one_line)
+  tab.reload()
+  expect tab.value("Inventory of crawl B") == one_line
+  other = open_tab("/")
+  other.type("Inventory of crawl B", "# gone")
+  expect tab.value("Inventory of crawl B") == "# gone"
+}
+
+test "pasted work is only removed after a yes" {
+  tab = open_tab("/")
+  tab.type("Inventory of crawl A", one_line)
+  for button in ["Try the example", "Start over"] {
+    tab.click(button)
+    tab.click("Cancel")
+    expect tab.value("Inventory of crawl A") == one_line
+  }
+
+  tab.click("Start over")
+  tab.click("Remove my work")
+  expect tab.value("Inventory of crawl A") == ""
+}
+
+test "a dropped file fills its own crawl, unless it isn't text" {
+  tab = open_tab("/")
+  tab.add_file("b.csv", "text/csv", one_line.bytes)
+  tab.add_file("b.gz", "application/gzip", [0x1f, 0x8b, 0xff])
+  tab.drop_files(css(".box.side-b"), ["b.csv"])
+  tab.drop_files(css(".box.side-b"), ["b.gz"])
+  expect tab.is_visible("That file isn't plain UTF-8 text.")
+  expect tab.value("Inventory of crawl B") == one_line and tab.value("Inventory of crawl A") == ""
+}
+
+test "work goes on, with a warning, when the browser can't save it" {
+  tab = open_tab("/")
+  tab.set_storage_full(true)
+  tab.type("Inventory of crawl A", one_line)
+  expect tab.has_text(css(".alert"), "couldn't save your work")
+  expect tab.texts(css(".side-a .reading")) == ["1 capture, 1 Mar 2004"]
+}

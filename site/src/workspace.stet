@@ -1,0 +1,52 @@
+// The volunteer's work, which is saved in the browser, and all that follows from it.
+import storage
+import ./rules/capture { Side }
+import ./rules/inventory { Inventory }
+
+const example_a: Str = embed "example/a.csv"
+const example_b: Str = embed "example/b.csv"
+
+live saved_a =
+  storage.slot("crawl-a", Text(""), shows_notice: false, on.outside_change: @edition += 1)
+
+live saved_b =
+  storage.slot("crawl-b", Text(""), shows_notice: false, on.outside_change: @edition += 1)
+
+// Goes up when the inventories are changed other than by typing, so that their fields start over.
+pub var edition = 0
+
+live text_a = @saved_a.value
+live text_b = @saved_b.value
+live inventory_a = inventory.read(@text_a)
+live inventory_b = inventory.read(@text_b)
+
+pub live is_blank = @text_a.is_blank() and @text_b.is_blank()
+pub live is_ready = not @inventory_a.entries.is_empty() and not @inventory_b.entries.is_empty()
+pub live has_save_failed = @saved_a.has_failed or @saved_b.has_failed
+
+pub fn text_of(side: Side) -> Text {
+  if side == :a { @text_a } else { @text_b }
+}
+
+pub fn inventory_of(side: Side) -> Inventory {
+  if side == :a { @inventory_a } else { @inventory_b }
+}
+
+pub fn write(side: Side, text: Text) {
+  if text == text_of(side) { return }
+  if side == :a { @saved_a.set(text) } else { @saved_b.set(text) }
+}
+
+pub fn replace_inventory(side: Side, text: Text) {
+  write(side, text)
+  @edition += 1
+}
+
+pub fn load_example() { start_with(example_a, example_b) }
+
+pub fn clear() { start_with("", "") }
+
+fn start_with(a: Text, b: Text) {
+  replace_inventory(:a, a)
+  replace_inventory(:b, b)
+}
