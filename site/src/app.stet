@@ -1,15 +1,37 @@
+import icons { Icon }
 import widgets/dialog
 import widgets/toasts
+import widgets/tooltips
+import ./views/overview { Overview }
 import ./views/paste { Paste }
 import ./workspace
 
 view Page() {
+  var is_pasting = not workspace.is_ready
+
+  // Another tab may empty an inventory, which leaves nothing to merge.
+  task return_to_pasting {
+    run while not workspace.is_ready
+
+    @is_pasting = true
+  }
+
+  fn show_merge() {
+    @is_pasting = false
+    Window.scroll_to("top")
+  }
+
   <div class="page">
-    <header>
+    <header id="top">
       <span class="name">
         <span class="logo" aria-hidden="true"><i class="side-a"></i><i class="side-b"></i></span>
         "Two Crawls, One Site"
       </span>
+      if not @is_pasting {
+        <button class="ghost" on.click={@is_pasting = true}>
+          <Icon name={icons.pencil}/>"Inventories"
+        </button>
+      }
     </header>
     <main>
       if workspace.has_save_failed {
@@ -17,9 +39,10 @@ view Page() {
           "This browser couldn't save your work, so download the result before you close the page."
         </p>
       }
-      <Paste/>
+      if @is_pasting { <Paste on.done={show_merge()}/> } else { <Overview/> }
     </main>
     <dialog.ConfirmDialog/>
     <toasts.ToastList/>
+    <tooltips.Tooltips delay={80ms}/>
   </div>
 }

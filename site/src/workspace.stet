@@ -1,7 +1,10 @@
 // The volunteer's work, which is saved in the browser, and all that follows from it.
 import storage
 import ./rules/capture { Side }
+import ./rules/decisions { Decisions }
 import ./rules/inventory { Inventory }
+import ./rules/plan as planning
+import ./rules/site
 
 const example_a: Str = embed "example/a.csv"
 const example_b: Str = embed "example/b.csv"
@@ -11,6 +14,8 @@ live saved_a =
 
 live saved_b =
   storage.slot("crawl-b", Text(""), shows_notice: false, on.outside_change: @edition += 1)
+
+live saved_decisions = storage.slot("decisions", Decisions {}, shows_notice: false)
 
 // Goes up when the inventories are changed other than by typing, so that their fields start over.
 pub var edition = 0
@@ -22,7 +27,22 @@ live inventory_b = inventory.read(@text_b)
 
 pub live is_blank = @text_a.is_blank() and @text_b.is_blank()
 pub live is_ready = not @inventory_a.entries.is_empty() and not @inventory_b.entries.is_empty()
-pub live has_save_failed = @saved_a.has_failed or @saved_b.has_failed
+pub live has_save_failed = @saved_a.has_failed or @saved_b.has_failed or @saved_decisions.has_failed
+
+pub live decided = @saved_decisions.value
+pub live crawls = capture.collect(@inventory_a, @inventory_b)
+
+// The verdicts have a name of their own so that other decisions don't survey the site again.
+live verdicts = @decided.verdicts
+pub live files = site.survey(@crawls, @verdicts)
+pub live plan = planning.make(@files, @decided.choices, @decided.limit(), @decided.era)
+pub live mixed_pages = @plan.mixed_pages()
+
+pub fn decide(change: fn(edit Decisions)) {
+  var changed = copy @decided
+  change(edit changed)
+  @saved_decisions.set(changed)
+}
 
 pub fn text_of(side: Side) -> Text {
   if side == :a { @text_a } else { @text_b }
@@ -49,4 +69,5 @@ pub fn clear() { start_with("", "") }
 fn start_with(a: Text, b: Text) {
   replace_inventory(:a, a)
   replace_inventory(:b, b)
+  @saved_decisions.set(Decisions {})
 }

@@ -1,5 +1,6 @@
 // The whole merge: what's kept, what's missing and which pages are mixed.
 import ./assembly { Assembly, Limit }
+import ./capture { Side }
 import ./merge { Choices, Outcomes }
 import ./propose { Era }
 import ./site { Files }
@@ -88,3 +89,7 @@ fn assemble_pages(outcomes: Outcomes, limit: Limit) -> Map<Text, Assembly> {
 pub fn Plan.is_mixed(self, address: Str) -> Bool { @pages.get(address)?.is_mixed else false }
 
 pub fn Plan.mixed_pages(self) -> List<Text> { @kept.filter(address => @is_mixed(address)) }
+
+pub fn Plan.kept_from(self, side: Side) -> Int {
+  @kept.count(address => @outcomes[address].kept_copy()?.side == side)
+}

@@ -1,0 +1,32 @@
+// Everything that the volunteer has decided. It's one value, so that it can be saved and undone.
+import json { Json }
+import ./assembly { Limit }
+import ./merge { Choices }
+import ./propose { Era }
+import ./recognize { Verdicts }
+
+pub table Unit | length: Duration | singular: Str {
+  minutes      | 1m               | "minute"
+  hours        | 1h               | "hour"
+  days         | 24h              | "day"
+}
+
+pub type Amount = Int where 1 <= it <= 99_999, "Give a whole number from 1 to 99,999."
+
+pub data Decisions {
+  choices: Choices = Map(),
+  verdicts: Verdicts = Map(),
+  amount: Amount = 30,
+  unit: Unit = :days,
+  era: Era = :later,
+}
+
+pub Decisions is Json
+
+pub fn Decisions.limit(self) -> Limit { @unit.length * @amount }
+
+pub fn Decisions.limit_in_words(self) -> Text { @amount.with_noun(@unit.singular, @unit.name) }
+
+expect Decisions {}.limit() == 720h
+expect Decisions { amount: 90, unit: :minutes }.limit() == 1.5h
+expect Decisions { amount: 1, unit: :hours }.limit_in_words() == "1 hour"

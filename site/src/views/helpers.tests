@@ -1,0 +1,24 @@
+import json
+import test_tabs { BrowserTab, css, open_blank_tab }
+
+const example_a: Str = embed "../example/a.csv"
+const example_b: Str = embed "../example/b.csv"
+
+// Opens the page as someone would find it who had pasted these before.
+pub fn open_with(a: Str, b: Str) -> BrowserTab {
+  tab = open_blank_tab()
+  tab.store(:local, "crawl-a", json.quote(a))
+  tab.store(:local, "crawl-b", json.quote(b))
+  tab.visit("/")
+  tab
+}
+
+pub fn open_example() -> BrowserTab { open_with(example_a, example_b) }
+
+// What's kept, the holes and the mixed pages.
+pub fn figures(tab: BrowserTab) -> List<Text> { tab.texts(css(".overview dd")) }
+
+pub fn set_limit(tab: BrowserTab, amount: Str) {
+  tab.type("Limit", amount)
+  tab.press("enter")
+}

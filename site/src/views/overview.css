@@ -1,0 +1,32 @@
+.overview {
+  display: grid;
+  grid-template-columns: minmax(0, 1fr);
+  gap: 0.9rem;
+  padding: 1.1rem 1.25rem;
+  border: 1px solid var(--border);
+  border-radius: var(--radius);
+  background: var(--card);
+}
+
+.top { display: flex; flex-wrap: wrap; align-items: center; justify-content: space-between; gap: 0.5rem 2rem; }
+h1 { margin: 0; font-size: 1.8rem; overflow-wrap: anywhere; }
+dl { display: flex; flex-wrap: wrap; gap: 0.5rem 2.25rem; margin: 0; }
+dt { font-size: 0.72rem; font-weight: 600; letter-spacing: 0.06em; text-transform: uppercase; }
+dd { margin: 0; color: var(--muted-foreground); font-size: 0.85rem; }
+dd b { color: var(--foreground); font: bold 1.6rem/1.1 var(--font-heading); }
+.mixed dt, .mixed b { color: var(--mixed); }
+
+.settings {
+  display: flex;
+  flex-wrap: wrap;
+  justify-content: space-between;
+  gap: 0.5rem 2rem;
+  padding-top: 0.9rem;
+  border-top: 1px dashed var(--gap-line);
+  font-size: 0.9rem;
+}
+
+.settings span { display: flex; flex-wrap: wrap; align-items: center; gap: 0.4rem; }
+input { width: 4.2rem; text-align: end; }
+select { width: auto; }
+.unread { margin: 0; color: var(--error); font-size: 0.85rem; }
