@@ -31,3 +31,7 @@ body { background: var(--paper); }
   color: var(--card);
   font: bold 0.8rem var(--font-sans);
 }
+
+.patch.hole { border: 1.5px dashed var(--gap-line); background: none; }
+.badge.mixed { background: color-mix(in srgb, var(--mixed) 14%, var(--card)); color: var(--mixed); }
+.address { font-family: var(--font-mono); font-size: 0.92em; overflow-wrap: anywhere; }

@@ -2,8 +2,8 @@ import icons { Icon }
 import widgets/dialog
 import widgets/toasts
 import widgets/tooltips
-import ./views/overview { Overview }
 import ./views/paste { Paste }
+import ./views/workbench { Workbench }
 import ./workspace
 
 view Page() {
@@ -39,7 +39,7 @@ view Page() {
           "This browser couldn't save your work, so download the result before you close the page."
         </p>
       }
-      if @is_pasting { <Paste on.done={show_merge()}/> } else { <Overview/> }
+      if @is_pasting { <Paste on.done={show_merge()}/> } else { <Workbench/> }
     </main>
     <dialog.ConfirmDialog/>
     <toasts.ToastList/>

@@ -1,5 +1,6 @@
 // How figures are written on the page. Times are in UTC, as crawlers record them.
 import time
+import ./rules/health { Sign }
 
 pub fn day(moment: Moment) -> Text {
   date = time.date(moment)
@@ -13,6 +14,24 @@ pub fn day_and_time(moment: Moment) -> Text {
 
 pub fn period(first: Moment, last: Moment) -> Text {
   if day(first) == day(last) { day(first) } else { "{day(first)} to {day(last)}" }
+}
+
+// What gave a capture away, as a sentence.
+pub fn evidence(sign: Sign, title: Str) -> Text {
+  match sign {
+    :marked_by_hand => "You marked it as an error page."
+    :status(206) => "The server sent only part of it."
+    :status(304) => "The server said that it hadn't changed, and may have sent nothing."
+    :status(code) if 300 <= code < 400 => "The server sent a redirect ({code})."
+    :status(code) => "The request failed with status {code}."
+    :title => "Its title is “{title}”."
+    :page_in_disguise => "It's a web page, at a picture's address."
+    :same_as_error(address) => "It's identical to the error page at {address}."
+    :repeated(count) => "The very same content is at {count.with_commas()} addresses."
+    :empty => "It's empty."
+    :shrunken(size) =>
+      "It's under a quarter of another copy's {size.with_commas()} bytes, so it may be cut short."
+  }
 }
 
 test "a time is written in UTC" {

@@ -4,6 +4,7 @@ import ./rules/capture { Side }
 import ./rules/decisions { Decisions }
 import ./rules/inventory { Inventory }
 import ./rules/plan as planning
+import ./rules/reasons { Reason }
 import ./rules/site
 
 const example_a: Str = embed "example/a.csv"
@@ -37,6 +38,13 @@ live verdicts = @decided.verdicts
 pub live files = site.survey(@crawls, @verdicts)
 pub live plan = planning.make(@files, @decided.choices, @decided.limit(), @decided.era)
 pub live mixed_pages = @plan.mixed_pages()
+
+live unread = Set.of(@crawls.unread)
+
+pub fn reason_for(address: Str) -> Reason {
+  choice = @decided.choices.get(address)
+  reasons.of(@plan.outcomes[address], @files[address], choice, @decided.era, @unread.has(address))
+}
 
 pub fn decide(change: fn(edit Decisions)) {
   var changed = copy @decided

@@ -34,7 +34,7 @@ view Figures() {
       <dt>"Kept"</dt>
       <dd>
         <b>{@plan.kept.size.with_commas()}</b>
-        " {@plan.kept_from(:a).with_commas()} from A, {@plan.kept_from(:b).with_commas()} from B"
+        " ({@plan.kept_from(:a).with_commas()} from A, {@plan.kept_from(:b).with_commas()} from B)"
       </dd>
     </div>
     <div>

@@ -7,7 +7,7 @@ test "the example goes straight to its merge" {
   tab = open_tab("/")
   tab.click("Try the example")
   expect tab.texts(css("h1")) == ["skerry.example"]
-  expect figures(tab) == ["28 14 from A, 14 from B", "4 of 32 addresses", "4 of 13 pages"]
+  expect figures(tab) == ["28 (14 from A, 14 from B)", "4 of 32 addresses", "4 of 13 pages"]
   expect tab.has_text(css(".unread"), "1 line of the inventories couldn't be read.")
 }
 
@@ -36,9 +36,9 @@ test "a limit that makes no sense changes nothing" {
 
 test "the preferred era settles a file that no page cares about" {
   tab = open_with("/a.pdf,2004-03-01,10,aa", "/a.pdf,2006-03-01,10,bb")
-  expect figures(tab)[0] == "1 0 from A, 1 from B"
+  expect figures(tab)[0] == "1 (0 from A, 1 from B)"
   tab.type("Preferred copy", "earlier")
-  expect figures(tab)[0] == "1 1 from A, 0 from B"
+  expect figures(tab)[0] == "1 (1 from A, 0 from B)"
 }
 
 test "the quilt has a column for each address, with what each crawl has there" {
