@@ -35,3 +35,24 @@ body { background: var(--paper); }
 .patch.hole { border: 1.5px dashed var(--gap-line); background: none; }
 .badge.mixed { background: color-mix(in srgb, var(--mixed) 14%, var(--card)); color: var(--mixed); }
 .address { font-family: var(--font-mono); font-size: 0.92em; overflow-wrap: anywhere; }
+
+button.link.address {
+  display: inline;
+  max-width: 100%;
+  color: inherit;
+  text-align: start;
+  text-decoration-color: var(--gap-line);
+  white-space: normal;
+}
+
+.file-links { display: inline-flex; max-width: 100%; flex-wrap: wrap; align-items: baseline; gap: 0.15rem 0.9rem; }
+
+.panel {
+  min-width: 0;
+  padding: 1.1rem 1.25rem;
+  border: 1px solid var(--border);
+  border-radius: var(--radius);
+  background: var(--card);
+}
+
+.panel, dialog { --row-background: var(--card); }

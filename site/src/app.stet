@@ -2,6 +2,7 @@ import icons { Icon }
 import widgets/dialog
 import widgets/toasts
 import widgets/tooltips
+import ./navigation
 import ./views/paste { Paste }
 import ./views/workbench { Workbench }
 import ./workspace
@@ -14,6 +15,7 @@ view Page() {
     run while not workspace.is_ready
 
     @is_pasting = true
+    navigation.close_file()
   }
 
   fn show_merge() {
@@ -28,6 +30,7 @@ view Page() {
         "Two Crawls, One Site"
       </span>
       if not @is_pasting {
+        <UndoButtons/>
         <button class="ghost" on.click={@is_pasting = true}>
           <Icon name={icons.pencil}/>"Inventories"
         </button>
@@ -45,4 +48,25 @@ view Page() {
     <toasts.ToastList/>
     <tooltips.Tooltips delay={80ms}/>
   </div>
+}
+
+view UndoButtons() {
+  <button
+    class="ghost icon"
+    aria-label="Undo"
+    data-tip="Undo"
+    disabled={not workspace.can_undo}
+    on.click={workspace.undo_decision()}
+  >
+    <Icon name={icons.undo_2}/>
+  </button>
+  <button
+    class="ghost icon"
+    aria-label="Redo"
+    data-tip="Redo"
+    disabled={not workspace.can_redo}
+    on.click={workspace.redo_decision()}
+  >
+    <Icon name={icons.redo_2}/>
+  </button>
 }

@@ -16,6 +16,11 @@ pub fn period(first: Moment, last: Moment) -> Text {
   if day(first) == day(last) { day(first) } else { "{day(first)} to {day(last)}" }
 }
 
+// Names one page, and counts several.
+pub fn pages(addresses: [Text]) -> Text {
+  if addresses.size == 1 { addresses[0] } else { addresses.size.with_noun("page", "pages") }
+}
+
 // What gave a capture away, as a sentence.
 pub fn evidence(sign: Sign, title: Str) -> Text {
   match sign {

@@ -1,8 +1,10 @@
 // The volunteer's work, which is saved in the browser, and all that follows from it.
 import storage
+import extra/undo
 import ./rules/capture { Side }
 import ./rules/decisions { Decisions }
 import ./rules/inventory { Inventory }
+import ./rules/merge { Choice }
 import ./rules/plan as planning
 import ./rules/reasons { Reason }
 import ./rules/site
@@ -16,7 +18,11 @@ live saved_a =
 live saved_b =
   storage.slot("crawl-b", Text(""), shows_notice: false, on.outside_change: @edition += 1)
 
-live saved_decisions = storage.slot("decisions", Decisions {}, shows_notice: false)
+live saved_decisions =
+  storage.slot("decisions", Decisions {}, shows_notice: false, on.outside_change: @history.clear())
+
+// It's cleared when another tab decides something, so that Undo can't erase that tab's work.
+var history = undo.History<Decisions>.new()
 
 // Goes up when the inventories are changed other than by typing, so that their fields start over.
 pub var edition = 0
@@ -49,7 +55,26 @@ pub fn reason_for(address: Str) -> Reason {
 pub fn decide(change: fn(edit Decisions)) {
   var changed = copy @decided
   change(edit changed)
+  if changed == @decided { return }
+  @history.record(@decided)
   @saved_decisions.set(changed)
+}
+
+pub fn choose(address: Str, choice: Choice) { decide(it => it.choices[address] = choice) }
+
+pub fn forget_choice(address: Str) { decide(it => _ = it.choices.swap_remove(address)) }
+
+pub live can_undo = @history.can_undo()
+pub live can_redo = @history.can_redo()
+
+pub fn undo_decision() {
+  var restored = copy @decided
+  if @history.undo(edit restored) { @saved_decisions.set(restored) }
+}
+
+pub fn redo_decision() {
+  var restored = copy @decided
+  if @history.redo(edit restored) { @saved_decisions.set(restored) }
 }
 
 pub fn text_of(side: Side) -> Text {
@@ -78,4 +103,5 @@ fn start_with(a: Text, b: Text) {
   replace_inventory(:a, a)
   replace_inventory(:b, b)
   @saved_decisions.set(Decisions {})
+  @history.clear()
 }

@@ -5,6 +5,9 @@ import ./site { Files }
 
 // A choice names its copy by what it is, and not by its line, so that it survives an edit.
 pub data CopyId { side: Side, time: Moment, content: Text }
+
+// Test an optional choice with `is`. In a page, Stet 56 compiles `choice == some(:give_up)` to a
+// test that any choice passes.
 pub type Choice = keep(CopyId) | give_up
 pub type Choices = Map<Text, Choice>
 
@@ -33,7 +36,7 @@ pub fn merge(files: Files, choices: Choices, wishes: Wishes) -> Outcomes {
 
 // What the volunteer can count on at one address.
 pub spec fn is_fair(outcome: Outcome, copies: [Capture], choice: Choice?) -> Bool {
-  if choice == some(:give_up) { return outcome == :hole(:given_up) }
+  if choice is some(:give_up) { return outcome == :hole(:given_up) }
   if choice is some(:keep(id)) and any it in copies { id_of(it) == id } {
     return outcome is :kept(kept) and copies.has(kept) and id_of(kept) == id
   }
@@ -55,13 +58,13 @@ fn decide(copies: [Capture], choice: Choice?, wish: Int) -> Outcome {
   allowed = candidates(copies, choice)
   if allowed.has(wish) { return :kept(copies[wish]) }
   if allowed.first() is some(first) { return :kept(copies[first]) }
-  if choice == some(:give_up) { return :hole(:given_up) }
+  if choice is some(:give_up) { return :hole(:given_up) }
   if copies.is_empty() { :hole(:no_copy) } else { :hole(:only_errors) }
 }
 
 // The positions of the copies that may be kept.
 pub fn candidates(copies: [Capture], choice: Choice?) -> List<Int> {
-  if choice == some(:give_up) { return [] }
+  if choice is some(:give_up) { return [] }
   if chosen_position(copies, choice) is some(position) { return [position] }
 
   has_good = copies.any(it => it.health == :good)
@@ -72,7 +75,7 @@ pub fn candidates(copies: [Capture], choice: Choice?) -> List<Int> {
 
 // A choice whose copy has since left the inventory no longer counts.
 pub fn is_settled(copies: [Capture], choice: Choice?) -> Bool {
-  choice == some(:give_up) or chosen_position(copies, choice) is not none
+  choice is some(:give_up) or chosen_position(copies, choice) is not none
 }
 
 fn chosen_position(copies: [Capture], choice: Choice?) -> Size? {

@@ -93,3 +93,8 @@ pub fn Plan.mixed_pages(self) -> List<Text> { @kept.filter(address => @is_mixed(
 pub fn Plan.kept_from(self, side: Side) -> Int {
   @kept.count(address => @outcomes[address].kept_copy()?.side == side)
 }
+
+// The other pages that this file is a piece of.
+pub fn Plan.pages_using(self, address: Str) -> List<Text> {
+  @kept.filter(page => page != address and (@pages.get(page)?.pieces.has(address) else false))
+}

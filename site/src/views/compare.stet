@@ -5,7 +5,7 @@ import extra/data_table { DataTable }
 import ../rules/capture { Capture, Side }
 import ../words
 import ../workspace
-import ./marks { HealthBadge, HoleMark, MixedBadge, SideMark }
+import ./marks { FileLink, HealthBadge, HoleMark, MixedBadge, SideMark }
 
 // An address may have been captured hundreds of times.
 const copies_shown = 3
@@ -37,7 +37,7 @@ pub view Compare() {
   <DataTable table={@table} label="Both crawls" class="compare">
     view cell(row, field) {
       match field {
-        "address" => <span class="address">{row.address}</span>
+        "address" => <FileLink address={row.address}/>
         "a" => <Copies address={row.address} side={:a}/>
         "b" => <Copies address={row.address} side={:b}/>
         "outcome" => <Merged address={row.address}/>

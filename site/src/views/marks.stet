@@ -1,4 +1,5 @@
 // The small marks that every part of the workbench shares.
+import ../navigation
 import ../rules/capture { Side }
 import ../rules/health { Health }
 
@@ -20,4 +21,18 @@ pub view HealthBadge(health: Health) {
 
 pub view MixedBadge() {
   <span class="badge mixed">"Mixed"</span>
+}
+
+pub view FileLink(address: Str) {
+  <button class="link address" on.click={navigation.open_file(address)}>{address}</button>
+}
+
+// A few addresses, and a count of the rest.
+pub view FileLinks(addresses: [Text], most: Int = 8) {
+  <span class="file-links">
+    for address in addresses[..min(most, addresses.size)] { <FileLink address={address}/> }
+    if addresses.size > most {
+      <span class="muted">"and {(addresses.size - most).with_commas()} more"</span>
+    }
+  </span>
 }

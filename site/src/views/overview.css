@@ -1,13 +1,4 @@
-.overview {
-  display: grid;
-  grid-template-columns: minmax(0, 1fr);
-  gap: 0.9rem;
-  padding: 1.1rem 1.25rem;
-  border: 1px solid var(--border);
-  border-radius: var(--radius);
-  background: var(--card);
-}
-
+.overview { display: grid; grid-template-columns: minmax(0, 1fr); gap: 0.8rem; }
 .top { display: flex; flex-wrap: wrap; align-items: center; justify-content: space-between; gap: 0.5rem 2rem; }
 h1 { margin: 0; font-size: 1.8rem; overflow-wrap: anywhere; }
 dl { display: flex; flex-wrap: wrap; gap: 0.5rem 2.25rem; margin: 0; }

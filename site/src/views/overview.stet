@@ -8,7 +8,7 @@ pub view Overview() {
   live unread_lines =
     workspace.inventory_of(:a).problems.size + workspace.inventory_of(:b).problems.size
 
-  <section class="overview">
+  <section class="overview panel">
     <div class="top">
       <h1>
         if workspace.crawls.home.is_empty() { "Your site" } else { {workspace.crawls.home} }

@@ -2,7 +2,8 @@
 .names, .column { display: grid; grid-template-rows: 1.25rem 1.25rem 2.5rem; gap: 3px; }
 .names { align-items: center; font-size: 0.8rem; white-space: nowrap; }
 .cloth { display: flex; flex: 1; gap: min(3px, 0.2%); min-width: 0; }
-.column { flex-basis: 0.55%; min-width: 0; }
+.column { flex-basis: 0.55%; min-width: 0; cursor: pointer; transition: translate 0.12s; }
+.column:hover { translate: 0 -3px; }
 
 i { position: relative; display: block; min-width: 0; border-radius: 3px; }
 i { background: color-mix(in srgb, var(--side) 30%, var(--card)); }

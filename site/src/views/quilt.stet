@@ -1,4 +1,6 @@
 // A picture of the merge, with a column for each address: what A has, what B has and what's kept.
+// A click on a column is a shortcut for the same address's button in the table.
+import ../navigation
 import ../rules/capture { Side }
 import ../rules/patches { Offer, Patch }
 import ../workspace
@@ -13,9 +15,15 @@ pub view Quilt() {
     <div class="names"><span>"Crawl A"</span><span>"Crawl B"</span><b>"Merged"</b></div>
     <div class="cloth">
       for patch in @columns {
-        <div class="column" style.flex-grow={patch.count} data-tip={describe(patch)}>
-          <Scrap side={:a} offer={patch.pattern.a} is_kept={patch.pattern.kept == some(:a)}/>
-          <Scrap side={:b} offer={patch.pattern.b} is_kept={patch.pattern.kept == some(:b)}/>
+        <div
+          class="column"
+          role="presentation"
+          style.flex-grow={patch.count}
+          data-tip={describe(patch)}
+          on.click={navigation.open_file(patch.address)}
+        >
+          <Scrap side={:a} offer={patch.pattern.a} is_kept={patch.pattern.kept is some(:a)}/>
+          <Scrap side={:b} offer={patch.pattern.b} is_kept={patch.pattern.kept is some(:b)}/>
           if patch.pattern.kept is some(side) {
             <i class="merged kept side-{side.name}" class.mixed={patch.pattern.is_mixed}></i>
           } else {
