@@ -54,7 +54,29 @@ fn take_on(puzzle: Puzzle, pages: [Int]) -> List<Int> {
     for (file, pick) in reverse search.steps { search.picks[file] = pick }
   }
 
+  for page in pages {
+    if not search.is_taken_on[page] { search.make_the_best_of(puzzle, page) }
+  }
+
   search.picks
+}
+
+// A page stays mixed, but the pieces that no other page has a claim to can still be close to it.
+fn Search.make_the_best_of(edit self, puzzle: Puzzle, page: Int) {
+  page_time = puzzle.files[page][@picks[page]].time
+  for piece in pieces_of(puzzle, @picks, page) {
+    if @users[piece.file].any(user => @is_taken_on[user]) { continue }
+    versions = puzzle.files[piece.file]
+    for pick, version in versions {
+      best = versions[@picks[piece.file]]
+      if (version.time - page_time).abs() < (best.time - page_time).abs() {
+        @picks[piece.file] = pick
+      }
+    }
+  }
+
+  for piece in pieces_of(puzzle, @picks, page) { @users[piece.file].add(page) }
+  @is_taken_on[page] = true
 }
 
 // Mends this page, and every page that's upset along the way. Returns false if one can't be.

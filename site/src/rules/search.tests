@@ -15,9 +15,15 @@ test "when pages pull both ways, the larger group wins, and a tie goes to the la
   expect solve(Puzzle { files: [shared, early, late], pages: [1, 2], limit: 10 })[0] == 0
 }
 
-test "a page that can't be mended moves nothing" {
-  files = [file([0], embeds: [1, 2]), file([91, 1]), file([92])]
-  expect solve(Puzzle { files, pages: [0], limit: 10 }) == [0, 0, 0]
+test "a page that can't be mended draws its own pieces close, and moves no other page's" {
+  files = [
+    file([0], embeds: [2, 3, 4]),
+    file([90, 0], embeds: [2]),
+    file([91, 1]),
+    file([91, 1]),
+    file([92]),
+  ]
+  expect solve(Puzzle { files, pages: [0, 1], limit: 10 }) == [0, 0, 0, 1, 0]
 }
 
 test "an earlier stylesheet is taken if it does without a late picture" {
