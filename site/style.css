@@ -56,3 +56,30 @@ button.link.address {
 }
 
 .panel, dialog { --row-background: var(--card); }
+
+/* A list to choose from, beside the thing that's chosen. */
+.browse { display: grid; grid-template-columns: 17rem minmax(0, 1fr); align-items: start; gap: 1.75rem; }
+.index { max-height: 34rem; overflow-y: auto; }
+
+.index button {
+  display: grid;
+  justify-content: stretch;
+  justify-items: start;
+  gap: 0.1rem;
+  width: 100%;
+  padding: 0.45rem 0.7rem;
+  border-radius: 6px;
+  outline-offset: -2px;
+  text-align: start;
+  white-space: normal;
+}
+
+.index button:hover, .index [aria-current="true"] { background: var(--paper); }
+.index [aria-current="true"] { box-shadow: inset 3px 0 var(--foreground); }
+.index small { color: var(--muted-foreground); }
+
+@media (width < 50rem) {
+  .browse { grid-template-columns: minmax(0, 1fr); gap: 1rem; }
+  .index { max-height: 11.5rem; border-bottom: 1px solid var(--border); }
+  .panel { padding-inline: 0.75rem; }
+}

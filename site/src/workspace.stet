@@ -3,6 +3,7 @@ import storage
 import extra/undo
 import ./rules/capture { Side }
 import ./rules/decisions { Decisions }
+import ./rules/doubts
 import ./rules/inventory { Inventory }
 import ./rules/merge { Choice }
 import ./rules/plan as planning
@@ -44,6 +45,7 @@ live verdicts = @decided.verdicts
 pub live files = site.survey(@crawls, @verdicts)
 pub live plan = planning.make(@files, @decided.choices, @decided.limit(), @decided.era)
 pub live mixed_pages = @plan.mixed_pages()
+pub live open_doubts = doubts.find(@files, @decided.choices, @plan, @decided.limit())
 
 live unread = Set.of(@crawls.unread)
 

@@ -8,26 +8,41 @@ import ./site { Files }
 // Which copy to keep where several would do.
 pub type Era = later | earlier
 
-pub fn wishes(files: Files, choices: Choices, limit: Limit, era: Era) -> Wishes {
-  addresses = files.keys()
-  numbers = Map.of(List.filled_by(addresses.size, i => Int(i)), i => (addresses[i], i))
-  var puzzle = Puzzle { files: [], pages: [], limit: limit.ms() }
-  var positions = List<List<Int>>()
-  for number, address in addresses {
-    copies = files[address]
-    allowed = merge.candidates(copies, choices.get(address))
-      .sorted_by(position => -time_for(copies[position], era))
-    puzzle.files.push(allowed.map(position => version_of(copies[position], numbers, era)))
-    if allowed.any(position => copies[position].is_page()) { puzzle.pages.push(number) }
-    positions.push(allowed)
-  }
+// `positions` says where each of the puzzle's versions is among its address's copies.
+type Posed { puzzle: Puzzle, positions: List<List<Int>> }
 
+pub fn wishes(files: Files, choices: Choices, limit: Limit, era: Era) -> Wishes {
+  posed = pose(files, choices, limit, era)
+
+  // The order ignores the choices. If it didn't, accepting one proposal could change the others.
+  usual = search.best_order(pose(files, Choices(), limit, era).puzzle)
+  ranks = Map.of(List.filled_by(usual.size, i => i), i => (usual[i], i))
+  order = posed.puzzle.pages.sorted_by(page => ranks.get(page) else usual.size)
+
+  addresses = files.keys()
   var wished = Wishes()
-  for number, pick in search.solve(puzzle) {
-    if positions[number].get(pick) is some(position) { wished[addresses[number]] = position }
+  for number, pick in search.solve(posed.puzzle, order) {
+    if posed.positions[number].get(pick) is some(position) { wished[addresses[number]] = position }
   }
 
   wished
+}
+
+fn pose(files: Files, choices: Choices, limit: Limit, era: Era) -> Posed {
+  var numbers = Map<Text, Int>()
+  for address, _ in files { numbers[address] = numbers.size }
+
+  var puzzle = Puzzle { files: [], pages: [], limit: limit.ms() }
+  var positions = List<List<Int>>()
+  for address, copies in files {
+    allowed = merge.candidates(copies, choices.get(address))
+      .sorted_by(position => -time_for(copies[position], era))
+    puzzle.files.push(allowed.map(position => version_of(copies[position], numbers, era)))
+    if allowed.any(position => copies[position].is_page()) { puzzle.pages.push(numbers[address]) }
+    positions.push(allowed)
+  }
+
+  Posed { puzzle, positions }
 }
 
 fn version_of(it: Capture, numbers: Map<Text, Int>, era: Era) -> Version {

@@ -23,22 +23,23 @@ type Search {
   last_blocker: Int = -1,
 }
 
-// Returns which version of each file to keep.
-pub fn solve(puzzle: Puzzle) -> List<Int> {
+// Pages that are taken on early get their way. This tries it from both ends, and returns the
+// order that leaves fewer mixed.
+pub fn best_order(puzzle: Puzzle) -> List<Int> {
   latest = List.filled(puzzle.files.size, 0)
-  if mixed_count(puzzle, latest) == 0 { return latest }
-
-  // Pages that are taken on early get their way, so this tries it from both ends.
   whole_first = puzzle.pages.sorted_by(page => {
     (earliest, last) = span(puzzle, latest, pieces_of(puzzle, latest, page))
     (last - earliest > puzzle.limit, -earliest)
   })
 
-  (one, other) = (take_on(puzzle, whole_first), take_on(puzzle, whole_first.reversed()))
-  if mixed_count(puzzle, other) < mixed_count(puzzle, one) { other } else { one }
+  whole_last = whole_first.reversed()
+  mixed = mixed_count(puzzle, solve(puzzle, whole_first))
+  if mixed > 0 and mixed_count(puzzle, solve(puzzle, whole_last)) < mixed { return whole_last }
+  whole_first
 }
 
-fn take_on(puzzle: Puzzle, pages: [Int]) -> List<Int> {
+// Returns which version of each file to keep, taking on the pages in this order.
+pub fn solve(puzzle: Puzzle, pages: [Int]) -> List<Int> {
   count = puzzle.files.size
   var search = Search {
     picks: List.filled(count, 0),

@@ -2,17 +2,19 @@ fn file(times: [Int], embeds: List<Int> = []) -> List<Version> {
   times.map(time => Version { time, embeds })
 }
 
+fn best(puzzle: Puzzle) -> List<Int> { solve(puzzle, best_order(puzzle)) }
+
 test "an old page draws a shared file back, and the other pages follow" {
   files = [file([0], embeds: [2]), file([90, 1], embeds: [2]), file([91, 2]), file([92, 3])]
-  expect solve(Puzzle { files, pages: [0, 1], limit: 10 }) == [0, 1, 1, 0]
+  expect best(Puzzle { files, pages: [0, 1], limit: 10 }) == [0, 1, 1, 0]
 }
 
 test "when pages pull both ways, the larger group wins, and a tie goes to the later" {
   (early, late) = (file([0], embeds: [0]), file([90], embeds: [0]))
   shared = file([91, 1])
-  expect solve(Puzzle { files: [shared, early, early, late], pages: [1, 2, 3], limit: 10 })[0] == 1
-  expect solve(Puzzle { files: [shared, early, late, late], pages: [1, 2, 3], limit: 10 })[0] == 0
-  expect solve(Puzzle { files: [shared, early, late], pages: [1, 2], limit: 10 })[0] == 0
+  expect best(Puzzle { files: [shared, early, early, late], pages: [1, 2, 3], limit: 10 })[0] == 1
+  expect best(Puzzle { files: [shared, early, late, late], pages: [1, 2, 3], limit: 10 })[0] == 0
+  expect best(Puzzle { files: [shared, early, late], pages: [1, 2], limit: 10 })[0] == 0
 }
 
 test "a page that can't be mended draws its own pieces close, and moves no other page's" {
@@ -23,13 +25,13 @@ test "a page that can't be mended draws its own pieces close, and moves no other
     file([91, 1]),
     file([92]),
   ]
-  expect solve(Puzzle { files, pages: [0, 1], limit: 10 }) == [0, 0, 0, 1, 0]
+  expect best(Puzzle { files, pages: [0, 1], limit: 10 }) == [0, 0, 0, 1, 0]
 }
 
 test "an earlier stylesheet is taken if it does without a late picture" {
   styles: List<Version> = [Version { time: 5, embeds: [2] }, Version { time: 1, embeds: [] }]
   files = [file([0], embeds: [1]), styles, file([90])]
-  expect solve(Puzzle { files, pages: [0], limit: 10 }) == [0, 1, 0]
+  expect best(Puzzle { files, pages: [0], limit: 10 }) == [0, 1, 0]
 }
 
 type Day = Int where 0 <= it <= 9
@@ -59,7 +61,7 @@ fn every_way_to_pick(puzzle: Puzzle) -> List<List<Int>> {
 
 test "if some choice leaves no page mixed, the latest such is found" (sketches: [Sketch; 5]) {
   puzzle = puzzle_of(sketches, false)
-  found = solve(puzzle)
+  found = best(puzzle)
   for way in every_way_to_pick(puzzle) {
     if mixed_count(puzzle, way) > 0 { continue }
     expect mixed_count(puzzle, found) == 0
@@ -69,5 +71,18 @@ test "if some choice leaves no page mixed, the latest such is found" (sketches: 
 
 test "it never does worse than taking every latest copy" (sketches: [Sketch; 5]) {
   puzzle = puzzle_of(sketches, true)
-  expect mixed_count(puzzle, solve(puzzle)) <= mixed_count(puzzle, [0, 0, 0, 0, 0])
+  expect mixed_count(puzzle, best(puzzle)) <= mixed_count(puzzle, [0, 0, 0, 0, 0])
+}
+
+test "fixing a file at the version that was found moves no other" (
+  sketches: [Sketch; 5],
+  slot: Slot,
+) {
+  var puzzle = puzzle_of(sketches, false)
+  order = best_order(puzzle)
+  var found = solve(puzzle, order)
+  version = copy (puzzle.files[slot].get(found[slot]) else return)
+  puzzle.files[slot] = [version]
+  found[slot] = 0
+  expect solve(puzzle, order) == found
 }

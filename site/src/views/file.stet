@@ -26,15 +26,17 @@ pub view FileDialog(address: Str) {
   </dialog.Dialog>
 }
 
-// `children` go between the heading and the copies.
-pub view FileCase(address: Str, children: view(), on.settle) {
+// `children` go between the heading and the copies. With `takes_focus`, Enter accepts the proposal.
+pub view FileCase(address: Str, takes_focus: Bool = false, children: view(), on.settle) {
   live copies = workspace.files.get(address) else []
   live choice = workspace.decided.choices.get(address)
   live is_settled = merge.is_settled(@copies, @choice)
   live users = workspace.plan.pages_using(address)
   live kept = workspace.plan.outcomes.get(address)?.kept_copy()
 
-  fn settle(chosen: merge.Choice) {
+  fn settle(chosen: merge.Choice, click: PointerEvent) {
+    // The first click may have brought up the next doubt, which a second mustn't settle unseen.
+    if click.click_count > 1 { return }
     workspace.choose(address, chosen)
     on.settle()
   }
@@ -59,16 +61,17 @@ pub view FileCase(address: Str, children: view(), on.settle) {
           is_kept={@kept == it}
           is_settled={@is_settled}
           has_forecast={@copies.size <= most_forecasts}
-          on.keep={settle(:keep(merge.id_of(it)))}
+          takes_focus={takes_focus}
+          on.keep={settle(:keep(merge.id_of(it)), value)}
         />
       }
     </div>
     if not @users.is_empty() {
-      <p class="users">"Part of " <FileLinks addresses={@users}/></p>
+      <p class="users">"Part of " <FileLinks addresses={@users} most={5}/></p>
     }
     <div class="row">
       if not @copies.is_empty() and @choice is not some(:give_up) {
-        <button on.click={settle(:give_up)}>"Leave a hole"</button>
+        <button on.click={settle(:give_up, event)}>"Leave a hole"</button>
       }
       if @is_settled {
         <button on.click={workspace.forget_choice(address)}>"Go back to the proposal"</button>
@@ -77,7 +80,14 @@ pub view FileCase(address: Str, children: view(), on.settle) {
   </div>
 }
 
-view CopyCard(capture: Capture, is_kept: Bool, is_settled: Bool, has_forecast: Bool, on.keep) {
+view CopyCard(
+  capture: Capture,
+  is_kept: Bool,
+  is_settled: Bool,
+  has_forecast: Bool,
+  takes_focus: Bool,
+  on.keep: PointerEvent,
+) {
   live entry = capture.entry
   live name = "{capture.side.letter}'s copy of {words.day_and_time(@entry.time)}"
 
@@ -104,7 +114,12 @@ view CopyCard(capture: Capture, is_kept: Bool, is_settled: Bool, has_forecast: B
       if is_kept and is_settled {
         <strong><Icon name={icons.check}/>" Kept by you"</strong>
       } else {
-        <button class.primary={is_kept} aria-label="Keep {@name}" on.click={on.keep()}>
+        <button
+          class.primary={is_kept}
+          aria-label="Keep {@name}"
+          autofocus={takes_focus and is_kept}
+          on.click={on.keep(event)}
+        >
           if is_kept { "Keep this, as proposed" } else { "Keep this instead" }
         </button>
       }

@@ -22,3 +22,5 @@ pub fn set_limit(tab: BrowserTab, amount: Str) {
   tab.type("Limit", amount)
   tab.press("enter")
 }
+
+pub fn show(tab: BrowserTab, section: Str) { tab.click(css("[role=tab]", showing: section)) }

@@ -1,13 +1,37 @@
 // Where the merge is looked over and settled.
-import ../navigation
+import widgets/tabs
+import ../navigation { Section }
 import ../workspace
 import ./compare { Compare }
 import ./file { FileDialog }
 import ./overview { Overview }
+import ./settle { Settle }
 
 pub view Workbench() {
   <Overview/>
-  <div class="panel"><Compare/></div>
+  <div class="panel">
+    <tabs.Tabs
+      id="work"
+      class="sections"
+      aria-label="Sections"
+      items={Section.all}
+      selected={navigation.section}
+      on.select={navigation.show(value)}
+    >
+      view label(section) {
+        {section.title}
+        if section == :doubts and not workspace.open_doubts.is_empty() {
+          " " <span class="badge warning">{workspace.open_doubts.size.with_commas()}</span>
+        }
+      }
+    </tabs.Tabs>
+    <tabs.Panel id="work" class="section">
+      match navigation.section {
+        :compare => <Compare/>
+        :doubts => <Settle/>
+      }
+    </tabs.Panel>
+  </div>
   if navigation.opened is some(address) and workspace.files.has(address) {
     <FileDialog address={address}/>
   }

@@ -1,0 +1,53 @@
+import test_tabs { BrowserTab, css }
+import ./helpers { figures, open_example, set_limit, show }
+
+with test_tabs
+
+const proposed = css(".copy-card.kept button.primary")
+
+fn listed(tab: BrowserTab) -> List<Text> { tab.texts(css(".index .address")) }
+
+test "the example has one doubt of each kind" {
+  tab = open_example()
+  show(tab, "Doubts")
+  expect listed(tab) == ["/style.css", "/links.html", "/visit.html", "/keepers/macrae.jpg"]
+  expect tab.texts(css(".index small")) == [
+    "Pages want different copies",
+    "Is this real content?",
+    "Two versions, close in time",
+    "A suspect copy was passed over",
+  ]
+  expect tab.texts(css("[role=tab][aria-selected=true]")) == ["Doubts 4"]
+}
+
+test "two versions are only a close call within the limit" {
+  tab = open_example()
+  show(tab, "Doubts")
+  set_limit(tab, "21")
+  expect listed(tab).has("/visit.html")
+  set_limit(tab, "20")
+  expect not listed(tab).has("/visit.html")
+}
+
+test "settling a doubt brings up the next, and Enter accepts its proposal" {
+  tab = open_example()
+  before = figures(tab)
+  show(tab, "Doubts")
+  tab.click(css(".index button", showing: "/visit.html"))
+  tab.click(proposed)
+  for address in ["/keepers/macrae.jpg", "/style.css", "/links.html"] {
+    expect tab.texts(css(".case h2")) == [address]
+    tab.press("enter")
+  }
+
+  expect tab.is_visible("Nothing is left to settle") and figures(tab) == before
+  tab.click("Undo")
+  expect listed(tab) == ["/links.html"]
+}
+
+test "a double click settles only the doubt that was seen" {
+  tab = open_example()
+  show(tab, "Doubts")
+  tab.double_click("Leave a hole")
+  expect figures(tab)[1] == "5 of 32 addresses" and listed(tab).size == 3
+}

@@ -1,0 +1,2 @@
+.panel { padding-top: 0.4rem; }
+.section { min-height: 24rem; padding-top: 1rem; }
