@@ -3,6 +3,7 @@
 pub table Section | title: Str {
   compare         | "Side by side"
   doubts          | "Doubts"
+  pages           | "Pages"
 }
 
 pub var section = Section.compare

@@ -16,6 +16,21 @@ pub fn period(first: Moment, last: Moment) -> Text {
   if day(first) == day(last) { day(first) } else { "{day(first)} to {day(last)}" }
 }
 
+const units: List<(Duration, Text)> = [(24h, "day"), (1h, "hour"), (1m, "minute"), (1s, "second")]
+
+// Two units are given, so that a page just over a limit of 30 days doesn't read as "30 days".
+pub fn length(duration: Duration) -> Text {
+  var left = duration.ms()
+  var parts = List<Text>()
+  for (unit, name) in units {
+    count = left / unit.ms()
+    left %= unit.ms()
+    if count > 0 and parts.size < 2 { parts.push(count.with_noun(name, "{name}s")) }
+  }
+
+  if parts.is_empty() { "a second" } else { parts.join(" ") }
+}
+
 // Names one page, and counts several.
 pub fn pages(addresses: [Text]) -> Text {
   if addresses.size == 1 { addresses[0] } else { addresses.size.with_noun("page", "pages") }
@@ -45,3 +60,6 @@ test "a time is written in UTC" {
   expect period(moment, moment + 1h) == "2 Mar 2004"
   expect period(moment, moment + 24h) == "2 Mar 2004 to 3 Mar 2004"
 }
+
+expect length(720h + 5s) == "30 days 5 seconds"
+expect length(25h + 61s) == "1 day 1 hour"

@@ -98,3 +98,8 @@ pub fn Plan.kept_from(self, side: Side) -> Int {
 pub fn Plan.pages_using(self, address: Str) -> List<Text> {
   @kept.filter(page => page != address and (@pages.get(page)?.pieces.has(address) else false))
 }
+
+pub fn Plan.missing_pieces(self, page: Str) -> Int {
+  assembled = @pages.get(page) else return 0
+  assembled.pieces.count(piece => @outcomes.get(piece) is some(:hole(_)))
+}

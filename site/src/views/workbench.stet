@@ -5,6 +5,7 @@ import ../workspace
 import ./compare { Compare }
 import ./file { FileDialog }
 import ./overview { Overview }
+import ./pages { Pages }
 import ./settle { Settle }
 
 pub view Workbench() {
@@ -23,12 +24,16 @@ pub view Workbench() {
         if section == :doubts and not workspace.open_doubts.is_empty() {
           " " <span class="badge warning">{workspace.open_doubts.size.with_commas()}</span>
         }
+        if section == :pages and not workspace.mixed_pages.is_empty() {
+          " " <span class="badge mixed">"{workspace.mixed_pages.size.with_commas()} mixed"</span>
+        }
       }
     </tabs.Tabs>
     <tabs.Panel id="work" class="section">
       match navigation.section {
         :compare => <Compare/>
         :doubts => <Settle/>
+        :pages => <Pages/>
       }
     </tabs.Panel>
   </div>
