@@ -4,6 +4,7 @@ pub table Section | title: Str {
   compare         | "Side by side"
   doubts          | "Doubts"
   pages           | "Pages"
+  errors          | "Error pages"
 }
 
 pub var section = Section.compare

@@ -8,6 +8,7 @@ import ./rules/inventory { Inventory }
 import ./rules/merge { Choice }
 import ./rules/plan as planning
 import ./rules/reasons { Reason }
+import ./rules/recognize { Verdict }
 import ./rules/site
 
 const example_a: Str = embed "example/a.csv"
@@ -65,6 +66,12 @@ pub fn decide(change: fn(edit Decisions)) {
 pub fn choose(address: Str, choice: Choice) { decide(it => it.choices[address] = choice) }
 
 pub fn forget_choice(address: Str) { decide(it => _ = it.choices.swap_remove(address)) }
+
+pub fn pass_verdict(content: Str, verdict: Verdict) {
+  decide(it => it.pass_verdict(content, verdict))
+}
+
+pub fn forget_verdict(content: Str) { decide(it => _ = it.verdicts.swap_remove(content)) }
 
 pub live can_undo = @history.can_undo()
 pub live can_redo = @history.can_redo()

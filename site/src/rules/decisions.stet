@@ -3,7 +3,7 @@ import json { Json }
 import ./assembly { Limit }
 import ./merge { Choices }
 import ./propose { Era }
-import ./recognize { Verdicts }
+import ./recognize { Verdict, Verdicts }
 
 pub table Unit | length: Duration | singular: Str {
   minutes      | 1m               | "minute"
@@ -26,6 +26,14 @@ pub Decisions is Json
 pub fn Decisions.limit(self) -> Limit { @unit.length * @amount }
 
 pub fn Decisions.limit_in_words(self) -> Text { @amount.with_noun(@unit.singular, @unit.name) }
+
+// A copy that was kept by hand is let go once the volunteer calls it an error page.
+pub fn Decisions.pass_verdict(edit self, content: Str, verdict: Verdict) {
+  @verdicts[content] = verdict
+  if verdict == :error {
+    @choices.retain((_, choice) => not (choice is :keep(id) and id.content == content))
+  }
+}
 
 expect Decisions {}.limit() == 720h
 expect Decisions { amount: 90, unit: :minutes }.limit() == 1.5h

@@ -35,8 +35,7 @@ pub view FileCase(address: Str, takes_focus: Bool = false, children: view(), on.
   live kept = workspace.plan.outcomes.get(address)?.kept_copy()
 
   fn settle(chosen: merge.Choice, click: PointerEvent) {
-    // The first click may have brought up the next doubt, which a second mustn't settle unseen.
-    if click.click_count > 1 { return }
+    if is_repeat(click) { return }
     workspace.choose(address, chosen)
     on.settle()
   }
@@ -91,6 +90,10 @@ view CopyCard(
   live entry = capture.entry
   live name = "{capture.side.letter}'s copy of {words.day_and_time(@entry.time)}"
 
+  fn mark_as_error(click: PointerEvent) {
+    if not is_repeat(click) { workspace.pass_verdict(capture.content, :error) }
+  }
+
   <article class="copy-card side-{capture.side.name}" class.kept={is_kept} aria-label={@name}>
     <h3>
       <SideMark side={capture.side}/>
@@ -123,6 +126,15 @@ view CopyCard(
           if is_kept { "Keep this, as proposed" } else { "Keep this instead" }
         </button>
       }
+      if not capture.health.is_error() {
+        <button
+          class="ghost small"
+          aria-label="Mark {@name} as an error page"
+          on.click={mark_as_error(event)}
+        >
+          "It's an error page"
+        </button>
+      }
     </footer>
   </article>
 }
@@ -148,3 +160,6 @@ view Outlook(capture: Capture) {
     }
   </ul>
 }
+
+// A first click may have brought up the next doubt, which a second mustn't settle unseen.
+fn is_repeat(click: PointerEvent) -> Bool { click.click_count > 1 }

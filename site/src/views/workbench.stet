@@ -3,6 +3,7 @@ import widgets/tabs
 import ../navigation { Section }
 import ../workspace
 import ./compare { Compare }
+import ./errors { ErrorPages }
 import ./file { FileDialog }
 import ./overview { Overview }
 import ./pages { Pages }
@@ -34,6 +35,7 @@ pub view Workbench() {
         :compare => <Compare/>
         :doubts => <Settle/>
         :pages => <Pages/>
+        :errors => <ErrorPages/>
       }
     </tabs.Panel>
   </div>
