@@ -15,7 +15,7 @@
   --gap-line: light-dark(#988e7e, #7d756a);
 }
 
-body { background: var(--paper); }
+html, body { background: var(--paper); }
 .side-a { --side: var(--crawl-a); }
 .side-b { --side: var(--crawl-b); }
 .side-a, .side-b { --side-wash: color-mix(in srgb, var(--side) 11%, var(--card)); }

@@ -5,6 +5,7 @@ pub table Section | title: Str {
   doubts          | "Doubts"
   pages           | "Pages"
   errors          | "Error pages"
+  result          | "Result"
 }
 
 pub var section = Section.compare

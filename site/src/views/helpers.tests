@@ -1,5 +1,6 @@
+import csv
 import json
-import test_tabs { BrowserTab, css, open_blank_tab }
+import test_tabs { BrowserTab, css, open_blank_tab, wait }
 
 const example_a: Str = embed "../example/a.csv"
 const example_b: Str = embed "../example/b.csv"
@@ -24,3 +25,11 @@ pub fn set_limit(tab: BrowserTab, amount: Str) {
 }
 
 pub fn show(tab: BrowserTab, section: Str) { tab.click(css("[role=tab]", showing: section)) }
+
+// The rows of the file that a button downloads, below its headings.
+pub fn downloaded(tab: BrowserTab, button: Str) -> List<List<Text>> {
+  tab.click(button)
+  wait(1s)
+  file = tab.downloads().last() else panic("nothing was downloaded")
+  csv.rows(file.text(), ',')[1..]
+}

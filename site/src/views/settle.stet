@@ -1,5 +1,6 @@
 // The doubtful cases, one at a time.
 import icons { Icon }
+import ../navigation
 import ../rules/doubts { Question }
 import ../workspace
 import ./file { FileCase }
@@ -34,6 +35,7 @@ pub view Settle() {
       <Icon name={icons.check_check}/>
       <h2>"Nothing is left to settle"</h2>
       <p>"You can still overrule any proposal by opening its address."</p>
+      <button class="primary" on.click={navigation.show(:result)}>"See the result"</button>
     </div>
   }
 }

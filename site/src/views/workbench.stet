@@ -7,6 +7,7 @@ import ./errors { ErrorPages }
 import ./file { FileDialog }
 import ./overview { Overview }
 import ./pages { Pages }
+import ./result { Result }
 import ./settle { Settle }
 
 pub view Workbench() {
@@ -36,6 +37,7 @@ pub view Workbench() {
         :doubts => <Settle/>
         :pages => <Pages/>
         :errors => <ErrorPages/>
+        :result => <Result/>
       }
     </tabs.Panel>
   </div>

@@ -1,0 +1,57 @@
+import test_tabs { css, in_row }
+import ./helpers { downloaded, open_example, open_with, show }
+
+with test_tabs
+
+test "the holes are listed with their reasons, those that pages need first" {
+  tab = open_example()
+  show(tab, "Result")
+  expect tab.texts(css(".holes td:first-child button"))
+    == ["/keepers/log-1911.jpg", "//hits.example/count.gif", "/guestbook.html", "/newsletter.pdf"]
+  expect tab.texts(css(".holes .file-links button")) == ["/keepers/logbook.html"]
+  expect tab.attribute(in_row("/keepers/log-1911.jpg", "Wayback Machine"), "href")
+    == "https://web.archive.org/web/20040324/http://skerry.example/keepers/log-1911.jpg"
+  expect downloaded(tab, "Download the list of holes").map(row => row.join(",")) == [
+    "http://hits.example/count.gif,Never captured,,",
+    "http://skerry.example/guestbook.html,Only error pages,,",
+    "http://skerry.example/keepers/log-1911.jpg,Never captured,2004-03-24T03:11:52Z,"
+      + "http://skerry.example/keepers/logbook.html",
+    "http://skerry.example/newsletter.pdf,Named on an unreadable line,,",
+  ]
+}
+
+test "the merged inventory says where each file is from, and marks the pages" {
+  tab = open_example()
+  show(tab, "Result")
+  expect tab.texts(css(".inventory tbody tr:nth-child(2) td"))
+    == ["/ferry.html", "B", "10 May 2004, 02:44", "3.9 kB", "a61c5d92", "mixed"]
+
+  rows = downloaded(tab, "Download the merged inventory")
+  expect rows.size == 28
+  expect rows[1].join(",")
+    == "http://skerry.example/ferry.html,2004-05-10T02:44:10Z,3877,A61C5D92,"
+      + "http://skerry.example/img/ferry-map.gif,mixed,B,11,https://skerry.example/ferry.html,200,"
+      + "Ferry times,"
+  expect rows
+      .filter(row => row[5] != "")
+      .map(row => "{row[0].replace("http://skerry.example", "")} {row[5]}")
+    == [
+      "/ferry.html mixed", "/gallery/ mixed", "/keepers/logbook.html incomplete",
+      "/lens.html mixed",
+      "/links.html suspect", "/wrecks.html mixed",
+    ]
+}
+
+test "the result points to the doubts that are still open" {
+  tab = open_example()
+  show(tab, "Result")
+  tab.click("Settle 4 doubts")
+  expect tab.texts(css(".case h2")) == ["/style.css"]
+}
+
+test "a merge with no holes says so" {
+  tab = open_with("/a.pdf,2004-03-06,10,aa", "/b.pdf,2004-03-06,10,bb")
+  show(tab, "Result")
+  expect tab.is_visible("There are none. Every address has a copy.")
+  expect tab.count(css(".pending")) == 0
+}
