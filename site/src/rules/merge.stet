@@ -3,12 +3,12 @@
 import ./capture { Capture, Side }
 import ./site { Files }
 
-// A choice names its copy by what it is, and not by its line, so that it survives an edit.
+// A copy is named by what it is, and not by its line, so that a choice survives an edit.
 pub data CopyId { side: Side, time: Moment, content: Text }
 
-// Test an optional choice with `is`. In a page, Stet 56 compiles `choice == some(:give_up)` to a
-// test that any choice passes.
-pub type Choice = keep(CopyId) | give_up
+// Giving up names one of the copies too. A choice lapses when its copy leaves the inventory, so it
+// can't carry over to another site that has the same address.
+pub type Choice = keep(CopyId) | give_up(CopyId)
 pub type Choices = Map<Text, Choice>
 
 pub type Gap = no_copy | only_errors | given_up
@@ -36,7 +36,10 @@ pub fn merge(files: Files, choices: Choices, wishes: Wishes) -> Outcomes {
 
 // What the volunteer can count on at one address.
 pub spec fn is_fair(outcome: Outcome, copies: [Capture], choice: Choice?) -> Bool {
-  if choice is some(:give_up) { return outcome == :hole(:given_up) }
+  if choice is some(:give_up(id)) and any it in copies { id_of(it) == id } {
+    return outcome == :hole(:given_up)
+  }
+
   if choice is some(:keep(id)) and any it in copies { id_of(it) == id } {
     return outcome is :kept(kept) and copies.has(kept) and id_of(kept) == id
   }
@@ -58,13 +61,13 @@ fn decide(copies: [Capture], choice: Choice?, wish: Int) -> Outcome {
   allowed = candidates(copies, choice)
   if allowed.has(wish) { return :kept(copies[wish]) }
   if allowed.first() is some(first) { return :kept(copies[first]) }
-  if choice is some(:give_up) { return :hole(:given_up) }
+  if is_given_up(copies, choice) { return :hole(:given_up) }
   if copies.is_empty() { :hole(:no_copy) } else { :hole(:only_errors) }
 }
 
 // The positions of the copies that may be kept.
 pub fn candidates(copies: [Capture], choice: Choice?) -> List<Int> {
-  if choice is some(:give_up) { return [] }
+  if is_given_up(copies, choice) { return [] }
   if chosen_position(copies, choice) is some(position) { return [position] }
 
   has_good = copies.any(it => it.health == :good)
@@ -73,9 +76,12 @@ pub fn candidates(copies: [Capture], choice: Choice?) -> List<Int> {
   })
 }
 
-// A choice whose copy has since left the inventory no longer counts.
 pub fn is_settled(copies: [Capture], choice: Choice?) -> Bool {
-  choice is some(:give_up) or chosen_position(copies, choice) is not none
+  is_given_up(copies, choice) or chosen_position(copies, choice) is not none
+}
+
+pub fn is_given_up(copies: [Capture], choice: Choice?) -> Bool {
+  choice is some(:give_up(id)) and copies.any(it => id_of(it) == id)
 }
 
 fn chosen_position(copies: [Capture], choice: Choice?) -> Size? {

@@ -19,7 +19,7 @@ test "a wish chooses among good copies" {
 
 test "the volunteer may keep an error page, or give up a good copy" {
   expect decide([good(), error()], some(:keep(id_of(error()))), 0) == :kept(error())
-  expect decide([good()], some(:give_up), 0) == :hole(:given_up)
+  expect decide([good()], some(:give_up(id_of(good()))), 0) == :hole(:given_up)
 }
 
 test "a choice of a copy that's gone doesn't pass to the one in its place" {

@@ -69,8 +69,8 @@ pub view FileCase(address: Str, takes_focus: Bool = false, children: view(), on.
       <p class="users">"Part of " <FileLinks addresses={@users} most={5}/></p>
     }
     <div class="row">
-      if not @copies.is_empty() and @choice is not some(:give_up) {
-        <button on.click={settle(:give_up, event)}>"Leave a hole"</button>
+      if @copies.first() is some(first) and not merge.is_given_up(@copies, @choice) {
+        <button on.click={settle(:give_up(merge.id_of(first)), event)}>"Leave a hole"</button>
       }
       if @is_settled {
         <button on.click={workspace.forget_choice(address)}>"Go back to the proposal"</button>

@@ -76,3 +76,15 @@ test "two tabs add to each other's decisions, and Undo can't erase the other's" 
   expect figures(tab)[1] == "6 of 32 addresses" and figures(other) == figures(tab)
   expect tab.is_disabled("Undo") and not other.is_disabled("Undo")
 }
+
+test "a hole that was left in one site isn't left in the next one that's pasted" {
+  tab = open_example()
+  tab.click(style_column)
+  tab.click("Leave a hole")
+  tab.click("Close")
+  tab.click("Inventories")
+  tab.type("Inventory of crawl A", "/style.css,2011-03-01,10,aa")
+  tab.type("Inventory of crawl B", "/,2011-03-01,10,bb,style.css")
+  tab.click("Patch them together")
+  expect figures(tab) == ["2 (1 from A, 1 from B)", "0 of 2 addresses", "0 of 1 page"]
+}
