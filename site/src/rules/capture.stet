@@ -71,10 +71,31 @@ fn embeds_by_version(entries: [Entry], home: Str, listed: Set<Text>) -> Map<Vers
   for entry in entries {
     base = address.spell(entry.address, home)
     edit named = embeds.get_or_insert((base, content_of(entry)), Set())
-    for reference in entry.embeds { named.add(locate(reference, base, home, listed)) }
+    for piece in locate_all(entry.embeds, base, home, listed) { named.add(piece) }
   }
 
   embeds
+}
+
+const most_words_in_a_name = 5
+
+// Spaces part the references, so "my photo.jpg" arrives as two. They're joined if that's listed.
+fn locate_all(words: [Text], base: Str, home: Str, listed: Set<Text>) -> List<Text> {
+  var found = List<Text>()
+  var at = 0
+  while at < words.size {
+    var located = locate(words[at], base, home, listed), next = at + 1
+    for end in at + 2..=min(at + most_words_in_a_name, words.size) {
+      if listed.has(located) { break }
+      joined = locate(words[at..end].join(" "), base, home, listed)
+      if listed.has(joined) { (located, next) = (joined, end) }
+    }
+
+    found.push(located)
+    at = next
+  }
+
+  found
 }
 
 // A reference is read as a browser would read it. If that finds nothing, the inventory may have
@@ -96,7 +117,7 @@ fn unread_addresses(inventory: Inventory, home: Str, listed: Set<Text>) -> List<
   var addresses = List<Text>()
   for problem in inventory.problems {
     base = address.spell(problem.address else continue, home)
-    addresses.extend(problem.embeds.map(reference => locate(reference, base, home, listed)))
+    addresses.extend(locate_all(problem.embeds, base, home, listed))
     addresses.push(base)
   }
 

@@ -1,5 +1,6 @@
 // Works out which cell of an inventory's line is which.
 import csv
+import time
 import ./capture_time
 
 pub table Column | headings: Str {
@@ -68,6 +69,14 @@ pub fn Layout.cells(self, line: Str) -> Map<Column, Text> {
   cells
 }
 
+// If embedded files aren't last, extra cells may be some of them, which mustn't go unnoticed.
+pub fn Layout.overflows(self, line: Str) -> Bool {
+  at = @columns.find_where(column => column is some(:embeds)) else return false
+  if at == @columns.size - 1 { return false }
+  parts = split(line, @separator)
+  parts.size > @columns.size and parts[@columns.size..].any(part => not part.is_empty())
+}
+
 fn has_time_second(cells: [Text]) -> Bool {
   cells.size > 1 and capture_time.read(cells[1]) is not none
 }
@@ -77,7 +86,7 @@ fn is_cdx(words: [Text]) -> Bool {
 }
 
 fn column_headed(heading: Str) -> Column? {
-  name = heading.lower_ascii().replace(" ", "_").replace("-", "_")
+  name = heading.cut('(').0.trim().lower_ascii().replace(" ", "_").replace("-", "_")
   Column.all.first_where(column => column.headings.words().list().has(name))
 }
 
@@ -86,8 +95,22 @@ fn split(line: Str, separator: Separator) -> List<Text> {
     :tab => split_quoted(line, '\t')
     :comma => split_quoted(line, ',')
     :semicolon => split_quoted(line, ';')
-    :spaces => line.words().list().map(word => Text(word))
+    :spaces => split_words(line)
   }
+}
+
+// A time of day stays with the date before it.
+fn split_words(line: Str) -> List<Text> {
+  var cells = List<Text>()
+  for word in line.words() {
+    if not cells.is_empty() and time.TimeOfDay.parse(word) is not none {
+      cells[cells.size - 1].add(" {word}")
+    } else {
+      cells.push(word)
+    }
+  }
+
+  cells
 }
 
 // Each line is read alone, so that one stray quote can't swallow the lines after it.

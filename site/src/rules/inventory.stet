@@ -28,17 +28,12 @@ pub fn read(text: Str) -> Inventory {
   var headed: Layout? = none
   for index, line in lines_of(text) {
     if is_remark(line) { continue }
-    cells = if headed is some(layout) {
-      layout.cells(line)
-    } else {
-      columns.guess(line).cells(line)
-    }
-
-    entry = read_entry(index + 1, cells) catch unreadable {
-      if columns.from_headings(line) is some(layout) {
-        headed = layout
+    layout = headed else columns.guess(line)
+    entry = read_entry(index + 1, line, layout) catch unreadable {
+      if columns.from_headings(line) is some(announced) {
+        headed = announced
       } else {
-        inventory.problems.push(problem(index + 1, unreadable.reason, cells))
+        inventory.problems.push(problem(index + 1, unreadable.reason, layout.cells(line)))
       }
 
       continue
@@ -63,7 +58,12 @@ fn is_remark(line: Str) -> Bool {
     or trimmed.starts_with("CDX ")
 }
 
-fn read_entry(line: Int, cells: Map<Column, Text>) -> Entry {
+fn read_entry(line: Int, text: Str, layout: Layout) -> Entry {
+  if layout.overflows(text) {
+    fail Unreadable { reason: "It has more cells than there are headings." }
+  }
+
+  cells = layout.cells(text)
   address = required(cells, :address)
   written_time = required(cells, :time)
   time = capture_time.read(written_time)

@@ -20,6 +20,7 @@ test "a line needs no headings, whatever separates its cells" {
     "/index.html;2004-03-01 12:30;5120;ab12;a.css|/b.gif",
     "/index.html   20040301123000  5120  ab12  a.css /b.gif data:image/gif;base64,R0lG",
     "/index.html 20040301123000 5120 ab12 a.css,/b.gif,,",
+    "/index.html 2004-03-01 12:30 5120 ab12 a.css /b.gif",
   ] {
     expect read(line) == Inventory { entries: [home_page(1)] }
   }
@@ -63,6 +64,14 @@ test "a bad line is reported with its addresses, and spoils no other" {
   ]
   expect inventory.problems[0].address == "/a.html" and inventory.problems[0].embeds == ["a.gif"]
   expect inventory.problems[3].address is none
+}
+
+test "embedded files that spill into the next column aren't silently lost" {
+  inventory = read("url,time,Size (bytes),hash,embeds,title\n/a,2004-03-01,1,ff,a.gif,b.gif,Home")
+  expect inventory.problems.map(it => it.reason) == ["It has more cells than there are headings."]
+  expect read(
+    "url,time,Size (bytes),hash,embeds,title\n/a,2004-03-01,1,ff,a.gif,Home,,"
+  ).entries.size == 1
 }
 
 expect split_embeds("/img/a,b.gif") == ["/img/a,b.gif"]

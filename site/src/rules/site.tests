@@ -37,3 +37,11 @@ test "identical copies share their embedded files, and different ones don't" {
   )
   expect files["/a.html"].map(it => it.embeds.join(" ")) == ["/x.gif", "/x.gif", ""]
 }
+
+test "an embedded file may have spaces in its name" {
+  files = files_of(
+    "/,2004-03-01,10,ff,lost.gif my old photo.jpg b.gif",
+    "/my old photo.jpg,2006-03-01,10,ee",
+  )
+  expect files["/"][0].embeds == ["/lost.gif", "/my%20old%20photo.jpg", "/b.gif"]
+}
