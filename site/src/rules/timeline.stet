@@ -27,7 +27,7 @@ pub fn of(page: Str, files: Files, plan: Plan, limit: Limit) -> Timeline? {
     kept = plan.outcomes[address].kept_copy()
     spares = files[address].filter(it => kept != it and not it.health.is_error())
     is_stray = kept is some(piece) and not opens <= piece.entry.time <= closes
-    twin = spares.first_where(it => {
+    twin = copy spares.first_where(it => {
       is_stray
         and kept?.content == it.content
         and page_time - limit <= it.entry.time <= page_time + limit
