@@ -23,3 +23,8 @@ main { display: grid; grid-template-columns: minmax(0, 1fr); gap: 1.25rem; }
 }
 
 .logo i + i { margin-inline-start: -0.3rem; rotate: 7deg; }
+
+@media (width < 30rem) {
+  .name { font-size: 1rem; }
+  header { gap: 0; }
+}

@@ -1,5 +1,7 @@
+// The page's frame, which shows either the two inventories or their merge.
 import icons { Icon }
 import widgets/dialog
+import widgets/shortcuts
 import widgets/toasts
 import widgets/tooltips
 import ./navigation
@@ -7,7 +9,15 @@ import ./views/paste { Paste }
 import ./views/workbench { Workbench }
 import ./workspace
 
+type Step = undo | redo
+
+const commands = [
+  shortcuts.Command { id: Step.undo, label: "Undo", keys: "mod+z" },
+  shortcuts.Command { id: Step.redo, label: "Redo", keys: "mod+shift+z" },
+]
+
 view Page() {
+  var listener = shortcuts.Listener()
   var is_pasting = not workspace.is_ready
 
   // Another tab may empty an inventory, which leaves nothing to merge.
@@ -20,10 +30,21 @@ view Page() {
 
   fn show_merge() {
     @is_pasting = false
+    navigation.show(:compare)
     Window.scroll_to("top")
   }
 
-  <div class="page">
+  // A decision that was undone behind the inventories would change the merge unseen.
+  fn hear(key: KeyEvent) {
+    if @is_pasting { return }
+    step = @listener.press(key, commands) else return
+    match step {
+      :undo => workspace.undo_decision()
+      :redo => workspace.redo_decision()
+    }
+  }
+
+  <div class="page" role="presentation" on.keydown={hear(event)}>
     <header id="top">
       <span class="name">
         <span class="logo" aria-hidden="true"><i class="side-a"></i><i class="side-b"></i></span>
@@ -31,8 +52,8 @@ view Page() {
       </span>
       if not @is_pasting {
         <UndoButtons/>
-        <button class="ghost" on.click={@is_pasting = true}>
-          <Icon name={icons.pencil}/>"Inventories"
+        <button class="ghost" aria-label="Inventories" on.click={@is_pasting = true}>
+          <Icon name={icons.pencil}/><span class="wide-only">"Inventories"</span>
         </button>
       }
     </header>

@@ -37,7 +37,7 @@ test "a copy that was kept by hand is let go when it's marked as an error page" 
   expect tab.is_visible("No error pages were recognized")
   tab.click(css(".column"))
   tab.click("Keep B's copy of 1 Mar 2006, 00:00")
-  tab.click("Mark B's copy of 1 Mar 2006, 00:00 as an error page")
+  tab.click("Mark as an error page: B's copy of 1 Mar 2006, 00:00")
   expect tab.texts(css(".standing")) == ["Kept from A · Chosen over an error page"]
   tab.click("Close")
   expect tab.texts(css(".finding")) == ["Error page You marked it as an error page."]

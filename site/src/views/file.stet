@@ -112,7 +112,9 @@ view CopyCard(
     if capture.health is :suspect(sign) | :error(sign) {
       <p class="evidence">{words.evidence(sign, @entry.title)}</p>
     }
-    if not is_kept and has_forecast { <Outlook capture={capture}/> }
+    if has_forecast and not is_kept and not capture.health.is_error() {
+      <Outlook capture={capture}/>
+    }
     <footer>
       if is_kept and is_settled {
         <strong><Icon name={icons.check}/>" Kept by you"</strong>
@@ -129,10 +131,10 @@ view CopyCard(
       if not capture.health.is_error() {
         <button
           class="ghost small"
-          aria-label="Mark {@name} as an error page"
+          aria-label="Mark as an error page: {@name}"
           on.click={mark_as_error(event)}
         >
-          "It's an error page"
+          "Mark as an error page"
         </button>
       }
     </footer>

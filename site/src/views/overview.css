@@ -20,4 +20,4 @@ dd b { color: var(--foreground); font: bold 1.6rem/1.1 var(--font-heading); }
 .settings span { display: flex; flex-wrap: wrap; align-items: center; gap: 0.4rem; }
 input { width: 4.2rem; text-align: end; }
 select { width: auto; }
-.unread { margin: 0; color: var(--error); font-size: 0.85rem; }
+.unread, .no-overlap { margin: 0; color: var(--error); font-size: 0.85rem; }

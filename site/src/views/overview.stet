@@ -1,4 +1,5 @@
 // The top of the workbench: the merge at a glance, and the two settings that shape it.
+import ../rules/capture { Side }
 import ../rules/decisions { Amount, Unit }
 import ../rules/propose { Era }
 import ../workspace
@@ -7,6 +8,8 @@ import ./quilt { Quilt }
 pub view Overview() {
   live unread_lines =
     workspace.inventory_of(:a).problems.size + workspace.inventory_of(:b).problems.size
+  live has_overlap =
+    workspace.files.any((_, copies) => Side.all.all(side => copies.any(it => it.side == side)))
 
   <section class="overview panel">
     <div class="top">
@@ -21,6 +24,11 @@ pub view Overview() {
       <p class="unread">
         "{@unread_lines.with_noun("line", "lines")} of the inventories couldn't be read. "
         "Open Inventories to see why."
+      </p>
+    }
+    if not @has_overlap {
+      <p class="no-overlap">
+        "The two crawls have no address in common. Are they of the same site, under the same name?"
       </p>
     }
   </section>
@@ -78,11 +86,10 @@ view Settings() {
       "apart."
     </span>
     <span>
-      "Where either copy would do, keep the"
+      "Where either copy would do, keep"
       <select aria-label="Preferred copy" value={workspace.decided.era} on.change={set_era(value)}>
-        for era in Era.all { <option value={era.name}>{era.name}</option> }
+        for era in Era.all { <option value={era.name}>"the {era.name} one"</option> }
       </select>
-      "one."
     </span>
   </div>
 }

@@ -37,7 +37,7 @@ test "a limit that makes no sense changes nothing" {
 test "the preferred era settles a file that no page cares about" {
   tab = open_with("/a.pdf,2004-03-01,10,aa", "/a.pdf,2006-03-01,10,bb")
   expect figures(tab)[0] == "1 (0 from A, 1 from B)"
-  tab.type("Preferred copy", "earlier")
+  tab.type("Preferred copy", "the earlier one")
   expect figures(tab)[0] == "1 (1 from A, 0 from B)"
 }
 
@@ -64,4 +64,10 @@ test "the quilt has a column for each address, with what each crawl has there" {
     expect tab.attribute(css(".column:nth-child({place})"), "data-tip") == tip
     expect tab.count(css(".column:nth-child({place}) {scraps}")) == 1
   }
+}
+
+test "crawls with nothing in common are pointed out" {
+  tab = open_with("club.org/a.pdf,2004-03-01,10,aa", "club.net/a.pdf,2006-03-01,10,aa")
+  expect tab.has_text(css(".no-overlap"), "no address in common")
+  expect open_example().count(css(".no-overlap")) == 0
 }

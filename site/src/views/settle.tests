@@ -51,3 +51,13 @@ test "a double click settles only the doubt that was seen" {
   tab.double_click("Leave a hole")
   expect figures(tab)[1] == "5 of 32 addresses" and listed(tab).size == 3
 }
+
+test "the keyboard undoes and redoes a decision" {
+  tab = open_example()
+  show(tab, "Doubts")
+  tab.click(proposed)
+  tab.press("ctrl+z")
+  expect listed(tab).size == 4
+  tab.press("ctrl+shift+z")
+  expect listed(tab).size == 3
+}
