@@ -58,3 +58,16 @@ test "work goes on, with a warning, when the browser can't save it" {
   expect tab.has_text(css(".alert"), "couldn't save your work")
   expect tab.texts(css(".side-a .reading")) == ["1 capture, 1 Mar 2004"]
 }
+
+test "a long inventory can be dropped in and merged" {
+  set_time_limit(120s)
+  long = List.filled_by(4000, i => "/photos/{i}.jpg,2004-03-01 12:00,5120,f{i}\n").join("")
+  tab = open_tab("/")
+  tab.add_file("a.csv", "text/csv", long.bytes)
+  tab.drop_files(css(".box.side-a"), ["a.csv"])
+  tab.type("Inventory of crawl B", one_line)
+  tab.click("Patch them together")
+  expect tab.texts(css(".overview dd"))[1] == "1 of 4,002 addresses"
+  expect tab.attribute(css(".column:first-child"), "data-tip")
+    == "4,000 addresses, such as /photos/0.jpg: kept from A"
+}
