@@ -88,3 +88,10 @@ test "a hole that was left in one site isn't left in the next one that's pasted"
   tab.click("Patch them together")
   expect figures(tab) == ["2 (1 from A, 1 from B)", "0 of 2 addresses", "0 of 1 page"]
 }
+
+test "a forecast names a single page, and doesn't advertise an error page" {
+  tab = open_example()
+  tab.click("/")
+  expect tab.texts(css(".outlook li"))
+    == ["/lens.html would no longer be mixed.", "/ would become mixed."]
+}

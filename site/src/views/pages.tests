@@ -59,3 +59,11 @@ test "a merge with no pages says so" {
   show(tab, "Pages")
   expect tab.is_visible("No pages are kept")
 }
+
+test "an error page isn't drawn as a spare copy" {
+  tab = open_example()
+  show(tab, "Pages")
+  open_page(tab, "/wrecks.html")
+  expect tab.count(css(".track .dot.kept")) == 4
+  expect tab.attribute(css(".track .dot:not(.kept)"), "data-tip") == "Crawl B, 17 Sep 2005, 04:40"
+}

@@ -1,4 +1,5 @@
 import test_tabs { css, open_tab }
+import ./helpers { open_example, set_limit }
 
 with test_tabs
 
@@ -70,4 +71,27 @@ test "a long inventory can be dropped in and merged" {
   expect tab.texts(css(".overview dd"))[1] == "1 of 4,002 addresses"
   expect tab.attribute(css(".column:first-child"), "data-tip")
     == "4,000 addresses, such as /photos/0.jpg: kept from A"
+}
+
+test "a file only replaces an inventory after a yes" {
+  tab = open_tab("/")
+  tab.type("Inventory of crawl A", "# mine")
+  tab.add_file("a.csv", "text/csv", one_line.bytes)
+  for (answer, text) in [("Cancel", "# mine"), ("Replace", one_line)] {
+    tab.drop_files(css(".box.side-a"), ["a.csv"])
+    tab.click(answer)
+    expect tab.value("Inventory of crawl A") == text
+  }
+}
+
+test "starting over forgets the decisions, and takes other tabs back to the start" {
+  other = open_example()
+  tab = open_tab("/")
+  set_limit(tab, "90")
+  tab.click("Inventories")
+  tab.click("Start over")
+  tab.click("Remove my work")
+  expect other.is_visible("Try the example")
+  tab.click("Try the example")
+  expect tab.value("Limit") == "30" and tab.is_disabled("Undo")
 }

@@ -55,3 +55,14 @@ test "a merge with no holes says so" {
   expect tab.is_visible("There are none. Every address has a copy.")
   expect tab.count(css(".pending")) == 0
 }
+
+test "an error page that's kept by hand says so in the download" {
+  tab = open_example()
+  tab.click("/guestbook.html")
+  tab.click("Keep A's copy of 3 Mar 2004, 20:55")
+  tab.click("Close")
+  show(tab, "Result")
+  rows = downloaded(tab, "Download the merged inventory")
+  expect rows.filter(row => row[0].ends_with("/guestbook.html")).map(row => row[5])
+    == ["error page"]
+}

@@ -1,5 +1,5 @@
 import test_tabs { BrowserTab, css }
-import ./helpers { figures, open_example, set_limit, show }
+import ./helpers { figures, open_example, open_with, set_limit, show }
 
 with test_tabs
 
@@ -59,5 +59,22 @@ test "the keyboard undoes and redoes a decision" {
   tab.press("ctrl+z")
   expect listed(tab).size == 4
   tab.press("ctrl+shift+z")
+  expect listed(tab).size == 3
+}
+
+test "a file that changed during one crawl isn't a dispute between the two" {
+  tab = open_with("/a.pdf,2004-03-01,10,aa\n/a.pdf,2004-03-02,10,bb", "/b.pdf,2004-03-01,10,cc")
+  show(tab, "Doubts")
+  expect tab.is_visible("Nothing is left to settle")
+}
+
+test "the keyboard doesn't undo a decision that's out of sight" {
+  tab = open_example()
+  show(tab, "Doubts")
+  tab.click(proposed)
+  tab.click("Inventories")
+  tab.press("ctrl+z")
+  tab.click("Patch them together")
+  show(tab, "Doubts")
   expect listed(tab).size == 3
 }
