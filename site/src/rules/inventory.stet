@@ -28,7 +28,7 @@ pub fn read(text: Str) -> Inventory {
   var headed: Layout? = none
   for index, line in lines_of(text) {
     if is_remark(line) { continue }
-    layout = headed else columns.guess(line)
+    layout = copy headed else columns.guess(line)
     entry = read_entry(index + 1, line, layout) catch unreadable {
       if columns.from_headings(line) is some(announced) {
         headed = announced

@@ -11,12 +11,16 @@ pub fn survey(crawls: Crawls, verdicts: Verdicts) -> Files {
   }
 
   claim every address in crawls.unread { result.has(address) }
+  claim if recognize.judge(crawls.captures, verdicts) returns judged {
+    every it in judged { is_filed(it, result) }
+  }
 
   gather(Crawls { ..crawls, captures: recognize.judge(crawls.captures, verdicts) })
 }
 
 pub fn gather(crawls: Crawls) -> Files {
   claim every it in crawls.captures { is_filed(it, result) }
+  claim has_no_strays(result)
   claim every it in crawls.captures {
     every piece in it.embeds { result.has(piece) }
   }
@@ -26,6 +30,7 @@ pub fn gather(crawls: Crawls) -> Files {
   var files = Files()
   for at, it in crawls.captures {
     invariant every earlier in crawls.captures[..at] { is_filed(earlier, files) }
+    invariant has_no_strays(files)
 
     files.get_or_insert(it.address, []).push(it)
   }
@@ -39,13 +44,23 @@ pub spec fn is_filed(it: Capture, files: Files) -> Bool {
   files.get(it.address) is some(copies) and copies.has(it)
 }
 
+// No copy is filed under another file's address.
+spec fn has_no_strays(files: Files) -> Bool {
+  every address, copies in files {
+    every it in copies { it.address == address }
+  }
+}
+
 fn mention(edit files: Files, addresses: [Text]) {
+  claim if has_no_strays(old files) { has_no_strays(files) }
   claim every address in addresses { files.has(address) }
   claim every address, copies in old files { files.get(address) == copies }
 
   for at, address in addresses {
     invariant every earlier in addresses[..at] { files.has(earlier) }
     invariant every known, copies in old files { files.get(known) == copies }
+
+    invariant if has_no_strays(old files) { has_no_strays(files) }
 
     if not files.has(address) { files[address] = [] }
   }
