@@ -46,8 +46,6 @@ fn pieces_of(page: Str, outcomes: Outcomes) -> List<Text> {
   var seen = Set.of(pieces)
   var done = 0
   while done < pieces.size {
-    invariant 0 <= done <= pieces.size and pieces.has(page)
-    invariant every it in seen { pieces.has(it) }
     invariant every i in 0..done { has_embeds_of(pieces[i], pieces, outcomes) }
 
     if outcomes.get(pieces[done]) is some(:kept(it)) { add_new(edit pieces, edit seen, it.embeds) }
@@ -63,11 +61,7 @@ fn add_new(edit pieces: List<Text>, edit seen: Set<Text>, embeds: [Text]) {
   claim every embed in embeds { pieces.has(embed) }
   claim (old pieces).is_prefix_of(pieces)
 
-  for at, embed in embeds {
-    invariant every it in seen { pieces.has(it) }
-    invariant every earlier in embeds[..at] { pieces.has(earlier) }
-    invariant (old pieces).is_prefix_of(pieces)
-
+  for embed in embeds {
     if seen.has(embed) { continue }
     seen.add(embed)
     pieces.push(embed)

@@ -48,6 +48,7 @@ fn list_addresses(outcomes: Outcomes) -> (List<Text>, List<Text>) {
         == if outcomes.has(done) and not _rest.has(done) { 1 } else { 0 }
     }
 
+    // Each address is in the list that matches its outcome.
     invariant every done in kept { outcomes.get(done) is some(:kept(_)) }
     invariant every done in holes { outcomes.get(done) is some(:hole(_)) }
 

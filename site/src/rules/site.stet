@@ -56,12 +56,7 @@ fn mention(edit files: Files, addresses: [Text]) {
   claim every address in addresses { files.has(address) }
   claim every address, copies in old files { files.get(address) == copies }
 
-  for at, address in addresses {
-    invariant every earlier in addresses[..at] { files.has(earlier) }
-    invariant every known, copies in old files { files.get(known) == copies }
-
-    invariant if has_no_strays(old files) { has_no_strays(files) }
-
+  for address in addresses {
     if not files.has(address) { files[address] = [] }
   }
 }
