@@ -1,4 +1,4 @@
-import test_tabs { css, in_row }
+import test_tabs { BrowserTab, css, in_row }
 import ./helpers { downloaded, open_example, open_with, show }
 
 with test_tabs
@@ -65,4 +65,36 @@ test "an error page that's kept by hand says so in the download" {
   rows = downloaded(tab, "Download the merged inventory")
   expect rows.filter(row => row[0].ends_with("/guestbook.html")).map(row => row[5])
     == ["error page"]
+}
+
+const paths_and_an_advert = """
+  /a.html,2004-03-01,900,aa,b.gif
+  /x.gif,2004-03-01,95,yy
+  http://ads.example/x.gif,2004-03-01,90,xx
+  """
+
+// Each kept file's address, fingerprint and marks.
+fn merged_files(tab: BrowserTab) -> List<Text> {
+  show(tab, "Result")
+  downloaded(tab, "Download the merged inventory").map(row => "{row[0]},{row[3]},{row[5]}")
+}
+
+test "a site that's listed by path doesn't take an advertiser's name" {
+  tab = open_with(paths_and_an_advert, "/b.gif,2005-03-01,900,bb")
+  expect merged_files(tab)
+    == ["http://ads.example/x.gif,xx,", "/a.html,aa,mixed", "/b.gif,bb,", "/x.gif,yy,"]
+  expect tab.texts(css(".overview h1")) == ["Your site"]
+  expect downloaded(tab, "Download the list of holes").is_empty()
+}
+
+test "the inventory that's written with hosts names the site" {
+  tab = open_with(paths_and_an_advert, "http://lamp.example/b.gif,2005-03-01,900,bb")
+  expect merged_files(tab) == [
+    "http://ads.example/x.gif,xx,",
+    "http://lamp.example/a.html,aa,mixed",
+    "http://lamp.example/b.gif,bb,",
+    "http://lamp.example/x.gif,yy,",
+  ]
+  expect tab.texts(css(".overview h1")) == ["lamp.example"]
+  expect downloaded(tab, "Download the list of holes").is_empty()
 }
