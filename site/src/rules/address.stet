@@ -26,16 +26,24 @@ pub fn resolve(reference: Str, base: Str, home: Str) -> Text {
   if host == no_host or host == home { "{path}{query}" } else { "//{host}{path}{query}" }
 }
 
-// The host that most of these addresses are on, or "" if none names a host.
-pub fn commonest_host(addresses: [Text]) -> Text {
+// Guesses the site's own host from each inventory's addresses, or gives "" if there's no telling.
+pub fn guess_home(inventories: [List<Text>]) -> Text {
   var counts = Map<Text, Int>()
-  for written in addresses {
-    spelled = spell(written, "")
-    rest = spelled.strip_prefix("//") else continue
-    counts.get_or_insert(rest.cut('/').0, 0) += 1
+  for addresses in inventories {
+    hosts = addresses.filter_map(written => host_of(written))
+
+    // An inventory that lists the site by path gives a host only for a file from elsewhere.
+    if hosts.size * 2 <= addresses.size { continue }
+    for host in hosts { counts.get_or_insert(host, 0) += 1 }
   }
 
   counts.keys().min_by(host => -counts[host]) else ""
+}
+
+fn host_of(written: Str) -> Text? {
+  spelled = spell(written, "")
+  rest = try spelled.strip_prefix("//")
+  Text(rest.cut('/').0)
 }
 
 // The whole URL, if it's known which host the address is on.

@@ -32,8 +32,10 @@ expect resolve("../img/a.gif", "/docs/old/page.html", home) == "/docs/img/a.gif"
 expect resolve("font.woff", "//cdn.net/css/a.css", home) == "//cdn.net/css/font.woff"
 expect resolve("http://www.example.com/a.gif", "//cdn.net/a.css", home) == "/a.gif"
 
-expect commonest_host(["http://cdn.net/a", "www.example.com/a", "https://example.com/b"]) == home
-expect commonest_host(["/a", "b.html"]) == ""
+expect guess_home([["http://cdn.net/a", "www.example.com/a", "https://example.com/b"]]) == home
+expect guess_home([["/a", "b.html"]]) == ""
+expect guess_home([["/a", "http://cdn.net/a"], []]) == ""
+expect guess_home([["example.com/a"], ["cdn.net/a"]]) == home
 
 expect full_url("/a", home) == "http://example.com/a"
 expect full_url("//cdn.net/a", "") == "http://cdn.net/a"

@@ -26,9 +26,9 @@ pub fn collect(a: Inventory, b: Inventory) -> Crawls {
   // No line of either inventory is left out, even one that couldn't be read.
   claim is_covered(a, :a, result) and is_covered(b, :b, result)
 
-  written = (a.entries + b.entries).map(entry => entry.address)
-  home = address.commonest_host(written)
-  listed = Set.of(written.map(it => address.spell(it, home)))
+  (in_a, in_b) = (a.entries.map(entry => entry.address), b.entries.map(entry => entry.address))
+  home = address.guess_home([in_a, in_b])
+  listed = Set.of((in_a + in_b).map(it => address.spell(it, home)))
   embeds = embeds_by_version(a.entries + b.entries, home, listed)
   Crawls {
     home,
