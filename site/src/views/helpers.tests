@@ -33,3 +33,9 @@ pub fn downloaded(tab: BrowserTab, button: Str) -> List<List<Text>> {
   file = tab.downloads().last() else panic("nothing was downloaded")
   csv.rows(file.text(), ',')[1..]
 }
+
+// Each kept file's address, fingerprint and marks.
+pub fn merged_files(tab: BrowserTab) -> List<Text> {
+  show(tab, "Result")
+  downloaded(tab, "Download the merged inventory").map(row => "{row[0]},{row[3]},{row[5]}")
+}

@@ -1,5 +1,5 @@
-import test_tabs { BrowserTab, css, in_row }
-import ./helpers { downloaded, open_example, open_with, show }
+import test_tabs { css, in_row }
+import ./helpers { downloaded, merged_files, open_example, open_with, show }
 
 with test_tabs
 
@@ -72,12 +72,6 @@ const paths_and_an_advert = """
   /x.gif,2004-03-01,95,yy
   http://ads.example/x.gif,2004-03-01,90,xx
   """
-
-// Each kept file's address, fingerprint and marks.
-fn merged_files(tab: BrowserTab) -> List<Text> {
-  show(tab, "Result")
-  downloaded(tab, "Download the merged inventory").map(row => "{row[0]},{row[3]},{row[5]}")
-}
 
 test "a site that's listed by path doesn't take an advertiser's name" {
   tab = open_with(paths_and_an_advert, "/b.gif,2005-03-01,900,bb")

@@ -1,5 +1,5 @@
 import test_tabs { BrowserTab, css }
-import ./helpers { figures, open_example, open_with, set_limit, show }
+import ./helpers { figures, merged_files, open_example, open_with, set_limit, show }
 
 with test_tabs
 
@@ -77,4 +77,37 @@ test "the keyboard doesn't undo a decision that's out of sight" {
   tab.click("Patch them together")
   show(tab, "Doubts")
   expect listed(tab).size == 3
+}
+
+const with_types = "address,time,size,fingerprint,type"
+const parked = """
+  {with_types}
+  /guide.pdf,2006-04-01,5001,cc,text/html
+  /style.css,2006-04-01,5000,dd,text/html
+  """
+
+test "a parking page doesn't replace a real document or stylesheet" {
+  real = """
+    {with_types}
+    /guide.pdf,2004-03-01,9000,aa,application/pdf
+    /style.css,2004-03-01,900,bb,text/css
+    """
+  tab = open_with(real, parked)
+  expect merged_files(tab) == ["/guide.pdf,aa,", "/style.css,bb,"]
+  show(tab, "Doubts")
+  expect tab.texts(css(".index small")) == List.filled(2, "A suspect copy was passed over")
+  for address in ["/guide.pdf", "/style.css"] {
+    tab.click(css(".index button", showing: address))
+    expect tab.texts(css(".copy-card h3")) == ["A 1 Mar 2004, 00:00", "B 1 Apr 2006, 00:00 Suspect"]
+    expect tab.texts(css(".evidence"))
+      == ["Its type is text/html, but its address is that of another kind of file."]
+  }
+}
+
+test "a file that's served as a web page is kept as a suspect if it's the only copy" {
+  tab = open_with("{with_types}\n/list.do,2004-03-01,900,ee,text/html", parked)
+  expect merged_files(tab) == ["/guide.pdf,cc,suspect", "/list.do,ee,", "/style.css,dd,suspect"]
+  show(tab, "Doubts")
+  expect listed(tab) == ["/guide.pdf", "/style.css"]
+  expect tab.texts(css(".index small")) == List.filled(2, "Is this real content?")
 }
