@@ -131,6 +131,8 @@ fn content_of(entry: Entry) -> Text {
   if method.starts_with("sha") or method == "md5" { digits } else { lowered }
 }
 
+pub fn Capture.is_served_as_page(self) -> Bool { @entry.media_type.starts_with("text/html") }
+
 // Whatever its ending, a file that embeds others is a page, unless it's a stylesheet or a script.
 pub fn Capture.is_page(self) -> Bool {
   match kind.of(@address) {

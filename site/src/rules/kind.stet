@@ -10,10 +10,13 @@ pub table Kind | noun: Str    | endings: Str {
 }
 
 pub fn of(spelled: Str) -> Kind {
-  name = file_name(spelled)
-  (_, some(written)) = name.cut_last('.') else return :page
-  ending = written.lower_ascii()
+  ending = ending_of(spelled) else return :page
   Kind.all.first_where(kind => kind.endings.words().list().has(ending)) else :other
+}
+
+// Besides pictures, these are the files that no server should answer with a web page.
+pub fn is_asset(spelled: Str) -> Bool {
+  ending_of(spelled) is some("css" | "js" | "pdf" | "doc" | "zip" | "swf" | "mp3" | "wav" | "mid")
 }
 
 // "/docs/", "/docs/index.html" and "/docs/?a=1" are one place, which may well have one content.
@@ -27,6 +30,11 @@ pub fn place(spelled: Str) -> Text {
 
 pub fn is_front_page(spelled: Str) -> Bool { place(spelled).is_empty() and not spelled.has('?') }
 
+fn ending_of(spelled: Str) -> Text? {
+  written = try file_name(spelled).cut_last('.').1
+  written.lower_ascii()
+}
+
 fn file_name(spelled: Str) -> Str {
   path = address.without_query(spelled)
   path.cut_last('/').1 else path
@@ -34,6 +42,8 @@ fn file_name(spelled: Str) -> Str {
 
 expect ["/", "/v1.2/about", "/a.PHP?x=b.gif"].all(it => of(it) == :page)
 expect of("/a.JPG") == :picture and of("//cdn.net/a.css?v=2") == :style and of("/a.pdf") == :other
+expect ["/a.css", "/a.b.Js?v=2", "//cdn.net/A.PDF?from=/a.html"].all(it => is_asset(it))
+expect not ["/css", "/a.pdf/", "/get.do?a.pdf", "/a.docx", "/a.mjs"].any(it => is_asset(it))
 expect ["/docs", "/docs/", "/docs/Index.html", "/docs/?a=1"].all(it => place(it) == "/docs")
 expect place("/docs/index.gif") == "/docs/index.gif"
 expect is_front_page("/default.asp") and not is_front_page("/?page=2")

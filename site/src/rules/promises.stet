@@ -1,7 +1,8 @@
-// The brief's three rules, each stated from the inventories to the plan that the page shows.
+// The rules that must always hold, each stated from the inventories to the plan that the page
+// shows.
 import ./address
 import ./assembly { Limit }
-import ./capture { Capture }
+import ./capture { Capture, Crawls }
 import ./inventory { Inventory }
 import ./merge { Choices, Outcomes }
 import ./plan { Plan }
@@ -15,6 +16,28 @@ pub proof fn good_copies_win(files: Files, choices: Choices, limit: Limit, era: 
   require not choices.has(at)
   claim if plan.make(files, choices, limit, era) returns made {
     made.outcomes.get(at) is some(:kept(it)) and it.health == :good
+  }
+}
+
+// A web page that's served as another kind of file never displaces a good copy, unless the
+// volunteer chooses it or calls it real.
+pub proof fn disguised_pages_lose(
+  crawls: Crawls,
+  verdicts: Verdicts,
+  choices: Choices,
+  limit: Limit,
+  era: Era,
+  at: Text,
+) {
+  require not choices.has(at)
+  claim if site.survey(crawls, verdicts) returns files {
+    if files.get(at) is some(copies) and any it in copies { it.health == :good } {
+      if plan.make(files, choices, limit, era) returns made {
+        made.outcomes.get(at) is some(:kept(it))
+          and it.health == :good
+          and recognize.is_honest(it, verdicts)
+      }
+    }
   }
 }
 

@@ -39,6 +39,8 @@ pub fn judge(captures: [Capture], verdicts: Verdicts) -> List<Capture> {
     }
   }
 
+  claim every it in result { is_honest(it, verdicts) }
+
   sightings = sightings_of(captures)
   found = captures.map(it => by_signs(it, sightings[it.content]))
   largest = largest_good_copies(captures, found)
@@ -52,6 +54,13 @@ pub fn judge(captures: [Capture], verdicts: Verdicts) -> List<Capture> {
 
     Capture { ..it, health }
   })
+}
+
+// A web page at another kind of file's address only counts as good on the volunteer's word.
+pub spec fn is_honest(it: Capture, verdicts: Verdicts) -> Bool {
+  is_disguised =
+    it.is_served_as_page() and (kind.is_asset(it.address) or kind.of(it.address) == :picture)
+  if is_disguised and it.health == :good { verdicts.get(it.content) == some(:real) }
 }
 
 fn sightings_of(captures: [Capture]) -> Map<Text, Sightings> {
@@ -86,9 +95,7 @@ fn by_own_line(it: Capture) -> Health {
   if status < 200 or (status >= 300 and status != 304) { return :error(:status(status)) }
   tone = titles.tone(it.entry.title)
   if tone == :error { return :error(:title) }
-  if it.entry.media_type.starts_with("text/html") and kind.of(it.address) == :picture {
-    return :error(:page_in_disguise)
-  }
+  if it.is_served_as_page() and kind.of(it.address) == :picture { return :error(:page_in_disguise) }
 
   // These two answers hold only a part of the file, or none of it.
   if status is 206 | 304 { return :suspect(:status(status)) }

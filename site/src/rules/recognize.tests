@@ -61,3 +61,19 @@ test "the volunteer's verdict overrules the signs, wherever that content is" {
   expect healths(["/a,9,x,404", "/b,9,x", "/c,9,y"], verdicts: verdicts)
     == [:good, :good, :error(:marked_by_hand)]
 }
+
+test "a web page served as another kind of file is suspect, and doesn't make the real one so" {
+  ending = each("css", "js", "pdf", "doc", "zip", "swf", "mp3", "wav", "mid")
+  is_in_capitals = each(false, true)
+  query = each("", "?from=/a.html")
+  media_type = each("text/html", "Text/HTML; charset=utf-8")
+  address = "/a.{if is_in_capitals { ending.upper_ascii() } else { Text(ending) }}{query}"
+  found = healths(["{address},900,x", "{address},5000,y,200,,{media_type}"])
+  expect found[0] == :good and found[1] is :suspect(_)
+}
+
+test "a web page at any other ending is good" {
+  for address in ["/a.do", "/a.docx", "/a.mjs", "/a.txt", "/get?a.pdf", "/a.zip/", "/pdf"] {
+    expect healths(["{address},9,x,200,,text/html"]) == [:good]
+  }
+}

@@ -12,7 +12,7 @@ pub fn survey(crawls: Crawls, verdicts: Verdicts) -> Files {
 
   claim every address in crawls.unread { result.has(address) }
   claim if recognize.judge(crawls.captures, verdicts) returns judged {
-    every it in judged { is_filed(it, result) }
+    (every it in judged { is_filed(it, result) }) and are_all_among(result, judged)
   }
 
   gather(Crawls { ..crawls, captures: recognize.judge(crawls.captures, verdicts) })
@@ -20,7 +20,7 @@ pub fn survey(crawls: Crawls, verdicts: Verdicts) -> Files {
 
 pub fn gather(crawls: Crawls) -> Files {
   claim every it in crawls.captures { is_filed(it, result) }
-  claim has_no_strays(result)
+  claim has_no_strays(result) and are_all_among(result, crawls.captures)
   claim every it in crawls.captures {
     every piece in it.embeds { result.has(piece) }
   }
@@ -30,7 +30,7 @@ pub fn gather(crawls: Crawls) -> Files {
   var files = Files()
   for at, it in crawls.captures {
     invariant every earlier in crawls.captures[..at] { is_filed(earlier, files) }
-    invariant has_no_strays(files)
+    invariant has_no_strays(files) and are_all_among(files, crawls.captures)
 
     files.get_or_insert(it.address, []).push(it)
   }
@@ -44,6 +44,12 @@ pub spec fn is_filed(it: Capture, files: Files) -> Bool {
   files.get(it.address) is some(copies) and copies.has(it)
 }
 
+pub spec fn are_all_among(files: Files, captures: [Capture]) -> Bool {
+  every _, copies in files {
+    every it in copies { captures.has(it) }
+  }
+}
+
 // No copy is filed under another file's address.
 spec fn has_no_strays(files: Files) -> Bool {
   every address, copies in files {
@@ -55,6 +61,7 @@ fn mention(edit files: Files, addresses: [Text]) {
   claim if has_no_strays(old files) { has_no_strays(files) }
   claim every address in addresses { files.has(address) }
   claim every address, copies in old files { files.get(address) == copies }
+  claim every address, copies in files { (old files).has(address) or copies.is_empty() }
 
   for address in addresses {
     if not files.has(address) { files[address] = [] }
