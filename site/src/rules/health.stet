@@ -8,6 +8,7 @@ pub type Sign =
   | status(Int)
   | title
   | page_in_disguise
+  | served_as_page
   | same_as_error(address: Text)
   | repeated(addresses: Int)
   | empty

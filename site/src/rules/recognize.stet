@@ -42,7 +42,7 @@ pub fn judge(captures: [Capture], verdicts: Verdicts) -> List<Capture> {
   claim every it in result { is_honest(it, verdicts) }
 
   sightings = sightings_of(captures)
-  found = captures.map(it => by_signs(it, sightings[it.content]))
+  found = captures.map(it => by_type(it, by_signs(it, sightings[it.content])))
   largest = largest_good_copies(captures, found)
   List.filled_by(captures.size, i => {
     it = captures[i]
@@ -111,6 +111,12 @@ fn by_company(seen: Sightings) -> Health {
   if is_unlikely and seen.places.size >= places_for_an_error { return :error(repeated) }
   if is_unlikely and seen.places.size > 1 { return :suspect(repeated) }
   if seen.addresses.size >= places_for_an_error { :suspect(repeated) } else { :good }
+}
+
+// Some servers mislabel real files, so this alone doesn't make an error page.
+fn by_type(it: Capture, otherwise: Health) -> Health {
+  is_mislabeled = it.is_served_as_page() and kind.is_asset(it.address)
+  if is_mislabeled and not otherwise.is_error() { :suspect(:served_as_page) } else { otherwise }
 }
 
 // An error page may be far larger than the file that it replaced, so only good copies count.

@@ -68,8 +68,20 @@ test "a web page served as another kind of file is suspect, and doesn't make the
   query = each("", "?from=/a.html")
   media_type = each("text/html", "Text/HTML; charset=utf-8")
   address = "/a.{if is_in_capitals { ending.upper_ascii() } else { Text(ending) }}{query}"
-  found = healths(["{address},900,x", "{address},5000,y,200,,{media_type}"])
-  expect found[0] == :good and found[1] is :suspect(_)
+  expect healths(["{address},900,x", "{address},5000,y,200,,{media_type}"])
+    == [:good, :suspect(:served_as_page)]
+}
+
+test "its type is the evidence against it, unless it's an error page on other evidence" {
+  for rest in ["0,x,200,", "9,x,206,", "9,x,200,Under construction"] {
+    expect healths(["/a.css,{rest},text/html"]) == [:suspect(:served_as_page)]
+  }
+
+  css = "/a.css,9,x,200,,text/html"
+  expect healths([css, "/b,9,x"]) == [:suspect(:served_as_page), :suspect(:repeated(2))]
+  expect healths([css, "/b,9,x", "/c,9,x"])[0] == :error(:repeated(3))
+  expect healths([css, "/b,9,x,404"])[0] == :error(:same_as_error("/b"))
+  expect healths(["/a.css,9,x,404,,text/html"]) == [:error(:status(404))]
 }
 
 test "a web page at any other ending is good" {
