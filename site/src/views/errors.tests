@@ -1,5 +1,5 @@
-import test_tabs { css }
-import ./helpers { figures, open_example, open_with, show }
+import test_tabs { BrowserTab, css }
+import ./helpers { downloaded, figures, merged_files, open_example, open_with, show }
 
 with test_tabs
 
@@ -41,4 +41,49 @@ test "a copy that was kept by hand is let go when it's marked as an error page" 
   expect tab.texts(css(".standing")) == ["Kept from A · Chosen over an error page"]
   tab.click("Close")
   expect tab.texts(css(".finding")) == ["Error page You marked it as an error page."]
+}
+
+const article = "/a.html,2004-03-01,8000,aa"
+
+// This server answered missing addresses with its front page.
+const stand_ins = """
+  /,2006-03-01,9000,ff
+  /a.html,2006-03-01,9000,ff
+  /b.html,2006-03-01,9000,ff
+  /c.gif,2006-03-01,9000,ff
+  """
+
+fn holes(tab: BrowserTab) -> List<Text> {
+  show(tab, "Result")
+  downloaded(tab, "Download the list of holes").map(row => row[0])
+}
+
+test "the front page has a row of its own, and calling it real leaves its stand-ins alone" {
+  tab = open_with(article, stand_ins)
+  show(tab, "Error pages")
+  expect tab.texts(css(".finding")) == [
+    "Error page The very same content is at 4 addresses.",
+    "Suspect The very same content is at 4 addresses.",
+  ]
+  expect tab.texts(css(".group .file-links button")) == ["/a.html", "/b.html", "/c.gif", "/"]
+  tab.click("It's real: ff at the front page")
+  for _ in 0..2 {
+    expect merged_files(tab) == ["/,ff,", "/a.html,aa,"] and holes(tab) == ["/b.html", "/c.gif"]
+    tab.reload()
+  }
+}
+
+test "calling the stand-ins real leaves the front page a suspect" {
+  tab = open_with(article, stand_ins)
+  show(tab, "Error pages")
+  tab.click("It's real: ff")
+  expect merged_files(tab) == ["/,ff,suspect", "/a.html,ff,", "/b.html,ff,", "/c.gif,ff,"]
+}
+
+test "marking a stand-in as an error page doesn't make a hole of the front page" {
+  tab = open_with("/other.pdf,2004-03-01,10,zz", stand_ins.lines()[..2].join("\n"))
+  tab.click("/a.html")
+  tab.click("Mark as an error page: B's copy of 1 Mar 2006, 00:00")
+  tab.click("Close")
+  expect merged_files(tab) == ["/,ff,suspect", "/other.pdf,zz,"] and holes(tab) == ["/a.html"]
 }
