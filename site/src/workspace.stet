@@ -8,8 +8,8 @@ import ./rules/inventory { Inventory }
 import ./rules/merge { Choice }
 import ./rules/plan as planning
 import ./rules/reasons { Reason }
-import ./rules/recognize { Verdict }
 import ./rules/site
+import ./rules/verdicts as verdict_rules { Subject, Verdict }
 
 const example_a: Str = embed "example/a.csv"
 const example_b: Str = embed "example/b.csv"
@@ -42,7 +42,7 @@ pub live decided = @saved_decisions.value
 pub live crawls = capture.collect(@inventory_a, @inventory_b)
 
 // The verdicts have a name of their own so that other decisions don't survey the site again.
-live verdicts = @decided.verdicts
+pub live verdicts = @decided.verdicts.value
 pub live files = site.survey(@crawls, @verdicts)
 pub live plan = planning.make(@files, @decided.choices, @decided.limit(), @decided.era)
 pub live mixed_pages = @plan.mixed_pages()
@@ -67,11 +67,11 @@ pub fn choose(address: Str, choice: Choice) { decide(it => it.choices[address] =
 
 pub fn forget_choice(address: Str) { decide(it => _ = it.choices.swap_remove(address)) }
 
-pub fn pass_verdict(content: Str, verdict: Verdict) {
-  decide(it => it.pass_verdict(content, verdict))
+pub fn pass_verdict(subject: Subject, verdict: Verdict) {
+  decide(it => it.pass_verdict(subject, verdict, @files))
 }
 
-pub fn forget_verdict(content: Str) { decide(it => _ = it.verdicts.swap_remove(content)) }
+pub fn forget_verdict(subject: Subject) { decide(it => it.verdicts.value.set(subject, none)) }
 
 pub live can_undo = @history.can_undo()
 pub live can_redo = @history.can_redo()

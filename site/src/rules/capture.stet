@@ -3,6 +3,7 @@ import ./address
 import ./health { Health }
 import ./inventory { Entry, Inventory }
 import ./kind
+import ./verdicts { Reach, Subject }
 
 pub table Side | letter: Str {
   a            | "A"
@@ -17,6 +18,7 @@ pub data Capture {
   content: Text,
   embeds: List<Text>,
   health: Health = :good,
+  reach: Reach = :everywhere,
 }
 
 // `unread` has the addresses that are named on lines which couldn't be read.
@@ -130,6 +132,9 @@ fn content_of(entry: Entry) -> Text {
   (method, some(digits)) = lowered.cut(':') else return lowered
   if method.starts_with("sha") or method == "md5" { digits } else { lowered }
 }
+
+// What a verdict on this copy is about.
+pub fn Capture.subject(self) -> Subject { Subject { content: @content, reach: @reach } }
 
 pub fn Capture.is_served_as_page(self) -> Bool { @entry.media_type.starts_with("text/html") }
 

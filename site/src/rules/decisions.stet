@@ -1,9 +1,11 @@
 // Everything that the volunteer has decided. It's one value, so that it can be saved and undone.
+import format { Flat }
 import json { Json }
 import ./assembly { Limit }
 import ./merge { Choices }
 import ./propose { Era }
-import ./recognize { Verdict, Verdicts }
+import ./site { Files }
+import ./verdicts { Subject, Verdict, Verdicts }
 
 pub table Unit | length: Duration | singular: Str {
   minutes      | 1m               | "minute"
@@ -15,7 +17,7 @@ pub type Amount = Int where 1 <= it <= 99_999, "Give a whole number from 1 to 99
 
 pub data Decisions {
   choices: Choices = Map(),
-  verdicts: Verdicts = Map(),
+  verdicts: Flat<Verdicts> = Flat(Verdicts {}),
   amount: Amount = 30,
   unit: Unit = :days,
   era: Era = :later,
@@ -28,11 +30,14 @@ pub fn Decisions.limit(self) -> Limit { @unit.length * @amount }
 pub fn Decisions.limit_in_words(self) -> Text { @amount.with_noun(@unit.singular, @unit.name) }
 
 // A copy that was kept by hand is let go once the volunteer calls it an error page.
-pub fn Decisions.pass_verdict(edit self, content: Str, verdict: Verdict) {
-  @verdicts[content] = verdict
-  if verdict == :error {
-    @choices.retain((_, choice) => not (choice is :keep(id) and id.content == content))
-  }
+pub fn Decisions.pass_verdict(edit self, subject: Subject, verdict: Verdict, files: Files) {
+  @verdicts.value.set(subject, verdict)
+  if verdict != :error { return }
+  @choices.retain((address, choice) => {
+    is_judged_apart = files.get(address) is some(copies)
+      and copies.any(it => it.content == subject.content and it.reach != subject.reach)
+    is_judged_apart or not (choice is :keep(id) and id.content == subject.content)
+  })
 }
 
 expect Decisions {}.limit() == 720h

@@ -1,25 +1,31 @@
-// The contents that have come under suspicion, each with all the addresses where it was saved.
+// The contents that have come under suspicion, each with the addresses where a verdict would hold.
 import ./capture { Capture }
-import ./recognize { Verdicts }
 import ./site { Files }
+import ./verdicts { Subject, Verdicts }
 
-// `example` is the capture with the strongest evidence against it.
-pub data Group { key content: Text, example: Capture, addresses: List<Text> }
+// `example` is the capture with the strongest evidence against it. `is_split_off` marks a front
+// page whose content is at other addresses too.
+pub data Group { key subject: Subject, example: Capture, addresses: List<Text>, is_split_off: Bool }
 
 // The most widespread come first. A verdict doesn't move a group, or take it off the list.
 pub fn of(files: Files, verdicts: Verdicts) -> List<Group> {
-  var by_content = Map<Text, List<Capture>>()
+  var by_subject = Map<Subject, List<Capture>>()
   for _, copies in files {
-    for it in copies { by_content.get_or_insert(it.content, []).push(it) }
+    for it in copies { by_subject.get_or_insert(it.subject(), []).push(it) }
   }
 
   var groups = List<Group>()
-  for content, copies in by_content {
-    example = copies.max_by(it => weight(it)) else continue
-    if example.health == :good and not verdicts.has(content) { continue }
+  for subject, copies in by_subject {
+    is_split_off = subject.reach == :front_page
+      and by_subject.has(Subject { ..subject, reach: :other_addresses })
+
+    // Such a front page is shown as a suspect, even if the server once refused it.
+    example =
+      copies.max_by(it => (is_split_off and it.health is :suspect(_), weight(it))) else continue
+    if example.health == :good and verdicts.on(subject) is none { continue }
     var addresses = List<Text>()
     for address in Set.of(copies.map(it => it.address)) { addresses.push(address) }
-    groups.push(Group { content, example, addresses: addresses.sorted() })
+    groups.push(Group { subject, example, addresses: addresses.sorted(), is_split_off })
   }
 
   groups.sorted_by(group => (-group.addresses.size, group.addresses[0][..]))

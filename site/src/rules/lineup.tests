@@ -3,8 +3,8 @@ import ./decisions { Decisions }
 import ./health { Health }
 import ./inventory
 import ./kind
-import ./recognize { Verdict }
 import ./site
+import ./verdicts { Verdict }
 
 table Place | address: Str {
   front     | "/"
@@ -46,8 +46,8 @@ fn is_in(group: Group, it: Capture) -> Bool {
 test "a suspect front page shares no row with another page, and no other content is split" (
   lines: [Line; 6],
 ) {
-  files = site.survey(crawls_of(lines), Verdicts())
-  groups = of(files, Verdicts())
+  files = site.survey(crawls_of(lines), Verdicts {})
+  groups = of(files, Verdicts {})
   copies = copies_in(files)
   for it in copies.filter(it => it.health != :good) {
     [group] = groups.filter(group => is_in(group, it)) else panic("it has just one row")
@@ -56,7 +56,8 @@ test "a suspect front page shares no row with another page, and no other content
       same.filter(other => kind.is_front_page(other.address) and other.health is :suspect(_))
     if at_front.has(it) {
       expect group.addresses.all(address => kind.is_front_page(address))
-      expect group.example.health is :suspect(_) and at_front.all(other => is_in(group, other))
+      expect at_front.all(other => is_in(group, other))
+      if same.any(other => not is_in(group, other)) { expect group.example.health is :suspect(_) }
     } else if at_front.is_empty() {
       expect same.all(other => is_in(group, other))
     } else if not kind.is_front_page(it.address) {
@@ -71,17 +72,17 @@ test "what's said of a row holds for all its copies and no others, until it's ta
 ) {
   crawls = crawls_of(lines)
   var decided = Decisions {}
-  var files = site.survey(crawls, decided.verdicts)
+  var files = site.survey(crawls, decided.verdicts.value)
   unjudged = copies_in(files)
-  rows = of(files, decided.verdicts).map(group => group.addresses)
+  rows = of(files, decided.verdicts.value).map(group => group.addresses)
   if rows.is_empty() { return }
 
   var expected: List<Health> = unjudged.map(it => it.health)
   for press in presses {
-    group = of(files, decided.verdicts)[press.row % rows.size]
+    group = of(files, decided.verdicts.value)[press.row % rows.size]
     match press.verdict {
-      some(verdict) => decided.pass_verdict(group.content, verdict)
-      none => _ = decided.verdicts.swap_remove(group.content)
+      some(verdict) => decided.pass_verdict(group.subject, verdict, files)
+      none => decided.verdicts.value.set(group.subject, none)
     }
 
     for i, it in unjudged {
@@ -93,8 +94,8 @@ test "what's said of a row holds for all its copies and no others, until it's ta
       }
     }
 
-    files = site.survey(crawls, decided.verdicts)
+    files = site.survey(crawls, decided.verdicts.value)
     expect copies_in(files).map(it => it.health) == expected
-    expect of(files, decided.verdicts).map(row => row.addresses) == rows
+    expect of(files, decided.verdicts.value).map(row => row.addresses) == rows
   }
 }

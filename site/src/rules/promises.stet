@@ -7,8 +7,9 @@ import ./inventory { Inventory }
 import ./merge { Choices, Outcomes }
 import ./plan { Plan }
 import ./propose { Era }
-import ./recognize { Verdicts }
+import ./recognize
 import ./site { Files }
+import ./verdicts { Verdicts }
 
 // A recognized error page never displaces a good capture automatically.
 pub proof fn good_copies_win(files: Files, choices: Choices, limit: Limit, era: Era, at: Text) {

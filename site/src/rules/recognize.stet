@@ -4,10 +4,7 @@ import ./capture { Capture }
 import ./health { Health, Sign }
 import ./kind { Kind }
 import ./titles
-
-// What the volunteer has said of a content, which overrules every sign.
-pub type Verdict = real | error
-pub type Verdicts = Map<Text, Verdict>
+import ./verdicts { Reach, Subject, Verdicts }
 
 // Two pages may be copies of each other, but three seldom are.
 const places_for_an_error = 3
@@ -23,36 +20,36 @@ type Sightings {
   error_at: Text? = none,
 }
 
-// Returns the same captures, each with its health.
+// Returns the same captures, each with its health, and the reach of a verdict on it.
 pub fn judge(captures: [Capture], verdicts: Verdicts) -> List<Capture> {
   claim result.size == captures.size
   claim every i in 0..captures.size {
-    result[i] == Capture { ..captures[i], health: result[i].health }
+    result[i] == Capture { ..captures[i], health: result[i].health, reach: result[i].reach }
   }
 
   // Unless the volunteer says otherwise, whatever a server refused is an error page.
   claim every it in result {
     if it.entry.status is some(status)
         and status >= 400
-        and verdicts.get(it.content) != some(:real) {
+        and verdicts.on(it.subject()) != some(:real) {
       it.health.is_error()
     }
   }
 
   claim every it in result { is_honest(it, verdicts) }
 
-  sightings = sightings_of(captures)
-  found = captures.map(it => by_type(it, by_signs(it, sightings[it.content])))
-  largest = largest_good_copies(captures, found)
+  found = by_evidence(captures)
+  reaches = reaches_of(captures, found, verdicts)
   List.filled_by(captures.size, i => {
     it = captures[i]
-    health: Health = match verdicts.get(it.content) {
+    reach = reaches[i]
+    health: Health = match verdicts.on(Subject { content: it.content, reach }) {
       some(:real) => :good
       some(:error) => :error(:marked_by_hand)
-      none => if found[i] == :good { by_size(it, largest[it.address]) } else { found[i] }
+      none => found[i]
     }
 
-    Capture { ..it, health }
+    Capture { ..it, health, reach }
   })
 }
 
@@ -60,7 +57,36 @@ pub fn judge(captures: [Capture], verdicts: Verdicts) -> List<Capture> {
 pub spec fn is_honest(it: Capture, verdicts: Verdicts) -> Bool {
   is_disguised =
     it.is_served_as_page() and (kind.is_asset(it.address) or kind.of(it.address) == :picture)
-  if is_disguised and it.health == :good { verdicts.get(it.content) == some(:real) }
+  if is_disguised and it.health == :good { verdicts.on(it.subject()) == some(:real) }
+}
+
+// Each capture's health before any verdict.
+fn by_evidence(captures: [Capture]) -> List<Health> {
+  sightings = sightings_of(captures)
+  found = captures.map(it => by_type(it, by_signs(it, sightings[it.content])))
+  largest = largest_good_copies(captures, found)
+  List.filled_by(captures.size, i => {
+    it = captures[i]
+    if found[i] == :good { by_size(it, largest[it.address]) } else { found[i] }
+  })
+}
+
+// A suspect front page is judged apart from its content's other copies. If their verdicts differ,
+// it stays apart however the inventories are edited.
+fn reaches_of(captures: [Capture], found: [Health], verdicts: Verdicts) -> List<Reach> {
+  var front_pages = Set<(Text, Text)>(), suspects = Set<Text>()
+  for i, it in captures {
+    // An /index.html that the server refused is just one more missing address.
+    if found[i].is_error() or not kind.is_front_page(it.address) { continue }
+    front_pages.add((it.address, it.content))
+    if found[i] is :suspect(_) { suspects.add(it.content) }
+  }
+
+  captures.map(it => {
+    is_apart = suspects.has(it.content) or verdicts.at_front_page.has(it.content)
+    if not is_apart { return Reach.everywhere }
+    if front_pages.has((it.address, it.content)) { :front_page } else { :other_addresses }
+  })
 }
 
 fn sightings_of(captures: [Capture]) -> Map<Text, Sightings> {

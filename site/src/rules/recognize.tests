@@ -1,11 +1,16 @@
 import ./capture
 import ./inventory
+import ./verdicts { Verdict }
 
 // Each row has an address, a size and a fingerprint, and may have a status, a title and a type.
-fn healths(rows: [Str], verdicts: Verdicts = Map()) -> List<Health> {
+fn judged(rows: [Str], verdicts: Verdicts) -> List<Capture> {
   lines = rows.map(row => "2004-03-01,{row}").join("\n")
   read = inventory.read("time,address,size,fingerprint,status,title,type\n{lines}")
-  judge(capture.collect(read, inventory.Inventory {}).captures, verdicts).map(it => it.health)
+  judge(capture.collect(read, inventory.Inventory {}).captures, verdicts)
+}
+
+fn healths(rows: [Str], verdicts: Verdicts = Verdicts {}) -> List<Health> {
+  judged(rows, verdicts).map(it => it.health)
 }
 
 test "a status gives an error page away" {
@@ -55,9 +60,9 @@ test "a copy under a quarter of a good one's size is suspect" {
 }
 
 test "the volunteer's verdict overrules the signs, wherever that content is" {
-  var verdicts = Verdicts()
-  verdicts["x"] = :real
-  verdicts["y"] = :error
+  var verdicts = Verdicts {}
+  verdicts.by_content["x"] = :real
+  verdicts.by_content["y"] = :error
   expect healths(["/a,9,x,404", "/b,9,x", "/c,9,y"], verdicts: verdicts)
     == [:good, :good, :error(:marked_by_hand)]
 }
@@ -88,4 +93,25 @@ test "a web page at any other ending is good" {
   for address in ["/a.do", "/a.docx", "/a.mjs", "/a.txt", "/get?a.pdf", "/a.zip/", "/pdf"] {
     expect healths(["{address},9,x,200,,text/html"]) == [:good]
   }
+}
+
+// The verdicts once `verdict` has been passed on the first row's copy.
+fn said_of_first(rows: [Str], verdict: Verdict) -> Verdicts {
+  var verdicts = Verdicts {}
+  verdicts.set(judged(rows, verdicts)[0].subject(), verdict)
+  verdicts
+}
+
+test "a verdict keeps to its side of the front page when the inventories are edited" {
+  by_hand = Health.error(:marked_by_hand)
+  alone = "/,9,x,200,Under construction"
+  expect healths([alone, "/a,9,x", "/b,9,x"], verdicts: said_of_first([alone], :real))
+    == [:good, :error(:repeated(3)), :error(:repeated(3))]
+  expect healths(["/,9,x"], verdicts: said_of_first(["/a,9,x", "/,9,x"], :error)) == [:good]
+  expect healths(["/,9,x"], verdicts: said_of_first(["/,9,x", "/a,9,x"], :error)) == [by_hand]
+}
+
+test "/index.html is the front page too, unless it was refused" {
+  rows = ["/,9,x", "/index.html,9,x", "/default.asp,9,x,404"]
+  expect healths(rows, verdicts: said_of_first(rows, :real)) == [:good, :good, :error(:status(404))]
 }

@@ -1,9 +1,10 @@
 import ./inventory
 import ./site
+import ./verdicts { Verdicts }
 
 fn merged(a: Str, b: Str) -> Text {
   crawls = capture.collect(inventory.read(a), inventory.read(b))
-  merged_csv(plan.make(site.survey(crawls, Map()), Map(), 720h, :later), crawls.home)
+  merged_csv(plan.make(site.survey(crawls, Verdicts {}), Map(), 720h, :later), crawls.home)
 }
 
 test "a merged inventory reads back as a crawl, and no title runs as a formula" {

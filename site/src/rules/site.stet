@@ -1,6 +1,7 @@
 // The site as the two crawls saw it: every address that either mentions, with its copies.
 import ./capture { Capture, Crawls }
-import ./recognize { Verdicts }
+import ./recognize
+import ./verdicts { Verdicts }
 
 // An address that's only mentioned has no copies.
 pub type Files = Map<Text, List<Capture>>

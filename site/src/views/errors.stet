@@ -1,13 +1,13 @@
 // The error pages and the suspects, which the volunteer can confirm or clear a content at a time.
 import locale
 import ../rules/lineup { Group }
-import ../rules/recognize { Verdict }
+import ../rules/verdicts { Verdict }
 import ../words
 import ../workspace
 import ./marks { FileLinks, HealthBadge }
 
 pub view ErrorPages() {
-  live groups = lineup.of(workspace.files, workspace.decided.verdicts)
+  live groups = lineup.of(workspace.files, workspace.verdicts)
 
   if @groups.is_empty() {
     <div class="empty">
@@ -17,7 +17,8 @@ pub view ErrorPages() {
   } else {
     <p class="intro muted">
       "An error page is never kept unless you choose it. "
-      "What you say here holds at every address that has the same fingerprint."
+      "What you say here holds at every address that has the same fingerprint, "
+      "except that a front page with a row of its own is judged apart from the rest."
     </p>
     <ul>
       for group in @groups row_height 100 { <GroupRow group={group}/> }
@@ -27,7 +28,7 @@ pub view ErrorPages() {
 
 view GroupRow(group: Group) {
   live entry = group.example.entry
-  live verdict = workspace.decided.verdicts.get(group.content)
+  live verdict = workspace.verdicts.on(group.subject)
 
   <li class="group">
     <div class="facts">
@@ -42,20 +43,20 @@ view GroupRow(group: Group) {
       </p>
       <FileLinks addresses={group.addresses}/>
       <small class="muted">
-        <span class="address">{group.content}</span>", {locale.file_size(@entry.size)}"
+        <span class="address">{group.subject.content}</span>", {locale.file_size(@entry.size)}"
       </small>
     </div>
     <div class="row">
       if @verdict is none {
-        <VerdictButton content={group.content} verdict={:real} label="It's real"/>
+        <VerdictButton group={group} verdict={:real} label="It's real"/>
         if not group.example.health.is_error() {
-          <VerdictButton content={group.content} verdict={:error} label="It's an error page"/>
+          <VerdictButton group={group} verdict={:error} label="It's an error page"/>
         }
       } else {
         <button
           class="small"
-          aria-label="Take that back: {group.content}"
-          on.click={workspace.forget_verdict(group.content)}
+          aria-label="Take that back: {name_of(group)}"
+          on.click={workspace.forget_verdict(group.subject)}
         >
           "Take that back"
         </button>
@@ -64,12 +65,18 @@ view GroupRow(group: Group) {
   </li>
 }
 
-view VerdictButton(content: Str, verdict: Verdict, label: Str) {
+view VerdictButton(group: Group, verdict: Verdict, label: Str) {
   <button
     class="small"
-    aria-label="{label}: {content}"
-    on.click={workspace.pass_verdict(content, verdict)}
+    aria-label="{label}: {name_of(group)}"
+    on.click={workspace.pass_verdict(group.subject, verdict)}
   >
     {label}
   </button>
+}
+
+// Tells a row's buttons from those of the other row that has its fingerprint.
+fn name_of(group: Group) -> Text {
+  content = group.subject.content
+  if group.is_split_off { "{content} at the front page" } else { content }
 }

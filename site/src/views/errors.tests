@@ -77,7 +77,10 @@ test "calling the stand-ins real leaves the front page a suspect" {
   tab = open_with(article, stand_ins)
   show(tab, "Error pages")
   tab.click("It's real: ff")
-  expect merged_files(tab) == ["/,ff,suspect", "/a.html,ff,", "/b.html,ff,", "/c.gif,ff,"]
+  for _ in 0..2 {
+    expect merged_files(tab) == ["/,ff,suspect", "/a.html,ff,", "/b.html,ff,", "/c.gif,ff,"]
+    tab.reload()
+  }
 }
 
 test "marking a stand-in as an error page doesn't make a hole of the front page" {
@@ -86,4 +89,67 @@ test "marking a stand-in as an error page doesn't make a hole of the front page"
   tab.click("Mark as an error page: B's copy of 1 Mar 2006, 00:00")
   tab.click("Close")
   expect merged_files(tab) == ["/,ff,suspect", "/other.pdf,zz,"] and holes(tab) == ["/a.html"]
+}
+
+// The badge of each row. With `stand_ins`, the front page's is the second.
+fn badges(tab: BrowserTab) -> List<Text> {
+  show(tab, "Error pages")
+  tab.texts(css(".finding .badge"))
+}
+
+test "the two verdicts are undone and taken back separately" {
+  tab = open_with(article, stand_ins)
+  show(tab, "Error pages")
+  tab.click("It's real: ff at the front page")
+  tab.click("It's real: ff")
+  expect badges(tab) == ["Real", "Real"]
+  tab.click("Undo")
+  expect badges(tab) == ["Error page", "Real"]
+  tab.click("Redo")
+  tab.click("Take that back: ff at the front page")
+  expect badges(tab) == ["Real", "Suspect"]
+  tab.click("It's an error page: ff at the front page")
+  expect badges(tab) == ["Real", "Error page"]
+  tab.click("Take that back: ff")
+  expect holes(tab) == ["/", "/b.html", "/c.gif"]
+}
+
+test "marking one of the two as an error page lets go of only its own hand-kept copy" {
+  (marked, spared) = each(("/", "/a.html"), ("/a.html", "/"))
+  tab = open_with("/other.pdf,2004-03-01,10,zz", stand_ins.lines()[..2].join("\n"))
+  for address in [spared, marked] {
+    tab.click(address)
+    tab.click("Keep B's copy of 1 Mar 2006, 00:00")
+    if address == marked {
+      tab.click("Mark as an error page: B's copy of 1 Mar 2006, 00:00")
+    }
+
+    tab.click("Close")
+  }
+
+  tab.click(spared)
+  expect tab.texts(css(".standing")) == ["Kept from B · Your choice"]
+  expect tab.texts(css(".copy-card .badge")) == ["Suspect"]
+  tab.click("Close")
+  expect holes(tab) == [marked]
+}
+
+test "a verdict that was saved for a whole fingerprint holds in both rows, until one is changed" {
+  tab = open_with(article, stand_ins)
+  saved = `{"choices":{},"verdicts":{"ff":"real"},"amount":45,"unit":"days","era":"later"}`
+  tab.store(:local, "decisions", saved)
+  tab.reload()
+  expect tab.value("Limit") == "45" and badges(tab) == ["Real", "Real"]
+  tab.click("Take that back: ff")
+  tab.reload()
+  expect merged_files(tab) == ["/,ff,", "/a.html,aa,"]
+}
+
+test "a parking page that's an error page at the front page too has one row, and one verdict" {
+  tab = open_example()
+  show(tab, "Error pages")
+  tab.click("It's real: 9f8e03ac")
+  expect badges(tab) == ["Error page", "Real", "Error page", "Suspect", "Suspect"]
+  tab.click(css(".group .file-links button", text: "/"))
+  expect tab.texts(css(".case h2")) == ["/"] and tab.count(css(".copy-card .badge")) == 0
 }

@@ -91,7 +91,7 @@ view CopyCard(
   live name = "{capture.side.letter}'s copy of {words.day_and_time(@entry.time)}"
 
   fn mark_as_error(click: PointerEvent) {
-    if not is_repeat(click) { workspace.pass_verdict(capture.content, :error) }
+    if not is_repeat(click) { workspace.pass_verdict(capture.subject(), :error) }
   }
 
   <article class="copy-card side-{capture.side.name}" class.kept={is_kept} aria-label={@name}>
