@@ -4,7 +4,7 @@ import ./capture { Capture }
 import ./health { Health, Sign }
 import ./kind { Kind }
 import ./titles
-import ./verdicts { Reach, Subject, Verdicts }
+import ./verdicts { Reach, Subject, Verdict, Verdicts }
 
 // Two pages may be copies of each other, but three seldom are.
 const places_for_an_error = 3
@@ -37,20 +37,41 @@ pub fn judge(captures: [Capture], verdicts: Verdicts) -> List<Capture> {
   }
 
   claim every it in result { is_honest(it, verdicts) }
+  claim if by_evidence(captures) returns found {
+    (every i in 0..captures.size {
+      result[i].health == overruled(found[i], verdicts.on(result[i].subject()))
+    }) and sets_front_pages_apart(captures, found, result.map(it => it.reach))
+  }
 
   found = by_evidence(captures)
   reaches = reaches_of(captures, found, verdicts)
   List.filled_by(captures.size, i => {
     it = captures[i]
     reach = reaches[i]
-    health: Health = match verdicts.on(Subject { content: it.content, reach }) {
-      some(:real) => :good
-      some(:error) => :error(:marked_by_hand)
-      none => found[i]
-    }
-
+    health = overruled(found[i], verdicts.on(Subject { content: it.content, reach }))
     Capture { ..it, health, reach }
   })
+}
+
+fn overruled(found: Health, verdict: Verdict?) -> Health {
+  match verdict {
+    some(:real) => :good
+    some(:error) => :error(:marked_by_hand)
+    none => found
+  }
+}
+
+// Only a front page has that reach. A suspect one always does, and no other copy's reach covers it.
+spec fn sets_front_pages_apart(captures: [Capture], found: [Health], reaches: [Reach]) -> Bool {
+  every i, it in captures {
+    if not kind.is_front_page(it.address) {
+      reaches[i] != :front_page
+    } else if found[i] is :suspect(_) {
+      reaches[i] == :front_page and every j, other in captures {
+        if other.content == it.content { reaches[j] != :everywhere }
+      }
+    }
+  }
 }
 
 // A web page at another kind of file's address only counts as good on the volunteer's word.
@@ -61,7 +82,7 @@ pub spec fn is_honest(it: Capture, verdicts: Verdicts) -> Bool {
 }
 
 // Each capture's health before any verdict.
-fn by_evidence(captures: [Capture]) -> List<Health> {
+pub fn by_evidence(captures: [Capture]) -> List<Health> {
   sightings = sightings_of(captures)
   found = captures.map(it => by_type(it, by_signs(it, sightings[it.content])))
   largest = largest_good_copies(captures, found)
@@ -74,8 +95,18 @@ fn by_evidence(captures: [Capture]) -> List<Health> {
 // A suspect front page is judged apart from its content's other copies. If their verdicts differ,
 // it stays apart however the inventories are edited.
 fn reaches_of(captures: [Capture], found: [Health], verdicts: Verdicts) -> List<Reach> {
+  require found.size == captures.size
+  claim result.size == captures.size and sets_front_pages_apart(captures, found, result)
+
   var front_pages = Set<(Text, Text)>(), suspects = Set<Text>()
   for i, it in captures {
+    invariant every page in front_pages { kind.is_front_page(page.0) }
+    invariant every j, seen in captures[..i] {
+      if found[j] is :suspect(_) and kind.is_front_page(seen.address) {
+        front_pages.has((seen.address, seen.content)) and suspects.has(seen.content)
+      }
+    }
+
     // An /index.html that the server refused is just one more missing address.
     if found[i].is_error() or not kind.is_front_page(it.address) { continue }
     front_pages.add((it.address, it.content))

@@ -1,6 +1,5 @@
 import ./capture
 import ./inventory
-import ./verdicts { Verdict }
 
 // Each row has an address, a size and a fingerprint, and may have a status, a title and a type.
 fn judged(rows: [Str], verdicts: Verdicts) -> List<Capture> {
