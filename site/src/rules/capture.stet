@@ -90,7 +90,9 @@ fn locate_all(words: [Text], base: Str, home: Str, listed: Set<Text>) -> List<Te
     for end in at + 2..=min(at + most_words_in_a_name, words.size) {
       if listed.has(located) { break }
       joined = locate(words[at..end].join(" "), base, home, listed)
-      if listed.has(joined) { (located, next) = (joined, end) }
+      if listed.has(joined) and is_one_name(words[at..end], base, home) {
+        (located, next) = (joined, end)
+      }
     }
 
     found.push(located)
@@ -98,6 +100,14 @@ fn locate_all(words: [Text], base: Str, home: Str, listed: Set<Text>) -> List<Te
   }
 
   found
+}
+
+// Every gap between the words has to end up in the address, so widening them all must lengthen it.
+// Read as one name, "lost.gif ../../a.css" would be just "a.css".
+fn is_one_name(words: [Text], base: Str, home: Str) -> Bool {
+  (narrow, wide, gaps) = (words.join("_"), words.join("__"), words.size - 1)
+  address.resolve(wide, base, home).size == address.resolve(narrow, base, home).size + gaps
+    and address.spell(wide, home).size == address.spell(narrow, home).size + gaps
 }
 
 // A reference is read as a browser would read it. If that finds nothing, the inventory may have

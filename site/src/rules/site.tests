@@ -45,3 +45,56 @@ test "an embedded file may have spaces in its name" {
   )
   expect files["/"][0].embeds == ["/lost.gif", "/my%20old%20photo.jpg", "/b.gif"]
 }
+
+test "a missing file isn't swallowed by the reference after it" {
+  next = each("../../s.css", "http://web.archive.org/web/2004cs_/http://club.org/s.css")
+  files = files_of(
+    "club.org/a/b/c.html,2004-03-01,10,ff,../../lost.gif {next}",
+    "club.org/s.css,2004-03-01,10,ee",
+  )
+  expect files["/a/b/c.html"][0].embeds == ["/lost.gif", "/s.css"]
+}
+
+test "two references aren't joined into the name of a third file" {
+  files = files_of(
+    "/a/b/c.html,2004-03-01,10,ff,lost.gif ../../s.css\n/a/b/s.css,2004-03-01,10,dd",
+    "/s.css,2006-03-01,10,ee",
+  )
+  expect files["/a/b/c.html"][0].embeds == ["/a/b/lost.gif", "/s.css"]
+}
+
+// `from_page` leads there from a page in /a/b/.
+table Folder | path: Str | from_page: Str {
+  same       | "/a/b/"   | ""
+  below      | "/a/b/c/" | "c/"
+  above      | "/a/"     | "../"
+  top        | "/"       | "../../"
+}
+
+type Form = relative | from_top | in_full | archived
+type Fate = missing | listed | listed_with_a_space
+data Reference { folder: Folder, form: Form, fate: Fate }
+
+test "each reference means its own file, however its neighbors are written" (
+  references: [Reference; 4],
+  is_readable: Bool,
+) {
+  var written = List<Text>(), meant = List<Text>(), listing = "club.org/,2004-03-01,10,aa\n"
+  for i, it in references {
+    name = if it.fate == :listed_with_a_space { "my {i}.gif" } else { "{i}.gif" }
+    path = "{it.folder.path}{name}"
+    meant.push(path.replace(" ", "%20"))
+    if it.fate != :missing { listing.add("club.org{path},2004-03-01,10,{i}\n") }
+    written.push(match it.form {
+      :relative => "{it.folder.from_page}{name}"
+      :from_top => path
+      :in_full => "http://club.org{path}"
+      :archived => "http://web.archive.org/web/2004im_/http://club.org{path}"
+    })
+  }
+
+  time = if is_readable { "2004-03-01" } else { "soon" }
+  files = files_of("/a/b/page.html,{time},10,ff,{written.join(" ")}", listing)
+  expect files.keys().sorted() == (meant + ["/", "/a/b/page.html"]).sorted()
+  if is_readable { expect files["/a/b/page.html"][0].embeds == meant }
+}
