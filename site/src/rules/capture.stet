@@ -1,7 +1,7 @@
 // Turns the entries of both inventories into captures, whose addresses can be compared.
 import ./address
 import ./health { Health }
-import ./inventory { Entry, Inventory }
+import ./inventory { Entry, Inventory, Problem }
 import ./kind
 import ./verdicts { Reach, Subject }
 
@@ -28,16 +28,51 @@ pub fn collect(a: Inventory, b: Inventory) -> Crawls {
   // No line of either inventory is left out, even one that couldn't be read.
   claim is_covered(a, :a, result) and is_covered(b, :b, result)
 
+  // Nor is any file that a line embeds.
+  claim if listed_in(a, b, result.home) returns listed {
+    (every it in result.captures {
+      names_all(it.embeds, it.entry.embeds, it.address, result.home, listed)
+    })
+      and has_unread_embeds(result.unread, a.problems, result.home, listed)
+      and has_unread_embeds(result.unread, b.problems, result.home, listed)
+  }
+
+  // Identical copies embed the same files, whichever of their lines lists them.
+  claim every one in result.captures {
+    every other in result.captures {
+      if one.address == other.address and one.content == other.content {
+        every piece in one.embeds { other.embeds.has(piece) }
+      }
+    }
+  }
+
+  // No capture is made up.
+  claim every it in result.captures { is_from_a_line(it, a, b, result.home) }
+
   (in_a, in_b) = (a.entries.map(entry => entry.address), b.entries.map(entry => entry.address))
   home = address.guess_home([in_a, in_b])
-  listed = Set.of((in_a + in_b).map(it => address.spell(it, home)))
+  listed = listed_in(a, b, home)
   embeds = embeds_by_version(a.entries + b.entries, home, listed)
-  Crawls {
-    home,
-    captures: a.entries.map(entry => capture_of(entry, :a, home, embeds))
-      + b.entries.map(entry => capture_of(entry, :b, home, embeds)),
-    unread: unread_addresses(a, home, listed) + unread_addresses(b, home, listed),
+  captures = a.entries.map(entry => capture_of(entry, :a, home, embeds))
+    + b.entries.map(entry => capture_of(entry, :b, home, embeds))
+  prove every it in captures { has_pieces_from(it, embeds) }
+  prove every it in captures {
+    it.address == address.spell(it.entry.address, home) and it.content == content_of(it.entry)
   }
+
+  prove every it in captures { has_embeds_of(it.entry, embeds, home, listed) }
+  prove every it in captures {
+    names_all(it.embeds, it.entry.embeds, it.address, home, listed)
+  } by {
+    embeds_reach_their_capture(it, embeds, home, listed)
+  }
+
+  Crawls { home, captures, unread: unread_addresses(a.problems + b.problems, home, listed) }
+}
+
+// The addresses that have a copy.
+pub fn listed_in(a: Inventory, b: Inventory, home: Str) -> Set<Text> {
+  Set.of((a.entries + b.entries).map(entry => address.spell(entry.address, home)))
 }
 
 spec fn is_covered(inventory: Inventory, side: Side, crawls: Crawls) -> Bool {
@@ -53,10 +88,63 @@ spec fn is_covered(inventory: Inventory, side: Side, crawls: Crawls) -> Bool {
     })
 }
 
+pub spec fn is_from_a_line(it: Capture, a: Inventory, b: Inventory, home: Str) -> Bool {
+  (if it.side == :a { a.entries.has(it.entry) } else { b.entries.has(it.entry) })
+    and it.address == address.spell(it.entry.address, home)
+    and it.content == content_of(it.entry)
+}
+
+pub spec fn has_unread_embeds(
+  found: [Text],
+  problems: [Problem],
+  home: Str,
+  listed: Set<Text>,
+) -> Bool {
+  every problem in problems {
+    if problem.address is some(written) {
+      names_all(found, problem.embeds, address.spell(written, home), home, listed)
+    }
+  }
+}
+
+// Each word is part of a reference whose address was found.
+pub spec fn names_all(
+  found: [Text],
+  words: [Text],
+  base: Str,
+  home: Str,
+  listed: Set<Text>,
+) -> Bool {
+  opaque
+
+  every i in 0..words.size {
+    any piece in found { is_named_at(piece, i, words, base, home, listed) }
+  }
+}
+
+// The word at `i` names this piece, alone or as part of a name that has spaces.
+spec fn is_named_at(
+  piece: Str,
+  i: Int,
+  words: [Text],
+  base: Str,
+  home: Str,
+  listed: Set<Text>,
+) -> Bool {
+  0 <= i < words.size
+    and (piece == locate(words[i], base, home, listed) or any from in 0..=i {
+      any to in i + 1..=words.size { locate_joined(words, from, to, base, home, listed) == piece }
+    })
+}
+
 // An address and a content.
 type Version = (Text, Text)
 
 fn capture_of(entry: Entry, side: Side, home: Str, embeds: Map<Version, Set<Text>>) -> Capture {
+  claim result.side == side and result.entry == entry
+  claim result.address == address.spell(entry.address, home) and result.content == content_of(entry)
+  claim has_pieces_from(result, embeds)
+
   (spelled, content) = (address.spell(entry.address, home), content_of(entry))
   var pieces = List<Text>()
   if embeds.get((spelled, content)) is some(named) {
@@ -66,31 +154,83 @@ fn capture_of(entry: Entry, side: Side, home: Str, embeds: Map<Version, Set<Text
   Capture { side, entry, address: spelled, content, embeds: pieces }
 }
 
+spec fn has_pieces_from(it: Capture, embeds: Map<Version, Set<Text>>) -> Bool {
+  named = embeds.get((it.address, it.content)) else return it.embeds.is_empty()
+  (every piece in named { it.embeds.has(piece) }) and every piece in it.embeds { named.has(piece) }
+}
+
 // Identical copies embed the same files, even if only one inventory lists them. Without this, a
 // page could avoid being marked as mixed by being kept from the crawl that says less about it.
 fn embeds_by_version(entries: [Entry], home: Str, listed: Set<Text>) -> Map<Version, Set<Text>> {
+  claim every entry in entries { has_embeds_of(entry, result, home, listed) }
+
   var embeds = Map<Version, Set<Text>>()
-  for entry in entries {
+  for at, entry in entries {
+    invariant every done in entries[..at] { has_embeds_of(done, embeds, home, listed) }
+
     base = address.spell(entry.address, home)
     edit named = embeds.get_or_insert((base, content_of(entry)), Set())
-    for piece in locate_all(entry.embeds, base, home, listed) { named.add(piece) }
+    add_all(edit named, locate_all(entry.embeds, base, home, listed))
   }
 
   embeds
+}
+
+fn add_all(edit named: Set<Text>, pieces: [Text]) {
+  claim every piece in pieces { named.has(piece) }
+  claim every piece in old named { named.has(piece) }
+
+  for piece in pieces { named.add(piece) }
+}
+
+spec fn has_embeds_of(
+  entry: Entry,
+  embeds: Map<Version, Set<Text>>,
+  home: Str,
+  listed: Set<Text>,
+) -> Bool {
+  base = address.spell(entry.address, home)
+  embeds.get((base, content_of(entry))) is some(named)
+    and locate_all(entry.embeds, base, home, listed) returns _
+    and every piece in locate_all(entry.embeds, base, home, listed) { named.has(piece) }
+}
+
+proof fn embeds_reach_their_capture(
+  it: Capture,
+  embeds: Map<Version, Set<Text>>,
+  home: Str,
+  listed: Set<Text>,
+) {
+  require it.address == address.spell(it.entry.address, home) and it.content == content_of(it.entry)
+  require has_embeds_of(it.entry, embeds, home, listed) and has_pieces_from(it, embeds)
+  claim names_all(it.embeds, it.entry.embeds, it.address, home, listed)
+
+  located = locate_all(it.entry.embeds, it.address, home, listed)
+  prove names_all(located, it.entry.embeds, it.address, home, listed)
+  prove every piece in located { it.embeds.has(piece) }
 }
 
 const most_words_in_a_name = 5
 
 // Spaces part the references, so "my photo.jpg" arrives as two. They're joined if that's listed.
 fn locate_all(words: [Text], base: Str, home: Str, listed: Set<Text>) -> List<Text> {
+  claim names_all(result, words, base, home, listed)
+
   var found = List<Text>()
   var at = 0
   while at < words.size {
+    invariant 0 <= at <= words.size
+    invariant every i in 0..at {
+      any piece in found { is_named_at(piece, i, words, base, home, listed) }
+    }
+
     var located = locate(words[at], base, home, listed), next = at + 1
     for end in at + 2..=min(at + most_words_in_a_name, words.size) {
+      invariant at < next <= words.size
+      invariant every i in at..next { is_named_at(located, i, words, base, home, listed) }
+
       if listed.has(located) { break }
-      joined = locate(words[at..end].join(" "), base, home, listed)
-      if listed.has(joined) and is_one_name(words[at..end], base, home) {
+      if locate_joined(words, at, end, base, home, listed) is some(joined) {
         (located, next) = (joined, end)
       }
     }
@@ -100,6 +240,20 @@ fn locate_all(words: [Text], base: Str, home: Str, listed: Set<Text>) -> List<Te
   }
 
   found
+}
+
+fn locate_joined(
+  words: [Text],
+  from: Int,
+  to: Int,
+  base: Str,
+  home: Str,
+  listed: Set<Text>,
+) -> Text? {
+  claim if result is some(joined) { listed.has(joined) }
+
+  joined = locate(words[from..to].join(" "), base, home, listed)
+  if listed.has(joined) and is_one_name(words[from..to], base, home) { joined } else { none }
 }
 
 // Every gap between the words has to end up in the address, so widening them all must lengthen it.
@@ -113,6 +267,10 @@ fn is_one_name(words: [Text], base: Str, home: Str) -> Bool {
 // A reference is read as a browser would read it. If that finds nothing, the inventory may have
 // written it as it writes addresses, from the top of the site.
 fn locate(reference: Str, base: Str, home: Str, listed: Set<Text>) -> Text {
+  spec in_browser = address.resolve(reference, base, home)
+  claim result == in_browser
+    or (not listed.has(in_browser) and result == address.spell(reference, home))
+
   followed = address.resolve(reference, base, home)
   if listed.has(followed) { return followed }
   as_address = address.spell(reference, home)
@@ -121,13 +279,15 @@ fn locate(reference: Str, base: Str, home: Str, listed: Set<Text>) -> Text {
   if listed.has(as_address) or names_home { as_address } else { followed }
 }
 
-fn unread_addresses(inventory: Inventory, home: Str, listed: Set<Text>) -> List<Text> {
-  claim every problem in inventory.problems {
+fn unread_addresses(problems: [Problem], home: Str, listed: Set<Text>) -> List<Text> {
+  claim every problem in problems {
     if problem.address is some(written) { result.has(address.spell(written, home)) }
   }
 
+  claim has_unread_embeds(result, problems, home, listed)
+
   var addresses = List<Text>()
-  for problem in inventory.problems {
+  for problem in problems {
     base = address.spell(problem.address else continue, home)
     addresses.extend(locate_all(problem.embeds, base, home, listed))
     addresses.push(base)
@@ -150,6 +310,9 @@ pub fn Capture.is_served_as_page(self) -> Bool { @entry.media_type.starts_with("
 
 // Whatever its ending, a file that embeds others is a page, unless it's a stylesheet or a script.
 pub fn Capture.is_page(self) -> Bool {
+  claim result or kind.of(@address) != :page
+  claim result or @embeds.is_empty() or kind.of(@address) is :style | :script
+
   match kind.of(@address) {
     :page => true
     :style | :script => false

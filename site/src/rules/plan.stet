@@ -25,6 +25,10 @@ pub fn make(files: Files, choices: Choices, limit: Limit, era: Era) -> Plan {
       and merge.is_fair(outcome, copies, choices.get(address))
   }
 
+  claim every address, outcome in result.outcomes {
+    if outcome is :kept(it) { files.get(address) is some(copies) and copies.has(it) }
+  }
+
   claim has_every_page(result.pages, result.outcomes, limit)
 
   outcomes = merge.merge(files, choices, propose.wishes(files, choices, limit, era))

@@ -98,6 +98,30 @@ pub proof fn mixed_pages_are_marked(
   trails_stay_within(other, page, made.pages[page].pieces, made.outcomes)
 }
 
+// The trails above follow what the inventories say: each kept copy is a line of one, at that line's
+// address, and embeds every file that the line names.
+pub proof fn kept_copies_are_as_listed(
+  a: Inventory,
+  b: Inventory,
+  verdicts: Verdicts,
+  choices: Choices,
+  limit: Limit,
+  era: Era,
+  at: Text,
+) {
+  claim if capture.collect(a, b) returns crawls
+      and capture.listed_in(a, b, crawls.home) returns listed {
+    if site.survey(crawls, verdicts) returns files {
+      if plan.make(files, choices, limit, era) returns made
+          and made.outcomes.get(at) is some(:kept(it)) {
+        it.address == at
+          and capture.is_from_a_line(it, a, b, crawls.home)
+          and capture.names_all(it.embeds, it.entry.embeds, at, crawls.home, listed)
+      }
+    }
+  }
+}
+
 // Every address in either crawl is either kept once or listed as a hole.
 pub proof fn nothing_is_lost(
   a: Inventory,
@@ -118,6 +142,42 @@ pub proof fn nothing_is_lost(
       }
     }
   }
+}
+
+// So is every file that a line embeds, even if that line can't be read.
+pub proof fn no_embed_is_lost(
+  a: Inventory,
+  b: Inventory,
+  verdicts: Verdicts,
+  choices: Choices,
+  limit: Limit,
+  era: Era,
+) {
+  claim if capture.collect(a, b) returns crawls
+      and capture.listed_in(a, b, crawls.home) returns listed {
+    if site.survey(crawls, verdicts) returns files {
+      if plan.make(files, choices, limit, era) returns made {
+        lists_embeds_once(a, crawls, listed, made) and lists_embeds_once(b, crawls, listed, made)
+      }
+    }
+  }
+}
+
+spec fn lists_embeds_once(
+  inventory: Inventory,
+  crawls: Crawls,
+  listed: Set<Text>,
+  made: Plan,
+) -> Bool {
+  (every entry in inventory.entries {
+    any it in crawls.captures {
+      it.entry == entry
+        and capture.names_all(it.embeds, entry.embeds, it.address, crawls.home, listed)
+        and every embed in it.embeds { plan.times_listed(embed, made) == 1 }
+    }
+  })
+    and capture.has_unread_embeds(crawls.unread, inventory.problems, crawls.home, listed)
+    and every named in crawls.unread { plan.times_listed(named, made) == 1 }
 }
 
 spec fn is_listed_once(inventory: Inventory, home: Str, made: Plan) -> Bool {

@@ -12,6 +12,13 @@ pub fn survey(crawls: Crawls, verdicts: Verdicts) -> Files {
   }
 
   claim every address in crawls.unread { result.has(address) }
+  claim has_no_strays(result)
+  claim every _, copies in result {
+    every it in copies {
+      any listed in crawls.captures { is_same_copy(it, listed) }
+    }
+  }
+
   claim if recognize.judge(crawls.captures, verdicts) returns judged {
     (every it in judged { is_filed(it, result) }) and are_all_among(result, judged)
   }
@@ -39,6 +46,11 @@ pub fn gather(crawls: Crawls) -> Files {
   mention(edit files, crawls.captures.flat_map(it => it.embeds))
   mention(edit files, crawls.unread)
   files
+}
+
+// They differ at most in how they're judged.
+pub spec fn is_same_copy(one: Capture, other: Capture) -> Bool {
+  one == Capture { ..other, health: one.health, reach: one.reach }
 }
 
 pub spec fn is_filed(it: Capture, files: Files) -> Bool {
