@@ -101,9 +101,7 @@ pub spec fn has_unread_embeds(
   listed: Set<Text>,
 ) -> Bool {
   every problem in problems {
-    if problem.address is some(written) {
-      names_all(found, problem.embeds, address.spell(written, home), home, listed)
-    }
+    names_all(found, problem.embeds, address.spell(problem.address else "/", home), home, listed)
   }
 }
 
@@ -279,6 +277,7 @@ fn locate(reference: Str, base: Str, home: Str, listed: Set<Text>) -> Text {
   if listed.has(as_address) or names_home { as_address } else { followed }
 }
 
+// On a line that has no address, references are followed from the top of the site.
 fn unread_addresses(problems: [Problem], home: Str, listed: Set<Text>) -> List<Text> {
   claim every problem in problems {
     if problem.address is some(written) { result.has(address.spell(written, home)) }
@@ -288,9 +287,9 @@ fn unread_addresses(problems: [Problem], home: Str, listed: Set<Text>) -> List<T
 
   var addresses = List<Text>()
   for problem in problems {
-    base = address.spell(problem.address else continue, home)
+    base = address.spell(problem.address else "/", home)
     addresses.extend(locate_all(problem.embeds, base, home, listed))
-    addresses.push(base)
+    if problem.address is not none { addresses.push(base) }
   }
 
   addresses

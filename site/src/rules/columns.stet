@@ -70,11 +70,14 @@ pub fn Layout.cells(self, line: Str) -> Map<Column, Text> {
 }
 
 // If embedded files aren't last, extra cells may be some of them, which mustn't go unnoticed.
-pub fn Layout.overflows(self, line: Str) -> Bool {
-  at = @columns.find_where(column => column is some(:embeds)) else return false
-  if at == @columns.size - 1 { return false }
+// Returns those that would then have spilled out of their column.
+pub fn Layout.overflow(self, line: Str) -> List<Text> {
+  at = @columns.find_where(column => column is some(:embeds)) else return []
+  if at == @columns.size - 1 { return [] }
   parts = split(line, @separator)
-  parts.size > @columns.size and parts[@columns.size..].any(part => not part.is_empty())
+  last = parts.find_last_where(part => not part.is_empty()) else return []
+  extra = last + 1 - @columns.size
+  if extra > 0 { parts[at + 1..=at + extra] } else { [] }
 }
 
 fn has_time_second(cells: [Text]) -> Bool {

@@ -33,7 +33,7 @@ pub fn read(text: Str) -> Inventory {
       if columns.from_headings(line) is some(announced) {
         headed = announced
       } else {
-        inventory.problems.push(problem(index + 1, unreadable.reason, layout.cells(line)))
+        inventory.problems.push(problem(index + 1, unreadable.reason, line, layout))
       }
 
       continue
@@ -59,7 +59,7 @@ fn is_remark(line: Str) -> Bool {
 }
 
 fn read_entry(line: Int, text: Str, layout: Layout) -> Entry {
-  if layout.overflows(text) {
+  if not layout.overflow(text).is_empty() {
     fail Unreadable { reason: "It has more cells than there are headings." }
   }
 
@@ -87,15 +87,22 @@ fn read_entry(line: Int, text: Str, layout: Layout) -> Entry {
 
 fn read_size(written: Str) -> Size? { Size.of(try written.replace(",", "").parse_digits(10)) }
 
-fn problem(line: Int, reason: Str, cells: Map<Column, Text>) -> Problem {
+fn problem(line: Int, reason: Str, text: Str, layout: Layout) -> Problem {
+  cells = layout.cells(text)
   written = cell(cells, :address)
-
-  // A line of prose has a first word too, but that isn't an address.
-  if not written.has('/') and not written.has('.') {
-    return Problem { line, reason, address: none, embeds: [] }
+  spilled = split_embeds(layout.overflow(text).join(" ")).filter(word => has_ending(word))
+  embeds = split_embeds(cell(cells, :embeds)) + spilled
+  if written.has('/') or written.has('.') {
+    return Problem { line, reason, address: written, embeds }
   }
 
-  Problem { line, reason, address: written, embeds: split_embeds(cell(cells, :embeds)) }
+  // A line of prose has a first word too, but that isn't an address, and the rest aren't files.
+  is_capture = written.is_empty() and capture_time.read(cell(cells, :time)) is not none
+  Problem { line, reason, address: none, embeds: if is_capture { embeds } else { [] } }
+}
+
+fn has_ending(word: Str) -> Bool {
+  word.cut_last('.').1 is some(ending) and not ending.is_empty()
 }
 
 // A dash stands for a blank. A cell may also have the mark that kept it from being a formula.

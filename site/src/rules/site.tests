@@ -98,3 +98,18 @@ test "each reference means its own file, however its neighbors are written" (
   expect files.keys().sorted() == (meant + ["/", "/a/b/page.html"]).sorted()
   if is_readable { expect files["/a/b/page.html"][0].embeds == meant }
 }
+
+test "what a line embeds is remembered though its address is blank" {
+  files = files_of(",2004-03-01,10,ff,a.gif\n-,2004-03-01,10,ee,img/b.gif", "")
+  expect files.keys() == ["/a.gif", "/img/b.gif"]
+  expect files_of("Saved 2004-03-01 by Ann from club.org\n- see the list in notes.txt", "")
+    .is_empty()
+}
+
+test "so are embedded files that spill into the next columns, but not a title that does" {
+  headings = "url,time,size,hash,embeds,title"
+  expect files_of("{headings}\n/a,2004-03-01,1,ff,a.gif,b.gif,img/c.gif,Home", "").keys().sorted()
+    == ["/a", "/a.gif", "/b.gif", "/img/c.gif"]
+  expect files_of("{headings}\n/a,2004-03-01,1,ff,a.gif,Dr. Who, at home", "").keys().sorted()
+    == ["/a", "/a.gif"]
+}
