@@ -101,10 +101,6 @@ fn problem(line: Int, reason: Str, text: Str, layout: Layout) -> Problem {
   Problem { line, reason, address: none, embeds: if is_capture { embeds } else { [] } }
 }
 
-fn has_ending(word: Str) -> Bool {
-  word.cut_last('.').1 is some(ending) and not ending.is_empty()
-}
-
 // A dash stands for a blank. A cell may also have the mark that kept it from being a formula.
 fn cell(cells: Map<Column, Text>, column: Column) -> Text {
   written = cells.get(column) else return ""
@@ -120,17 +116,56 @@ fn required(cells: Map<Column, Text>, column: Column) -> Text {
 fn split_embeds(written: Str) -> List<Text> {
   var references = List<Text>()
   for word in written.words() {
-    if is_inline(word) { continue }
-    for part in word.replace("|", ";").split(';') { references.extend(split_at_commas(part)) }
+    // What's inline has separators of its own, so after that, a file is known only by its ending.
+    var has_inline = false
+    for part in split_at_semicolons(word).flat_map(part => split_at_commas(part)) {
+      if is_inline(part) {
+        has_inline = true
+      } else if has_inline {
+        for piece in part.split(',') {
+          if has_ending(piece) { references.push(piece) }
+        }
+      } else {
+        references.push(part)
+      }
+    }
   }
 
   references
 }
 
+// A semicolon or a bar parts two files, but "a.gif;jsessionid=1F" is one.
+fn split_at_semicolons(word: Str) -> List<Text> {
+  var parts = List<Text>(), at = 0
+  for part in word.replace("|", ";").split(';') {
+    if at > 0 and is_parameter(part) {
+      parts[parts.size - 1].add(word[at - 1..at + part.size])
+    } else {
+      parts.push(part)
+    }
+
+    at += part.size + 1
+  }
+
+  parts
+}
+
 // A comma parts "a.gif,b.gif", but belongs to the name in "/img/a,b.gif".
 fn split_at_commas(written: Str) -> List<Text> {
   parts = written.split(',').list().filter(part => not part.is_empty()).map(part => Text(part))
-  if parts.size <= 1 or parts.all(part => part.has('.')) { parts } else { [written] }
+  is_list = parts.all(part => part.has('.')) or parts.any(part => is_inline(part))
+  if parts.size <= 1 or is_list { parts } else { [written] }
+}
+
+fn is_parameter(part: Str) -> Bool {
+  (name, some(_)) = part.cut('=') else return false
+  not name.bytes.any(byte => byte is '.' | '/' | '?')
+}
+
+fn has_ending(word: Str) -> Bool {
+  ending = (word.cut('?').0.cut(';').0.cut_last('.').1 else return false).lower_ascii()
+  ending.bytes.first() is some('a'..='z')
+    and ending.bytes.all(byte => byte is 'a'..='z' | '0'..='9')
 }
 
 // These are part of the page that names them, so there's no file to look for.

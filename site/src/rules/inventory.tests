@@ -76,4 +76,22 @@ test "embedded files that spill into the next column aren't silently lost" {
 
 expect split_embeds("/img/a,b.gif") == ["/img/a,b.gif"]
 
+table Sample     | written: Str                 | is_file: Bool {
+  plain          | "a.gif"                      | true
+  with_query     | "/img/b.php?size=2"          | true
+  with_session   | "c.gif;jsessionid=1F"        | true
+  counter        | "Count.cgi?df=a.dat|dd=C"    | true
+  blank_frame    | "about:blank"                | false
+  script         | "javascript:void(0)"         | false
+  inline_drawing | "data:image/svg+xml,%3Cpath%20d='M1.5,2.5,3'/%3E" | false
+  inline_picture | "data:image/gif;base64,R0lG" | false
+}
+
+test "any two references are told apart, whatever separates them" {
+  pair = [each(Sample.all), each(Sample.all)]
+  mark = each(" ", ";", "; ", "|", ",", ", ")
+  expect split_embeds(pair.map(it => it.written).join(mark))
+    == pair.filter(it => it.is_file).map(it => Text(it.written))
+}
+
 test "no text makes the reader panic" (text: Text) { _ = read(text) }
