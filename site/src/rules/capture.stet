@@ -297,6 +297,9 @@ fn unread_addresses(problems: [Problem], home: Str, listed: Set<Text>) -> List<T
 
 // One crawler writes "sha1:ABC" where another writes "abc".
 fn content_of(entry: Entry) -> Text {
+  claim result == entry.fingerprint.lower_ascii()
+    or entry.fingerprint.lower_ascii().cut(':').1 == result
+
   lowered = entry.fingerprint.lower_ascii()
   (method, some(digits)) = lowered.cut(':') else return lowered
   if method.starts_with("sha") or method == "md5" { digits } else { lowered }

@@ -21,6 +21,55 @@ pub proof fn good_copies_win(files: Files, choices: Choices, limit: Limit, era: 
   }
 }
 
+// The same from the inventories, in terms of what their lines say. Where a line has no sign against
+// it, what's kept has a clean line too, unless the volunteer has said otherwise.
+pub proof fn clean_lines_win(
+  a: Inventory,
+  b: Inventory,
+  verdicts: Verdicts,
+  choices: Choices,
+  limit: Limit,
+  era: Era,
+  clean: Capture,
+) {
+  require not choices.has(clean.address) and not verdicts.calls_an_error(clean.content)
+  claim if capture.collect(a, b) returns crawls
+      and crawls.captures.has(clean)
+      and recognize.has_no_sign(clean, crawls.captures) {
+    if site.survey(crawls, verdicts) returns files {
+      if plan.make(files, choices, limit, era) returns made {
+        made.outcomes.get(clean.address) is some(:kept(it))
+          and it.health == :good
+          and (recognize.has_clean_line(it) or verdicts.on(it.subject()) == some(:real))
+      }
+    }
+  }
+
+  crawls = capture.collect(a, b)
+  if crawls.captures.has(clean) and recognize.has_no_sign(clean, crawls.captures) {
+    files = site.survey(crawls, verdicts)
+    good_copies_win(files, choices, limit, era, clean.address)
+  }
+}
+
+// A line that gives itself away as an error page is never kept, unless it's chosen or called real.
+pub proof fn plain_errors_are_never_kept(
+  crawls: Crawls,
+  verdicts: Verdicts,
+  choices: Choices,
+  limit: Limit,
+  era: Era,
+  at: Text,
+) {
+  require not choices.has(at)
+  claim if site.survey(crawls, verdicts) returns files {
+    if plan.make(files, choices, limit, era) returns made
+        and made.outcomes.get(at) is some(:kept(it)) {
+      not recognize.is_plainly_an_error(it) or verdicts.on(it.subject()) == some(:real)
+    }
+  }
+}
+
 // A web page that's served as another kind of file never displaces a good copy, unless the
 // volunteer chooses it or calls it real.
 pub proof fn disguised_pages_lose(

@@ -37,6 +37,15 @@ pub fn judge(captures: [Capture], verdicts: Verdicts) -> List<Capture> {
   }
 
   claim every it in result { is_honest(it, verdicts) }
+  claim every it in result { answers_to_its_line(it, verdicts) }
+
+  // A copy with no sign against it is good, unless the volunteer says that it isn't.
+  claim every i, it in captures {
+    if has_no_sign(it, captures) and not verdicts.calls_an_error(it.content) {
+      result[i].health == :good
+    }
+  }
+
   claim if by_evidence(captures) returns found {
     (every i in 0..captures.size {
       result[i].health == overruled(found[i], verdicts.on(result[i].subject()))
@@ -76,13 +85,67 @@ spec fn sets_front_pages_apart(captures: [Capture], found: [Health], reaches: [R
 
 // A web page at another kind of file's address only counts as good on the volunteer's word.
 pub spec fn is_honest(it: Capture, verdicts: Verdicts) -> Bool {
-  is_disguised =
-    it.is_served_as_page() and (kind.is_asset(it.address) or kind.of(it.address) == :picture)
-  if is_disguised and it.health == :good { verdicts.on(it.subject()) == some(:real) }
+  if is_disguised(it) and it.health == :good { verdicts.on(it.subject()) == some(:real) }
+}
+
+// Only the volunteer's word can make a copy count for more than its own line allows.
+pub spec fn answers_to_its_line(it: Capture, verdicts: Verdicts) -> Bool {
+  if verdicts.on(it.subject()) == some(:real) { return true }
+  match it.health {
+    :good => has_clean_line(it)
+    :suspect(_) => not is_plainly_an_error(it)
+    :error(_) => true
+  }
+}
+
+spec fn is_disguised(it: Capture) -> Bool {
+  it.is_served_as_page() and (kind.is_asset(it.address) or kind.of(it.address) == :picture)
+}
+
+// Its own line gives it away as an error page.
+pub spec fn is_plainly_an_error(it: Capture) -> Bool {
+  (it.entry.status is some(status) and status is not 200..=299 | 304)
+    or titles.tone(it.entry.title) == :error
+    or (it.is_served_as_page() and kind.of(it.address) == :picture)
+}
+
+// Its own line says nothing against it.
+pub spec fn has_clean_line(it: Capture) -> Bool {
+  it.entry.status is none | some(200..=205 | 207..=299)
+    and it.entry.size > 0
+    and titles.tone(it.entry.title) == :plain
+    and not is_disguised(it)
+}
+
+// Nor does any other line. Its content is at no other address, and is nowhere an error page, and
+// it isn't under a quarter of a clean copy's size.
+pub spec fn has_no_sign(it: Capture, captures: [Capture]) -> Bool {
+  opaque
+
+  has_clean_line(it) and every other in captures {
+    if other.content == it.content {
+      other.address == it.address and not is_plainly_an_error(other)
+    } else if other.address == it.address and has_clean_line(other) {
+      it.entry.size >= other.entry.size / 4
+    }
+  }
 }
 
 // Each capture's health before any verdict.
 pub fn by_evidence(captures: [Capture]) -> List<Health> {
+  claim result.size == captures.size
+  claim every i, it in captures {
+    if has_no_sign(it, captures) { result[i] == :good }
+  }
+
+  claim every i, it in captures {
+    if is_plainly_an_error(it) { result[i] is :error(_) }
+  }
+
+  claim every i, it in captures {
+    if result[i] == :good { has_clean_line(it) }
+  }
+
   sightings = sightings_of(captures)
   found = captures.map(it => by_type(it, by_signs(it, sightings[it.content])))
   largest = largest_good_copies(captures, found)
@@ -121,8 +184,12 @@ fn reaches_of(captures: [Capture], found: [Health], verdicts: Verdicts) -> List<
 }
 
 fn sightings_of(captures: [Capture]) -> Map<Text, Sightings> {
+  claim every content, seen in result { accuses_no_innocent(seen, content, captures) }
+
   var sightings = Map<Text, Sightings>()
   for it in captures {
+    invariant every content, seen in sightings { accuses_no_innocent(seen, content, captures) }
+
     edit seen = sightings.get_or_insert(it.content, Sightings {})
     seen.addresses.add(it.address)
     seen.places.add(kind.place(it.address))
@@ -131,6 +198,19 @@ fn sightings_of(captures: [Capture]) -> Map<Text, Sightings> {
   }
 
   sightings
+}
+
+// Nothing has been noted against a copy that has no sign against it.
+spec fn accuses_no_innocent(seen: Sightings, content: Str, captures: [Capture]) -> Bool {
+  every it in captures {
+    if it.content == content and has_no_sign(it, captures) { is_only_at(it.address, seen) }
+  }
+}
+
+spec fn is_only_at(address: Str, seen: Sightings) -> Bool {
+  seen.error_at is none
+    and (seen.addresses.size == 0 or (seen.addresses.size == 1 and seen.addresses.has(address)))
+    and (seen.places.size == 0 or (seen.places.size == 1 and seen.places.has(kind.place(address))))
 }
 
 fn by_signs(it: Capture, seen: Sightings) -> Health {
@@ -148,6 +228,8 @@ fn by_signs(it: Capture, seen: Sightings) -> Health {
 }
 
 fn by_own_line(it: Capture) -> Health {
+  claim result.is_error() == is_plainly_an_error(it)
+
   status = it.entry.status else 200
   if status < 200 or (status >= 300 and status != 304) { return :error(:status(status)) }
   tone = titles.tone(it.entry.title)
@@ -178,6 +260,11 @@ fn by_type(it: Capture, otherwise: Health) -> Health {
 
 // An error page may be far larger than the file that it replaced, so only good copies count.
 fn largest_good_copies(captures: [Capture], found: [Health]) -> Map<Text, Capture> {
+  claim every address, it in result {
+    it.address == address
+      and any i in 0..min(captures.size, found.size) { captures[i] == it and found[i] == :good }
+  }
+
   var largest = Map<Text, Capture>()
   for i, it in captures {
     if found[i] != :good { continue }

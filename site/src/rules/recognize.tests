@@ -114,3 +114,77 @@ test "/index.html is the front page too, unless it was refused" {
   rows = ["/,9,x", "/index.html,9,x", "/default.asp,9,x,404"]
   expect healths(rows, verdicts: said_of_first(rows, :real)) == [:good, :good, :error(:status(404))]
 }
+
+// What README.md says of each address, written out so that the model below shares no code.
+table Spot  | address: Str    | place: Str | sort: Str {
+  front     | "/"             | "front"    | "page"
+  index     | "/index.html"   | "front"    | "page"
+  article   | "/a.html"       | "a"        | "page"
+  printable | "/a.html?print" | "a"        | "page"
+  style     | "/s.css"        | "s"        | "asset"
+  dot       | "/dot.gif"      | "dot"      | "picture"
+  bar       | "/bar.gif"      | "bar"      | "picture"
+  logo      | "/logo.gif"     | "logo"     | "picture"
+}
+
+table Facts | size: Int | rest: Str {
+  bare      | 4000      | ""
+  titled    | 4000      | "200,Our club"
+  a_quarter | 1000      | "200"
+  less      | 999       | "200"
+  empty     | 0         | "200"
+  html      | 4000      | "200,,text/html"
+  partial   | 90000     | "206"
+  odd_title | 4000      | "200,Under construction"
+  moved     | 4000      | "301"
+  parked    | 90000     | "200,Domain for sale"
+}
+
+type Content = Int where 0 <= it <= 3
+data Line { spot: Spot, facts: Facts, content: Content }
+
+fn gives_itself_away(line: Line) -> Bool {
+  line.facts is :moved | :parked or (line.facts == :html and line.spot.sort == "picture")
+}
+
+fn grade_apart_from_size(line: Line, lines: [Line]) -> Str {
+  if gives_itself_away(line) { return "error" }
+  if line.facts == :empty { return "suspect" }
+
+  same = lines.filter(it => it.content == line.content)
+  places = Set.of(same.map(it => Text(it.spot.place))).size
+  is_unlikely = same.any(it => it.spot.sort == "page" or it.spot.sort != line.spot.sort)
+  if same.any(gives_itself_away) or (is_unlikely and places >= 3) {
+    return if line.spot.place == "front" { "suspect" } else { "error" }
+  }
+
+  is_repeated = (is_unlikely and places == 2) or Set.of(same.map(it => it.spot)).size >= 3
+  is_mislabeled = line.facts == :html and line.spot.sort == "asset"
+  if is_repeated or is_mislabeled or line.facts is :partial | :odd_title {
+    "suspect"
+  } else {
+    "good"
+  }
+}
+
+fn grade(line: Line, lines: [Line]) -> Text {
+  good = lines.filter(it => it.spot == line.spot and grade_apart_from_size(it, lines) == "good")
+
+  // Crawlers count sizes differently, so a copy that's identical to the largest isn't cut short.
+  is_dwarfed = good.sorted_by(it => -it.facts.size).first() is some(largest)
+    and largest.content != line.content
+    and line.facts.size * 4 < largest.facts.size
+  if good.has(line) and is_dwarfed { "suspect" } else { grade_apart_from_size(line, lines) }
+}
+
+test "each copy is good, a suspect or an error page, just as a plain model says" (
+  lines: [Line; 6],
+) {
+  rows = lines.map(it => "{it.spot.address},{it.facts.size},{it.content},{it.facts.rest}")
+  found = healths(rows.map(row => row[..]))
+  expect lines.map(line => grade(line, lines)) == found.map(health => match health {
+    :good => Text("good")
+    :suspect(_) => "suspect"
+    :error(_) => "error"
+  })
+}

@@ -19,6 +19,16 @@ pub fn survey(crawls: Crawls, verdicts: Verdicts) -> Files {
     }
   }
 
+  claim every _, copies in result {
+    every it in copies { recognize.answers_to_its_line(it, verdicts) }
+  }
+
+  claim every it in crawls.captures {
+    if recognize.has_no_sign(it, crawls.captures) and not verdicts.calls_an_error(it.content) {
+      result.get(it.address) is some(copies) and any judged in copies { judged.health == :good }
+    }
+  }
+
   claim if recognize.judge(crawls.captures, verdicts) returns judged {
     (every it in judged { is_filed(it, result) }) and are_all_among(result, judged)
   }

@@ -17,6 +17,8 @@ const odd_phrases = [
 ]
 
 pub fn tone(title: Str) -> Tone {
+  claim if title.is_empty() { result == :plain }
+
   if title.is_empty() { return :plain }
   words = words_of(title)
   padded = " {words} "

@@ -24,6 +24,10 @@ pub fn Verdicts.on(self, subject: Subject) -> Verdict? {
   @by_content.get(subject.content)
 }
 
+pub spec fn Verdicts.calls_an_error(self, content: Str) -> Bool {
+  @by_content.get(content) is some(:error) or @at_front_page.get(content) is some(some(:error))
+}
+
 // With no verdict, this takes back what was said.
 pub fn Verdicts.set(edit self, subject: Subject, verdict: Verdict?) {
   content = subject.content
