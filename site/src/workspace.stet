@@ -71,7 +71,7 @@ pub fn pass_verdict(subject: Subject, verdict: Verdict) {
   decide(it => it.pass_verdict(subject, verdict, @files))
 }
 
-pub fn forget_verdict(subject: Subject) { decide(it => it.verdicts.value.set(subject, none)) }
+pub fn forget_verdict(subject: Subject) { decide(it => it.forget_verdict(subject)) }
 
 pub live can_undo = @history.can_undo()
 pub live can_redo = @history.can_redo()

@@ -31,6 +31,16 @@ pub fn Decisions.limit_in_words(self) -> Text { @amount.with_noun(@unit.singular
 
 // A copy that was kept by hand is let go once the volunteer calls it an error page.
 pub fn Decisions.pass_verdict(edit self, subject: Subject, verdict: Verdict, files: Files) {
+  claim has_only_judged(self, old self, subject, verdict)
+  claim every address: Text {
+    @choices.get(address)
+      == if verdict == :error and keeps_by_hand(old self, address, subject, files) {
+        none
+      } else {
+        (old @choices).get(address)
+      }
+  }
+
   @verdicts.value.set(subject, verdict)
   if verdict != :error { return }
   @choices.retain((address, choice) => {
@@ -38,6 +48,38 @@ pub fn Decisions.pass_verdict(edit self, subject: Subject, verdict: Verdict, fil
       and copies.any(it => it.content == subject.content and it.reach != subject.reach)
     is_judged_apart or not (choice is :keep(id) and id.content == subject.content)
   })
+}
+
+pub fn Decisions.forget_verdict(edit self, subject: Subject) {
+  claim has_only_judged(self, old self, subject, none) and identical(@choices, old @choices)
+
+  @verdicts.value.set(subject, none)
+}
+
+// The subject has this verdict, and the other verdicts and the settings are as they were.
+spec fn has_only_judged(
+  now: Decisions,
+  was: Decisions,
+  subject: Subject,
+  verdict: Verdict?,
+) -> Bool {
+  now.amount == was.amount
+    and now.unit == was.unit
+    and now.era == was.era
+    and every other: Subject {
+      now.verdicts.value.on(other)
+        == if subject.covers(other) { verdict } else { was.verdicts.value.on(other) }
+    }
+}
+
+spec fn keeps_by_hand(decided: Decisions, address: Str, subject: Subject, files: Files) -> Bool {
+  decided.choices.get(address) is some(:keep(id))
+    and id.content == subject.content
+    and if files.get(address) is some(copies) {
+      every it in copies {
+        if it.content == id.content { it.subject() == subject }
+      }
+    }
 }
 
 expect Decisions {}.limit() == 720h

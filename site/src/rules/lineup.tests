@@ -82,7 +82,7 @@ test "what's said of a row holds for all its copies and no others, until it's ta
     group = of(files, decided.verdicts.value)[press.row % rows.size]
     match press.verdict {
       some(verdict) => decided.pass_verdict(group.subject, verdict, files)
-      none => decided.verdicts.value.set(group.subject, none)
+      none => decided.forget_verdict(group.subject)
     }
 
     for i, it in unjudged {

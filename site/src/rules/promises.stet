@@ -4,13 +4,12 @@ import ./address
 import ./assembly { Limit }
 import ./capture { Capture, Crawls }
 import ./inventory { Inventory }
-import ./kind
 import ./merge { Choices, Outcomes }
 import ./plan { Plan }
 import ./propose { Era }
 import ./recognize
 import ./site { Files }
-import ./verdicts { Verdict, Verdicts }
+import ./verdicts { Verdicts }
 
 // A recognized error page never displaces a good capture automatically.
 pub proof fn good_copies_win(files: Files, choices: Choices, limit: Limit, era: Era, at: Text) {
@@ -90,39 +89,6 @@ pub proof fn disguised_pages_lose(
       }
     }
   }
-}
-
-// Whatever was said before, a verdict on a suspect front page changes how no other file is judged,
-// and a verdict on another file doesn't change how that front page is.
-pub proof fn front_page_is_judged_apart(
-  captures: [Capture],
-  verdicts: Verdicts,
-  verdict: Verdict?,
-  front: Size,
-  other: Size,
-  is_on_front: Bool,
-) {
-  require front < captures.size and kind.is_front_page(captures[front].address)
-  require other < captures.size and not kind.is_front_page(captures[other].address)
-
-  spec target = if is_on_front { front } else { other }
-  spec bystander = if is_on_front { other } else { front }
-  claim if recognize.by_evidence(captures) returns found and found[front] is :suspect(_) {
-    if recognize.judge(captures, verdicts) returns before {
-      if with_verdict(verdicts, before[target], verdict) returns changed {
-        if recognize.judge(captures, changed) returns after {
-          after[bystander].health == before[bystander].health
-        }
-      }
-    }
-  }
-}
-
-// This isn't a spec function, since a proof may only suppose that an ordinary one returns.
-fn with_verdict(verdicts: Verdicts, on: Capture, verdict: Verdict?) -> Verdicts {
-  var changed = verdicts
-  changed.set(on.subject(), verdict)
-  changed
 }
 
 // A page whose pieces were captured further apart than the limit is always marked as mixed. Each

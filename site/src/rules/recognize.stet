@@ -52,6 +52,10 @@ pub fn judge(captures: [Capture], verdicts: Verdicts) -> List<Capture> {
     }) and sets_front_pages_apart(captures, found, result.map(it => it.reach))
   }
 
+  claim if by_evidence(captures) returns found {
+    every i, it in captures { result[i].reach == reach_of(it, captures, found, verdicts) }
+  }
+
   found = by_evidence(captures)
   reaches = reaches_of(captures, found, verdicts)
   List.filled_by(captures.size, i => {
@@ -68,6 +72,36 @@ fn overruled(found: Health, verdict: Verdict?) -> Health {
     some(:error) => :error(:marked_by_hand)
     none => found
   }
+}
+
+pub spec fn reach_of(
+  it: Capture,
+  captures: [Capture],
+  found: [Health],
+  verdicts: Verdicts,
+) -> Reach {
+  is_apart =
+    is_suspect_at_front(it.content, captures, found) or verdicts.at_front_page.has(it.content)
+  if is_apart { reach_if_apart(it.address, it.content, captures, found) } else { :everywhere }
+}
+
+spec fn is_suspect_at_front(content: Str, captures: [Capture], found: [Health]) -> Bool {
+  any i, it in captures {
+    it.content == content and kind.is_front_page(it.address) and found.get(i) is some(:suspect(_))
+  }
+}
+
+pub spec fn reach_if_apart(
+  address: Str,
+  content: Str,
+  captures: [Capture],
+  found: [Health],
+) -> Reach {
+  is_front_page = kind.is_front_page(address) and any i, it in captures {
+    it.address == address and it.content == content and found.get(i) is not some(:error(_))
+  }
+
+  if is_front_page { :front_page } else { :other_addresses }
 }
 
 // Only a front page has that reach. A suspect one always does, and no other copy's reach covers it.
@@ -160,10 +194,22 @@ pub fn by_evidence(captures: [Capture]) -> List<Health> {
 fn reaches_of(captures: [Capture], found: [Health], verdicts: Verdicts) -> List<Reach> {
   require found.size == captures.size
   claim result.size == captures.size and sets_front_pages_apart(captures, found, result)
+  claim every i, it in captures { result[i] == reach_of(it, captures, found, verdicts) }
 
   var front_pages = Set<(Text, Text)>(), suspects = Set<Text>()
   for i, it in captures {
     invariant every page in front_pages { kind.is_front_page(page.0) }
+    invariant every page in front_pages {
+      reach_if_apart(page.0, page.1, captures, found) == :front_page
+    }
+
+    invariant every content in suspects { is_suspect_at_front(content, captures, found) }
+    invariant every j, seen in captures[..i] {
+      if found[j] is not :error(_) and kind.is_front_page(seen.address) {
+        front_pages.has((seen.address, seen.content))
+      }
+    }
+
     invariant every j, seen in captures[..i] {
       if found[j] is :suspect(_) and kind.is_front_page(seen.address) {
         front_pages.has((seen.address, seen.content)) and suspects.has(seen.content)

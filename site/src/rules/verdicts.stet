@@ -8,6 +8,12 @@ pub type Verdict = real | error
 pub type Reach = everywhere | front_page | other_addresses
 pub data Subject { content: Text, reach: Reach }
 
+// A verdict on this subject is one on the other too.
+pub spec fn Subject.covers(self, other: Subject) -> Bool {
+  @content == other.content
+    and (@reach == :everywhere or (@reach == :front_page) == (other.reach == :front_page))
+}
+
 // `at_front_page` has only the contents whose verdict there, or lack of one, differs from the rest.
 pub data Verdicts {
   by_content: Map<Text, Verdict> = Map(),
@@ -30,6 +36,10 @@ pub spec fn Verdicts.calls_an_error(self, content: Str) -> Bool {
 
 // With no verdict, this takes back what was said.
 pub fn Verdicts.set(edit self, subject: Subject, verdict: Verdict?) {
+  claim every other: Subject {
+    @on(other) == if subject.covers(other) { verdict } else { (old self).on(other) }
+  }
+
   content = subject.content
   at_front_page = if subject.reach == :other_addresses {
     @on(Subject { content, reach: :front_page })
