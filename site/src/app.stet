@@ -5,9 +5,14 @@ import widgets/shortcuts
 import widgets/toasts
 import widgets/tooltips
 import ./navigation
+import ./rules/decisions { Decisions }
+import ./rules/verdicts { Verdicts }
 import ./views/paste { Paste }
 import ./views/workbench { Workbench }
 import ./workspace
+
+// No button gives a verdict except by the two steps that are proved.
+claim never uses Verdicts.set except [Decisions.pass_verdict, Decisions.forget_verdict]
 
 type Step = undo | redo
 

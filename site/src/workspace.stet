@@ -68,10 +68,16 @@ pub fn choose(address: Str, choice: Choice) { decide(it => it.choices[address] =
 pub fn forget_choice(address: Str) { decide(it => _ = it.choices.swap_remove(address)) }
 
 pub fn pass_verdict(subject: Subject, verdict: Verdict) {
+  claim Decisions.pass_verdict(_, subject, verdict, _) called
+
   decide(it => it.pass_verdict(subject, verdict, @files))
 }
 
-pub fn forget_verdict(subject: Subject) { decide(it => it.forget_verdict(subject)) }
+pub fn forget_verdict(subject: Subject) {
+  claim Decisions.forget_verdict(_, subject) called
+
+  decide(it => it.forget_verdict(subject))
+}
 
 pub live can_undo = @history.can_undo()
 pub live can_redo = @history.can_redo()

@@ -1,8 +1,9 @@
 // What the volunteer can count on after giving a verdict, or taking one back.
-import ./capture { Capture }
+import ./capture { Capture, Crawls }
 import ./decisions { Decisions }
 import ./health { Health }
 import ./kind
+import ./plan
 import ./recognize
 import ./site { Files }
 import ./verdicts { Subject, Verdict }
@@ -67,6 +68,88 @@ pub proof fn front_page_is_judged_apart(
         if recognize.judge(captures, changed.verdicts.value) returns after {
           after[bystander].health == before[bystander].health
         }
+      }
+    }
+  }
+}
+
+// Once a copy is called an error page, its content isn't kept at that address, even if it had been
+// kept there by hand.
+pub proof fn marked_copies_are_let_go(crawls: Crawls, decided: Decisions, marked: Capture) {
+  claim if site.survey(crawls, decided.verdicts.value) returns before
+      and site.is_filed(marked, before) {
+    if press(decided, marked.subject(), some(:error), before) returns changed {
+      if site.survey(crawls, changed.verdicts.value) returns after {
+        if plan.make(after, changed.choices, changed.limit(), changed.era) returns made {
+          if made.outcomes.get(marked.address) is some(:kept(it)) { it.content != marked.content }
+        }
+      }
+    }
+  }
+
+  twins_are_judged_together(crawls, decided, marked)
+  verdicts_reach_the_files(crawls, decided, marked, :error)
+}
+
+// Once a copy is called real, a good copy is kept at its address, unless there's a choice there.
+pub proof fn real_copies_fill_holes(crawls: Crawls, decided: Decisions, real: Capture) {
+  require not decided.choices.has(real.address)
+  claim if site.survey(crawls, decided.verdicts.value) returns before
+      and site.is_filed(real, before) {
+    if press(decided, real.subject(), some(:real), before) returns changed {
+      if site.survey(crawls, changed.verdicts.value) returns after {
+        if plan.make(after, changed.choices, changed.limit(), changed.era) returns made {
+          made.outcomes.get(real.address) is some(:kept(it)) and it.health == :good
+        }
+      }
+    }
+  }
+
+  verdicts_reach_the_files(crawls, decided, real, :real)
+}
+
+// Twins are identical copies at one address.
+proof fn twins_are_judged_together(crawls: Crawls, decided: Decisions, one: Capture) {
+  claim if site.survey(crawls, decided.verdicts.value) returns files and site.is_filed(one, files) {
+    every it in files[one.address] {
+      if it.content == one.content { it.reach == one.reach }
+    }
+  }
+}
+
+proof fn verdicts_reach_the_files(
+  crawls: Crawls,
+  decided: Decisions,
+  on: Capture,
+  verdict: Verdict,
+) {
+  claim if site.survey(crawls, decided.verdicts.value) returns before
+      and site.is_filed(on, before) {
+    if press(decided, on.subject(), verdict, before) returns changed {
+      if site.survey(crawls, changed.verdicts.value) returns after {
+        after.get(on.address) is some(copies)
+          and (any it in copies { it.content == on.content })
+          and every it in copies {
+            if it.content == on.content {
+              if verdict == :real { it.health == :good } else { it.health is :error(_) }
+            }
+          }
+      }
+    }
+  }
+
+  files = site.survey(crawls, decided.verdicts.value)
+  if site.is_filed(on, files) {
+    found = recognize.by_evidence(crawls.captures)
+    judged = recognize.judge(crawls.captures, decided.verdicts.value)
+    prove judged.has(on)
+    prove on.reach == recognize.reach_of(on, crawls.captures, found, decided.verdicts.value)
+    verdicts = press(decided, on.subject(), verdict, files).verdicts.value
+    again = recognize.judge(crawls.captures, verdicts)
+    prove any it in again { it.address == on.address and it.content == on.content }
+    prove every it in again {
+      if it.address == on.address and it.content == on.content {
+        verdicts.on(it.subject()) == verdict
       }
     }
   }
