@@ -6,13 +6,23 @@ import widgets/toasts
 import widgets/tooltips
 import ./navigation
 import ./rules/decisions { Decisions }
+import ./rules/report
 import ./rules/verdicts { Verdicts }
 import ./views/paste { Paste }
+import ./views/result as results
 import ./views/workbench { Workbench }
 import ./workspace
 
 // No button gives a verdict except by the two steps that are proved.
 claim never uses Verdicts.set except [Decisions.pass_verdict, Decisions.forget_verdict]
+
+// Nothing is downloaded but the two sheets that are proved, each under its own name.
+claim never uses Files.download except [results.download]
+
+claim before results.download(name, sheet) {
+  (name == "merged.csv" and any report.merged_csv(_, _) returned text { text == sheet })
+    or (name == "holes.csv" and any report.holes_csv(_, _) returned text { text == sheet })
+}
 
 type Step = undo | redo
 

@@ -8,6 +8,7 @@ import ./merge { Choices, Outcomes }
 import ./plan { Plan }
 import ./propose { Era }
 import ./recognize
+import ./report
 import ./site { Files }
 import ./verdicts { Verdicts }
 
@@ -173,6 +174,27 @@ pub proof fn no_embed_is_lost(
     if site.survey(crawls, verdicts) returns files {
       if plan.make(files, choices, limit, era) returns made {
         lists_embeds_once(a, crawls, listed, made) and lists_embeds_once(b, crawls, listed, made)
+      }
+    }
+  }
+}
+
+// The merged inventory has a row for each kept address, which is about the copy that's kept there.
+pub proof fn rows_follow_the_plan(
+  crawls: Crawls,
+  verdicts: Verdicts,
+  choices: Choices,
+  limit: Limit,
+  era: Era,
+) {
+  claim if site.survey(crawls, verdicts) returns files {
+    if plan.make(files, choices, limit, era) returns made {
+      if report.merged_rows(made, crawls.home) returns rows {
+        rows.size == made.kept.size and every i, at in made.kept {
+          made.outcomes.get(at) is some(:kept(it))
+            and it.address == at
+            and report.is_row_for(rows[i], it, made, crawls.home)
+        }
       }
     }
   }

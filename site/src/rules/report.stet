@@ -8,7 +8,11 @@ import ./plan { Plan }
 // `wanted_at` is when the first page that needs it was captured, which is the time to look for.
 pub data Hole { address: Text, reason: Text, needed_by: List<Text>, wanted_at: Moment? }
 
+pub type Row = List<Text>
+
 pub fn holes(plan: Plan, reason_for: fn(Str) -> Text) -> List<Hole> {
+  claim result.map(hole => hole.address) == plan.holes
+
   var needs = Map.of(plan.holes, address => (address, List<Text>()))
   for page in plan.kept {
     assembled = plan.pages.get(page) else continue
@@ -31,6 +35,11 @@ pub fn holes(plan: Plan, reason_for: fn(Str) -> Text) -> List<Hole> {
 
 // What someone who uses a kept file should know about it.
 pub fn marks(plan: Plan, kept: Capture) -> List<Text> {
+  claim result.has("mixed") == plan.is_mixed(kept.address)
+  claim result.has("incomplete") == lacks_a_piece(plan, kept.address)
+  claim result.has("suspect") == (kept.health is :suspect(_))
+  claim result.has("error page") == (kept.health is :error(_))
+
   var found = List<Text>()
   if plan.is_mixed(kept.address) { found.push("mixed") }
   if plan.missing_pieces(kept.address) > 0 { found.push("incomplete") }
@@ -39,49 +48,114 @@ pub fn marks(plan: Plan, kept: Capture) -> List<Text> {
   found
 }
 
+spec fn lacks_a_piece(plan: Plan, page: Str) -> Bool {
+  plan.pages.get(page) is some(assembled)
+    and any piece in assembled.pieces { plan.outcomes.get(piece) is some(:hole(_)) }
+}
+
+const merged_headings: List<Text> = [
+  "address", "time", "size", "fingerprint", "embeds", "marks", "crawl", "line", "listed_as",
+  "status", "title", "type",
+]
+
 // This can be pasted back in as a crawl, to be merged with a third.
 pub fn merged_csv(plan: Plan, home: Str) -> Text {
-  var sheet = csv.Writer.for_people(',', line_ending: :lf)
-  sheet.write_row([
-    "address", "time", "size", "fingerprint", "embeds", "marks", "crawl", "line", "listed_as",
-    "status", "title", "type",
-  ])
+  claim if merged_rows(plan, home) returns rows { is_sheet(result, merged_headings, rows) }
 
-  for address in plan.kept {
+  sheet_of(merged_headings, merged_rows(plan, home))
+}
+
+pub fn merged_rows(plan: Plan, home: Str) -> List<Row> {
+  claim result.size == plan.kept.size
+  claim every i, address in plan.kept {
+    plan.outcomes.get(address) is some(:kept(kept)) and is_row_for(result[i], kept, plan, home)
+  }
+
+  plan.kept.map(address => {
     kept = plan.outcomes[address].kept_copy() else panic("the plan lists it as kept")
-    entry = kept.entry
-    sheet.write_row([
-      in_full(address, home),
-      timestamp(entry.time),
-      "{entry.size}",
-      entry.fingerprint,
-      kept.embeds.map(embed => in_full(embed, home)).join(" "),
-      marks(plan, kept).join("; "),
-      kept.side.letter,
-      "{entry.line}",
-      entry.address,
-      entry.status.map(status => "{status}") else "",
-      entry.title,
-      entry.media_type,
-    ])
+    merged_row(kept, plan, home)
+  })
+}
+
+fn merged_row(kept: Capture, plan: Plan, home: Str) -> Row {
+  claim is_row_for(result, kept, plan, home)
+
+  entry = kept.entry
+  [
+    in_full(kept.address, home),
+    timestamp(entry.time),
+    "{entry.size}",
+    entry.fingerprint,
+    kept.embeds.map(embed => in_full(embed, home)).join(" "),
+    marks(plan, kept).join("; "),
+    kept.side.letter,
+    "{entry.line}",
+    entry.address,
+    entry.status.map(status => "{status}") else "",
+    entry.title,
+    entry.media_type,
+  ]
+}
+
+// The row names this copy, says where to find it, and has its marks.
+pub spec fn is_row_for(row: [Text], kept: Capture, plan: Plan, home: Str) -> Bool {
+  row.size == merged_headings.size
+    and row[0] == in_full(kept.address, home)
+    and row[1] == timestamp(kept.entry.time)
+    and row[2] == "{kept.entry.size}"
+    and row[3] == kept.entry.fingerprint
+    and row[5] == marks(plan, kept).join("; ")
+    and row[5].starts_with("mixed") == plan.is_mixed(kept.address)
+    and row[6] == kept.side.letter
+    and row[7] == "{kept.entry.line}"
+}
+
+const hole_headings: List<Text> = ["address", "reason", "wanted_at", "needed_by"]
+
+pub fn holes_csv(all: [Hole], home: Str) -> Text {
+  claim if hole_rows(all, home) returns rows { is_sheet(result, hole_headings, rows) }
+
+  sheet_of(hole_headings, hole_rows(all, home))
+}
+
+fn hole_rows(all: [Hole], home: Str) -> List<Row> {
+  claim result.size == all.size
+  claim every i, hole in all { result[i].first() == in_full(hole.address, home) }
+
+  all.map(hole => hole_row(hole, home))
+}
+
+fn hole_row(hole: Hole, home: Str) -> Row {
+  [
+    in_full(hole.address, home),
+    hole.reason,
+    hole.wanted_at.map(moment => timestamp(moment)) else "",
+    hole.needed_by.map(page => in_full(page, home)).join(" "),
+  ]
+}
+
+fn sheet_of(headings: Row, rows: [Row]) -> Text {
+  proved require headings.size > 0 and every row in rows { row.size > 0 }
+  claim is_sheet(result, headings, rows)
+
+  var sheet = csv.Writer.for_people(',', line_ending: :lf)
+  table = [headings] + rows
+  for at, row in table {
+    invariant sheet.escapes_formulas() and sheet.separator_byte() == ','
+    invariant csv.is_written_table(sheet.pending_text(), table[..at], ',', true)
+
+    spec before = sheet.pending_text()
+    sheet.write_row(row)
+    proof csv.written_table_grows(sheet.pending_text(), before, table, at, sheet)
   }
 
   sheet.take_text()
 }
 
-pub fn holes_csv(all: [Hole], home: Str) -> Text {
-  var sheet = csv.Writer.for_people(',', line_ending: :lf)
-  sheet.write_row(["address", "reason", "wanted_at", "needed_by"])
-  for hole in all {
-    sheet.write_row([
-      in_full(hole.address, home),
-      hole.reason,
-      hole.wanted_at.map(moment => timestamp(moment)) else "",
-      hole.needed_by.map(page => in_full(page, home)).join(" "),
-    ])
-  }
-
-  sheet.take_text()
+// The text reads back as just these rows, whatever quotes, commas or line breaks are in their
+// cells.
+spec fn is_sheet(text: Str, headings: Row, rows: [Row]) -> Bool {
+  csv.is_written_table(text, [headings] + rows, ',', true)
 }
 
 // Asks the Wayback Machine for the copy nearest to the wanted time, or else for all that it has.
@@ -91,6 +165,10 @@ pub fn wayback_url(hole: Hole, home: Str) -> Text? {
   "https://web.archive.org/web/{day}/{target}"
 }
 
-fn in_full(address: Str, home: Str) -> Text { addresses.full_url(address, home) else address }
+fn in_full(address: Str, home: Str) -> Text {
+  claim result.ends_with(address)
+
+  addresses.full_url(address, home) else address
+}
 
 fn timestamp(moment: Moment) -> Text { time.format_ms(moment).replace(".000Z", "Z") }
