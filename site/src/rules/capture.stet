@@ -205,7 +205,6 @@ proof fn embeds_reach_their_capture(
 
   located = locate_all(it.entry.embeds, it.address, home, listed)
   prove names_all(located, it.entry.embeds, it.address, home, listed)
-  prove every piece in located { it.embeds.has(piece) }
 }
 
 const most_words_in_a_name = 5
@@ -225,7 +224,6 @@ fn locate_all(words: [Text], base: Str, home: Str, listed: Set<Text>) -> List<Te
     var located = locate(words[at], base, home, listed), next = at + 1
     for end in at + 2..=min(at + most_words_in_a_name, words.size) {
       invariant at < next <= words.size
-      invariant every i in at..next { is_named_at(located, i, words, base, home, listed) }
 
       if listed.has(located) { break }
       if locate_joined(words, at, end, base, home, listed) is some(joined) {

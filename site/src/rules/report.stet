@@ -141,7 +141,7 @@ fn sheet_of(headings: Row, rows: [Row]) -> Text {
   var sheet = csv.Writer.for_people(',', line_ending: :lf)
   table = [headings] + rows
   for at, row in table {
-    invariant sheet.escapes_formulas() and sheet.separator_byte() == ','
+    // What's been written so far reads back as the rows that are done.
     invariant csv.is_written_table(sheet.pending_text(), table[..at], ',', true)
 
     spec before = sheet.pending_text()

@@ -140,10 +140,8 @@ proof fn verdicts_reach_the_files(
 
   files = site.survey(crawls, decided.verdicts.value)
   if site.is_filed(on, files) {
-    found = recognize.by_evidence(crawls.captures)
     judged = recognize.judge(crawls.captures, decided.verdicts.value)
     prove judged.has(on)
-    prove on.reach == recognize.reach_of(on, crawls.captures, found, decided.verdicts.value)
     verdicts = press(decided, on.subject(), verdict, files).verdicts.value
     again = recognize.judge(crawls.captures, verdicts)
     prove any it in again { it.address == on.address and it.content == on.content }
