@@ -59,6 +59,9 @@ fn is_remark(line: Str) -> Bool {
 }
 
 fn read_entry(line: Int, text: Str, layout: Layout) -> Entry {
+  // A capture with no status is taken for a success, so only a blank cell may give none.
+  claim if succeeds and result.status is none { cell(layout.cells(text), :status).is_empty() }
+
   if not layout.overflow(text).is_empty() {
     fail Unreadable { reason: "It has more cells than there are headings." }
   }

@@ -37,6 +37,15 @@ test "headings put the columns in any order, and add more" {
     == Inventory { entries: [Entry { ..home_page(4), status: 200, title: "Home, sweet home" }] }
 }
 
+type Code = Int where 100 <= it <= 599
+
+test "a status is read from its code, whatever is round it" (code: Code) {
+  for written in ["{code}", "{code}.0", "{code}: gone", "HTTP/1.1 {code} Gone", "HTTP/2 {code}"] {
+    inventory = read("url,time,size,hash,status\n/a,2004-03-01,1,ff,{written}")
+    expect inventory.entries.map(it => it.status) == [some(code)]
+  }
+}
+
 test "a CDX index is read in both of its usual widths" {
   start = "com,example)/index.html 20040301123000 /index.html text/html 200 ab12"
   expected = Entry { ..home_page(2), embeds: [], status: 200, media_type: "text/html" }
