@@ -82,13 +82,23 @@ fn read_entry(line: Int, text: Str, layout: Layout) -> Entry {
     size,
     fingerprint: required(cells, :fingerprint),
     embeds: split_embeds(cell(cells, :embeds)),
-    status: cell(cells, :status).cut(' ').0.to_int(),
+    status: read_status(cell(cells, :status)),
     title: cell(cells, :title),
     media_type: cell(cells, :media_type).lower_ascii(),
   }
 }
 
 fn read_size(written: Str) -> Size? { Size.of(try written.replace(",", "").parse_digits(10)) }
+
+// A spreadsheet may write 404 as "404.0", and a log as "HTTP/1.1 404 Not Found".
+fn read_status(written: Str) -> Int? {
+  if written.is_empty() { return none }
+  if written.equals_no_case_ascii("ok") { return 200 }
+  rest = if written.starts_with("HTTP/") { written.cut(' ').1 else "" } else { written }
+  code = rest.cut(' ').0.cut('.').0.cut(':').0.to_int()
+    else fail Unreadable { reason: "“{written}” isn't a status such as 200 or 404." }
+  code
+}
 
 fn problem(line: Int, reason: Str, text: Str, layout: Layout) -> Problem {
   cells = layout.cells(text)

@@ -46,6 +46,16 @@ test "a status is read from its code, whatever is round it" (code: Code) {
   }
 }
 
+test "a status with no code is reported, unless it's OK or blank" {
+  inventory = read(
+    "url,time,size,hash,status\n"
+      + ["OK", "-", "timed out"].map(status => "/a,2004-03-01,1,ff,{status}\n").join("")
+  )
+  expect inventory.entries.map(it => it.status) == [some(200), none]
+  expect inventory.problems.map(it => it.reason)
+    == ["“timed out” isn't a status such as 200 or 404."]
+}
+
 test "a CDX index is read in both of its usual widths" {
   start = "com,example)/index.html 20040301123000 /index.html text/html 200 ab12"
   expected = Entry { ..home_page(2), embeds: [], status: 200, media_type: "text/html" }
