@@ -14,3 +14,27 @@ test "a failure doesn't displace a good copy, however its status is written" {
   made = plan_of(good_page, "url,time,size,hash,status\n/a.html,2006-03-01,10,bad,{status}")
   expect kept_at(made, "/a.html") == "good"
 }
+
+test "a time of day counts, though it has a column of its own" {
+  a = "url,date,time,size,hash,embeds\n/a.html,2004-03-01,01:00,10,aa,b.gif"
+  b = "url,date,time,size,hash\n/b.gif,2004-03-01,23:00,10,bb"
+  expect plan_of(a, b, limit: 1h).mixed_pages() == ["/a.html"]
+}
+
+test "so do the files in a second column of embeds" {
+  a = "url,time,size,hash,assets,resources\n/a.html,2004-03-01,10,aa,b.gif,c.gif"
+  expect plan_of(a, "/c.gif,2006-03-01,10,cc").mixed_pages() == ["/a.html"]
+}
+
+test "embeds that have no heading aren't lost" {
+  made = plan_of("url,time,size,hash\n/a.html,2004-03-01,10,aa,b.gif", good_page)
+  expect made.holes == ["/b.gif"]
+}
+
+test "an error's title is read to its end" {
+  bad = each(
+    "url,time,size,hash,title\n/a.html,2006-03-01,10,bad,Sorry, page not found",
+    "url time size hash title\n/a.html 2006-03-01 10 bad Page not found",
+  )
+  expect kept_at(plan_of(good_page, bad), "/a.html") == "good"
+}
