@@ -37,6 +37,63 @@ test "headings put the columns in any order, and add more" {
     == Inventory { entries: [Entry { ..home_page(4), status: 200, title: "Home, sweet home" }] }
 }
 
+// `has_title` puts the title last, where it needs no quotes. `turns` moves the other columns along.
+data Shape {
+  mark: Mark,
+  turns: u8,
+  splits_time: Bool,
+  splits_embeds: Bool,
+  has_embeds: Bool,
+  has_title: Bool,
+}
+
+table Mark  | written: Str {
+  comma     | ","
+  semicolon | ";"
+  tab       | "\t"
+}
+
+// The headings and the cells of the home page's line.
+fn columns_in(shape: Shape) -> List<(Text, Text)> {
+  var all: List<(Text, Text)> = [("url", "/index.html"), ("size", "5120"), ("hash", "ab12")]
+  if shape.splits_time {
+    all.extend([("date", "2004-03-01"), ("time", "12:30")])
+  } else {
+    all.push(("time", "2004-03-01 12:30"))
+  }
+
+  if shape.has_embeds and shape.splits_embeds {
+    all.extend([("assets", "a.css"), ("resources", "/b.gif")])
+  } else if shape.has_embeds {
+    all.push(("embeds", "a.css /b.gif"))
+  }
+
+  first = Int(shape.turns) % all.size
+  all[first..] + all[..first]
+}
+
+test "every cell counts, whatever the columns are" (shape: Shape) {
+  mark = shape.mark.written
+  var all = columns_in(shape)
+  title = if not shape.has_title {
+    ""
+  } else if shape.has_embeds {
+    "Home"
+  } else {
+    "Home{mark} sweet home"
+  }
+
+  if shape.has_title { all.push(("title", title)) }
+  text = "{all.map(it => it.0).join(mark)}\n{all.map(it => it.1).join(mark)}"
+  [entry] = read(text).entries else panic("it has one capture")
+  expect Entry { ..entry, embeds: [], title: "" } == Entry { ..home_page(2), embeds: [] }
+  expect entry.title == title.replace(mark, "")
+  expect entry.embeds.sorted() == if shape.has_embeds { home_page(2).embeds.sorted() } else { [] }
+
+  // One more cell has to change the entry, or be reported.
+  expect read("{text}{mark}c.gif").entries != [entry]
+}
+
 type Code = Int where 100 <= it <= 599
 
 test "a status is read from its code, whatever is round it" (code: Code) {
