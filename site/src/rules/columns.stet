@@ -44,7 +44,12 @@ pub fn from_headings(line: Str) -> Layout? {
 pub fn guess(line: Str) -> Layout {
   words = split(line, :spaces)
   if is_cdx(words) {
-    ending: List<Column?> = if words.size == 7 { [some(:size)] } else { [none, none, some(:size)] }
+    ending: List<Column?> = if words.size == 7 {
+      [some(:size)]
+    } else {
+      [none, none, some(:size), none]
+    }
+
     return Layout { separator: :spaces, columns: cdx_start + ending }
   }
 
@@ -54,29 +59,49 @@ pub fn guess(line: Str) -> Layout {
   Layout { separator, columns: usual_order }
 }
 
+// Blank cells are left out, and a dash stands for a blank.
 pub fn Layout.cells(self, line: Str) -> Map<Column, Text> {
   parts = split(line, @separator)
   var cells = Map<Column, Text>()
   for at, named in @columns {
     column = named else continue
-    if at >= parts.size or cells.has(column) { continue }
-
-    // Embedded files that come last may run on over several cells.
-    runs_on = column == :embeds and at == @columns.size - 1
-    cells[column] = if runs_on { parts[at..].join(" ") } else { parts[at] }
+    if at >= parts.size { continue }
+    runs_on = at == @columns.size - 1 and column is :embeds | :title
+    written = if runs_on { Text(parts[at..].join(" ").trim()) } else { parts[at] }
+    if written.is_empty() or written == "-" { continue }
+    cells[column] = if cells.get(column) is some(first) {
+      both(column, first, written)
+    } else {
+      written
+    }
   }
 
   cells
 }
 
-// If embedded files aren't last, extra cells may be some of them, which mustn't go unnoticed.
-// Returns those that would then have spilled out of their column.
+// What two cells say, if their headings mean the same.
+fn both(column: Column, first: Str, second: Str) -> Text {
+  if column == :embeds { return "{first} {second}" }
+  if column != :time or first.has(':') == second.has(':') { return first }
+
+  // One is a date. The other is its time of day, or else has both.
+  (date, clock) = if first.has(':') { (second, first) } else { (first, second) }
+  if capture_time.read(clock) is none { "{date} {clock}" } else { clock }
+}
+
+// Extra cells may be embedded files, which mustn't go unnoticed. Returns those that would then have
+// spilled out of their column, or that have none.
 pub fn Layout.overflow(self, line: Str) -> List<Text> {
-  at = @columns.find_where(column => column is some(:embeds)) else return []
-  if at == @columns.size - 1 { return [] }
+  last_column = @columns.size - 1
+  embeds_at = @columns.find_last_where(column => column is some(:embeds))
+  if embeds_at == last_column { return [] }
+
+  // A title or a note that comes last may run on too.
+  if embeds_at is none and @columns[last_column] is none | some(:title) { return [] }
+  at = embeds_at else last_column
   parts = split(line, @separator)
   last = parts.find_last_where(part => not part.is_empty()) else return []
-  extra = last + 1 - @columns.size
+  extra = last - last_column
   if extra > 0 { parts[at + 1..=at + extra] } else { [] }
 }
 

@@ -114,10 +114,9 @@ fn problem(line: Int, reason: Str, text: Str, layout: Layout) -> Problem {
   Problem { line, reason, address: none, embeds: if is_capture { embeds } else { [] } }
 }
 
-// A dash stands for a blank. A cell may also have the mark that kept it from being a formula.
+// A cell may have the mark that kept it from being a formula.
 fn cell(cells: Map<Column, Text>, column: Column) -> Text {
-  written = cells.get(column) else return ""
-  if written == "-" { "" } else { csv.unescape_formula(written) }
+  csv.unescape_formula(cells.get(column) else "")
 }
 
 fn required(cells: Map<Column, Text>, column: Column) -> Text {

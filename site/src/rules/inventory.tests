@@ -94,6 +94,11 @@ test "every cell counts, whatever the columns are" (shape: Shape) {
   expect read("{text}{mark}c.gif").entries != [entry]
 }
 
+test "a note that comes last may have commas, and a full time outranks a date" {
+  text = "url,date,timestamp,size,hash,notes\n/index.html,2004-03-01,2004-03-01 12:30,5120,ab12,old, but fine"
+  expect read(text) == Inventory { entries: [Entry { ..home_page(2), embeds: [] }] }
+}
+
 type Code = Int where 100 <= it <= 599
 
 test "a status is read from its code, whatever is round it" (code: Code) {
