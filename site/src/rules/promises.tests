@@ -38,3 +38,18 @@ test "an error's title is read to its end" {
   )
   expect kept_at(plan_of(good_page, bad), "/a.html") == "good"
 }
+
+test "a line isn't taken for a comment because of its title" {
+  a =
+    "title,url,time,size,hash\n#1 fan,/b.html,2004-03-01,10,bb\nCDX player,/c.html,2004-03-01,10,cc"
+  expect plan_of(a, good_page).kept == ["/a.html", "/b.html", "/c.html"]
+}
+
+test "a damaged line isn't taken for prose because its address is one word" {
+  expect plan_of("about,soon,10,bb,b.gif", good_page).holes == ["/about", "/b.gif"]
+}
+
+test "a CDX line that has no size is a hole at its own address" {
+  cdx = "org,club)/b.html 20040301123000 http://club.org/b.html text/html 200 AB - 77 a.arc.gz"
+  expect plan_of(cdx, "club.org{good_page}").holes == ["/b.html"]
+}
