@@ -147,6 +147,35 @@ test "a bad line is reported with its addresses, and spoils no other" {
   expect inventory.problems[3].address is none
 }
 
+// Each line's address and embeds, whether or not it could be read.
+fn named_in(text: Str) -> List<(Text?, List<Text>)> {
+  inventory = read(text)
+  inventory.entries.map(it => (some(it.address), it.embeds))
+    + inventory.problems.map(it => (it.address, it.embeds))
+}
+
+type Damage = sound | bad_time | bad_size | no_fingerprint
+
+test "a capture's line always gives its address and embeds" (mark: Mark, damage: Damage) {
+  time = if damage == :bad_time { "soon" } else { "2004-03-01" }
+  size = if damage == :bad_size { "big" } else { "10" }
+  fingerprint = if damage == :no_fingerprint { "" } else { "ff" }
+  for address in ["/index.html", "club.org", "about", "?page=2"] {
+    line = [address, time, size, fingerprint, "a.css /b.gif"].join(mark.written)
+    named: List<(Text?, List<Text>)> = [(some(Text(address)), home_page(1).embeds)]
+    expect named_in(line) == named
+    for (heading, first) in [("title", "#1 fan"), ("title", "CDX player"), ("notes", "# 7")] {
+      headings = [heading, "url", "time", "size", "hash", "embeds"].join(mark.written)
+      expect named_in("{headings}\n# A comment, by Ann\n{first}{mark.written}{line}") == named
+    }
+  }
+}
+
+test "so does a CDX line, however wide it is" {
+  start = "com,example)/index.html 20040301123000 /index.html text/html 200 ab12"
+  expect named_in(start + " -".repeat(each(0..=7))) == [(some("/index.html"), [])]
+}
+
 test "embedded files that spill into the next column aren't silently lost" {
   inventory = read("url,time,Size (bytes),hash,embeds,title\n/a,2004-03-01,1,ff,a.gif,b.gif,Home")
   expect inventory.problems.map(it => it.reason) == ["It has more cells than there are headings."]
