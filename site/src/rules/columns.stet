@@ -23,7 +23,7 @@ const usual_order: List<Column?> = [
   some(:address), some(:time), some(:size), some(:fingerprint), some(:embeds),
 ]
 
-// A CDX index, as the Wayback Machine gives it, has 7 or 11 columns. Its first is a sorting key.
+// A CDX index, as the Wayback Machine gives it, begins with these. Its first is a sorting key.
 const cdx_start: List<Column?> = [
   none, some(:time), some(:address), some(:media_type), some(:status), some(:fingerprint),
 ]
@@ -44,13 +44,9 @@ pub fn from_headings(line: Str) -> Layout? {
 pub fn guess(line: Str) -> Layout {
   words = split(line, :spaces)
   if is_cdx(words) {
-    ending: List<Column?> = if words.size == 7 {
-      [some(:size)]
-    } else {
-      [none, none, some(:size), none]
-    }
-
-    return Layout { separator: :spaces, columns: cdx_start + ending }
+    // The long form has a redirect and some flags before its size.
+    before_size = List<Column?>.filled(if words.size >= 11 { 2 } else { 0 }, none)
+    return Layout { separator: :spaces, columns: cdx_start + before_size + [some(:size), none] }
   }
 
   // Addresses and lists of files can hold any separator, so the time shows which one is in use.
@@ -58,6 +54,11 @@ pub fn guess(line: Str) -> Layout {
     else (Separator.all.first_where(it => split(line, it).size > 1) else :spaces)
   Layout { separator, columns: usual_order }
 }
+
+// A title or a note may begin with anything.
+pub fn Layout.begins_with_free_text(self) -> Bool { @columns.first() is some(none | some(:title)) }
+
+pub fn Layout.is_spaced(self) -> Bool { @separator == :spaces }
 
 // Blank cells are left out, and a dash stands for a blank.
 pub fn Layout.cells(self, line: Str) -> Map<Column, Text> {
@@ -109,8 +110,10 @@ fn has_time_second(cells: [Text]) -> Bool {
   cells.size > 1 and capture_time.read(cells[1]) is not none
 }
 
+// Any other line has its size third.
 fn is_cdx(words: [Text]) -> Bool {
-  (words.size == 7 or words.size == 11) and words[0].contains(")/") and words[1].size == 14
+  [sorting_key, written_time, third, ..] = words else return false
+  sorting_key.contains(")/") and written_time.size == 14 and third.parse_digits(10) is none
 }
 
 fn column_headed(heading: Str) -> Column? {

@@ -27,7 +27,7 @@ pub fn read(text: Str) -> Inventory {
   var inventory = Inventory {}
   var headed: Layout? = none
   for index, line in lines_of(text) {
-    if is_remark(line) { continue }
+    if is_blank_row(line) or is_remark(line, headed) { continue }
     layout = copy headed else columns.guess(line)
     entry = read_entry(index + 1, line, layout) catch unreadable {
       if columns.from_headings(line) is some(announced) {
@@ -51,11 +51,23 @@ fn lines_of(text: Str) -> List<Text> {
 }
 
 // A spreadsheet writes an empty row as its separators alone.
-fn is_remark(line: Str) -> Bool {
-  trimmed = line.trim()
-  trimmed.bytes.all(byte => byte is ',' | ';')
-    or trimmed.starts_with("#")
-    or trimmed.starts_with("CDX ")
+fn is_blank_row(line: Str) -> Bool { line.trim().bytes.all(byte => byte is ',' | ';') }
+
+fn is_remark(line: Str, headed: Layout?) -> Bool {
+  if not line.trim().starts_with("#") and not line.trim().starts_with("CDX ") { return false }
+  layout = headed else return true
+  not (layout.begins_with_free_text() and is_shaped_like_a_capture(line, layout))
+}
+
+// Prose has words too, but seldom two cells that would do as a time, a size or a fingerprint.
+fn is_shaped_like_a_capture(line: Str, layout: Layout) -> Bool {
+  cells = layout.cells(line)
+  signs = [
+    capture_time.read(cell(cells, :time)) is not none,
+    read_size(cell(cells, :size)) is not none,
+    cells.has(:fingerprint) and not layout.is_spaced(),
+  ]
+  signs.count(holds => holds) >= 2
 }
 
 fn read_entry(line: Int, text: Str, layout: Layout) -> Entry {
@@ -103,15 +115,17 @@ fn read_status(written: Str) -> Int? {
 fn problem(line: Int, reason: Str, text: Str, layout: Layout) -> Problem {
   cells = layout.cells(text)
   written = cell(cells, :address)
-  spilled = split_embeds(layout.overflow(text).join(" ")).filter(word => has_ending(word))
-  embeds = split_embeds(cell(cells, :embeds)) + spilled
-  if written.has('/') or written.has('.') {
-    return Problem { line, reason, address: written, embeds }
-  }
+  is_capture = written.has('/')
+    or written.has('.')
+    or is_shaped_like_a_capture(text, layout)
+    or (written.is_empty() and capture_time.read(cell(cells, :time)) is not none)
 
   // A line of prose has a first word too, but that isn't an address, and the rest aren't files.
-  is_capture = written.is_empty() and capture_time.read(cell(cells, :time)) is not none
-  Problem { line, reason, address: none, embeds: if is_capture { embeds } else { [] } }
+  if not is_capture { return Problem { line, reason, address: none, embeds: [] } }
+
+  spilled = split_embeds(layout.overflow(text).join(" ")).filter(word => has_ending(word))
+  embeds = split_embeds(cell(cells, :embeds)) + spilled
+  Problem { line, reason, address: if written.is_empty() { none } else { written }, embeds }
 }
 
 // A cell may have the mark that kept it from being a formula.

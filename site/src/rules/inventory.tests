@@ -176,6 +176,15 @@ test "so does a CDX line, however wide it is" {
   expect named_in(start + " -".repeat(each(0..=7))) == [(some("/index.html"), [])]
 }
 
+test "a bracket in an address doesn't make a line a CDX one" {
+  expect named_in("/a(1)/b.html 20040301123000 10 ff c d e")
+    == [(some("/a(1)/b.html"), ["c", "d", "e"])]
+}
+
+test "a capture that's commented out stays out, unless a title or a note comes first" {
+  expect read("#/a,2004-03-01,1,ff\nurl,time,size,hash\n#/b,2004-03-01,1,ff") == Inventory {}
+}
+
 test "embedded files that spill into the next column aren't silently lost" {
   inventory = read("url,time,Size (bytes),hash,embeds,title\n/a,2004-03-01,1,ff,a.gif,b.gif,Home")
   expect inventory.problems.map(it => it.reason) == ["It has more cells than there are headings."]
