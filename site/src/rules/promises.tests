@@ -53,3 +53,10 @@ test "a CDX line that has no size is a hole at its own address" {
   cdx = "org,club)/b.html 20040301123000 http://club.org/b.html text/html 200 AB - 77 a.arc.gz"
   expect plan_of(cdx, "club.org{good_page}").holes == ["/b.html"]
 }
+
+test "a quoted cell may have line breaks, as a spreadsheet writes them" {
+  listed = "/b.html,2004-03-01,10,bb,\"b.gif\nc.gif\"\n/c.gif,2006-03-01,10,cc"
+  titled = "url,time,size,hash,title,status\n/a.html,2006-03-01,10,bad,\"\n  Gone\n\",404"
+  made = plan_of("{good_page}\n{listed}", titled)
+  expect (kept_at(made, "/a.html") else "", made.mixed_pages()) == ("good", ["/b.html"])
+}
