@@ -99,6 +99,41 @@ test "a note that comes last may have commas, and a full time outranks a date" {
   expect read(text) == Inventory { entries: [Entry { ..home_page(2), embeds: [] }] }
 }
 
+table Title | written: Str               | as_read: Str {
+  plain     | "Home"                     | "Home"
+  quoting   | "A 5\" pipe; \"new\", too" | "A 5\" pipe; \"new\", too"
+  broken    | "Page not\nfound"          | "Page not found"
+  padded    | "\n  # 1 \"fan\"\n\n"      | "# 1 \"fan\""
+}
+
+test "whatever a CSV writer quotes is read back" (
+  shape: Shape,
+  titles: [Title; 3],
+  is_title_first: Bool,
+) {
+  columns = columns_in(Shape { ..shape, has_embeds: true, splits_embeds: false })
+  at = if is_title_first { 0 } else { columns.size }
+  var sheet = csv.Writer.for_programs(csv.Separator(shape.mark.written[0]))
+  var headings = columns.map(it => it.0), expected = List<Entry>(), line = 2
+  headings.insert(at, "title")
+  sheet.write_row(headings)
+  for title in titles {
+    var cells = columns.map(it => it.1.replace(" /", "\n/"))
+    cells.insert(at, title.written)
+    sheet.write_row(cells)
+    expected.push(Entry { ..home_page(line), title: title.as_read })
+    line += 1 + cells.join("").bytes.count(byte => byte == '\n')
+  }
+
+  expect read(sheet.take_text()) == Inventory { entries: expected }
+}
+
+test "stray quotes swallow no capture" (quotes: [Bool; 6]) {
+  marks = quotes.map(is_there => if is_there { Text("\"") } else { "" })
+  lines = [0, 1, 2].map(i => "/{i},2004-03-01,1,ff,{marks[2 * i]}a.gif{marks[2 * i + 1]}")
+  expect read(lines.join("\n")).entries.map(it => it.address) == ["/0", "/1", "/2"]
+}
+
 type Code = Int where 100 <= it <= 599
 
 test "a status is read from its code, whatever is round it" (code: Code) {
