@@ -14,7 +14,12 @@ pub table Column | headings: Str {
   media_type     | "type mimetype mime media_type content_type"
 }
 
-type Separator = tab | comma | semicolon | spaces
+table Separator | mark: csv.Separator? {
+  tab           | '\t'
+  comma         | ','
+  semicolon     | ';'
+  spaces        | none
+}
 
 // A column that's none is one that this page has no use for.
 pub type Layout { separator: Separator, columns: List<Column?> }
@@ -59,6 +64,11 @@ pub fn guess(line: Str) -> Layout {
 pub fn Layout.begins_with_free_text(self) -> Bool { @columns.first() is some(none | some(:title)) }
 
 pub fn Layout.is_spaced(self) -> Bool { @separator == :spaces }
+
+// Every line break in it is inside a quoted cell.
+pub fn Layout.is_one_row(self, text: Str) -> Bool {
+  @separator.mark is some(mark) and quoted_rows(text, mark).size == 1
+}
 
 // Blank cells are left out, and a dash stands for a blank.
 pub fn Layout.cells(self, line: Str) -> Map<Column, Text> {
@@ -122,12 +132,12 @@ fn column_headed(heading: Str) -> Column? {
 }
 
 fn split(line: Str, separator: Separator) -> List<Text> {
-  match separator {
-    :tab => split_quoted(line, '\t')
-    :comma => split_quoted(line, ',')
-    :semicolon => split_quoted(line, ';')
-    :spaces => split_words(line)
+  mark = separator.mark else return split_words(line)
+  if line.has('"') and quoted_rows(line, mark).first() is some(cells) {
+    return cells.map(cell => Text(cell.trim()))
   }
+
+  line.split(mark).list().map(cell => Text(cell.trim()))
 }
 
 // A time of day stays with the date before it.
@@ -144,13 +154,7 @@ fn split_words(line: Str) -> List<Text> {
   cells
 }
 
-// Each line is read alone, so that one stray quote can't swallow the lines after it.
-fn split_quoted(line: Str, mark: csv.Separator) -> List<Text> {
-  if line.has('"') {
-    mended = csv.repair(line, mark, csv.Leniency { quotes: :allow_stray, trim_around_quotes: true })
-    rows = csv.rows(mended, mark) catch _ { [] }
-    if rows.first() is some(cells) { return cells.map(cell => Text(cell.trim())) }
-  }
-
-  line.split(mark).list().map(cell => Text(cell.trim()))
+fn quoted_rows(text: Str, mark: csv.Separator) -> List<List<Text>> {
+  mended = csv.repair(text, mark, csv.Leniency { quotes: :allow_stray, trim_around_quotes: true })
+  csv.rows(mended, mark) catch _ { [] }
 }

@@ -26,7 +26,12 @@ type Unreadable { reason: Text }
 pub fn read(text: Str) -> Inventory {
   var inventory = Inventory {}
   var headed: Layout? = none
-  for index, line in lines_of(text) {
+  lines = lines_of(text)
+  var next = 0
+  for index in 0..lines.size {
+    if index < next { continue }
+    next = index + lines_in_row(lines[index..], headed)
+    line = lines[index..next].join(" ")
     if is_blank_row(line) or is_remark(line, headed) { continue }
     layout = copy headed else columns.guess(line)
     entry = read_entry(index + 1, line, layout) catch unreadable {
@@ -50,6 +55,23 @@ fn lines_of(text: Str) -> List<Text> {
   unmarked.replace("\r\n", "\n").replace("\r", "\n").lines().map(line => Text(line))
 }
 
+// A quoted cell may have line breaks, but a stray quote mustn't swallow the captures after it.
+fn lines_in_row(lines: [Text], headed: Layout?) -> Int {
+  if not has_unpaired_quote(lines[0]) { return 1 }
+  more = lines[1..].find_where(line => has_unpaired_quote(line)) else return 1
+  spanned = lines[..more + 2]
+  row = spanned.join(" ")
+  layout = copy headed else columns.guess(row)
+  is_one_capture = layout.is_one_row(spanned.join("\n"))
+    and is_shaped_like_a_capture(row, layout)
+    and spanned.count(line => has_time(layout.cells(line))) <= 1
+  if is_one_capture { spanned.size } else { 1 }
+}
+
+fn has_unpaired_quote(line: Str) -> Bool { line.bytes.count(byte => byte == '"') % 2 == 1 }
+
+fn has_time(cells: Map<Column, Text>) -> Bool { capture_time.read(cell(cells, :time)) is not none }
+
 // A spreadsheet writes an empty row as its separators alone.
 fn is_blank_row(line: Str) -> Bool { line.trim().bytes.all(byte => byte is ',' | ';') }
 
@@ -63,7 +85,7 @@ fn is_remark(line: Str, headed: Layout?) -> Bool {
 fn is_shaped_like_a_capture(line: Str, layout: Layout) -> Bool {
   cells = layout.cells(line)
   signs = [
-    capture_time.read(cell(cells, :time)) is not none,
+    has_time(cells),
     read_size(cell(cells, :size)) is not none,
     cells.has(:fingerprint) and not layout.is_spaced(),
   ]
@@ -118,7 +140,7 @@ fn problem(line: Int, reason: Str, text: Str, layout: Layout) -> Problem {
   is_capture = written.has('/')
     or written.has('.')
     or is_shaped_like_a_capture(text, layout)
-    or (written.is_empty() and capture_time.read(cell(cells, :time)) is not none)
+    or (written.is_empty() and has_time(cells))
 
   // A line of prose has a first word too, but that isn't an address, and the rest aren't files.
   if not is_capture { return Problem { line, reason, address: none, embeds: [] } }
