@@ -60,3 +60,15 @@ test "a quoted cell may have line breaks, as a spreadsheet writes them" {
   made = plan_of("{good_page}\n{listed}", titled)
   expect (kept_at(made, "/a.html") else "", made.mixed_pages()) == ("good", ["/b.html"])
 }
+
+test "a listed piece counts, though its name has spaces, commas or bars" {
+  name = each(
+    "about us.jpg",
+    "me and my dog at the beach.jpg",
+    "http://club.org/a,b.gif",
+    "css?family=Arvo|Lato",
+  )
+  a = "club.org/a.html\t2004-03-01\t10\taa\t{name}\nclub.org/about\t2004-03-01\t10\tbb"
+  made = plan_of(a, "{name}\t2006-03-01\t10\tcc")
+  expect made.mixed_pages() == ["/a.html"] and made.holes.is_empty()
+}
