@@ -99,6 +99,44 @@ test "each reference means its own file, however its neighbors are written" (
   if is_readable { expect files["/a/b/page.html"][0].embeds == meant }
 }
 
+table Gap         | written: Str {
+  space           | " "
+  spaces          | "  "
+  comma           | ","
+  comma_and_space | ", "
+  semicolon       | ";"
+  bar             | "|"
+}
+
+type Gaps = List<Gap> where 1 <= it.size <= 7
+
+// With `is_start_listed`, the name's first word is another file's whole name.
+data Name { gaps: Gaps, has_dots: Bool, has_query: Bool, is_start_listed: Bool, is_in_full: Bool }
+
+test "a listed file is found by its whole name, whatever is in that" (
+  names: [Name; 2],
+  between: Gap,
+) {
+  var written = List<Text>(), listed = List<Text>(), starts = List<Text>()
+  for i, it in names {
+    start = "n{i}.{if it.has_query { "php?f=a" } else { "gif" }}"
+    word = if it.has_dots { "b.gif" } else { "b" }
+    name = start + it.gaps.map(gap => "{gap.written}{word}").join("") + ".gif"
+    written.push(if it.is_in_full { "http://club.org/docs/{name}" } else { name })
+    listed.push("club.org/docs/{name}")
+    if it.is_start_listed { starts.push("club.org/docs/{start}") }
+  }
+
+  // A comma alone only parts files if every part has a dot.
+  mark = if between == :comma { " " } else { between.written }
+  files = files_of(
+    "club.org/docs/\t2004-03-01\t10\tff\t{written.join(mark)}",
+    (listed + starts).map(it => "{it}\t2004-03-01\t10\tee").join("\n"),
+  )
+  expect files["/docs/"][0].embeds.map(it => files[it].map(found => found.entry.address).join(""))
+    == listed
+}
+
 test "what a line embeds is remembered though its address is blank" {
   files = files_of(",2004-03-01,10,ff,a.gif\n-,2004-03-01,10,ee,img/b.gif", "")
   expect files.keys() == ["/a.gif", "/img/b.gif"]
