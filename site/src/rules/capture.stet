@@ -1,8 +1,9 @@
 // Turns the entries of both inventories into captures, whose addresses can be compared.
 import ./address
 import ./health { Health }
-import ./inventory { Entry, Inventory, Problem }
+import ./inventory { Entry, Inventory, Problem, Word }
 import ./kind
+import ./listing { Listed }
 import ./verdicts { Reach, Subject }
 
 pub table Side | letter: Str {
@@ -70,9 +71,8 @@ pub fn collect(a: Inventory, b: Inventory) -> Crawls {
   Crawls { home, captures, unread: unread_addresses(a.problems + b.problems, home, listed) }
 }
 
-// The addresses that have a copy.
-pub fn listed_in(a: Inventory, b: Inventory, home: Str) -> Set<Text> {
-  Set.of((a.entries + b.entries).map(entry => address.spell(entry.address, home)))
+pub fn listed_in(a: Inventory, b: Inventory, home: Str) -> Listed {
+  Listed((a.entries + b.entries).map(entry => address.spell(entry.address, home)))
 }
 
 spec fn is_covered(inventory: Inventory, side: Side, crawls: Crawls) -> Bool {
@@ -98,7 +98,7 @@ pub spec fn has_unread_embeds(
   found: [Text],
   problems: [Problem],
   home: Str,
-  listed: Set<Text>,
+  listed: Listed,
 ) -> Bool {
   every problem in problems {
     names_all(found, problem.embeds, address.spell(problem.address else "/", home), home, listed)
@@ -106,13 +106,7 @@ pub spec fn has_unread_embeds(
 }
 
 // Each word is part of a reference whose address was found.
-pub spec fn names_all(
-  found: [Text],
-  words: [Text],
-  base: Str,
-  home: Str,
-  listed: Set<Text>,
-) -> Bool {
+pub spec fn names_all(found: [Text], words: [Word], base: Str, home: Str, listed: Listed) -> Bool {
   opaque
 
   every i in 0..words.size {
@@ -120,17 +114,17 @@ pub spec fn names_all(
   }
 }
 
-// The word at `i` names this piece, alone or as part of a name that has spaces.
+// The word at `i` names this piece, alone or as part of a longer name.
 spec fn is_named_at(
   piece: Str,
   i: Int,
-  words: [Text],
+  words: [Word],
   base: Str,
   home: Str,
-  listed: Set<Text>,
+  listed: Listed,
 ) -> Bool {
   0 <= i < words.size
-    and (piece == locate(words[i], base, home, listed) or any from in 0..=i {
+    and (piece == locate(words[i].text, base, home, listed) or any from in 0..=i {
       any to in i + 1..=words.size { locate_joined(words, from, to, base, home, listed) == piece }
     })
 }
@@ -159,7 +153,7 @@ spec fn has_pieces_from(it: Capture, embeds: Map<Version, Set<Text>>) -> Bool {
 
 // Identical copies embed the same files, even if only one inventory lists them. Without this, a
 // page could avoid being marked as mixed by being kept from the crawl that says less about it.
-fn embeds_by_version(entries: [Entry], home: Str, listed: Set<Text>) -> Map<Version, Set<Text>> {
+fn embeds_by_version(entries: [Entry], home: Str, listed: Listed) -> Map<Version, Set<Text>> {
   claim every entry in entries { has_embeds_of(entry, result, home, listed) }
 
   var embeds = Map<Version, Set<Text>>()
@@ -185,7 +179,7 @@ spec fn has_embeds_of(
   entry: Entry,
   embeds: Map<Version, Set<Text>>,
   home: Str,
-  listed: Set<Text>,
+  listed: Listed,
 ) -> Bool {
   base = address.spell(entry.address, home)
   embeds.get((base, content_of(entry))) is some(named)
@@ -197,7 +191,7 @@ proof fn embeds_reach_their_capture(
   it: Capture,
   embeds: Map<Version, Set<Text>>,
   home: Str,
-  listed: Set<Text>,
+  listed: Listed,
 ) {
   require it.address == address.spell(it.entry.address, home) and it.content == content_of(it.entry)
   require has_embeds_of(it.entry, embeds, home, listed) and has_pieces_from(it, embeds)
@@ -207,10 +201,8 @@ proof fn embeds_reach_their_capture(
   prove names_all(located, it.entry.embeds, it.address, home, listed)
 }
 
-const most_words_in_a_name = 5
-
-// Spaces part the references, so "my photo.jpg" arrives as two. They're joined if that's listed.
-fn locate_all(words: [Text], base: Str, home: Str, listed: Set<Text>) -> List<Text> {
+// Spaces part the references, so "my photo.jpg" arrives as two. The longest listed name wins.
+fn locate_all(words: [Word], base: Str, home: Str, listed: Listed) -> List<Text> {
   claim names_all(result, words, base, home, listed)
 
   var found = List<Text>()
@@ -221,11 +213,11 @@ fn locate_all(words: [Text], base: Str, home: Str, listed: Set<Text>) -> List<Te
       any piece in found { is_named_at(piece, i, words, base, home, listed) }
     }
 
-    var located = locate(words[at], base, home, listed), next = at + 1
-    for end in at + 2..=min(at + most_words_in_a_name, words.size) {
+    var located = locate(words[at].text, base, home, listed), next = at + 1
+    for end in at + 2..=words.size {
       invariant at < next <= words.size
 
-      if listed.has(located) { break }
+      if not may_go_on(as_written(words[at..end - 1]), base, home, listed) { break }
       if locate_joined(words, at, end, base, home, listed) is some(joined) {
         (located, next) = (joined, end)
       }
@@ -238,31 +230,39 @@ fn locate_all(words: [Text], base: Str, home: Str, listed: Set<Text>) -> List<Te
   found
 }
 
-fn locate_joined(
-  words: [Text],
-  from: Int,
-  to: Int,
-  base: Str,
-  home: Str,
-  listed: Set<Text>,
-) -> Text? {
+fn as_written(words: [Word]) -> Text {
+  var name = ""
+  for i, word in words {
+    name.add(if i == 0 { word.text } else { "{word.gap}{word.text}" })
+  }
+
+  name
+}
+
+fn may_go_on(start: Str, base: Str, home: Str, listed: Listed) -> Bool {
+  listed.goes_on_from(address.resolve(start, base, home))
+    or listed.goes_on_from(address.spell(start, home))
+}
+
+fn locate_joined(words: [Word], from: Int, to: Int, base: Str, home: Str, listed: Listed) -> Text? {
   claim if result is some(joined) { listed.has(joined) }
 
-  joined = locate(words[from..to].join(" "), base, home, listed)
+  joined = locate(as_written(words[from..to]), base, home, listed)
   if listed.has(joined) and is_one_name(words[from..to], base, home) { joined } else { none }
 }
 
 // Every gap between the words has to end up in the address, so widening them all must lengthen it.
 // Read as one name, "lost.gif ../../a.css" would be just "a.css".
-fn is_one_name(words: [Text], base: Str, home: Str) -> Bool {
-  (narrow, wide, gaps) = (words.join("_"), words.join("__"), words.size - 1)
+fn is_one_name(words: [Word], base: Str, home: Str) -> Bool {
+  texts = words.map(word => word.text)
+  (narrow, wide, gaps) = (texts.join("_"), texts.join("__"), words.size - 1)
   address.resolve(wide, base, home).size == address.resolve(narrow, base, home).size + gaps
     and address.spell(wide, home).size == address.spell(narrow, home).size + gaps
 }
 
 // A reference is read as a browser would read it. If that finds nothing, the inventory may have
 // written it as it writes addresses, from the top of the site.
-fn locate(reference: Str, base: Str, home: Str, listed: Set<Text>) -> Text {
+fn locate(reference: Str, base: Str, home: Str, listed: Listed) -> Text {
   spec in_browser = address.resolve(reference, base, home)
   claim result == in_browser
     or (not listed.has(in_browser) and result == address.spell(reference, home))
@@ -276,7 +276,7 @@ fn locate(reference: Str, base: Str, home: Str, listed: Set<Text>) -> Text {
 }
 
 // On a line that has no address, references are followed from the top of the site.
-fn unread_addresses(problems: [Problem], home: Str, listed: Set<Text>) -> List<Text> {
+fn unread_addresses(problems: [Problem], home: Str, listed: Listed) -> List<Text> {
   claim every problem in problems {
     if problem.address is some(written) { result.has(address.spell(written, home)) }
   }

@@ -3,6 +3,9 @@ import csv
 import ./capture_time
 import ./columns { Column, Layout }
 
+// A file that a line embeds, or a part of its name. `gap` is what parts it from the word before.
+pub data Word { text: Text, gap: Text = " " }
+
 // Addresses are still as the inventory wrote them.
 pub data Entry {
   line: Int,
@@ -10,14 +13,14 @@ pub data Entry {
   time: Moment,
   size: Size,
   fingerprint: Text,
-  embeds: List<Text> = [],
+  embeds: List<Word> = [],
   status: Int? = none,
   title: Text = "",
   media_type: Text = "",
 }
 
 // The addresses on a line that can't be read are still in the crawl, so they're remembered.
-pub data Problem { key line: Int, reason: Text, address: Text?, embeds: List<Text> }
+pub data Problem { key line: Int, reason: Text, address: Text?, embeds: List<Word> }
 
 pub data Inventory { entries: List<Entry> = [], problems: List<Problem> = [] }
 
@@ -115,7 +118,7 @@ fn read_entry(line: Int, text: Str, layout: Layout) -> Entry {
     time,
     size,
     fingerprint: required(cells, :fingerprint),
-    embeds: split_embeds(cell(cells, :embeds)),
+    embeds: words_of(cell(cells, :embeds)),
     status: read_status(cell(cells, :status)),
     title: cell(cells, :title),
     media_type: cell(cells, :media_type).lower_ascii(),
@@ -145,8 +148,8 @@ fn problem(line: Int, reason: Str, text: Str, layout: Layout) -> Problem {
   // A line of prose has a first word too, but that isn't an address, and the rest aren't files.
   if not is_capture { return Problem { line, reason, address: none, embeds: [] } }
 
-  spilled = split_embeds(layout.overflow(text).join(" ")).filter(word => has_ending(word))
-  embeds = split_embeds(cell(cells, :embeds)) + spilled
+  spilled = words_of(layout.overflow(text).join(" ")).filter(word => has_ending(word.text))
+  embeds = words_of(cell(cells, :embeds)) + spilled
   Problem { line, reason, address: if written.is_empty() { none } else { written }, embeds }
 }
 
@@ -159,6 +162,17 @@ fn required(cells: Map<Column, Text>, column: Column) -> Text {
   written = cell(cells, column)
   if written.is_empty() { fail Unreadable { reason: "It has no {column.name}." } }
   written
+}
+
+fn words_of(written: Str) -> List<Word> {
+  var words = List<Word>(), rest = written
+  for text in split_embeds(written) {
+    (gap, some(after)) = rest.cut_text(text) else panic("the words are in the order written")
+    words.push(if words.is_empty() { Word { text } } else { Word { text, gap } })
+    rest = after
+  }
+
+  words
 }
 
 fn split_embeds(written: Str) -> List<Text> {
@@ -202,7 +216,13 @@ fn split_at_semicolons(word: Str) -> List<Text> {
 fn split_at_commas(written: Str) -> List<Text> {
   parts = written.split(',').list().filter(part => not part.is_empty()).map(part => Text(part))
   is_list = parts.all(part => part.has('.')) or parts.any(part => is_inline(part))
-  if parts.size <= 1 or is_list { parts } else { [written] }
+  if parts.size <= 1 or is_list { parts } else { [without_outer_commas(written)] }
+}
+
+fn without_outer_commas(written: Str) -> Text {
+  var rest = written
+  while (rest.strip_prefix(",") else rest.strip_suffix(",")) is some(shorter) { rest = shorter }
+  rest
 }
 
 fn is_parameter(part: Str) -> Bool {

@@ -7,9 +7,11 @@ fn home_page(line: Int) -> Entry {
     time: time.parse("2004-03-01T12:30:00Z") else panic("that's a time"),
     size: 5120,
     fingerprint: "ab12",
-    embeds: ["a.css", "/b.gif"],
+    embeds: [Word { text: "a.css" }, Word { text: "/b.gif" }],
   }
 }
+
+fn texts(words: [Word]) -> List<Text> { words.map(word => word.text) }
 
 test "a line needs no headings, whatever separates its cells" {
   for line in [
@@ -22,7 +24,12 @@ test "a line needs no headings, whatever separates its cells" {
     "/index.html 20040301123000 5120 ab12 a.css,/b.gif,,",
     "/index.html 2004-03-01 12:30 5120 ab12 a.css /b.gif",
   ] {
-    expect read(line) == Inventory { entries: [home_page(1)] }
+    var inventory = read(line)
+    for edit entry in inventory.entries {
+      for edit word in entry.embeds { word.gap = " " }
+    }
+
+    expect inventory == Inventory { entries: [home_page(1)] }
   }
 }
 
@@ -88,7 +95,8 @@ test "every cell counts, whatever the columns are" (shape: Shape) {
   [entry] = read(text).entries else panic("it has one capture")
   expect Entry { ..entry, embeds: [], title: "" } == Entry { ..home_page(2), embeds: [] }
   expect entry.title == title.replace(mark, "")
-  expect entry.embeds.sorted() == if shape.has_embeds { home_page(2).embeds.sorted() } else { [] }
+  expect texts(entry.embeds).sorted()
+    == if shape.has_embeds { texts(home_page(2).embeds).sorted() } else { [] }
 
   // One more cell has to change the entry, or be reported.
   expect read("{text}{mark}c.gif").entries != [entry]
@@ -178,15 +186,16 @@ test "a bad line is reported with its addresses, and spoils no other" {
     (4, "“is” isn't a time such as 2004-03-01 12:30."),
     (5, "It has no size."),
   ]
-  expect inventory.problems[0].address == "/a.html" and inventory.problems[0].embeds == ["a.gif"]
+  expect inventory.problems[0].address == "/a.html"
+    and texts(inventory.problems[0].embeds) == ["a.gif"]
   expect inventory.problems[3].address is none
 }
 
 // Each line's address and embeds, whether or not it could be read.
 fn named_in(text: Str) -> List<(Text?, List<Text>)> {
   inventory = read(text)
-  inventory.entries.map(it => (some(it.address), it.embeds))
-    + inventory.problems.map(it => (it.address, it.embeds))
+  inventory.entries.map(it => (some(it.address), texts(it.embeds)))
+    + inventory.problems.map(it => (it.address, texts(it.embeds)))
 }
 
 type Damage = sound | bad_time | bad_size | no_fingerprint
@@ -197,7 +206,7 @@ test "a capture's line always gives its address and embeds" (mark: Mark, damage:
   fingerprint = if damage == :no_fingerprint { "" } else { "ff" }
   for address in ["/index.html", "club.org", "about", "?page=2"] {
     line = [address, time, size, fingerprint, "a.css /b.gif"].join(mark.written)
-    named: List<(Text?, List<Text>)> = [(some(Text(address)), home_page(1).embeds)]
+    named: List<(Text?, List<Text>)> = [(some(Text(address)), texts(home_page(1).embeds))]
     expect named_in(line) == named
     for (heading, first) in [("title", "#1 fan"), ("title", "CDX player"), ("notes", "# 7")] {
       headings = [heading, "url", "time", "size", "hash", "embeds"].join(mark.written)
@@ -229,6 +238,7 @@ test "embedded files that spill into the next column aren't silently lost" {
 }
 
 expect split_embeds("/img/a,b.gif") == ["/img/a,b.gif"]
+expect split_embeds("/img/a,b.gif, c.gif ,/d,e.gif") == ["/img/a,b.gif", "c.gif", "/d,e.gif"]
 
 table Sample     | written: Str                 | is_file: Bool {
   plain          | "a.gif"                      | true
@@ -246,6 +256,10 @@ test "any two references are told apart, whatever separates them" {
   mark = each(" ", ";", "; ", "|", ",", ", ")
   expect split_embeds(pair.map(it => it.written).join(mark))
     == pair.filter(it => it.is_file).map(it => Text(it.written))
+}
+
+test "any cell of embeds has words" (written: Text) {
+  expect texts(words_of(written)) == split_embeds(written)
 }
 
 test "no text makes the reader panic" (text: Text) { _ = read(text) }

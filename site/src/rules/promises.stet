@@ -4,6 +4,7 @@ import ./address
 import ./assembly { Limit }
 import ./capture { Capture, Crawls }
 import ./inventory { Inventory }
+import ./listing { Listed }
 import ./merge { Choices, Outcomes }
 import ./plan { Plan }
 import ./propose { Era }
@@ -203,7 +204,7 @@ pub proof fn rows_follow_the_plan(
 spec fn lists_embeds_once(
   inventory: Inventory,
   crawls: Crawls,
-  listed: Set<Text>,
+  listed: Listed,
   made: Plan,
 ) -> Bool {
   (every entry in inventory.entries {

@@ -20,5 +20,6 @@ test "a merged inventory reads back as a crawl, and no title runs as a formula" 
       "http://club.org/ 2004-03-01T00:00:00.000Z 10 aa =1+1, he said",
       "http://club.org/a.css 2006-03-01T10:00:00.250Z 20 SHA1:BB ",
     ]
-  expect again.entries[0].embeds == ["http://club.org/a.css", "http://cdn.net/b.js"]
+  expect again.entries[0].embeds.map(it => it.text)
+    == ["http://club.org/a.css", "http://cdn.net/b.js"]
 }

@@ -1,0 +1,36 @@
+// The addresses that have a copy, which show where a name with spaces in it ends.
+import url
+
+// `openings` has each address up to each of its separators, such as "/my" for "/my%20photo.jpg".
+pub type Listed { addresses: Set<Text>, openings: Set<Text> }
+
+pub fn Listed.new(addresses: [Text]) -> Listed {
+  Listed {
+    addresses: Set.of(addresses),
+    openings: Set.of(addresses.flat_map(it => openings_of(it))),
+  }
+}
+
+pub fn Listed.has(self, address: Str) -> Bool { @addresses.has(address) }
+
+// Some listed address begins with this one, and goes on after a separator.
+pub fn Listed.goes_on_from(self, address: Str) -> Bool { @openings.has(as_opening(address)) }
+
+fn openings_of(address: Str) -> List<Text> {
+  var openings = List<Text>()
+  for at, byte in address.bytes {
+    is_escaped = byte == '%' and address[at..].first_bytes(3) is "%20" | "%7C"
+    if is_escaped or byte is ',' | ';' | '|' { openings.push(as_opening(address[..at])) }
+  }
+
+  openings
+}
+
+// A bar is only escaped in an address that has a space too, and an empty query is dropped.
+fn as_opening(start: Str) -> Text {
+  escaped = url.repair(start) else Text(start)
+  escaped.strip_suffix("?") else escaped
+}
+
+expect openings_of("/a%20b,c%7Cd?%20e") == ["/a", "/a%20b", "/a%20b,c", "/a%20b,c%7Cd"]
+expect Listed(["/a%7Cb%20c"]).goes_on_from("/a|b") and not Listed(["/ab"]).goes_on_from("/a")
