@@ -72,3 +72,17 @@ test "a listed piece counts, though its name has spaces, commas or bars" {
   made = plan_of(a, "{name}\t2006-03-01\t10\tcc")
   expect made.mixed_pages() == ["/a.html"] and made.holes.is_empty()
 }
+
+test "an address that mentions the Wayback Machine isn't taken for the one that it mentions" {
+  link = "/out.php?to=http://web.archive.org/web/2004/http://club.org/a.html"
+  made = plan_of("club.org{good_page}", "{link},2006-03-01,10,link")
+  expect made.kept == ["/a.html", link] and kept_at(made, "/a.html") == "good"
+}
+
+test "a folder isn't taken for a host, nor the site's name for a file" {
+  made = plan_of(
+    "club.co.uk,2004-03-01,10,aa\nindex.php/about,2004-03-01,10,bb\nv1.2/c.html,2004-03-01,10,cc",
+    "http://club.co.uk/,2004-03-01,10,aa",
+  )
+  expect made.kept == ["/", "/index.php/about", "/v1.2/c.html"]
+}
