@@ -23,6 +23,26 @@ test "addresses that a server could tell apart stay apart" {
   expect spell("http://img.example.com/a", home) == "//img.example.com/a"
 }
 
+table Segment | written: Str {
+  plain       | "docs"
+  script      | "index.php"
+  version     | "v1.2"
+  year        | "2004"
+  archive     | "docs/web.archive.org/web/2004"
+  query       | "out.php?to=http://web.archive.org/web/2004/http://example.com"
+}
+
+test "a path is its own address, whatever is in it" (segments: [Segment; 3]) {
+  path = "/{segments.map(it => it.written).join("/")}"
+  for site in ["example.com", "example.pl", "example.co.uk", "10.0.0.7"] {
+    for start in ["", site, "http://{site}", "https://web.archive.org/web/2004/http://{site}"] {
+      expect spell("{start}{path}", site) == path and spell(start, site) == "/"
+    }
+
+    expect spell(path[1..], site) == path
+  }
+}
+
 expect spell("www.example.com", home) == "/"
 expect spell("about.html", home) == "/about.html"
 expect spell("/my photo.jpg", home) == spell("/my%20photo.jpg", home)
