@@ -9,7 +9,8 @@ const common_endings = [".com", ".org", ".net", ".edu", ".gov", ".info"]
 // `home` is the site's own host, which its addresses leave out.
 pub fn spell(written: Str, home: Str) -> Text {
   bare = without_wayback(written)
-  full = if starts_with_host(bare) { "//{bare}" } else { Text(bare) }
+  is_home = not home.is_empty() and bare.equals_no_case_ascii(home)
+  full = if is_home or starts_with_host(bare) { "//{bare}" } else { Text(bare) }
   resolve(full, "/", home)
 }
 
@@ -56,8 +57,14 @@ pub fn without_query(address: Str) -> Str { address.cut('?').0 }
 
 // The Wayback Machine serves a URL as web.archive.org/web/20040301120000im_/http://example.com/.
 fn without_wayback(written: Str) -> Str {
-  (_, some(rest)) = written.cut_text("web.archive.org/web/") else return written
+  (before, some(rest)) = written.cut_text("web.archive.org/web/") else return written
+  if not is_before_a_host(before) { return written }
   rest.cut('/').1 else written
+}
+
+fn is_before_a_host(start: Str) -> Bool {
+  scheme = ["http://", "https://", "//"].first_where(it => start.lower_ascii().starts_with(it))
+  not start[(scheme?.size else 0)..].bytes.any(byte => byte is '/' | '?')
 }
 
 // Tells "example.com/a.gif" from "images/a.gif", and "example.com" from "about.html".
@@ -66,7 +73,15 @@ fn starts_with_host(written: Str) -> Bool {
   if not first.has('.') or first.starts_with(".") or first.has('?') { return false }
   if first.cut(':').1 is some(port) and port.parse_digits(10) is none { return false }
   name = first.lower_ascii()
+  if is_like_a_folder(name.cut(':').0) { return false }
   rest is not none or name.starts_with("www.") or common_endings.any(end => name.ends_with(end))
+}
+
+// No host is named "index.php" or "v1.2".
+fn is_like_a_folder(name: Str) -> Bool {
+  ending = name.cut_last('.').1 else return true
+  if ending.parse_digits(10) is not none { return name.bytes.count(byte => byte == '.') != 3 }
+  ending is "asp" | "aspx" | "cfm" | "cgi" | "htm" | "html" | "jsp" | "php"
 }
 
 fn host_and_port(parts: url.Parts) -> Text? {
