@@ -86,3 +86,18 @@ test "a folder isn't taken for a host, nor the site's name for a file" {
   )
   expect made.kept == ["/", "/index.php/about", "/v1.2/c.html"]
 }
+
+test "a missing file isn't hidden by one of the same name at the top of the site" {
+  made = plan_of("/a/b/c.html,2004-03-01,10,aa,../logo.gif", "/logo.gif,2004-03-01,10,bb")
+  expect made.holes == ["/a/logo.gif"]
+}
+
+test "a page's pieces are found, though it's on a disk or was written on Windows" {
+  (page, reference, piece) = each(
+    ("file:///C:/site/a.html", "b.gif", "file:///C:/site/b.gif"),
+    ("/a.html", `img\b.gif`, "/img/b.gif"),
+    ("club.org/a.html", "/web/2004im_/http://club.org/b.gif", "club.org/b.gif"),
+  )
+  made = plan_of("{page},2004-03-01,10,aa,{reference}", "{piece},2006-03-01,10,bb")
+  expect made.mixed_pages().size == 1 and made.holes.is_empty()
+}
