@@ -1,3 +1,4 @@
+import ./address
 import ./capture
 import ./inventory
 
@@ -71,7 +72,7 @@ table Folder | path: Str | from_page: Str {
   top        | "/"       | "../../"
 }
 
-type Form = relative | from_top | in_full | archived
+type Form = relative | from_top | in_full | archived | rewritten
 type Fate = missing | listed | listed_with_a_space
 data Reference { folder: Folder, form: Form, fate: Fate }
 
@@ -90,6 +91,7 @@ test "each reference means its own file, however its neighbors are written" (
       :from_top => path
       :in_full => "http://club.org{path}"
       :archived => "http://web.archive.org/web/2004im_/http://club.org{path}"
+      :rewritten => "/web/2004im_/http://club.org{path}"
     })
   }
 
@@ -97,6 +99,38 @@ test "each reference means its own file, however its neighbors are written" (
   files = files_of("/a/b/page.html,{time},10,ff,{written.join(" ")}", listing)
   expect files.keys().sorted() == (meant + ["/", "/a/b/page.html"]).sorted()
   if is_readable { expect files["/a/b/page.html"][0].embeds == meant }
+}
+
+table Root | written: Str {
+  paths    | ""
+  web      | "http://club.org"
+  ftp      | "ftp://club.org/pub"
+  disk     | "file:///C:/site"
+  drive    | "C:/site"
+}
+
+// `has_namesake` lists a "/0.gif" as well as, or in place of, the "../0.gif" that's meant.
+data Link { folder: Folder, is_listed: Bool, has_backslashes: Bool, has_namesake: Bool }
+
+test "a reference that begins at its page leads where a browser would go" (
+  root: Root,
+  links: [Link; 3],
+) {
+  var written = List<Text>(), meant = List<Text>(), listed = List<Text>()
+  for i, it in links {
+    reference = "{if it.folder is :same | :below { "./" } else { "" }}{it.folder.from_page}{i}.gif"
+    written.push(if it.has_backslashes { reference.replace("/", `\`) } else { reference })
+    meant.push("{root.written}{it.folder.path}{i}.gif")
+    if it.is_listed { listed.push(meant[i]) }
+    if it.has_namesake and it.folder == :above { listed.push("{root.written}/{i}.gif") }
+  }
+
+  page = "{root.written}/a/b/page.html"
+  crawls = capture.collect(
+    inventory.read("{page},2004-03-01,10,ff,{written.join(" ")}"),
+    inventory.read(listed.map(it => "{it},2004-03-01,10,ee").join("\n")),
+  )
+  expect crawls.captures[0].embeds == meant.map(it => address.spell(it, crawls.home))
 }
 
 table Gap         | written: Str {
