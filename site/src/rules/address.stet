@@ -1,5 +1,5 @@
 // Two crawlers seldom spell an address alike. This gives each address one spelling: "/a.html" on
-// the site itself, and "//other.example/a.js" elsewhere. What isn't a web address stays as written.
+// the site itself, and "//other.example/a.js" elsewhere. What isn't a web address keeps its scheme.
 import url
 
 // The URL library needs a host, so this stands in when an inventory gives only paths.
@@ -8,7 +8,7 @@ const common_endings = [".com", ".org", ".net", ".edu", ".gov", ".info"]
 
 // `home` is the site's own host, which its addresses leave out.
 pub fn spell(written: Str, home: Str) -> Text {
-  bare = without_wayback(written)
+  bare = without_wayback(with_forward_slashes(written))
   is_home = not home.is_empty() and bare.equals_no_case_ascii(home)
   full = if is_home or starts_with_host(bare) { "//{bare}" } else { Text(bare) }
   resolve(full, "/", home)
@@ -16,10 +16,13 @@ pub fn spell(written: Str, home: Str) -> Text {
 
 // Follows a reference from the file at `base`, as a browser would.
 pub fn resolve(reference: Str, base: Str, home: Str) -> Text {
-  base_url = if base.starts_with("//") { "http:{base}" } else { "http://{no_host}{base}" }
-  target = url.resolve(base_url, without_wayback(reference)) else return reference
+  plain = with_forward_slashes(reference)
+
+  // "//cdn.net/a.js" is on the web, even if the page that embeds it is on a disk.
+  base_url = full_url(if plain.starts_with("//") { "/" } else { base }, no_host) else Text(base)
+  target = url.resolve(base_url, without_wayback(plain)) else return reference
   parts = url.parse(target) else return reference
-  if parts.normalized_scheme() is not some("http" | "https") { return reference }
+  if parts.normalized_scheme() is not some("http" | "https") { return target }
   host = host_and_port(parts) else return reference
 
   path = with_plain_escapes(with_one_leading_slash(parts.path))
@@ -55,8 +58,21 @@ pub fn full_url(address: Str, home: Str) -> Text? {
 
 pub fn without_query(address: Str) -> Str { address.cut('?').0 }
 
-// The Wayback Machine serves a URL as web.archive.org/web/20040301120000im_/http://example.com/.
+// A browser reads "img\a.gif" as "img/a.gif".
+fn with_forward_slashes(written: Str) -> Text {
+  path = without_query(written)
+  path.replace(`\`, "/") + written[path.size..]
+}
+
+// The Wayback Machine serves a URL as web.archive.org/web/20040301120000im_/http://example.com/,
+// and leaves out its own host where a page embeds one.
 fn without_wayback(written: Str) -> Str {
+  if written.strip_prefix("/web/")?.cut('/') is some((stamp, some(archived)))
+      and stamp.first_bytes(4).parse_digits(10) is not none
+      and archived.cut_text("://") is ("http" | "https", some(_)) {
+    return archived
+  }
+
   (before, some(rest)) = written.cut_text("web.archive.org/web/") else return written
   if not is_before_a_host(before) { return written }
   rest.cut('/').1 else written

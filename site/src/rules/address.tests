@@ -51,6 +51,7 @@ expect spell("dns:example.com", home) == "dns:example.com"
 expect resolve("../img/a.gif", "/docs/old/page.html", home) == "/docs/img/a.gif"
 expect resolve("font.woff", "//cdn.net/css/a.css", home) == "//cdn.net/css/font.woff"
 expect resolve("http://www.example.com/a.gif", "//cdn.net/a.css", home) == "/a.gif"
+expect resolve("//cdn.net/a.js", "file:///C:/a.html", home) == "//cdn.net/a.js"
 
 expect guess_home([["http://cdn.net/a", "www.example.com/a", "https://example.com/b"]]) == home
 expect guess_home([["/a", "b.html"]]) == ""

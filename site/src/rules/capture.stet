@@ -261,14 +261,14 @@ fn is_one_name(words: [Word], base: Str, home: Str) -> Bool {
 }
 
 // A reference is read as a browser would read it. If that finds nothing, the inventory may have
-// written it as it writes addresses, from the top of the site.
+// written it as it writes addresses, from the top of the site. But none of those begins with "..".
 fn locate(reference: Str, base: Str, home: Str, listed: Listed) -> Text {
   spec in_browser = address.resolve(reference, base, home)
   claim result == in_browser
     or (not listed.has(in_browser) and result == address.spell(reference, home))
 
   followed = address.resolve(reference, base, home)
-  if listed.has(followed) { return followed }
+  if listed.has(followed) or reference.starts_with("..") { return followed }
   as_address = address.spell(reference, home)
   names_home =
     not home.is_empty() and reference.contains("{home}/") and not as_address.starts_with("//")
