@@ -101,3 +101,10 @@ test "a page's pieces are found, though it's on a disk or was written on Windows
   made = plan_of("{page},2004-03-01,10,aa,{reference}", "{piece},2006-03-01,10,bb")
   expect made.mixed_pages().size == 1 and made.holes.is_empty()
 }
+
+test "a web page doesn't displace a picture whose address has a session" {
+  at = "/a.gif;jsessionid=1F"
+  made =
+    plan_of("{at},2004-03-01,10,good", "url,time,size,hash,type\n{at},2006-03-01,10,bad,text/html")
+  expect kept_at(made, at) == "good"
+}
