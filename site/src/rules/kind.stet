@@ -47,3 +47,11 @@ expect not ["/css", "/a.pdf/", "/get.do?a.pdf", "/a.docx", "/a.mjs"].any(it => i
 expect ["/docs", "/docs/", "/docs/Index.html", "/docs/?a=1"].all(it => place(it) == "/docs")
 expect place("/docs/index.gif") == "/docs/index.gif"
 expect is_front_page("/default.asp") and not is_front_page("/?page=2")
+
+test "what follows a file's name doesn't change what it is, or where" {
+  path = each("/", "/docs/index.jsp", "/a", "/a.gif", "/a;b.gif", "/a.css", "/a.js", "/a.pdf")
+  longer = path + each(";jsessionid=1F", ";sid=1.node2;x=y", ";sid=1?a=b.gif", "?a=1;b=c.gif")
+  expect (of(longer), is_asset(longer), place(longer)) == (of(path), is_asset(path), place(path))
+}
+
+expect of("/a;b.gif") == :picture

@@ -116,15 +116,18 @@ test "/index.html is the front page too, unless it was refused" {
 }
 
 // What README.md says of each address, written out so that the model below shares no code.
-table Spot  | address: Str    | place: Str | sort: Str {
-  front     | "/"             | "front"    | "page"
-  index     | "/index.html"   | "front"    | "page"
-  article   | "/a.html"       | "a"        | "page"
-  printable | "/a.html?print" | "a"        | "page"
-  style     | "/s.css"        | "s"        | "asset"
-  dot       | "/dot.gif"      | "dot"      | "picture"
-  bar       | "/bar.gif"      | "bar"      | "picture"
-  logo      | "/logo.gif"     | "logo"     | "picture"
+table Spot  | address: Str     | place: Str | sort: Str {
+  front     | "/"              | "front"    | "page"
+  index     | "/index.html"    | "front"    | "page"
+  article   | "/a.html"        | "a"        | "page"
+  printable | "/a.html?print"  | "a"        | "page"
+  visit     | "/a.html;sid=1"  | "a"        | "page"
+  stamped   | "/s.css;v=1.2"   | "s"        | "asset"
+  tracked   | "/bar.gif;sid=1" | "bar"      | "picture"
+  style     | "/s.css"         | "s"        | "asset"
+  dot       | "/dot.gif"       | "dot"      | "picture"
+  bar       | "/bar.gif"       | "bar"      | "picture"
+  logo      | "/logo.gif"      | "logo"     | "picture"
 }
 
 table Facts | size: Int | rest: Str {
