@@ -21,7 +21,7 @@ pub fn is_asset(spelled: Str) -> Bool {
 
 // "/docs/", "/docs/index.html" and "/docs/?a=1" are one place, which may well have one content.
 pub fn place(spelled: Str) -> Text {
-  path = address.without_query(spelled)
+  path = path_of(spelled)
   name = file_name(spelled)
   is_index = name.cut('.').0.lower_ascii() is "index" | "default" and of(spelled) == :page
   folder = if is_index { path.strip_suffix(name) else path } else { path }
@@ -36,8 +36,18 @@ fn ending_of(spelled: Str) -> Text? {
 }
 
 fn file_name(spelled: Str) -> Str {
-  path = address.without_query(spelled)
+  path = path_of(spelled)
   path.cut_last('/').1 else path
+}
+
+// A parameter such as ";jsessionid=1F" is no more part of a file's name than a query is.
+fn path_of(spelled: Str) -> Str {
+  var path = address.without_query(spelled)
+  while path.cut_last(';') is (before, some(last)) and last.has('=') and not last.has('/') {
+    path = before
+  }
+
+  path
 }
 
 expect ["/", "/v1.2/about", "/a.PHP?x=b.gif"].all(it => of(it) == :page)
