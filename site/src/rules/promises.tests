@@ -108,3 +108,8 @@ test "a web page doesn't displace a picture whose address has a session" {
     plan_of("{at},2004-03-01,10,good", "url,time,size,hash,type\n{at},2006-03-01,10,bad,text/html")
   expect kept_at(made, at) == "good"
 }
+
+test "a web page is checked, though its address ends as a script's does" {
+  a = "url,time,size,hash,type,embeds\n/tags/node.js,2004-03-01,10,aa,text/html,/b.gif"
+  expect plan_of(a, "/b.gif,2006-03-01,10,bb").mixed_pages() == ["/tags/node.js"]
+}
