@@ -312,6 +312,7 @@ pub fn Capture.is_served_as_page(self) -> Bool { @entry.media_type.starts_with("
 pub fn Capture.is_page(self) -> Bool {
   claim result or kind.of(@address) != :page
   claim result or @embeds.is_empty() or kind.of(@address) is :style | :script
+  claim if @is_served_as_page() and not @embeds.is_empty() { result }
 
   match kind.of(@address) {
     :page => true
