@@ -308,7 +308,8 @@ pub fn Capture.subject(self) -> Subject { Subject { content: @content, reach: @r
 
 pub fn Capture.is_served_as_page(self) -> Bool { @entry.media_type.starts_with("text/html") }
 
-// Whatever its ending, a file that embeds others is a page, unless it's a stylesheet or a script.
+// Whatever its ending, a file that embeds others is a page, unless it's a stylesheet or a script
+// that wasn't served as HTML.
 pub fn Capture.is_page(self) -> Bool {
   claim result or kind.of(@address) != :page
   claim result or @embeds.is_empty() or kind.of(@address) is :style | :script
@@ -316,7 +317,7 @@ pub fn Capture.is_page(self) -> Bool {
 
   match kind.of(@address) {
     :page => true
-    :style | :script => false
+    :style | :script => @is_served_as_page() and not @embeds.is_empty()
     :picture | :other => not @embeds.is_empty()
   }
 }
