@@ -111,3 +111,11 @@ test "a file that's served as a web page is kept as a suspect if it's the only c
   expect listed(tab) == ["/guide.pdf", "/style.css"]
   expect tab.texts(css(".index small")) == List.filled(2, "Is this real content?")
 }
+
+test "accepting a proposal doesn't keep an error page that has the same time and fingerprint" {
+  retried = "url,time,size,hash,status\n/,2004-03-01,10,aa,503\n/,2004-03-01,10,aa,200"
+  tab = open_with(retried, "/b.pdf,2004-03-01,10,bb")
+  show(tab, "Doubts")
+  tab.click(proposed)
+  expect merged_files(tab) == ["/,aa,suspect", "/b.pdf,bb,"]
+}
