@@ -1,6 +1,7 @@
 // Decides what becomes of each address. Whatever the search in propose.stet wishes for, only this
 // file keeps a copy, so the rules about what's kept are proved here.
 import ./capture { Capture, Side }
+import ./health { Health }
 import ./site { Files }
 
 // A copy is named by what it is, and not by its line, so that a choice survives an edit.
@@ -41,7 +42,12 @@ pub spec fn is_fair(outcome: Outcome, copies: [Capture], choice: Choice?) -> Boo
   }
 
   if choice is some(:keep(id)) and any it in copies { id_of(it) == id } {
-    return outcome is :kept(kept) and copies.has(kept) and id_of(kept) == id
+    return outcome is :kept(kept)
+      and copies.has(kept)
+      and id_of(kept) == id
+      and every it in copies {
+        if id_of(it) == id { is_no_worse(kept.health, it.health) }
+      }
   }
 
   match outcome {
@@ -53,6 +59,10 @@ pub spec fn is_fair(outcome: Outcome, copies: [Capture], choice: Choice?) -> Boo
     :hole(gap) => (every it in copies { it.health is :error(_) })
       and gap == if copies.is_empty() { Gap.no_copy } else { Gap.only_errors }
   }
+}
+
+spec fn is_no_worse(one: Health, other: Health) -> Bool {
+  one == :good or other is :error(_) or (one is :suspect(_) and other is :suspect(_))
 }
 
 fn decide(copies: [Capture], choice: Choice?, wish: Int) -> Outcome {
