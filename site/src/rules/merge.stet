@@ -94,9 +94,12 @@ pub fn is_given_up(copies: [Capture], choice: Choice?) -> Bool {
   choice is some(:give_up(id)) and copies.any(it => id_of(it) == id)
 }
 
+// Two lines may have one id, and differ in their status or title. Then the sounder one is meant.
 fn chosen_position(copies: [Capture], choice: Choice?) -> Size? {
   some(:keep(id)) = choice else return none
-  copies.find_where(it => id_of(it) == id)
+  copies.find_where(it => id_of(it) == id and it.health == :good)
+    else copies.find_where(it => id_of(it) == id and not it.health.is_error())
+    else copies.find_where(it => id_of(it) == id)
 }
 
 pub fn Outcome.kept_copy(self) -> read Capture? {
