@@ -95,3 +95,14 @@ test "starting over forgets the decisions, and takes other tabs back to the star
   tab.click("Try the example")
   expect tab.value("Limit") == "30" and tab.is_disabled("Undo")
 }
+
+test "the example doesn't erase decisions unasked while both inventories are empty" {
+  tab = open_example()
+  set_limit(tab, "90")
+  tab.click("Inventories")
+  tab.type("Inventory of crawl A", "")
+  tab.type("Inventory of crawl B", "")
+  decided = tab.stored(:local, "decisions")
+  tab.click("Try the example")
+  expect tab.stored(:local, "decisions") == decided
+}
