@@ -1,4 +1,4 @@
-import test_tabs { css, open_tab }
+import test_tabs { BrowserTab, css, open_tab }
 import ./helpers { open_example, set_limit }
 
 with test_tabs
@@ -105,4 +105,39 @@ test "the example doesn't erase decisions unasked while both inventories are emp
   decided = tab.stored(:local, "decisions")
   tab.click("Try the example")
   expect tab.stored(:local, "decisions") == decided
+}
+
+type Work = inventory_a | inventory_b | choice | verdict | setting
+
+fn saved_work(tab: BrowserTab) -> List<Text?> {
+  ["crawl-a", "crawl-b", "decisions"].map(name => tab.stored(:local, name))
+}
+
+test "any one kind of work is asked about before it's removed" {
+  set_time_limit(120s)
+  work = each(Work.all)
+  tab = open_example()
+  if work is :choice | :verdict {
+    tab.click("/foghorn.wav")
+    tab.click(
+      if work == :choice {
+        "Leave a hole"
+      } else {
+        "Mark as an error page: A's copy of 3 Mar 2004, 21:02"
+      }
+    )
+    tab.click("Close")
+  }
+
+  if work == :setting { tab.type("Preferred copy", "the earlier one") }
+  tab.click("Inventories")
+  if work != :inventory_a { tab.type("Inventory of crawl A", "") }
+  if work != :inventory_b { tab.type("Inventory of crawl B", "") }
+  saved = saved_work(tab)
+  for button in ["Try the example", "Start over"] {
+    tab.click(button)
+    expect saved_work(tab) == saved
+    tab.click("Cancel")
+    expect saved_work(tab) == saved
+  }
 }
