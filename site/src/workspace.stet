@@ -34,7 +34,9 @@ live text_b = @saved_b.value
 live inventory_a = inventory.read(@text_a)
 live inventory_b = inventory.read(@text_b)
 
-pub live is_blank = @text_a.is_blank() and @text_b.is_blank()
+// Decisions outlast their inventories, and apply again when those are pasted back.
+pub live is_blank = @text_a.is_blank() and @text_b.is_blank() and @decided == Decisions {}
+
 pub live is_ready = not @inventory_a.entries.is_empty() and not @inventory_b.entries.is_empty()
 pub live has_save_failed = @saved_a.has_failed or @saved_b.has_failed or @saved_decisions.has_failed
 
