@@ -137,6 +137,12 @@ pub proof fn kept_copies_are_as_listed(
       }
     }
   }
+
+  crawls = capture.collect(a, b)
+  made = plan.make(site.survey(crawls, verdicts), choices, limit, era)
+  if made.outcomes.get(at) is some(:kept(it)) {
+    prove it.address == at and any line in crawls.captures { site.is_same_copy(it, line) }
+  }
 }
 
 // Every address in either crawl is either kept once or listed as a hole.
