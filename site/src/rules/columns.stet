@@ -36,7 +36,15 @@ const cdx_start: List<Column?> = [
 // The layout that this line announces, if it's a row of headings.
 pub fn from_headings(line: Str) -> Layout? {
   for separator in Separator.all {
-    columns = split(line, separator).map(cell => column_headed(cell))
+    var columns = split(line, separator).map(cell => column_headed(cell))
+
+    // Between spaces, a date and its time of day are one cell.
+    if separator == :spaces
+        and columns.find_where(column => column is some(:time)) is some(at)
+        and columns.get(at + 1) is some(some(:time)) {
+      columns.remove(at)
+    }
+
     if columns.has(some(:address)) and columns.has(some(:time)) {
       return Layout { separator, columns }
     }
@@ -93,7 +101,9 @@ pub fn Layout.cells(self, line: Str) -> Map<Column, Text> {
 // What two cells say, if their headings mean the same.
 fn both(column: Column, first: Str, second: Str) -> Text {
   if column == :embeds { return "{first} {second}" }
-  if column != :time or first.has(':') == second.has(':') { return first }
+  if column != :time { return first }
+  if first.size == "20040301".size and second.size == "123000".size { return first + second }
+  if first.has(':') == second.has(':') { return first }
 
   // One is a date. The other is its time of day, or else has both.
   (date, clock) = if first.has(':') { (second, first) } else { (first, second) }

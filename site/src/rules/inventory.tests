@@ -102,6 +102,14 @@ test "every cell counts, whatever the columns are" (shape: Shape) {
   expect read("{text}{mark}c.gif").entries != [entry]
 }
 
+test "a date and its time of day are joined, in spaces or in digits too" {
+  text = each(
+    "url date time size hash\n/index.html 2004-03-01 12:30 5120 ab12",
+    "url,date,time,size,hash\n/index.html,20040301,123000,5120,ab12",
+  )
+  expect read(text) == Inventory { entries: [Entry { ..home_page(2), embeds: [] }] }
+}
+
 test "a note that comes last may have commas, and a full time outranks a date" {
   text = "url,date,timestamp,size,hash,notes\n/index.html,2004-03-01,2004-03-01 12:30,5120,ab12,old, but fine"
   expect read(text) == Inventory { entries: [Entry { ..home_page(2), embeds: [] }] }
