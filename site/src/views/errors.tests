@@ -153,3 +153,22 @@ test "a parking page that's an error page at the front page too has one row, and
   tab.click(css(".group .file-links button", text: "/"))
   expect tab.texts(css(".case h2")) == ["/"] and tab.count(css(".copy-card .badge")) == 0
 }
+
+const marked_earlier = """
+  address,time,size,fingerprint,embeds,marks
+  /a.html,2006-03-01,900,ee,,error page
+  /b.html,2006-03-01,900,bb,,mixed; suspect
+  """
+
+test "an earlier merge's marks are evidence, until a verdict overrules them" {
+  tab = open_with(marked_earlier, "/a.html,2004-03-01,900,gg")
+  expect merged_files(tab) == ["/a.html,gg,", "/b.html,bb,suspect"]
+  show(tab, "Error pages")
+  expect tab.texts(css(".finding")) == [
+    "Error page An earlier merge marked it as an error page.",
+    "Suspect An earlier merge marked it as a suspect.",
+  ]
+  tab.click("It's real: ee")
+  tab.click("It's real: bb")
+  expect merged_files(tab) == ["/a.html,ee,", "/b.html,bb,"]
+}

@@ -1,4 +1,4 @@
-import test_tabs { css, in_row }
+import test_tabs { BrowserTab, css, in_row }
 import ./helpers { downloaded, merged_files, open_example, open_with, show }
 
 with test_tabs
@@ -91,4 +91,19 @@ test "the inventory that's written with hosts names the site" {
   ]
   expect tab.texts(css(".overview h1")) == ["lamp.example"]
   expect downloaded(tab, "Download the list of holes").is_empty()
+}
+
+// The merged inventory, as the text that would be pasted back.
+fn merged_text(tab: BrowserTab) -> Text {
+  _ = merged_files(tab)
+  file = tab.downloads().last() else panic("it was just downloaded")
+  file.text()
+}
+
+test "a parking page that a merge marked doesn't displace the real one in the next" {
+  parked = ["/", "/a.html", "/b.html", "/c.gif"].map(at => "{at},2006-03-01,9000,ff")
+  first = open_with("/a.html,2004-03-01,8000,aa", parked.join("\n"))
+  expect merged_files(first) == ["/,ff,suspect", "/a.html,aa,"]
+  expect merged_files(open_with(merged_text(first), "/,2004-03-01,7000,gg"))
+    == ["/,gg,", "/a.html,aa,"]
 }
