@@ -113,3 +113,20 @@ test "a web page is checked, though its address ends as a script's does" {
   a = "url,time,size,hash,type,embeds\n/tags/node.js,2004-03-01,10,aa,text/html,/b.gif"
   expect plan_of(a, "/b.gif,2006-03-01,10,bb").mixed_pages() == ["/tags/node.js"]
 }
+
+test "a marked line doesn't displace a good copy, however its marks are written" {
+  separator = each(",", ";", "\t", " ")
+  mark = each("suspect", "error page", "Suspect", "ERROR PAGE")
+  (headings, cells) = each(
+    ("marks", "{mark}"),
+    ("Marks", "mixed; {mark}"),
+    ("marks", "by Ann, {mark}, mixed"),
+    ("marks{separator}marks", "mixed{separator}{mark}"),
+  )
+  marked = "url,time,size,hash,".replace(",", separator)
+    + "{headings}\n"
+    + "/a.html,2006-03-01,9000,bad,".replace(",", separator)
+    + cells
+  expect inventory.read(marked).problems.is_empty()
+  expect kept_at(plan_of(marked, good_page), "/a.html") == "good"
+}

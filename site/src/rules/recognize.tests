@@ -1,10 +1,10 @@
 import ./capture
 import ./inventory
 
-// Each row has an address, a size and a fingerprint, and may have a status, a title and a type.
+// Each row has an address, a size and a fingerprint, and may have a status, title, type and marks.
 fn judged(rows: [Str], verdicts: Verdicts) -> List<Capture> {
   lines = rows.map(row => "2004-03-01,{row}").join("\n")
-  read = inventory.read("time,address,size,fingerprint,status,title,type\n{lines}")
+  read = inventory.read("time,address,size,fingerprint,status,title,type,marks\n{lines}")
   judge(capture.collect(read, inventory.Inventory {}).captures, verdicts)
 }
 
@@ -131,23 +131,32 @@ table Spot  | address: Str     | place: Str | sort: Str {
 }
 
 table Facts | size: Int | rest: Str {
-  bare      | 4000      | ""
-  titled    | 4000      | "200,Our club"
-  a_quarter | 1000      | "200"
-  less      | 999       | "200"
-  empty     | 0         | "200"
+  bare      | 4000      | ",,"
+  titled    | 4000      | "200,Our club,"
+  a_quarter | 1000      | "200,,"
+  less      | 999       | "200,,"
+  empty     | 0         | "200,,"
   html      | 4000      | "200,,text/html"
-  partial   | 90000     | "206"
-  odd_title | 4000      | "200,Under construction"
-  moved     | 4000      | "301"
-  parked    | 90000     | "200,Domain for sale"
+  partial   | 90000     | "206,,"
+  odd_title | 4000      | "200,Under construction,"
+  moved     | 4000      | "301,,"
+  parked    | 90000     | "200,Domain for sale,"
+}
+
+table Marks | written: Str {
+  blank     | ""
+  harmless  | "mixed; incomplete; unchecked; unsuspected; front page"
+  doubted   | "mixed; suspect"
+  condemned | "incomplete; error page"
 }
 
 type Content = Int where 0 <= it <= 3
-data Line { spot: Spot, facts: Facts, content: Content }
+data Line { spot: Spot, facts: Facts, content: Content, marks: Marks }
 
 fn gives_itself_away(line: Line) -> Bool {
-  line.facts is :moved | :parked or (line.facts == :html and line.spot.sort == "picture")
+  line.facts is :moved | :parked
+    or line.marks == :condemned
+    or (line.facts == :html and line.spot.sort == "picture")
 }
 
 fn grade_apart_from_size(line: Line, lines: [Line]) -> Str {
@@ -163,7 +172,7 @@ fn grade_apart_from_size(line: Line, lines: [Line]) -> Str {
 
   is_repeated = (is_unlikely and places == 2) or Set.of(same.map(it => it.spot)).size >= 3
   is_mislabeled = line.facts == :html and line.spot.sort == "asset"
-  if is_repeated or is_mislabeled or line.facts is :partial | :odd_title {
+  if is_repeated or is_mislabeled or line.facts is :partial | :odd_title or line.marks == :doubted {
     "suspect"
   } else {
     "good"
@@ -183,7 +192,9 @@ fn grade(line: Line, lines: [Line]) -> Text {
 test "each copy is good, a suspect or an error page, just as a plain model says" (
   lines: [Line; 6],
 ) {
-  rows = lines.map(it => "{it.spot.address},{it.facts.size},{it.content},{it.facts.rest}")
+  rows = lines.map(
+    it => "{it.spot.address},{it.facts.size},{it.content},{it.facts.rest},{it.marks.written}"
+  )
   found = healths(rows.map(row => row[..]))
   expect lines.map(line => grade(line, lines)) == found.map(health => match health {
     :good => Text("good")
