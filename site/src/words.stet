@@ -40,6 +40,8 @@ pub fn pages(addresses: [Text]) -> Text {
 pub fn evidence(sign: Sign, title: Str) -> Text {
   match sign {
     :marked_by_hand => "You marked it as an error page."
+    :earlier_error => "An earlier merge marked it as an error page."
+    :earlier_suspect => "An earlier merge marked it as a suspect."
     :status(206) => "The server sent only part of it."
     :status(304) => "The server said that it hadn't changed, and may have sent nothing."
     :status(code) if 300 <= code < 400 => "The server sent a redirect ({code})."

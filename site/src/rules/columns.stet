@@ -12,6 +12,7 @@ pub table Column | headings: Str {
   status         | "status statuscode status_code http_status"
   title          | "title"
   media_type     | "type mimetype mime media_type content_type"
+  marks          | "marks"
 }
 
 table Separator | mark: csv.Separator? {
@@ -68,8 +69,12 @@ pub fn guess(line: Str) -> Layout {
   Layout { separator, columns: usual_order }
 }
 
-// A title or a note may begin with anything.
-pub fn Layout.begins_with_free_text(self) -> Bool { @columns.first() is some(none | some(:title)) }
+pub fn Layout.begins_with_free_text(self) -> Bool {
+  @columns.first() is some(column) and is_free_text(column)
+}
+
+// A title, a note or a list of marks may have anything in it.
+fn is_free_text(column: Column?) -> Bool { column is none | some(:title | :marks) }
 
 pub fn Layout.is_spaced(self) -> Bool { @separator == :spaces }
 
@@ -85,7 +90,7 @@ pub fn Layout.cells(self, line: Str) -> Map<Column, Text> {
   for at, named in @columns {
     column = named else continue
     if at >= parts.size { continue }
-    runs_on = at == @columns.size - 1 and column is :embeds | :title
+    runs_on = at == @columns.size - 1 and (column == :embeds or is_free_text(named))
     written = if runs_on { Text(parts[at..].join(" ").trim()) } else { parts[at] }
     if written.is_empty() or written == "-" { continue }
     cells[column] = if cells.get(column) is some(first) {
@@ -100,7 +105,7 @@ pub fn Layout.cells(self, line: Str) -> Map<Column, Text> {
 
 // What two cells say, if their headings mean the same.
 fn both(column: Column, first: Str, second: Str) -> Text {
-  if column == :embeds { return "{first} {second}" }
+  if column is :embeds | :marks { return "{first} {second}" }
   if column != :time { return first }
   if first.size == "20040301".size and second.size == "123000".size { return first + second }
   if first.has(':') == second.has(':') { return first }
@@ -117,8 +122,8 @@ pub fn Layout.overflow(self, line: Str) -> List<Text> {
   embeds_at = @columns.find_last_where(column => column is some(:embeds))
   if embeds_at == last_column { return [] }
 
-  // A title or a note that comes last may run on too.
-  if embeds_at is none and @columns[last_column] is none | some(:title) { return [] }
+  // Free text that comes last may run on too.
+  if embeds_at is none and is_free_text(@columns[last_column]) { return [] }
   at = embeds_at else last_column
   parts = split(line, @separator)
   last = parts.find_last_where(part => not part.is_empty()) else return []

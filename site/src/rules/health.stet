@@ -5,6 +5,8 @@ pub type Health = good | suspect(Sign) | error(Sign)
 
 pub type Sign =
   | marked_by_hand
+  | earlier_error
+  | earlier_suspect
   | status(Int)
   | title
   | page_in_disguise

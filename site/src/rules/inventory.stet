@@ -6,6 +6,12 @@ import ./columns { Column, Layout }
 // A file that a line embeds, or a part of its name. `gap` is what parts it from the word before.
 pub data Word { text: Text, gap: Text = " " }
 
+// What an earlier merge said of a line. Its other marks are worked out afresh.
+pub table Mark | words: Str {
+  suspect      | "suspect"
+  error_page   | "error page"
+}
+
 // Addresses are still as the inventory wrote them.
 pub data Entry {
   line: Int,
@@ -17,6 +23,7 @@ pub data Entry {
   status: Int? = none,
   title: Text = "",
   media_type: Text = "",
+  marks: List<Mark> = [],
 }
 
 // The addresses on a line that can't be read are still in the crawl, so they're remembered.
@@ -122,6 +129,7 @@ fn read_entry(line: Int, text: Str, layout: Layout) -> Entry {
     status: read_status(cell(cells, :status)),
     title: cell(cells, :title),
     media_type: cell(cells, :media_type).lower_ascii(),
+    marks: read_marks(cell(cells, :marks)),
   }
 }
 
@@ -135,6 +143,17 @@ fn read_status(written: Str) -> Int? {
   code = rest.cut(' ').0.cut('.').0.cut(':').0.to_int()
     else fail Unreadable { reason: "“{written}” isn't a status such as 200 or 404." }
   code
+}
+
+// A mark is made of whole words, whatever parts them.
+fn read_marks(written: Str) -> List<Mark> {
+  var spaced = ""
+  for byte in written.lower_ascii().bytes {
+    spaced.push(if byte is 'a'..='z' { byte } else { ' ' })
+  }
+
+  words = " {spaced.words().list().join(" ")} "
+  Mark.all.filter(mark => words.contains(" {mark.words} "))
 }
 
 fn problem(line: Int, reason: Str, text: Str, layout: Layout) -> Problem {

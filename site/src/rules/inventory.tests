@@ -46,7 +46,7 @@ test "headings put the columns in any order, and add more" {
 
 // `has_title` puts the title last, where it needs no quotes. `turns` moves the other columns along.
 data Shape {
-  mark: Mark,
+  mark: Delimiter,
   turns: u8,
   splits_time: Bool,
   splits_embeds: Bool,
@@ -54,10 +54,10 @@ data Shape {
   has_title: Bool,
 }
 
-table Mark  | written: Str {
-  comma     | ","
-  semicolon | ";"
-  tab       | "\t"
+table Delimiter | written: Str {
+  comma         | ","
+  semicolon     | ";"
+  tab           | "\t"
 }
 
 // The headings and the cells of the home page's line.
@@ -208,7 +208,7 @@ fn named_in(text: Str) -> List<(Text?, List<Text>)> {
 
 type Damage = sound | bad_time | bad_size | no_fingerprint
 
-test "a capture's line always gives its address and embeds" (mark: Mark, damage: Damage) {
+test "a capture's line always gives its address and embeds" (mark: Delimiter, damage: Damage) {
   time = if damage == :bad_time { "soon" } else { "2004-03-01" }
   size = if damage == :bad_size { "big" } else { "10" }
   fingerprint = if damage == :no_fingerprint { "" } else { "ff" }

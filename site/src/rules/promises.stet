@@ -93,6 +93,26 @@ pub proof fn disguised_pages_lose(
   }
 }
 
+// Nor does a line that an earlier merge marked as an error page or a suspect.
+pub proof fn marked_lines_lose(
+  crawls: Crawls,
+  verdicts: Verdicts,
+  choices: Choices,
+  limit: Limit,
+  era: Era,
+  at: Text,
+) {
+  require not choices.has(at)
+  claim if site.survey(crawls, verdicts) returns files {
+    if files.get(at) is some(copies) and any it in copies { it.health == :good } {
+      if plan.make(files, choices, limit, era) returns made {
+        made.outcomes.get(at) is some(:kept(it))
+          and (not recognize.is_marked(it) or verdicts.on(it.subject()) == some(:real))
+      }
+    }
+  }
+}
+
 // A page whose pieces were captured further apart than the limit is always marked as mixed. Each
 // trail leads from the page to one of its pieces, through any number of stylesheets or frames.
 // plan.make claims the first requirement of every plan.

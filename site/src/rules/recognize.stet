@@ -140,7 +140,13 @@ spec fn is_disguised(it: Capture) -> Bool {
 pub spec fn is_plainly_an_error(it: Capture) -> Bool {
   (it.entry.status is some(status) and status is not 200..=299 | 304)
     or titles.tone(it.entry.title) == :error
+    or it.entry.marks.has(:error_page)
     or (it.is_served_as_page() and kind.of(it.address) == :picture)
+}
+
+// An earlier merge called it an error page or a suspect.
+pub spec fn is_marked(it: Capture) -> Bool {
+  it.entry.marks.has(:error_page) or it.entry.marks.has(:suspect)
 }
 
 // Its own line says nothing against it.
@@ -149,6 +155,7 @@ pub spec fn has_clean_line(it: Capture) -> Bool {
     and it.entry.size > 0
     and titles.tone(it.entry.title) == :plain
     and not is_disguised(it)
+    and not is_marked(it)
 }
 
 // Nor does any other line. Its content is at no other address, and is nowhere an error page, and
@@ -181,7 +188,7 @@ pub fn by_evidence(captures: [Capture]) -> List<Health> {
   }
 
   sightings = sightings_of(captures)
-  found = captures.map(it => by_type(it, by_signs(it, sightings[it.content])))
+  found = captures.map(it => at_least_suspect(it, by_signs(it, sightings[it.content])))
   largest = largest_good_copies(captures, found)
   List.filled_by(captures.size, i => {
     it = captures[i]
@@ -276,6 +283,7 @@ fn by_signs(it: Capture, seen: Sightings) -> Health {
 fn by_own_line(it: Capture) -> Health {
   claim result.is_error() == is_plainly_an_error(it)
 
+  if it.entry.marks.has(:error_page) { return :error(:earlier_error) }
   status = it.entry.status else 200
   if status < 200 or (status >= 300 and status != 304) { return :error(:status(status)) }
   tone = titles.tone(it.entry.title)
@@ -298,10 +306,14 @@ fn by_company(seen: Sightings) -> Health {
   if seen.addresses.size >= places_for_an_error { :suspect(repeated) } else { :good }
 }
 
-// Some servers mislabel real files, so this alone doesn't make an error page.
-fn by_type(it: Capture, otherwise: Health) -> Health {
+// These signs make a suspect, unless other evidence makes an error page.
+fn at_least_suspect(it: Capture, otherwise: Health) -> Health {
+  if otherwise.is_error() { return otherwise }
+  if it.entry.marks.has(:suspect) { return :suspect(:earlier_suspect) }
+
+  // Some servers mislabel real files.
   is_mislabeled = it.is_served_as_page() and kind.is_asset(it.address)
-  if is_mislabeled and not otherwise.is_error() { :suspect(:served_as_page) } else { otherwise }
+  if is_mislabeled { :suspect(:served_as_page) } else { otherwise }
 }
 
 // An error page may be far larger than the file that it replaced, so only good copies count.
