@@ -158,11 +158,12 @@ const marked_earlier = """
   address,time,size,fingerprint,embeds,marks
   /a.html,2006-03-01,900,ee,,error page
   /b.html,2006-03-01,900,bb,,mixed; suspect
+  /c.html,2006-03-01,900,cc,,unchecked
   """
 
 test "an earlier merge's marks are evidence, until a verdict overrules them" {
   tab = open_with(marked_earlier, "/a.html,2004-03-01,900,gg")
-  expect merged_files(tab) == ["/a.html,gg,", "/b.html,bb,suspect"]
+  expect merged_files(tab) == ["/a.html,gg,", "/b.html,bb,suspect", "/c.html,cc,unchecked"]
   show(tab, "Error pages")
   expect tab.texts(css(".finding")) == [
     "Error page An earlier merge marked it as an error page.",
@@ -170,5 +171,5 @@ test "an earlier merge's marks are evidence, until a verdict overrules them" {
   ]
   tab.click("It's real: ee")
   tab.click("It's real: bb")
-  expect merged_files(tab) == ["/a.html,ee,", "/b.html,bb,"]
+  expect merged_files(tab) == ["/a.html,ee,", "/b.html,bb,", "/c.html,cc,unchecked"]
 }

@@ -1,5 +1,5 @@
 import test_tabs { BrowserTab, css }
-import ./helpers { open_example, open_with, set_limit, show }
+import ./helpers { figures, merged_files, open_example, open_with, set_limit, show }
 
 with test_tabs
 
@@ -66,4 +66,70 @@ test "an error page isn't drawn as a spare copy" {
   open_page(tab, "/wrecks.html")
   expect tab.count(css(".track .dot.kept")) == 4
   expect tab.attribute(css(".track .dot:not(.kept)"), "data-tip") == "Crawl B, 17 Sep 2005, 04:40"
+}
+
+test "a page that only a Wayback index lists is unchecked, and raises no doubt" {
+  tab = open_with(
+    "org,x)/a.html 20040301120000 http://x.org/a.html text/html 200 AAAA 2000",
+    "http://x.org/b.gif,2006-03-01,90,bb\nhttp://x.org/c.html,2006-03-01,900,cc,b.gif",
+  )
+  show(tab, "Pages")
+  expect tab.texts(css(".index small")) == ["Unchecked", "In step"]
+  expect tab.texts(css(".detail h2")) == ["/a.html Unchecked"]
+  expect tab.texts(css(".verdict"))
+    == ["It's unchecked, since its inventory doesn't say what it embeds."]
+  expect tab.texts(css(".overview dt")) == ["Kept", "Holes", "Mixed", "Unchecked"]
+  expect figures(tab)[2..] == ["0 of 2 pages", "1 of 2 pages"]
+  expect merged_files(tab)
+    == ["http://x.org/a.html,AAAA,unchecked", "http://x.org/b.gif,bb,", "http://x.org/c.html,cc,"]
+  show(tab, "Doubts")
+  expect tab.is_visible("Nothing is left to settle")
+}
+
+const with_embeds = """
+  url,time,size,hash,embeds
+  /a.html,2004-03-01,900,aa,s.css b.gif
+  /c.html,2004-03-01,900,cc,
+  /d.html,2004-03-01,900,dd,
+  """
+
+const without_embeds = """
+  url,time,size,hash
+  /s.css,2004-03-01,90,ss
+  /b.gif,2005-03-01,90,bb
+  /d.html,2004-03-02,900,dd
+  /e.html,2004-03-01,900,ee
+  """
+
+test "a stylesheet can leave a page unchecked, and an identical copy can check one" {
+  tab = open_with(with_embeds, without_embeds)
+  expect merged_files(tab) == [
+    "/a.html,aa,mixed; unchecked", "/b.gif,bb,", "/c.html,cc,", "/d.html,dd,",
+    "/e.html,ee,unchecked", "/s.css,ss,",
+  ]
+  expect tab.texts(css(".inventory tbody td:nth-child(2)")) == ["A", "B", "A", "B", "B", "B"]
+  expect tab.texts(css(".inventory tbody .badge")) == ["mixed", "unchecked", "unchecked"]
+
+  show(tab, "Pages")
+  expect tab.texts(css(".index small")) == ["Mixed, unchecked", "In step", "In step", "Unchecked"]
+  expect tab.texts(css(".verdict")) == [
+    "Its pieces were captured 365 days apart, which is over your limit of 30 days.",
+    "It's unchecked, since it isn't known what /s.css embeds.",
+  ]
+
+  show(tab, "Side by side")
+  expect tab.texts(css(".compare .badge")) == ["Mixed", "Unchecked", "Unchecked"]
+  tab.click("/e.html")
+  expect tab.texts(css(".standing .badge")) == ["Unchecked"]
+}
+
+test "a page that an earlier merge left unchecked stays so, and its named pieces count" {
+  tab = open_with(
+    "url,time,size,hash,embeds,marks\n/a.html,2004-03-01,900,aa,b.gif c.gif,unchecked",
+    "/b.gif,2004-03-02,90,bb",
+  )
+  expect merged_files(tab) == ["/a.html,aa,incomplete; unchecked", "/b.gif,bb,"]
+  show(tab, "Pages")
+  expect tab.texts(css(".index small")) == ["Unchecked, 1 piece missing"]
+  expect tab.texts(css(".verdict")) == ["It's unchecked, since an earlier merge marked it so."]
 }
