@@ -27,7 +27,17 @@ table Day | written: Str | shown: Str    | number: Int {
 
 // A shared line has the fingerprint ff, and any other has one of its own.
 type Flaw = sound | shared | refused | shared_and_refused
-data Line { name: Name, day: Day, flaw: Flaw, embeds: [Name; 2] }
+
+// What an earlier merge said of a line.
+table Mark  | written: Str {
+  blank     | ""
+  mixed     | "mixed"
+  unchecked | "unchecked"
+  suspect   | "suspect"
+  error     | "error page"
+}
+
+data Line { name: Name, day: Day, flaw: Flaw, mark: Mark, embeds: [Name; 2] }
 
 type Grade = good | suspect | error
 type Pick = keep(At) | hole
@@ -49,20 +59,21 @@ fn Model.content(self, at: At) -> Text {
 
 fn Model.is_refused(self, at: At) -> Bool { @lines[at].flaw is :refused | :shared_and_refused }
 
+fn Model.is_plain_error(self, at: At) -> Bool { @is_refused(at) or @lines[at].mark == :error }
+
 fn Model.listed_embeds(self, at: At) -> List<Name> {
   if @lines[at].name == :logo { [] } else { @lines[at].embeds[..] }
 }
 
 // Each line has a minute of its own, which tells its buttons from the others'.
 fn Model.inventory(self, side: Str) -> Text {
-  var text = "address,time,size,fingerprint,status,embeds\n"
+  var text = "address,time,size,fingerprint,status,marks,embeds\n"
   for at in positions.filter(it => letter(it) == side) {
     line = @lines[at]
     status = if @is_refused(at) { 404 } else { 200 }
     embeds = @listed_embeds(at).map(name => name.address).join(" ")
-    text.add(
-      "{line.name.address},{line.day.written} 00:0{at},10,{@content(at)},{status},{embeds}\n"
-    )
+    text.add("{line.name.address},{line.day.written} 00:0{at},10,{@content(at)},")
+    text.add("{status},{line.mark.written},{embeds}\n")
   }
 
   text
@@ -77,13 +88,13 @@ fn Model.twins(self, at: At) -> List<At> {
 }
 
 fn Model.evidence(self, at: At) -> Grade {
-  if @is_refused(at) { return :error }
+  if @is_plain_error(at) { return :error }
   places = Set.of(@alike(at).map(it => @lines[it].name)).size
-  if places >= 3 or @alike(at).any(it => @is_refused(it)) {
+  if places >= 3 or @alike(at).any(it => @is_plain_error(it)) {
     return if @lines[at].name == :home { :suspect } else { :error }
   }
 
-  if places == 2 { :suspect } else { :good }
+  if places == 2 or @lines[at].mark == :suspect { :suspect } else { :good }
 }
 
 fn Model.grade(self, at: At) -> Grade { @work.said.get(at) else @evidence(at) }
@@ -191,6 +202,10 @@ fn Model.pieces(self, name: Name, kept: Map<Name, At>, depth: Int) -> List<Name>
   embeds.flat_map(embed => @pieces(embed, kept, depth - 1)) + [name]
 }
 
+fn Model.has_unknown_pieces(self, at: At) -> Bool {
+  @lines[at].name.sort != "picture" and @twins(at).all(it => @lines[it].mark == :unchecked)
+}
+
 fn Model.marks(self, name: Name, kept: Map<Name, At>) -> Text {
   var marks = List<Text>()
   if name.sort == "page" {
@@ -199,6 +214,9 @@ fn Model.marks(self, name: Name, kept: Map<Name, At>) -> Text {
       pieces.filter_map(it => kept.get(it)).map(at => @lines[at].day.number * 24 * 60 + at).sorted()
     if minutes[minutes.size - 1] - minutes[0] > limit_minutes { marks.push("mixed") }
     if pieces.any(it => not kept.has(it)) { marks.push("incomplete") }
+    if pieces.filter_map(it => kept.get(it)).any(at => @has_unknown_pieces(at)) {
+      marks.push("unchecked")
+    }
   }
 
   if @grade(kept[name]) == :suspect { marks.push("suspect") }

@@ -23,3 +23,72 @@ test "a merged inventory reads back as a crawl, and no title runs as a formula" 
   expect again.entries[0].embeds.map(it => it.text)
     == ["http://club.org/a.css", "http://cdn.net/b.js"]
 }
+
+// The rows of a download, below its headings.
+fn rows_of(sheet: Str) -> List<Row> { csv.rows(sheet, ',')[1..] }
+
+table Name | address: Str | sort: Str {
+  page     | "/a.html"    | "page"
+  frame    | "/f.html"    | "page"
+  style    | "/s.css"     | "stylesheet"
+  script   | "/j.js"      | "script"
+}
+
+table Form | headings: Str                     | has_embeds: Bool {
+  bare     | ""                                | true
+  cdx      | ""                                | false
+  short    | "url,time,size,hash"              | false
+  full     | "url,time,size,hash,embeds,marks" | true
+}
+
+// A file has two versions. Only the full form can mark a line as unchecked.
+data Line { name: Name, is_revised: Bool, embed: Name?, is_marked: Bool }
+data Crawl { form: Form, lines: [Line; 4] }
+
+fn Line.content(self) -> Text { "{@name.name}{if @is_revised { 2 } else { 1 }}" }
+
+fn Crawl.text(self) -> Text {
+  rows = @lines.map(line => {
+    start = "{line.name.address},2004-03-01,900,{line.content()}"
+    embed = line.embed?.address else ""
+    match @form {
+      :bare => "{start},{embed}"
+      :cdx => "org,x)/ 20040301000000 {line.name.address} unk 200 {line.content()} 900"
+      :short => start
+      :full => "{start},{embed},{if line.is_marked { "unchecked" } else { "" }}"
+    }
+  })
+
+  "{@form.headings}\n{rows.join("\n")}"
+}
+
+fn Crawl.knows(self, content: Str) -> Bool {
+  @form.has_embeds
+    and @lines.any(it => it.content() == content and not (@form == :full and it.is_marked))
+}
+
+fn Crawl.embeds_of(self, content: Str) -> List<Name> {
+  @lines.filter(it => @form.has_embeds and it.content() == content).filter_map(it => it.embed)
+}
+
+// `kept` has the content that's kept at each address.
+fn hides_pieces(name: Name, crawls: [Crawl], kept: Map<Text, Text>, depth: Int) -> Bool {
+  content = kept.get(name.address) else return false
+  if name.sort != "script" and not crawls.any(it => it.knows(content)) { return true }
+  embeds = crawls.flat_map(it => it.embeds_of(content))
+  depth > 0 and embeds.any(embed => hides_pieces(embed, crawls, kept, depth - 1))
+}
+
+fn unchecked_in(sheet: Str) -> List<Text> {
+  rows_of(sheet).filter(row => row[5].contains("unchecked")).map(row => row[0])
+}
+
+test "a page is unchecked just when some of its pieces may be unknown" (crawls: [Crawl; 2]) {
+  sheet = merged(crawls[0].text(), crawls[1].text())
+  kept = Map.of(rows_of(sheet), row => (row[0], row[3]))
+  expected = Name.all
+    .filter(name => name.sort == "page" and hides_pieces(name, crawls, kept, Name.all.size))
+    .map(name => Text(name.address))
+  expect unchecked_in(sheet) == expected
+  expect unchecked_in(merged(sheet, "")) == expected
+}
