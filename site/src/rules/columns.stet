@@ -76,6 +76,8 @@ pub fn Layout.begins_with_free_text(self) -> Bool {
 // A title, a note or a list of marks may have anything in it.
 fn is_free_text(column: Column?) -> Bool { column is none | some(:title | :marks) }
 
+pub fn Layout.has(self, wanted: Column) -> Bool { @columns.has(some(wanted)) }
+
 pub fn Layout.is_spaced(self) -> Bool { @separator == :spaces }
 
 // Every line break in it is inside a quoted cell.

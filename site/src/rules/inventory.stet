@@ -8,6 +8,7 @@ pub data Word { text: Text, gap: Text = " " }
 
 // What an earlier merge said of a line. Its other marks are worked out afresh.
 pub table Mark | words: Str {
+  unchecked    | "unchecked"
   suspect      | "suspect"
   error_page   | "error page"
 }
@@ -20,11 +21,15 @@ pub data Entry {
   size: Size,
   fingerprint: Text,
   embeds: List<Word> = [],
+  has_embeds_column: Bool = true,
   status: Int? = none,
   title: Text = "",
   media_type: Text = "",
   marks: List<Mark> = [],
 }
+
+// The line names all that its file embeds, which may be nothing.
+pub fn Entry.has_known_pieces(self) -> Bool { @has_embeds_column and not @marks.has(:unchecked) }
 
 // The addresses on a line that can't be read are still in the crawl, so they're remembered.
 pub data Problem { key line: Int, reason: Text, address: Text?, embeds: List<Word> }
@@ -126,6 +131,7 @@ fn read_entry(line: Int, text: Str, layout: Layout) -> Entry {
     size,
     fingerprint: required(cells, :fingerprint),
     embeds: words_of(cell(cells, :embeds)),
+    has_embeds_column: layout.has(:embeds),
     status: read_status(cell(cells, :status)),
     title: cell(cells, :title),
     media_type: cell(cells, :media_type).lower_ascii(),

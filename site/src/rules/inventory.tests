@@ -11,6 +11,11 @@ fn home_page(line: Int) -> Entry {
   }
 }
 
+// The same, from an inventory that has no column of embeds.
+fn without_embeds(line: Int) -> Entry {
+  Entry { ..home_page(line), embeds: [], has_embeds_column: false }
+}
+
 fn texts(words: [Word]) -> List<Text> { words.map(word => word.text) }
 
 test "a line needs no headings, whatever separates its cells" {
@@ -93,7 +98,8 @@ test "every cell counts, whatever the columns are" (shape: Shape) {
   if shape.has_title { all.push(("title", title)) }
   text = "{all.map(it => it.0).join(mark)}\n{all.map(it => it.1).join(mark)}"
   [entry] = read(text).entries else panic("it has one capture")
-  expect Entry { ..entry, embeds: [], title: "" } == Entry { ..home_page(2), embeds: [] }
+  expect Entry { ..entry, embeds: [], title: "" }
+    == Entry { ..without_embeds(2), has_embeds_column: shape.has_embeds }
   expect entry.title == title.replace(mark, "")
   expect texts(entry.embeds).sorted()
     == if shape.has_embeds { texts(home_page(2).embeds).sorted() } else { [] }
@@ -107,12 +113,12 @@ test "a date and its time of day are joined, in spaces or in digits too" {
     "url date time size hash\n/index.html 2004-03-01 12:30 5120 ab12",
     "url,date,time,size,hash\n/index.html,20040301,123000,5120,ab12",
   )
-  expect read(text) == Inventory { entries: [Entry { ..home_page(2), embeds: [] }] }
+  expect read(text) == Inventory { entries: [without_embeds(2)] }
 }
 
 test "a note that comes last may have commas, and a full time outranks a date" {
   text = "url,date,timestamp,size,hash,notes\n/index.html,2004-03-01,2004-03-01 12:30,5120,ab12,old, but fine"
-  expect read(text) == Inventory { entries: [Entry { ..home_page(2), embeds: [] }] }
+  expect read(text) == Inventory { entries: [without_embeds(2)] }
 }
 
 table Title | written: Str               | as_read: Str {
@@ -171,7 +177,7 @@ test "a status with no code is reported, unless it's OK or blank" {
 
 test "a CDX index is read in both of its usual widths" {
   start = "com,example)/index.html 20040301123000 /index.html text/html 200 ab12"
-  expected = Entry { ..home_page(2), embeds: [], status: 200, media_type: "text/html" }
+  expected = Entry { ..without_embeds(2), status: 200, media_type: "text/html" }
   expect read("\r\n{start} 5120").entries == [expected]
   expect read(" CDX N b a m s k r M S V g\r{start} - - 5120 77 a.warc.gz").entries == [expected]
 }

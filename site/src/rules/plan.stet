@@ -1,16 +1,19 @@
-// The whole merge: what's kept, what's missing and which pages are mixed.
+// The whole merge: what's kept, what's missing and which pages are mixed or unchecked.
 import ./assembly { Assembly, Limit }
-import ./capture { Side }
+import ./capture { Capture, Side }
+import ./kind
 import ./merge { Choices, Outcomes }
 import ./propose { Era }
 import ./site { Files }
 
-// `kept` and `holes` are addresses, in order.
+// `kept` and `holes` are addresses, in order. `unknown` has the kept pages and stylesheets whose
+// own pieces aren't known.
 pub data Plan {
   outcomes: Outcomes,
   kept: List<Text>,
   holes: List<Text>,
   pages: Map<Text, Assembly>,
+  unknown: Set<Text>,
 }
 
 pub fn make(files: Files, choices: Choices, limit: Limit, era: Era) -> Plan {
@@ -30,10 +33,12 @@ pub fn make(files: Files, choices: Choices, limit: Limit, era: Era) -> Plan {
   }
 
   claim has_every_page(result.pages, result.outcomes, limit)
+  claim has_every_unknown(result.unknown, files, result.outcomes)
 
   outcomes = merge.merge(files, choices, propose.wishes(files, choices, limit, era))
   (kept, holes) = list_addresses(outcomes)
-  Plan { kept, holes, pages: assemble_pages(outcomes, limit), outcomes }
+  unknown = unknown_in(files, outcomes)
+  Plan { kept, holes, pages: assemble_pages(outcomes, limit), outcomes, unknown }
 }
 
 fn list_addresses(outcomes: Outcomes) -> (List<Text>, List<Text>) {
@@ -91,9 +96,40 @@ fn assemble_pages(outcomes: Outcomes, limit: Limit) -> Map<Text, Assembly> {
   pages
 }
 
+pub spec fn has_every_unknown(unknown: Set<Text>, files: Files, outcomes: Outcomes) -> Bool {
+  every address: Text { unknown.has(address) == is_unknown(address, files, outcomes) }
+}
+
+// No line of this copy, or of an identical one, says all that it embeds.
+spec fn is_unknown(address: Str, files: Files, outcomes: Outcomes) -> Bool {
+  some(:kept(it)) = outcomes.get(address) else return false
+  is_page_or_stylesheet(it) and files.get(address) is some(copies) and every twin in copies {
+    if twin.content == it.content { not twin.entry.has_known_pieces() }
+  }
+}
+
+fn is_page_or_stylesheet(it: Capture) -> Bool { it.is_page() or kind.of(it.address) == :style }
+
+fn unknown_in(files: Files, outcomes: Outcomes) -> Set<Text> {
+  claim has_every_unknown(result, files, outcomes)
+
+  var unknown = Set<Text>()
+  for address, copies in files {
+    some(:kept(it)) = outcomes.get(address) else continue
+    is_known = copies.any(twin => twin.content == it.content and twin.entry.has_known_pieces())
+    if not is_known and is_page_or_stylesheet(it) { unknown.add(address) }
+  }
+
+  unknown
+}
+
 pub fn Plan.is_mixed(self, address: Str) -> Bool { @pages.get(address)?.is_mixed else false }
 
 pub fn Plan.mixed_pages(self) -> List<Text> { @kept.filter(address => @is_mixed(address)) }
+
+pub fn Plan.is_unchecked(self, page: Str) -> Bool {
+  @pages.get(page) is some(assembled) and assembled.pieces.any(piece => @unknown.has(piece))
+}
 
 pub fn Plan.kept_from(self, side: Side) -> Int {
   @kept.count(address => @outcomes[address].kept_copy()?.side == side)

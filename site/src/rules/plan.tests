@@ -40,7 +40,7 @@ test "an error page isn't kept even to stop a page from being mixed" {
 }
 
 expect make(Files(), Map(), 240h, :later)
-  == Plan { outcomes: Map(), kept: [], holes: [], pages: Map() }
+  == Plan { outcomes: Map(), kept: [], holes: [], pages: Map(), unknown: Set() }
 
 test "a page with an unfamiliar ending is still checked" {
   files = files_with([copy_on(0, "/a.action", embeds: ["/a.gif"]), copy_on(90, "/a.gif")])

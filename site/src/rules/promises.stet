@@ -4,6 +4,7 @@ import ./address
 import ./assembly { Limit }
 import ./capture { Capture, Crawls }
 import ./inventory { Inventory }
+import ./kind
 import ./listing { Listed }
 import ./merge { Choices, Outcomes }
 import ./plan { Plan }
@@ -135,6 +136,30 @@ pub proof fn mixed_pages_are_marked(
   trails_stay_within(other, page, made.pages[page].pieces, made.outcomes)
 }
 
+// A page with unknown pieces is always marked unchecked. The trail leads from the page to a kept
+// page or stylesheet, which may be the page itself, of which no line says all that it embeds.
+pub proof fn unchecked_pages_are_marked(
+  crawls: Crawls,
+  verdicts: Verdicts,
+  choices: Choices,
+  limit: Limit,
+  era: Era,
+  page: Text,
+  trail: [Text],
+) {
+  claim if site.survey(crawls, verdicts) returns files {
+    if plan.make(files, choices, limit, era) returns made
+        and leads_to_unknown_pieces(trail, page, made.outcomes, crawls) {
+      made.is_unchecked(page)
+    }
+  }
+
+  made = plan.make(site.survey(crawls, verdicts), choices, limit, era)
+  if leads_to_unknown_pieces(trail, page, made.outcomes, crawls) {
+    trails_stay_within(trail, page, made.pages[page].pieces, made.outcomes)
+  }
+}
+
 // The trails above follow what the inventories say: each kept copy is a line of one, at that line's
 // address, and embeds every file that the line names.
 pub proof fn kept_copies_are_as_listed(
@@ -259,6 +284,24 @@ spec fn is_trail(trail: [Text], page: Str, outcomes: Outcomes) -> Bool {
   trail.size > 0 and trail[0] == page and every i in 1..trail.size {
     outcomes.get(trail[i - 1]) is some(:kept(it)) and it.embeds.has(trail[i])
   }
+}
+
+spec fn leads_to_unknown_pieces(
+  trail: [Text],
+  page: Str,
+  outcomes: Outcomes,
+  crawls: Crawls,
+) -> Bool {
+  is_trail(trail, page, outcomes)
+    and outcomes.get(page) is some(:kept(first))
+    and first.is_page()
+    and outcomes.get(trail[trail.size - 1]) is some(:kept(last))
+    and (last.is_page() or kind.of(last.address) == :style)
+    and every twin in crawls.captures {
+      if twin.address == last.address and twin.content == last.content {
+        not twin.entry.has_embeds_column or twin.entry.marks.has(:unchecked)
+      }
+    }
 }
 
 proof fn trails_stay_within(trail: [Text], page: Str, pieces: [Text], outcomes: Outcomes) {

@@ -5,7 +5,7 @@ import extra/data_table { DataTable }
 import ../rules/capture { Capture, Side }
 import ../words
 import ../workspace
-import ./marks { FileLink, HealthBadge, HoleMark, MixedBadge, SideMark }
+import ./marks { FileLink, HealthBadge, HoleMark, PageBadges, SideMark }
 
 // An address may have been captured hundreds of times.
 const copies_shown = 3
@@ -72,7 +72,7 @@ view Merged(address: Str) {
   <span class="merged">
     if workspace.plan.outcomes.get(address) is some(:kept(it)) {
       <SideMark side={it.side}/>
-      if workspace.plan.is_mixed(address) { " " <MixedBadge/> }
+      <PageBadges address={address}/>
     } else {
       <HoleMark/>
       "Hole"

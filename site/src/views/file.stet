@@ -8,7 +8,7 @@ import ../rules/forecast
 import ../rules/merge
 import ../words
 import ../workspace
-import ./marks { FileLinks, HealthBadge, MixedBadge, SideMark }
+import ./marks { FileLinks, HealthBadge, PageBadges, SideMark }
 
 // Each forecast makes the whole plan again, so an address with many copies goes without.
 const most_forecasts = 6
@@ -45,8 +45,8 @@ pub view FileCase(address: Str, takes_focus: Bool = false, children: view(), on.
       <h2 class="address">{address}</h2>
       <p class="standing">
         if @kept is some(it) { "Kept from {it.side.letter}" } else { "A hole" }
-        " · {workspace.reason_for(address).label} "
-        if workspace.plan.is_mixed(address) { <MixedBadge/> }
+        " · {workspace.reason_for(address).label}"
+        <PageBadges address={address}/>
       </p>
     </hgroup>
     children()

@@ -2,6 +2,7 @@
 import ../navigation
 import ../rules/capture { Side }
 import ../rules/health { Health }
+import ../workspace
 
 pub view SideMark(side: Side) {
   <span class="patch side-{side.name}">{side.letter}</span>
@@ -19,8 +20,10 @@ pub view HealthBadge(health: Health) {
   }
 }
 
-pub view MixedBadge() {
-  <span class="badge mixed">"Mixed"</span>
+// What's wrong with the page that's kept at this address, if anything.
+pub view PageBadges(address: Str) {
+  if workspace.plan.is_mixed(address) { " " <span class="badge mixed">"Mixed"</span> }
+  if workspace.plan.is_unchecked(address) { " " <span class="badge">"Unchecked"</span> }
 }
 
 pub view FileLink(address: Str) {

@@ -36,6 +36,7 @@ pub view Overview() {
 
 view Figures() {
   live plan = workspace.plan
+  live unchecked = @plan.pages.count((page, _) => @plan.is_unchecked(page))
 
   <dl>
     <div>
@@ -59,6 +60,15 @@ view Figures() {
         " of {@plan.pages.size.with_noun("page", "pages")}"
       </dd>
     </div>
+    if @unchecked > 0 {
+      <div>
+        <dt>"Unchecked"</dt>
+        <dd>
+          <b>{@unchecked.with_commas()}</b>
+          " of {@plan.pages.size.with_noun("page", "pages")}"
+        </dd>
+      </div>
+    }
   </dl>
 }
 

@@ -3,7 +3,7 @@ import ../rules/capture { Capture }
 import ../rules/timeline { Lane, Timeline }
 import ../words
 import ../workspace
-import ./marks { FileLink, MixedBadge }
+import ./marks { FileLink, PageBadges }
 
 pub view Pages() {
   // A page stays open while its pieces are changed, even if that moves it down the list.
@@ -31,29 +31,53 @@ pub view Pages() {
 
 fn standing(page: Str) -> Text {
   missing = workspace.plan.missing_pieces(page)
-  timing = if workspace.plan.is_mixed(page) { "Mixed" } else { "In step" }
+  timing = timing_of(workspace.plan.is_mixed(page), workspace.plan.is_unchecked(page))
   if missing == 0 { timing } else { "{timing}, {missing.with_noun("piece", "pieces")} missing" }
+}
+
+table timing_of(is_mixed: Bool, is_unchecked: Bool) -> Str {
+  false | false => "In step"
+  false | true  => "Unchecked"
+  true  | false => "Mixed"
+  true  | true  => "Mixed, unchecked"
+}
+
+// `unknown` has those of a page's pieces, perhaps with the page itself, whose own aren't known.
+fn why_unchecked(page: Str, unknown: [Text]) -> Text {
+  if not unknown.has(page) { return "it isn't known what {unknown.join(" or ")} embeds" }
+  is_marked = workspace.plan.outcomes[page].kept_copy()?.entry.marks.has(:unchecked) else false
+  if is_marked {
+    "an earlier merge marked it so"
+  } else {
+    "its inventory doesn't say what it embeds"
+  }
 }
 
 view PageDetail(page: Str) {
   live line = timeline.of(page, workspace.files, workspace.plan, workspace.decided.limit())
 
   assembled = workspace.plan.pages.get(page) else return
+  unknown = assembled.pieces.filter(piece => workspace.plan.unknown.has(piece))
 
   <hgroup>
     <h2>
-      <span class="address">{page}</span> " " if assembled.is_mixed { <MixedBadge/> }
+      <span class="address">{page}</span> <PageBadges address={page}/>
     </h2>
-    <p class="verdict">
-      if assembled.is_mixed {
-        "Its pieces were captured {words.length(assembled.spread)} apart, "
-        "which is over your limit of {workspace.decided.limit_in_words()}."
-      } else if assembled.pieces.size == 1 {
-        "No embedded files are listed for it."
-      } else {
-        "Its kept pieces were all captured within {words.length(assembled.spread)}."
-      }
-    </p>
+    if assembled.is_mixed or unknown.is_empty() {
+      <p class="verdict">
+        if assembled.is_mixed {
+          "Its pieces were captured {words.length(assembled.spread)} apart, "
+          "which is over your limit of {workspace.decided.limit_in_words()}."
+        } else if assembled.pieces.size == 1 {
+          "No embedded files are listed for it."
+        } else {
+          "Its kept pieces were all captured within {words.length(assembled.spread)}."
+        }
+      </p>
+    }
+    if not unknown.is_empty() {
+      <p class="verdict">"It's unchecked, since {why_unchecked(page, unknown)}."</p>
+    }
   </hgroup>
   if @line is some(drawn) { <Chart line={drawn}/> }
 }

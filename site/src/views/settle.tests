@@ -117,5 +117,5 @@ test "accepting a proposal doesn't keep an error page that has the same time and
   tab = open_with(retried, "/b.pdf,2004-03-01,10,bb")
   show(tab, "Doubts")
   tab.click(proposed)
-  expect merged_files(tab) == ["/,aa,suspect", "/b.pdf,bb,"]
+  expect merged_files(tab) == ["/,aa,unchecked; suspect", "/b.pdf,bb,"]
 }
