@@ -7,6 +7,10 @@ fn plan_of(a: Str, b: Str, limit: Limit = 720h) -> Plan {
 
 fn kept_at(made: Plan, at: Str) -> Text? { made.outcomes.get(at)?.kept_copy()?.content }
 
+fn marks_at(made: Plan, at: Str) -> Text? {
+  report.marks(made, try made.outcomes.get(at)?.kept_copy()).join("; ")
+}
+
 const good_page = "/a.html,2004-03-01,10,good"
 
 test "a failure doesn't displace a good copy, however its status is written" {
@@ -129,4 +133,17 @@ test "a marked line doesn't displace a good copy, however its marks are written"
     + cells
   expect inventory.read(marked).problems.is_empty()
   expect kept_at(plan_of(marked, good_page), "/a.html") == "good"
+}
+
+test "a file at the top of the site isn't taken for a page's lost neighbor" {
+  made = plan_of("/photos/a.html,2004-03-01,900,aa,bg.gif", "/bg.gif,2005-03-01,90,bb")
+  expect made.kept == ["/bg.gif", "/photos/a.html"]
+  expect report.holes(made, _ => "").map(it => "{it.address} {it.needed_by.join(" ")}")
+    == ["/photos/bg.gif /photos/a.html"]
+  expect marks_at(made, "/photos/a.html") == "incomplete"
+}
+
+test "a listing of a folder may still write its references from the top" {
+  made = plan_of("photos/a.html,2004-03-01,900,aa,img/bg.gif", "/img/bg.gif,2005-03-01,90,bb")
+  expect marks_at(made, "/photos/a.html") == "mixed" and made.holes.is_empty()
 }
