@@ -9,9 +9,31 @@ const common_endings = [".com", ".org", ".net", ".edu", ".gov", ".info"]
 // `home` is the site's own host, which its addresses leave out.
 pub fn spell(written: Str, home: Str) -> Text {
   bare = without_wayback(with_forward_slashes(written))
-  is_home = not home.is_empty() and bare.equals_no_case_ascii(home)
-  full = if is_home or starts_with_host(bare) { "//{bare}" } else { Text(bare) }
+  full = if starts_with_host(bare, home) { "//{bare}" } else { Text(bare) }
   resolve(full, "/", home)
+}
+
+// It begins with a host, as "example.com/a.gif" does, with no scheme or slashes before it.
+pub fn has_bare_host(written: Str, home: Str) -> Bool {
+  starts_with_host(without_wayback(with_forward_slashes(written)), home)
+}
+
+// The file that a line's references begin at. It `is_rooted` if the line wrote its address from a
+// slash or a scheme, as a listing of a folder doesn't.
+pub data Base { address: Text, is_rooted: Bool }
+
+pub fn base_of(written: Str, home: Str) -> Base {
+  claim result.address == spell(written, home)
+  claim if written.starts_with("/") { result.is_rooted }
+
+  is_rooted = written.starts_with("/") or written.starts_with(`\`) or starts_with_scheme(written)
+  Base { address: spell(written, home), is_rooted }
+}
+
+// In "example.com:8080/a.gif", what follows the colon is a port.
+fn starts_with_scheme(written: Str) -> Bool {
+  (name, some(rest)) = written.cut(':') else return false
+  url.parse("{name}://{no_host}")?.raw_scheme == name and rest.cut('/').0.parse_digits(10) is none
 }
 
 // Follows a reference from the file at `base`, as a browser would.
@@ -84,7 +106,8 @@ fn is_before_a_host(start: Str) -> Bool {
 }
 
 // Tells "example.com/a.gif" from "images/a.gif", and "example.com" from "about.html".
-fn starts_with_host(written: Str) -> Bool {
+fn starts_with_host(written: Str, home: Str) -> Bool {
+  if not home.is_empty() and written.equals_no_case_ascii(home) { return true }
   (first, rest) = written.cut('/')
   if not first.has('.') or first.starts_with(".") or first.has('?') { return false }
   if first.cut(':').1 is some(port) and port.parse_digits(10) is none { return false }

@@ -1,5 +1,5 @@
 // Turns the entries of both inventories into captures, whose addresses can be compared.
-import ./address
+import ./address { Base }
 import ./health { Health }
 import ./inventory { Entry, Inventory, Problem, Word }
 import ./kind
@@ -32,7 +32,13 @@ pub fn collect(a: Inventory, b: Inventory) -> Crawls {
   // Nor is any file that a line embeds.
   claim if listed_in(a, b, result.home) returns listed {
     (every it in result.captures {
-      names_all(it.embeds, it.entry.embeds, it.address, result.home, listed)
+      names_all(
+        it.embeds,
+        it.entry.embeds,
+        address.base_of(it.entry.address, result.home),
+        result.home,
+        listed,
+      )
     })
       and has_unread_embeds(result.unread, a.problems, result.home, listed)
       and has_unread_embeds(result.unread, b.problems, result.home, listed)
@@ -63,7 +69,7 @@ pub fn collect(a: Inventory, b: Inventory) -> Crawls {
 
   prove every it in captures { has_embeds_of(it.entry, embeds, home, listed) }
   prove every it in captures {
-    names_all(it.embeds, it.entry.embeds, it.address, home, listed)
+    names_all(it.embeds, it.entry.embeds, address.base_of(it.entry.address, home), home, listed)
   } by {
     embeds_reach_their_capture(it, embeds, home, listed)
   }
@@ -101,12 +107,12 @@ pub spec fn has_unread_embeds(
   listed: Listed,
 ) -> Bool {
   every problem in problems {
-    names_all(found, problem.embeds, address.spell(problem.address else "/", home), home, listed)
+    names_all(found, problem.embeds, address.base_of(problem.address else "/", home), home, listed)
   }
 }
 
 // Each word is part of a reference whose address was found.
-pub spec fn names_all(found: [Text], words: [Word], base: Str, home: Str, listed: Listed) -> Bool {
+pub spec fn names_all(found: [Text], words: [Word], base: Base, home: Str, listed: Listed) -> Bool {
   opaque
 
   every i in 0..words.size {
@@ -119,7 +125,7 @@ spec fn is_named_at(
   piece: Str,
   i: Int,
   words: [Word],
-  base: Str,
+  base: Base,
   home: Str,
   listed: Listed,
 ) -> Bool {
@@ -160,8 +166,8 @@ fn embeds_by_version(entries: [Entry], home: Str, listed: Listed) -> Map<Version
   for at, entry in entries {
     invariant every done in entries[..at] { has_embeds_of(done, embeds, home, listed) }
 
-    base = address.spell(entry.address, home)
-    edit named = embeds.get_or_insert((base, content_of(entry)), Set())
+    base = address.base_of(entry.address, home)
+    edit named = embeds.get_or_insert((base.address, content_of(entry)), Set())
     add_all(edit named, locate_all(entry.embeds, base, home, listed))
   }
 
@@ -181,8 +187,8 @@ spec fn has_embeds_of(
   home: Str,
   listed: Listed,
 ) -> Bool {
-  base = address.spell(entry.address, home)
-  embeds.get((base, content_of(entry))) is some(named)
+  base = address.base_of(entry.address, home)
+  embeds.get((base.address, content_of(entry))) is some(named)
     and locate_all(entry.embeds, base, home, listed) returns _
     and every piece in locate_all(entry.embeds, base, home, listed) { named.has(piece) }
 }
@@ -195,14 +201,14 @@ proof fn embeds_reach_their_capture(
 ) {
   require it.address == address.spell(it.entry.address, home) and it.content == content_of(it.entry)
   require has_embeds_of(it.entry, embeds, home, listed) and has_pieces_from(it, embeds)
-  claim names_all(it.embeds, it.entry.embeds, it.address, home, listed)
+  claim names_all(it.embeds, it.entry.embeds, address.base_of(it.entry.address, home), home, listed)
 
-  located = locate_all(it.entry.embeds, it.address, home, listed)
-  prove names_all(located, it.entry.embeds, it.address, home, listed)
+  located = locate_all(it.entry.embeds, address.base_of(it.entry.address, home), home, listed)
+  prove names_all(located, it.entry.embeds, address.base_of(it.entry.address, home), home, listed)
 }
 
 // Spaces part the references, so "my photo.jpg" arrives as two. The longest listed name wins.
-fn locate_all(words: [Word], base: Str, home: Str, listed: Listed) -> List<Text> {
+fn locate_all(words: [Word], base: Base, home: Str, listed: Listed) -> List<Text> {
   claim names_all(result, words, base, home, listed)
 
   var found = List<Text>()
@@ -239,12 +245,19 @@ fn as_written(words: [Word]) -> Text {
   name
 }
 
-fn may_go_on(start: Str, base: Str, home: Str, listed: Listed) -> Bool {
-  listed.goes_on_from(address.resolve(start, base, home))
+fn may_go_on(start: Str, base: Base, home: Str, listed: Listed) -> Bool {
+  listed.goes_on_from(address.resolve(start, base.address, home))
     or listed.goes_on_from(address.spell(start, home))
 }
 
-fn locate_joined(words: [Word], from: Int, to: Int, base: Str, home: Str, listed: Listed) -> Text? {
+fn locate_joined(
+  words: [Word],
+  from: Int,
+  to: Int,
+  base: Base,
+  home: Str,
+  listed: Listed,
+) -> Text? {
   claim if result is some(joined) { listed.has(joined) }
 
   joined = locate(as_written(words[from..to]), base, home, listed)
@@ -253,21 +266,23 @@ fn locate_joined(words: [Word], from: Int, to: Int, base: Str, home: Str, listed
 
 // Every gap between the words has to end up in the address, so widening them all must lengthen it.
 // Read as one name, "lost.gif ../../a.css" would be just "a.css".
-fn is_one_name(words: [Word], base: Str, home: Str) -> Bool {
+fn is_one_name(words: [Word], base: Base, home: Str) -> Bool {
   texts = words.map(word => word.text)
   (narrow, wide, gaps) = (texts.join("_"), texts.join("__"), words.size - 1)
-  address.resolve(wide, base, home).size == address.resolve(narrow, base, home).size + gaps
+  address.resolve(wide, base.address, home).size
+      == address.resolve(narrow, base.address, home).size + gaps
     and address.spell(wide, home).size == address.spell(narrow, home).size + gaps
 }
 
 // A reference is read as a browser would read it. If that finds nothing, the inventory may have
 // written it as it writes addresses, from the top of the site. But none of those begins with "..".
-fn locate(reference: Str, base: Str, home: Str, listed: Listed) -> Text {
-  spec in_browser = address.resolve(reference, base, home)
+fn locate(reference: Str, base: Base, home: Str, listed: Listed) -> Text {
+  spec in_browser = address.resolve(reference, base.address, home)
   claim result == in_browser
     or (not listed.has(in_browser) and result == address.spell(reference, home))
+  claim if base.is_rooted and not address.has_bare_host(reference, home) { result == in_browser }
 
-  followed = address.resolve(reference, base, home)
+  followed = address.resolve(reference, base.address, home)
   if listed.has(followed) or reference.starts_with("..") { return followed }
   as_address = address.spell(reference, home)
   names_home =
@@ -285,9 +300,9 @@ fn unread_addresses(problems: [Problem], home: Str, listed: Listed) -> List<Text
 
   var addresses = List<Text>()
   for problem in problems {
-    base = address.spell(problem.address else "/", home)
+    base = address.base_of(problem.address else "/", home)
     addresses.extend(locate_all(problem.embeds, base, home, listed))
-    if problem.address is not none { addresses.push(base) }
+    if problem.address is not none { addresses.push(base.address) }
   }
 
   addresses

@@ -178,7 +178,13 @@ pub proof fn kept_copies_are_as_listed(
           and made.outcomes.get(at) is some(:kept(it)) {
         it.address == at
           and capture.is_from_a_line(it, a, b, crawls.home)
-          and capture.names_all(it.embeds, it.entry.embeds, at, crawls.home, listed)
+          and capture.names_all(
+            it.embeds,
+            it.entry.embeds,
+            address.base_of(it.entry.address, crawls.home),
+            crawls.home,
+            listed,
+          )
       }
     }
   }
@@ -261,7 +267,13 @@ spec fn lists_embeds_once(
   (every entry in inventory.entries {
     any it in crawls.captures {
       it.entry == entry
-        and capture.names_all(it.embeds, entry.embeds, it.address, crawls.home, listed)
+        and capture.names_all(
+          it.embeds,
+          entry.embeds,
+          address.base_of(entry.address, crawls.home),
+          crawls.home,
+          listed,
+        )
         and every embed in it.embeds { plan.times_listed(embed, made) == 1 }
     }
   })

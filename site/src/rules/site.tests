@@ -133,6 +133,49 @@ test "a reference that begins at its page leads where a browser would go" (
   expect crawls.captures[0].embeds == meant.map(it => address.spell(it, crawls.home))
 }
 
+// How a line writes the address /docs/, and whether that begins with a slash or a scheme.
+table Start | written: Str             | is_rooted: Bool {
+  slash     | "/docs/"                 | true
+  backslash | `\docs\`                 | true
+  slashes   | "//club.org/docs/"       | true
+  web       | "HTTPS://club.org/docs/" | true
+  elsewhere | "http://cdn.net/docs/"   | true
+  disk      | "file:///C:/docs/"       | true
+  folder    | "docs/"                  | false
+  colon     | "docs/a:b/"              | false
+  host      | "club.org/docs/"         | false
+  port      | "club.org:80/docs/"      | false
+}
+
+// `from_top` is where it leads if it's read as an inventory's address.
+table Written | text: Str             | from_top: Str          | has_host: Bool {
+  name        | "bg.gif"              | "/bg.gif"              | false
+  dotted      | "./bg.gif"            | "/bg.gif"              | false
+  in_folder   | "img/bg.gif"          | "/img/bg.gif"          | false
+  mirrored    | "old/club.org/bg.gif" | "/old/club.org/bg.gif" | false
+  slash       | "/bg.gif"             | "/bg.gif"              | false
+  own_host    | "www.club.org/bg.gif" | "/bg.gif"              | true
+  other_host  | "ads.net/bg.gif"      | "//ads.net/bg.gif"     | true
+}
+
+test "a namesake at the top only counts from a listing of a folder, or after a host" {
+  (start, reference) = (each(Start.all), each(Written.all))
+  (is_listed, time) = (each(false, true), each("2004-03-01", "soon"))
+  page = address.spell("{start.written}a.html", "club.org")
+  in_browser = address.resolve(reference.text, page, "club.org")
+  var listed: List<Text> = ["club.org/", "club.org/b.html", "club.org/c.html", reference.from_top]
+  if is_listed { listed.push(in_browser) }
+  crawls = capture.collect(
+    inventory.read("{start.written}a.html,{time},10,ff,{reference.text}"),
+    inventory.read(listed.map(it => "{it},2004-03-01,10,ee").join("\n")),
+  )
+
+  is_from_top = not is_listed and (reference.has_host or not start.is_rooted)
+  meant = if is_from_top { Text(reference.from_top) } else { in_browser }
+  found = if time == "soon" { crawls.unread[0] } else { crawls.captures[0].embeds[0] }
+  expect found == meant
+}
+
 table Gap         | written: Str {
   space           | " "
   spaces          | "  "
