@@ -274,8 +274,9 @@ fn is_one_name(words: [Word], base: Base, home: Str) -> Bool {
     and address.spell(wide, home).size == address.spell(narrow, home).size + gaps
 }
 
-// A reference is read as a browser would read it. If that finds nothing, the inventory may have
-// written it as it writes addresses, from the top of the site. But none of those begins with "..".
+// A reference is read as a browser would read it. If that finds nothing, it may be written as the
+// inventory's addresses are: from its host, or in a listing of a folder, from the top of the site.
+// But none of those begins with "..".
 fn locate(reference: Str, base: Base, home: Str, listed: Listed) -> Text {
   spec in_browser = address.resolve(reference, base.address, home)
   claim result == in_browser
@@ -284,6 +285,7 @@ fn locate(reference: Str, base: Base, home: Str, listed: Listed) -> Text {
 
   followed = address.resolve(reference, base.address, home)
   if listed.has(followed) or reference.starts_with("..") { return followed }
+  if base.is_rooted and not address.has_bare_host(reference, home) { return followed }
   as_address = address.spell(reference, home)
   names_home =
     not home.is_empty() and reference.contains("{home}/") and not as_address.starts_with("//")
