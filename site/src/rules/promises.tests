@@ -147,3 +147,12 @@ test "a listing of a folder may still write its references from the top" {
   made = plan_of("photos/a.html,2004-03-01,900,aa,img/bg.gif", "/img/bg.gif,2005-03-01,90,bb")
   expect marks_at(made, "/photos/a.html") == "mixed" and made.holes.is_empty()
 }
+
+test "a failure doesn't displace a good copy, though its headings are behind a #" {
+  a = "# url,time,size,hash,status\n/a.html,2006-03-01,900,ee,404"
+  b = "# time and size of each address\n/a.html,2004-03-01,900,gg"
+  made = plan_of(a, b)
+  expect kept_at(made, "/a.html") == "gg" and marks_at(made, "/a.html") == ""
+  expect made.holes.is_empty()
+  expect inventory.read(a).problems.is_empty() and inventory.read(b).problems.is_empty()
+}
