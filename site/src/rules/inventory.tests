@@ -108,6 +108,46 @@ test "every cell counts, whatever the columns are" (shape: Shape) {
   expect read("{text}{mark}c.gif").entries != [entry]
 }
 
+test "headings behind a # are read as they would be without it" (shape: Shape) {
+  mark = shape.mark.written
+  all = columns_in(shape)
+  (headings, line) = (all.map(it => it.0).join(mark), all.map(it => it.1).join(mark))
+  for hash in ["#", "# ", " ## ", "#\t"] {
+    for before in ["", "# By Ann\n", "Here is my list\n", "# hash,size,time,url\n"] {
+      rest = "{headings}\n# time and size of each address\n{line}"
+      expect read("{before}{hash}{rest}") == read("{before}{rest}")
+    }
+  }
+}
+
+table Row         | written: Str                                | is_comment: Bool {
+  plain_capture   | "/a.html,2004-03-01,10,ff,404"              | false
+  wordy_capture   | "/b.html,2004-03-01,10,ee,,a date and path" | false
+  plain_headings  | "url,time,size,hash,title"                  | false
+  hidden_headings | "# url,time,size,hash,status,title"         | true
+  no_address      | "# name,time,size,hash,status"              | true
+  no_time         | "# url,when,size,hash,status"               | true
+  no_size         | "# url,time,weight,hash,status"             | true
+  no_fingerprint  | "# url,time,size,id,status"                 | true
+}
+
+test "any other line that begins with # is a comment" (rows: [Row; 5]) {
+  first_capture = rows.find_where(row => row is :plain_capture | :wordy_capture) else rows.size
+  lines = List.filled_by(rows.size, i => {
+    is_headings =
+      rows[i] == :hidden_headings and i < first_capture and not rows.has(:plain_headings)
+    if is_headings {
+      rows[i].written[2..]
+    } else if rows[i].is_comment {
+      ""
+    } else {
+      rows[i].written
+    }
+  })
+
+  expect read(rows.map(row => row.written).join("\n")) == read(lines.join("\n"))
+}
+
 test "a date and its time of day are joined, in spaces or in digits too" {
   text = each(
     "url date time size hash\n/index.html 2004-03-01 12:30 5120 ab12",
