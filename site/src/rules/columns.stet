@@ -54,6 +54,14 @@ pub fn from_headings(line: Str) -> Layout? {
   none
 }
 
+// The same for a line that begins with #. That may well be prose, so it has to name more columns.
+pub fn from_comment(line: Str) -> Layout? {
+  var rest = try line.trim().strip_prefix("#")
+  while rest.strip_prefix("#") is some(shorter) { rest = shorter }
+  layout = try from_headings(rest.trim())
+  if layout.has(:size) and layout.has(:fingerprint) { layout } else { none }
+}
+
 // The layout of a line that has no headings above it.
 pub fn guess(line: Str) -> Layout {
   words = split(line, :spaces)

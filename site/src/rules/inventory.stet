@@ -38,19 +38,28 @@ pub data Inventory { entries: List<Entry> = [], problems: List<Problem> = [] }
 
 type Unreadable { reason: Text }
 
-pub fn read(text: Str) -> Inventory {
+pub fn read(text: Str) -> Inventory { read_lines(lines_of(text), true) }
+
+// A comment before the first capture may be the headings, until another row of them turns up.
+fn read_lines(lines: [Text], heeds_comments: Bool) -> Inventory {
   var inventory = Inventory {}
   var headed: Layout? = none
-  lines = lines_of(text)
   var next = 0
   for index in 0..lines.size {
     if index < next { continue }
     next = index + lines_in_row(lines[index..], headed)
     line = lines[index..next].join(" ")
-    if is_blank_row(line) or is_remark(line, headed) { continue }
+    if is_blank_row(line) { continue }
+    if is_remark(line, headed) {
+      may_be_headings = heeds_comments and inventory.entries.is_empty()
+      if may_be_headings and columns.from_comment(line) is some(announced) { headed = announced }
+      continue
+    }
+
     layout = copy headed else columns.guess(line)
     entry = read_entry(index + 1, line, layout) catch unreadable {
       if columns.from_headings(line) is some(announced) {
+        if heeds_comments { return read_lines(lines, false) }
         headed = announced
       } else {
         inventory.problems.push(problem(index + 1, unreadable.reason, line, layout))

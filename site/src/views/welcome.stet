@@ -55,12 +55,17 @@ pub view Formats() {
     </p>
     <p>
       "With a row of those headings, the columns can come in any order, and you can add "
-      <b>"status"</b> ", " <b>"title"</b> " and " <b>"type"</b>
+      <b>"status"</b> ", "
+      <b>"title"</b> ", "
+      <b>"type"</b>
+      " and an earlier merge's "
+      <b>"marks"</b>
       ", which help to spot error pages. A Wayback Machine CDX index can be pasted as it is."
     </p>
     <p>
       "A time looks like 2004-03-02 19:04 or 20040302190400, and is in UTC unless it says otherwise. "
-      "Addresses match with or without https and www. Lines that begin with # are skipped."
+      "Addresses match with or without https and www. Lines that begin with # are skipped, "
+      "unless one at the top is the only row of headings."
     </p>
   </details>
 }
