@@ -156,3 +156,13 @@ test "a failure doesn't displace a good copy, though its headings are behind a #
   expect made.holes.is_empty()
   expect inventory.read(a).problems.is_empty() and inventory.read(b).problems.is_empty()
 }
+
+test "a damaged line isn't taken for headings because of its title" {
+  a = """
+    url,time,size,hash,title
+    /b.html,soon,10,bb,The date and path of the comet
+    /c.html,2004-03-01,10,cc,Home
+    """
+  made = plan_of(a, good_page)
+  expect made.kept == ["/a.html", "/c.html"] and made.holes == ["/b.html"]
+}
