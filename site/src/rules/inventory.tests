@@ -269,6 +269,17 @@ test "a capture's line always gives its address and embeds" (mark: Delimiter, da
   }
 }
 
+test "so does one whose title sounds like headings" (mark: Delimiter, damage: Damage) {
+  time = if damage == :bad_time { "soon" } else { "2004-03-01" }
+  size = if damage == :bad_size { "big" } else { "10" }
+  fingerprint = if damage == :no_fingerprint { "" } else { "ff" }
+  headings = ["url", "time", "size", "hash", "title"].join(mark.written)
+  for title in ["Each url and time", "A date and path to go", "url time size hash"] {
+    line = ["/a.html", time, size, fingerprint, title].join(mark.written)
+    expect named_in("{headings}\n{line}\n{line}") == [(some("/a.html"), []), (some("/a.html"), [])]
+  }
+}
+
 test "so does a CDX line, however wide it is" {
   start = "com,example)/index.html 20040301123000 /index.html text/html 200 ab12"
   expect named_in(start + " -".repeat(each(0..=7))) == [(some("/index.html"), [])]
