@@ -58,7 +58,8 @@ fn read_lines(lines: [Text], heeds_comments: Bool) -> Inventory {
 
     layout = copy headed else columns.guess(line)
     entry = read_entry(index + 1, line, layout) catch unreadable {
-      if columns.from_headings(line) is some(announced) {
+      if columns.from_headings(line) is some(announced)
+          and not is_shaped_like_a_capture(line, layout) {
         if heeds_comments { return read_lines(lines, false) }
         headed = announced
       } else {
