@@ -92,3 +92,12 @@ test "a page is unchecked just when some of its pieces may be unknown" (crawls: 
   expect unchecked_in(sheet) == expected
   expect unchecked_in(merged(sheet, "")) == expected
 }
+
+test "a name matches its escaped form, in a merge and once that's pasted back" {
+  b = "/pic%281%29.gif,2005-03-01,90,bb\n/a%2Fb.gif,2005-03-01,90,cc\n/a/b.gif,2005-03-01,90,dd"
+  sheet = merged("/a.html,2004-03-01,900,aa,pic(1).gif", b)
+  for download in [sheet, merged(sheet, b)] {
+    expect rows_of(download).map(row => [row[0], row[4], row[5]].join(","))
+      == ["/a%2Fb.gif,,", "/a.html,/pic(1).gif,mixed", "/a/b.gif,,", "/pic(1).gif,,"]
+  }
+}
