@@ -23,6 +23,23 @@ test "addresses that a server could tell apart stay apart" {
   expect spell("http://img.example.com/a", home) == "//img.example.com/a"
 }
 
+test "escaped punctuation matches its plain form in a path, unless that has a meaning there" {
+  for byte in u8(33)..=126 {
+    (plain, escaped) = ("{Char(byte)}", "%{byte.hex(2)}")
+    has_meaning = byte is '/' | '\\' | '?' | '#' | ';'
+    for start in ["/", "/my old/", "http://cdn.net/", "ftp://cdn.net/", "file:///C:/"] {
+      (one, other) = (spell("{start}x{plain}y.gif", home), spell("{start}x{escaped}y.gif", home))
+      if byte != '%' { expect (one == other) == not has_meaning }
+      expect spell(one, home) == one and spell(other, home) == other
+    }
+
+    expect spell("/a?x{escaped}y", home) == "/a?x{escaped}y"
+  }
+}
+
+expect spell("/a%2528.gif", home) == "/a%2528.gif"
+expect spell("/a(1)?b=(1),%28|", home) == "/a(1)?b=(1),%28|"
+
 table Segment | written: Str {
   plain       | "docs"
   script      | "index.php"

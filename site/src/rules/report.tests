@@ -101,3 +101,39 @@ test "a name matches its escaped form, in a merge and once that's pasted back" {
       == ["/a%2Fb.gif,,", "/a.html,/pic(1).gif,mixed", "/a/b.gif,,", "/pic(1).gif,,"]
   }
 }
+
+type Punctuation = u8 where it is '!'..='/' | ':'..='@' | '['..='`' | '{'..='~'
+type Fate = missing | listed | refused
+
+// The page escapes the marks in its piece's name, and the piece's own line may too.
+data Piece { marks: [Punctuation; 2], fate: Fate, is_listed_plainly: Bool }
+
+test "a download pastes back to the same addresses and embeds" (
+  pieces: [Piece; 3],
+  has_host: Bool,
+) {
+  host = if has_host { "http://club.org" } else { "" }
+  var references = List<Text>(), listing = "url\ttime\tsize\thash\tstatus\n"
+  for i, it in pieces {
+    escaped = "{i}.a{it.marks.map(mark => "%{mark.hex(2)}").join("")}b.gif"
+    plain = "{i}.a{it.marks.map(mark => "{Char(mark)}").join("")}b.gif"
+    is_same = not it.marks.any(mark => mark is '/' | '\\' | '?' | '#' | '%' | ';')
+    name = if it.is_listed_plainly and is_same { plain } else { escaped }
+    status = if it.fate == :refused { 404 } else { 200 }
+    references.push(escaped)
+    if it.fate != :missing {
+      listing.add("{host}/d/{name}\t2005-03-01\t90\tc{i}\t{status}\n")
+    }
+  }
+
+  sheet = merged("{host}/d/page.html,2004-03-01,900,aa,{references.join(" ")}", listing)
+  page = rows_of(sheet).last() else panic("the page is kept")
+  expect page[5].contains("mixed") == pieces.any(it => it.fate == :listed)
+  expect page[5].contains("incomplete") == pieces.any(it => it.fate != :listed)
+  expect rows_of(merged(sheet, "")).map(row => row[..6]) == rows_of(sheet).map(row => row[..6])
+}
+
+test "an escaped address doesn't paste back as one of the Wayback Machine's" {
+  sheet = merged("/web/2004/http%3A//club.org/a.gif,2004-03-01,90,aa", "")
+  expect rows_of(merged(sheet, ""))[0][0] == rows_of(sheet)[0][0]
+}
