@@ -44,8 +44,8 @@ pub fn resolve(reference: Str, base: Str, home: Str) -> Text {
   base_url = full_url(if plain.starts_with("//") { "/" } else { base }, no_host) else Text(base)
   target = url.resolve(base_url, without_wayback(plain)) else return reference
   parts = url.parse(target) else return reference
-  if parts.normalized_scheme() is not some("http" | "https") { return target }
-  host = host_and_port(parts) else return reference
+  if parts.normalized_scheme() is not some("http" | "https") { return respell(target) }
+  host = host_and_port(parts) else return respell(reference)
 
   path = with_plain_escapes(with_one_leading_slash(parts.path))
   query = if parts.query is some(asked) and not asked.is_empty() { "?{asked}" } else { "" }
@@ -139,6 +139,13 @@ fn with_one_leading_slash(path: Str) -> Text {
   "/{rest}"
 }
 
+// Gives a path's escapes one spelling, and leaves the rest of the address as it is.
+pub fn respell(address: Str) -> Text {
+  parts = url.parse(address) else return address
+  path = with_plain_escapes(parts.path)
+  url.Parts { ..parts, path }.text() else address
+}
+
 // Old sites are full of "/%7Eann/", which is "/~ann/". Other escapes only get capital letters.
 fn with_plain_escapes(path: Str) -> Text {
   pieces = path.split('%').list()
@@ -147,7 +154,7 @@ fn with_plain_escapes(path: Str) -> Text {
     digits = piece.first_bytes(2)
     if digits.size == 2
         and u8.of(digits.parse_digits(16) else -1) is some(byte)
-        and is_unreserved(byte) {
+        and is_written_plainly(byte) {
       plain.push(byte)
     } else {
       plain.add("%{digits.upper_ascii()}")
@@ -156,9 +163,13 @@ fn with_plain_escapes(path: Str) -> Text {
     plain.add(piece[digits.size..])
   }
 
-  plain
+  // When a download is pasted back, a comma or a bar mustn't part two embedded files, and a path
+  // mustn't pass for one of the Wayback Machine's.
+  whole = plain.replace(",", "%2C").replace("|", "%7C")
+  if without_wayback(whole) == whole { whole } else { whole.replace("://", "%3A//") }
 }
 
-fn is_unreserved(byte: u8) -> Bool {
-  byte is 'a'..='z' | 'A'..='Z' | '0'..='9' | '-' | '.' | '_' | '~'
+// The first six mean something else when they're plain, and a URL can't hold the rest.
+fn is_written_plainly(byte: u8) -> Bool {
+  byte is '!'..='~' and byte is not '/' | '\\' | '?' | '#' | '%' | ';' | '"' | '<' | '>' | '`'
 }

@@ -19,18 +19,19 @@ pub fn Listed.goes_on_from(self, address: Str) -> Bool { @openings.has(as_openin
 fn openings_of(address: Str) -> List<Text> {
   var openings = List<Text>()
   for at, byte in address.bytes {
-    is_escaped = byte == '%' and address[at..].first_bytes(3) is "%20" | "%7C"
+    is_escaped = byte == '%' and address[at..].first_bytes(3) is "%20" | "%2C" | "%7C"
     if is_escaped or byte is ',' | ';' | '|' { openings.push(as_opening(address[..at])) }
   }
 
   openings
 }
 
-// A bar is only escaped in an address that has a space too, and an empty query is dropped.
+// A query's bar is only escaped in an address that has a space too, and an empty query is dropped.
 fn as_opening(start: Str) -> Text {
   escaped = url.repair(start) else Text(start)
   escaped.strip_suffix("?") else escaped
 }
 
 expect openings_of("/a%20b,c%7Cd?%20e") == ["/a", "/a%20b", "/a%20b,c", "/a%20b,c%7Cd"]
+expect openings_of("/a%2Cb%2F") == ["/a"]
 expect Listed(["/a%7Cb%20c"]).goes_on_from("/a|b") and not Listed(["/ab"]).goes_on_from("/a")
