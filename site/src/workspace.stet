@@ -40,7 +40,7 @@ pub live is_blank = @text_a.is_blank() and @text_b.is_blank() and @decided == De
 pub live is_ready = not @inventory_a.entries.is_empty() and not @inventory_b.entries.is_empty()
 pub live has_save_failed = @saved_a.has_failed or @saved_b.has_failed or @saved_decisions.has_failed
 
-pub live decided = @saved_decisions.value
+pub live decided = @saved_decisions.value.respelled()
 pub live crawls = capture.collect(@inventory_a, @inventory_b)
 
 // The verdicts have a name of their own so that other decisions don't survey the site again.

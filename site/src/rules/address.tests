@@ -82,3 +82,13 @@ expect full_url("/a", "") is none
 test "any text has a spelling" (written: Text, base: Text) {
   _ = resolve(written, spell(base, home), home)
 }
+
+// Choices are respelled as they're read, which mustn't move a new one off its address.
+test "respelling leaves a spelling as it is" (text: Text) {
+  for start in [
+    "", "/", "/a%28,", "//www.www.a.net/,", "http://a,b/,", "ftp://a%40b@c/%28", "c:,",
+  ] {
+    spelled = spell("{start}{text}", home)
+    expect respell(spelled) == spelled
+  }
+}

@@ -1,6 +1,7 @@
 // Everything that the volunteer has decided. It's one value, so that it can be saved and undone.
 import format { Flat }
 import json { Json }
+import ./address as addresses
 import ./assembly { Limit }
 import ./merge { Choices }
 import ./propose { Era }
@@ -28,6 +29,13 @@ pub Decisions is Json
 pub fn Decisions.limit(self) -> Limit { @unit.length * @amount }
 
 pub fn Decisions.limit_in_words(self) -> Text { @amount.with_noun(@unit.singular, @unit.name) }
+
+// Older saved work may spell an address's punctuation another way, and its choice still holds.
+pub fn Decisions.respelled(self) -> Decisions {
+  var choices = Choices()
+  for address, choice in @choices { choices[addresses.respell(address)] = choice }
+  Decisions { ..self, choices }
+}
 
 // A copy that was kept by hand is let go once the volunteer calls it an error page.
 pub fn Decisions.pass_verdict(edit self, subject: Subject, verdict: Verdict, files: Files) {
