@@ -33,7 +33,9 @@ pub fn base_of(written: Str, home: Str) -> Base {
 // In "example.com:8080/a.gif", what follows the colon is a port.
 fn starts_with_scheme(written: Str) -> Bool {
   (name, some(rest)) = written.cut(':') else return false
-  url.parse("{name}://{no_host}")?.raw_scheme == name and rest.cut('/').0.parse_digits(10) is none
+  name.bytes.first() is some('a'..='z' | 'A'..='Z')
+    and name.bytes.all(byte => byte is 'a'..='z' | 'A'..='Z' | '0'..='9' | '+' | '-' | '.')
+    and rest.cut('/').0.parse_digits(10) is none
 }
 
 // Follows a reference from the file at `base`, as a browser would.

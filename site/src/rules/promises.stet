@@ -154,9 +154,11 @@ pub proof fn unchecked_pages_are_marked(
     }
   }
 
-  made = plan.make(site.survey(crawls, verdicts), choices, limit, era)
+  files = site.survey(crawls, verdicts)
+  made = plan.make(files, choices, limit, era)
   if leads_to_unknown_pieces(trail, page, made.outcomes, crawls) {
     trails_stay_within(trail, page, made.pages[page].pieces, made.outcomes)
+    unlisted_pieces_are_unknown(crawls, files, made, trail[trail.size - 1])
   }
 }
 
@@ -307,13 +309,27 @@ spec fn leads_to_unknown_pieces(
   is_trail(trail, page, outcomes)
     and outcomes.get(page) is some(:kept(first))
     and first.is_page()
-    and outcomes.get(trail[trail.size - 1]) is some(:kept(last))
-    and (last.is_page() or kind.of(last.address) == :style)
+    and has_unlisted_pieces(trail[trail.size - 1], outcomes, crawls)
+}
+
+spec fn has_unlisted_pieces(at: Str, outcomes: Outcomes, crawls: Crawls) -> Bool {
+  outcomes.get(at) is some(:kept(it))
+    and (it.is_page() or kind.of(it.address) == :style)
     and every twin in crawls.captures {
-      if twin.address == last.address and twin.content == last.content {
+      if twin.address == at and twin.content == it.content {
         not twin.entry.has_embeds_column or twin.entry.marks.has(:unchecked)
       }
     }
+}
+
+proof fn unlisted_pieces_are_unknown(crawls: Crawls, files: Files, made: Plan, at: Text) {
+  require files.get(at) is some(copies) and every it in copies {
+    it.address == at and any line in crawls.captures { site.is_same_copy(it, line) }
+  }
+
+  require plan.has_every_unknown(made.unknown, files, made.outcomes)
+  require has_unlisted_pieces(at, made.outcomes, crawls)
+  claim made.unknown.has(at)
 }
 
 proof fn trails_stay_within(trail: [Text], page: Str, pieces: [Text], outcomes: Outcomes) {
