@@ -190,8 +190,11 @@ fn grade(line: Line, lines: [Line]) -> Text {
 }
 
 test "each copy is good, a suspect or an error page, just as a plain model says" (
-  lines: [Line; 6],
+  drawn: [Line; 6],
+  has_marks: Bool,
 ) {
+  // Most marks outweigh the weaker signs, so some crawls have none.
+  lines = drawn.map(it => if has_marks { it } else { Line { ..it, marks: :blank } })
   rows = lines.map(
     it => "{it.spot.address},{it.facts.size},{it.content},{it.facts.rest},{it.marks.written}"
   )
