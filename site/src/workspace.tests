@@ -217,6 +217,8 @@ fn Model.marks(self, name: Name, kept: Map<Name, At>) -> Text {
     if pieces.filter_map(it => kept.get(it)).any(at => @has_unknown_pieces(at)) {
       marks.push("unchecked")
     }
+  } else if @has_unknown_pieces(kept[name]) {
+    marks.push("unchecked")
   }
 
   if @grade(kept[name]) == :suspect { marks.push("suspect") }

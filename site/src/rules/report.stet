@@ -37,14 +37,17 @@ pub fn holes(plan: Plan, reason_for: fn(Str) -> Text) -> List<Hole> {
 pub fn marks(plan: Plan, kept: Capture) -> List<Text> {
   claim result.has("mixed") == plan.is_mixed(kept.address)
   claim result.has("incomplete") == lacks_a_piece(plan, kept.address)
-  claim result.has("unchecked") == plan.is_unchecked(kept.address)
+  claim result.has("unchecked")
+    == (plan.is_unchecked(kept.address) or plan.unknown.has(kept.address))
   claim result.has("suspect") == (kept.health is :suspect(_))
   claim result.has("error page") == (kept.health is :error(_))
 
   var found = List<Text>()
   if plan.is_mixed(kept.address) { found.push("mixed") }
   if plan.missing_pieces(kept.address) > 0 { found.push("incomplete") }
-  if plan.is_unchecked(kept.address) { found.push("unchecked") }
+
+  // A stylesheet needs the mark too, or it would paste back as embedding nothing.
+  if plan.is_unchecked(kept.address) or plan.unknown.has(kept.address) { found.push("unchecked") }
   if kept.health is :suspect(_) { found.push("suspect") }
   if kept.health is :error(_) { found.push("error page") }
   found

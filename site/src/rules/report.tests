@@ -83,11 +83,15 @@ fn unchecked_in(sheet: Str) -> List<Text> {
   rows_of(sheet).filter(row => row[5].contains("unchecked")).map(row => row[0])
 }
 
-test "a page is unchecked just when some of its pieces may be unknown" (crawls: [Crawl; 2]) {
+test "a page is unchecked if any pieces are unknown, and a stylesheet if its own are" (
+  crawls: [Crawl; 2],
+) {
   sheet = merged(crawls[0].text(), crawls[1].text())
   kept = Map.of(rows_of(sheet), row => (row[0], row[3]))
   expected = Name.all
-    .filter(name => name.sort == "page" and hides_pieces(name, crawls, kept, Name.all.size))
+    .filter(
+      name => hides_pieces(name, crawls, kept, if name.sort == "page" { Name.all.size } else { 0 })
+    )
     .map(name => Text(name.address))
   expect unchecked_in(sheet) == expected
   expect unchecked_in(merged(sheet, "")) == expected

@@ -105,10 +105,11 @@ test "a stylesheet can leave a page unchecked, and an identical copy can check o
   tab = open_with(with_embeds, without_embeds)
   expect merged_files(tab) == [
     "/a.html,aa,mixed; unchecked", "/b.gif,bb,", "/c.html,cc,", "/d.html,dd,",
-    "/e.html,ee,unchecked", "/s.css,ss,",
+    "/e.html,ee,unchecked", "/s.css,ss,unchecked",
   ]
   expect tab.texts(css(".inventory tbody td:nth-child(2)")) == ["A", "B", "A", "B", "B", "B"]
-  expect tab.texts(css(".inventory tbody .badge")) == ["mixed", "unchecked", "unchecked"]
+  expect tab.texts(css(".inventory tbody .badge"))
+    == ["mixed", "unchecked", "unchecked", "unchecked"]
 
   show(tab, "Pages")
   expect tab.texts(css(".index small")) == ["Mixed, unchecked", "In step", "In step", "Unchecked"]

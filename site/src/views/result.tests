@@ -1,5 +1,5 @@
 import test_tabs { BrowserTab, css, in_row }
-import ./helpers { downloaded, merged_files, open_example, open_with, show }
+import ./helpers { downloaded, figures, merged_files, open_example, open_with, show }
 
 with test_tabs
 
@@ -106,4 +106,13 @@ test "a parking page that a merge marked doesn't displace the real one in the ne
   expect merged_files(first) == ["/,ff,suspect", "/a.html,aa,"]
   expect merged_files(open_with(merged_text(first), "/,2004-03-01,7000,gg"))
     == ["/,gg,", "/a.html,aa,"]
+}
+
+test "a stylesheet's unknown pieces are remembered, though it isn't counted as a page" {
+  first =
+    open_with("url,time,size,hash\n/s.css,2004-03-01,90,ss", "/a.html,2004-03-01,900,aa,s.css")
+  expect merged_files(first) == ["/a.html,aa,unchecked", "/s.css,ss,unchecked"]
+  expect figures(first)[3] == "1 of 1 page"
+  expect merged_files(open_with(merged_text(first), "/c.html,2004-03-01,900,cc,s.css"))
+    == ["/a.html,aa,unchecked", "/c.html,cc,unchecked", "/s.css,ss,unchecked"]
 }

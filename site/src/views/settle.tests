@@ -93,7 +93,7 @@ test "a parking page doesn't replace a real document or stylesheet" {
     /style.css,2004-03-01,900,bb,text/css
     """
   tab = open_with(real, parked)
-  expect merged_files(tab) == ["/guide.pdf,aa,", "/style.css,bb,"]
+  expect merged_files(tab) == ["/guide.pdf,aa,", "/style.css,bb,unchecked"]
   show(tab, "Doubts")
   expect tab.texts(css(".index small")) == List.filled(2, "A suspect copy was passed over")
   for address in ["/guide.pdf", "/style.css"] {
@@ -106,7 +106,8 @@ test "a parking page doesn't replace a real document or stylesheet" {
 
 test "a file that's served as a web page is kept as a suspect if it's the only copy" {
   tab = open_with("{with_types}\n/list.do,2004-03-01,900,ee,text/html", parked)
-  expect merged_files(tab) == ["/guide.pdf,cc,suspect", "/list.do,ee,", "/style.css,dd,suspect"]
+  expect merged_files(tab)
+    == ["/guide.pdf,cc,suspect", "/list.do,ee,", "/style.css,dd,unchecked; suspect"]
   show(tab, "Doubts")
   expect listed(tab) == ["/guide.pdf", "/style.css"]
   expect tab.texts(css(".index small")) == List.filled(2, "Is this real content?")
