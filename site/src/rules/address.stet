@@ -6,11 +6,12 @@ import url
 const no_host = "site.invalid"
 const common_endings = [".com", ".org", ".net", ".edu", ".gov", ".info"]
 
-// `home` is the site's own host, which its addresses leave out.
-pub fn spell(written: Str, home: Str) -> Text {
+// `home` is the site's own host, which its addresses leave out. What's written with neither a host
+// nor a leading slash starts from the folder `top`.
+pub fn spell(written: Str, home: Str, top: Str = "/") -> Text {
   bare = without_wayback(with_forward_slashes(written))
   full = if starts_with_host(bare, home) { "//{bare}" } else { Text(bare) }
-  resolve(full, "/", home)
+  resolve(full, top, home)
 }
 
 // It begins with a host, as "example.com/a.gif" does, with no scheme or slashes before it.
@@ -22,12 +23,8 @@ pub fn has_bare_host(written: Str, home: Str) -> Bool {
 // slash or a scheme, as a listing of a folder doesn't.
 pub data Base { address: Text, is_rooted: Bool }
 
-pub fn base_of(written: Str, home: Str) -> Base {
-  claim result.address == spell(written, home)
-  claim if written.starts_with("/") { result.is_rooted }
-
-  is_rooted = written.starts_with("/") or written.starts_with(`\`) or starts_with_scheme(written)
-  Base { address: spell(written, home), is_rooted }
+pub fn is_rooted(written: Str) -> Bool {
+  written.starts_with("/") or written.starts_with(`\`) or starts_with_scheme(written)
 }
 
 // In "example.com:8080/a.gif", what follows the colon is a port.
@@ -78,6 +75,11 @@ fn host_of(written: Str) -> Text? {
 pub fn full_url(address: Str, home: Str) -> Text? {
   if address.starts_with("//") { return "http:{address}" }
   if address.starts_with("/") and not home.is_empty() { "http://{home}{address}" } else { none }
+}
+
+// "//club.org/a.html" is "/a.html" if that's the site's own host.
+pub fn without_host(address: Str, home: Str) -> Text {
+  if address.strip_prefix("//{home}/") is some(path) { "/{path}" } else { address }
 }
 
 pub fn without_query(address: Str) -> Str { address.cut('?').0 }

@@ -37,11 +37,15 @@ test "only an inventory that mostly gives hosts helps to name the site" (
   crawls = collect(inventory_of(a), inventory_of(b))
   votes = Map.of(Host.all, host => (name_of(host), votes_for(host, a) + votes_for(host, b)))
   most = votes.values().max() else panic("there are hosts")
-  if most == 0 { expect crawls.home == "" } else { expect votes.get(crawls.home) == most }
+  if most == 0 {
+    expect crawls.places.host == ""
+  } else {
+    expect votes.get(crawls.places.host) == most
+  }
 
   // A path stays a path, and a file from any other host keeps an address of its own.
   expect crawls.captures.map(it => it.address) == (a + b).map(line => match line.host {
-    some(host) if name_of(host) != crawls.home => "//{name_of(host)}{path_of(line)}"
+    some(host) if name_of(host) != crawls.places.host => "//{name_of(host)}{path_of(line)}"
     else => path_of(line)
   })
 }
@@ -52,6 +56,6 @@ test "files from elsewhere don't rename a site unless they outnumber its paths" 
 ) {
   paths = own.map(((line, _)) => Line { ..line, host: none })
   strays = own.filter_map(((line, host)) => Line { ..line, host: try host })
-  expect collect(inventory_of(strays + paths), inventory_of(other)).home
-    == collect(inventory_of(paths), inventory_of(other)).home
+  expect collect(inventory_of(strays + paths), inventory_of(other)).places.host
+    == collect(inventory_of(paths), inventory_of(other)).places.host
 }

@@ -1,6 +1,7 @@
 import ./capture { Capture, Side }
 import ./health { Health }
 import ./inventory { Entry }
+import ./places { Places }
 import ./site { Files }
 
 // A copy that was captured so many days into 1970, and whose content is that of no other day.
@@ -20,5 +21,5 @@ pub fn copy_on(
 pub fn day_of(it: Capture) -> Int { it.entry.time.ms() / 86_400_000 }
 
 pub fn files_with(captures: List<Capture>) -> Files {
-  site.gather(capture.Crawls { home: "", captures, unread: [] })
+  site.gather(capture.Crawls { places: Places {}, captures, unread: [] })
 }

@@ -21,14 +21,21 @@ pub fn is_asset(spelled: Str) -> Bool {
 
 // "/docs/", "/docs/index.html" and "/docs/?a=1" are one place, which may well have one content.
 pub fn place(spelled: Str) -> Text {
-  path = path_of(spelled)
-  name = file_name(spelled)
-  is_index = name.cut('.').0.lower_ascii() is "index" | "default" and of(spelled) == :page
-  folder = if is_index { path.strip_suffix(name) else path } else { path }
+  folder = without_index(spelled)
   folder.strip_suffix("/") else folder
 }
 
-pub fn is_front_page(spelled: Str) -> Bool { place(spelled).is_empty() and not spelled.has('?') }
+// `home` is the site's own folder, such as "/" or "/ann/".
+pub fn is_front_page(spelled: Str, home: Str) -> Bool {
+  without_index(spelled) == home and not spelled.has('?')
+}
+
+fn without_index(spelled: Str) -> Str {
+  path = path_of(spelled)
+  name = file_name(spelled)
+  is_index = name.cut('.').0.lower_ascii() is "index" | "default" and of(spelled) == :page
+  if is_index { path.strip_suffix(name) else path } else { path }
+}
 
 fn ending_of(spelled: Str) -> Text? {
   written = try file_name(spelled).cut_last('.').1
@@ -56,7 +63,9 @@ expect ["/a.css", "/a.b.Js?v=2", "//cdn.net/A.PDF?from=/a.html"].all(it => is_as
 expect not ["/css", "/a.pdf/", "/get.do?a.pdf", "/a.docx", "/a.mjs"].any(it => is_asset(it))
 expect ["/docs", "/docs/", "/docs/Index.html", "/docs/?a=1"].all(it => place(it) == "/docs")
 expect place("/docs/index.gif") == "/docs/index.gif"
-expect is_front_page("/default.asp") and not is_front_page("/?page=2")
+expect is_front_page("/default.asp", "/") and not is_front_page("/?page=2", "/")
+expect ["/ann/", "/ann/index.html"].all(it => is_front_page(it, "/ann/"))
+expect not ["/", "/ann", "/ann/d/", "//cdn.net/ann/"].any(it => is_front_page(it, "/ann/"))
 
 test "what follows a file's name doesn't change what it is, or where" {
   path = each("/", "/docs/index.jsp", "/a", "/a.gif", "/a;b.gif", "/a.css", "/a.js", "/a.pdf")

@@ -53,15 +53,15 @@ test "a suspect front page shares no row with another page, and no other content
     [group] = groups.filter(group => is_in(group, it)) else panic("it has just one row")
     same = copies.filter(other => other.content == it.content)
     at_front =
-      same.filter(other => kind.is_front_page(other.address) and other.health is :suspect(_))
+      same.filter(other => kind.is_front_page(other.address, "/") and other.health is :suspect(_))
     if at_front.has(it) {
-      expect group.addresses.all(address => kind.is_front_page(address))
+      expect group.addresses.all(address => kind.is_front_page(address, "/"))
       expect at_front.all(other => is_in(group, other))
       if same.any(other => not is_in(group, other)) { expect group.example.health is :suspect(_) }
     } else if at_front.is_empty() {
       expect same.all(other => is_in(group, other))
-    } else if not kind.is_front_page(it.address) {
-      expect same.all(other => kind.is_front_page(other.address) or is_in(group, other))
+    } else if not kind.is_front_page(it.address, "/") {
+      expect same.all(other => kind.is_front_page(other.address, "/") or is_in(group, other))
     }
   }
 }

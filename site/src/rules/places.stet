@@ -1,12 +1,41 @@
 // Where the site lived. A place is a folder, spelled with its host and its last slash, as in
 // "//old.example/ann/". So one address lies under a place just when it begins with it.
 import url
-import ./address as addresses
+import ./address as addresses { Base }
 
 // The last three name an earlier place.
 pub type Refusal = no_host | has_query | equals(Text) | contains(Text) | lies_inside(Text)
 pub type Reading = place(Text) | refused(Refusal)
 pub data Line { written: Text, reading: Reading }
+
+// Addresses leave out `host`, which is "" if it has no name or isn't on the web. `home` is spelled
+// as they are, and the mirrors keep their hosts.
+pub data Places { host: Text = "", home: Text = "/", mirrors: List<Text> = [] }
+
+// The first place is the home, and the rest are mirrors.
+pub fn of(text: Str) -> Places {
+  places =
+    read(text).filter_map(line => if line.reading is :place(place) { Text(place) } else { none })
+  first = places.first() else return Places {}
+  host = first.strip_prefix("//")?.cut('/').0 else ""
+  Places { host, home: addresses.without_host(first, host), mirrors: places[1..] }
+}
+
+// With no home, the site's name is guessed from each inventory's addresses.
+pub fn Places.or_guess(self, inventories: [List<Text>]) -> Places {
+  has_home = not @host.is_empty() or @home != "/"
+  if has_home { self } else { Places { ..self, host: addresses.guess_home(inventories) } }
+}
+
+// Where a line with this address was captured.
+pub fn Places.spell(self, written: Str) -> Text { addresses.spell(written, @host, top: @home) }
+
+pub fn Places.base_of(self, written: Str) -> Base {
+  claim result.address == @spell(written)
+  claim if written.starts_with("/") { result.is_rooted }
+
+  Base { address: @spell(written), is_rooted: addresses.is_rooted(written) }
+}
 
 // Reads "Where the site lived", leaving out its blank lines.
 pub fn read(text: Str) -> List<Line> {

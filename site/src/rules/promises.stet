@@ -1,12 +1,12 @@
 // The rules that must always hold, each stated from the inventories to the plan that the page
 // shows.
-import ./address
 import ./assembly { Limit }
 import ./capture { Capture, Crawls }
 import ./inventory { Inventory }
 import ./kind
 import ./listing { Listed }
 import ./merge { Choices, Outcomes }
+import ./places { Places }
 import ./plan { Plan }
 import ./propose { Era }
 import ./recognize
@@ -28,6 +28,7 @@ pub proof fn good_copies_win(files: Files, choices: Choices, limit: Limit, era: 
 pub proof fn clean_lines_win(
   a: Inventory,
   b: Inventory,
+  given: Places,
   verdicts: Verdicts,
   choices: Choices,
   limit: Limit,
@@ -35,7 +36,7 @@ pub proof fn clean_lines_win(
   clean: Capture,
 ) {
   require not choices.has(clean.address) and not verdicts.calls_an_error(clean.content)
-  claim if capture.collect(a, b) returns crawls
+  claim if capture.collect(a, b, given: given) returns crawls
       and crawls.captures.has(clean)
       and recognize.has_no_sign(clean, crawls.captures) {
     if site.survey(crawls, verdicts) returns files {
@@ -47,7 +48,7 @@ pub proof fn clean_lines_win(
     }
   }
 
-  crawls = capture.collect(a, b)
+  crawls = capture.collect(a, b, given: given)
   if crawls.captures.has(clean) and recognize.has_no_sign(clean, crawls.captures) {
     files = site.survey(crawls, verdicts)
     good_copies_win(files, choices, limit, era, clean.address)
@@ -167,31 +168,32 @@ pub proof fn unchecked_pages_are_marked(
 pub proof fn kept_copies_are_as_listed(
   a: Inventory,
   b: Inventory,
+  given: Places,
   verdicts: Verdicts,
   choices: Choices,
   limit: Limit,
   era: Era,
   at: Text,
 ) {
-  claim if capture.collect(a, b) returns crawls
-      and capture.listed_in(a, b, crawls.home) returns listed {
+  claim if capture.collect(a, b, given: given) returns crawls
+      and capture.listed_in(a, b, crawls.places) returns listed {
     if site.survey(crawls, verdicts) returns files {
       if plan.make(files, choices, limit, era) returns made
           and made.outcomes.get(at) is some(:kept(it)) {
         it.address == at
-          and capture.is_from_a_line(it, a, b, crawls.home)
+          and capture.is_from_a_line(it, a, b, crawls.places)
           and capture.names_all(
             it.embeds,
             it.entry.embeds,
-            address.base_of(it.entry.address, crawls.home),
-            crawls.home,
+            crawls.places.base_of(it.entry.address),
+            crawls.places,
             listed,
           )
       }
     }
   }
 
-  crawls = capture.collect(a, b)
+  crawls = capture.collect(a, b, given: given)
   made = plan.make(site.survey(crawls, verdicts), choices, limit, era)
   if made.outcomes.get(at) is some(:kept(it)) {
     prove it.address == at and any line in crawls.captures { site.is_same_copy(it, line) }
@@ -202,16 +204,17 @@ pub proof fn kept_copies_are_as_listed(
 pub proof fn nothing_is_lost(
   a: Inventory,
   b: Inventory,
+  given: Places,
   verdicts: Verdicts,
   choices: Choices,
   limit: Limit,
   era: Era,
 ) {
-  claim if capture.collect(a, b) returns crawls {
+  claim if capture.collect(a, b, given: given) returns crawls {
     if site.survey(crawls, verdicts) returns files {
       if plan.make(files, choices, limit, era) returns made {
-        is_listed_once(a, crawls.home, made)
-          and is_listed_once(b, crawls.home, made)
+        is_listed_once(a, crawls.places, made)
+          and is_listed_once(b, crawls.places, made)
           and every it in crawls.captures {
             every embed in it.embeds { plan.times_listed(embed, made) == 1 }
           }
@@ -224,13 +227,14 @@ pub proof fn nothing_is_lost(
 pub proof fn no_embed_is_lost(
   a: Inventory,
   b: Inventory,
+  given: Places,
   verdicts: Verdicts,
   choices: Choices,
   limit: Limit,
   era: Era,
 ) {
-  claim if capture.collect(a, b) returns crawls
-      and capture.listed_in(a, b, crawls.home) returns listed {
+  claim if capture.collect(a, b, given: given) returns crawls
+      and capture.listed_in(a, b, crawls.places) returns listed {
     if site.survey(crawls, verdicts) returns files {
       if plan.make(files, choices, limit, era) returns made {
         lists_embeds_once(a, crawls, listed, made) and lists_embeds_once(b, crawls, listed, made)
@@ -249,11 +253,11 @@ pub proof fn rows_follow_the_plan(
 ) {
   claim if site.survey(crawls, verdicts) returns files {
     if plan.make(files, choices, limit, era) returns made {
-      if report.merged_rows(made, crawls.home) returns rows {
+      if report.merged_rows(made, crawls.places.host) returns rows {
         rows.size == made.kept.size and every i, at in made.kept {
           made.outcomes.get(at) is some(:kept(it))
             and it.address == at
-            and report.is_row_for(rows[i], it, made, crawls.home)
+            and report.is_row_for(rows[i], it, made, crawls.places.host)
         }
       }
     }
@@ -272,25 +276,21 @@ spec fn lists_embeds_once(
         and capture.names_all(
           it.embeds,
           entry.embeds,
-          address.base_of(entry.address, crawls.home),
-          crawls.home,
+          crawls.places.base_of(entry.address),
+          crawls.places,
           listed,
         )
         and every embed in it.embeds { plan.times_listed(embed, made) == 1 }
     }
   })
-    and capture.has_unread_embeds(crawls.unread, inventory.problems, crawls.home, listed)
+    and capture.has_unread_embeds(crawls.unread, inventory.problems, crawls.places, listed)
     and every named in crawls.unread { plan.times_listed(named, made) == 1 }
 }
 
-spec fn is_listed_once(inventory: Inventory, home: Str, made: Plan) -> Bool {
-  (every entry in inventory.entries {
-    plan.times_listed(address.spell(entry.address, home), made) == 1
-  })
+spec fn is_listed_once(inventory: Inventory, places: Places, made: Plan) -> Bool {
+  (every entry in inventory.entries { plan.times_listed(places.spell(entry.address), made) == 1 })
     and every problem in inventory.problems {
-      if problem.address is some(written) {
-        plan.times_listed(address.spell(written, home), made) == 1
-      }
+      if problem.address is some(written) { plan.times_listed(places.spell(written), made) == 1 }
     }
 }
 

@@ -1,7 +1,7 @@
 // The proofs begin once the text has been read. These check the same rules from what's pasted.
 
-fn plan_of(a: Str, b: Str, limit: Limit = 720h) -> Plan {
-  crawls = capture.collect(inventory.read(a), inventory.read(b))
+fn plan_of(a: Str, b: Str, limit: Limit = 720h, given: Places = Places {}) -> Plan {
+  crawls = capture.collect(inventory.read(a), inventory.read(b), given: given)
   plan.make(site.survey(crawls, Verdicts {}), Choices(), limit, :later)
 }
 
@@ -165,4 +165,30 @@ test "a damaged line isn't taken for headings because of its title" {
     """
   made = plan_of(a, good_page)
   expect made.kept == ["/a.html", "/c.html"] and made.holes == ["/b.html"]
+}
+
+const at_home = places.of("old.example/ann")
+
+test "the home names the site, and a listing of a folder starts from it" {
+  b = """
+    /ann/img/bg.gif,2005-03-01,90,bb
+    http://ads.example/x.gif,2005-03-01,90,xx
+    http://ads.example/y.gif,2005-03-01,90,yy
+    """
+  made = plan_of("photos/a.html,2004-03-01,900,aa,img/bg.gif /pics/dot.gif", b, given: at_home)
+  expect made.kept
+    == ["//ads.example/x.gif", "//ads.example/y.gif", "/ann/img/bg.gif", "/ann/photos/a.html"]
+  expect marks_at(made, "/ann/photos/a.html") == "mixed; incomplete"
+  expect made.holes == ["/pics/dot.gif"]
+}
+
+test "so do the embeds of a line that has no address" {
+  expect plan_of(",2004-03-01,10,ff,a.gif /b.gif", "", given: at_home).holes
+    == ["/ann/a.gif", "/b.gif"]
+}
+
+test "the front page is in the home's folder, and not at the top of its host" {
+  parked =
+    ["/", "/ann", "/ann/", "/ann/default.asp", "/ann/b.html"].map(at => "{at},2006-03-01,90,ff")
+  expect plan_of(parked.join("\n"), "", given: at_home).kept == ["/ann/", "/ann/default.asp"]
 }

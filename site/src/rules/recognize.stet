@@ -20,8 +20,9 @@ type Sightings {
   error_at: Text? = none,
 }
 
-// Returns the same captures, each with its health, and the reach of a verdict on it.
-pub fn judge(captures: [Capture], verdicts: Verdicts) -> List<Capture> {
+// Returns the same captures, each with its health, and the reach of a verdict on it. `home` is the
+// folder that has the front page.
+pub fn judge(captures: [Capture], home: Str, verdicts: Verdicts) -> List<Capture> {
   claim result.size == captures.size
   claim every i in 0..captures.size {
     result[i] == Capture { ..captures[i], health: result[i].health, reach: result[i].reach }
@@ -46,18 +47,20 @@ pub fn judge(captures: [Capture], verdicts: Verdicts) -> List<Capture> {
     }
   }
 
-  claim if by_evidence(captures) returns found {
+  claim if by_evidence(captures, home) returns found {
     (every i in 0..captures.size {
       result[i].health == overruled(found[i], verdicts.on(result[i].subject()))
-    }) and sets_front_pages_apart(captures, found, result.map(it => it.reach))
+    }) and sets_front_pages_apart(captures, home, found, result.map(it => it.reach))
   }
 
-  claim if by_evidence(captures) returns found {
-    every i, it in captures { result[i].reach == reach_of(it, captures, found, verdicts) }
+  claim if by_evidence(captures, home) returns found {
+    every i, it in captures {
+      result[i].reach == reach_of(it, captures, home, found, verdicts)
+    }
   }
 
-  found = by_evidence(captures)
-  reaches = reaches_of(captures, found, verdicts)
+  found = by_evidence(captures, home)
+  reaches = reaches_of(captures, home, found, verdicts)
   List.filled_by(captures.size, i => {
     it = captures[i]
     reach = reaches[i]
@@ -77,17 +80,24 @@ fn overruled(found: Health, verdict: Verdict?) -> Health {
 pub spec fn reach_of(
   it: Capture,
   captures: [Capture],
+  home: Str,
   found: [Health],
   verdicts: Verdicts,
 ) -> Reach {
   is_apart =
-    is_suspect_at_front(it.content, captures, found) or verdicts.at_front_page.has(it.content)
-  if is_apart { reach_if_apart(it.address, it.content, captures, found) } else { :everywhere }
+    is_suspect_at_front(it.content, captures, home, found) or verdicts.at_front_page.has(it.content)
+  if is_apart {
+    reach_if_apart(it.address, it.content, captures, home, found)
+  } else {
+    :everywhere
+  }
 }
 
-spec fn is_suspect_at_front(content: Str, captures: [Capture], found: [Health]) -> Bool {
+spec fn is_suspect_at_front(content: Str, captures: [Capture], home: Str, found: [Health]) -> Bool {
   any i, it in captures {
-    it.content == content and kind.is_front_page(it.address) and found.get(i) is some(:suspect(_))
+    it.content == content
+      and kind.is_front_page(it.address, home)
+      and found.get(i) is some(:suspect(_))
   }
 }
 
@@ -95,9 +105,10 @@ pub spec fn reach_if_apart(
   address: Str,
   content: Str,
   captures: [Capture],
+  home: Str,
   found: [Health],
 ) -> Reach {
-  is_front_page = kind.is_front_page(address) and any i, it in captures {
+  is_front_page = kind.is_front_page(address, home) and any i, it in captures {
     it.address == address and it.content == content and found.get(i) is not some(:error(_))
   }
 
@@ -105,9 +116,14 @@ pub spec fn reach_if_apart(
 }
 
 // Only a front page has that reach. A suspect one always does, and no other copy's reach covers it.
-spec fn sets_front_pages_apart(captures: [Capture], found: [Health], reaches: [Reach]) -> Bool {
+spec fn sets_front_pages_apart(
+  captures: [Capture],
+  home: Str,
+  found: [Health],
+  reaches: [Reach],
+) -> Bool {
   every i, it in captures {
-    if not kind.is_front_page(it.address) {
+    if not kind.is_front_page(it.address, home) {
       reaches[i] != :front_page
     } else if found[i] is :suspect(_) {
       reaches[i] == :front_page and every j, other in captures {
@@ -173,7 +189,7 @@ pub spec fn has_no_sign(it: Capture, captures: [Capture]) -> Bool {
 }
 
 // Each capture's health before any verdict.
-pub fn by_evidence(captures: [Capture]) -> List<Health> {
+pub fn by_evidence(captures: [Capture], home: Str) -> List<Health> {
   claim result.size == captures.size
   claim every i, it in captures {
     if has_no_sign(it, captures) { result[i] == :good }
@@ -188,7 +204,7 @@ pub fn by_evidence(captures: [Capture]) -> List<Health> {
   }
 
   sightings = sightings_of(captures)
-  found = captures.map(it => at_least_suspect(it, by_signs(it, sightings[it.content])))
+  found = captures.map(it => at_least_suspect(it, by_signs(it, home, sightings[it.content])))
   largest = largest_good_copies(captures, found)
   List.filled_by(captures.size, i => {
     it = captures[i]
@@ -198,33 +214,33 @@ pub fn by_evidence(captures: [Capture]) -> List<Health> {
 
 // A suspect front page is judged apart from its content's other copies. If their verdicts differ,
 // it stays apart however the inventories are edited.
-fn reaches_of(captures: [Capture], found: [Health], verdicts: Verdicts) -> List<Reach> {
+fn reaches_of(captures: [Capture], home: Str, found: [Health], verdicts: Verdicts) -> List<Reach> {
   require found.size == captures.size
-  claim result.size == captures.size and sets_front_pages_apart(captures, found, result)
-  claim every i, it in captures { result[i] == reach_of(it, captures, found, verdicts) }
+  claim result.size == captures.size and sets_front_pages_apart(captures, home, found, result)
+  claim every i, it in captures { result[i] == reach_of(it, captures, home, found, verdicts) }
 
   var front_pages = Set<(Text, Text)>(), suspects = Set<Text>()
   for i, it in captures {
-    invariant every page in front_pages { kind.is_front_page(page.0) }
+    invariant every page in front_pages { kind.is_front_page(page.0, home) }
     invariant every page in front_pages {
-      reach_if_apart(page.0, page.1, captures, found) == :front_page
+      reach_if_apart(page.0, page.1, captures, home, found) == :front_page
     }
 
-    invariant every content in suspects { is_suspect_at_front(content, captures, found) }
+    invariant every content in suspects { is_suspect_at_front(content, captures, home, found) }
     invariant every j, seen in captures[..i] {
-      if found[j] is not :error(_) and kind.is_front_page(seen.address) {
+      if found[j] is not :error(_) and kind.is_front_page(seen.address, home) {
         front_pages.has((seen.address, seen.content))
       }
     }
 
     invariant every j, seen in captures[..i] {
-      if found[j] is :suspect(_) and kind.is_front_page(seen.address) {
+      if found[j] is :suspect(_) and kind.is_front_page(seen.address, home) {
         front_pages.has((seen.address, seen.content)) and suspects.has(seen.content)
       }
     }
 
     // An /index.html that the server refused is just one more missing address.
-    if found[i].is_error() or not kind.is_front_page(it.address) { continue }
+    if found[i].is_error() or not kind.is_front_page(it.address, home) { continue }
     front_pages.add((it.address, it.content))
     if found[i] is :suspect(_) { suspects.add(it.content) }
   }
@@ -266,7 +282,7 @@ spec fn is_only_at(address: Str, seen: Sightings) -> Bool {
     and (seen.places.size == 0 or (seen.places.size == 1 and seen.places.has(kind.place(address))))
 }
 
-fn by_signs(it: Capture, seen: Sightings) -> Health {
+fn by_signs(it: Capture, home: Str, seen: Sightings) -> Health {
   own = by_own_line(it)
   if own.is_error() { return own }
 
@@ -274,7 +290,7 @@ fn by_signs(it: Capture, seen: Sightings) -> Health {
   if it.entry.size == 0 { return :suspect(:empty) }
   match by_company(seen) {
     // Some servers answer every missing address with the front page, which is still real at home.
-    :error(sign) if kind.is_front_page(it.address) => :suspect(sign)
+    :error(sign) if kind.is_front_page(it.address, home) => :suspect(sign)
     :good => own
     shared => shared
   }

@@ -5,7 +5,7 @@ import ./inventory
 fn judged(rows: [Str], verdicts: Verdicts) -> List<Capture> {
   lines = rows.map(row => "2004-03-01,{row}").join("\n")
   read = inventory.read("time,address,size,fingerprint,status,title,type,marks\n{lines}")
-  judge(capture.collect(read, inventory.Inventory {}).captures, verdicts)
+  judge(capture.collect(read, inventory.Inventory {}).captures, "/", verdicts)
 }
 
 fn healths(rows: [Str], verdicts: Verdicts = Verdicts {}) -> List<Health> {

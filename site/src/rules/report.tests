@@ -4,7 +4,7 @@ import ./verdicts { Verdicts }
 
 fn merged(a: Str, b: Str) -> Text {
   crawls = capture.collect(inventory.read(a), inventory.read(b))
-  merged_csv(plan.make(site.survey(crawls, Verdicts {}), Map(), 720h, :later), crawls.home)
+  merged_csv(plan.make(site.survey(crawls, Verdicts {}), Map(), 720h, :later), crawls.places.host)
 }
 
 test "a merged inventory reads back as a crawl, and no title runs as a formula" {

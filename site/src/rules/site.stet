@@ -29,11 +29,14 @@ pub fn survey(crawls: Crawls, verdicts: Verdicts) -> Files {
     }
   }
 
-  claim if recognize.judge(crawls.captures, verdicts) returns judged {
+  claim if recognize.judge(crawls.captures, crawls.places.home, verdicts) returns judged {
     (every it in judged { is_filed(it, result) }) and are_all_among(result, judged)
   }
 
-  gather(Crawls { ..crawls, captures: recognize.judge(crawls.captures, verdicts) })
+  gather(Crawls {
+    ..crawls,
+    captures: recognize.judge(crawls.captures, crawls.places.home, verdicts),
+  })
 }
 
 pub fn gather(crawls: Crawls) -> Files {

@@ -130,7 +130,7 @@ test "a reference that begins at its page leads where a browser would go" (
     inventory.read("{page},2004-03-01,10,ff,{written.join(" ")}"),
     inventory.read(listed.map(it => "{it},2004-03-01,10,ee").join("\n")),
   )
-  expect crawls.captures[0].embeds == meant.map(it => address.spell(it, crawls.home))
+  expect crawls.captures[0].embeds == meant.map(it => address.spell(it, crawls.places.host))
 }
 
 // How a line writes the address /docs/, and whether that begins with a slash or a scheme.

@@ -24,6 +24,7 @@ fn press(decided: Decisions, subject: Subject, verdict: Verdict?, files: Files) 
 // Taking it back leaves those copies to the evidence.
 pub proof fn verdicts_take_effect(
   captures: [Capture],
+  home: Str,
   decided: Decisions,
   files: Files,
   verdict: Verdict?,
@@ -31,10 +32,10 @@ pub proof fn verdicts_take_effect(
   i: Size,
 ) {
   require target < captures.size and i < captures.size
-  claim if recognize.by_evidence(captures) returns found
-      and recognize.judge(captures, decided.verdicts.value) returns before {
+  claim if recognize.by_evidence(captures, home) returns found
+      and recognize.judge(captures, home, decided.verdicts.value) returns before {
     if press(decided, before[target].subject(), verdict, files) returns changed {
-      if recognize.judge(captures, changed.verdicts.value) returns after {
+      if recognize.judge(captures, home, changed.verdicts.value) returns after {
         after[i].health == match verdict {
           _ if before[i].subject() != before[target].subject() => before[i].health
           some(:real) => Health.good
@@ -50,6 +51,7 @@ pub proof fn verdicts_take_effect(
 // another file doesn't change how that front page is.
 pub proof fn front_page_is_judged_apart(
   captures: [Capture],
+  home: Str,
   decided: Decisions,
   files: Files,
   verdict: Verdict?,
@@ -57,15 +59,15 @@ pub proof fn front_page_is_judged_apart(
   other: Size,
   is_on_front: Bool,
 ) {
-  require front < captures.size and kind.is_front_page(captures[front].address)
-  require other < captures.size and not kind.is_front_page(captures[other].address)
+  require front < captures.size and kind.is_front_page(captures[front].address, home)
+  require other < captures.size and not kind.is_front_page(captures[other].address, home)
 
   spec target = if is_on_front { front } else { other }
   spec bystander = if is_on_front { other } else { front }
-  claim if recognize.by_evidence(captures) returns found and found[front] is :suspect(_) {
-    if recognize.judge(captures, decided.verdicts.value) returns before {
+  claim if recognize.by_evidence(captures, home) returns found and found[front] is :suspect(_) {
+    if recognize.judge(captures, home, decided.verdicts.value) returns before {
       if press(decided, before[target].subject(), verdict, files) returns changed {
-        if recognize.judge(captures, changed.verdicts.value) returns after {
+        if recognize.judge(captures, home, changed.verdicts.value) returns after {
           after[bystander].health == before[bystander].health
         }
       }
@@ -140,10 +142,10 @@ proof fn verdicts_reach_the_files(
 
   files = site.survey(crawls, decided.verdicts.value)
   if site.is_filed(on, files) {
-    judged = recognize.judge(crawls.captures, decided.verdicts.value)
+    judged = recognize.judge(crawls.captures, crawls.places.home, decided.verdicts.value)
     prove judged.has(on)
     verdicts = press(decided, on.subject(), verdict, files).verdicts.value
-    again = recognize.judge(crawls.captures, verdicts)
+    again = recognize.judge(crawls.captures, crawls.places.home, verdicts)
     prove any it in again { it.address == on.address and it.content == on.content }
     prove every it in again {
       if it.address == on.address and it.content == on.content {

@@ -14,7 +14,11 @@ pub view Overview() {
   <section class="overview panel">
     <div class="top">
       <h1>
-        if workspace.crawls.home.is_empty() { "Your site" } else { {workspace.crawls.home} }
+        if workspace.crawls.places.host.is_empty() {
+          "Your site"
+        } else {
+          {workspace.crawls.places.host}
+        }
       </h1>
       <Figures/>
     </div>

@@ -19,11 +19,16 @@ pub view Result() {
     <div class="row">
       <button
         class="primary"
-        on.click={download("merged.csv", report.merged_csv(workspace.plan, workspace.crawls.home))}
+        on.click={download(
+          "merged.csv",
+          report.merged_csv(workspace.plan, workspace.crawls.places.host),
+        )}
       >
         <Icon name={icons.download}/>"Download the merged inventory"
       </button>
-      <button on.click={download("holes.csv", report.holes_csv(@holes, workspace.crawls.home))}>
+      <button
+        on.click={download("holes.csv", report.holes_csv(@holes, workspace.crawls.places.host))}
+      >
         <Icon name={icons.download}/>"Download the list of holes"
       </button>
       if @doubts > 0 {
@@ -59,7 +64,7 @@ fn hole_row(hole: Hole) -> HoleRow {
     reason: hole.reason,
     pages: hole.needed_by.size,
     needed_by: hole.needed_by,
-    wayback: report.wayback_url(hole, workspace.crawls.home),
+    wayback: report.wayback_url(hole, workspace.crawls.places.host),
   }
 }
 
