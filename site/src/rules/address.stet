@@ -51,6 +51,13 @@ pub fn resolve(reference: Str, base: Str, home: Str) -> Text {
   if host == no_host or host == home { "{path}{query}" } else { "//{host}{path}{query}" }
 }
 
+// The address that's at `path` below a folder. At the top of a host, two slashes in a row are
+// spelled another way than further down.
+pub fn under(folder: Str, path: Str, home: Str) -> Text {
+  has_two_slashes = path.starts_with("/") or path.contains("//")
+  if has_two_slashes { resolve("./{path}", folder, home) } else { "{folder}{path}" }
+}
+
 // Guesses the site's own host from each inventory's addresses, or gives "" if there's no telling.
 pub fn guess_home(inventories: [List<Text>]) -> Text {
   var counts = Map<Text, Int>()
@@ -77,7 +84,15 @@ pub fn full_url(address: Str, home: Str) -> Text? {
   if address.starts_with("/") and not home.is_empty() { "http://{home}{address}" } else { none }
 }
 
-// "//club.org/a.html" is "/a.html" if that's the site's own host.
+// "/a.html" is "//club.org/a.html" if that's the site's own host.
+pub fn with_host(address: Str, home: Str) -> Text {
+  if address.starts_with("/") and not address.starts_with("//") {
+    "//{home}{address}"
+  } else {
+    address
+  }
+}
+
 pub fn without_host(address: Str, home: Str) -> Text {
   if address.strip_prefix("//{home}/") is some(path) { "/{path}" } else { address }
 }

@@ -12,10 +12,12 @@ pub table Side | letter: Str {
   b            | "B"
 }
 
-// One copy of one file. `content` is its fingerprint, spelled so that two can be compared.
+// One copy of one file. It was captured at `origin`, which stands for `address`. `content` is its
+// fingerprint, spelled so that two can be compared.
 pub data Capture {
   side: Side,
   entry: Entry,
+  origin: Text,
   address: Text,
   content: Text,
   embeds: List<Text>,
@@ -65,7 +67,7 @@ pub fn collect(a: Inventory, b: Inventory, given: Places = Places {}) -> Crawls 
     + b.entries.map(entry => capture_of(entry, :b, places, embeds))
   prove every it in captures { has_pieces_from(it, embeds) }
   prove every it in captures {
-    it.address == places.spell(it.entry.address) and it.content == content_of(it.entry)
+    it.address == places.address_of(it.entry.address) and it.content == content_of(it.entry)
   }
 
   prove every it in captures { has_embeds_of(it.entry, embeds, places, listed) }
@@ -79,23 +81,28 @@ pub fn collect(a: Inventory, b: Inventory, given: Places = Places {}) -> Crawls 
 }
 
 pub fn listed_in(a: Inventory, b: Inventory, places: Places) -> Listed {
-  Listed((a.entries + b.entries).map(entry => places.spell(entry.address)))
+  Listed(
+    (a.entries + b.entries).map(entry => places.address_of(entry.address)),
+    mirrors: places.mirrors.map(mirror => address.without_host(mirror, places.host)),
+  )
 }
 
 spec fn is_covered(inventory: Inventory, side: Side, crawls: Crawls) -> Bool {
   (every entry in inventory.entries {
     any it in crawls.captures {
-      it.side == side and it.entry == entry and it.address == crawls.places.spell(entry.address)
+      it.side == side
+        and it.entry == entry
+        and it.address == crawls.places.address_of(entry.address)
     }
   })
     and (every problem in inventory.problems {
-      if problem.address is some(written) { crawls.unread.has(crawls.places.spell(written)) }
+      if problem.address is some(written) { crawls.unread.has(crawls.places.address_of(written)) }
     })
 }
 
 pub spec fn is_from_a_line(it: Capture, a: Inventory, b: Inventory, places: Places) -> Bool {
   (if it.side == :a { a.entries.has(it.entry) } else { b.entries.has(it.entry) })
-    and it.address == places.spell(it.entry.address)
+    and it.address == places.address_of(it.entry.address)
     and it.content == content_of(it.entry)
 }
 
@@ -158,16 +165,17 @@ fn capture_of(
   embeds: Map<Version, Set<Text>>,
 ) -> Capture {
   claim result.side == side and result.entry == entry
-  claim result.address == places.spell(entry.address) and result.content == content_of(entry)
+  claim result.address == places.address_of(entry.address) and result.content == content_of(entry)
   claim has_pieces_from(result, embeds)
 
-  (spelled, content) = (places.spell(entry.address), content_of(entry))
+  origin = places.spell(entry.address)
+  (moved, content) = (places.moved(origin), content_of(entry))
   var pieces = List<Text>()
-  if embeds.get((spelled, content)) is some(named) {
+  if embeds.get((moved, content)) is some(named) {
     for piece in named { pieces.push(piece) }
   }
 
-  Capture { side, entry, address: spelled, content, embeds: pieces }
+  Capture { side, entry, origin, address: moved, content, embeds: pieces }
 }
 
 spec fn has_pieces_from(it: Capture, embeds: Map<Version, Set<Text>>) -> Bool {
@@ -185,7 +193,7 @@ fn embeds_by_version(entries: [Entry], places: Places, listed: Listed) -> Map<Ve
     invariant every done in entries[..at] { has_embeds_of(done, embeds, places, listed) }
 
     base = places.base_of(entry.address)
-    edit named = embeds.get_or_insert((base.address, content_of(entry)), Set())
+    edit named = embeds.get_or_insert((places.moved(base.address), content_of(entry)), Set())
     add_all(edit named, locate_all(entry.embeds, base, places, listed))
   }
 
@@ -206,7 +214,7 @@ spec fn has_embeds_of(
   listed: Listed,
 ) -> Bool {
   base = places.base_of(entry.address)
-  embeds.get((base.address, content_of(entry))) is some(named)
+  embeds.get((places.moved(base.address), content_of(entry))) is some(named)
     and locate_all(entry.embeds, base, places, listed) returns _
     and every piece in locate_all(entry.embeds, base, places, listed) { named.has(piece) }
 }
@@ -217,7 +225,7 @@ proof fn embeds_reach_their_capture(
   places: Places,
   listed: Listed,
 ) {
-  require it.address == places.spell(it.entry.address) and it.content == content_of(it.entry)
+  require it.address == places.address_of(it.entry.address) and it.content == content_of(it.entry)
   require has_embeds_of(it.entry, embeds, places, listed) and has_pieces_from(it, embeds)
   claim names_all(it.embeds, it.entry.embeds, places.base_of(it.entry.address), places, listed)
 
@@ -264,8 +272,14 @@ fn as_written(words: [Word]) -> Text {
 }
 
 fn may_go_on(start: Str, base: Base, places: Places, listed: Listed) -> Bool {
-  listed.goes_on_from(address.resolve(start, base.address, places.host))
-    or listed.goes_on_from(places.spell(start))
+  is_an_opening(address.resolve(start, base.address, places.host), places, listed)
+    or is_an_opening(places.spell(start), places, listed)
+}
+
+// The start of a name may move though the whole doesn't, as in "index.html old.gif".
+fn is_an_opening(start: Str, places: Places, listed: Listed) -> Bool {
+  moved = places.moved(start)
+  listed.goes_on_from(moved) or (moved != start and listed.goes_on_from(places.at_home(start)))
 }
 
 fn locate_joined(
@@ -292,30 +306,39 @@ fn is_one_name(words: [Word], base: Base, places: Places) -> Bool {
     and places.spell(wide).size == places.spell(narrow).size + gaps
 }
 
-// A reference is read as a browser would read it. If that finds nothing, it may be written as the
-// inventory's addresses are: from its host, or in a listing of a folder, from the top of the site.
-// But none of those begins with "..".
+// A reference is read as a browser would read it, and then moved. If that finds nothing, it may be
+// written as the inventory's addresses are: from its host, or in a listing of a folder, from the
+// top of the site. But none of those begins with "..".
 fn locate(reference: Str, base: Base, places: Places, listed: Listed) -> Text {
-  spec in_browser = address.resolve(reference, base.address, places.host)
-  claim result == in_browser or (not listed.has(in_browser) and result == places.spell(reference))
+  spec in_browser = places.moved(address.resolve(reference, base.address, places.host))
+  claim result == in_browser
+    or (not listed.has(in_browser) and result == places.address_of(reference))
   claim if base.is_rooted and not address.has_bare_host(reference, places.host) {
     result == in_browser
   }
 
-  followed = address.resolve(reference, base.address, places.host)
+  followed = places.moved(address.resolve(reference, base.address, places.host))
   if listed.has(followed) or reference.starts_with("..") { return followed }
   if base.is_rooted and not address.has_bare_host(reference, places.host) { return followed }
-  as_address = places.spell(reference)
-  host = places.host
-  names_home =
-    not host.is_empty() and reference.contains("{host}/") and not as_address.starts_with("//")
-  if listed.has(as_address) or names_home { as_address } else { followed }
+  spelled = places.spell(reference)
+  as_address = places.moved(spelled)
+  if listed.has(as_address) or names_the_site(reference, spelled, places) {
+    as_address
+  } else {
+    followed
+  }
+}
+
+// It names the home's host or a mirror's, so that's no folder, even if the file is missing.
+fn names_the_site(reference: Str, spelled: Str, places: Places) -> Bool {
+  if spelled.strip_prefix("//") is some(rest) { return places.has_mirror_on(rest.cut('/').0) }
+  not places.host.is_empty() and reference.contains("{places.host}/")
 }
 
 // On a line that has no address, references are followed from the top of the site.
 fn unread_addresses(problems: [Problem], places: Places, listed: Listed) -> List<Text> {
   claim every problem in problems {
-    if problem.address is some(written) { result.has(places.spell(written)) }
+    if problem.address is some(written) { result.has(places.address_of(written)) }
   }
 
   claim has_unread_embeds(result, problems, places, listed)
@@ -324,7 +347,7 @@ fn unread_addresses(problems: [Problem], places: Places, listed: Listed) -> List
   for problem in problems {
     base = places.base_of(problem.address else places.home)
     addresses.extend(locate_all(problem.embeds, base, places, listed))
-    if problem.address is not none { addresses.push(base.address) }
+    if problem.address is not none { addresses.push(places.moved(base.address)) }
   }
 
   addresses

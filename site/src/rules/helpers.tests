@@ -15,7 +15,7 @@ pub fn copy_on(
   time = Moment.checked_from_ms(day * 86_400_000) else panic("that's a day")
   content = "{address}@{day}"
   entry = Entry { line: 1, address, time, size: 100, fingerprint: content }
-  Capture { side, entry, address, content, embeds, health }
+  Capture { side, entry, origin: address, address, content, embeds, health }
 }
 
 pub fn day_of(it: Capture) -> Int { it.entry.time.ms() / 86_400_000 }

@@ -4,10 +4,13 @@ import url
 // `openings` has each address up to each of its separators, such as "/my" for "/my%20photo.jpg".
 pub type Listed { addresses: Set<Text>, openings: Set<Text> }
 
-pub fn Listed.new(addresses: [Text]) -> Listed {
+// A name may begin with one of the `mirrors`, though no listed address does once it's moved.
+pub fn Listed.new(addresses: [Text], mirrors: [Text] = []) -> Listed {
   Listed {
     addresses: Set.of(addresses),
-    openings: Set.of(addresses.flat_map(it => openings_of(it))),
+    openings: Set.of(
+      addresses.flat_map(it => openings_of(it)) + mirrors.flat_map(it => openings_of(it))
+    ),
   }
 }
 

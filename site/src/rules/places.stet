@@ -10,15 +10,25 @@ pub data Line { written: Text, reading: Reading }
 
 // Addresses leave out `host`, which is "" if it has no name or isn't on the web. `home` is spelled
 // as they are, and the mirrors keep their hosts.
-pub data Places { host: Text = "", home: Text = "/", mirrors: List<Text> = [] }
+pub data Places {
+  host: Text = "",
+  home: Text = "/",
+  mirrors: List<Text> = [],
+  moves_index_pages: Bool = false,
+}
 
 // The first place is the home, and the rest are mirrors.
-pub fn of(text: Str) -> Places {
+pub fn of(text: Str, moves_index_pages: Bool = false) -> Places {
   places =
     read(text).filter_map(line => if line.reading is :place(place) { Text(place) } else { none })
-  first = places.first() else return Places {}
+  first = places.first() else return Places { moves_index_pages }
   host = first.strip_prefix("//")?.cut('/').0 else ""
-  Places { host, home: addresses.without_host(first, host), mirrors: places[1..] }
+  Places {
+    host,
+    home: addresses.without_host(first, host),
+    mirrors: places[1..],
+    moves_index_pages,
+  }
 }
 
 // With no home, the site's name is guessed from each inventory's addresses.
@@ -27,8 +37,44 @@ pub fn Places.or_guess(self, inventories: [List<Text>]) -> Places {
   if has_home { self } else { Places { ..self, host: addresses.guess_home(inventories) } }
 }
 
-// Where a line with this address was captured.
-pub fn Places.spell(self, written: Str) -> Text { addresses.spell(written, @host, top: @home) }
+// Where a line with this address was captured. A mirror's bare name isn't taken for a file's.
+pub fn Places.spell(self, written: Str) -> Text {
+  if @has_mirror_on(written) { return addresses.spell("//{written}", @host) }
+  addresses.spell(written, @host, top: @home)
+}
+
+pub fn Places.has_mirror_on(self, host: Str) -> Bool {
+  @mirrors.any(mirror => mirror.starts_with("//{host.lower_ascii()}/"))
+}
+
+// The address that a line stands for.
+pub fn Places.address_of(self, written: Str) -> Text { @moved(@spell(written)) }
+
+// This is the only way in which two addresses become one.
+pub fn Places.moved(self, address: Str) -> Text {
+  at_home = @at_home(address)
+  if @moves_index_pages { without_index_page(at_home) } else { at_home }
+}
+
+pub fn Places.at_home(self, address: Str) -> Text {
+  for mirror in @mirrors {
+    if @path_under(mirror, address) is some(path) { return addresses.under(@home, path, @host) }
+  }
+
+  address
+}
+
+// What follows the place in an address that lies under it.
+pub fn Places.path_under(self, place: Str, address: Str) -> Text? {
+  in_full = addresses.with_host(address, @host)
+  Text(try in_full.strip_prefix(addresses.with_host(place, @host)))
+}
+
+pub fn without_index_page(address: Str) -> Text {
+  path = addresses.without_query(address)
+  folder = path.strip_suffix("/index.html") else return address
+  "{folder}/{address[path.size..]}"
+}
 
 pub fn Places.base_of(self, written: Str) -> Base {
   claim result.address == @spell(written)

@@ -52,3 +52,54 @@ test "any place ends with a slash, and has no query" (text: Text) {
     }
   }
 }
+
+test "an address moves to the spelling that it would have at home" {
+  (home, mirror) = each(
+    ("http://old.example/ann/", "http://mirror.example/sites/ann/"),
+    ("http://old.example/", "http://mirror.example/sites/ann/"),
+    ("http://old.example/ann/", "http://mirror.example/"),
+    ("http://old.example/ann/", "http://old.example/bob/"),
+    ("http://old.example/", "ftp://mirror.example/ann/"),
+    ("ftp://old.example/ann/", "http://mirror.example/ann/"),
+  )
+  given = of("{home}\n{mirror}")
+  for path in ["", "?a=//b", "d/a b.gif", "d//a.gif", "web/2004/http://club.org/a.gif"] {
+    expect given.address_of("{mirror}{path}") == given.spell("{home}{path}")
+  }
+}
+
+test "moving goes by whole folders" {
+  folder = each("http://mirror.example/ann", "http://old.example/bob", "ftp://old.example/ann")
+  given = of("old.example/ann\n{folder}")
+  for outside in [folder, "{folder}a/", "{folder}?a/", "http://cdn.net/ann/", "/x?{folder}/"] {
+    expect given.address_of(outside) == given.spell(outside)
+  }
+}
+
+expect of("old.example\nnew.example/ann").address_of("new.example/ann//cdn.net/a") == "/cdn.net/a"
+expect of("old.example/ann\nclub.co.uk").address_of("Club.co.uk") == "/ann/"
+
+test "the switch moves a file that's named just index.html, on any host" {
+  (on, off) = (of("", moves_index_pages: true), of(""))
+  for folder in ["/", "/d/", "//cdn.net/", "file:///C:/site/"] {
+    for query in ["", "?a=1", "?a=/index.html"] {
+      address = "{folder}index.html{query}"
+      expect on.moved(address) == "{folder}{query}" and off.moved(address) == address
+    }
+
+    for name in [
+      "Index.html", "index.htm", "myindex.html", "index.html/", "index.html;a=1", "a?/index.html",
+    ] {
+      expect on.moved("{folder}{name}") == "{folder}{name}"
+    }
+  }
+}
+
+// Otherwise a download wouldn't paste back, and a choice that's set aside could still take effect.
+test "an address that has moved doesn't move again" (text: Text, moves_index_pages: Bool) {
+  given = of("old.example/ann\nold.example/bob\nnew.example", moves_index_pages: moves_index_pages)
+  for start in ["/ann/", "/bob/", "/bob/index.html", "new.example/bob/", "new.example//"] {
+    address = given.address_of("{start}{text}")
+    expect given.moved(address) == address
+  }
+}

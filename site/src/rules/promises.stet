@@ -288,9 +288,13 @@ spec fn lists_embeds_once(
 }
 
 spec fn is_listed_once(inventory: Inventory, places: Places, made: Plan) -> Bool {
-  (every entry in inventory.entries { plan.times_listed(places.spell(entry.address), made) == 1 })
+  (every entry in inventory.entries {
+    plan.times_listed(places.address_of(entry.address), made) == 1
+  })
     and every problem in inventory.problems {
-      if problem.address is some(written) { plan.times_listed(places.spell(written), made) == 1 }
+      if problem.address is some(written) {
+        plan.times_listed(places.address_of(written), made) == 1
+      }
     }
 }
 

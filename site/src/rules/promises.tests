@@ -192,3 +192,37 @@ test "the front page is in the home's folder, and not at the top of its host" {
     ["/", "/ann", "/ann/", "/ann/default.asp", "/ann/b.html"].map(at => "{at},2006-03-01,90,ff")
   expect plan_of(parked.join("\n"), "", given: at_home).kept == ["/ann/", "/ann/default.asp"]
 }
+
+const mirrored = places.of("old.example/ann/\nmirror.example/sites/ann", moves_index_pages: true)
+
+test "a reference finds its file at any of the places, whatever is in its name" {
+  host = each("new.example", "old.example")
+  given = places.of("old.example/my ann\n{host}/her ann", moves_index_pages: true)
+  name = each("b.gif", "my old photo.jpg", "index.html old.gif", "index.html?a b")
+  start = each("", "/her ann/", "http://old.example/my ann/", "{host}/her ann/")
+  folder = each("", "http://{host}/her ann/")
+  made = plan_of(
+    "http://{host}/her ann/a.html,2004-03-01,10,aa,{start}{name}",
+    "{folder}{name},2006-03-01,10,bb",
+    given: given,
+  )
+  expect made.mixed_pages() == ["/my%20ann/a.html"] and made.holes.is_empty()
+}
+
+test "a mirror's host isn't taken for a folder, though the file there is missing" {
+  a = "/ann/a.html,2004-03-01,10,aa,mirror.example/sites/ann/b.gif mirror.example/c.gif"
+  expect plan_of(a, "", given: mirrored).holes == ["//mirror.example/c.gif", "/ann/b.gif"]
+}
+
+test "a mirror's error page doesn't displace the home's good copy, nor the other way round" {
+  (good, bad) = each(
+    ("/ann/d/", "mirror.example/sites/ann/d/index.html"),
+    ("mirror.example/sites/ann/d/", "d/index.html"),
+  )
+  made = plan_of(
+    "{good},2004-03-01,10,good",
+    "url,time,size,hash,status\n{bad},2006-03-01,10,bad,404",
+    given: mirrored,
+  )
+  expect kept_at(made, "/ann/d/") == "good" and made.holes.is_empty()
+}
