@@ -64,6 +64,12 @@ pub fn Places.at_home(self, address: Str) -> Text {
   address
 }
 
+// The same address under each mirror, if it's under the home.
+pub fn Places.at_mirrors(self, address: Str) -> List<Text> {
+  path = @path_under(@home, address) else return []
+  @mirrors.map(mirror => addresses.under(mirror, path, @host))
+}
+
 // What follows the place in an address that lies under it.
 pub fn Places.path_under(self, place: Str, address: Str) -> Text? {
   in_full = addresses.with_host(address, @host)

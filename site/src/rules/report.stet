@@ -3,6 +3,7 @@ import csv
 import time
 import ./address as addresses
 import ./capture { Capture }
+import ./places { Places }
 import ./plan { Plan }
 
 // `wanted_at` is when the first page that needs it was captured, which is the time to look for.
@@ -115,28 +116,37 @@ pub spec fn is_row_for(row: [Text], kept: Capture, plan: Plan, home: Str) -> Boo
     and row[7] == "{kept.entry.line}"
 }
 
-const hole_headings: List<Text> = ["address", "reason", "wanted_at", "needed_by"]
-
-pub fn holes_csv(all: [Hole], home: Str) -> Text {
-  claim if hole_rows(all, home) returns rows { is_sheet(result, hole_headings, rows) }
-
-  sheet_of(hole_headings, hole_rows(all, home))
+fn hole_headings(places: Places) -> Row {
+  headings: Row = ["address", "reason", "wanted_at", "needed_by"]
+  if places.mirrors.is_empty() { headings } else { headings + ["also_try"] }
 }
 
-fn hole_rows(all: [Hole], home: Str) -> List<Row> {
+pub fn holes_csv(all: [Hole], places: Places) -> Text {
+  claim if hole_rows(all, places) returns rows { is_sheet(result, hole_headings(places), rows) }
+
+  sheet_of(hole_headings(places), hole_rows(all, places))
+}
+
+fn hole_rows(all: [Hole], places: Places) -> List<Row> {
   claim result.size == all.size
-  claim every i, hole in all { result[i].first() == in_full(hole.address, home) }
+  claim every i, hole in all { result[i].first() == in_full(hole.address, places.host) }
+  claim every row in result { row.size == hole_headings(places).size }
 
-  all.map(hole => hole_row(hole, home))
+  all.map(hole => hole_row(hole, places))
 }
 
-fn hole_row(hole: Hole, home: Str) -> Row {
-  [
-    in_full(hole.address, home),
+fn hole_row(hole: Hole, places: Places) -> Row {
+  row: Row = [
+    in_full(hole.address, places.host),
     hole.reason,
     hole.wanted_at.map(moment => timestamp(moment)) else "",
-    hole.needed_by.map(page => in_full(page, home)).join(" "),
+    hole.needed_by.map(page => in_full(page, places.host)).join(" "),
   ]
+  if places.mirrors.is_empty() { row } else { row + [also_try(hole, places)] }
+}
+
+pub fn also_try(hole: Hole, places: Places) -> Text {
+  places.at_mirrors(hole.address).map(address => in_full(address, places.host)).join(" ")
 }
 
 fn sheet_of(headings: Row, rows: [Row]) -> Text {

@@ -2,10 +2,14 @@ import ./inventory
 import ./site
 import ./verdicts { Verdicts }
 
-fn merged(a: Str, b: Str) -> Text {
-  crawls = capture.collect(inventory.read(a), inventory.read(b))
-  merged_csv(plan.make(site.survey(crawls, Verdicts {}), Map(), 720h, :later), crawls.places.host)
+// The merged inventory and the list of holes.
+fn sheets(a: Str, b: Str, given: Places) -> (Text, Text) {
+  crawls = capture.collect(inventory.read(a), inventory.read(b), given: given)
+  made = plan.make(site.survey(crawls, Verdicts {}), Map(), 720h, :later)
+  (merged_csv(made, crawls.places.host), holes_csv(holes(made, _ => ""), crawls.places))
 }
+
+fn merged(a: Str, b: Str) -> Text { sheets(a, b, Places {}).0 }
 
 test "a merged inventory reads back as a crawl, and no title runs as a formula" {
   sheet = merged(
@@ -140,4 +144,142 @@ test "a download pastes back to the same addresses and embeds" (
 test "an escaped address doesn't paste back as one of the Wayback Machine's" {
   sheet = merged("/web/2004/http%3A//club.org/a.gif,2004-03-01,90,aa", "")
   expect rows_of(merged(sheet, ""))[0][0] == rows_of(sheet)[0][0]
+}
+
+const mirrored = places.of("old.example/ann/\nmirror.example/sites/ann")
+
+// Some columns of a download, with the home left out of its addresses.
+fn shown(sheet: Str, columns: [Int]) -> List<Text> {
+  rows_of(sheet)
+    .map(row => columns.map(i => row[i]).join(",").replace("http://old.example/ann/", ""))
+}
+
+test "a reference is followed from the mirror and then moved, and so is an unreadable line" {
+  b = """
+    http://mirror.example/sites/ann/a.html,2004-03-02,900,aa,http://old.example/ann/s.css /sites/ann/b.gif ../ad.gif /logo.gif
+    http://mirror.example/sites/ann/x.html,someday,900,xx,y.gif
+    """
+  first = sheets("http://old.example/ann/s.css,2004-03-01,90,ss", b, mirrored)
+  for (kept, missing) in [first, sheets(first.0, b, mirrored)] {
+    expect shown(kept, [0, 4, 5]) == [
+      "a.html,s.css b.gif http://mirror.example/sites/ad.gif http://mirror.example/logo.gif,incomplete",
+      "s.css,,",
+    ]
+    expect shown(missing, [0, 4]) == [
+      "http://mirror.example/logo.gif,",
+      "http://mirror.example/sites/ad.gif,",
+      "b.gif,http://mirror.example/sites/ann/b.gif",
+      "x.html,http://mirror.example/sites/ann/x.html",
+      "y.gif,http://mirror.example/sites/ann/y.gif",
+    ]
+  }
+}
+
+test "a hole is to be tried under each mirror in turn, in a column that only mirrors bring" {
+  a = "http://old.example/ann/a.html,2004-03-01,900,aa,b.gif c.gif"
+  b = "http://new.example/b.gif,2004-03-02,90,bb"
+  (kept, missing) = sheets(a, b, places.of("old.example/ann/\nold.example/anna/\nnew.example"))
+  expect shown(kept, [0]) == ["a.html", "b.gif"]
+  expect missing.lines()[0] == "address,reason,wanted_at,needed_by,also_try"
+  expect shown(missing, [0, 4]) == ["c.gif,http://old.example/anna/c.gif http://new.example/c.gif"]
+  expect sheets(a, b, places.of("old.example/ann")).1.lines()[0]
+    == "address,reason,wanted_at,needed_by"
+}
+
+test "another host's hole isn't under a home that's a whole host" {
+  given = places.of("old.example\nnew.example")
+  expect shown(sheets("/a.html,2004-03-01,900,aa,//cdn.net/b.js", "", given).1, [0, 4])
+    == ["http://cdn.net/b.js,"]
+}
+
+test "with the switch on, an index page competes with its folder" {
+  a = "/,2004-03-01,900,aa,d/\n/d/,2004-03-01,900,dd"
+  b = "index.html,2004-03-02,900,aa\nd/index.html,2005-03-01,900,ee\nd/index.htm,2004-03-01,900,hh"
+  expect rows_of(merged(a, b)).size == 5
+  (kept, missing) = sheets(a, b, places.of("", moves_index_pages: true))
+  expect shown(kept, [0, 5, 6, 8])
+    == ["/,,B,index.html", "/d/,,A,/d/", "/d/index.htm,,B,d/index.htm"]
+  expect rows_of(missing).is_empty()
+}
+
+// Where a file may be, and what the ticket says that this stands for.
+table Spot  | folder: Str                         | stands_for: Str {
+  home      | "http://old.example/ann/"           | "http://old.example/ann/"
+  mirror    | "https://mirror.example/sites/ann/" | "http://old.example/ann/"
+  same_host | "http://old.example/~ann/"          | "http://old.example/ann/"
+  neighbor  | "http://mirror.example/sites/anna/" | "http://mirror.example/sites/anna/"
+}
+
+table Leaf | written: Str     | with_switch: Str {
+  folder   | "./"             | "./"
+  index    | "index.html"     | "./"
+  asked    | "index.html?a=1" | "./?a=1"
+  article  | "a.html"         | "a.html"
+  picture  | "b.gif"          | "b.gif"
+}
+
+// With no spot, the reference is a plain one.
+data Link { spot: Spot?, leaf: Leaf }
+type Flaw = late | refused | shared | unreadable
+data Caught { spot: Spot, leaf: Leaf, flaw: Flaw?, links: [Link; 2] }
+
+fn meant(spot: Spot, leaf: Leaf, has_switch: Bool) -> Text {
+  "{spot.stands_for}{if has_switch { leaf.with_switch } else { leaf.written }}".replace("/./", "/")
+}
+
+// `write` gives a line's own address, or the one that a link on it names.
+fn listing_of(lines: [Caught], side: Str, write: fn(Caught, Link) -> Text) -> Text {
+  var text = "url,time,size,hash,status,embeds\n"
+  for i, it in lines {
+    time = if it.flaw is some(:unreadable) {
+      "soon"
+    } else if it.flaw is some(:late) {
+      "2009-10-01"
+    } else {
+      "2004-03-01"
+    }
+
+    content = if it.flaw is some(:shared) { Text("ff") } else { "{side}{i}" }
+    status = if it.flaw is some(:refused) { 404 } else { 200 }
+    text.add("{write(it, Link { spot: it.spot, leaf: it.leaf })},{time},900,{content},{status},")
+    text.add("{it.links.map(link => write(it, link)).join(" ")}\n")
+  }
+
+  text
+}
+
+test "crawls of mirrors merge as if they'd been moved by hand, and paste back the same" (
+  a: [Caught; 3],
+  b: [Caught; 3],
+  has_switch: Bool,
+) {
+  crawls = [(a, "a"), (b, "b")]
+  written = crawls.map(((lines, side)) => {
+    listing_of(lines, side, (_, link) => "{link.spot?.folder else ""}{link.leaf.written}")
+  })
+
+  by_hand = crawls.map(((lines, side)) => {
+    listing_of(lines, side, (line, link) => meant(link.spot else line.spot, link.leaf, has_switch))
+  })
+
+  given = places.of(
+    "old.example/ann\nmirror.example/sites/ann\nold.example/~ann",
+    moves_index_pages: has_switch,
+  )
+  (kept, missing) = sheets(written[0], written[1], given)
+  expected = sheets(by_hand[0], by_hand[1], places.of("old.example/ann"))
+  expect rows_of(kept).map(row => row[..8]) == rows_of(expected.0).map(row => row[..8])
+  expect rows_of(missing).map(row => row[..4]) == rows_of(expected.1).map(row => row[..4])
+
+  var named = Set<Text>()
+  for it in a[..] + b[..] {
+    named.add(meant(it.spot, it.leaf, has_switch))
+    for link in it.links {
+      named.add(meant(link.spot else it.spot, link.leaf, has_switch))
+    }
+  }
+
+  listed = (rows_of(kept) + rows_of(missing)).map(row => row[0])
+  expect listed.size == named.size and Set.of(listed) == named
+  expect shown(sheets(kept, "", given).0, [0, 4, 5]) == shown(kept, [0, 4, 5])
 }

@@ -27,7 +27,7 @@ pub view Result() {
         <Icon name={icons.download}/>"Download the merged inventory"
       </button>
       <button
-        on.click={download("holes.csv", report.holes_csv(@holes, workspace.crawls.places.host))}
+        on.click={download("holes.csv", report.holes_csv(@holes, workspace.crawls.places))}
       >
         <Icon name={icons.download}/>"Download the list of holes"
       </button>
