@@ -1,7 +1,7 @@
 // The proofs are about the rules' source. These check the same rules on what the built page hands
 // over, against a model that shares none of its code.
 import test_tabs { css }
-import ./views/helpers { downloaded, open_example, open_with, set_limit, show }
+import ./views/helpers { downloaded, open_example, open_with, set_limit, set_places, show }
 
 with test_tabs
 
@@ -76,6 +76,7 @@ test "nothing that's clicked or typed at random breaks the page" {
 test "every section fits a phone" {
   set_time_limit(120s)
   tab = open_example()
+  set_places(tab, each("", "skerry.example\n/ann/\nmirror.example/sites/of/the/far/north/skerry"))
   tab.resize(360, 740)
   for section in ["Side by side", "Doubts", "Pages", "Error pages", "Result"] {
     show(tab, section)

@@ -6,6 +6,7 @@ import ./rules/decisions { Decisions }
 import ./rules/doubts
 import ./rules/inventory { Inventory }
 import ./rules/merge { Choice }
+import ./rules/places
 import ./rules/plan as planning
 import ./rules/reasons { Reason }
 import ./rules/site
@@ -41,9 +42,11 @@ pub live is_ready = not @inventory_a.entries.is_empty() and not @inventory_b.ent
 pub live has_save_failed = @saved_a.has_failed or @saved_b.has_failed or @saved_decisions.has_failed
 
 pub live decided = @saved_decisions.value.respelled()
-pub live crawls = capture.collect(@inventory_a, @inventory_b)
 
-// The verdicts have a name of their own so that other decisions don't survey the site again.
+// The places and the verdicts have names of their own so that other decisions don't collect or
+// survey the site again.
+live given = places.of(@decided.places, moves_index_pages: @decided.moves_index_pages)
+pub live crawls = capture.collect(@inventory_a, @inventory_b, given: @given)
 pub live verdicts = @decided.verdicts.value
 pub live files = site.survey(@crawls, @verdicts)
 pub live plan = planning.make(@files, @decided.choices, @decided.limit(), @decided.era)
@@ -64,6 +67,8 @@ pub fn decide(change: fn(edit Decisions)) {
   @history.record(@decided)
   @saved_decisions.set(changed)
 }
+
+pub fn set_places(text: Str) { decide(it => it.places = text) }
 
 pub fn choose(address: Str, choice: Choice) { decide(it => it.choices[address] = choice) }
 

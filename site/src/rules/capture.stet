@@ -363,6 +363,13 @@ fn content_of(entry: Entry) -> Text {
   if method.starts_with("sha") or method == "md5" { digits } else { lowered }
 }
 
+// How many of one crawl's captures were made under a place.
+pub fn Crawls.count_under(self, place: Str, side: Side) -> Int {
+  @captures.count(it => it.side == side and @places.path_under(place, it.origin) is not none)
+}
+
+pub fn Capture.is_moved(self) -> Bool { @origin != @address }
+
 // What a verdict on this copy is about.
 pub fn Capture.subject(self) -> Subject { Subject { content: @content, reach: @reach } }
 

@@ -22,6 +22,9 @@ pub data Decisions {
   amount: Amount = 30,
   unit: Unit = :days,
   era: Era = :later,
+  // "Where the site lived", as it was typed.
+  places: Text = "",
+  moves_index_pages: Bool = false,
 }
 
 pub Decisions is Json
@@ -74,6 +77,8 @@ spec fn has_only_judged(
   now.amount == was.amount
     and now.unit == was.unit
     and now.era == was.era
+    and now.places == was.places
+    and now.moves_index_pages == was.moves_index_pages
     and every other: Subject {
       now.verdicts.value.on(other)
         == if subject.covers(other) { verdict } else { was.verdicts.value.on(other) }

@@ -107,6 +107,9 @@ view CopyCard(
       if not capture.embeds.is_empty() {
         <dt>"Embeds"</dt><dd><FileLinks addresses={capture.embeds} most={5}/></dd>
       }
+      if capture.is_moved() {
+        <dt>"Listed as"</dt><dd class="address">{@entry.address}</dd>
+      }
       <dt>"Line"</dt><dd>"{@entry.line}"</dd>
     </dl>
     if capture.health is :suspect(sign) | :error(sign) {

@@ -24,6 +24,11 @@ pub fn set_limit(tab: BrowserTab, amount: Str) {
   tab.press("enter")
 }
 
+pub fn set_places(tab: BrowserTab, lines: Str) {
+  tab.type("Where the site lived", lines)
+  tab.press("tab")
+}
+
 pub fn show(tab: BrowserTab, section: Str) { tab.click(css("[role=tab]", showing: section)) }
 
 // The rows of the file that a button downloads, below its headings.

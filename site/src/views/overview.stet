@@ -1,9 +1,10 @@
-// The top of the workbench: the merge at a glance, and the two settings that shape it.
+// The top of the workbench: the merge at a glance, and the settings that shape it.
 import ../rules/capture { Side }
 import ../rules/decisions { Amount, Unit }
 import ../rules/propose { Era }
 import ../workspace
 import ./quilt { Quilt }
+import ./whereabouts { Whereabouts }
 
 pub view Overview() {
   live unread_lines =
@@ -24,6 +25,7 @@ pub view Overview() {
     </div>
     <Quilt/>
     <Settings/>
+    <Whereabouts/>
     if @unread_lines > 0 {
       <p class="unread">
         "{@unread_lines.with_noun("line", "lines")} of the inventories couldn't be read. "

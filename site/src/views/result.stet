@@ -26,9 +26,7 @@ pub view Result() {
       >
         <Icon name={icons.download}/>"Download the merged inventory"
       </button>
-      <button
-        on.click={download("holes.csv", report.holes_csv(@holes, workspace.crawls.places))}
-      >
+      <button on.click={download("holes.csv", report.holes_csv(@holes, workspace.crawls.places))}>
         <Icon name={icons.download}/>"Download the list of holes"
       </button>
       if @doubts > 0 {
@@ -48,7 +46,15 @@ pub view Result() {
 // Excel needs the byte-order mark to read the file as UTF-8.
 fn download(name: Str, sheet: Str) { Files.download(File(["\u{feff}{sheet}"], name)) }
 
-data HoleRow { address: Text, reason: Text, pages: Int, needed_by: List<Text>, wayback: Text? }
+data HoleRow {
+  address: Text,
+  reason: Text,
+  pages: Int,
+  needed_by: List<Text>,
+  wayback: Text?,
+  also_try: Text,
+}
+
 HoleRow is fields.Fields
 
 const hole_columns = [
@@ -58,6 +64,8 @@ const hole_columns = [
   data_table.column("wayback", "Where else to look", sortable: false, searchable: false),
 ]
 
+const mirror_columns = [data_table.column("also_try", "Also try", sortable: false)]
+
 fn hole_row(hole: Hole) -> HoleRow {
   HoleRow {
     address: hole.address,
@@ -65,12 +73,15 @@ fn hole_row(hole: Hole) -> HoleRow {
     pages: hole.needed_by.size,
     needed_by: hole.needed_by,
     wayback: report.wayback_url(hole, workspace.crawls.places.host),
+    also_try: report.also_try(hole, workspace.crawls.places),
   }
 }
 
 view HoleTable() {
   live rows = @holes.map(hole => hole_row(hole))
-  live table = data_table.table(@rows, row => row.address, hole_columns, default_sort: "-pages")
+  live has_mirrors = not workspace.crawls.places.mirrors.is_empty()
+  live columns = if @has_mirrors { hole_columns[..] + mirror_columns[..] } else { hole_columns[..] }
+  live table = data_table.table(@rows, row => row.address, @columns, default_sort: "-pages")
 
   <data_table.Table table={@table} label="Holes" empty="There are none. Every address has a copy.">
     view cell(row, field) {
@@ -82,6 +93,7 @@ view HoleTable() {
         } else {
           <FileLinks addresses={row.needed_by} most={2}/>
         }
+        "also_try" => <span class="address also-try">{row.also_try}</span>
         else => if row.wayback is some(url) and safe_href(url) is some(link) {
           <a href={link} target="_blank" rel="noreferrer">"Wayback Machine"</a>
         }

@@ -11,6 +11,13 @@ import ./result { Result }
 import ./settle { Settle }
 
 pub view Workbench() {
+  // Another tab may change the places, which can take away the address that's open.
+  task close_lost_file {
+    run while navigation.opened is some(address) and not workspace.files.has(address)
+
+    navigation.close_file()
+  }
+
   <Overview/>
   <div class="panel">
     <tabs.Tabs

@@ -1,0 +1,154 @@
+import test_tabs { BrowserTab, css, open_tab }
+import ./helpers { downloaded, figures, merged_files, open_with, set_places, show }
+
+with test_tabs
+
+const field = "Where the site lived"
+const index_switch = "Take index.html for its folder"
+const both_places = "old.example/ann/\nmirror.example/sites/ann"
+
+const of_old_host = """
+  http://old.example/ann/a.html,2004-03-01,900,aa,b.gif c.gif
+  http://old.example/ann/d.html,2004-03-01,900,dd
+  """
+
+const of_mirror = """
+  https://www.mirror.example/sites/ann/b.gif,2009-10-01,90,bb
+  http://mirror.example/sites/ann/d.html,2009-10-01,900,dd
+  http://mirror.example/sites/anna/c.gif,2009-10-01,90,cc
+  """
+
+fn expect_patched(tab: BrowserTab) {
+  show(tab, "Result")
+  expect downloaded(tab, "Download the merged inventory").map(row => "{row[0]},{row[5]},{row[6]}")
+    == [
+      "http://mirror.example/sites/anna/c.gif,,B",
+      "http://old.example/ann/a.html,mixed; incomplete,A",
+      "http://old.example/ann/b.gif,,B",
+      "http://old.example/ann/d.html,,B",
+    ]
+  expect downloaded(tab, "Download the list of holes").map(row => "{row[0]},{row[4]}")
+    == ["http://old.example/ann/c.gif,http://mirror.example/sites/ann/c.gif"]
+}
+
+test "a site is patched from its mirror" {
+  tab = open_with(of_old_host, of_mirror)
+  expect figures(tab)[..2] == ["5 (2 from A, 3 from B)", "2 of 7 addresses"]
+  expect merged_files(tab).count(it => it.ends_with("d.html,dd,suspect")) == 2
+  expect tab.count(css(".holes th")) == 4
+
+  set_places(tab, both_places)
+  expect tab.texts(css(".overview h1")) == ["old.example"]
+  expect tab.texts(css(".places li")) == [
+    "Home old.example/ann/ 2 captures of A, 0 of B",
+    "Mirror mirror.example/sites/ann/ 0 captures of A, 2 of B",
+  ]
+  expect tab.texts(css(".holes td:nth-child(5)")) == ["http://mirror.example/sites/ann/c.gif"]
+  expect_patched(tab)
+  expect downloaded(tab, "Download the merged inventory")[2][8]
+    == "https://www.mirror.example/sites/ann/b.gif"
+}
+
+test "a moved copy's card says how it was listed" {
+  tab = open_with(of_old_host, of_mirror)
+  set_places(tab, both_places)
+  tab.click("/ann/d.html")
+  expect tab.texts(css(".side-a.copy-card dd")) == ["900 bytes", "dd", "2"]
+  expect tab.texts(css(".side-b.copy-card dd"))
+    == ["900 bytes", "dd", "http://mirror.example/sites/ann/d.html", "2"]
+}
+
+test "each line is the home, a mirror or refused with its reason" {
+  tab = open_with(of_old_host, "http://new.example/b.gif,2004-03-02,90,bb")
+  set_places(tab, """
+    /ann/
+    old.example/ann/
+    https://www.old.example/ann
+    old.example/ann/photos/
+    old.example
+    old.example/anna/
+    mirror.example/?site=ann
+    new.example
+    """)
+  expect tab.texts(css(".places li")) == [
+    "Refused /ann/ It has no host.",
+    "Home old.example/ann/ 2 captures of A, 0 of B",
+    "Refused https://www.old.example/ann It's the same place as old.example/ann/.",
+    "Refused old.example/ann/photos/ It lies inside old.example/ann/.",
+    "Refused old.example It contains old.example/ann/.",
+    "Mirror old.example/anna/ 0 captures of A, 0 of B",
+    "Refused mirror.example/?site=ann It has a query.",
+    "Mirror new.example/ 0 captures of A, 1 of B",
+  ]
+}
+
+test "a mirror's parked front page is the site's, and has a row of its own" {
+  parked = ["", "a.html", "b.html", "c.gif"].map(
+    name => "http://mirror.example/sites/ann/{name},2006-03-01,9000,ff"
+  )
+  tab = open_with("http://old.example/ann/a.html,2004-03-01,8000,aa", parked.join("\n"))
+  set_places(tab, both_places)
+  expect merged_files(tab)
+    == ["http://old.example/ann/,ff,suspect", "http://old.example/ann/a.html,aa,"]
+  expect tab.texts(css(".holes td:first-child button")) == ["/ann/b.html", "/ann/c.gif"]
+  show(tab, "Error pages")
+  expect tab.texts(css(".group .file-links button"))
+    == ["/ann/a.html", "/ann/b.html", "/ann/c.gif", "/ann/"]
+  expect tab.is_visible("It's real: ff at the front page")
+}
+
+test "the places and the switch are saved, undone and cleared" {
+  tab = open_with(of_old_host, "http://mirror.example/sites/ann/index.html,2004-03-01,900,ii")
+  expect not tab.is_checked(index_switch)
+  set_places(tab, both_places)
+  tab.click(index_switch)
+  expect tab.is_visible("/ann/")
+  tab.click("Undo")
+  expect tab.is_visible("/ann/index.html") and not tab.is_checked(index_switch)
+  tab.click("Undo")
+  expect tab.value(field) == "" and tab.count(css(".places li")) == 0
+  tab.click("Redo")
+  tab.click("Redo")
+  tab.reload()
+  expect tab.value(field) == both_places
+    and tab.is_checked(index_switch)
+    and tab.is_visible("/ann/")
+
+  tab.click("Inventories")
+  tab.click("Try the example")
+  tab.click("Remove my work")
+  expect tab.value(field) == "" and not tab.is_checked(index_switch)
+}
+
+test "every section follows a change of places" {
+  tab = open_with(of_old_host, of_mirror)
+  show(tab, each("Side by side", "Doubts", "Pages", "Error pages", "Result"))
+  before = tab.texts(css("[role=tabpanel]"))
+  set_places(tab, both_places)
+  expect tab.texts(css("[role=tabpanel]")) != before
+  tab.click("Undo")
+  expect tab.texts(css("[role=tabpanel]")) == before
+}
+
+test "a dialog closes for good when another tab takes its address away" {
+  tab = open_with(of_old_host, of_mirror)
+  set_places(tab, both_places)
+  tab.click("/ann/d.html")
+  expect tab.count(css(".file-dialog")) == 1
+  other = open_tab("/")
+  set_places(other, "")
+  expect tab.count(css(".file-dialog")) == 0
+  other.click("Undo")
+  expect tab.value(field) == both_places and tab.count(css(".file-dialog")) == 0
+}
+
+test "work that was saved before there were places still opens" {
+  tab = open_with(of_old_host, of_mirror)
+  tab.store(
+    :local,
+    "decisions",
+    `{"choices":{},"verdicts":{},"at_front_page":{},"amount":7,"unit":"days","era":"later"}`,
+  )
+  tab.reload()
+  expect tab.value("Limit") == "7" and tab.value(field) == "" and not tab.is_checked(index_switch)
+}
