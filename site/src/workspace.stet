@@ -9,6 +9,7 @@ import ./rules/merge { Choice }
 import ./rules/places
 import ./rules/plan as planning
 import ./rules/reasons { Reason }
+import ./rules/refiling
 import ./rules/site
 import ./rules/verdicts as verdict_rules { Subject, Verdict }
 
@@ -52,6 +53,7 @@ pub live files = site.survey(@crawls, @verdicts)
 pub live plan = planning.make(@files, @decided.choices, @decided.limit(), @decided.era)
 pub live mixed_pages = @plan.mixed_pages()
 pub live open_doubts = doubts.find(@files, @decided.choices, @plan, @decided.limit())
+pub live set_aside = refiling.count_set_aside(@decided.choices, @crawls)
 
 live unread = Set.of(@crawls.unread)
 
@@ -68,7 +70,13 @@ pub fn decide(change: fn(edit Decisions)) {
   @saved_decisions.set(changed)
 }
 
-pub fn set_places(text: Str) { decide(it => it.places = text) }
+pub fn set_places(text: Str) {
+  then = capture.places_for(@inventory_a, @inventory_b, places.of(text))
+  decide(it => {
+    it.places = text
+    it.choices = refiling.refiled(it.choices, @crawls, then)
+  })
+}
 
 pub fn choose(address: Str, choice: Choice) { decide(it => it.choices[address] = choice) }
 

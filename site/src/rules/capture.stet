@@ -59,8 +59,7 @@ pub fn collect(a: Inventory, b: Inventory, given: Places = Places {}) -> Crawls 
   // No capture is made up.
   claim every it in result.captures { is_from_a_line(it, a, b, result.places) }
 
-  (in_a, in_b) = (a.entries.map(entry => entry.address), b.entries.map(entry => entry.address))
-  places = given.or_guess([in_a, in_b])
+  places = places_for(a, b, given)
   listed = listed_in(a, b, places)
   embeds = embeds_by_version(a.entries + b.entries, places, listed)
   captures = a.entries.map(entry => capture_of(entry, :a, places, embeds))
@@ -78,6 +77,10 @@ pub fn collect(a: Inventory, b: Inventory, given: Places = Places {}) -> Crawls 
   }
 
   Crawls { places, captures, unread: unread_addresses(a.problems + b.problems, places, listed) }
+}
+
+pub fn places_for(a: Inventory, b: Inventory, given: Places) -> Places {
+  given.or_guess([a.entries.map(entry => entry.address), b.entries.map(entry => entry.address)])
 }
 
 pub fn listed_in(a: Inventory, b: Inventory, places: Places) -> Listed {

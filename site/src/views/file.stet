@@ -34,6 +34,9 @@ pub view FileCase(address: Str, takes_focus: Bool = false, children: view(), on.
   live users = workspace.plan.pages_using(address)
   live kept = workspace.plan.outcomes.get(address)?.kept_copy()
 
+  // A hole is left in the name of a copy that will still be here if the places change.
+  live standing_copy = @copies.first_where(it => not it.is_moved()) else @copies.first()
+
   fn settle(chosen: merge.Choice, click: PointerEvent) {
     if is_repeat(click) { return }
     workspace.choose(address, chosen)
@@ -69,7 +72,7 @@ pub view FileCase(address: Str, takes_focus: Bool = false, children: view(), on.
       <p class="users">"Part of " <FileLinks addresses={@users} most={5}/></p>
     }
     <div class="row">
-      if @copies.first() is some(first) and not merge.is_given_up(@copies, @choice) {
+      if @standing_copy is some(first) and not merge.is_given_up(@copies, @choice) {
         <button on.click={settle(:give_up(merge.id_of(first)), event)}>"Leave a hole"</button>
       }
       if @is_settled {

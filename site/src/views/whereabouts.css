@@ -5,6 +5,7 @@ textarea { min-height: 3.6rem; max-height: 14rem; font-family: var(--font-mono);
 .places { display: grid; gap: 0.3rem; margin: 0; padding: 0; list-style: none; overflow-wrap: anywhere; }
 .places .address { margin-inline: 0.3rem; }
 .refusal { color: var(--error); }
+.set-aside { margin: 0; font-size: 0.85rem; }
 .places .muted, .refusal { display: inline-block; }
 
 @media (width >= 50rem) {

@@ -44,6 +44,12 @@ pub view Whereabouts() {
       }
     </ul>
   </div>
+  if workspace.set_aside > 0 {
+    <p class="set-aside">
+      "{workspace.set_aside.with_noun("choice is", "choices are")} set aside. "
+      "A choice that you made at a moved address comes back once that address is no longer moved."
+    </p>
+  }
 }
 
 view Place(place: Str, is_home: Bool) {

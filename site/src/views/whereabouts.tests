@@ -152,3 +152,75 @@ test "work that was saved before there were places still opens" {
   tab.reload()
   expect tab.value("Limit") == "7" and tab.value(field) == "" and not tab.is_checked(index_switch)
 }
+
+fn leave_out(tab: BrowserTab, address: Str) {
+  show(tab, "Side by side")
+  tab.click(address)
+  tab.click("Leave a hole")
+  tab.click("Close")
+}
+
+fn left_out(tab: BrowserTab) -> List<Text> {
+  show(tab, "Result")
+  holes = downloaded(tab, "Download the list of holes")
+  holes.filter(row => row[1] == "Left out by you").map(row => row[0])
+}
+
+fn set_aside(tab: BrowserTab) -> List<Text> {
+  tab.texts(css(".set-aside")).map(text => Text(text.cut('.').0))
+}
+
+test "a choice at an address that's now moved is set aside, until it's no longer moved" {
+  tab = open_with(of_old_host, of_mirror)
+  leave_out(tab, "/sites/ann/d.html")
+  set_places(tab, both_places)
+  expect_patched(tab)
+  expect set_aside(tab) == ["1 choice is set aside"]
+  tab.reload()
+  expect_patched(tab)
+  expect set_aside(tab) == ["1 choice is set aside"]
+
+  set_places(tab, "")
+  expect left_out(tab) == ["http://mirror.example/sites/ann/d.html"] and set_aside(tab).is_empty()
+  tab.click("Undo")
+  expect_patched(tab)
+  expect tab.value(field) == both_places and set_aside(tab) == ["1 choice is set aside"]
+}
+
+test "the switch sets choices aside too" {
+  tab = open_with(
+    "/,2004-03-01,900,aa",
+    "index.html,2004-03-02,900,bb\nd/index.html,2004-03-02,900,cc",
+  )
+  leave_out(tab, "/index.html")
+  leave_out(tab, "/d/index.html")
+  tab.click(index_switch)
+  expect left_out(tab).is_empty() and set_aside(tab) == ["2 choices are set aside"]
+  tab.click(index_switch)
+  expect left_out(tab) == ["/d/index.html", "/index.html"] and set_aside(tab).is_empty()
+}
+
+test "other choices hold, though the site's name changes" {
+  tab = open_with(of_mirror, of_old_host)
+  leave_out(tab, "/sites/anna/c.gif")
+  set_places(tab, both_places)
+  leave_out(tab, "/ann/d.html")
+  both: List<Text> = ["http://mirror.example/sites/anna/c.gif", "http://old.example/ann/d.html"]
+  expect left_out(tab) == both and set_aside(tab).is_empty()
+  set_places(tab, "")
+  expect left_out(tab).sorted() == both
+}
+
+test "a choice in a listing of a folder goes with its line, and its rival waits" {
+  tab = open_with("a.pdf,2004-03-01,90,aa\nb.pdf,2004-03-01,90,bb", "/ann/b.pdf,2004-03-01,90,cc")
+  leave_out(tab, "/a.pdf")
+  leave_out(tab, "/b.pdf")
+  tab.click("/ann/b.pdf")
+  tab.click("Keep B's copy of 1 Mar 2004, 00:00")
+  tab.click("Close")
+  set_places(tab, "old.example/ann")
+  tab.reload()
+  expect left_out(tab) == ["http://old.example/ann/a.pdf"]
+  set_places(tab, "")
+  expect left_out(tab) == ["/a.pdf", "/b.pdf"]
+}
