@@ -83,9 +83,9 @@ pub fn choose(address: Str, choice: Choice) { decide(it => it.choices[address] =
 pub fn forget_choice(address: Str) { decide(it => _ = it.choices.swap_remove(address)) }
 
 pub fn pass_verdict(subject: Subject, verdict: Verdict) {
-  claim Decisions.pass_verdict(_, subject, verdict, _) called
+  claim Decisions.pass_verdict(_, subject, verdict, _, _) called
 
-  decide(it => it.pass_verdict(subject, verdict, @files))
+  decide(it => it.pass_verdict(subject, verdict, @files, @crawls.places))
 }
 
 pub fn forget_verdict(subject: Subject) {

@@ -4,6 +4,7 @@ import json { Json }
 import ./address as addresses
 import ./assembly { Limit }
 import ./merge { Choices }
+import ./places { Places }
 import ./propose { Era }
 import ./site { Files }
 import ./verdicts { Subject, Verdict, Verdicts }
@@ -41,11 +42,17 @@ pub fn Decisions.respelled(self) -> Decisions {
 }
 
 // A copy that was kept by hand is let go once the volunteer calls it an error page.
-pub fn Decisions.pass_verdict(edit self, subject: Subject, verdict: Verdict, files: Files) {
+pub fn Decisions.pass_verdict(
+  edit self,
+  subject: Subject,
+  verdict: Verdict,
+  files: Files,
+  places: Places,
+) {
   claim has_only_judged(self, old self, subject, verdict)
   claim every address: Text {
     @choices.get(address)
-      == if verdict == :error and keeps_by_hand(old self, address, subject, files) {
+      == if verdict == :error and keeps_by_hand(old self, address, subject, files, places) {
         none
       } else {
         (old @choices).get(address)
@@ -55,10 +62,15 @@ pub fn Decisions.pass_verdict(edit self, subject: Subject, verdict: Verdict, fil
   @verdicts.value.set(subject, verdict)
   if verdict != :error { return }
   @choices.retain((address, choice) => {
-    is_judged_apart = files.get(address) is some(copies)
+    is_judged_apart = files.get(where_copies_are(address, files, places)) is some(copies)
       and copies.any(it => it.content == subject.content and it.reach != subject.reach)
     is_judged_apart or not (choice is :keep(id) and id.content == subject.content)
   })
+}
+
+// A choice that's set aside has its copy at the moved address.
+fn where_copies_are(address: Str, files: Files, places: Places) -> Text {
+  if files.has(address) { address } else { places.moved(address) }
 }
 
 pub fn Decisions.forget_verdict(edit self, subject: Subject) {
@@ -85,10 +97,16 @@ spec fn has_only_judged(
     }
 }
 
-spec fn keeps_by_hand(decided: Decisions, address: Str, subject: Subject, files: Files) -> Bool {
+spec fn keeps_by_hand(
+  decided: Decisions,
+  address: Str,
+  subject: Subject,
+  files: Files,
+  places: Places,
+) -> Bool {
   decided.choices.get(address) is some(:keep(id))
     and id.content == subject.content
-    and if files.get(address) is some(copies) {
+    and if files.get(where_copies_are(address, files, places)) is some(copies) {
       every it in copies {
         if it.content == id.content { it.subject() == subject }
       }

@@ -81,7 +81,7 @@ test "what's said of a row holds for all its copies and no others, until it's ta
   for press in presses {
     group = of(files, decided.verdicts.value)[press.row % rows.size]
     match press.verdict {
-      some(verdict) => decided.pass_verdict(group.subject, verdict, files)
+      some(verdict) => decided.pass_verdict(group.subject, verdict, files, crawls.places)
       none => decided.forget_verdict(group.subject)
     }
 

@@ -3,6 +3,7 @@ import ./capture { Capture, Crawls }
 import ./decisions { Decisions }
 import ./health { Health }
 import ./kind
+import ./places { Places }
 import ./plan
 import ./recognize
 import ./site { Files }
@@ -10,10 +11,16 @@ import ./verdicts { Subject, Verdict }
 
 // What the buttons call. With no verdict, that's "Take that back". This isn't a spec function,
 // since a proof may only suppose that an ordinary one returns.
-fn press(decided: Decisions, subject: Subject, verdict: Verdict?, files: Files) -> Decisions {
+fn press(
+  decided: Decisions,
+  subject: Subject,
+  verdict: Verdict?,
+  files: Files,
+  places: Places,
+) -> Decisions {
   var changed = decided
   match verdict {
-    some(given) => changed.pass_verdict(subject, given, files)
+    some(given) => changed.pass_verdict(subject, given, files, places)
     none => changed.forget_verdict(subject)
   }
 
@@ -24,7 +31,7 @@ fn press(decided: Decisions, subject: Subject, verdict: Verdict?, files: Files) 
 // Taking it back leaves those copies to the evidence.
 pub proof fn verdicts_take_effect(
   captures: [Capture],
-  home: Str,
+  places: Places,
   decided: Decisions,
   files: Files,
   verdict: Verdict?,
@@ -32,10 +39,10 @@ pub proof fn verdicts_take_effect(
   i: Size,
 ) {
   require target < captures.size and i < captures.size
-  claim if recognize.by_evidence(captures, home) returns found
-      and recognize.judge(captures, home, decided.verdicts.value) returns before {
-    if press(decided, before[target].subject(), verdict, files) returns changed {
-      if recognize.judge(captures, home, changed.verdicts.value) returns after {
+  claim if recognize.by_evidence(captures, places.home) returns found
+      and recognize.judge(captures, places.home, decided.verdicts.value) returns before {
+    if press(decided, before[target].subject(), verdict, files, places) returns changed {
+      if recognize.judge(captures, places.home, changed.verdicts.value) returns after {
         after[i].health == match verdict {
           _ if before[i].subject() != before[target].subject() => before[i].health
           some(:real) => Health.good
@@ -51,7 +58,7 @@ pub proof fn verdicts_take_effect(
 // another file doesn't change how that front page is.
 pub proof fn front_page_is_judged_apart(
   captures: [Capture],
-  home: Str,
+  places: Places,
   decided: Decisions,
   files: Files,
   verdict: Verdict?,
@@ -59,15 +66,16 @@ pub proof fn front_page_is_judged_apart(
   other: Size,
   is_on_front: Bool,
 ) {
-  require front < captures.size and kind.is_front_page(captures[front].address, home)
-  require other < captures.size and not kind.is_front_page(captures[other].address, home)
+  require front < captures.size and kind.is_front_page(captures[front].address, places.home)
+  require other < captures.size and not kind.is_front_page(captures[other].address, places.home)
 
   spec target = if is_on_front { front } else { other }
   spec bystander = if is_on_front { other } else { front }
-  claim if recognize.by_evidence(captures, home) returns found and found[front] is :suspect(_) {
-    if recognize.judge(captures, home, decided.verdicts.value) returns before {
-      if press(decided, before[target].subject(), verdict, files) returns changed {
-        if recognize.judge(captures, home, changed.verdicts.value) returns after {
+  claim if recognize.by_evidence(captures, places.home) returns found
+      and found[front] is :suspect(_) {
+    if recognize.judge(captures, places.home, decided.verdicts.value) returns before {
+      if press(decided, before[target].subject(), verdict, files, places) returns changed {
+        if recognize.judge(captures, places.home, changed.verdicts.value) returns after {
           after[bystander].health == before[bystander].health
         }
       }
@@ -80,7 +88,7 @@ pub proof fn front_page_is_judged_apart(
 pub proof fn marked_copies_are_let_go(crawls: Crawls, decided: Decisions, marked: Capture) {
   claim if site.survey(crawls, decided.verdicts.value) returns before
       and site.is_filed(marked, before) {
-    if press(decided, marked.subject(), some(:error), before) returns changed {
+    if press(decided, marked.subject(), some(:error), before, crawls.places) returns changed {
       if site.survey(crawls, changed.verdicts.value) returns after {
         if plan.make(after, changed.choices, changed.limit(), changed.era) returns made {
           if made.outcomes.get(marked.address) is some(:kept(it)) { it.content != marked.content }
@@ -98,7 +106,7 @@ pub proof fn real_copies_fill_holes(crawls: Crawls, decided: Decisions, real: Ca
   require not decided.choices.has(real.address)
   claim if site.survey(crawls, decided.verdicts.value) returns before
       and site.is_filed(real, before) {
-    if press(decided, real.subject(), some(:real), before) returns changed {
+    if press(decided, real.subject(), some(:real), before, crawls.places) returns changed {
       if site.survey(crawls, changed.verdicts.value) returns after {
         if plan.make(after, changed.choices, changed.limit(), changed.era) returns made {
           made.outcomes.get(real.address) is some(:kept(it)) and it.health == :good
@@ -127,7 +135,7 @@ proof fn verdicts_reach_the_files(
 ) {
   claim if site.survey(crawls, decided.verdicts.value) returns before
       and site.is_filed(on, before) {
-    if press(decided, on.subject(), verdict, before) returns changed {
+    if press(decided, on.subject(), verdict, before, crawls.places) returns changed {
       if site.survey(crawls, changed.verdicts.value) returns after {
         after.get(on.address) is some(copies)
           and (any it in copies { it.content == on.content })
@@ -144,7 +152,7 @@ proof fn verdicts_reach_the_files(
   if site.is_filed(on, files) {
     judged = recognize.judge(crawls.captures, crawls.places.home, decided.verdicts.value)
     prove judged.has(on)
-    verdicts = press(decided, on.subject(), verdict, files).verdicts.value
+    verdicts = press(decided, on.subject(), verdict, files, crawls.places).verdicts.value
     again = recognize.judge(crawls.captures, crawls.places.home, verdicts)
     prove any it in again { it.address == on.address and it.content == on.content }
     prove every it in again {

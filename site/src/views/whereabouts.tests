@@ -224,3 +224,21 @@ test "a choice in a listing of a folder goes with its line, and its rival waits"
   set_places(tab, "")
   expect left_out(tab) == ["/a.pdf", "/b.pdf"]
 }
+
+test "a choice that's set aside is let go with its own copy, and not with a stand-in" {
+  parked = ["index.html", "a.html", "b.html"].map(name => "/{name},2006-03-01,9000,ff")
+  tab = open_with(parked.join("\n"), "/c.pdf,2004-03-01,90,cc")
+  tab.click("/index.html")
+  tab.click("Keep A's copy of 1 Mar 2006, 00:00")
+  tab.click("Close")
+  tab.click(index_switch)
+  show(tab, "Error pages")
+  tab.click("It's real: ff")
+  show(tab, "Side by side")
+  for (address, still_aside) in [("/a.html", 1), ("/", 0)] {
+    tab.click(address)
+    tab.click("Mark as an error page: A's copy of 1 Mar 2006, 00:00")
+    tab.click("Close")
+    expect set_aside(tab).size == still_aside
+  }
+}
