@@ -29,6 +29,10 @@ pub data Capture {
 pub data Crawls { places: Places, captures: List<Capture>, unread: List<Text> }
 
 pub fn collect(a: Inventory, b: Inventory, given: Places = Places {}) -> Crawls {
+  // The places and the switch are those that were given, and only a missing home is guessed.
+  claim result.places == Places { ..given, host: result.places.host }
+  claim if not given.host.is_empty() { result.places == given }
+
   // No line of either inventory is left out, even one that couldn't be read.
   claim is_covered(a, :a, result) and is_covered(b, :b, result)
 
@@ -64,7 +68,13 @@ pub fn collect(a: Inventory, b: Inventory, given: Places = Places {}) -> Crawls 
   embeds = embeds_by_version(a.entries + b.entries, places, listed)
   captures = a.entries.map(entry => capture_of(entry, :a, places, embeds))
     + b.entries.map(entry => capture_of(entry, :b, places, embeds))
+  prove every i, entry in a.entries { captures[i].side == :a and captures[i].entry == entry }
+  prove every i, entry in b.entries {
+    captures[a.entries.size + i].side == :b and captures[a.entries.size + i].entry == entry
+  }
+
   prove every it in captures { has_pieces_from(it, embeds) }
+  proof twins_share_their_pieces(captures, embeds)
   prove every it in captures {
     it.address == places.address_of(it.entry.address) and it.content == content_of(it.entry)
   }
@@ -74,6 +84,14 @@ pub fn collect(a: Inventory, b: Inventory, given: Places = Places {}) -> Crawls 
     names_all(it.embeds, it.entry.embeds, places.base_of(it.entry.address), places, listed)
   } by {
     embeds_reach_their_capture(it, embeds, places, listed)
+  }
+
+  prove every entry in a.entries {
+    any it in captures { it.side == :a and it.entry == entry }
+  }
+
+  prove every entry in b.entries {
+    any it in captures { it.side == :b and it.entry == entry }
   }
 
   Crawls { places, captures, unread: unread_addresses(a.problems + b.problems, places, listed) }
@@ -150,6 +168,8 @@ spec fn is_named_at(
   places: Places,
   listed: Listed,
 ) -> Bool {
+  opaque
+
   0 <= i < words.size
     and (piece == locate(words[i].text, base, places, listed) or any from in 0..=i {
       any to in i + 1..=words.size {
@@ -184,6 +204,17 @@ fn capture_of(
 spec fn has_pieces_from(it: Capture, embeds: Map<Version, Set<Text>>) -> Bool {
   named = embeds.get((it.address, it.content)) else return it.embeds.is_empty()
   (every piece in named { it.embeds.has(piece) }) and every piece in it.embeds { named.has(piece) }
+}
+
+proof fn twins_share_their_pieces(captures: [Capture], embeds: Map<Version, Set<Text>>) {
+  require every it in captures { has_pieces_from(it, embeds) }
+  claim every one in captures {
+    every other in captures {
+      if one.address == other.address and one.content == other.content {
+        every piece in one.embeds { other.embeds.has(piece) }
+      }
+    }
+  }
 }
 
 // Identical copies embed the same files, even if only one inventory lists them. Without this, a
@@ -234,6 +265,27 @@ proof fn embeds_reach_their_capture(
 
   located = locate_all(it.entry.embeds, places.base_of(it.entry.address), places, listed)
   prove names_all(located, it.entry.embeds, places.base_of(it.entry.address), places, listed)
+  prove every piece in located { it.embeds.has(piece) }
+  more_pieces_name_all(
+    located,
+    it.embeds,
+    it.entry.embeds,
+    places.base_of(it.entry.address),
+    places,
+    listed,
+  )
+}
+
+proof fn more_pieces_name_all(
+  found: [Text],
+  more: [Text],
+  words: [Word],
+  base: Base,
+  places: Places,
+  listed: Listed,
+) {
+  require names_all(found, words, base, places, listed) and every piece in found { more.has(piece) }
+  claim names_all(more, words, base, places, listed)
 }
 
 // Spaces part the references, so "my photo.jpg" arrives as two. The longest listed name wins.
@@ -251,9 +303,14 @@ fn locate_all(words: [Word], base: Base, places: Places, listed: Listed) -> List
     var located = locate(words[at].text, base, places, listed), next = at + 1
     for end in at + 2..=words.size {
       invariant at < next <= words.size
+      invariant every i in at..next { is_named_at(located, i, words, base, places, listed) }
 
       if not may_go_on(as_written(words[at..end - 1]), base, places, listed) { break }
       if locate_joined(words, at, end, base, places, listed) is some(joined) {
+        prove every i in at..end { is_named_at(joined, i, words, base, places, listed) } by {
+          words_name_their_file(joined, i, at, end, words, base, places, listed)
+        }
+
         (located, next) = (joined, end)
       }
     }
@@ -263,6 +320,32 @@ fn locate_all(words: [Word], base: Base, places: Places, listed: Listed) -> List
   }
 
   found
+}
+
+proof fn words_name_their_file(
+  piece: Str,
+  i: Int,
+  from: Int,
+  to: Int,
+  words: [Word],
+  base: Base,
+  places: Places,
+  listed: Listed,
+) {
+  require 0 <= from <= i < to <= words.size
+  require locate_joined(words, from, to, base, places, listed) == piece
+  claim is_named_at(piece, i, words, base, places, listed)
+
+  prove locate_joined(words, from, to, base, places, listed) == piece
+  prove any end in i + 1..=words.size {
+    locate_joined(words, from, end, base, places, listed) == piece
+  }
+
+  prove any start in 0..=i {
+    any end in i + 1..=words.size {
+      locate_joined(words, start, end, base, places, listed) == piece
+    }
+  }
 }
 
 fn as_written(words: [Word]) -> Text {
@@ -347,10 +430,39 @@ fn unread_addresses(problems: [Problem], places: Places, listed: Listed) -> List
   claim has_unread_embeds(result, problems, places, listed)
 
   var addresses = List<Text>()
-  for problem in problems {
+  for at, problem in problems {
+    invariant has_unread_embeds(addresses, problems[..at], places, listed)
+
+    spec before = addresses
     base = places.base_of(problem.address else places.home)
     addresses.extend(locate_all(problem.embeds, base, places, listed))
-    if problem.address is not none { addresses.push(places.moved(base.address)) }
+    if problem.address is some(written) { addresses.push(places.address_of(written)) }
+    proof more_pieces_name_all(
+      locate_all(problem.embeds, base, places, listed),
+      addresses,
+      problem.embeds,
+      base,
+      places,
+      listed,
+    )
+    prove every done in problems[..at] {
+      names_all(
+        addresses,
+        done.embeds,
+        places.base_of(done.address else places.home),
+        places,
+        listed,
+      )
+    } by {
+      more_pieces_name_all(
+        before,
+        addresses,
+        done.embeds,
+        places.base_of(done.address else places.home),
+        places,
+        listed,
+      )
+    }
   }
 
   addresses

@@ -33,6 +33,9 @@ pub fn of(text: Str, moves_index_pages: Bool = false) -> Places {
 
 // With no home, the site's name is guessed from each inventory's addresses.
 pub fn Places.or_guess(self, inventories: [List<Text>]) -> Places {
+  claim result == Places { ..self, host: result.host }
+  claim if not @host.is_empty() { result == self }
+
   has_home = not @host.is_empty() or @home != "/"
   if has_home { self } else { Places { ..self, host: addresses.guess_home(inventories) } }
 }
@@ -52,11 +55,26 @@ pub fn Places.address_of(self, written: Str) -> Text { @moved(@spell(written)) }
 
 // This is the only way in which two addresses become one.
 pub fn Places.moved(self, address: Str) -> Text {
+  // Nothing moves unless it's under a mirror, or is an index page while the switch is on.
+  claim result == address
+    or (any mirror in @mirrors { lies_under(address, mirror, @host) })
+    or (@moves_index_pages and is_index_page(address))
+  claim result
+    == if @moves_index_pages { without_index_page(@at_home(address)) } else { @at_home(address) }
+
   at_home = @at_home(address)
   if @moves_index_pages { without_index_page(at_home) } else { at_home }
 }
 
 pub fn Places.at_home(self, address: Str) -> Text {
+  claim if any mirror in @mirrors { lies_under(address, mirror, @host) } {
+    any mirror in @mirrors {
+      @path_under(mirror, address) is some(path) and result == addresses.under(@home, path, @host)
+    }
+  } else {
+    result == address
+  }
+
   for mirror in @mirrors {
     if @path_under(mirror, address) is some(path) { return addresses.under(@home, path, @host) }
   }
@@ -72,11 +90,30 @@ pub fn Places.at_mirrors(self, address: Str) -> List<Text> {
 
 // What follows the place in an address that lies under it.
 pub fn Places.path_under(self, place: Str, address: Str) -> Text? {
+  claim (result is not none) == lies_under(address, place, @host)
+  claim if result is some(path) {
+    addresses.with_host(address, @host) == addresses.with_host(place, @host) + path
+  }
+
   in_full = addresses.with_host(address, @host)
   Text(try in_full.strip_prefix(addresses.with_host(place, @host)))
 }
 
+spec fn lies_under(address: Str, place: Str, host: Str) -> Bool {
+  addresses.with_host(address, host).starts_with(addresses.with_host(place, host))
+}
+
+spec fn is_index_page(address: Str) -> Bool { address.cut('?').0.ends_with("/index.html") }
+
 pub fn without_index_page(address: Str) -> Text {
+  // An index page loses its name, and nothing else.
+  spec end = address.cut('?').0.size
+  claim if is_index_page(address) {
+    result.bytes == address.bytes[..end - "index.html".size] + address.bytes[end..]
+  } else {
+    result == address
+  }
+
   path = addresses.without_query(address)
   folder = path.strip_suffix("/index.html") else return address
   "{folder}/{address[path.size..]}"

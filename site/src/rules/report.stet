@@ -114,6 +114,7 @@ pub spec fn is_row_for(row: [Text], kept: Capture, plan: Plan, home: Str) -> Boo
     and row[5].starts_with("mixed") == plan.is_mixed(kept.address)
     and row[6] == kept.side.letter
     and row[7] == "{kept.entry.line}"
+    and row[8] == kept.entry.address
 }
 
 fn hole_headings(places: Places) -> Row {
