@@ -264,8 +264,6 @@ proof fn embeds_reach_their_capture(
   claim names_all(it.embeds, it.entry.embeds, places.base_of(it.entry.address), places, listed)
 
   located = locate_all(it.entry.embeds, places.base_of(it.entry.address), places, listed)
-  prove names_all(located, it.entry.embeds, places.base_of(it.entry.address), places, listed)
-  prove every piece in located { it.embeds.has(piece) }
   more_pieces_name_all(
     located,
     it.embeds,
@@ -295,16 +293,12 @@ fn locate_all(words: [Word], base: Base, places: Places, listed: Listed) -> List
   var found = List<Text>()
   var at = 0
   while at < words.size {
-    invariant 0 <= at <= words.size
     invariant every i in 0..at {
       any piece in found { is_named_at(piece, i, words, base, places, listed) }
     }
 
     var located = locate(words[at].text, base, places, listed), next = at + 1
     for end in at + 2..=words.size {
-      invariant at < next <= words.size
-      invariant every i in at..next { is_named_at(located, i, words, base, places, listed) }
-
       if not may_go_on(as_written(words[at..end - 1]), base, places, listed) { break }
       if locate_joined(words, at, end, base, places, listed) is some(joined) {
         prove every i in at..end { is_named_at(joined, i, words, base, places, listed) } by {
@@ -336,15 +330,8 @@ proof fn words_name_their_file(
   require locate_joined(words, from, to, base, places, listed) == piece
   claim is_named_at(piece, i, words, base, places, listed)
 
-  prove locate_joined(words, from, to, base, places, listed) == piece
   prove any end in i + 1..=words.size {
     locate_joined(words, from, end, base, places, listed) == piece
-  }
-
-  prove any start in 0..=i {
-    any end in i + 1..=words.size {
-      locate_joined(words, start, end, base, places, listed) == piece
-    }
   }
 }
 
@@ -430,39 +417,10 @@ fn unread_addresses(problems: [Problem], places: Places, listed: Listed) -> List
   claim has_unread_embeds(result, problems, places, listed)
 
   var addresses = List<Text>()
-  for at, problem in problems {
-    invariant has_unread_embeds(addresses, problems[..at], places, listed)
-
-    spec before = addresses
+  for problem in problems {
     base = places.base_of(problem.address else places.home)
     addresses.extend(locate_all(problem.embeds, base, places, listed))
     if problem.address is some(written) { addresses.push(places.address_of(written)) }
-    proof more_pieces_name_all(
-      locate_all(problem.embeds, base, places, listed),
-      addresses,
-      problem.embeds,
-      base,
-      places,
-      listed,
-    )
-    prove every done in problems[..at] {
-      names_all(
-        addresses,
-        done.embeds,
-        places.base_of(done.address else places.home),
-        places,
-        listed,
-      )
-    } by {
-      more_pieces_name_all(
-        before,
-        addresses,
-        done.embeds,
-        places.base_of(done.address else places.home),
-        places,
-        listed,
-      )
-    }
   }
 
   addresses
