@@ -1,4 +1,5 @@
 // Turns the entries of both inventories into captures, whose addresses can be compared.
+import time { Date }
 import ./address { Base }
 import ./health { Health }
 import ./inventory { Entry, Inventory, Problem, Word }
@@ -28,7 +29,13 @@ pub data Capture {
 // `unread` has the addresses that are named on lines which couldn't be read.
 pub data Crawls { places: Places, captures: List<Capture>, unread: List<Text> }
 
-pub fn collect(a: Inventory, b: Inventory, given: Places = Places {}) -> Crawls {
+// Whatever was captured after `last_day` is late.
+pub fn collect(
+  a: Inventory,
+  b: Inventory,
+  given: Places = Places {},
+  last_day: Date? = none,
+) -> Crawls {
   // The places and the switch are those that were given, and only a missing home is guessed.
   claim result.places == Places { ..given, host: result.places.host }
   claim if not given.host.is_empty() { result.places == given }
@@ -37,7 +44,7 @@ pub fn collect(a: Inventory, b: Inventory, given: Places = Places {}) -> Crawls 
   claim is_covered(a, :a, result) and is_covered(b, :b, result)
 
   // Nor is any file that a line embeds.
-  claim if listed_in(a, b, result.places) returns listed {
+  claim if listed_in(a, b, result.places, last_day) returns listed {
     (every it in result.captures {
       names_all(
         it.embeds,
@@ -64,10 +71,10 @@ pub fn collect(a: Inventory, b: Inventory, given: Places = Places {}) -> Crawls 
   claim every it in result.captures { is_from_a_line(it, a, b, result.places) }
 
   places = places_for(a, b, given)
-  listed = listed_in(a, b, places)
+  listed = listed_in(a, b, places, last_day)
   embeds = embeds_by_version(a.entries + b.entries, places, listed)
-  captures = a.entries.map(entry => capture_of(entry, :a, places, embeds))
-    + b.entries.map(entry => capture_of(entry, :b, places, embeds))
+  captures = a.entries.map(entry => capture_of(entry, :a, places, embeds, last_day))
+    + b.entries.map(entry => capture_of(entry, :b, places, embeds, last_day))
   prove every i, entry in a.entries { captures[i].side == :a and captures[i].entry == entry }
   prove every i, entry in b.entries {
     captures[a.entries.size + i].side == :b and captures[a.entries.size + i].entry == entry
@@ -101,11 +108,17 @@ pub fn places_for(a: Inventory, b: Inventory, given: Places) -> Places {
   given.or_guess([a.entries.map(entry => entry.address), b.entries.map(entry => entry.address)])
 }
 
-pub fn listed_in(a: Inventory, b: Inventory, places: Places) -> Listed {
+// A late line doesn't change where a reference leads.
+pub fn listed_in(a: Inventory, b: Inventory, places: Places, last_day: Date?) -> Listed {
+  in_time = (a.entries + b.entries).filter(entry => not is_after(entry.time, last_day))
   Listed(
-    (a.entries + b.entries).map(entry => places.address_of(entry.address)),
+    in_time.map(entry => places.address_of(entry.address)),
     mirrors: places.mirrors.map(mirror => address.without_host(mirror, places.host)),
   )
+}
+
+fn is_after(moment: Moment, last_day: Date?) -> Bool {
+  last_day is some(day) and moment - day.start_of_day() >= 24h
 }
 
 spec fn is_covered(inventory: Inventory, side: Side, crawls: Crawls) -> Bool {
@@ -186,6 +199,7 @@ fn capture_of(
   side: Side,
   places: Places,
   embeds: Map<Version, Set<Text>>,
+  last_day: Date?,
 ) -> Capture {
   claim result.side == side and result.entry == entry
   claim result.address == places.address_of(entry.address) and result.content == content_of(entry)
@@ -198,7 +212,8 @@ fn capture_of(
     for piece in named { pieces.push(piece) }
   }
 
-  Capture { side, entry, origin, address: moved, content, embeds: pieces }
+  health: Health = if is_after(entry.time, last_day) { :late } else { :good }
+  Capture { side, entry, origin, address: moved, content, embeds: pieces, health }
 }
 
 spec fn has_pieces_from(it: Capture, embeds: Map<Version, Set<Text>>) -> Bool {
@@ -440,6 +455,12 @@ fn content_of(entry: Entry) -> Text {
 pub fn Crawls.count_under(self, place: Str, side: Side) -> Int {
   @captures.count(it => it.side == side and @places.path_under(place, it.origin) is not none)
 }
+
+pub fn Crawls.count_late(self, side: Side) -> Int {
+  @captures.count(it => it.side == side and it.is_late())
+}
+
+pub fn Capture.is_late(self) -> Bool { @health is :late }
 
 pub fn Capture.is_moved(self) -> Bool { @origin != @address }
 

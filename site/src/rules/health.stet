@@ -1,7 +1,8 @@
 // How far a capture can be trusted, and why.
 
-// An `error` is a recognized error page. A `suspect` may be one, and is left to the volunteer.
-pub type Health = good | suspect(Sign) | error(Sign)
+// An `error` is a recognized error page. A `suspect` may be one, and is left to the volunteer. A
+// `late` copy was captured after the site ended, so it isn't judged, and can't be kept.
+pub type Health = good | suspect(Sign) | error(Sign) | late
 
 pub type Sign =
   | marked_by_hand

@@ -11,7 +11,9 @@ pub data Group { key subject: Subject, example: Capture, addresses: List<Text>, 
 pub fn of(files: Files, verdicts: Verdicts) -> List<Group> {
   var by_subject = Map<Subject, List<Capture>>()
   for _, copies in files {
-    for it in copies { by_subject.get_or_insert(it.subject(), []).push(it) }
+    for it in copies {
+      if not it.is_late() { by_subject.get_or_insert(it.subject(), []).push(it) }
+    }
   }
 
   var groups = List<Group>()
@@ -33,7 +35,7 @@ pub fn of(files: Files, verdicts: Verdicts) -> List<Group> {
 
 fn weight(it: Capture) -> Int {
   match it.health {
-    :good => 0
+    :good | :late => 0
     :suspect(_) => 1
     :error(:same_as_error(_)) => 2
     :error(_) => 3

@@ -12,7 +12,7 @@ pub data CopyId { side: Side, time: Moment, content: Text }
 pub type Choice = keep(CopyId) | give_up(CopyId)
 pub type Choices = Map<Text, Choice>
 
-pub type Gap = no_copy | only_errors | given_up
+pub type Gap = no_copy | only_late | only_errors | given_up
 pub type Outcome = kept(Capture) | hole(Gap)
 pub type Outcomes = Map<Text, Outcome>
 
@@ -41,9 +41,10 @@ pub spec fn is_fair(outcome: Outcome, copies: [Capture], choice: Choice?) -> Boo
     return outcome == :hole(:given_up)
   }
 
-  if choice is some(:keep(id)) and any it in copies { id_of(it) == id } {
+  if choice is some(:keep(id)) and any it in copies { id_of(it) == id and not it.is_late() } {
     return outcome is :kept(kept)
       and copies.has(kept)
+      and not kept.is_late()
       and id_of(kept) == id
       and every it in copies {
         if id_of(it) == id { is_no_worse(kept.health, it.health) }
@@ -53,16 +54,20 @@ pub spec fn is_fair(outcome: Outcome, copies: [Capture], choice: Choice?) -> Boo
   match outcome {
     // Left alone, the page never keeps an error page, or a suspect copy where there's a good one.
     :kept(kept) => copies.has(kept)
-      and kept.health is not :error(_)
+      and kept.health is :good | :suspect(_)
       and (kept.health == :good or every it in copies { it.health != :good })
     // Nor does it make a hole where there's anything else to keep.
-    :hole(gap) => (every it in copies { it.health is :error(_) })
-      and gap == if copies.is_empty() { Gap.no_copy } else { Gap.only_errors }
+    :hole(gap) => (every it in copies { it.health is :error(_) | :late }) and match gap {
+      :no_copy => copies.is_empty()
+      :only_late => not copies.is_empty() and every it in copies { it.is_late() }
+      :only_errors => any it in copies { it.health is :error(_) }
+      :given_up => false
+    }
   }
 }
 
 spec fn is_no_worse(one: Health, other: Health) -> Bool {
-  one == :good or other is :error(_) or (one is :suspect(_) and other is :suspect(_))
+  one == :good or other is :error(_) | :late or (one is :suspect(_) and other is :suspect(_))
 }
 
 fn decide(copies: [Capture], choice: Choice?, wish: Int) -> Outcome {
@@ -72,7 +77,8 @@ fn decide(copies: [Capture], choice: Choice?, wish: Int) -> Outcome {
   if allowed.has(wish) { return :kept(copies[wish]) }
   if allowed.first() is some(first) { return :kept(copies[first]) }
   if is_given_up(copies, choice) { return :hole(:given_up) }
-  if copies.is_empty() { :hole(:no_copy) } else { :hole(:only_errors) }
+  if copies.is_empty() { return :hole(:no_copy) }
+  if copies.all(it => it.is_late()) { :hole(:only_late) } else { :hole(:only_errors) }
 }
 
 // The positions of the copies that may be kept.
@@ -82,7 +88,7 @@ pub fn candidates(copies: [Capture], choice: Choice?) -> List<Int> {
 
   has_good = copies.any(it => it.health == :good)
   List.filled_by(copies.size, i => Int(i)).filter(i => {
-    if has_good { copies[i].health == :good } else { not copies[i].health.is_error() }
+    if has_good { copies[i].health == :good } else { copies[i].health is :suspect(_) }
   })
 }
 
@@ -90,16 +96,18 @@ pub fn is_settled(copies: [Capture], choice: Choice?) -> Bool {
   is_given_up(copies, choice) or chosen_position(copies, choice) is not none
 }
 
+// A hole stays one, even if the copy that it names is late.
 pub fn is_given_up(copies: [Capture], choice: Choice?) -> Bool {
   choice is some(:give_up(id)) and copies.any(it => id_of(it) == id)
 }
 
 // Two lines may have one id, and differ in their status or title. Then the sounder one is meant.
+// A choice of a late copy waits.
 fn chosen_position(copies: [Capture], choice: Choice?) -> Size? {
   some(:keep(id)) = choice else return none
   copies.find_where(it => id_of(it) == id and it.health == :good)
-    else copies.find_where(it => id_of(it) == id and not it.health.is_error())
-    else copies.find_where(it => id_of(it) == id)
+    else copies.find_where(it => id_of(it) == id and it.health is :suspect(_))
+    else copies.find_where(it => id_of(it) == id and it.health.is_error())
 }
 
 pub fn Outcome.kept_copy(self) -> read Capture? {

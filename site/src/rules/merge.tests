@@ -27,3 +27,17 @@ test "a choice of a copy that's gone doesn't pass to the one in its place" {
   expect decide([error(), good()], gone, 0) == :kept(good())
   expect not is_settled([error(), good()], gone) and is_settled([suspect()], gone)
 }
+
+fn late() -> Capture { copy_on(4, "/a", health: :late) }
+
+test "a late copy isn't kept, though it's wished for or chosen" {
+  choice = each(none, some(Choice.keep(id_of(late()))))
+  expect decide([late(), suspect()], choice, 0) == :kept(suspect())
+  expect decide([late(), error()], choice, 0) == :hole(:only_errors)
+  expect decide([late()], choice, 0) == :hole(:only_late)
+  expect not is_settled([late(), good()], choice)
+}
+
+test "a hole that was left in a late copy's name stays one" {
+  expect decide([late(), good()], some(:give_up(id_of(late()))), 1) == :hole(:given_up)
+}

@@ -42,5 +42,5 @@ fn pattern_of(address: Str, copies: [Capture], plan: Plan) -> Pattern {
 pub fn offer(copies: [Capture], side: Side) -> Offer {
   if copies.any(it => it.side == side and it.health == :good) { return :good }
   if copies.any(it => it.side == side and it.health is :suspect(_)) { return :suspect }
-  if copies.any(it => it.side == side) { :error } else { :nothing }
+  if copies.any(it => it.side == side and it.health.is_error()) { :error } else { :nothing }
 }

@@ -1,5 +1,6 @@
 // The rules that must always hold, each stated from the inventories to the plan that the page
 // shows.
+import time { Date }
 import ./assembly { Limit }
 import ./capture { Capture, Crawls }
 import ./inventory { Inventory }
@@ -29,6 +30,7 @@ pub proof fn clean_lines_win(
   a: Inventory,
   b: Inventory,
   given: Places,
+  last_day: Date?,
   verdicts: Verdicts,
   choices: Choices,
   limit: Limit,
@@ -36,7 +38,7 @@ pub proof fn clean_lines_win(
   clean: Capture,
 ) {
   require not choices.has(clean.address) and not verdicts.calls_an_error(clean.content)
-  claim if capture.collect(a, b, given: given) returns crawls
+  claim if capture.collect(a, b, given: given, last_day: last_day) returns crawls
       and crawls.captures.has(clean)
       and recognize.has_no_sign(clean, crawls.captures) {
     if site.survey(crawls, verdicts) returns files {
@@ -48,7 +50,7 @@ pub proof fn clean_lines_win(
     }
   }
 
-  crawls = capture.collect(a, b, given: given)
+  crawls = capture.collect(a, b, given: given, last_day: last_day)
   if crawls.captures.has(clean) and recognize.has_no_sign(clean, crawls.captures) {
     files = site.survey(crawls, verdicts)
     good_copies_win(files, choices, limit, era, clean.address)
@@ -169,14 +171,15 @@ pub proof fn kept_copies_are_as_listed(
   a: Inventory,
   b: Inventory,
   given: Places,
+  last_day: Date?,
   verdicts: Verdicts,
   choices: Choices,
   limit: Limit,
   era: Era,
   at: Text,
 ) {
-  claim if capture.collect(a, b, given: given) returns crawls
-      and capture.listed_in(a, b, crawls.places) returns listed {
+  claim if capture.collect(a, b, given: given, last_day: last_day) returns crawls
+      and capture.listed_in(a, b, crawls.places, last_day) returns listed {
     if site.survey(crawls, verdicts) returns files {
       if plan.make(files, choices, limit, era) returns made
           and made.outcomes.get(at) is some(:kept(it)) {
@@ -193,7 +196,7 @@ pub proof fn kept_copies_are_as_listed(
     }
   }
 
-  crawls = capture.collect(a, b, given: given)
+  crawls = capture.collect(a, b, given: given, last_day: last_day)
   made = plan.make(site.survey(crawls, verdicts), choices, limit, era)
   if made.outcomes.get(at) is some(:kept(it)) {
     prove it.address == at and any line in crawls.captures { site.is_same_copy(it, line) }
@@ -205,12 +208,13 @@ pub proof fn nothing_is_lost(
   a: Inventory,
   b: Inventory,
   given: Places,
+  last_day: Date?,
   verdicts: Verdicts,
   choices: Choices,
   limit: Limit,
   era: Era,
 ) {
-  claim if capture.collect(a, b, given: given) returns crawls {
+  claim if capture.collect(a, b, given: given, last_day: last_day) returns crawls {
     if site.survey(crawls, verdicts) returns files {
       if plan.make(files, choices, limit, era) returns made {
         is_listed_once(a, crawls.places, made)
@@ -228,13 +232,14 @@ pub proof fn no_embed_is_lost(
   a: Inventory,
   b: Inventory,
   given: Places,
+  last_day: Date?,
   verdicts: Verdicts,
   choices: Choices,
   limit: Limit,
   era: Era,
 ) {
-  claim if capture.collect(a, b, given: given) returns crawls
-      and capture.listed_in(a, b, crawls.places) returns listed {
+  claim if capture.collect(a, b, given: given, last_day: last_day) returns crawls
+      and capture.listed_in(a, b, crawls.places, last_day) returns listed {
     if site.survey(crawls, verdicts) returns files {
       if plan.make(files, choices, limit, era) returns made {
         lists_embeds_once(a, crawls, listed, made) and lists_embeds_once(b, crawls, listed, made)

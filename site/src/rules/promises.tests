@@ -1,7 +1,13 @@
 // The proofs begin once the text has been read. These check the same rules from what's pasted.
 
-fn plan_of(a: Str, b: Str, limit: Limit = 720h, given: Places = Places {}) -> Plan {
-  crawls = capture.collect(inventory.read(a), inventory.read(b), given: given)
+fn plan_of(
+  a: Str,
+  b: Str,
+  limit: Limit = 720h,
+  given: Places = Places {},
+  last_day: Date? = none,
+) -> Plan {
+  crawls = capture.collect(inventory.read(a), inventory.read(b), given: given, last_day: last_day)
   plan.make(site.survey(crawls, Verdicts {}), Choices(), limit, :later)
 }
 
@@ -225,4 +231,57 @@ test "a mirror's error page doesn't displace the home's good copy, nor the other
     given: mirrored,
   )
   expect kept_at(made, "/ann/d/") == "good" and made.holes.is_empty()
+}
+
+const ended = Date { year: 2006, month: 6, day: 30 }
+
+test "a capture is late from the first instant of the next day, in UTC" {
+  (written, kept) = each(
+    ("2006-06-30", "new"),
+    ("2006-06-30T23:59:59.999Z", "new"),
+    ("2006-07-01T01:59:59+02:00", "new"),
+    ("2006-07-01", "good"),
+    ("2006-06-30T23:00:00-01:00", "good"),
+    ("9999-12-31T23:59:59Z", "good"),
+  )
+  line = "/a.html,{written},10,new"
+  expect kept_at(plan_of(good_page, line, last_day: ended), "/a.html") == kept
+  expect kept_at(plan_of(line, good_page, last_day: ended), "/a.html") == kept
+  expect kept_at(plan_of(good_page, line, last_day: Date.of(9999, 12, 31)), "/a.html") == "new"
+  expect plan_of(good_page, line, last_day: Date.of(0, 1, 1)).holes == ["/a.html"]
+}
+
+test "an address that only late lines name is a hole" {
+  made = plan_of(good_page, "/spam.html,2009-05-01,10,zz,ad.gif", last_day: ended)
+  expect made.kept == ["/a.html"] and made.holes == ["/ad.gif", "/spam.html"]
+  expect made.outcomes["/spam.html"] is :hole(:only_late)
+}
+
+test "an error page isn't kept in place of a late copy" {
+  refused = "url,time,size,hash,status\n/a.html,2004-03-01,10,bad,404"
+  made = plan_of(refused, "/a.html,2009-05-01,10,zz", last_day: ended)
+  expect made.outcomes["/a.html"] is :hole(:only_errors)
+}
+
+test "a mixed page is marked, though only a late copy of it names its pieces" {
+  a = "url,time,size,hash\n/a.html,2004-03-01,10,aa\n/b.gif,2005-03-01,10,bb"
+  expect marks_at(plan_of(a, "/a.html,2009-05-01,10,aa,b.gif", last_day: ended), "/a.html")
+    == "mixed"
+  expect marks_at(plan_of(a, "/a.html,2009-05-01,10,zz,b.gif", last_day: ended), "/a.html")
+    == "unchecked"
+}
+
+test "a late line doesn't change where a reference leads" {
+  a = "docs/a.html,2004-03-01,10,aa,logo.gif\nlogo.gif,2005-03-01,10,bb"
+  expect marks_at(plan_of(a, "docs/logo.gif,2009-05-01,10,zz", last_day: ended), "/docs/a.html")
+    == "mixed"
+}
+
+test "nor does it break a tie between two pages" {
+  // Both pages are mixed whatever is kept, so the one that's listed first gets the nearer s.css.
+  (p, q) = ("/p.html,2004-02-01,10,pp,s.css u.gif", "/q.html,2004-05-01,10,qq,s.css u.gif")
+  b = "/s.css,2004-02-01,10,s1\n/s.css,2004-05-01,10,s2\n/u.gif,2003-01-01,10,uu"
+  expect kept_at(plan_of("{q}\n{p}", b), "/s.css") == "s2"
+  expect kept_at(plan_of("/q.html,2009-05-01,10,zz\n{p}\n{q}", b, last_day: ended), "/s.css")
+    == "s1"
 }

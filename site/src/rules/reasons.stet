@@ -15,6 +15,7 @@ pub table Reason | label: Str {
   fits_pages     | "Fits the rest of its pages"
   never_captured | "Never captured"
   unread         | "Named on an unreadable line"
+  only_late      | "Only late captures"
   only_errors    | "Only error pages"
   given_up       | "Left out by you"
 }
@@ -29,10 +30,11 @@ pub fn of(
 ) -> Reason {
   match outcome {
     :hole(:no_copy) => if is_unread { :unread } else { :never_captured }
+    :hole(:only_late) => :only_late
     :hole(:only_errors) => :only_errors
     :hole(:given_up) => :given_up
     :kept(_) if merge.is_settled(copies, choice) => :by_hand
-    :kept(kept) => for_keeping(kept, copies, era)
+    :kept(kept) => for_keeping(kept, copies.filter(it => not it.is_late()), era)
   }
 }
 

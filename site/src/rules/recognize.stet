@@ -70,6 +70,7 @@ pub fn judge(captures: [Capture], home: Str, verdicts: Verdicts) -> List<Capture
 }
 
 fn overruled(found: Health, verdict: Verdict?) -> Health {
+  if found is :late { return found }
   match verdict {
     some(:real) => :good
     some(:error) => :error(:marked_by_hand)
@@ -144,7 +145,7 @@ pub spec fn answers_to_its_line(it: Capture, verdicts: Verdicts) -> Bool {
   match it.health {
     :good => has_clean_line(it)
     :suspect(_) => not is_plainly_an_error(it)
-    :error(_) => true
+    :error(_) | :late => true
   }
 }
 
@@ -204,7 +205,11 @@ pub fn by_evidence(captures: [Capture], home: Str) -> List<Health> {
   }
 
   sightings = sightings_of(captures)
-  found = captures.map(it => at_least_suspect(it, by_signs(it, home, sightings[it.content])))
+  found = captures.map(it => {
+    if it.is_late() { return Health.late }
+    at_least_suspect(it, by_signs(it, home, sightings[it.content]))
+  })
+
   largest = largest_good_copies(captures, found)
   List.filled_by(captures.size, i => {
     it = captures[i]
@@ -239,8 +244,9 @@ fn reaches_of(captures: [Capture], home: Str, found: [Health], verdicts: Verdict
       }
     }
 
-    // An /index.html that the server refused is just one more missing address.
-    if found[i].is_error() or not kind.is_front_page(it.address, home) { continue }
+    // An /index.html that the server refused is just one more missing address. That goes by its own
+    // line, so that a verdict is about the same copies whichever of them are late.
+    if not kind.is_front_page(it.address, home) or by_own_line(it).is_error() { continue }
     front_pages.add((it.address, it.content))
     if found[i] is :suspect(_) { suspects.add(it.content) }
   }
@@ -259,6 +265,7 @@ fn sightings_of(captures: [Capture]) -> Map<Text, Sightings> {
   for it in captures {
     invariant every content, seen in sightings { accuses_no_innocent(seen, content, captures) }
 
+    if it.is_late() { continue }
     edit seen = sightings.get_or_insert(it.content, Sightings {})
     seen.addresses.add(it.address)
     seen.places.add(kind.place(it.address))

@@ -203,5 +203,6 @@ test "each copy is good, a suspect or an error page, just as a plain model says"
     :good => Text("good")
     :suspect(_) => "suspect"
     :error(_) => "error"
+    :late => "late"
   })
 }

@@ -3,7 +3,8 @@ import ./capture { Capture, Crawls }
 import ./recognize
 import ./verdicts { Verdicts }
 
-// An address that's only mentioned has no copies.
+// An address that's only mentioned has no copies. Late ones are here too, so that their addresses
+// are accounted for.
 pub type Files = Map<Text, List<Capture>>
 
 pub fn survey(crawls: Crawls, verdicts: Verdicts) -> Files {
@@ -48,9 +49,11 @@ pub fn gather(crawls: Crawls) -> Files {
 
   claim every address in crawls.unread { result.has(address) }
 
+  // The search breaks ties by the order of the addresses, which a late line mustn't affect.
+  late_last = crawls.captures.sorted_by(it => it.is_late())
   var files = Files()
-  for at, it in crawls.captures {
-    invariant every earlier in crawls.captures[..at] { is_filed(earlier, files) }
+  for at, it in late_last {
+    invariant every earlier in late_last[..at] { is_filed(earlier, files) }
     invariant has_no_strays(files) and are_all_among(files, crawls.captures)
 
     files.get_or_insert(it.address, []).push(it)

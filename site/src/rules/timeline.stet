@@ -25,7 +25,7 @@ pub fn of(page: Str, files: Files, plan: Plan, limit: Limit) -> Timeline? {
 
   lanes = pieces.map(address => {
     kept = plan.outcomes[address].kept_copy()
-    spares = files[address].filter(it => kept != it and not it.health.is_error())
+    spares = files[address].filter(it => kept != it and it.health is :good | :suspect(_))
     is_stray = kept is some(piece) and not opens <= piece.entry.time <= closes
     twin = copy spares.first_where(it => {
       is_stray

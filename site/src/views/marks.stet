@@ -14,7 +14,7 @@ pub view HoleMark() {
 
 pub view HealthBadge(health: Health) {
   match health {
-    :good => {}
+    :good | :late => {}
     :suspect(_) => <span class="badge warning">"Suspect"</span>
     :error(_) => <span class="badge danger">"Error page"</span>
   }
