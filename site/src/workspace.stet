@@ -44,10 +44,11 @@ pub live has_save_failed = @saved_a.has_failed or @saved_b.has_failed or @saved_
 
 pub live decided = @saved_decisions.value.respelled()
 
-// The places and the verdicts have names of their own so that other decisions don't collect or
-// survey the site again.
+// The places, the last day and the verdicts have names of their own so that other decisions don't
+// collect or survey the site again.
 live given = places.of(@decided.places, moves_index_pages: @decided.moves_index_pages)
-pub live crawls = capture.collect(@inventory_a, @inventory_b, given: @given)
+live last_day = @decided.last_day
+pub live crawls = capture.collect(@inventory_a, @inventory_b, given: @given, last_day: @last_day)
 pub live verdicts = @decided.verdicts.value
 pub live files = site.survey(@crawls, @verdicts)
 pub live plan = planning.make(@files, @decided.choices, @decided.limit(), @decided.era)

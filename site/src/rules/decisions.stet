@@ -1,6 +1,7 @@
 // Everything that the volunteer has decided. It's one value, so that it can be saved and undone.
 import format { Flat }
 import json { Json }
+import time { Date }
 import ./address as addresses
 import ./assembly { Limit }
 import ./merge { Choices }
@@ -26,6 +27,8 @@ pub data Decisions {
   // "Where the site lived", as it was typed.
   places: Text = "",
   moves_index_pages: Bool = false,
+  // Whatever was captured after this day is late.
+  last_day: Date? = none,
 }
 
 pub Decisions is Json
@@ -91,6 +94,7 @@ spec fn has_only_judged(
     and now.era == was.era
     and now.places == was.places
     and now.moves_index_pages == was.moves_index_pages
+    and now.last_day == was.last_day
     and every other: Subject {
       now.verdicts.value.on(other)
         == if subject.covers(other) { verdict } else { was.verdicts.value.on(other) }

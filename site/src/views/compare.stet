@@ -50,7 +50,7 @@ pub view Compare() {
 view Copies(address: Str, side: Side) {
   live kept = workspace.plan.outcomes.get(address)?.kept_copy()
   live copies = (workspace.files.get(address) else [])
-    .filter(it => it.side == side)
+    .filter(it => it.side == side and not it.is_late())
     .sorted_by(it => (@kept != it, it.entry.time))
 
   <div class="copies side-{side.name}">

@@ -29,6 +29,7 @@ pub view FileDialog(address: Str) {
 // `children` go between the heading and the copies. With `takes_focus`, Enter accepts the proposal.
 pub view FileCase(address: Str, takes_focus: Bool = false, children: view(), on.settle) {
   live copies = workspace.files.get(address) else []
+  live offered = @copies.filter(it => not it.is_late())
   live choice = workspace.decided.choices.get(address)
   live is_settled = merge.is_settled(@copies, @choice)
   live users = workspace.plan.pages_using(address)
@@ -55,14 +56,16 @@ pub view FileCase(address: Str, takes_focus: Bool = false, children: view(), on.
     children()
     if @copies.is_empty() {
       <p>"Neither inventory has a copy of this file that could be read."</p>
+    } else if @offered.is_empty() {
+      <p>"Every capture of this file is late."</p>
     }
     <div class="cards">
-      for i, it in @copies key i {
+      for i, it in @offered key i {
         <CopyCard
           capture={it}
           is_kept={@kept == it}
           is_settled={@is_settled}
-          has_forecast={@copies.size <= most_forecasts}
+          has_forecast={@offered.size <= most_forecasts}
           takes_focus={takes_focus}
           on.keep={settle(:keep(merge.id_of(it)), value)}
         />
@@ -72,7 +75,7 @@ pub view FileCase(address: Str, takes_focus: Bool = false, children: view(), on.
       <p class="users">"Part of " <FileLinks addresses={@users} most={5}/></p>
     }
     <div class="row">
-      if @standing_copy is some(first) and not merge.is_given_up(@copies, @choice) {
+      if @standing_copy is some(first) and not @offered.is_empty() and not merge.is_given_up(@copies, @choice) {
         <button on.click={settle(:give_up(merge.id_of(first)), event)}>"Leave a hole"</button>
       }
       if @is_settled {

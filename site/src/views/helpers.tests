@@ -24,6 +24,11 @@ pub fn set_limit(tab: BrowserTab, amount: Str) {
   tab.press("enter")
 }
 
+pub fn set_last_day(tab: BrowserTab, day: Str) {
+  tab.type("Ignore captures after", day)
+  tab.press("enter")
+}
+
 pub fn set_places(tab: BrowserTab, lines: Str) {
   tab.type("Where the site lived", lines)
   tab.press("tab")

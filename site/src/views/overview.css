@@ -19,5 +19,7 @@ dd b { color: var(--foreground); font: bold 1.6rem/1.1 var(--font-heading); }
 
 .settings span { display: flex; flex-wrap: wrap; align-items: center; gap: 0.4rem; }
 input { width: 4.2rem; text-align: end; }
+.last-day { flex-basis: 100%; }
+.last-day input { width: 8.5rem; text-align: start; }
 select { width: auto; }
 .unread, .no-overlap { margin: 0; color: var(--error); font-size: 0.85rem; }

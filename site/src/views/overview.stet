@@ -1,4 +1,5 @@
 // The top of the workbench: the merge at a glance, and the settings that shape it.
+import time { Date }
 import ../rules/capture { Side }
 import ../rules/decisions { Amount, Unit }
 import ../rules/propose { Era }
@@ -107,5 +108,28 @@ view Settings() {
         for era in Era.all { <option value={era.name}>"the {era.name} one"</option> }
       </select>
     </span>
+    <LastDay/>
   </div>
+}
+
+view LastDay() {
+  live late = Side.all.map(side => workspace.crawls.count_late(side))
+
+  fn set_last_day(day: Date?) { workspace.decide(it => it.last_day = day) }
+
+  // A date picker would apply each year on the way to 2006, and take half a date for a blank.
+  <span class="last-day">
+    "Ignore captures after"
+    <input
+      aria-label="Ignore captures after"
+      placeholder="YYYY-MM-DD"
+      value={workspace.decided.last_day}
+      on.change={set_last_day(value)}
+    />
+    if workspace.decided.last_day is not none {
+      <span class="late muted" role="status">
+        "{@late[0].with_noun("capture", "captures")} of A and {@late[1].with_commas()} of B are late."
+      </span>
+    }
+  </span>
 }
