@@ -1,7 +1,7 @@
 // A page can be miscompiled, so this presses the built page's buttons at random, and compares its
 // downloads with a model that shares none of its code.
 import test_tabs { BrowserTab }
-import ./views/helpers { downloaded, open_with, show }
+import ./views/helpers { downloaded, open_with, set_last_day, show }
 
 with test_tabs
 
@@ -41,10 +41,10 @@ data Line { name: Name, day: Day, flaw: Flaw, mark: Mark, embeds: [Name; 2] }
 
 type Grade = good | suspect | error
 type Pick = keep(At) | hole
-type Step = keep(At) | leave_hole(At) | mark(At) | call_real(At) | undo | reload
+type Step = keep(At) | leave_hole(At) | mark(At) | call_real(At) | end_on(Day?) | undo | reload
 
-// What the volunteer has picked at each address, and said of each line.
-data Work { picks: Map<Name, Pick> = Map(), said: Map<Int, Grade> = Map() }
+// What the volunteer has picked at each address, said of each line, and given as the last day.
+data Work { picks: Map<Name, Pick> = Map(), said: Map<Int, Grade> = Map(), last_day: Day? = none }
 data Model { lines: List<Line>, work: Work = Work {}, history: List<Work> = [] }
 
 const positions: List<At> = [0, 1, 2, 3, 4, 5]
@@ -79,7 +79,15 @@ fn Model.inventory(self, side: Str) -> Text {
   text
 }
 
-fn Model.copies(self, name: Name) -> List<At> { positions.filter(at => @lines[at].name == name) }
+fn Model.is_late(self, at: At) -> Bool {
+  @work.last_day is some(last) and @lines[at].day.number > last.number
+}
+
+fn Model.in_time(self, among: [At]) -> List<At> { among.filter(at => not @is_late(at)) }
+
+fn Model.lines_at(self, name: Name) -> List<At> { positions.filter(at => @lines[at].name == name) }
+
+fn Model.copies(self, name: Name) -> List<At> { @in_time(@lines_at(name)) }
 
 fn Model.alike(self, at: At) -> List<At> { positions.filter(it => @content(it) == @content(at)) }
 
@@ -89,8 +97,9 @@ fn Model.twins(self, at: At) -> List<At> {
 
 fn Model.evidence(self, at: At) -> Grade {
   if @is_plain_error(at) { return :error }
-  places = Set.of(@alike(at).map(it => @lines[it].name)).size
-  if places >= 3 or @alike(at).any(it => @is_plain_error(it)) {
+  same = @in_time(@alike(at))
+  places = Set.of(same.map(it => @lines[it].name)).size
+  if places >= 3 or same.any(it => @is_plain_error(it)) {
     return if @lines[at].name == :home { :suspect } else { :error }
   }
 
@@ -99,17 +108,20 @@ fn Model.evidence(self, at: At) -> Grade {
 
 fn Model.grade(self, at: At) -> Grade { @work.said.get(at) else @evidence(at) }
 
-fn Model.is_suspect_front_page(self, at: At) -> Bool {
-  @lines[at].name == :home and @twins(at).any(it => @evidence(it) == :suspect)
+// A front page that was judged apart while it was a suspect stays apart, whatever the date.
+fn Model.is_front_page_apart(self, at: At) -> Bool {
+  is_suspect = @in_time(@twins(at)).any(it => @evidence(it) == :suspect)
+  was_judged_apart = @alike(at).any(it => @work.said.get(it) != @work.said.get(at))
+  @lines[at].name == :home and (is_suspect or was_judged_apart)
 }
 
 // The lines that a verdict on this one holds for.
 fn Model.row_of(self, at: At) -> List<At> {
-  @alike(at).filter(it => @is_suspect_front_page(it) == @is_suspect_front_page(at))
+  @alike(at).filter(it => @is_front_page_apart(it) == @is_front_page_apart(at))
 }
 
 fn Model.row_name(self, at: At) -> Text {
-  is_split = @is_suspect_front_page(at) and @row_of(at) != @alike(at)
+  is_split = @is_front_page_apart(at) and @in_time(@row_of(at)) != @in_time(@alike(at))
   if is_split { "ff at the front page" } else { @content(at) }
 }
 
@@ -138,7 +150,7 @@ fn Model.pick(edit self, tab: BrowserTab, name: Name, pick: Pick, button: Str) {
 // If the page doesn't offer that verdict, this presses the button that it does offer.
 fn Model.judge(edit self, tab: BrowserTab, at: At, is_real: Bool) {
   row = @row_of(at)
-  has_row = @work.said.has(at) or row.any(it => @evidence(it) != :good)
+  has_row = @work.said.has(at) or @in_time(row).any(it => @evidence(it) != :good)
   if @grade(at) != :error and not (is_real and has_row) {
     press_in_dialog(tab, @lines[at].name, "Mark as an error page: {@copy_name(at)}")
     for it in row { @work.said[it] = :error }
@@ -157,12 +169,18 @@ fn Model.judge(edit self, tab: BrowserTab, at: At, is_real: Bool) {
 }
 
 fn Model.take_step(edit self, tab: BrowserTab, step: Step) {
-  if step is not :undo | :reload { @history.push(@work) }
+  before = copy @work
   match step {
+    // The page has no button for a late line.
+    :keep(at) | :leave_hole(at) | :mark(at) | :call_real(at) if @is_late(at) => {}
     :keep(at) => @pick(tab, @lines[at].name, :keep(at), "Keep {@copy_name(at)}")
     :leave_hole(at) => @pick(tab, @lines[at].name, :hole, "Leave a hole")
     :mark(at) => @judge(tab, at, false)
     :call_real(at) => @judge(tab, at, true)
+    :end_on(day) => {
+      set_last_day(tab, day?.written else "")
+      @work.last_day = day
+    }
     :undo => if @history.pop() is some(earlier) {
       tab.click("Undo")
       @work = earlier
@@ -172,13 +190,16 @@ fn Model.take_step(edit self, tab: BrowserTab, step: Step) {
       @history.clear()
     }
   }
+
+  if step is not :undo and @work != before { @history.push(before) }
 }
+
+fn Model.is_left_out(self, name: Name) -> Bool { @work.picks.get(name) is some(:hole) }
 
 // The search may keep any of these.
 fn Model.allowed(self, name: Name) -> List<At> {
-  if @work.picks.get(name) is some(pick) {
-    return if pick is :keep(at) { [at] } else { [] }
-  }
+  if @is_left_out(name) { return [] }
+  if @work.picks.get(name) is some(:keep(at)) and not @is_late(at) { return [at] }
 
   good = @copies(name).filter(at => @grade(at) == :good)
   if good.is_empty() { @copies(name).filter(at => @grade(at) == :suspect) } else { good }
@@ -186,8 +207,9 @@ fn Model.allowed(self, name: Name) -> List<At> {
 
 fn Model.hole_at(self, name: Name) -> Text? {
   if not @allowed(name).is_empty() { return none }
-  if @work.picks.has(name) { return "{name.address},Left out by you" }
+  if @is_left_out(name) { return "{name.address},Left out by you" }
   if not @copies(name).is_empty() { return "{name.address},Only error pages" }
+  if not @lines_at(name).is_empty() { return "{name.address},Only late captures" }
   if positions.any(at => @listed_embeds(at).has(name)) {
     "{name.address},Never captured"
   } else {
@@ -226,8 +248,8 @@ fn Model.marks(self, name: Name, kept: Map<Name, At>) -> Text {
   marks.join("; ")
 }
 
-test "the downloads follow every choice and verdict" (lines: [Line; 6], steps: [Step; 5]) {
-  set_time_limit(20m)
+test "the downloads follow every choice, verdict and date" (lines: [Line; 6], steps: [Step; 6]) {
+  set_time_limit(30m)
   var model = Model { lines }
   tab = open_with(model.inventory("A"), model.inventory("B"))
   for step in steps { model.take_step(tab, step) }

@@ -1,4 +1,9 @@
 // The proofs begin once the text has been read. These check the same rules from what's pasted.
+import ./doubts
+import ./lineup
+import ./patches
+import ./reasons
+import ./timeline
 
 fn plan_of(
   a: Str,
@@ -284,4 +289,73 @@ test "nor does it break a tie between two pages" {
   expect kept_at(plan_of("{q}\n{p}", b), "/s.css") == "s2"
   expect kept_at(plan_of("/q.html,2009-05-01,10,zz\n{p}\n{q}", b, last_day: ended), "/s.css")
     == "s1"
+}
+
+table Spot | written: Str {
+  front    | "/"
+  rooted   | "/docs/a.html"
+  listed   | "docs/b.html"
+  beside   | "/docs/c.gif"
+  at_top   | "/c.gif"
+}
+
+table Time | written: Str          | is_late: Bool {
+  early    | "2004-03-01"          | false
+  last     | "2006-06-30 23:59:59" | false
+  next     | "2006-07-01"          | true
+}
+
+table Facts | written: Str {
+  plain     | "900,200"
+  large     | "40000,200"
+  refused   | "900,404"
+}
+
+// As on a real site, identical copies embed the same files.
+table Content | embeds: Str {
+  aa          | ""
+  bb          | "c.gif"
+  cc          | "/c.gif /docs/a.html"
+}
+
+data Line { spot: Spot, time: Time, facts: Facts, content: Content }
+
+// A line that's struck out is left blank, so that the others keep their numbers.
+fn inventory_of(lines: [Line], is_struck: fn(Line) -> Bool) -> Inventory {
+  rows = lines.map(it => {
+    if is_struck(it) { return Text("") }
+    "{it.spot.written},{it.time.written},{it.facts.written},{it.content.name},{it.content.embeds}"
+  })
+
+  inventory.read("url,time,size,status,hash,embeds\n{rows.join("\n")}")
+}
+
+test "late lines might as well be struck out, but for the holes that they name" (
+  a: [Line; 4],
+  b: [Line; 4],
+  era: Era,
+) {
+  crawls =
+    capture.collect(inventory_of(a, _ => false), inventory_of(b, _ => false), last_day: ended)
+  struck =
+    capture.collect(inventory_of(a, it => it.time.is_late), inventory_of(b, it => it.time.is_late))
+  expect crawls.count_late(:a) == a.count(it => it.time.is_late)
+  expect crawls.count_late(:b) == b.count(it => it.time.is_late)
+
+  (files, fewer) = (site.survey(crawls, Verdicts {}), site.survey(struck, Verdicts {}))
+  (made, expected) = (plan.make(files, Map(), 720h, era), plan.make(fewer, Map(), 720h, era))
+  expect report.merged_csv(made, "") == report.merged_csv(expected, "")
+  expect doubts.find(files, Map(), made, 720h) == doubts.find(fewer, Map(), expected, 720h)
+  expect lineup.of(files, Verdicts {}).map(it => it.addresses)
+    == lineup.of(fewer, Verdicts {}).map(it => it.addresses)
+  expect patches.of(files, made, 99).filter(it => fewer.has(it.address))
+    == patches.of(fewer, expected, 99)
+  for at in made.kept {
+    expect reasons.of(made.outcomes[at], files[at], none, era, false)
+      == reasons.of(expected.outcomes[at], fewer[at], none, era, false)
+    expect timeline.of(at, files, made, 720h) == timeline.of(at, fewer, expected, 720h)
+  }
+
+  named = crawls.captures.filter(it => it.is_late()).flat_map(it => it.embeds + [it.address])
+  expect Set.of(made.holes) == Set.of(expected.holes + named.filter(at => not made.kept.has(at)))
 }

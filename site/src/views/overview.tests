@@ -231,3 +231,44 @@ test "work that was saved before there was a date still opens" {
   expect tab.value("Limit") == "7" and tab.value(date_field) == ""
   expect merged_files(tab) == ["/a.html,zz,"]
 }
+
+fn press_at(tab: BrowserTab, address: Str, button: Str) {
+  tab.click(address)
+  tab.click(button)
+  tab.click("Close")
+}
+
+test "a hole that was left stays one, whichever copies are late" {
+  tab = open_with("/a.html,2009-05-01,990,zz", before_the_end)
+  press_at(tab, "/a.html", "Leave a hole")
+  for day in ["2006-06-30", "2000-01-01", ""] {
+    set_last_day(tab, day)
+    expect reasons(tab) == ["Left out by you"]
+  }
+}
+
+test "a choice that waits goes with its line when the home is given" {
+  tab = open_with("a.html,2009-05-01,990,zz", "a.html,2010-05-01,990,yy")
+  press_at(tab, "/a.html", "Keep A's copy of 1 May 2009, 00:00")
+  set_last_day(tab, "2006-06-30")
+  set_places(tab, "old.example/ann")
+  set_last_day(tab, "")
+  expect merged_files(tab) == ["http://old.example/ann/a.html,zz,"]
+}
+
+test "a choice that waits is let go with its own copy, and not with a stand-in" {
+  tab = open_with(
+    "/,2009-05-01,900,ff\n/a.html,2004-03-01,900,ff\n/b.html,2009-05-01,900,ff",
+    "/c.pdf,2004-03-01,90,cc",
+  )
+  press_at(tab, "/", "Keep A's copy of 1 May 2009, 00:00")
+  press_at(tab, "/b.html", "Keep A's copy of 1 May 2009, 00:00")
+  show(tab, "Error pages")
+  tab.click("It's real: ff at the front page")
+  set_last_day(tab, "2006-06-30")
+  expect tab.count(css(".group")) == 0
+  show(tab, "Side by side")
+  press_at(tab, "/a.html", "Mark as an error page: A's copy of 1 Mar 2004, 00:00")
+  set_last_day(tab, "")
+  expect reasons(tab) == ["Your choice", "Only error pages", "Only error pages", "The only copy"]
+}
