@@ -70,6 +70,9 @@ pub fn collect(
   // No capture is made up.
   claim every it in result.captures { is_from_a_line(it, a, b, result.places) }
 
+  // A capture is late just if its day is after the last. With no last day, none is.
+  claim every it in result.captures { it.is_late() == is_on_a_later_day(it.entry.time, last_day) }
+
   places = places_for(a, b, given)
   listed = listed_in(a, b, places, last_day)
   embeds = embeds_by_version(a.entries + b.entries, places, listed)
@@ -117,7 +120,16 @@ pub fn listed_in(a: Inventory, b: Inventory, places: Places, last_day: Date?) ->
   )
 }
 
+// Days are numbered from the start of 1970, in UTC.
+pub spec fn is_on_a_later_day(moment: Moment, last_day: Date?) -> Bool {
+  opaque
+
+  last_day is some(day) and moment.ms().floor_div(86_400_000) > day.day_number()
+}
+
 fn is_after(moment: Moment, last_day: Date?) -> Bool {
+  claim result == is_on_a_later_day(moment, last_day)
+
   last_day is some(day) and moment - day.start_of_day() >= 24h
 }
 
@@ -203,7 +215,9 @@ fn capture_of(
 ) -> Capture {
   claim result.side == side and result.entry == entry
   claim result.address == places.address_of(entry.address) and result.content == content_of(entry)
+  claim places.address_of(entry.address) returns _ and content_of(entry) returns _
   claim has_pieces_from(result, embeds)
+  claim result.is_late() == is_on_a_later_day(entry.time, last_day)
 
   origin = places.spell(entry.address)
   (moved, content) = (places.moved(origin), content_of(entry))

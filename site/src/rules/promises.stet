@@ -203,6 +203,52 @@ pub proof fn kept_copies_are_as_listed(
   }
 }
 
+// No late capture is ever kept, whatever the volunteer has chosen or called real.
+pub proof fn late_captures_are_never_kept(
+  a: Inventory,
+  b: Inventory,
+  given: Places,
+  last_day: Date?,
+  verdicts: Verdicts,
+  choices: Choices,
+  limit: Limit,
+  era: Era,
+  at: Text,
+) {
+  claim if capture.collect(a, b, given: given, last_day: last_day) returns crawls {
+    if site.survey(crawls, verdicts) returns files {
+      if plan.make(files, choices, limit, era) returns made
+          and made.outcomes.get(at) is some(:kept(it)) {
+        not capture.is_on_a_later_day(it.entry.time, last_day)
+      }
+    }
+  }
+}
+
+// The date costs no file that was captured in time. Unless there's a choice at its address, a copy
+// is kept there, or else all that aren't late are error pages.
+pub proof fn captures_in_time_still_count(
+  a: Inventory,
+  b: Inventory,
+  given: Places,
+  last_day: Date?,
+  verdicts: Verdicts,
+  choices: Choices,
+  limit: Limit,
+  era: Era,
+  line: Capture,
+) {
+  require not choices.has(line.address) and not capture.is_on_a_later_day(line.entry.time, last_day)
+  claim if capture.collect(a, b, given: given, last_day: last_day) returns crawls
+      and crawls.captures.has(line) {
+    if site.survey(crawls, verdicts) returns files {
+      if plan.make(files, choices, limit, era) returns made {
+        made.outcomes.get(line.address) is some(:kept(_) | :hole(:only_errors))
+      }
+    }
+  }
+}
+
 // Every address in either crawl is either kept once or listed as a hole.
 pub proof fn nothing_is_lost(
   a: Inventory,

@@ -28,10 +28,14 @@ pub fn judge(captures: [Capture], home: Str, verdicts: Verdicts) -> List<Capture
     result[i] == Capture { ..captures[i], health: result[i].health, reach: result[i].reach }
   }
 
-  // Unless the volunteer says otherwise, whatever a server refused is an error page.
+  // No verdict changes whether a copy is late.
+  claim every i, it in captures { result[i].is_late() == it.is_late() }
+
+  // Unless the volunteer says otherwise, whatever a server refused in time is an error page.
   claim every it in result {
     if it.entry.status is some(status)
         and status >= 400
+        and not it.is_late()
         and verdicts.on(it.subject()) != some(:real) {
       it.health.is_error()
     }
@@ -110,7 +114,9 @@ pub spec fn reach_if_apart(
   found: [Health],
 ) -> Reach {
   is_front_page = kind.is_front_page(address, home) and any i, it in captures {
-    it.address == address and it.content == content and found.get(i) is not some(:error(_))
+    it.address == address
+      and it.content == content
+      and not (found.get(i) is some(health) and is_refused(it, health))
   }
 
   if is_front_page { :front_page } else { :other_addresses }
@@ -176,12 +182,14 @@ pub spec fn has_clean_line(it: Capture) -> Bool {
 }
 
 // Nor does any other line. Its content is at no other address, and is nowhere an error page, and
-// it isn't under a quarter of a clean copy's size.
+// it isn't under a quarter of a clean copy's size. Late lines don't count.
 pub spec fn has_no_sign(it: Capture, captures: [Capture]) -> Bool {
   opaque
 
-  has_clean_line(it) and every other in captures {
-    if other.content == it.content {
+  has_clean_line(it) and not it.is_late() and every other in captures {
+    if other.is_late() {
+      true
+    } else if other.content == it.content {
       other.address == it.address and not is_plainly_an_error(other)
     } else if other.address == it.address and has_clean_line(other) {
       it.entry.size >= other.entry.size / 4
@@ -197,8 +205,10 @@ pub fn by_evidence(captures: [Capture], home: Str) -> List<Health> {
   }
 
   claim every i, it in captures {
-    if is_plainly_an_error(it) { result[i] is :error(_) }
+    if is_plainly_an_error(it) { result[i] is :error(_) | :late }
   }
+
+  claim every i, it in captures { (result[i] is :late) == it.is_late() }
 
   claim every i, it in captures {
     if result[i] == :good { has_clean_line(it) }
@@ -233,7 +243,7 @@ fn reaches_of(captures: [Capture], home: Str, found: [Health], verdicts: Verdict
 
     invariant every content in suspects { is_suspect_at_front(content, captures, home, found) }
     invariant every j, seen in captures[..i] {
-      if found[j] is not :error(_) and kind.is_front_page(seen.address, home) {
+      if not is_refused(seen, found[j]) and kind.is_front_page(seen.address, home) {
         front_pages.has((seen.address, seen.content))
       }
     }
@@ -244,9 +254,8 @@ fn reaches_of(captures: [Capture], home: Str, found: [Health], verdicts: Verdict
       }
     }
 
-    // An /index.html that the server refused is just one more missing address. That goes by its own
-    // line, so that a verdict is about the same copies whichever of them are late.
-    if not kind.is_front_page(it.address, home) or by_own_line(it).is_error() { continue }
+    // An /index.html that the server refused is just one more missing address.
+    if is_refused(it, found[i]) or not kind.is_front_page(it.address, home) { continue }
     front_pages.add((it.address, it.content))
     if found[i] is :suspect(_) { suspects.add(it.content) }
   }
@@ -256,6 +265,11 @@ fn reaches_of(captures: [Capture], home: Str, found: [Health], verdicts: Verdict
     if not is_apart { return Reach.everywhere }
     if front_pages.has((it.address, it.content)) { :front_page } else { :other_addresses }
   })
+}
+
+// A late copy goes by its own line, so that a verdict is about the same copies whatever the date.
+fn is_refused(it: Capture, found: Health) -> Bool {
+  found.is_error() or (found is :late and by_own_line(it).is_error())
 }
 
 fn sightings_of(captures: [Capture]) -> Map<Text, Sightings> {

@@ -59,14 +59,15 @@ pub fn gather(crawls: Crawls) -> Files {
     files.get_or_insert(it.address, []).push(it)
   }
 
-  mention(edit files, crawls.captures.flat_map(it => it.embeds))
+  mention(edit files, late_last.flat_map(it => it.embeds))
   mention(edit files, crawls.unread)
   files
 }
 
-// They differ at most in how they're judged.
+// They differ at most in how they're judged, which doesn't change whether they're late.
 pub spec fn is_same_copy(one: Capture, other: Capture) -> Bool {
   one == Capture { ..other, health: one.health, reach: one.reach }
+    and one.is_late() == other.is_late()
 }
 
 pub spec fn is_filed(it: Capture, files: Files) -> Bool {

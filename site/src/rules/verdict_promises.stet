@@ -28,7 +28,7 @@ fn press(
 }
 
 // Whatever was said before, a verdict holds for every copy that it's about, and for no other.
-// Taking it back leaves those copies to the evidence.
+// Taking it back leaves those copies to the evidence. A late copy stays late.
 pub proof fn verdicts_take_effect(
   captures: [Capture],
   places: Places,
@@ -44,6 +44,7 @@ pub proof fn verdicts_take_effect(
     if press(decided, before[target].subject(), verdict, files, places) returns changed {
       if recognize.judge(captures, places.home, changed.verdicts.value) returns after {
         after[i].health == match verdict {
+          _ if captures[i].is_late() => Health.late
           _ if before[i].subject() != before[target].subject() => before[i].health
           some(:real) => Health.good
           some(:error) => Health.error(:marked_by_hand)
@@ -103,7 +104,7 @@ pub proof fn marked_copies_are_let_go(crawls: Crawls, decided: Decisions, marked
 
 // Once a copy is called real, a good copy is kept at its address, unless there's a choice there.
 pub proof fn real_copies_fill_holes(crawls: Crawls, decided: Decisions, real: Capture) {
-  require not decided.choices.has(real.address)
+  require not decided.choices.has(real.address) and not real.is_late()
   claim if site.survey(crawls, decided.verdicts.value) returns before
       and site.is_filed(real, before) {
     if press(decided, real.subject(), some(:real), before, crawls.places) returns changed {
@@ -138,9 +139,9 @@ proof fn verdicts_reach_the_files(
     if press(decided, on.subject(), verdict, before, crawls.places) returns changed {
       if site.survey(crawls, changed.verdicts.value) returns after {
         after.get(on.address) is some(copies)
-          and (any it in copies { it.content == on.content })
+          and (any it in copies { it.content == on.content and it.is_late() == on.is_late() })
           and every it in copies {
-            if it.content == on.content {
+            if it.content == on.content and not it.is_late() {
               if verdict == :real { it.health == :good } else { it.health is :error(_) }
             }
           }
@@ -154,7 +155,10 @@ proof fn verdicts_reach_the_files(
     prove judged.has(on)
     verdicts = press(decided, on.subject(), verdict, files, crawls.places).verdicts.value
     again = recognize.judge(crawls.captures, crawls.places.home, verdicts)
-    prove any it in again { it.address == on.address and it.content == on.content }
+    prove any it in again {
+      it.address == on.address and it.content == on.content and it.is_late() == on.is_late()
+    }
+
     prove every it in again {
       if it.address == on.address and it.content == on.content {
         verdicts.on(it.subject()) == verdict

@@ -75,7 +75,9 @@ pub view FileCase(address: Str, takes_focus: Bool = false, children: view(), on.
       <p class="users">"Part of " <FileLinks addresses={@users} most={5}/></p>
     }
     <div class="row">
-      if @standing_copy is some(first) and not @offered.is_empty() and not merge.is_given_up(@copies, @choice) {
+      if @standing_copy is some(first)
+          and not @offered.is_empty()
+          and not merge.is_given_up(@copies, @choice) {
         <button on.click={settle(:give_up(merge.id_of(first)), event)}>"Leave a hole"</button>
       }
       if @is_settled {
