@@ -54,6 +54,8 @@ pub fn gather(crawls: Crawls) -> Files {
   var files = Files()
   for at, it in late_last {
     invariant every earlier in late_last[..at] { is_filed(earlier, files) }
+
+    // Nothing else is filed, and nothing under another address.
     invariant has_no_strays(files) and are_all_among(files, crawls.captures)
 
     files.get_or_insert(it.address, []).push(it)
