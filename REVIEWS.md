@@ -2,7 +2,7 @@
 
 ## 9 January 2027, of commit 1b24754
 
-I drove the built page in Chromium, and read its downloads. I tried odd addresses, times, quotes and dates, one inventory inside another, edits after choices, double clicks, two tabs, large inventories, and all but two of README.md's limits (the two kinds of embed that paste back differently are untried, as is a choice that meets another). I also checked 812 merges of 116 random pairs of crawls against a model of my own, through choices, verdicts, dates, the switch, undo and reloads. None kept a late capture, lost an address or had a wrong mark of "mixed".
+I drove the built page in Chromium, and read its downloads. I tried odd addresses, times, quotes and dates, one inventory inside another, edits after choices, double clicks, two tabs, large inventories, and README.md's limits, apart from the embeds that paste back differently and a choice that meets another. I also checked 812 merges of 116 random pairs of crawls against a model of my own, through choices, verdicts, dates, the switch, undo and reloads. None kept a late capture, lost an address or had a wrong mark of "mixed".
 
 ### Bugs, worst first
 
