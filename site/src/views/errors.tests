@@ -173,3 +173,28 @@ test "an earlier merge's marks are evidence, until a verdict overrules them" {
   tab.click("It's real: bb")
   expect merged_files(tab) == ["/a.html,ee,", "/b.html,bb,", "/c.html,cc,unchecked"]
 }
+
+const real_style = "http://club.org/style.css,2004-03-01,1800,aa"
+
+const parked_style =
+  "org,club)/style.css 20060401120000 http://club.org/style.css text/html 200 PK 1500"
+
+test "a parking page doesn't displace a stylesheet, though it was captured twice" {
+  revisit = "org,club)/style.css 20060501120000 http://club.org/style.css warc/revisit - PK 560"
+  (more_of_a, more_of_b) = each(("", revisit), ("http://club.org/style.css,2006-05-01,1500,PK", ""))
+  tab = open_with("{real_style}\n{more_of_a}", "{parked_style}\n{more_of_b}")
+  expect merged_files(tab) == ["http://club.org/style.css,aa,"]
+  expect tab.is_visible("Settle 1 doubt")
+  show(tab, "Error pages")
+  tab.click("It's real: pk")
+  expect merged_files(tab).map(row => Text(row.split(',').list()[1])) == ["PK"]
+}
+
+test "an identical copy doesn't get past an earlier merge's mark of suspect" {
+  (rival, kept) = each(("/a.html,2004-03-01,900,gg", "/a.html,gg,"), ("", "/a.html,pk,suspect"))
+  tab = open_with(
+    "address,time,size,fingerprint,marks,embeds\n/a.html,2009-03-01,900,pk,suspect,",
+    "{rival}\n/a.html,2009-04-01,900,pk",
+  )
+  expect merged_files(tab) == [kept]
+}
