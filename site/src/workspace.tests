@@ -103,7 +103,8 @@ fn Model.evidence(self, at: At) -> Grade {
     return if @lines[at].name == :home { :suspect } else { :error }
   }
 
-  if places == 2 or @lines[at].mark == :suspect { :suspect } else { :good }
+  is_doubted = @in_time(@twins(at)).any(it => @lines[it].mark == :suspect)
+  if places == 2 or is_doubted { :suspect } else { :good }
 }
 
 fn Model.grade(self, at: At) -> Grade { @work.said.get(at) else @evidence(at) }

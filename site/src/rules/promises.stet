@@ -117,6 +117,27 @@ pub proof fn marked_lines_lose(
   }
 }
 
+// Nor does the same content on any other line at that address, however often it was captured.
+pub proof fn suspect_content_loses(
+  crawls: Crawls,
+  verdicts: Verdicts,
+  choices: Choices,
+  limit: Limit,
+  era: Era,
+  accused: Capture,
+) {
+  require crawls.captures.has(accused) and recognize.taints_its_twins(accused)
+  require not choices.has(accused.address)
+  claim if site.survey(crawls, verdicts) returns files {
+    if plan.make(files, choices, limit, era) returns made
+        and made.outcomes.get(accused.address) is some(:kept(it))
+        and it.content == accused.content
+        and verdicts.on(it.subject()) != some(:real) {
+      it.health is :suspect(_) and every other in files[accused.address] { other.health != :good }
+    }
+  }
+}
+
 // A page whose pieces were captured further apart than the limit is always marked as mixed. Each
 // trail leads from the page to one of its pieces, through any number of stylesheets or frames.
 // plan.make claims the first requirement of every plan.

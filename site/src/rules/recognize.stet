@@ -172,6 +172,12 @@ pub spec fn is_marked(it: Capture) -> Bool {
   it.entry.marks.has(:error_page) or it.entry.marks.has(:suspect)
 }
 
+// Twins are identical copies at one address. What this line says of one is true of them all.
+pub spec fn taints_its_twins(it: Capture) -> Bool {
+  not it.is_late()
+    and (it.entry.marks.has(:suspect) or (it.is_served_as_page() and kind.is_asset(it.address)))
+}
+
 // Its own line says nothing against it.
 pub spec fn has_clean_line(it: Capture) -> Bool {
   it.entry.status is none | some(200..=205 | 207..=299)

@@ -171,8 +171,10 @@ fn grade_apart_from_size(line: Line, lines: [Line]) -> Str {
   }
 
   is_repeated = (is_unlikely and places == 2) or Set.of(same.map(it => it.spot)).size >= 3
-  is_mislabeled = line.facts == :html and line.spot.sort == "asset"
-  if is_repeated or is_mislabeled or line.facts is :partial | :odd_title or line.marks == :doubted {
+  twins = same.filter(it => it.spot == line.spot)
+  is_mislabeled = twins.any(it => it.facts == :html and it.spot.sort == "asset")
+  is_doubted = twins.any(it => it.marks == :doubted)
+  if is_repeated or is_mislabeled or is_doubted or line.facts is :partial | :odd_title {
     "suspect"
   } else {
     "good"
