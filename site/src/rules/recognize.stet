@@ -43,6 +43,7 @@ pub fn judge(captures: [Capture], home: Str, verdicts: Verdicts) -> List<Capture
 
   claim every it in result { is_honest(it, verdicts) }
   claim every it in result { answers_to_its_line(it, verdicts) }
+  claim every it in result { answers_to_its_twins(it, captures, verdicts) }
 
   // A copy with no sign against it is good, unless the volunteer says that it isn't.
   claim every i, it in captures {
@@ -155,6 +156,19 @@ pub spec fn answers_to_its_line(it: Capture, verdicts: Verdicts) -> Bool {
   }
 }
 
+// The same goes for what a twin's line says.
+pub spec fn answers_to_its_twins(it: Capture, captures: [Capture], verdicts: Verdicts) -> Bool {
+  if it.health == :good and is_tainted(it.address, it.content, captures) {
+    verdicts.on(it.subject()) == some(:real)
+  }
+}
+
+spec fn is_tainted(address: Str, content: Str, captures: [Capture]) -> Bool {
+  any twin in captures {
+    twin.address == address and twin.content == content and taints_its_twins(twin)
+  }
+}
+
 spec fn is_disguised(it: Capture) -> Bool {
   it.is_served_as_page() and (kind.is_asset(it.address) or kind.of(it.address) == :picture)
 }
@@ -187,8 +201,8 @@ pub spec fn has_clean_line(it: Capture) -> Bool {
     and not is_marked(it)
 }
 
-// Nor does any other line. Its content is at no other address, and is nowhere an error page, and
-// it isn't under a quarter of a clean copy's size. Late lines don't count.
+// Nor does any other line. Its content is at no other address, and is nowhere an error page, no
+// twin taints it, and it isn't under a quarter of a clean copy's size. Late lines don't count.
 pub spec fn has_no_sign(it: Capture, captures: [Capture]) -> Bool {
   opaque
 
@@ -196,7 +210,7 @@ pub spec fn has_no_sign(it: Capture, captures: [Capture]) -> Bool {
     if other.is_late() {
       true
     } else if other.content == it.content {
-      other.address == it.address and not is_plainly_an_error(other)
+      other.address == it.address and not is_plainly_an_error(other) and not taints_its_twins(other)
     } else if other.address == it.address and has_clean_line(other) {
       it.entry.size >= other.entry.size / 4
     }
@@ -217,13 +231,19 @@ pub fn by_evidence(captures: [Capture], home: Str) -> List<Health> {
   claim every i, it in captures { (result[i] is :late) == it.is_late() }
 
   claim every i, it in captures {
-    if result[i] == :good { has_clean_line(it) }
+    if result[i] == :good {
+      has_clean_line(it) and not is_tainted(it.address, it.content, captures)
+    }
   }
 
   sightings = sightings_of(captures)
+  taints = taints_in(captures)
   found = captures.map(it => {
     if it.is_late() { return Health.late }
-    at_least_suspect(it, by_signs(it, home, sightings[it.content]))
+    at_least_suspect(
+      taints.get((it.address, it.content)),
+      by_signs(it, home, sightings[it.content]),
+    )
   })
 
   largest = largest_good_copies(captures, found)
@@ -349,14 +369,31 @@ fn by_company(seen: Sightings) -> Health {
   if seen.addresses.size >= places_for_an_error { :suspect(repeated) } else { :good }
 }
 
-// These signs make a suspect, unless other evidence makes an error page.
-fn at_least_suspect(it: Capture, otherwise: Health) -> Health {
-  if otherwise.is_error() { return otherwise }
-  if it.entry.marks.has(:suspect) { return :suspect(:earlier_suspect) }
+// The signs that tell against every twin, by address and content.
+fn taints_in(captures: [Capture]) -> Map<(Text, Text), Sign> {
+  claim every it in captures {
+    if taints_its_twins(it) { result.has((it.address, it.content)) }
+  }
 
-  // Some servers mislabel real files.
-  is_mislabeled = it.is_served_as_page() and kind.is_asset(it.address)
-  if is_mislabeled { :suspect(:served_as_page) } else { otherwise }
+  claim every version, _ in result { is_tainted(version.0, version.1, captures) }
+
+  var taints = Map<(Text, Text), Sign>()
+  for it in captures {
+    if it.is_late() { continue }
+    if it.entry.marks.has(:suspect) {
+      taints[(it.address, it.content)] = :earlier_suspect
+    } else if it.is_served_as_page() and kind.is_asset(it.address) {
+      // Some servers mislabel real files, so this isn't an error page.
+      _ = taints.get_or_insert((it.address, it.content), :served_as_page)
+    }
+  }
+
+  taints
+}
+
+// A taint makes a suspect, unless other evidence makes an error page.
+fn at_least_suspect(taint: Sign?, otherwise: Health) -> Health {
+  if taint is some(sign) and not otherwise.is_error() { :suspect(sign) } else { otherwise }
 }
 
 // An error page may be far larger than the file that it replaced, so only good copies count.

@@ -24,6 +24,12 @@ pub fn survey(crawls: Crawls, verdicts: Verdicts) -> Files {
     every it in copies { recognize.answers_to_its_line(it, verdicts) }
   }
 
+  claim every _, copies in result {
+    every it in copies {
+      recognize.answers_to_its_twins(it, crawls.captures, verdicts)
+    }
+  }
+
   claim every it in crawls.captures {
     if recognize.has_no_sign(it, crawls.captures) and not verdicts.calls_an_error(it.content) {
       result.get(it.address) is some(copies) and any judged in copies { judged.health == :good }
