@@ -242,3 +242,50 @@ test "a choice that's set aside is let go with its own copy, and not with a stan
     expect set_aside(tab).size == still_aside
   }
 }
+
+const of_club = """
+  http://club.org/a.html,2004-03-01,900,aa
+  http://club.org/b.html,2004-03-01,900,b1
+  http://img.club.org/1.gif,2004-03-01,90,g1
+  """
+
+const with_spam = """
+  http://club.org/a.html,2006-03-01,950,spam
+  http://img.club.org/2.gif,2004-03-01,90,g2
+  http://img.club.org/3.gif,2004-03-01,90,g3
+  """
+
+// With this line, the site's name is guessed to be img.club.org.
+const with_one_more_picture = "{with_spam}\nhttp://img.club.org/4.gif,2004-03-01,90,g4"
+
+fn edit_crawl(tab: BrowserTab, letter: Str, text: Str) {
+  tab.click("Inventories")
+  tab.type("Inventory of crawl {letter}", text)
+  tab.click("Patch them together")
+}
+
+fn turn_down_spam() -> BrowserTab {
+  tab = open_with(of_club, with_spam)
+  tab.click("/a.html")
+  tab.click("Keep A's copy of 1 Mar 2004, 00:00")
+  tab.click("Close")
+  leave_out(tab, "/b.html")
+  tab
+}
+
+fn expect_no_spam(tab: BrowserTab) {
+  expect merged_files(tab).filter(it => it.contains(".html")) == ["http://club.org/a.html,aa,"]
+  expect downloaded(tab, "Download the list of holes").map(row => "{row[0]},{row[1]}")
+    == ["http://club.org/b.html,Left out by you"]
+}
+
+test "choices hold through an edit that changes the site's name" {
+  tab = turn_down_spam()
+  edit_crawl(tab, "B", with_one_more_picture)
+  expect tab.texts(css(".overview h1")) == ["img.club.org"]
+  expect_no_spam(tab)
+  tab.reload()
+  expect_no_spam(tab)
+  set_places(tab, "club.org")
+  expect_no_spam(tab)
+}
