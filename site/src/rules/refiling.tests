@@ -1,3 +1,4 @@
+import ./decisions { Decisions }
 import ./inventory
 import ./plan
 import ./site
@@ -102,4 +103,98 @@ test "a choice whose copy has gone isn't counted as set aside" {
   choices = choices_of([line], crawls_of([line], Setting { ..setting, given: :home }))
   expect count_set_aside(choices, crawls_of([line], setting)) == 1
   expect count_set_aside(choices, crawls_of([], setting)) == 0
+}
+
+table Start | written: Str {
+  club      | "http://club.org/"
+  pictures  | "http://img.club.org/"
+  path      | "/"
+  listing   | ""
+}
+
+// Shared lines have one time and one fingerprint, so only their addresses tell them apart.
+data Copy { start: Start, is_page: Bool, is_shared: Bool }
+
+// Each of these adds enough lines to decide the guess at the site's name.
+type Crowd = none_at_all | of_club | of_pictures | of_others | of_paths
+type At = Int where 0 <= it < 4
+type Edit = toggle(At) | crowd(Crowd) | keep(At) | leave_hole(At) | change_limit
+
+fn crawls_with(copies: [Copy], struck: Set<Int>, crowd: Crowd) -> Crawls {
+  var text = ""
+  for i, it in copies {
+    content = if it.is_shared and it.start is :club | :pictures { Text("ff") } else { "c{i}" }
+    name = if it.is_page { "a.html" } else { "b.gif" }
+    text.add(
+      if struck.has(i) { "\n" } else { "{it.start.written}{name},2004-03-01,90,{content}\n" }
+    )
+  }
+
+  start = match crowd {
+    :none_at_all | :of_paths => "/"
+    :of_club => "club.org/"
+    :of_pictures => "img.club.org/"
+    :of_others => "ads.example/"
+  }
+
+  // No host ever goes altogether, which would look like a site that had been renamed.
+  for host in ["club.org", "img.club.org", "ads.example"] { text.add("{host}/z,2004-03-01,9,z\n") }
+  for i in 0..if crowd == :none_at_all { 0 } else { 9 } {
+    text.add("{start}{i},2004-03-01,9,{i}\n")
+  }
+
+  capture.collect(inventory.read(text), inventory.Inventory {})
+}
+
+// What the page makes of its saved decisions.
+fn opened(saved: Decisions, _crawls: Crawls) -> Decisions { saved.respelled() }
+
+test "no edit that leaves a copy listed drops its choice, or passes it to another address" (
+  drawn: [Copy; 4],
+  edits: [Edit; 12],
+) {
+  copies = Set.of(drawn).keys()
+  var struck = Set<Int>(), crowd = Crowd.none_at_all, saved = Decisions {}
+
+  // The choice that was last made on each line, and the lines whose choices must still hold.
+  var chosen = Map<Int, Choice>(), holding = Set<Int>()
+  for step in edits {
+    before = crawls_with(copies, struck, crowd)
+    match step {
+      :toggle(at) => if not struck.swap_remove(at) {
+        struck.add(at)
+        holding.swap_remove(at)
+      }
+      :crowd(next) => crowd = next
+      :change_limit => saved = opened(saved, before)
+      :keep(at) | :leave_hole(at) => {
+        line = before.captures.first_where(it => it.entry.line == at + 1 and at < copies.size)
+          else continue
+        id = merge.id_of(line)
+        chosen[at] = if step is :keep(_) { :keep(id) } else { :give_up(id) }
+        saved = opened(saved, before)
+        saved.choices[line.address] = chosen[at]
+        for it in before.captures {
+          if it.address == line.address { holding.swap_remove(it.entry.line - 1) }
+        }
+
+        holding.add(at)
+      }
+    }
+
+    crawls = crawls_with(copies, struck, crowd)
+    choices = opened(saved, crawls).choices
+    for address, here in site.gather(crawls) {
+      rivals = here.filter_map(it => chosen.get(it.entry.line - 1))
+      is_settled = merge.is_settled(here, choices.get(address))
+      if here.any(it => holding.has(it.entry.line - 1)) { expect is_settled }
+      if is_settled {
+        expect rivals.any(it => copy_named_by(it) == copy_named_by(choices[address]))
+      }
+
+      if is_settled and rivals.size == 1 and here.any(it => holding.has(it.entry.line - 1)) {
+        expect choices[address] == rivals[0]
+      }
+    }
+  }
 }
