@@ -6,10 +6,9 @@ import ./rules/decisions { Decisions }
 import ./rules/doubts
 import ./rules/inventory { Inventory }
 import ./rules/merge { Choice }
-import ./rules/places
 import ./rules/plan as planning
 import ./rules/reasons { Reason }
-import ./rules/refiling
+import ./rules/refiling { Change }
 import ./rules/site
 import ./rules/verdicts as verdict_rules { Subject, Verdict }
 
@@ -37,17 +36,18 @@ live inventory_a = inventory.read(@text_a)
 live inventory_b = inventory.read(@text_b)
 
 // Decisions outlast their inventories, and apply again when those are pasted back.
-pub live is_blank = @text_a.is_blank() and @text_b.is_blank() and @decided == Decisions {}
+pub live is_blank = @text_a.is_blank() and @text_b.is_blank() and @saved.is_blank()
 
 pub live is_ready = not @inventory_a.entries.is_empty() and not @inventory_b.entries.is_empty()
 pub live has_save_failed = @saved_a.has_failed or @saved_b.has_failed or @saved_decisions.has_failed
 
-pub live decided = @saved_decisions.value.respelled()
+live saved = @saved_decisions.value
+pub live decided = @saved.caught_up(@crawls)
 
 // The places, the last day and the verdicts have names of their own so that other decisions don't
 // collect or survey the site again.
-live given = places.of(@decided.places, moves_index_pages: @decided.moves_index_pages)
-live last_day = @decided.last_day
+live given = @saved.given()
+live last_day = @saved.last_day
 pub live crawls = capture.collect(@inventory_a, @inventory_b, given: @given, last_day: @last_day)
 pub live verdicts = @decided.verdicts.value
 pub live files = site.survey(@crawls, @verdicts)
@@ -72,10 +72,10 @@ pub fn decide(change: fn(edit Decisions)) {
 }
 
 pub fn set_places(text: Str) {
-  then = capture.places_for(@inventory_a, @inventory_b, places.of(text))
   decide(it => {
     it.places = text
-    it.choices = refiling.refiled(it.choices, @crawls, then)
+    now = capture.places_for(@inventory_a, @inventory_b, it.given())
+    it.refile(@crawls.captures, Change { was: @crawls.places, now })
   })
 }
 
@@ -118,6 +118,12 @@ pub fn inventory_of(side: Side) -> Inventory {
 
 pub fn write(side: Side, text: Text) {
   if text == text_of(side) { return }
+
+  // Older saved work has no record of the site's name, which this edit may change.
+  if @saved.site_name is none and not @saved.is_blank() and @is_ready {
+    @saved_decisions.set(@decided)
+  }
+
   if side == :a { @saved_a.set(text) } else { @saved_b.set(text) }
 }
 

@@ -4,9 +4,11 @@ import json { Json }
 import time { Date }
 import ./address as addresses
 import ./assembly { Limit }
+import ./capture { Capture, Crawls }
 import ./merge { Choices }
 import ./places { Places }
 import ./propose { Era }
+import ./refiling { Change }
 import ./site { Files }
 import ./verdicts { Subject, Verdict, Verdicts }
 
@@ -29,6 +31,8 @@ pub data Decisions {
   moves_index_pages: Bool = false,
   // Whatever was captured after this day is late.
   last_day: Date? = none,
+  // The name that these addresses leave out, which an edit may have changed since they were saved.
+  site_name: Text? = none,
 }
 
 pub Decisions is Json
@@ -37,11 +41,29 @@ pub fn Decisions.limit(self) -> Limit { @unit.length * @amount }
 
 pub fn Decisions.limit_in_words(self) -> Text { @amount.with_noun(@unit.singular, @unit.name) }
 
-// Older saved work may spell an address's punctuation another way, and its choice still holds.
-pub fn Decisions.respelled(self) -> Decisions {
-  var choices = Choices()
-  for address, choice in @choices { choices[addresses.respell(address)] = choice }
-  Decisions { ..self, choices }
+pub fn Decisions.given(self) -> Places { places.of(@places, moves_index_pages: @moves_index_pages) }
+
+pub fn Decisions.is_blank(self) -> Bool { self == Decisions { site_name: @site_name } }
+
+// Saved decisions, as they apply to the inventories now. An edit doesn't rewrite what's saved, so
+// nothing is lost to the states that a text goes through as it's typed.
+pub fn Decisions.caught_up(self, crawls: Crawls) -> Decisions {
+  // Older saved work may spell an address's punctuation another way.
+  var decided = Decisions { ..self, choices: Choices() }
+  for address, choice in @choices { decided.choices[addresses.respell(address)] = choice }
+
+  host = crawls.places.host
+  has_waiting = @choices.any((address, _) => refiling.is_waiting(address, host))
+  if @site_name != host or (has_waiting and @given().host.is_empty()) {
+    decided.refile(crawls.captures, refiling.since(@site_name, crawls))
+  }
+
+  decided
+}
+
+pub fn Decisions.refile(edit self, captures: [Capture], change: Change) {
+  @choices = refiling.refiled(@choices, captures, change)
+  @site_name = change.now.host
 }
 
 // A copy that was kept by hand is let go once the volunteer calls it an error page.

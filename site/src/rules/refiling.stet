@@ -1,68 +1,115 @@
-// Choices are filed by address, and what an address means depends on the places. A choice at one
-// that's now moved stays filed there, where the merge doesn't look, until it's no longer moved.
+// Choices are filed by address, and what an address means depends on the places and on the site's
+// name. A choice at one that's now moved stays filed there, where the merge doesn't look, until
+// it's no longer moved.
 import ./address as addresses
 import ./capture { Capture, Crawls }
 import ./merge { Choice, Choices, CopyId }
 import ./places { Places }
 
+// The places that the decisions were filed under, and those that take over.
+pub data Change { was: Places, now: Places, cause: Cause = :by_hand }
+
+// After a `rename`, no line is written with the old name, so the lines may have been rewritten.
+// `older_work` was saved with no record of the name.
+pub type Cause = by_hand | new_guess | rename | older_work
+
+// What has changed since the decisions were saved under this name.
+pub fn since(site_name: Text?, crawls: Crawls) -> Change {
+  now = crawls.places
+  host = site_name else return Change { was: now, now, cause: :older_work }
+  is_renamed =
+    host != now.host and not crawls.captures.any(it => it.origin.starts_with("//{host}/"))
+  Change { was: Places { ..now, host }, now, cause: if is_renamed { :rename } else { :new_guess } }
+}
+
 // A choice whose copy has left its inventory has lapsed, so it isn't counted.
 pub fn count_set_aside(choices: Choices, crawls: Crawls) -> Int {
   moved = choices.keys().filter(address => crawls.places.moved(address) != address)
   if moved.is_empty() { return 0 }
-  copies = by_id(crawls.captures)
-  moved.count(address => copies.has(copy_named_by(choices[address])))
+  copies = copies_named_in(choices, crawls.captures)
+  moved.count(address => not copies[copy_named_by(choices[address])].is_empty())
 }
 
-// `own` is a choice's address, as that will be spelled. The choice is `wanted` at another if its
-// copy's line has no host, since such a line goes wherever the home does.
-data Filing { choice: Choice, own: Text, wanted: Text, standing: Standing }
+// A choice that has lost its address to another waits where the merge doesn't look: under the
+// site's own host, or under an empty one if its line has none.
+pub fn is_waiting(address: Str, host: Str) -> Bool {
+  address.starts_with("//{host}/") or address.starts_with("///")
+}
 
-// If two choices want one address, the earlier of these gets it, and the other waits at its own.
-type Standing = staying | changing_host | changing_folder | lapsed
+// The choice goes to the first of `addresses` that's free.
+data Filing { choice: Choice, addresses: List<Text>, standing: Standing }
 
-table standing_of(is_lapsed: Bool, keeps_its_address: Bool, keeps_its_path: Bool) -> Standing {
-  true  | _     | _     => :lapsed
+// If two choices want one address, the earlier of these gets it.
+type Standing = staying | changing_host | changing_folder | waiting | lapsed
+
+table standing_of(is_waiting: Bool, keeps_its_address: Bool, keeps_its_path: Bool) -> Standing {
+  true  | _     | _     => :waiting
   false | true  | _     => :staying
   false | false | true  => :changing_host
   false | false | false => :changing_folder
 }
 
-// The same choices, for when the crawls' places give way to `then`.
-pub fn refiled(choices: Choices, crawls: Crawls, then: Places) -> Choices {
-  copies = by_id(crawls.captures)
-  filings = choices.map((address, choice) => {
-    filing_of(address, choice, copies.get(copy_named_by(choice)) else [], crawls.places, then)
-  })
+// The same choices, for after the change.
+pub fn refiled(choices: Choices, captures: [Capture], change: Change) -> Choices {
+  if choices.is_empty() { return choices }
+  copies = copies_named_in(choices, captures)
+  filings = choices.map(
+    (address, choice) => filing_of(address, choice, copies[copy_named_by(choice)], change)
+  )
 
   var filed = Choices()
   for it in filings.sorted_by(it => Int(it.standing)) {
-    address = if filed.has(it.wanted) { it.own } else { it.wanted }
-    if not filed.has(address) { filed[address] = it.choice }
+    address = it.addresses.first_where(address => not filed.has(address)) else continue
+    filed[address] = it.choice
   }
 
   filed
 }
 
-fn filing_of(address: Str, choice: Choice, named: [Capture], now: Places, then: Places) -> Filing {
-  own = addresses.without_host(addresses.with_host(address, now.host), then.host)
-  wanted = named.filter_map(it => with_its_line(address, it, then)).first() else own
+// `own` is the choice's address, as that will be spelled. The choice is `wanted` at another if its
+// copy's line has no host, since such a line goes wherever the home does.
+fn filing_of(address: Str, choice: Choice, named: [Capture], change: Change) -> Filing {
+  in_full = addresses.with_host(address, change.was.host)
+  own = addresses.without_host(in_full, change.now.host)
+  found = named.filter_map(it => with_its_line(in_full, it, change)).first()
+    else among_namesakes(address, own, named, change)
+  wanted = found else return Filing { choice, addresses: [own, in_full], standing: :lapsed }
 
-  // A choice may have been left behind when an edit changed the guess at the site's name.
-  is_lapsed = named.is_empty() or addresses.without_host(address, now.host) != address
-  standing = standing_of(is_lapsed, wanted == own, wanted == address)
-
-  Filing { choice, own, wanted, standing }
+  standing = standing_of(is_waiting(address, change.was.host), wanted == own, wanted == address)
+  if standing == :changing_host {
+    Filing { choice, addresses: [wanted, addresses.with_host(wanted, ""), own], standing }
+  } else {
+    Filing { choice, addresses: [wanted, own, in_full], standing }
+  }
 }
 
 // What this address becomes, if the copy was captured there or is its index page.
-fn with_its_line(address: Str, it: Capture, then: Places) -> Text? {
-  origin = then.spell(it.entry.address)
-  if address == it.origin { return origin }
-  if address == places.without_index_page(it.origin) {
-    places.without_index_page(origin)
-  } else {
-    none
+fn with_its_line(in_full: Str, it: Capture, change: Change) -> Text? {
+  origin = change.now.spell(it.entry.address)
+  for then in [change.was, Places { ..change.was, host: "" }, Places { ..change.now, host: "" }] {
+    earlier = addresses.with_host(then.spell(it.entry.address), then.host)
+    if in_full == earlier { return origin }
+    if in_full == places.without_index_page(earlier) { return places.without_index_page(origin) }
   }
+
+  none
+}
+
+// Where the copy is, given that no line of it was captured at this address. It may be a mirror's.
+// If the name that the address leaves out can't be relied on, the same path on any host will do.
+fn among_namesakes(address: Str, own: Str, named: [Capture], change: Change) -> Text? {
+  path = path_of(address)
+  namesake = named.first_where(it => path_of(it.address) == path)?.address
+  match change.cause {
+    :by_hand => if named.is_empty() { none } else { own }
+    :new_guess => none
+    :rename => if address == path { namesake } else { none }
+    :older_work => if named.any(it => it.address == own) { own } else { namesake }
+  }
+}
+
+fn path_of(address: Str) -> Text {
+  addresses.without_host(address, address.strip_prefix("//")?.cut('/').0 else "")
 }
 
 fn copy_named_by(choice: Choice) -> CopyId {
@@ -71,8 +118,11 @@ fn copy_named_by(choice: Choice) -> CopyId {
   }
 }
 
-fn by_id(captures: [Capture]) -> Map<CopyId, List<Capture>> {
-  var copies = Map<CopyId, List<Capture>>()
-  for it in captures { copies.get_or_insert(merge.id_of(it), []).push(it) }
+fn copies_named_in(choices: Choices, captures: [Capture]) -> Map<CopyId, List<Capture>> {
+  var copies = Map.of(choices.values(), choice => (copy_named_by(choice), List<Capture>()))
+  for it in captures {
+    if edit copies.get(merge.id_of(it)) is some(same) { same.push(it) }
+  }
+
   copies
 }

@@ -54,6 +54,10 @@ fn choices_of(lines: [Line], crawls: Crawls) -> Choices {
   choices
 }
 
+fn moved_from(before: Crawls, after: Crawls, choices: Choices) -> Choices {
+  refiled(choices, before.captures, Change { was: before.places, now: after.places })
+}
+
 test "no choice is lost by changing the places and changing them back" (
   lines: [Line; 6],
   first: Setting,
@@ -61,9 +65,9 @@ test "no choice is lost by changing the places and changing them back" (
 ) {
   (before, after) = (crawls_of(lines, first), crawls_of(lines, second))
   choices = choices_of(lines, before)
-  there = refiled(choices, before, after.places)
+  there = moved_from(before, after, choices)
   expect there.size == choices.size
-  expect refiled(there, after, before.places) == choices
+  expect moved_from(after, before, there) == choices
 }
 
 // The ticket's rule, on whole URLs.
@@ -83,7 +87,7 @@ test "a choice holds just while its address isn't moved, whatever places came be
   var choices = choices_of(lines, crawls)
   for setting in settings {
     next = crawls_of(lines, setting)
-    choices = refiled(choices, crawls, next.places)
+    choices = moved_from(crawls, next, choices)
     crawls = next
 
     var holding = Set<Text>()
@@ -146,9 +150,6 @@ fn crawls_with(copies: [Copy], struck: Set<Int>, crowd: Crowd) -> Crawls {
   capture.collect(inventory.read(text), inventory.Inventory {})
 }
 
-// What the page makes of its saved decisions.
-fn opened(saved: Decisions, _crawls: Crawls) -> Decisions { saved.respelled() }
-
 test "no edit that leaves a copy listed drops its choice, or passes it to another address" (
   drawn: [Copy; 4],
   edits: [Edit; 12],
@@ -166,13 +167,13 @@ test "no edit that leaves a copy listed drops its choice, or passes it to anothe
         holding.swap_remove(at)
       }
       :crowd(next) => crowd = next
-      :change_limit => saved = opened(saved, before)
+      :change_limit => saved = saved.caught_up(before)
       :keep(at) | :leave_hole(at) => {
         line = before.captures.first_where(it => it.entry.line == at + 1 and at < copies.size)
           else continue
         id = merge.id_of(line)
         chosen[at] = if step is :keep(_) { :keep(id) } else { :give_up(id) }
-        saved = opened(saved, before)
+        saved = saved.caught_up(before)
         saved.choices[line.address] = chosen[at]
         for it in before.captures {
           if it.address == line.address { holding.swap_remove(it.entry.line - 1) }
@@ -183,7 +184,7 @@ test "no edit that leaves a copy listed drops its choice, or passes it to anothe
     }
 
     crawls = crawls_with(copies, struck, crowd)
-    choices = opened(saved, crawls).choices
+    choices = saved.caught_up(crawls).choices
     for address, here in site.gather(crawls) {
       rivals = here.filter_map(it => chosen.get(it.entry.line - 1))
       is_settled = merge.is_settled(here, choices.get(address))
@@ -197,4 +198,40 @@ test "no edit that leaves a copy listed drops its choice, or passes it to anothe
       }
     }
   }
+}
+
+fn crawls_from(text: Str) -> Crawls {
+  capture.collect(inventory.read(text), inventory.Inventory {})
+}
+
+test "a choice holds when the lines are rewritten with another name for the site, or with none" {
+  starts = ["/", "http://club.org/", "http://club.net/", ""]
+  before = crawls_from("{each(starts)}a.pdf,2004-03-01,90,aa")
+  after = crawls_from("{each(starts)}a.pdf,2004-03-01,90,aa")
+  var saved = Decisions {}.caught_up(before)
+  saved.choices["/a.pdf"] = :give_up(merge.id_of(before.captures[0]))
+  expect left_out(after, saved.caught_up(after).choices) == ["/a.pdf"]
+}
+
+test "where an edit brings two choices together, the one that was there holds until they part" {
+  lines = "/a.pdf,2004-03-01,90,aa\nads.example/a.pdf,2004-03-01,90,bb\n"
+  (apart, together) = (crawls_from(lines), crawls_from("{lines}ads.example/z,2004-03-01,9,z"))
+  var saved = Decisions {}.caught_up(apart)
+  for it in apart.captures { saved.choices[it.address] = :keep(merge.id_of(it)) }
+
+  met = saved.caught_up(together)
+  expect copy_named_by(met.choices["/a.pdf"]).content == "bb"
+  expect met.caught_up(together) == met and met.caught_up(apart) == saved
+}
+
+test "a choice that had lapsed doesn't outrank the one that was made after it" {
+  (line, club, pictures) =
+    ("/a.pdf,2004-03-01,90,aa", "club.org/z,2004-03-01,9,z", "img.club.org/z,2004-03-01,9,z")
+  first = crawls_from("{line}\n{club}\n{club}")
+  id = merge.id_of(first.captures[0])
+  var saved = Decisions {}.caught_up(first)
+  saved.choices["/a.pdf"] = :give_up(id)
+  saved = saved.caught_up(crawls_from("{club}\n{pictures}\n{pictures}"))
+  saved.choices["/a.pdf"] = :keep(id)
+  expect saved.caught_up(crawls_from("{line}\n{club}\n{pictures}")).choices["/a.pdf"] == :keep(id)
 }

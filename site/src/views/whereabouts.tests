@@ -289,3 +289,23 @@ test "choices hold through an edit that changes the site's name" {
   set_places(tab, "club.org")
   expect_no_spam(tab)
 }
+
+test "so do those that Undo and Redo bring back" {
+  tab = turn_down_spam()
+  leave_out(tab, "//img.club.org/1.gif")
+  edit_crawl(tab, "B", with_one_more_picture)
+  for button in ["Undo", "Undo", "Redo"] { tab.click(button) }
+  expect_no_spam(tab)
+}
+
+test "so do choices that were saved with no record of the name, before the edit or after it" {
+  (b, is_edited) = each((with_spam, true), (with_one_more_picture, false))
+  tab = open_with(of_club, b)
+  copy_of_a = `{"side":"a","time":"2004-03-01T00:00:00.000Z","content":`
+  choices =
+    `{"/a.html":{"keep":` + copy_of_a + `"aa"}},"/b.html":{"give_up":` + copy_of_a + `"b1"}}}`
+  tab.store(:local, "decisions", `{"choices":` + choices + `,"verdicts":{}}`)
+  tab.reload()
+  if is_edited { edit_crawl(tab, "B", with_one_more_picture) }
+  expect_no_spam(tab)
+}
