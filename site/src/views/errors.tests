@@ -1,5 +1,5 @@
 import test_tabs { BrowserTab, css }
-import ./helpers { downloaded, figures, merged_files, open_example, open_with, show }
+import ./helpers { downloaded, figures, merged_files, open_example, open_with, set_places, show }
 
 with test_tabs
 
@@ -197,4 +197,35 @@ test "an identical copy doesn't get past an earlier merge's mark of suspect" {
     "{rival}\n/a.html,2009-04-01,900,pk",
   )
   expect merged_files(tab) == [kept]
+}
+
+const of_member = "http://geo.example/ann/,2004-03-01,8000,aa"
+
+test "a verdict on the host's front page stays there when a member's folder becomes the home" {
+  of_host = ["", "ann/", "ann/a.html"].map(path => "http://geo.example/{path},2006-03-01,9000,ff")
+  tab = open_with(of_member, of_host.join("\n"))
+  show(tab, "Error pages")
+  tab.click("It's real: ff at the front page")
+  for home in ["geo.example/ann/", ""] {
+    set_places(tab, home)
+    for _ in 0..2 {
+      expect merged_files(tab) == ["http://geo.example/,ff,", "http://geo.example/ann/,aa,"]
+      expect holes(tab) == ["http://geo.example/ann/a.html"]
+      tab.reload()
+    }
+  }
+}
+
+test "nor does it lapse, and it can still be taken back" {
+  tab = open_with(of_member, """
+    address,time,size,fingerprint,title,embeds
+    http://geo.example/,2006-03-01,9000,ff,Under construction,
+    """)
+  show(tab, "Error pages")
+  tab.click("It's an error page: ff")
+  set_places(tab, "geo.example/ann/")
+  expect holes(tab) == ["http://geo.example/"]
+  show(tab, "Error pages")
+  tab.click("Take that back: ff")
+  expect merged_files(tab) == ["http://geo.example/,ff,suspect", "http://geo.example/ann/,aa,"]
 }
