@@ -2,7 +2,7 @@ import ./decisions { Decisions }
 import ./inventory
 import ./plan
 import ./site
-import ./verdicts { Verdicts }
+import ./verdicts { Verdict, Verdicts }
 
 table Spot | written: Str {
   old_host | "http://old.example/ann/"
@@ -234,4 +234,81 @@ test "a choice that had lapsed doesn't outrank the one that was made after it" {
   saved = saved.caught_up(crawls_from("{club}\n{pictures}\n{pictures}"))
   saved.choices["/a.pdf"] = :keep(id)
   expect saved.caught_up(crawls_from("{line}\n{club}\n{pictures}")).choices["/a.pdf"] == :keep(id)
+}
+
+// Each of these is the front page under some of the places, but for the last.
+table Page   | written: Str {
+  host       | "http://old.example/"
+  member     | "http://old.example/ann/"
+  index      | "http://old.example/ann/index.html"
+  on_mirror  | "http://mirror.example/sites/ann/"
+  from_top   | "/"
+  in_listing | "index.html"
+  article    | "http://old.example/ann/a.html"
+}
+
+data Seen { page: Page, is_shared: Bool, is_refused: Bool }
+type Row = Int where 0 <= it < 5
+type Move = say(Row, Verdict?) | set(Setting) | rename(Bool)
+
+fn crawls_seen(lines: [Seen], decided: Decisions, is_crowded: Bool) -> Crawls {
+  var text = "url,time,size,hash,status\n"
+  for it in lines {
+    content = if it.is_shared { "ff" } else { "ee" }
+    text.add("{it.page.written},2004-03-01,90,{content},{if it.is_refused { 404 } else { 200 }}\n")
+  }
+
+  for i in 0..if is_crowded { 9 } else { 1 } {
+    text.add("mirror.example/{i},2004-03-01,9,{i},200\n")
+  }
+
+  capture.collect(inventory.read(text), inventory.Inventory {}, given: decided.given())
+}
+
+fn judged_lines(crawls: Crawls, decided: Decisions) -> List<Capture> {
+  site.survey(crawls, decided.verdicts.value).values().flatten().sorted_by(it => it.entry.line)
+}
+
+test "a verdict stays with the copies that it was given for, however the places change" (
+  lines: [Seen; 5],
+  moves: [Move; 10],
+) {
+  var is_crowded = false, decided = Decisions {}
+  var crawls = crawls_seen(lines, decided, is_crowded)
+  var said = List.filled<Verdict?>(lines.size, none)
+  decided = decided.caught_up(crawls)
+  for move in moves {
+    match move {
+      :say(row, verdict) => {
+        judged = judged_lines(crawls, decided)
+        subject = judged[row].subject()
+        match verdict {
+          some(given) => decided.pass_verdict(subject, given, site.gather(crawls), crawls.places)
+          none => decided.forget_verdict(subject)
+        }
+
+        for i in 0..lines.size {
+          if judged[i].subject() == subject { said[i] = verdict }
+        }
+      }
+      :set(setting) => {
+        decided.places = setting.given.lines
+        decided.moves_index_pages = setting.has_switch
+        now = crawls_seen(lines, decided, is_crowded).places
+        decided.refile(crawls.captures, Change { was: crawls.places, now })
+      }
+      :rename(crowds) => is_crowded = crowds
+    }
+
+    crawls = crawls_seen(lines, decided, is_crowded)
+    decided = decided.caught_up(crawls)
+    copies = judged_lines(crawls, decided)[..lines.size]
+    for it in copies {
+      met = copies
+        .filter(twin => twin.address == it.address and twin.content == it.content)
+        .filter_map(twin => said[twin.entry.line - 2])
+      expect decided.verdicts.value.on(it.subject())
+        == if met.has(:error) { some(:error) } else { met.first() }
+    }
+  }
 }
