@@ -71,9 +71,10 @@ pub fn decide(change: fn(edit Decisions)) {
   @saved_decisions.set(changed)
 }
 
-pub fn set_places(text: Str) {
+pub fn set_places(text: Str, moves_index_pages: Bool) {
   decide(it => {
     it.places = text
+    it.moves_index_pages = moves_index_pages
     now = capture.places_for(@inventory_a, @inventory_b, it.given())
     it.refile(@crawls.captures, Change { was: @crawls.places, now })
   })

@@ -10,6 +10,7 @@ import ./places { Places }
 import ./propose { Era }
 import ./refiling { Change }
 import ./site { Files }
+import ./verdict_refiling
 import ./verdicts { Subject, Verdict, Verdicts }
 
 pub table Unit | length: Duration | singular: Str {
@@ -63,6 +64,10 @@ pub fn Decisions.caught_up(self, crawls: Crawls) -> Decisions {
 
 pub fn Decisions.refile(edit self, captures: [Capture], change: Change) {
   @choices = refiling.refiled(@choices, captures, change)
+  if change.was != change.now {
+    @verdicts.value = verdict_refiling.refiled(@verdicts.value, captures, change)
+  }
+
   @site_name = change.now.host
 }
 

@@ -4,7 +4,7 @@ import ./site { Files }
 import ./verdicts { Subject, Verdicts }
 
 // `example` is the capture with the strongest evidence against it. `is_split_off` marks a front
-// page whose content is at other addresses too.
+// page, or a former one, whose content has another row too.
 pub data Group { key subject: Subject, example: Capture, addresses: List<Text>, is_split_off: Bool }
 
 // The most widespread come first. A verdict doesn't move a group, or take it off the list.
@@ -16,10 +16,12 @@ pub fn of(files: Files, verdicts: Verdicts) -> List<Group> {
     }
   }
 
+  var rows = Map<Text, Int>()
+  for subject, _ in by_subject { rows.get_or_insert(subject.content, 0) += 1 }
+
   var groups = List<Group>()
   for subject, copies in by_subject {
-    is_split_off = subject.reach == :front_page
-      and by_subject.has(Subject { ..subject, reach: :other_addresses })
+    is_split_off = subject.reach is :front_page | :only_at(_) and rows[subject.content] > 1
 
     // Such a front page is shown as a suspect, even if the server once refused it.
     example =

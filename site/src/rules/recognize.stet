@@ -90,6 +90,7 @@ pub spec fn reach_of(
   found: [Health],
   verdicts: Verdicts,
 ) -> Reach {
+  if verdicts.is_apart(it.content, it.address) { return :only_at(it.address) }
   is_apart =
     is_suspect_at_front(it.content, captures, home, found) or verdicts.at_front_page.has(it.content)
   if is_apart {
@@ -123,7 +124,8 @@ pub spec fn reach_if_apart(
   if is_front_page { :front_page } else { :other_addresses }
 }
 
-// Only a front page has that reach. A suspect one always does, and no other copy's reach covers it.
+// Only a front page has that reach. A suspect one always does, unless its address has a verdict of
+// its own, and no other copy's reach covers it.
 spec fn sets_front_pages_apart(
   captures: [Capture],
   home: Str,
@@ -132,11 +134,12 @@ spec fn sets_front_pages_apart(
 ) -> Bool {
   every i, it in captures {
     if not kind.is_front_page(it.address, home) {
-      reaches[i] != :front_page
+      reaches[i] != :front_page and (if reaches[i] is :only_at(address) { address == it.address })
     } else if found[i] is :suspect(_) {
-      reaches[i] == :front_page and every j, other in captures {
-        if other.content == it.content { reaches[j] != :everywhere }
-      }
+      (reaches[i] == :front_page or reaches[i] == :only_at(it.address))
+        and every j, other in captures {
+          if other.content == it.content { reaches[j] != :everywhere }
+        }
     }
   }
 }
@@ -287,6 +290,7 @@ fn reaches_of(captures: [Capture], home: Str, found: [Health], verdicts: Verdict
   }
 
   captures.map(it => {
+    if verdicts.is_apart(it.content, it.address) { return Reach.only_at(it.address) }
     is_apart = suspects.has(it.content) or verdicts.at_front_page.has(it.content)
     if not is_apart { return Reach.everywhere }
     if front_pages.has((it.address, it.content)) { :front_page } else { :other_addresses }
@@ -343,7 +347,7 @@ fn by_signs(it: Capture, home: Str, seen: Sightings) -> Health {
   }
 }
 
-fn by_own_line(it: Capture) -> Health {
+pub fn by_own_line(it: Capture) -> Health {
   claim result.is_error() == is_plainly_an_error(it)
 
   if it.entry.marks.has(:error_page) { return :error(:earlier_error) }

@@ -312,3 +312,39 @@ test "a verdict stays with the copies that it was given for, however the places 
     }
   }
 }
+
+// A front page has been called real, and its stand-in hasn't.
+fn with_real_front_page(crawls: Crawls) -> Decisions {
+  var decided = Decisions {}.caught_up(crawls)
+  decided.pass_verdict(
+    judged_lines(crawls, decided)[0].subject(),
+    :real,
+    site.gather(crawls),
+    crawls.places,
+  )
+  decided
+}
+
+fn stand_ins_from(start: Str) -> Crawls {
+  crawls_from("{start}index.html,2004-03-01,90,ff\n{start}ann/,2004-03-01,90,ff")
+}
+
+fn good_addresses(crawls: Crawls, saved: Decisions) -> List<Text> {
+  judged_lines(crawls, saved.caught_up(crawls))
+    .filter(it => it.health == :good)
+    .map(it => it.address)
+}
+
+test "a verdict holds when the lines are rewritten with another name for the site, or with none" {
+  starts = ["/", "http://club.org/", "http://club.net/", ""]
+  saved = with_real_front_page(stand_ins_from(each(starts)))
+  expect good_addresses(stand_ins_from(each(starts)), saved) == ["/index.html"]
+}
+
+test "a verdict stays put, though its lines were away while the home was given" {
+  listed = stand_ins_from("http://club.org/")
+  var saved = with_real_front_page(listed)
+  saved.places = "club.org/ann"
+  saved.refile([], Change { was: listed.places, now: saved.given() })
+  expect good_addresses(Crawls { ..listed, places: saved.given() }, saved) == ["/index.html"]
+}

@@ -1,5 +1,6 @@
 // The error pages and the suspects, which the volunteer can confirm or clear a content at a time.
 import locale
+import ../rules/kind
 import ../rules/lineup { Group }
 import ../rules/verdicts { Verdict }
 import ../words
@@ -18,7 +19,7 @@ pub view ErrorPages() {
     <p class="intro muted">
       "An error page is never kept unless you choose it. "
       "What you say here holds at every address that has the same fingerprint, "
-      "except that a front page with a row of its own is judged apart from the rest."
+      "except that a front page, or a former one, with a row of its own is judged apart from the rest."
     </p>
     <ul>
       for group in @groups row_height 100 { <GroupRow group={group}/> }
@@ -75,8 +76,11 @@ view VerdictButton(group: Group, verdict: Verdict, label: Str) {
   </button>
 }
 
-// Tells a row's buttons from those of the other row that has its fingerprint.
+// Tells a row's buttons from those of the other rows that have its fingerprint.
 fn name_of(group: Group) -> Text {
   content = group.subject.content
-  if group.is_split_off { "{content} at the front page" } else { content }
+  if not group.is_split_off { return content }
+  address = group.addresses[0]
+  is_front_page = kind.is_front_page(address, workspace.crawls.places.home)
+  "{content} at {if is_front_page { "the front page" } else { address }}"
 }

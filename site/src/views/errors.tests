@@ -229,3 +229,29 @@ test "nor does it lapse, and it can still be taken back" {
   tab.click("Take that back: ff")
   expect merged_files(tab) == ["http://geo.example/,ff,suspect", "http://geo.example/ann/,aa,"]
 }
+
+test "a former front page keeps its own row, beside the new one's" {
+  of_host = ["", "ann/", "ann/a.html"].map(path => "http://geo.example/{path},2006-03-01,9000,ff")
+  tab = open_with(of_member, of_host.join("\n"))
+  show(tab, "Error pages")
+  tab.click("It's real: ff")
+  set_places(tab, "geo.example/ann/")
+  expect tab.texts(css(".group .file-links button")) == ["/", "/ann/", "/ann/a.html"]
+  expect badges(tab) == ["Error page", "Real", "Real"]
+  tab.click("It's real: ff at /")
+  tab.click("Take that back: ff at the front page")
+  tab.reload()
+  expect badges(tab) == ["Real", "Suspect", "Real"]
+}
+
+test "where verdicts on identical copies meet, the error page's holds until they part" {
+  tab = open_with("old.example/,2004-03-01,900,ff", "new.example/,2004-03-01,900,ff")
+  show(tab, "Error pages")
+  tab.click("It's real: ff at the front page")
+  tab.click("It's an error page: ff")
+  set_places(tab, "old.example\nnew.example")
+  expect holes(tab) == ["http://old.example/"]
+  tab.reload()
+  set_places(tab, "old.example")
+  expect merged_files(tab) == ["http://old.example/,ff,"] and holes(tab) == ["http://new.example/"]
+}

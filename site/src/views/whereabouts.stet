@@ -16,7 +16,7 @@ pub view Whereabouts() {
         spellcheck="false"
         autocapitalize="off"
         value={workspace.decided.places}
-        on.change={workspace.set_places(value)}
+        on.change={workspace.set_places(value, workspace.decided.moves_index_pages)}
       ></textarea>
       <small>"One place a line, home first. Leave the field to apply them."</small>
     </label>
@@ -25,7 +25,7 @@ pub view Whereabouts() {
         type="checkbox"
         role="switch"
         checked={workspace.decided.moves_index_pages}
-        on.change={workspace.decide(it => it.moves_index_pages = checked)}
+        on.change={workspace.set_places(workspace.decided.places, checked)}
       />
       "Take index.html for its folder"
     </label>
