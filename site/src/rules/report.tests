@@ -283,3 +283,21 @@ test "crawls of mirrors merge as if they'd been moved by hand, and paste back th
   expect listed.size == named.size and Set.of(listed) == named
   expect shown(sheets(kept, "", given).0, [0, 4, 5]) == shown(kept, [0, 4, 5])
 }
+
+test "a # in a folder's listing is part of the name, in a merge and once that's pasted back" {
+  a = """
+    a.html,2004-03-01,900,aa,Track #2.mp3 b.svg#top
+    Track #1.mp3,2004-03-01,9000,t1
+    Track #2.mp3,2004-03-01,9100,t2
+    """
+  first = sheets(a, "/Track%20%231.mp3,2006-03-01,9000,t3\n/b.svg#x,2006-03-01,90,bb", Places {})
+  for (kept, missing) in [first, sheets(first.0, "", Places {})] {
+    expect shown(kept, [0, 3, 4, 5]) == [
+      "/Track%20%231.mp3,t3,,",
+      "/Track%20%232.mp3,t2,,",
+      "/a.html,aa,/Track%20%232.mp3 /b.svg,mixed",
+      "/b.svg,bb,,",
+    ]
+    expect rows_of(missing).is_empty()
+  }
+}
