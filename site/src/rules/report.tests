@@ -301,3 +301,63 @@ test "a # in a folder's listing is part of the name, in a merge and once that's 
     expect rows_of(missing).is_empty()
   }
 }
+
+// A part of a file's name, and how that's shown.
+table Part | written: Str | shown: Str {
+  letter   | "a"          | "a"
+  hash     | "#"          | "%23"
+  numbered | " #1"        | "%20%231"
+  sharp    | "# b"        | "%23%20b"
+  folder   | "#/c"        | "%23/c"
+  query    | "?d#"        | "?d%23"
+  dotted   | ".e#"        | ".e%23"
+}
+
+data Listed { is_like_a_host: Bool, parts: [Part; 2] }
+
+fn Listed.name(self, spelling: fn(Part) -> Text) -> Text {
+  "{if @is_like_a_host { "www.f#" } else { "f" }}{@parts.map(it => spelling(it)).join("")}.gif"
+}
+
+test "each file in a folder's listing is kept under its whole name, and is found by that" (
+  drawn: [Listed; 4],
+  has_home: Bool,
+  is_readable: Bool,
+) {
+  files = Set.of(drawn).keys()
+  names = files.map(file => file.name(part => part.written))
+  top = if has_home { "http://old.example/ann/" } else { "/" }
+  addresses = files.map(file => top + file.name(part => part.shown).replace("#", "%23"))
+
+  var listing = ""
+  for i, name in names {
+    listing.add("{name}\t{if is_readable { "2006-03-01" } else { "soon" }}\t90\tc{i}\n")
+  }
+
+  page = "z.html\t2004-03-01\t900\taa\t{names.join(" ")}"
+  given = places.of(if has_home { top } else { "" })
+  (kept, missing) = sheets(page, listing, given)
+  if not is_readable {
+    expect addresses.all(address => rows_of(missing).any(row => row[0] == address))
+    return
+  }
+
+  for download in [kept, sheets(kept, "", given).0] {
+    rows = rows_of(download)
+    expect rows.map(row => row[0]) == addresses.sorted() + ["{top}z.html"]
+    expect rows[files.size][4] == addresses.join(" ") and rows[files.size][5] == "mixed"
+  }
+
+  expect rows_of(missing).is_empty()
+}
+
+test "anywhere else, a # begins a fragment" {
+  (page, reference, piece) = each(
+    ("/a.html#top", "b.svg#x", "/b.svg"),
+    ("http://club.org/a.html#top", "club.org/b.svg#x", "/b.svg#y"),
+    ("/a.html", "b.svg#x", "b.svg#x"),
+    ("a.html", "b.svg#y", "b.svg#x"),
+  )
+  sheet = merged("{page},2004-03-01,900,aa,{reference}", "{piece},2004-03-01,90,bb")
+  expect shown(sheet.replace("http://club.org", ""), [0, 4])[0] == "/a.html,/b.svg"
+}
