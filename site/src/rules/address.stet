@@ -27,6 +27,17 @@ pub fn is_rooted(written: Str) -> Bool {
   written.starts_with("/") or written.starts_with(`\`) or starts_with_scheme(written)
 }
 
+// A listing of a folder has files' own names, in which a "#" is just another character.
+pub fn as_listed(written: Str) -> Text {
+  if is_rooted(written) { written } else { with_hashes_escaped(written) }
+}
+
+// A first part that has one is neither a host nor a scheme, whatever dots or colons are in it.
+pub fn with_hashes_escaped(name: Str) -> Text {
+  is_in_first_part = name.bytes.first_where(byte => byte is '#' | '/' | '\\' | '?') is some('#')
+  "{if is_in_first_part { "./" } else { "" }}{name.replace("#", "%23")}"
+}
+
 // In "example.com:8080/a.gif", what follows the colon is a port.
 fn starts_with_scheme(written: Str) -> Bool {
   (name, some(rest)) = written.cut(':') else return false
@@ -73,7 +84,7 @@ pub fn guess_home(inventories: [List<Text>]) -> Text {
 }
 
 fn host_of(written: Str) -> Text? {
-  spelled = spell(written, "")
+  spelled = spell(as_listed(written), "")
   rest = try spelled.strip_prefix("//")
   Text(rest.cut('/').0)
 }

@@ -196,7 +196,7 @@ spec fn is_named_at(
   opaque
 
   0 <= i < words.size
-    and (piece == locate(words[i].text, base, places, listed) or any from in 0..=i {
+    and (piece == locate_word(words[i], base, places, listed) or any from in 0..=i {
       any to in i + 1..=words.size {
         locate_joined(words, from, to, base, places, listed) == piece
       }
@@ -326,7 +326,7 @@ fn locate_all(words: [Word], base: Base, places: Places, listed: Listed) -> List
       any piece in found { is_named_at(piece, i, words, base, places, listed) }
     }
 
-    var located = locate(words[at].text, base, places, listed), next = at + 1
+    var located = locate_word(words[at], base, places, listed), next = at + 1
     for end in at + 2..=words.size {
       if not may_go_on(as_written(words[at..end - 1]), base, places, listed) { break }
       if locate_joined(words, at, end, base, places, listed) is some(joined) {
@@ -374,8 +374,31 @@ fn as_written(words: [Word]) -> Text {
 }
 
 fn may_go_on(start: Str, base: Base, places: Places, listed: Listed) -> Bool {
-  is_an_opening(address.resolve(start, base.address, places.host), places, listed)
-    or is_an_opening(places.spell(start), places, listed)
+  name = as_a_name(start, base)
+  is_an_opening(address.resolve(name, base.address, places.host), places, listed)
+    or is_an_opening(places.from_the_top(name), places, listed)
+}
+
+// In a listing of a folder, a "#" may be part of a file's name.
+fn as_a_name(reference: Str, base: Base) -> Text {
+  if base.is_rooted { reference } else { address.with_hashes_escaped(reference) }
+}
+
+// It's one if the whole name is listed, and otherwise it begins a fragment.
+fn as_meant(reference: Str, base: Base, places: Places, listed: Listed) -> Text {
+  claim result == reference
+    or (not base.is_rooted and listed.has(locate(result, base, places, listed)))
+
+  name = as_a_name(reference, base)
+  if name != reference and listed.has(locate(name, base, places, listed)) {
+    name
+  } else {
+    reference
+  }
+}
+
+fn locate_word(word: Word, base: Base, places: Places, listed: Listed) -> Text {
+  locate(as_meant(word.text, base, places, listed), base, places, listed)
 }
 
 // The start of a name may move though the whole doesn't, as in "index.html old.gif".
@@ -394,18 +417,31 @@ fn locate_joined(
 ) -> Text? {
   claim if result is some(joined) { listed.has(joined) }
 
-  joined = locate(as_written(words[from..to]), base, places, listed)
-  if listed.has(joined) and is_one_name(words[from..to], base, places) { joined } else { none }
+  written = as_written(words[from..to])
+  meant = as_meant(written, base, places, listed)
+  joined = locate(meant, base, places, listed)
+  is_whole = meant != written
+  if listed.has(joined) and is_one_name(words[from..to], is_whole, base, places) {
+    joined
+  } else {
+    none
+  }
 }
 
 // Every gap between the words has to end up in the address, so widening them all must lengthen it.
-// Read as one name, "lost.gif ../../a.css" would be just "a.css".
-fn is_one_name(words: [Word], base: Base, places: Places) -> Bool {
+// Read as one name, "lost.gif ../../a.css" would be just "a.css". With `is_whole`, a "#" is part of
+// the name.
+fn is_one_name(words: [Word], is_whole: Bool, base: Base, places: Places) -> Bool {
   texts = words.map(word => word.text)
-  (narrow, wide, gaps) = (texts.join("_"), texts.join("__"), words.size - 1)
+  var narrow = texts.join("_"), wide = texts.join("__")
+  if is_whole {
+    (narrow, wide) = (as_a_name(narrow, base), as_a_name(wide, base))
+  }
+
+  gaps = words.size - 1
   address.resolve(wide, base.address, places.host).size
       == address.resolve(narrow, base.address, places.host).size + gaps
-    and places.spell(wide).size == places.spell(narrow).size + gaps
+    and places.from_the_top(wide).size == places.from_the_top(narrow).size + gaps
 }
 
 // A reference is read as a browser would read it, and then moved. If that finds nothing, it may be
@@ -414,7 +450,7 @@ fn is_one_name(words: [Word], base: Base, places: Places) -> Bool {
 fn locate(reference: Str, base: Base, places: Places, listed: Listed) -> Text {
   spec in_browser = places.moved(address.resolve(reference, base.address, places.host))
   claim result == in_browser
-    or (not listed.has(in_browser) and result == places.address_of(reference))
+    or (not listed.has(in_browser) and result == places.moved(places.from_the_top(reference)))
   claim if base.is_rooted and not address.has_bare_host(reference, places.host) {
     result == in_browser
   }
@@ -422,7 +458,7 @@ fn locate(reference: Str, base: Base, places: Places, listed: Listed) -> Text {
   followed = places.moved(address.resolve(reference, base.address, places.host))
   if listed.has(followed) or reference.starts_with("..") { return followed }
   if base.is_rooted and not address.has_bare_host(reference, places.host) { return followed }
-  spelled = places.spell(reference)
+  spelled = places.from_the_top(reference)
   as_address = places.moved(spelled)
   if listed.has(as_address) or names_the_site(reference, spelled, places) {
     as_address

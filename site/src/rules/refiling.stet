@@ -16,7 +16,8 @@ pub type Cause = by_hand | new_guess | rename | older_work
 // What has changed since the decisions were saved under this name.
 pub fn since(site_name: Text?, crawls: Crawls) -> Change {
   now = crawls.places
-  host = site_name else return Change { was: now, now, cause: :older_work }
+  host = site_name
+    else return Change { was: Places { ..now, cuts_every_fragment: true }, now, cause: :older_work }
   is_renamed =
     host != now.host and not crawls.captures.any(it => it.origin.starts_with("//{host}/"))
   Change { was: Places { ..now, host }, now, cause: if is_renamed { :rename } else { :new_guess } }

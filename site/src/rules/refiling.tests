@@ -348,3 +348,16 @@ test "a verdict stays put, though its lines were away while the home was given" 
   saved.refile([], Change { was: listed.places, now: saved.given() })
   expect good_addresses(Crawls { ..listed, places: saved.given() }, saved) == ["/index.html"]
 }
+
+test "older saved work follows a line whose # used to begin a fragment" {
+  crawls = crawls_from("""
+    index.html#old,2004-03-01,90,ff
+    Track #1.mp3,2004-03-01,90,t1
+    Track #2.mp3,2004-03-01,90,t2
+    """)
+  var saved = Decisions {}
+  saved.choices["/Track%20"] = :give_up(merge.id_of(crawls.captures[2]))
+  saved.verdicts.value.at_front_page["ff"] = :error
+  expect left_out(crawls, saved.caught_up(crawls).choices) == ["/Track%20%232.mp3"]
+  expect good_addresses(crawls, saved) == ["/Track%20%231.mp3", "/Track%20%232.mp3"]
+}

@@ -311,6 +311,7 @@ table Part | written: Str | shown: Str {
   folder   | "#/c"        | "%23/c"
   query    | "?d#"        | "?d%23"
   dotted   | ".e#"        | ".e%23"
+  titled   | " #2: g"     | "%20%232:%20g"
 }
 
 data Listed { is_like_a_host: Bool, parts: [Part; 2] }
