@@ -46,3 +46,29 @@ test "a page with an unfamiliar ending is still checked" {
   files = files_with([copy_on(0, "/a.action", embeds: ["/a.gif"]), copy_on(90, "/a.gif")])
   expect make(files, Map(), 240h, :later).mixed_pages() == ["/a.action"]
 }
+
+// Each crawl has its own version of a stylesheet, of the pictures that it embeds, and of each page
+// that it has. The pages all embed the stylesheet.
+fn shared_style(pages: Int, pictures: Int, has_page: fn(Side, Int) -> Bool) -> Files {
+  names = List.filled_by(pictures, i => "/i{i}.gif")
+  var captures = List<Capture>()
+  for (side, day) in [(Side.a, 0), (Side.b, 457)] {
+    captures.push(copy_on(day, "/s.css", embeds: names, side: side))
+    captures.extend(names.map(name => copy_on(day, name, side: side)))
+    for i in 0..pages {
+      if has_page(side, i) {
+        captures.push(copy_on(day, "/p{i}.html", embeds: ["/s.css"], side: side))
+      }
+    }
+  }
+
+  files_with(captures)
+}
+
+// slow/large-site.mjs times these in the built page.
+test "in a large site whose crawls each lack some pages, only one crawl's own are mixed" {
+  (pages, pictures) = each((6000, 200), (24000, 30))
+  files = shared_style(pages, pictures, (side, i) => i % 5 != Int(side))
+  made = make(files, Map(), 720h, :later)
+  expect made.holes.is_empty() and made.mixed_pages().size == pages / 5
+}
