@@ -86,3 +86,28 @@ test "fixing a file at the version that was found moves no other" (
   found[slot] = 0
   expect solve(puzzle, order) == found
 }
+
+// Of every five pages, how many only the early crawl has, and how many only the late one.
+table Tear    | only_early: Int | only_late: Int {
+  evenly      | 1               | 1
+  late_lacks  | 1               | 0
+  early_lacks | 0               | 1
+  lopsided    | 3               | 1
+}
+
+// This sets no time limit, so Stet's limit on a test's steps holds, whatever the machine. Work that
+// grows with the square of the pages, or of the pictures, runs far past that.
+test "the search keeps pace with the size of a site, however its crawls are torn" {
+  (tear, (count, pictures)) = (each(Tear.all), each((40_000, 100), (1000, 2000)))
+  var files = List.filled(pictures, file([90, 0]))
+  files.push(file([90, 0], embeds: List.filled_by(pictures, i => Int(i))))
+  pages = List.filled_by(count, i => files.size + i)
+  for i in 0..count {
+    (is_early, is_late) = (i % 5 < tear.only_early, 4 - i % 5 < tear.only_late)
+    times: List<Int> = if is_early { [0] } else if is_late { [90] } else { [90, 0] }
+    files.push(file(times, embeds: [pictures]))
+  }
+
+  puzzle = Puzzle { files, pages, limit: 30 }
+  expect mixed_count(puzzle, best(puzzle)) == count / 5 * min(tear.only_early, tear.only_late)
+}
