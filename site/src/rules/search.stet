@@ -15,20 +15,41 @@ type Piece { file: Int, parent: Int? }
 type Search {
   picks: List<Int>,
   is_taken_on: List<Bool>,
-  // The pages that each file has been seen in.
-  users: List<Set<Int>>,
+  // The pages that each file has been seen in, and the files that have been seen in each page.
+  users: List<List<Int>>,
+  uses: List<List<Int>>,
+  seen: FileSet,
   // Each file that has stepped back for the page in hand, and where it was.
   steps: List<(Int, Int)> = [],
   // The page that last refused a step is likely to refuse the next, so it's asked first.
-  last_blocker: Int = -1,
+  last_blocker: Int? = none,
+  // How many times any page has been mended, and what that count was at each page's latest.
+  mends: Int = 0,
+  mended_at: List<Int>,
 }
+
+// A file stepped back when the count of mends was `since`, and the first `users_left` of its users
+// are still to be looked at. Listing them would cost too much, as the first often refuses the step.
+type Upset { file: Int, since: Int, users_left: Int }
+
+// A set that's filled afresh for each page, where a Set's hashing would take most of the time. A
+// file is in it if its mark is the latest.
+type FileSet { marks: List<Int>, latest: Int = 1 }
+
+fn FileSet.new(puzzle: Puzzle) -> FileSet { FileSet { marks: List.filled(puzzle.files.size, 0) } }
+
+fn FileSet.clear(edit self) { @latest += 1 }
+
+// Returns false if it was already there.
+fn FileSet.add(edit self, file: Int) -> Bool { replace(edit @marks[file], @latest) != @latest }
 
 // Pages that are taken on early get their way. This tries it from both ends, and returns the
 // order that leaves fewer mixed.
 pub fn best_order(puzzle: Puzzle) -> List<Int> {
   latest = List.filled(puzzle.files.size, 0)
+  var seen = FileSet(puzzle)
   whole_first = puzzle.pages.sorted_by(page => {
-    (earliest, last) = span(puzzle, latest, pieces_of(puzzle, latest, page))
+    (earliest, last) = span(puzzle, latest, pieces_of(puzzle, latest, page, edit seen))
     (last - earliest > puzzle.limit, -earliest)
   })
 
@@ -44,7 +65,10 @@ pub fn solve(puzzle: Puzzle, pages: [Int]) -> List<Int> {
   var search = Search {
     picks: List.filled(count, 0),
     is_taken_on: List.filled(count, false),
-    users: List.filled(count, Set<Int>()),
+    users: List.filled(count, List<Int>()),
+    uses: List.filled(count, List<Int>()),
+    seen: FileSet(puzzle),
+    mended_at: List.filled(count, 0),
   }
 
   for page in pages {
@@ -65,7 +89,7 @@ pub fn solve(puzzle: Puzzle, pages: [Int]) -> List<Int> {
 // A page stays mixed, but the pieces that no other page has a claim to can still be close to it.
 fn Search.make_the_best_of(edit self, puzzle: Puzzle, page: Int) {
   page_time = puzzle.files[page][@picks[page]].time
-  for piece in pieces_of(puzzle, @picks, page) {
+  for piece in pieces_of(puzzle, @picks, page, edit @seen) {
     if @users[piece.file].any(user => @is_taken_on[user]) { continue }
     versions = puzzle.files[piece.file]
     for pick, version in versions {
@@ -76,35 +100,67 @@ fn Search.make_the_best_of(edit self, puzzle: Puzzle, page: Int) {
     }
   }
 
-  for piece in pieces_of(puzzle, @picks, page) { @users[piece.file].add(page) }
+  @note_users(page, pieces_of(puzzle, @picks, page, edit @seen))
   @is_taken_on[page] = true
 }
 
 // Mends this page, and every page that's upset along the way. Returns false if one can't be.
 fn Search.settle(edit self, puzzle: Puzzle, first: Int) -> Bool {
-  var waiting: List<Int> = [first]
-  while waiting.pop() is some(page) {
-    if not @is_taken_on[page] { continue }
+  var upsets = List<Upset>()
+  var page = first
+  loop {
     steps_before = @steps.size
+    @mends += 1
+    @mended_at[page] = @mends
     if not @mend(puzzle, page) {
       if page != first { @last_blocker = page }
       return false
     }
 
     for (file, _) in @steps[steps_before..] {
-      for user in @users[file] { waiting.push(user) }
-      if @users[file].has(@last_blocker) { waiting.push(@last_blocker) }
+      upsets.push(Upset { file, since: @mends, users_left: @users[file].size })
     }
+
+    page = @next_to_mend(edit upsets) else return true
+  }
+}
+
+fn Search.next_to_mend(self, edit upsets: List<Upset>) -> Int? {
+  while upsets.pop() is some(upset) {
+    if @last_blocker is some(page) and @may_be_upset(page, upset) and @uses[page].has(upset.file) {
+      upsets.push(upset)
+      return page
+    }
+
+    users = @users[upset.file][..upset.users_left]
+    at = users.find_last_where(page => @may_be_upset(page, upset)) else continue
+    upsets.push(Upset { ..upset, users_left: at })
+    return users[at]
   }
 
-  true
+  none
+}
+
+// A page that's been mended since a step has allowed for it, and for any others made by then.
+fn Search.may_be_upset(self, page: Int, upset: Upset) -> Bool {
+  @is_taken_on[page] and @mended_at[page] <= upset.since
+}
+
+fn Search.note_users(edit self, page: Int, pieces: [Piece]) {
+  @seen.clear()
+  for file in @uses[page] { _ = @seen.add(file) }
+  for piece in pieces {
+    if not @seen.add(piece.file) { continue }
+    @uses[page].push(piece.file)
+    @users[piece.file].push(page)
+  }
 }
 
 // Steps back the pieces that are too late for this page's earliest.
 fn Search.mend(edit self, puzzle: Puzzle, page: Int) -> Bool {
-  pieces = pieces_of(puzzle, @picks, page)
+  pieces = pieces_of(puzzle, @picks, page, edit @seen)
   deadline = span(puzzle, @picks, pieces).0 + puzzle.limit
-  for piece in pieces { @users[piece.file].add(page) }
+  @note_users(page, pieces)
 
   for piece in pieces {
     versions = puzzle.files[piece.file]
@@ -144,15 +200,15 @@ fn Search.step(edit self, file: Int, pick: Int) {
   @picks[file] = pick
 }
 
-fn pieces_of(puzzle: Puzzle, picks: [Int], page: Int) -> List<Piece> {
+fn pieces_of(puzzle: Puzzle, picks: [Int], page: Int, edit seen: FileSet) -> List<Piece> {
   var pieces: List<Piece> = [Piece { file: page, parent: none }]
-  var seen = Set.of([page])
+  seen.clear()
+  _ = seen.add(page)
   var at = 0
   while at < pieces.size {
     file = pieces[at].file
     for embed in puzzle.files[file][picks[file]].embeds {
-      if seen.has(embed) or puzzle.files[embed].is_empty() { continue }
-      seen.add(embed)
+      if puzzle.files[embed].is_empty() or not seen.add(embed) { continue }
       pieces.push(Piece { file: embed, parent: at })
     }
 
@@ -170,8 +226,9 @@ fn span(puzzle: Puzzle, picks: [Int], pieces: [Piece]) -> (Int, Int) {
 }
 
 fn mixed_count(puzzle: Puzzle, picks: [Int]) -> Int {
+  var seen = FileSet(puzzle)
   puzzle.pages.count(page => {
-    (earliest, latest) = span(puzzle, picks, pieces_of(puzzle, picks, page))
+    (earliest, latest) = span(puzzle, picks, pieces_of(puzzle, picks, page, edit seen))
     latest - earliest > puzzle.limit
   })
 }
