@@ -88,7 +88,11 @@ const steps = {
   "keep A's picture": `find(".side-a.copy-card footer button").click()`,
   "keep B's picture": `find(".side-b.copy-card footer button").click()`,
   "mark it as an error": `find(".side-b.copy-card .ghost").click()`,
-  "undo": `find('[aria-label="Close"]').click(); await drawn(); find('[aria-label="Undo"]').click()`,
+  "undo all three": `find('[aria-label="Close"]').click(); await drawn();
+    for (let i = 0; i < 3; i++) find('[aria-label="Undo"]').click()`,
+
+  // Only the torn site has doubts, and the one that's shown has a forecast to keep up to date.
+  "change the limit, in Doubts": `document.querySelectorAll("[role=tab]")[1].click(); set("Limit", "32")`,
 };
 
 async function timings(pages, pictures, lacksA, lacksB) {

@@ -7,16 +7,24 @@ import ./propose { Era }
 import ./site { Files }
 
 // `kept` and `holes` are addresses, in order. `unknown` has the kept pages and stylesheets whose
-// own pieces aren't known.
+// own pieces aren't known. `order` is the search's, which takes long to find.
 pub data Plan {
   outcomes: Outcomes,
   kept: List<Text>,
   holes: List<Text>,
   pages: Map<Text, Assembly>,
   unknown: Set<Text>,
+  order: List<Int> = [],
 }
 
-pub fn make(files: Files, choices: Choices, limit: Limit, era: Era) -> Plan {
+// A plan that differs from another only in its choices can be given that one's order.
+pub fn make(
+  files: Files,
+  choices: Choices,
+  limit: Limit,
+  era: Era,
+  known_order: [Int]? = none,
+) -> Plan {
   claim every address: Text {
     times_listed(address, result) == if files.has(address) { 1 } else { 0 }
   }
@@ -35,10 +43,11 @@ pub fn make(files: Files, choices: Choices, limit: Limit, era: Era) -> Plan {
   claim has_every_page(result.pages, result.outcomes, limit)
   claim has_every_unknown(result.unknown, files, result.outcomes)
 
-  outcomes = merge.merge(files, choices, propose.wishes(files, choices, limit, era))
+  order: List<Int> = known_order else propose.usual_order(files, limit, era)
+  outcomes = merge.merge(files, choices, propose.wishes(files, choices, limit, era, order))
   (kept, holes) = list_addresses(outcomes)
   unknown = unknown_in(files, outcomes)
-  Plan { kept, holes, pages: assemble_pages(outcomes, limit), outcomes, unknown }
+  Plan { kept, holes, pages: assemble_pages(outcomes, limit), outcomes, unknown, order }
 }
 
 fn list_addresses(outcomes: Outcomes) -> (List<Text>, List<Text>) {

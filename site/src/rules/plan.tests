@@ -29,6 +29,15 @@ test "the other files follow a choice that's made by hand" {
   expect made.mixed_pages() == ["/new"] and day_kept(made, "/both") == 2
 }
 
+test "a plan is the same if it's given the order of one that had other choices" {
+  era = each(Era.all)
+  var choices = Choices()
+  choices["/s.css"] = :keep(merge.id_of(torn_site()["/s.css"][each(0, 1)]))
+  order = make(torn_site(), Map(), 240h, era).order
+  expect make(torn_site(), choices, 240h, era, known_order: order)
+    == make(torn_site(), choices, 240h, era)
+}
+
 test "an error page isn't kept even to stop a page from being mixed" {
   files = files_with([
     copy_on(0, "/", embeds: ["/a.gif"]),

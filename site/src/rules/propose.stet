@@ -11,11 +11,14 @@ pub type Era = later | earlier
 // `positions` says where each of the puzzle's versions is among its address's copies.
 type Posed { puzzle: Puzzle, positions: List<List<Int>> }
 
-pub fn wishes(files: Files, choices: Choices, limit: Limit, era: Era) -> Wishes {
-  posed = pose(files, choices, limit, era)
+// The order in which pages are taken on ignores the choices. If it didn't, accepting one proposal
+// could change the others.
+pub fn usual_order(files: Files, limit: Limit, era: Era) -> List<Int> {
+  search.best_order(pose(files, Choices(), limit, era).puzzle)
+}
 
-  // The order ignores the choices. If it didn't, accepting one proposal could change the others.
-  usual = search.best_order(pose(files, Choices(), limit, era).puzzle)
+pub fn wishes(files: Files, choices: Choices, limit: Limit, era: Era, usual: [Int]) -> Wishes {
+  posed = pose(files, choices, limit, era)
   ranks = Map.of(List.filled_by(usual.size, i => i), i => (usual[i], i))
   order = posed.puzzle.pages.sorted_by(page => ranks.get(page) else usual.size)
 

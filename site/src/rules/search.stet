@@ -220,9 +220,13 @@ fn pieces_of(puzzle: Puzzle, picks: [Int], page: Int, edit seen: FileSet) -> Lis
 
 // The times of the earliest piece and of the latest.
 fn span(puzzle: Puzzle, picks: [Int], pieces: [Piece]) -> (Int, Int) {
-  times = pieces.map(piece => puzzle.files[piece.file][picks[piece.file]].time)
-  earliest = times.min() else panic("a page is its own first piece")
-  (earliest, times.max() else earliest)
+  var earliest = Int.max_value(), latest = Int.min_value()
+  for piece in pieces {
+    time = puzzle.files[piece.file][picks[piece.file]].time
+    (earliest, latest) = (min(earliest, time), max(latest, time))
+  }
+
+  (earliest, latest)
 }
 
 fn mixed_count(puzzle: Puzzle, picks: [Int]) -> Int {
