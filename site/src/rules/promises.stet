@@ -244,6 +244,12 @@ pub proof fn late_captures_are_never_kept(
       }
     }
   }
+
+  crawls = capture.collect(a, b, given: given, last_day: last_day)
+  made = plan.make(site.survey(crawls, verdicts), choices, limit, era)
+  if made.outcomes.get(at) is some(:kept(it)) {
+    prove not it.is_late() and any line in crawls.captures { site.is_same_copy(it, line) }
+  }
 }
 
 // The date costs no file that was captured in time. Unless there's a choice at its address, a copy

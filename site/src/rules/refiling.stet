@@ -84,7 +84,8 @@ fn filing_of(address: Str, choice: Choice, named: [Capture], change: Change) -> 
   }
 }
 
-// What this address becomes, if the copy was captured there or is its index page.
+// What this address becomes, if the copy was captured there or is its index page. A choice that's
+// waiting under an empty host is known by its line's path, before the change or after it.
 fn with_its_line(in_full: Str, it: Capture, change: Change) -> Text? {
   origin = change.now.spell(it.entry.address)
   for then in [change.was, Places { ..change.was, host: "" }, Places { ..change.now, host: "" }] {

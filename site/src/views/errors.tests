@@ -201,9 +201,14 @@ test "an identical copy doesn't get past an earlier merge's mark of suspect" {
 
 const of_member = "http://geo.example/ann/,2004-03-01,8000,aa"
 
+const of_host = """
+  http://geo.example/,2006-03-01,9000,ff
+  http://geo.example/ann/,2006-03-01,9000,ff
+  http://geo.example/ann/a.html,2006-03-01,9000,ff
+  """
+
 test "a verdict on the host's front page stays there when a member's folder becomes the home" {
-  of_host = ["", "ann/", "ann/a.html"].map(path => "http://geo.example/{path},2006-03-01,9000,ff")
-  tab = open_with(of_member, of_host.join("\n"))
+  tab = open_with(of_member, of_host)
   show(tab, "Error pages")
   tab.click("It's real: ff at the front page")
   for home in ["geo.example/ann/", ""] {
@@ -231,8 +236,7 @@ test "nor does it lapse, and it can still be taken back" {
 }
 
 test "a former front page keeps its own row, beside the new one's" {
-  of_host = ["", "ann/", "ann/a.html"].map(path => "http://geo.example/{path},2006-03-01,9000,ff")
-  tab = open_with(of_member, of_host.join("\n"))
+  tab = open_with(of_member, of_host)
   show(tab, "Error pages")
   tab.click("It's real: ff")
   set_places(tab, "geo.example/ann/")
@@ -254,4 +258,14 @@ test "where verdicts on identical copies meet, the error page's holds until they
   tab.reload()
   set_places(tab, "old.example")
   expect merged_files(tab) == ["http://old.example/,ff,"] and holes(tab) == ["http://new.example/"]
+}
+
+test "a front page's verdict in older saved work stays put when the home is given" {
+  tab = open_with(of_member, of_host)
+  tab.store(:local, "decisions", `{"choices":{},"verdicts":{},"at_front_page":{"ff":"real"}}`)
+  tab.reload()
+  for home in ["", "geo.example/ann/"] {
+    set_places(tab, home)
+    expect merged_files(tab) == ["http://geo.example/,ff,", "http://geo.example/ann/,aa,"]
+  }
 }
