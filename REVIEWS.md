@@ -1,5 +1,7 @@
 # Reviews
 
+Bugs 1, 3, 7 and 8 have since been fixed, and so has the lost `Track #2.mp3`. The other bugs are still open.
+
 ## 9 January 2027, of commit 1b24754
 
 I drove the built page in Chromium, and read its downloads. I tried odd addresses, times, quotes and dates, one inventory inside another, edits after choices, double clicks, two tabs, large inventories, and README.md's limits, apart from the embeds that paste back differently and a choice that meets another. I also checked 812 merges of 116 random pairs of crawls against a model of my own, through choices, verdicts, dates, the switch, undo and reloads. None kept a late capture, lost an address or had a wrong mark of "mixed".
