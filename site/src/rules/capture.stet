@@ -221,11 +221,7 @@ fn capture_of(
 
   origin = places.spell(entry.address)
   (moved, content) = (places.moved(origin), content_of(entry))
-  var pieces = List<Text>()
-  if embeds.get((moved, content)) is some(named) {
-    for piece in named { pieces.push(piece) }
-  }
-
+  pieces = embeds.get((moved, content))?.keys() else []
   health: Health = if is_after(entry.time, last_day) { :late } else { :good }
   Capture { side, entry, origin, address: moved, content, embeds: pieces, health }
 }
