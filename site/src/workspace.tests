@@ -1,7 +1,7 @@
 // A page can be miscompiled, so this presses the built page's buttons at random, and compares its
 // downloads with a model that shares none of its code.
 import test_tabs { BrowserTab }
-import ./views/helpers { downloaded, open_with, set_last_day, show }
+import ./views/helpers { downloaded, open_with, press_at, set_last_day, show }
 
 with test_tabs
 
@@ -130,20 +130,13 @@ fn Model.copy_name(self, at: At) -> Text {
   "{letter(at)}'s copy of {@lines[at].day.shown}, 00:0{at}"
 }
 
-fn press_in_dialog(tab: BrowserTab, name: Name, button: Str) {
-  show(tab, "Side by side")
-  tab.click(name.address)
-  tab.click(button)
-  tab.click("Close")
-}
-
 // Picking what's already picked goes back to the proposal.
 fn Model.pick(edit self, tab: BrowserTab, name: Name, pick: Pick, button: Str) {
   if @work.picks.get(name) is some(picked) and picked == pick {
-    press_in_dialog(tab, name, "Go back to the proposal")
+    press_at(tab, name.address, "Go back to the proposal")
     _ = @work.picks.swap_remove(name)
   } else {
-    press_in_dialog(tab, name, button)
+    press_at(tab, name.address, button)
     @work.picks[name] = pick
   }
 }
@@ -153,7 +146,7 @@ fn Model.judge(edit self, tab: BrowserTab, at: At, is_real: Bool) {
   row = @row_of(at)
   has_row = @work.said.has(at) or @in_time(row).any(it => @evidence(it) != :good)
   if @grade(at) != :error and not (is_real and has_row) {
-    press_in_dialog(tab, @lines[at].name, "Mark as an error page: {@copy_name(at)}")
+    press_at(tab, @lines[at].name.address, "Mark as an error page: {@copy_name(at)}")
     for it in row { @work.said[it] = :error }
     @work.picks.retain((_, pick) => not (pick is :keep(kept) and row.has(kept)))
     return

@@ -1,5 +1,7 @@
 import test_tabs { BrowserTab, css }
-import ./helpers { downloaded, figures, merged_files, open_example, open_with, set_places, show }
+import ./helpers {
+  downloaded, figures, merged_files, open_example, open_with, press_at, set_places, show,
+}
 
 with test_tabs
 
@@ -85,9 +87,7 @@ test "calling the stand-ins real leaves the front page a suspect" {
 
 test "marking a stand-in as an error page doesn't make a hole of the front page" {
   tab = open_with("/other.pdf,2004-03-01,10,zz", stand_ins.lines()[..2].join("\n"))
-  tab.click("/a.html")
-  tab.click("Mark as an error page: B's copy of 1 Mar 2006, 00:00")
-  tab.click("Close")
+  press_at(tab, "/a.html", "Mark as an error page: B's copy of 1 Mar 2006, 00:00")
   expect merged_files(tab) == ["/,ff,suspect", "/other.pdf,zz,"] and holes(tab) == ["/a.html"]
 }
 
@@ -117,15 +117,8 @@ test "the two verdicts are undone and taken back separately" {
 test "marking one of the two as an error page lets go of only its own hand-kept copy" {
   (marked, spared) = each(("/", "/a.html"), ("/a.html", "/"))
   tab = open_with("/other.pdf,2004-03-01,10,zz", stand_ins.lines()[..2].join("\n"))
-  for address in [spared, marked] {
-    tab.click(address)
-    tab.click("Keep B's copy of 1 Mar 2006, 00:00")
-    if address == marked {
-      tab.click("Mark as an error page: B's copy of 1 Mar 2006, 00:00")
-    }
-
-    tab.click("Close")
-  }
+  for address in [spared, marked] { press_at(tab, address, "Keep B's copy of 1 Mar 2006, 00:00") }
+  press_at(tab, marked, "Mark as an error page: B's copy of 1 Mar 2006, 00:00")
 
   tab.click(spared)
   expect tab.texts(css(".standing")) == ["Kept from B · Your choice"]

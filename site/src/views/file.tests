@@ -1,5 +1,5 @@
 import test_tabs { css, open_tab }
-import ./helpers { figures, open_example, open_with }
+import ./helpers { figures, open_example, open_with, press_at }
 
 with test_tabs
 
@@ -68,9 +68,7 @@ test "two tabs add to each other's decisions, and Undo can't erase the other's" 
   tab = open_example()
   other = open_tab("/")
   for (each_tab, address) in [(tab, "/foghorn.wav"), (other, "/ferry.html")] {
-    each_tab.click(address)
-    each_tab.click("Leave a hole")
-    each_tab.click("Close")
+    press_at(each_tab, address, "Leave a hole")
   }
 
   expect figures(tab)[1] == "6 of 32 addresses" and figures(other) == figures(tab)
@@ -79,12 +77,10 @@ test "two tabs add to each other's decisions, and Undo can't erase the other's" 
 
 test "a hole that was left in one site isn't left in the next one that's pasted" {
   tab = open_example()
-  tab.click(style_column)
-  tab.click("Leave a hole")
-  tab.click("Close")
+  press_at(tab, "/foghorn.wav", "Leave a hole")
   tab.click("Inventories")
-  tab.type("Inventory of crawl A", "/style.css,2011-03-01,10,aa")
-  tab.type("Inventory of crawl B", "/,2011-03-01,10,bb,style.css")
+  tab.type("Inventory of crawl A", "/foghorn.wav,2011-03-01,10,aa")
+  tab.type("Inventory of crawl B", "/,2011-03-01,10,bb,foghorn.wav")
   tab.click("Patch them together")
   expect figures(tab) == ["2 (1 from A, 1 from B)", "0 of 2 addresses", "0 of 1 page"]
 }

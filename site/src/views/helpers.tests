@@ -36,6 +36,14 @@ pub fn set_places(tab: BrowserTab, lines: Str) {
 
 pub fn show(tab: BrowserTab, section: Str) { tab.click(css("[role=tab]", showing: section)) }
 
+// Opens an address's dialog from a section, presses one of its buttons, and closes it.
+pub fn press_at(tab: BrowserTab, address: Str, button: Str, from: Str = "Side by side") {
+  show(tab, from)
+  tab.click(address)
+  tab.click(button)
+  tab.click("Close")
+}
+
 // The rows of the file that a button downloads, below its headings.
 pub fn downloaded(tab: BrowserTab, button: Str) -> List<List<Text>> {
   tab.click(button)

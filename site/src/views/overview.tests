@@ -1,7 +1,7 @@
 import test_tabs { BrowserTab, css, open_tab }
 import ./helpers {
-  downloaded, figures, merged_files, open_example, open_with, set_last_day, set_limit, set_places,
-  show,
+  downloaded, figures, merged_files, open_example, open_with, press_at, set_last_day, set_limit,
+  set_places, show,
 }
 
 with test_tabs
@@ -155,9 +155,7 @@ test "a late piece doesn't mend a mixed page" {
 
 test "a choice of a late capture waits until it's no longer late" {
   tab = open_with(before_the_end, then_spam)
-  tab.click("/a.html")
-  tab.click("Keep B's copy of 1 May 2009, 00:00")
-  tab.click("Close")
+  press_at(tab, "/a.html", "Keep B's copy of 1 May 2009, 00:00")
   set_last_day(tab, "2006-06-30")
   expect merged_files(tab) == ["/a.html,bb,"] and reasons(tab) == ["The later copy"]
   tab.reload()
@@ -232,12 +230,6 @@ test "work that was saved before there was a date still opens" {
   expect merged_files(tab) == ["/a.html,zz,"]
 }
 
-fn press_at(tab: BrowserTab, address: Str, button: Str) {
-  tab.click(address)
-  tab.click(button)
-  tab.click("Close")
-}
-
 test "a hole that was left stays one, whichever copies are late" {
   tab = open_with("/a.html,2009-05-01,990,zz", before_the_end)
   press_at(tab, "/a.html", "Leave a hole")
@@ -267,7 +259,6 @@ test "a choice that waits is let go with its own copy, and not with a stand-in" 
   tab.click("It's real: ff at the front page")
   set_last_day(tab, "2006-06-30")
   expect tab.count(css(".group")) == 0
-  show(tab, "Side by side")
   press_at(tab, "/a.html", "Mark as an error page: A's copy of 1 Mar 2004, 00:00")
   set_last_day(tab, "")
   expect reasons(tab) == ["Your choice", "Only error pages", "Only error pages", "The only copy"]

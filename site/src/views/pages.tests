@@ -1,5 +1,5 @@
 import test_tabs { BrowserTab, css }
-import ./helpers { figures, merged_files, open_example, open_with, set_limit, show }
+import ./helpers { figures, merged_files, open_example, open_with, press_at, set_limit, show }
 
 with test_tabs
 
@@ -47,10 +47,7 @@ test "each dot is drawn at its time" {
 
 test "a page stays open when mending it moves it down the list" {
   tab = open_example()
-  show(tab, "Pages")
-  tab.click("/img/ferry-map.gif")
-  tab.click("Leave a hole")
-  tab.click("Close")
+  press_at(tab, "/img/ferry-map.gif", "Leave a hole", from: "Pages")
   expect tab.texts(css(".detail h2")) == ["/ferry.html"]
 }
 

@@ -1,5 +1,5 @@
 import test_tabs { BrowserTab, css, open_tab }
-import ./helpers { open_example, set_limit }
+import ./helpers { open_example, press_at, set_limit }
 
 with test_tabs
 
@@ -117,16 +117,9 @@ test "any one kind of work is asked about before it's removed" {
   set_time_limit(120s)
   work = each(Work.all)
   tab = open_example()
-  if work is :choice | :verdict {
-    tab.click("/foghorn.wav")
-    tab.click(
-      if work == :choice {
-        "Leave a hole"
-      } else {
-        "Mark as an error page: A's copy of 3 Mar 2004, 21:02"
-      }
-    )
-    tab.click("Close")
+  if work == :choice { press_at(tab, "/foghorn.wav", "Leave a hole") }
+  if work == :verdict {
+    press_at(tab, "/foghorn.wav", "Mark as an error page: A's copy of 3 Mar 2004, 21:02")
   }
 
   if work == :setting { tab.type("Preferred copy", "the earlier one") }

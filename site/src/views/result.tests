@@ -1,5 +1,5 @@
 import test_tabs { BrowserTab, css, in_row }
-import ./helpers { downloaded, figures, merged_files, open_example, open_with, show }
+import ./helpers { downloaded, figures, merged_files, open_example, open_with, press_at, show }
 
 with test_tabs
 
@@ -58,9 +58,7 @@ test "a merge with no holes says so" {
 
 test "an error page that's kept by hand says so in the download" {
   tab = open_example()
-  tab.click("/guestbook.html")
-  tab.click("Keep A's copy of 3 Mar 2004, 20:55")
-  tab.click("Close")
+  press_at(tab, "/guestbook.html", "Keep A's copy of 3 Mar 2004, 20:55")
   show(tab, "Result")
   rows = downloaded(tab, "Download the merged inventory")
   expect rows.filter(row => row[0].ends_with("/guestbook.html")).map(row => row[5])

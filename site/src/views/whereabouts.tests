@@ -1,5 +1,5 @@
 import test_tabs { BrowserTab, css, open_tab }
-import ./helpers { downloaded, figures, merged_files, open_with, set_places, show }
+import ./helpers { downloaded, figures, merged_files, open_with, press_at, set_places, show }
 
 with test_tabs
 
@@ -153,13 +153,6 @@ test "work that was saved before there were places still opens" {
   expect tab.value("Limit") == "7" and tab.value(field) == "" and not tab.is_checked(index_switch)
 }
 
-fn leave_out(tab: BrowserTab, address: Str) {
-  show(tab, "Side by side")
-  tab.click(address)
-  tab.click("Leave a hole")
-  tab.click("Close")
-}
-
 fn left_out(tab: BrowserTab) -> List<Text> {
   show(tab, "Result")
   holes = downloaded(tab, "Download the list of holes")
@@ -172,7 +165,7 @@ fn set_aside(tab: BrowserTab) -> List<Text> {
 
 test "a choice at an address that's now moved is set aside, until it's no longer moved" {
   tab = open_with(of_old_host, of_mirror)
-  leave_out(tab, "/sites/ann/d.html")
+  press_at(tab, "/sites/ann/d.html", "Leave a hole")
   set_places(tab, both_places)
   expect_patched(tab)
   expect set_aside(tab) == ["1 choice is set aside"]
@@ -192,8 +185,8 @@ test "the switch sets choices aside too" {
     "/,2004-03-01,900,aa",
     "index.html,2004-03-02,900,bb\nd/index.html,2004-03-02,900,cc",
   )
-  leave_out(tab, "/index.html")
-  leave_out(tab, "/d/index.html")
+  press_at(tab, "/index.html", "Leave a hole")
+  press_at(tab, "/d/index.html", "Leave a hole")
   tab.click(index_switch)
   expect left_out(tab).is_empty() and set_aside(tab) == ["2 choices are set aside"]
   tab.click(index_switch)
@@ -202,9 +195,9 @@ test "the switch sets choices aside too" {
 
 test "other choices hold, though the site's name changes" {
   tab = open_with(of_mirror, of_old_host)
-  leave_out(tab, "/sites/anna/c.gif")
+  press_at(tab, "/sites/anna/c.gif", "Leave a hole")
   set_places(tab, both_places)
-  leave_out(tab, "/ann/d.html")
+  press_at(tab, "/ann/d.html", "Leave a hole")
   both: List<Text> = ["http://mirror.example/sites/anna/c.gif", "http://old.example/ann/d.html"]
   expect left_out(tab) == both and set_aside(tab).is_empty()
   set_places(tab, "")
@@ -213,11 +206,9 @@ test "other choices hold, though the site's name changes" {
 
 test "a choice in a listing of a folder goes with its line, and its rival waits" {
   tab = open_with("a.pdf,2004-03-01,90,aa\nb.pdf,2004-03-01,90,bb", "/ann/b.pdf,2004-03-01,90,cc")
-  leave_out(tab, "/a.pdf")
-  leave_out(tab, "/b.pdf")
-  tab.click("/ann/b.pdf")
-  tab.click("Keep B's copy of 1 Mar 2004, 00:00")
-  tab.click("Close")
+  press_at(tab, "/a.pdf", "Leave a hole")
+  press_at(tab, "/b.pdf", "Leave a hole")
+  press_at(tab, "/ann/b.pdf", "Keep B's copy of 1 Mar 2004, 00:00")
   set_places(tab, "old.example/ann")
   tab.reload()
   expect left_out(tab) == ["http://old.example/ann/a.pdf"]
@@ -228,17 +219,12 @@ test "a choice in a listing of a folder goes with its line, and its rival waits"
 test "a choice that's set aside is let go with its own copy, and not with a stand-in" {
   parked = ["index.html", "a.html", "b.html"].map(name => "/{name},2006-03-01,9000,ff")
   tab = open_with(parked.join("\n"), "/c.pdf,2004-03-01,90,cc")
-  tab.click("/index.html")
-  tab.click("Keep A's copy of 1 Mar 2006, 00:00")
-  tab.click("Close")
+  press_at(tab, "/index.html", "Keep A's copy of 1 Mar 2006, 00:00")
   tab.click(index_switch)
   show(tab, "Error pages")
   tab.click("It's real: ff")
-  show(tab, "Side by side")
   for (address, still_aside) in [("/a.html", 1), ("/", 0)] {
-    tab.click(address)
-    tab.click("Mark as an error page: A's copy of 1 Mar 2006, 00:00")
-    tab.click("Close")
+    press_at(tab, address, "Mark as an error page: A's copy of 1 Mar 2006, 00:00")
     expect set_aside(tab).size == still_aside
   }
 }
@@ -266,10 +252,8 @@ fn edit_crawl(tab: BrowserTab, letter: Str, text: Str) {
 
 fn turn_down_spam() -> BrowserTab {
   tab = open_with(of_club, with_spam)
-  tab.click("/a.html")
-  tab.click("Keep A's copy of 1 Mar 2004, 00:00")
-  tab.click("Close")
-  leave_out(tab, "/b.html")
+  press_at(tab, "/a.html", "Keep A's copy of 1 Mar 2004, 00:00")
+  press_at(tab, "/b.html", "Leave a hole")
   tab
 }
 
@@ -292,7 +276,7 @@ test "choices hold through an edit that changes the site's name" {
 
 test "so do those that Undo and Redo bring back" {
   tab = turn_down_spam()
-  leave_out(tab, "//img.club.org/1.gif")
+  press_at(tab, "//img.club.org/1.gif", "Leave a hole")
   edit_crawl(tab, "B", with_one_more_picture)
   for button in ["Undo", "Undo", "Redo"] { tab.click(button) }
   expect_no_spam(tab)
