@@ -1,3 +1,5 @@
+import ./helpers { crawls_from }
+
 type Host = lamp | ads | cdn
 type Spelling = in_full | with_www | bare | archived
 
@@ -21,8 +23,8 @@ fn written(line: Line) -> Text {
   }
 }
 
-fn inventory_of(lines: [Line]) -> Inventory {
-  inventory.read(lines.map(line => "{written(line)},2004-03-01,10,ff").join("\n"))
+fn inventory_of(lines: [Line]) -> Text {
+  lines.map(line => "{written(line)},2004-03-01,10,ff").join("\n")
 }
 
 fn votes_for(host: Host, lines: [Line]) -> Int {
@@ -34,7 +36,7 @@ test "only an inventory that mostly gives hosts helps to name the site" (
   a: List<Line>,
   b: List<Line>,
 ) {
-  crawls = collect(inventory_of(a), inventory_of(b))
+  crawls = crawls_from(inventory_of(a), inventory_of(b))
   votes = Map.of(Host.all, host => (name_of(host), votes_for(host, a) + votes_for(host, b)))
   most = votes.values().max() else panic("there are hosts")
   if most == 0 {
@@ -56,6 +58,6 @@ test "files from elsewhere don't rename a site unless they outnumber its paths" 
 ) {
   paths = own.map(((line, _)) => Line { ..line, host: none })
   strays = own.filter_map(((line, host)) => Line { ..line, host: try host })
-  expect collect(inventory_of(strays + paths), inventory_of(other)).places.host
-    == collect(inventory_of(paths), inventory_of(other)).places.host
+  expect crawls_from(inventory_of(strays + paths), inventory_of(other)).places.host
+    == crawls_from(inventory_of(paths), inventory_of(other)).places.host
 }

@@ -1,8 +1,23 @@
-import ./capture { Capture, Side }
+import time { Date }
+import ./assembly { Limit }
+import ./capture { Capture, Crawls, Side }
 import ./health { Health }
 import ./inventory { Entry }
+import ./merge { Choices }
 import ./places { Places }
+import ./plan { Plan }
 import ./site { Files }
+import ./verdicts { Verdicts }
+
+// The first step from pasted text to a merge.
+pub fn crawls_from(a: Str, b: Str, given: Places = Places {}, last_day: Date? = none) -> Crawls {
+  capture.collect(inventory.read(a), inventory.read(b), given: given, last_day: last_day)
+}
+
+// The other steps, with no verdicts.
+pub fn plan_for(crawls: Crawls, choices: Choices = Map(), limit: Limit = 720h) -> Plan {
+  plan.make(site.survey(crawls, Verdicts {}), choices, limit, :later)
+}
 
 // A copy that was captured so many days into 1970, and whose content is that of no other day.
 pub fn copy_on(
@@ -21,5 +36,5 @@ pub fn copy_on(
 pub fn day_of(it: Capture) -> Int { it.entry.time.ms() / 86_400_000 }
 
 pub fn files_with(captures: List<Capture>) -> Files {
-  site.gather(capture.Crawls { places: Places {}, captures, unread: [] })
+  site.gather(Crawls { places: Places {}, captures, unread: [] })
 }

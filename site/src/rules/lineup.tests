@@ -1,7 +1,7 @@
 import ./capture { Crawls }
 import ./decisions { Decisions }
 import ./health { Health }
-import ./inventory
+import ./helpers { crawls_from }
 import ./kind
 import ./site
 import ./verdicts { Verdict }
@@ -34,7 +34,7 @@ fn crawls_of(lines: [Line]) -> Crawls {
     text.add("{line.place.address},2004-03-01,{line.content.name},{facts}\n")
   }
 
-  capture.collect(inventory.read(text), inventory.Inventory {})
+  crawls_from(text, "")
 }
 
 fn copies_in(files: Files) -> List<Capture> { files.values().flatten() }

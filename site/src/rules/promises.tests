@@ -1,19 +1,13 @@
 // The proofs begin once the text has been read. These check the same rules from what's pasted.
 import ./doubts
+import ./helpers { crawls_from, plan_for }
 import ./lineup
 import ./patches
 import ./reasons
 import ./timeline
 
-fn plan_of(
-  a: Str,
-  b: Str,
-  limit: Limit = 720h,
-  given: Places = Places {},
-  last_day: Date? = none,
-) -> Plan {
-  crawls = capture.collect(inventory.read(a), inventory.read(b), given: given, last_day: last_day)
-  plan.make(site.survey(crawls, Verdicts {}), Choices(), limit, :later)
+fn plan_of(a: Str, b: Str, given: Places = Places {}, last_day: Date? = none) -> Plan {
+  plan_for(crawls_from(a, b, given: given, last_day: last_day))
 }
 
 fn kept_at(made: Plan, at: Str) -> Text? { made.outcomes.get(at)?.kept_copy()?.content }
@@ -33,7 +27,7 @@ test "a failure doesn't displace a good copy, however its status is written" {
 test "a time of day counts, though it has a column of its own" {
   a = "url,date,time,size,hash,embeds\n/a.html,2004-03-01,01:00,10,aa,b.gif"
   b = "url,date,time,size,hash\n/b.gif,2004-03-01,23:00,10,bb"
-  expect plan_of(a, b, limit: 1h).mixed_pages() == ["/a.html"]
+  expect plan_for(crawls_from(a, b), limit: 1h).mixed_pages() == ["/a.html"]
 }
 
 test "so do the files in a second column of embeds" {
@@ -321,13 +315,13 @@ table Content | embeds: Str {
 data Line { spot: Spot, time: Time, facts: Facts, content: Content }
 
 // A line that's struck out is left blank, so that the others keep their numbers.
-fn inventory_of(lines: [Line], is_struck: fn(Line) -> Bool) -> Inventory {
+fn inventory_of(lines: [Line], is_struck: fn(Line) -> Bool) -> Text {
   rows = lines.map(it => {
     if is_struck(it) { return Text("") }
     "{it.spot.written},{it.time.written},{it.facts.written},{it.content.name},{it.content.embeds}"
   })
 
-  inventory.read("url,time,size,status,hash,embeds\n{rows.join("\n")}")
+  "url,time,size,status,hash,embeds\n{rows.join("\n")}"
 }
 
 test "late lines might as well be struck out, but for the holes that they name" (
@@ -335,10 +329,9 @@ test "late lines might as well be struck out, but for the holes that they name" 
   b: [Line; 4],
   era: Era,
 ) {
-  crawls =
-    capture.collect(inventory_of(a, _ => false), inventory_of(b, _ => false), last_day: ended)
+  crawls = crawls_from(inventory_of(a, _ => false), inventory_of(b, _ => false), last_day: ended)
   struck =
-    capture.collect(inventory_of(a, it => it.time.is_late), inventory_of(b, it => it.time.is_late))
+    crawls_from(inventory_of(a, it => it.time.is_late), inventory_of(b, it => it.time.is_late))
   expect crawls.count_late(:a) == a.count(it => it.time.is_late)
   expect crawls.count_late(:b) == b.count(it => it.time.is_late)
 

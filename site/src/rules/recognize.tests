@@ -1,11 +1,10 @@
-import ./capture
-import ./inventory
+import ./helpers { crawls_from }
 
 // Each row has an address, a size and a fingerprint, and may have a status, title, type and marks.
 fn judged(rows: [Str], verdicts: Verdicts) -> List<Capture> {
   lines = rows.map(row => "2004-03-01,{row}").join("\n")
-  read = inventory.read("time,address,size,fingerprint,status,title,type,marks\n{lines}")
-  judge(capture.collect(read, inventory.Inventory {}).captures, "/", verdicts)
+  crawls = crawls_from("time,address,size,fingerprint,status,title,type,marks\n{lines}", "")
+  judge(crawls.captures, "/", verdicts)
 }
 
 fn healths(rows: [Str], verdicts: Verdicts = Verdicts {}) -> List<Health> {

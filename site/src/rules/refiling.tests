@@ -1,8 +1,7 @@
 import ./decisions { Decisions }
-import ./inventory
-import ./plan
+import ./helpers { crawls_from, plan_for }
 import ./site
-import ./verdicts { Verdict, Verdicts }
+import ./verdicts { Verdict }
 
 table Spot | written: Str {
   old_host | "http://old.example/ann/"
@@ -37,11 +36,11 @@ fn crawls_of(lines: [Line], setting: Setting) -> Crawls {
   }
 
   given = places.of(setting.given.lines, moves_index_pages: setting.has_switch)
-  capture.collect(inventory.read(text), inventory.Inventory {}, given: given)
+  crawls_from(text, "", given: given)
 }
 
 fn left_out(crawls: Crawls, choices: Choices) -> List<Text> {
-  made = plan.make(site.survey(crawls, Verdicts {}), choices, 720h, :later)
+  made = plan_for(crawls, choices: choices)
   made.holes.filter(address => made.outcomes[address] is :hole(:given_up))
 }
 
@@ -147,7 +146,7 @@ fn crawls_with(copies: [Copy], struck: Set<Int>, crowd: Crowd) -> Crawls {
     text.add("{start}{i},2004-03-01,9,{i}\n")
   }
 
-  capture.collect(inventory.read(text), inventory.Inventory {})
+  crawls_from(text, "")
 }
 
 test "no edit that leaves a copy listed drops its choice, or passes it to another address" (
@@ -200,14 +199,10 @@ test "no edit that leaves a copy listed drops its choice, or passes it to anothe
   }
 }
 
-fn crawls_from(text: Str) -> Crawls {
-  capture.collect(inventory.read(text), inventory.Inventory {})
-}
-
 test "a choice holds when the lines are rewritten with another name for the site, or with none" {
   starts = ["/", "http://club.org/", "http://club.net/", ""]
-  before = crawls_from("{each(starts)}a.pdf,2004-03-01,90,aa")
-  after = crawls_from("{each(starts)}a.pdf,2004-03-01,90,aa")
+  before = crawls_from("{each(starts)}a.pdf,2004-03-01,90,aa", "")
+  after = crawls_from("{each(starts)}a.pdf,2004-03-01,90,aa", "")
   var saved = Decisions {}.caught_up(before)
   saved.choices["/a.pdf"] = :give_up(merge.id_of(before.captures[0]))
   expect left_out(after, saved.caught_up(after).choices) == ["/a.pdf"]
@@ -215,7 +210,8 @@ test "a choice holds when the lines are rewritten with another name for the site
 
 test "where an edit brings two choices together, the one that was there holds until they part" {
   lines = "/a.pdf,2004-03-01,90,aa\nads.example/a.pdf,2004-03-01,90,bb\n"
-  (apart, together) = (crawls_from(lines), crawls_from("{lines}ads.example/z,2004-03-01,9,z"))
+  (apart, together) =
+    (crawls_from(lines, ""), crawls_from("{lines}ads.example/z,2004-03-01,9,z", ""))
   var saved = Decisions {}.caught_up(apart)
   for it in apart.captures { saved.choices[it.address] = :keep(merge.id_of(it)) }
 
@@ -227,13 +223,14 @@ test "where an edit brings two choices together, the one that was there holds un
 test "a choice that had lapsed doesn't outrank the one that was made after it" {
   (line, club, pictures) =
     ("/a.pdf,2004-03-01,90,aa", "club.org/z,2004-03-01,9,z", "img.club.org/z,2004-03-01,9,z")
-  first = crawls_from("{line}\n{club}\n{club}")
+  first = crawls_from("{line}\n{club}\n{club}", "")
   id = merge.id_of(first.captures[0])
   var saved = Decisions {}.caught_up(first)
   saved.choices["/a.pdf"] = :give_up(id)
-  saved = saved.caught_up(crawls_from("{club}\n{pictures}\n{pictures}"))
+  saved = saved.caught_up(crawls_from("{club}\n{pictures}\n{pictures}", ""))
   saved.choices["/a.pdf"] = :keep(id)
-  expect saved.caught_up(crawls_from("{line}\n{club}\n{pictures}")).choices["/a.pdf"] == :keep(id)
+  expect saved.caught_up(crawls_from("{line}\n{club}\n{pictures}", "")).choices["/a.pdf"]
+    == :keep(id)
 }
 
 // Each of these is the front page under some of the places, but for the last.
@@ -262,7 +259,7 @@ fn crawls_seen(lines: [Seen], decided: Decisions, is_crowded: Bool) -> Crawls {
     text.add("mirror.example/{i},2004-03-01,9,{i},200\n")
   }
 
-  capture.collect(inventory.read(text), inventory.Inventory {}, given: decided.given())
+  crawls_from(text, "", given: decided.given())
 }
 
 fn judged_lines(crawls: Crawls, decided: Decisions) -> List<Capture> {
@@ -326,7 +323,7 @@ fn with_real_front_page(crawls: Crawls) -> Decisions {
 }
 
 fn stand_ins_from(start: Str) -> Crawls {
-  crawls_from("{start}index.html,2004-03-01,90,ff\n{start}ann/,2004-03-01,90,ff")
+  crawls_from("{start}index.html,2004-03-01,90,ff\n{start}ann/,2004-03-01,90,ff", "")
 }
 
 fn good_addresses(crawls: Crawls, saved: Decisions) -> List<Text> {
@@ -350,11 +347,14 @@ test "a verdict stays put, though its lines were away while the home was given" 
 }
 
 test "older saved work follows a line whose # used to begin a fragment" {
-  crawls = crawls_from("""
-    index.html#old,2004-03-01,90,ff
-    Track #1.mp3,2004-03-01,90,t1
-    Track #2.mp3,2004-03-01,90,t2
-    """)
+  crawls = crawls_from(
+    """
+      index.html#old,2004-03-01,90,ff
+      Track #1.mp3,2004-03-01,90,t1
+      Track #2.mp3,2004-03-01,90,t2
+      """,
+    "",
+  )
   var saved = Decisions {}
   saved.choices["/Track%20"] = :give_up(merge.id_of(crawls.captures[2]))
   saved.verdicts.value.at_front_page["ff"] = :error

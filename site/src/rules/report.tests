@@ -1,11 +1,10 @@
+import ./helpers { crawls_from, plan_for }
 import ./inventory
-import ./site
-import ./verdicts { Verdicts }
 
 // The merged inventory and the list of holes.
 fn sheets(a: Str, b: Str, given: Places) -> (Text, Text) {
-  crawls = capture.collect(inventory.read(a), inventory.read(b), given: given)
-  made = plan.make(site.survey(crawls, Verdicts {}), Map(), 720h, :later)
+  crawls = crawls_from(a, b, given: given)
+  made = plan_for(crawls)
   (merged_csv(made, crawls.places.host), holes_csv(holes(made, _ => ""), crawls.places))
 }
 

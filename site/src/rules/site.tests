@@ -1,10 +1,7 @@
 import ./address
-import ./capture
-import ./inventory
+import ./helpers { crawls_from }
 
-fn files_of(a: Str, b: Str) -> Files {
-  gather(capture.collect(inventory.read(a), inventory.read(b)))
-}
+fn files_of(a: Str, b: Str) -> Files { gather(crawls_from(a, b)) }
 
 test "copies meet under one address, however each crawl spells it" {
   files = files_of("http://www.club.org/a.html,2004-03-01,10,SHA1:FF", "/a.html,2006-03-01,10,ff")
@@ -126,9 +123,9 @@ test "a reference that begins at its page leads where a browser would go" (
   }
 
   page = "{root.written}/a/b/page.html"
-  crawls = capture.collect(
-    inventory.read("{page},2004-03-01,10,ff,{written.join(" ")}"),
-    inventory.read(listed.map(it => "{it},2004-03-01,10,ee").join("\n")),
+  crawls = crawls_from(
+    "{page},2004-03-01,10,ff,{written.join(" ")}",
+    listed.map(it => "{it},2004-03-01,10,ee").join("\n"),
   )
   expect crawls.captures[0].embeds == meant.map(it => address.spell(it, crawls.places.host))
 }
@@ -165,9 +162,9 @@ test "a namesake at the top only counts from a listing of a folder, or after a h
   in_browser = address.resolve(reference.text, page, "club.org")
   var listed: List<Text> = ["club.org/", "club.org/b.html", "club.org/c.html", reference.from_top]
   if is_listed { listed.push(in_browser) }
-  crawls = capture.collect(
-    inventory.read("{start.written}a.html,{time},10,ff,{reference.text}"),
-    inventory.read(listed.map(it => "{it},2004-03-01,10,ee").join("\n")),
+  crawls = crawls_from(
+    "{start.written}a.html,{time},10,ff,{reference.text}",
+    listed.map(it => "{it},2004-03-01,10,ee").join("\n"),
   )
 
   is_from_top = not is_listed and (reference.has_host or not start.is_rooted)
