@@ -1,7 +1,10 @@
 // The proofs are about the rules' source. These check the same rules on what the built page hands
 // over, against a model that shares none of its code.
 import test_tabs { css }
-import ./views/helpers { downloaded, open_example, open_with, set_limit, set_places, show }
+import ./rules/downloads { rows_of }
+import ./views/helpers {
+  hole_addresses, merged_sheet, open_example, open_with, set_limit, set_places, show,
+}
 
 with test_tabs
 
@@ -46,24 +49,27 @@ test "the downloads keep the brief's three rules" (lines: [Line; 8]) {
   set_time_limit(300s)
   tab = open_with(inventory_of(lines, 0, 4), inventory_of(lines, 4, 8))
   set_limit(tab, "{limit_days}")
-  show(tab, "Result")
-  merged = downloaded(tab, "Download the merged inventory")
-  holes = downloaded(tab, "Download the list of holes").map(row => row[0])
-  kept = Map.of(merged, row => (row[0], lines[row[3].to_int() else panic("that's a position")]))
+  merged = rows_of(merged_sheet(tab))
+  holes = hole_addresses(tab)
+  kept = Map.of(
+    merged,
+    row => (row["address"], lines[row["fingerprint"].to_int() else panic("that's a position")]),
+  )
 
   for name in Name.all {
     address = address_of(name)
     is_named = lines.any(line => line.name == name or embeds_of(line).has(address))
-    listings = merged.count(row => row[0] == address) + holes.count(hole => hole == address)
+    listings = merged.count(row => row["address"] == address) + holes.count(hole => hole == address)
     expect listings == if is_named { 1 } else { 0 }
     expect kept.has(address) == lines.any(line => line.name == name and not line.is_error)
     if kept.get(address) is some(line) { expect line.name == name and not line.is_error }
   }
 
   for row in merged {
-    if row[0] is not "/" | "/about.html" { continue }
-    days = days_of_pieces(row[0], kept, 4)
-    expect row[5].contains("mixed") == days.any(one => days.any(other => one - other > limit_days))
+    if row["address"] is not "/" | "/about.html" { continue }
+    days = days_of_pieces(row["address"], kept, 4)
+    expect row["marks"].contains("mixed")
+      == days.any(one => days.any(other => one - other > limit_days))
   }
 }
 

@@ -1,7 +1,8 @@
 // A page can be miscompiled, so this presses the built page's buttons at random, and compares its
 // downloads with a model that shares none of its code.
 import test_tabs { BrowserTab }
-import ./views/helpers { downloaded, open_with, press_at, set_last_day, show }
+import ./rules/downloads { rows_of }
+import ./views/helpers { holes_with_reasons, merged_sheet, open_with, press_at, set_last_day, show }
 
 with test_tabs
 
@@ -248,24 +249,23 @@ test "the downloads follow every choice, verdict and date" (lines: [Line; 6], st
   tab = open_with(model.inventory("A"), model.inventory("B"))
   for step in steps { model.take_step(tab, step) }
 
-  show(tab, "Result")
-  expect downloaded(tab, "Download the list of holes").map(row => "{row[0]},{row[1]}")
-    == Name.all.filter_map(name => model.hole_at(name))
+  expect holes_with_reasons(tab) == Name.all.filter_map(name => model.hole_at(name))
 
-  merged = downloaded(tab, "Download the merged inventory")
+  merged = rows_of(merged_sheet(tab))
   names = Name.all.filter(name => not model.allowed(name).is_empty())
-  expect merged.map(row => row[0]) == names.map(name => Text(name.address))
+  expect merged.map(row => row["address"]) == names.map(name => Text(name.address))
 
   var kept = Map<Name, At>()
   for i, name in names {
     row = merged[i]
-    sources =
-      model.allowed(name).filter(at => row[6] == letter(at) and row[7] == "{at % lines_a_side + 2}")
+    sources = model.allowed(name)
+      .filter(at => row["crawl"] == letter(at) and row["line"] == "{at % lines_a_side + 2}")
     expect sources.size == 1
     at = sources[0]
-    expect row[1] == "{lines[at].day.written}T00:0{at}:00Z" and row[3] == model.content(at)
+    expect row["time"] == "{lines[at].day.written}T00:0{at}:00Z"
+      and row["fingerprint"] == model.content(at)
     kept[name] = at
   }
 
-  expect merged.map(row => row[5]) == names.map(name => model.marks(name, kept))
+  expect merged.map(row => row["marks"]) == names.map(name => model.marks(name, kept))
 }

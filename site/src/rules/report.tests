@@ -1,3 +1,4 @@
+import ./downloads { columns_of, rows_of }
 import ./helpers { crawls_from, plan_for }
 import ./inventory
 
@@ -9,6 +10,13 @@ fn sheets(a: Str, b: Str, given: Places) -> (Text, Text) {
 }
 
 fn merged(a: Str, b: Str) -> Text { sheets(a, b, Places {}).0 }
+
+test "each download has its columns in a fixed order" {
+  (kept, missing) = sheets("/a.html,2004-03-01,900,aa", "", Places {})
+  expect kept.lines()[0]
+    == "address,time,size,fingerprint,embeds,marks,crawl,line,listed_as,status,title,type"
+  expect missing.lines()[0] == "address,reason,wanted_at,needed_by"
+}
 
 test "a merged inventory reads back as a crawl, and no title runs as a formula" {
   sheet = merged(
@@ -26,9 +34,6 @@ test "a merged inventory reads back as a crawl, and no title runs as a formula" 
   expect again.entries[0].embeds.map(it => it.text)
     == ["http://club.org/a.css", "http://cdn.net/b.js"]
 }
-
-// The rows of a download, below its headings.
-fn rows_of(sheet: Str) -> List<Row> { csv.rows(sheet, ',')[1..] }
 
 table Name | address: Str | sort: Str {
   page     | "/a.html"    | "page"
@@ -83,14 +88,14 @@ fn hides_pieces(name: Name, crawls: [Crawl], kept: Map<Text, Text>, depth: Int) 
 }
 
 fn unchecked_in(sheet: Str) -> List<Text> {
-  rows_of(sheet).filter(row => row[5].contains("unchecked")).map(row => row[0])
+  rows_of(sheet).filter(row => row["marks"].contains("unchecked")).map(row => row["address"])
 }
 
 test "a page is unchecked if any pieces are unknown, and a stylesheet if its own are" (
   crawls: [Crawl; 2],
 ) {
   sheet = merged(crawls[0].text(), crawls[1].text())
-  kept = Map.of(rows_of(sheet), row => (row[0], row[3]))
+  kept = Map.of(rows_of(sheet), row => (row["address"], row["fingerprint"]))
   expected = Name.all
     .filter(
       name => hides_pieces(name, crawls, kept, if name.sort == "page" { Name.all.size } else { 0 })
@@ -104,7 +109,7 @@ test "a name matches its escaped form, in a merge and once that's pasted back" {
   b = "/pic%281%29.gif,2005-03-01,90,bb\n/a%2Fb.gif,2005-03-01,90,cc\n/a/b.gif,2005-03-01,90,dd"
   sheet = merged("/a.html,2004-03-01,900,aa,pic(1).gif", b)
   for download in [sheet, merged(sheet, b)] {
-    expect rows_of(download).map(row => [row[0], row[4], row[5]].join(","))
+    expect columns_of(download, ["address", "embeds", "marks"])
       == ["/a%2Fb.gif,,", "/a.html,/pic(1).gif,mixed", "/a/b.gif,,", "/pic(1).gif,,"]
   }
 }
@@ -114,6 +119,8 @@ type Fate = missing | listed | refused
 
 // The page escapes the marks in its piece's name, and the piece's own line may too.
 data Piece { marks: [Punctuation; 2], fate: Fate, is_listed_plainly: Bool }
+
+const about_the_file = ["address", "time", "size", "fingerprint", "embeds", "marks"]
 
 test "a download pastes back to the same addresses and embeds" (
   pieces: [Piece; 3],
@@ -135,22 +142,21 @@ test "a download pastes back to the same addresses and embeds" (
 
   sheet = merged("{host}/d/page.html,2004-03-01,900,aa,{references.join(" ")}", listing)
   page = rows_of(sheet).last() else panic("the page is kept")
-  expect page[5].contains("mixed") == pieces.any(it => it.fate == :listed)
-  expect page[5].contains("incomplete") == pieces.any(it => it.fate != :listed)
-  expect rows_of(merged(sheet, "")).map(row => row[..6]) == rows_of(sheet).map(row => row[..6])
+  expect page["marks"].contains("mixed") == pieces.any(it => it.fate == :listed)
+  expect page["marks"].contains("incomplete") == pieces.any(it => it.fate != :listed)
+  expect columns_of(merged(sheet, ""), about_the_file) == columns_of(sheet, about_the_file)
 }
 
 test "an escaped address doesn't paste back as one of the Wayback Machine's" {
   sheet = merged("/web/2004/http%3A//club.org/a.gif,2004-03-01,90,aa", "")
-  expect rows_of(merged(sheet, ""))[0][0] == rows_of(sheet)[0][0]
+  expect rows_of(merged(sheet, ""))[0]["address"] == rows_of(sheet)[0]["address"]
 }
 
 const mirrored = places.of("old.example/ann/\nmirror.example/sites/ann")
 
 // Some columns of a download, with the home left out of its addresses.
-fn shown(sheet: Str, columns: [Int]) -> List<Text> {
-  rows_of(sheet)
-    .map(row => columns.map(i => row[i]).join(",").replace("http://old.example/ann/", ""))
+fn shown(sheet: Str, headings: [Str]) -> List<Text> {
+  columns_of(sheet, headings).map(row => row.replace("http://old.example/ann/", ""))
 }
 
 test "a reference is followed from the mirror and then moved, and so is an unreadable line" {
@@ -160,11 +166,11 @@ test "a reference is followed from the mirror and then moved, and so is an unrea
     """
   first = sheets("http://old.example/ann/s.css,2004-03-01,90,ss", b, mirrored)
   for (kept, missing) in [first, sheets(first.0, b, mirrored)] {
-    expect shown(kept, [0, 4, 5]) == [
+    expect shown(kept, ["address", "embeds", "marks"]) == [
       "a.html,s.css b.gif http://mirror.example/sites/ad.gif http://mirror.example/logo.gif,incomplete",
       "s.css,,",
     ]
-    expect shown(missing, [0, 4]) == [
+    expect shown(missing, ["address", "also_try"]) == [
       "http://mirror.example/logo.gif,",
       "http://mirror.example/sites/ad.gif,",
       "b.gif,http://mirror.example/sites/ann/b.gif",
@@ -178,17 +184,19 @@ test "a hole is to be tried under each mirror in turn, in a column that only mir
   a = "http://old.example/ann/a.html,2004-03-01,900,aa,b.gif c.gif"
   b = "http://new.example/b.gif,2004-03-02,90,bb"
   (kept, missing) = sheets(a, b, places.of("old.example/ann/\nold.example/anna/\nnew.example"))
-  expect shown(kept, [0]) == ["a.html", "b.gif"]
+  expect shown(kept, ["address"]) == ["a.html", "b.gif"]
   expect missing.lines()[0] == "address,reason,wanted_at,needed_by,also_try"
-  expect shown(missing, [0, 4]) == ["c.gif,http://old.example/anna/c.gif http://new.example/c.gif"]
+  expect shown(missing, ["address", "also_try"])
+    == ["c.gif,http://old.example/anna/c.gif http://new.example/c.gif"]
   expect sheets(a, b, places.of("old.example/ann")).1.lines()[0]
     == "address,reason,wanted_at,needed_by"
 }
 
 test "another host's hole isn't under a home that's a whole host" {
   given = places.of("old.example\nnew.example")
-  expect shown(sheets("/a.html,2004-03-01,900,aa,//cdn.net/b.js", "", given).1, [0, 4])
-    == ["http://cdn.net/b.js,"]
+  expect shown(sheets("/a.html,2004-03-01,900,aa,//cdn.net/b.js", "", given).1, [
+    "address", "also_try",
+  ]) == ["http://cdn.net/b.js,"]
 }
 
 test "with the switch on, an index page competes with its folder" {
@@ -196,7 +204,7 @@ test "with the switch on, an index page competes with its folder" {
   b = "index.html,2004-03-02,900,aa\nd/index.html,2005-03-01,900,ee\nd/index.htm,2004-03-01,900,hh"
   expect rows_of(merged(a, b)).size == 5
   (kept, missing) = sheets(a, b, places.of("", moves_index_pages: true))
-  expect shown(kept, [0, 5, 6, 8])
+  expect shown(kept, ["address", "marks", "crawl", "listed_as"])
     == ["/,,B,index.html", "/d/,,A,/d/", "/d/index.htm,,B,d/index.htm"]
   expect rows_of(missing).is_empty()
 }
@@ -267,8 +275,10 @@ test "crawls of mirrors merge as if they'd been moved by hand, and paste back th
   )
   (kept, missing) = sheets(written[0], written[1], given)
   expected = sheets(by_hand[0], by_hand[1], places.of("old.example/ann"))
-  expect rows_of(kept).map(row => row[..8]) == rows_of(expected.0).map(row => row[..8])
-  expect rows_of(missing).map(row => row[..4]) == rows_of(expected.1).map(row => row[..4])
+  of_a_copy = about_the_file[..] + ["crawl", "line"]
+  of_a_hole = ["address", "reason", "wanted_at", "needed_by"]
+  expect columns_of(kept, of_a_copy) == columns_of(expected.0, of_a_copy)
+  expect columns_of(missing, of_a_hole) == columns_of(expected.1, of_a_hole)
 
   var named = Set<Text>()
   for it in a[..] + b[..] {
@@ -278,9 +288,10 @@ test "crawls of mirrors merge as if they'd been moved by hand, and paste back th
     }
   }
 
-  listed = (rows_of(kept) + rows_of(missing)).map(row => row[0])
+  listed = (rows_of(kept) + rows_of(missing)).map(row => row["address"])
   expect listed.size == named.size and Set.of(listed) == named
-  expect shown(sheets(kept, "", given).0, [0, 4, 5]) == shown(kept, [0, 4, 5])
+  expect shown(sheets(kept, "", given).0, ["address", "embeds", "marks"])
+    == shown(kept, ["address", "embeds", "marks"])
 }
 
 test "a # in a folder's listing is part of the name, in a merge and once that's pasted back" {
@@ -291,7 +302,7 @@ test "a # in a folder's listing is part of the name, in a merge and once that's 
     """
   first = sheets(a, "/Track%20%231.mp3,2006-03-01,9000,t3\n/b.svg#x,2006-03-01,90,bb", Places {})
   for (kept, missing) in [first, sheets(first.0, "", Places {})] {
-    expect shown(kept, [0, 3, 4, 5]) == [
+    expect shown(kept, ["address", "fingerprint", "embeds", "marks"]) == [
       "/Track%20%231.mp3,t3,,",
       "/Track%20%232.mp3,t2,,",
       "/a.html,aa,/Track%20%232.mp3 /b.svg,mixed",
@@ -338,14 +349,15 @@ test "each file in a folder's listing is kept under its whole name, and is found
   given = places.of(if has_home { top } else { "" })
   (kept, missing) = sheets(page, listing, given)
   if not is_readable {
-    expect addresses.all(address => rows_of(missing).any(row => row[0] == address))
+    expect addresses.all(address => rows_of(missing).any(row => row["address"] == address))
     return
   }
 
   for download in [kept, sheets(kept, "", given).0] {
     rows = rows_of(download)
-    expect rows.map(row => row[0]) == addresses.sorted() + ["{top}z.html"]
-    expect rows[files.size][4] == addresses.join(" ") and rows[files.size][5] == "mixed"
+    expect rows.map(row => row["address"]) == addresses.sorted() + ["{top}z.html"]
+    expect rows[files.size]["embeds"] == addresses.join(" ")
+      and rows[files.size]["marks"] == "mixed"
   }
 
   expect rows_of(missing).is_empty()
@@ -359,5 +371,5 @@ test "anywhere else, a # begins a fragment" {
     ("a.html", "b.svg#y", "b.svg#x"),
   )
   sheet = merged("{page},2004-03-01,900,aa,{reference}", "{piece},2004-03-01,90,bb")
-  expect shown(sheet.replace("http://club.org", ""), [0, 4])[0] == "/a.html,/b.svg"
+  expect shown(sheet.replace("http://club.org", ""), ["address", "embeds"])[0] == "/a.html,/b.svg"
 }

@@ -1,6 +1,8 @@
 import test_tabs { BrowserTab, css }
+import ../rules/downloads { columns_of }
 import ./helpers {
-  downloaded, figures, merged_files, open_example, open_with, press_at, set_places, show,
+  figures, hole_addresses, merged_files, merged_sheet, open_example, open_with, press_at,
+  set_places, show,
 }
 
 with test_tabs
@@ -55,11 +57,6 @@ const stand_ins = """
   /c.gif,2006-03-01,9000,ff
   """
 
-fn holes(tab: BrowserTab) -> List<Text> {
-  show(tab, "Result")
-  downloaded(tab, "Download the list of holes").map(row => row[0])
-}
-
 test "the front page has a row of its own, and calling it real leaves its stand-ins alone" {
   tab = open_with(article, stand_ins)
   show(tab, "Error pages")
@@ -70,7 +67,8 @@ test "the front page has a row of its own, and calling it real leaves its stand-
   expect tab.texts(css(".group .file-links button")) == ["/a.html", "/b.html", "/c.gif", "/"]
   tab.click("It's real: ff at the front page")
   for _ in 0..2 {
-    expect merged_files(tab) == ["/,ff,", "/a.html,aa,"] and holes(tab) == ["/b.html", "/c.gif"]
+    expect merged_files(tab) == ["/,ff,", "/a.html,aa,"]
+      and hole_addresses(tab) == ["/b.html", "/c.gif"]
     tab.reload()
   }
 }
@@ -88,7 +86,8 @@ test "calling the stand-ins real leaves the front page a suspect" {
 test "marking a stand-in as an error page doesn't make a hole of the front page" {
   tab = open_with("/other.pdf,2004-03-01,10,zz", stand_ins.lines()[..2].join("\n"))
   press_at(tab, "/a.html", "Mark as an error page: B's copy of 1 Mar 2006, 00:00")
-  expect merged_files(tab) == ["/,ff,suspect", "/other.pdf,zz,"] and holes(tab) == ["/a.html"]
+  expect merged_files(tab) == ["/,ff,suspect", "/other.pdf,zz,"]
+    and hole_addresses(tab) == ["/a.html"]
 }
 
 // The badge of each row. With `stand_ins`, the front page's is the second.
@@ -111,7 +110,7 @@ test "the two verdicts are undone and taken back separately" {
   tab.click("It's an error page: ff at the front page")
   expect badges(tab) == ["Real", "Error page"]
   tab.click("Take that back: ff")
-  expect holes(tab) == ["/", "/b.html", "/c.gif"]
+  expect hole_addresses(tab) == ["/", "/b.html", "/c.gif"]
 }
 
 test "marking one of the two as an error page lets go of only its own hand-kept copy" {
@@ -124,7 +123,7 @@ test "marking one of the two as an error page lets go of only its own hand-kept 
   expect tab.texts(css(".standing")) == ["Kept from B · Your choice"]
   expect tab.texts(css(".copy-card .badge")) == ["Suspect"]
   tab.click("Close")
-  expect holes(tab) == [marked]
+  expect hole_addresses(tab) == [marked]
 }
 
 test "a verdict that was saved for a whole fingerprint holds in both rows, until one is changed" {
@@ -180,7 +179,7 @@ test "a parking page doesn't displace a stylesheet, though it was captured twice
   expect tab.is_visible("Settle 1 doubt")
   show(tab, "Error pages")
   tab.click("It's real: pk")
-  expect merged_files(tab).map(row => Text(row.split(',').list()[1])) == ["PK"]
+  expect columns_of(merged_sheet(tab), ["fingerprint"]) == ["PK"]
 }
 
 test "an identical copy doesn't get past an earlier merge's mark of suspect" {
@@ -208,7 +207,7 @@ test "a verdict on the host's front page stays there when a member's folder beco
     set_places(tab, home)
     for _ in 0..2 {
       expect merged_files(tab) == ["http://geo.example/,ff,", "http://geo.example/ann/,aa,"]
-      expect holes(tab) == ["http://geo.example/ann/a.html"]
+      expect hole_addresses(tab) == ["http://geo.example/ann/a.html"]
       tab.reload()
     }
   }
@@ -222,7 +221,7 @@ test "nor does it lapse, and it can still be taken back" {
   show(tab, "Error pages")
   tab.click("It's an error page: ff")
   set_places(tab, "geo.example/ann/")
-  expect holes(tab) == ["http://geo.example/"]
+  expect hole_addresses(tab) == ["http://geo.example/"]
   show(tab, "Error pages")
   tab.click("Take that back: ff")
   expect merged_files(tab) == ["http://geo.example/,ff,suspect", "http://geo.example/ann/,aa,"]
@@ -247,10 +246,11 @@ test "where verdicts on identical copies meet, the error page's holds until they
   tab.click("It's real: ff at the front page")
   tab.click("It's an error page: ff")
   set_places(tab, "old.example\nnew.example")
-  expect holes(tab) == ["http://old.example/"]
+  expect hole_addresses(tab) == ["http://old.example/"]
   tab.reload()
   set_places(tab, "old.example")
-  expect merged_files(tab) == ["http://old.example/,ff,"] and holes(tab) == ["http://new.example/"]
+  expect merged_files(tab) == ["http://old.example/,ff,"]
+    and hole_addresses(tab) == ["http://new.example/"]
 }
 
 test "a front page's verdict in older saved work stays put when the home is given" {

@@ -1,6 +1,6 @@
-import csv
 import json
 import test_tabs { BrowserTab, css, open_blank_tab, wait }
+import ../rules/downloads { columns_of }
 
 const example_a: Str = embed "../example/a.csv"
 const example_b: Str = embed "../example/b.csv"
@@ -44,16 +44,25 @@ pub fn press_at(tab: BrowserTab, address: Str, button: Str, from: Str = "Side by
   tab.click("Close")
 }
 
-// The rows of the file that a button downloads, below its headings.
-pub fn downloaded(tab: BrowserTab, button: Str) -> List<List<Text>> {
+fn download(tab: BrowserTab, button: Str) -> Text {
+  show(tab, "Result")
   tab.click(button)
   wait(1s)
   file = tab.downloads().last() else panic("nothing was downloaded")
-  csv.rows(file.text(), ',')[1..]
+  file.text()
 }
+
+pub fn merged_sheet(tab: BrowserTab) -> Text { download(tab, "Download the merged inventory") }
+
+pub fn holes_sheet(tab: BrowserTab) -> Text { download(tab, "Download the list of holes") }
 
 // Each kept file's address, fingerprint and marks.
 pub fn merged_files(tab: BrowserTab) -> List<Text> {
-  show(tab, "Result")
-  downloaded(tab, "Download the merged inventory").map(row => "{row[0]},{row[3]},{row[5]}")
+  columns_of(merged_sheet(tab), ["address", "fingerprint", "marks"])
+}
+
+pub fn hole_addresses(tab: BrowserTab) -> List<Text> { columns_of(holes_sheet(tab), ["address"]) }
+
+pub fn holes_with_reasons(tab: BrowserTab) -> List<Text> {
+  columns_of(holes_sheet(tab), ["address", "reason"])
 }

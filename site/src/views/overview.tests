@@ -1,7 +1,7 @@
 import test_tabs { BrowserTab, css, open_tab }
 import ./helpers {
-  downloaded, figures, merged_files, open_example, open_with, press_at, set_last_day, set_limit,
-  set_places, show,
+  figures, holes_with_reasons, merged_files, open_example, open_with, press_at, set_last_day,
+  set_limit, set_places, show,
 }
 
 with test_tabs
@@ -192,8 +192,7 @@ test "late captures still name the site, and an address that has no other is a h
     == ["A hole · Only late captures", "Every capture of this file is late."]
   expect tab.count(css(".case button")) == 0
   tab.click("Close")
-  show(tab, "Result")
-  expect downloaded(tab, "Download the list of holes").map(row => "{row[0]},{row[1]}")
+  expect holes_with_reasons(tab)
     == ["http://club.org/ad.gif,Never captured", "http://club.org/spam.html,Only late captures"]
 }
 

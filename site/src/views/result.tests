@@ -1,5 +1,9 @@
 import test_tabs { BrowserTab, css, in_row }
-import ./helpers { downloaded, figures, merged_files, open_example, open_with, press_at, show }
+import ../rules/downloads { rows_of }
+import ./helpers {
+  figures, hole_addresses, holes_sheet, merged_files, merged_sheet, open_example, open_with,
+  press_at, show,
+}
 
 with test_tabs
 
@@ -11,7 +15,7 @@ test "the holes are listed with their reasons, those that pages need first" {
   expect tab.texts(css(".holes .file-links button")) == ["/keepers/logbook.html"]
   expect tab.attribute(in_row("/keepers/log-1911.jpg", "Wayback Machine"), "href")
     == "https://web.archive.org/web/20040324/http://skerry.example/keepers/log-1911.jpg"
-  expect downloaded(tab, "Download the list of holes").map(row => row.join(",")) == [
+  expect rows_of(holes_sheet(tab)).map(row => row.values().join(",")) == [
     "http://hits.example/count.gif,Never captured,,",
     "http://skerry.example/guestbook.html,Only error pages,,",
     "http://skerry.example/keepers/log-1911.jpg,Never captured,2004-03-24T03:11:52Z,"
@@ -26,15 +30,15 @@ test "the merged inventory says where each file is from, and marks the pages" {
   expect tab.texts(css(".inventory tbody tr:nth-child(2) td"))
     == ["/ferry.html", "B", "10 May 2004, 02:44", "3.9 kB", "a61c5d92", "mixed"]
 
-  rows = downloaded(tab, "Download the merged inventory")
+  rows = rows_of(merged_sheet(tab))
   expect rows.size == 28
-  expect rows[1].join(",")
+  expect rows[1].values().join(",")
     == "http://skerry.example/ferry.html,2004-05-10T02:44:10Z,3877,A61C5D92,"
       + "http://skerry.example/img/ferry-map.gif,mixed,B,11,https://skerry.example/ferry.html,200,"
       + "Ferry times,"
   expect rows
-      .filter(row => row[5] != "")
-      .map(row => "{row[0].replace("http://skerry.example", "")} {row[5]}")
+      .filter(row => row["marks"] != "")
+      .map(row => "{row["address"].replace("http://skerry.example", "")} {row["marks"]}")
     == [
       "/ferry.html mixed", "/gallery/ mixed", "/keepers/logbook.html incomplete",
       "/lens.html mixed",
@@ -59,9 +63,8 @@ test "a merge with no holes says so" {
 test "an error page that's kept by hand says so in the download" {
   tab = open_example()
   press_at(tab, "/guestbook.html", "Keep A's copy of 3 Mar 2004, 20:55")
-  show(tab, "Result")
-  rows = downloaded(tab, "Download the merged inventory")
-  expect rows.filter(row => row[0].ends_with("/guestbook.html")).map(row => row[5])
+  rows = rows_of(merged_sheet(tab))
+  expect rows.filter(row => row["address"].ends_with("/guestbook.html")).map(row => row["marks"])
     == ["error page"]
 }
 
@@ -76,7 +79,7 @@ test "a site that's listed by path doesn't take an advertiser's name" {
   expect merged_files(tab)
     == ["http://ads.example/x.gif,xx,", "/a.html,aa,mixed", "/b.gif,bb,", "/x.gif,yy,"]
   expect tab.texts(css(".overview h1")) == ["Your site"]
-  expect downloaded(tab, "Download the list of holes").is_empty()
+  expect hole_addresses(tab).is_empty()
 }
 
 test "the inventory that's written with hosts names the site" {
@@ -88,21 +91,14 @@ test "the inventory that's written with hosts names the site" {
     "http://lamp.example/x.gif,yy,",
   ]
   expect tab.texts(css(".overview h1")) == ["lamp.example"]
-  expect downloaded(tab, "Download the list of holes").is_empty()
-}
-
-// The merged inventory, as the text that would be pasted back.
-fn merged_text(tab: BrowserTab) -> Text {
-  _ = merged_files(tab)
-  file = tab.downloads().last() else panic("it was just downloaded")
-  file.text()
+  expect hole_addresses(tab).is_empty()
 }
 
 test "a parking page that a merge marked doesn't displace the real one in the next" {
   parked = ["/", "/a.html", "/b.html", "/c.gif"].map(at => "{at},2006-03-01,9000,ff")
   first = open_with("/a.html,2004-03-01,8000,aa", parked.join("\n"))
   expect merged_files(first) == ["/,ff,suspect", "/a.html,aa,"]
-  expect merged_files(open_with(merged_text(first), "/,2004-03-01,7000,gg"))
+  expect merged_files(open_with(merged_sheet(first), "/,2004-03-01,7000,gg"))
     == ["/,gg,", "/a.html,aa,"]
 }
 
@@ -111,6 +107,6 @@ test "a stylesheet's unknown pieces are remembered, though it isn't counted as a
     open_with("url,time,size,hash\n/s.css,2004-03-01,90,ss", "/a.html,2004-03-01,900,aa,s.css")
   expect merged_files(first) == ["/a.html,aa,unchecked", "/s.css,ss,unchecked"]
   expect figures(first)[3] == "1 of 1 page"
-  expect merged_files(open_with(merged_text(first), "/c.html,2004-03-01,900,cc,s.css"))
+  expect merged_files(open_with(merged_sheet(first), "/c.html,2004-03-01,900,cc,s.css"))
     == ["/a.html,aa,unchecked", "/c.html,cc,unchecked", "/s.css,ss,unchecked"]
 }

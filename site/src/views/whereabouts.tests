@@ -1,5 +1,9 @@
 import test_tabs { BrowserTab, css, open_tab }
-import ./helpers { downloaded, figures, merged_files, open_with, press_at, set_places, show }
+import ../rules/downloads { columns_of, rows_of }
+import ./helpers {
+  figures, holes_sheet, holes_with_reasons, merged_files, merged_sheet, open_with, press_at,
+  set_places, show,
+}
 
 with test_tabs
 
@@ -19,15 +23,13 @@ const of_mirror = """
   """
 
 fn expect_patched(tab: BrowserTab) {
-  show(tab, "Result")
-  expect downloaded(tab, "Download the merged inventory").map(row => "{row[0]},{row[5]},{row[6]}")
-    == [
-      "http://mirror.example/sites/anna/c.gif,,B",
-      "http://old.example/ann/a.html,mixed; incomplete,A",
-      "http://old.example/ann/b.gif,,B",
-      "http://old.example/ann/d.html,,B",
-    ]
-  expect downloaded(tab, "Download the list of holes").map(row => "{row[0]},{row[4]}")
+  expect columns_of(merged_sheet(tab), ["address", "marks", "crawl"]) == [
+    "http://mirror.example/sites/anna/c.gif,,B",
+    "http://old.example/ann/a.html,mixed; incomplete,A",
+    "http://old.example/ann/b.gif,,B",
+    "http://old.example/ann/d.html,,B",
+  ]
+  expect columns_of(holes_sheet(tab), ["address", "also_try"])
     == ["http://old.example/ann/c.gif,http://mirror.example/sites/ann/c.gif"]
 }
 
@@ -45,8 +47,7 @@ test "a site is patched from its mirror" {
   ]
   expect tab.texts(css(".holes td:nth-child(5)")) == ["http://mirror.example/sites/ann/c.gif"]
   expect_patched(tab)
-  expect downloaded(tab, "Download the merged inventory")[2][8]
-    == "https://www.mirror.example/sites/ann/b.gif"
+  expect rows_of(merged_sheet(tab))[2]["listed_as"] == "https://www.mirror.example/sites/ann/b.gif"
 }
 
 test "a moved copy's card says how it was listed" {
@@ -154,9 +155,8 @@ test "work that was saved before there were places still opens" {
 }
 
 fn left_out(tab: BrowserTab) -> List<Text> {
-  show(tab, "Result")
-  holes = downloaded(tab, "Download the list of holes")
-  holes.filter(row => row[1] == "Left out by you").map(row => row[0])
+  holes = rows_of(holes_sheet(tab))
+  holes.filter(row => row["reason"] == "Left out by you").map(row => row["address"])
 }
 
 fn set_aside(tab: BrowserTab) -> List<Text> {
@@ -259,8 +259,7 @@ fn turn_down_spam() -> BrowserTab {
 
 fn expect_no_spam(tab: BrowserTab) {
   expect merged_files(tab).filter(it => it.contains(".html")) == ["http://club.org/a.html,aa,"]
-  expect downloaded(tab, "Download the list of holes").map(row => "{row[0]},{row[1]}")
-    == ["http://club.org/b.html,Left out by you"]
+  expect holes_with_reasons(tab) == ["http://club.org/b.html,Left out by you"]
 }
 
 test "choices hold through an edit that changes the site's name" {
