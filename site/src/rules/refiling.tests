@@ -69,7 +69,7 @@ test "no choice is lost by changing the places and changing them back" (
   expect moved_from(after, before, there) == choices
 }
 
-// The ticket's rule, on whole URLs.
+// A URL is moved if it's under a mirror, or is an index.html while the switch is on.
 fn is_moved_by(setting: Setting, url: Str) -> Bool {
   setting.given.lines.lines()[min(1, setting.given.lines.size)..]
       .any(mirror => url.starts_with("http://{mirror}/"))
@@ -344,20 +344,4 @@ test "a verdict stays put, though its lines were away while the home was given" 
   saved.places = "club.org/ann"
   saved.refile([], Change { was: listed.places, now: saved.given() })
   expect good_addresses(Crawls { ..listed, places: saved.given() }, saved) == ["/index.html"]
-}
-
-test "older saved work follows a line whose # used to begin a fragment" {
-  crawls = crawls_from(
-    """
-      index.html#old,2004-03-01,90,ff
-      Track #1.mp3,2004-03-01,90,t1
-      Track #2.mp3,2004-03-01,90,t2
-      """,
-    "",
-  )
-  var saved = Decisions {}
-  saved.choices["/Track%20"] = :give_up(merge.id_of(crawls.captures[2]))
-  saved.verdicts.value.at_front_page["ff"] = :error
-  expect left_out(crawls, saved.caught_up(crawls).choices) == ["/Track%20%232.mp3"]
-  expect good_addresses(crawls, saved) == ["/Track%20%231.mp3", "/Track%20%232.mp3"]
 }

@@ -209,7 +209,7 @@ test "with the switch on, an index page competes with its folder" {
   expect rows_of(missing).is_empty()
 }
 
-// Where a file may be, and what the ticket says that this stands for.
+// Where a file may be, and the folder that this stands for once the mirrors are moved.
 table Spot  | folder: Str                         | stands_for: Str {
   home      | "http://old.example/ann/"           | "http://old.example/ann/"
   mirror    | "https://mirror.example/sites/ann/" | "http://old.example/ann/"

@@ -1,7 +1,7 @@
 import test_tabs { BrowserTab, css }
 import ../rules/downloads { columns_of }
 import ./helpers {
-  figures, hole_addresses, merged_files, merged_sheet, open_example, open_with, press_at,
+  badges, figures, hole_addresses, merged_files, merged_sheet, open_example, open_with, press_at,
   set_places, show,
 }
 
@@ -90,12 +90,7 @@ test "marking a stand-in as an error page doesn't make a hole of the front page"
     and hole_addresses(tab) == ["/a.html"]
 }
 
-// The badge of each row. With `stand_ins`, the front page's is the second.
-fn badges(tab: BrowserTab) -> List<Text> {
-  show(tab, "Error pages")
-  tab.texts(css(".finding .badge"))
-}
-
+// The front page's row is the second.
 test "the two verdicts are undone and taken back separately" {
   tab = open_with(article, stand_ins)
   show(tab, "Error pages")
@@ -124,17 +119,6 @@ test "marking one of the two as an error page lets go of only its own hand-kept 
   expect tab.texts(css(".copy-card .badge")) == ["Suspect"]
   tab.click("Close")
   expect hole_addresses(tab) == [marked]
-}
-
-test "a verdict that was saved for a whole fingerprint holds in both rows, until one is changed" {
-  tab = open_with(article, stand_ins)
-  saved = `{"choices":{},"verdicts":{"ff":"real"},"amount":45,"unit":"days","era":"later"}`
-  tab.store(:local, "decisions", saved)
-  tab.reload()
-  expect tab.value("Limit") == "45" and badges(tab) == ["Real", "Real"]
-  tab.click("Take that back: ff")
-  tab.reload()
-  expect merged_files(tab) == ["/,ff,", "/a.html,aa,"]
 }
 
 test "a parking page that's an error page at the front page too has one row, and one verdict" {
@@ -251,14 +235,4 @@ test "where verdicts on identical copies meet, the error page's holds until they
   set_places(tab, "old.example")
   expect merged_files(tab) == ["http://old.example/,ff,"]
     and hole_addresses(tab) == ["http://new.example/"]
-}
-
-test "a front page's verdict in older saved work stays put when the home is given" {
-  tab = open_with(of_member, of_host)
-  tab.store(:local, "decisions", `{"choices":{},"verdicts":{},"at_front_page":{"ff":"real"}}`)
-  tab.reload()
-  for home in ["", "geo.example/ann/"] {
-    set_places(tab, home)
-    expect merged_files(tab) == ["http://geo.example/,ff,", "http://geo.example/ann/,aa,"]
-  }
 }

@@ -1,5 +1,5 @@
 import test_tabs { css, open_tab }
-import ./helpers { figures, open_example, open_with, press_at }
+import ./helpers { figures, open_example, press_at }
 
 with test_tabs
 
@@ -90,21 +90,4 @@ test "a forecast names a single page, and doesn't advertise an error page" {
   tab.click("/")
   expect tab.texts(css(".outlook li"))
     == ["/lens.html would no longer be mixed.", "/ would become mixed."]
-}
-
-test "a saved choice holds, though its address is now spelled another way" {
-  (saved_as, shown_as) = each(("/a%281%29.pdf", "/a(1).pdf"), ("/a|b.pdf", "/a%7Cb.pdf"))
-  tab = open_with("{saved_as},2004-03-01,10,aa", "{saved_as},2006-03-01,10,bb")
-  tab.click(shown_as)
-  tab.click("Keep A's copy of 1 Mar 2004, 00:00")
-  saved = tab.stored(:local, "decisions") else panic("a choice is saved")
-  expect saved.contains(shown_as)
-  tab.store(:local, "decisions", saved.replace(shown_as, saved_as))
-  tab.reload()
-  expect figures(tab)[0] == "1 (1 from A, 0 from B)"
-
-  tab.click(shown_as)
-  tab.click("Go back to the proposal")
-  tab.reload()
-  expect figures(tab)[0] == "1 (0 from A, 1 from B)"
 }

@@ -5,11 +5,12 @@ import ../rules/downloads { columns_of }
 const example_a: Str = embed "../example/a.csv"
 const example_b: Str = embed "../example/b.csv"
 
-// Opens the page as someone would find it who had pasted these before.
-pub fn open_with(a: Str, b: Str) -> BrowserTab {
+// Opens the page as someone would find it who had pasted these before, and perhaps made decisions.
+pub fn open_with(a: Str, b: Str, decisions: Str? = none) -> BrowserTab {
   tab = open_blank_tab()
   tab.store(:local, "crawl-a", json.quote(a))
   tab.store(:local, "crawl-b", json.quote(b))
+  if decisions is some(saved) { tab.store(:local, "decisions", saved) }
   tab.visit("/")
   tab
 }
@@ -34,7 +35,19 @@ pub fn set_places(tab: BrowserTab, lines: Str) {
   tab.press("tab")
 }
 
+pub fn edit_crawl(tab: BrowserTab, letter: Str, text: Str) {
+  tab.click("Inventories")
+  tab.type("Inventory of crawl {letter}", text)
+  tab.click("Patch them together")
+}
+
 pub fn show(tab: BrowserTab, section: Str) { tab.click(css("[role=tab]", showing: section)) }
+
+// The badge of each row in Error pages.
+pub fn badges(tab: BrowserTab) -> List<Text> {
+  show(tab, "Error pages")
+  tab.texts(css(".finding .badge"))
+}
 
 // Opens an address's dialog from a section, presses one of its buttons, and closes it.
 pub fn press_at(tab: BrowserTab, address: Str, button: Str, from: Str = "Side by side") {

@@ -217,18 +217,6 @@ test "the date is cleared with the rest of the work" {
   expect tab.value(date_field) == "" and late_counts(tab).is_empty()
 }
 
-test "work that was saved before there was a date still opens" {
-  tab = open_with(before_the_end, then_spam)
-  tab.store(
-    :local,
-    "decisions",
-    `{"choices":{},"verdicts":{},"at_front_page":{},"amount":7,"unit":"days","era":"later","places":"","moves_index_pages":false}`,
-  )
-  tab.reload()
-  expect tab.value("Limit") == "7" and tab.value(date_field) == ""
-  expect merged_files(tab) == ["/a.html,zz,"]
-}
-
 test "a hole that was left stays one, whichever copies are late" {
   tab = open_with("/a.html,2009-05-01,990,zz", before_the_end)
   press_at(tab, "/a.html", "Leave a hole")

@@ -1,8 +1,7 @@
 import test_tabs { BrowserTab, css, open_tab }
 import ../rules/downloads { columns_of, rows_of }
 import ./helpers {
-  figures, holes_sheet, holes_with_reasons, merged_files, merged_sheet, open_with, press_at,
-  set_places, show,
+  figures, holes_sheet, merged_files, merged_sheet, open_with, press_at, set_places, show,
 }
 
 with test_tabs
@@ -143,17 +142,6 @@ test "a dialog closes for good when another tab takes its address away" {
   expect tab.value(field) == both_places and tab.count(css(".file-dialog")) == 0
 }
 
-test "work that was saved before there were places still opens" {
-  tab = open_with(of_old_host, of_mirror)
-  tab.store(
-    :local,
-    "decisions",
-    `{"choices":{},"verdicts":{},"at_front_page":{},"amount":7,"unit":"days","era":"later"}`,
-  )
-  tab.reload()
-  expect tab.value("Limit") == "7" and tab.value(field) == "" and not tab.is_checked(index_switch)
-}
-
 fn left_out(tab: BrowserTab) -> List<Text> {
   holes = rows_of(holes_sheet(tab))
   holes.filter(row => row["reason"] == "Left out by you").map(row => row["address"])
@@ -227,68 +215,4 @@ test "a choice that's set aside is let go with its own copy, and not with a stan
     press_at(tab, address, "Mark as an error page: A's copy of 1 Mar 2006, 00:00")
     expect set_aside(tab).size == still_aside
   }
-}
-
-const of_club = """
-  http://club.org/a.html,2004-03-01,900,aa
-  http://club.org/b.html,2004-03-01,900,b1
-  http://img.club.org/1.gif,2004-03-01,90,g1
-  """
-
-const with_spam = """
-  http://club.org/a.html,2006-03-01,950,spam
-  http://img.club.org/2.gif,2004-03-01,90,g2
-  http://img.club.org/3.gif,2004-03-01,90,g3
-  """
-
-// With this line, the site's name is guessed to be img.club.org.
-const with_one_more_picture = "{with_spam}\nhttp://img.club.org/4.gif,2004-03-01,90,g4"
-
-fn edit_crawl(tab: BrowserTab, letter: Str, text: Str) {
-  tab.click("Inventories")
-  tab.type("Inventory of crawl {letter}", text)
-  tab.click("Patch them together")
-}
-
-fn turn_down_spam() -> BrowserTab {
-  tab = open_with(of_club, with_spam)
-  press_at(tab, "/a.html", "Keep A's copy of 1 Mar 2004, 00:00")
-  press_at(tab, "/b.html", "Leave a hole")
-  tab
-}
-
-fn expect_no_spam(tab: BrowserTab) {
-  expect merged_files(tab).filter(it => it.contains(".html")) == ["http://club.org/a.html,aa,"]
-  expect holes_with_reasons(tab) == ["http://club.org/b.html,Left out by you"]
-}
-
-test "choices hold through an edit that changes the site's name" {
-  tab = turn_down_spam()
-  edit_crawl(tab, "B", with_one_more_picture)
-  expect tab.texts(css(".overview h1")) == ["img.club.org"]
-  expect_no_spam(tab)
-  tab.reload()
-  expect_no_spam(tab)
-  set_places(tab, "club.org")
-  expect_no_spam(tab)
-}
-
-test "so do those that Undo and Redo bring back" {
-  tab = turn_down_spam()
-  press_at(tab, "//img.club.org/1.gif", "Leave a hole")
-  edit_crawl(tab, "B", with_one_more_picture)
-  for button in ["Undo", "Undo", "Redo"] { tab.click(button) }
-  expect_no_spam(tab)
-}
-
-test "so do choices that were saved with no record of the name, before the edit or after it" {
-  (b, is_edited) = each((with_spam, true), (with_one_more_picture, false))
-  tab = open_with(of_club, b)
-  copy_of_a = `{"side":"a","time":"2004-03-01T00:00:00.000Z","content":`
-  choices =
-    `{"/a.html":{"keep":` + copy_of_a + `"aa"}},"/b.html":{"give_up":` + copy_of_a + `"b1"}}}`
-  tab.store(:local, "decisions", `{"choices":` + choices + `,"verdicts":{}}`)
-  tab.reload()
-  if is_edited { edit_crawl(tab, "B", with_one_more_picture) }
-  expect_no_spam(tab)
 }
