@@ -1,8 +1,8 @@
 import test_tabs { BrowserTab, css }
 import ../rules/downloads { columns_of }
 import ./helpers {
-  badges, figures, hole_addresses, merged_files, merged_sheet, open_example, open_with, press_at,
-  set_places, show,
+  badges, count_doubts, figures, hole_addresses, holes_with_reasons, merged_files, merged_sheet,
+  open_example, open_with, press_at, set_last_day, set_places, show,
 }
 
 with test_tabs
@@ -173,6 +173,44 @@ test "an identical copy doesn't get past an earlier merge's mark of suspect" {
     "{rival}\n/a.html,2009-04-01,900,pk",
   )
   expect merged_files(tab) == [kept]
+}
+
+test "a mark is the evidence against all identical copies, unless its line is late" {
+  a = """
+    address,time,size,fingerprint,type,marks
+    /s.css,2006-03-01,900,pk,,
+    /s.css,2009-03-01,900,pk,text/html,
+    /s.css,2009-04-01,900,pk,,suspect
+    """
+  tab = open_with(a, "/s.css,2004-03-01,900,aa")
+  tab.click("/s.css")
+  expect tab.texts(css(".side-a .evidence"))
+    == List.filled(3, "An earlier merge marked it as a suspect.")
+  tab.click("Close")
+  expect merged_files(tab) == ["/s.css,aa,"] and count_doubts(tab) == 1
+
+  set_last_day(tab, "2006-06-30")
+  expect columns_of(merged_sheet(tab), ["fingerprint", "time", "marks"])
+    == ["pk,2006-03-01T00:00:00Z,unchecked"]
+  expect count_doubts(tab) == 0
+}
+
+fn open_repeated_at(addresses: [Str]) -> BrowserTab {
+  lines = addresses.map(address => "{address},2004-03-01,900,ee")
+  open_with(lines.join("\n"), "/other.pdf,2004-03-01,10,zz")
+}
+
+test "one script's queries count as one address when content repeats" {
+  queries = ["/v.php?p=1", "/v.php?p=2", "/v.php?p=3"]
+  (count, marks, doubts) = each((3, "suspect", 3), (2, "", 0))
+  tab = open_repeated_at(queries[..count])
+  expect merged_files(tab) == ["/other.pdf,zz,"] + queries[..count].map(at => "{at},ee,{marks}")
+  expect count_doubts(tab) == doubts
+}
+
+test "the same content at three pages makes three holes" {
+  pages = ["/1.html", "/2.html", "/3.html"]
+  expect holes_with_reasons(open_repeated_at(pages)) == pages.map(at => "{at},Only error pages")
 }
 
 const of_member = "http://geo.example/ann/,2004-03-01,8000,aa"

@@ -43,6 +43,11 @@ pub fn edit_crawl(tab: BrowserTab, letter: Str, text: Str) {
 
 pub fn show(tab: BrowserTab, section: Str) { tab.click(css("[role=tab]", showing: section)) }
 
+pub fn count_doubts(tab: BrowserTab) -> Int {
+  show(tab, "Doubts")
+  tab.count(css("[aria-label=Doubts] button"))
+}
+
 // The badge of each row in Error pages.
 pub fn badges(tab: BrowserTab) -> List<Text> {
   show(tab, "Error pages")

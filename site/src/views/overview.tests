@@ -1,7 +1,7 @@
 import test_tabs { BrowserTab, css, open_tab }
 import ./helpers {
-  figures, holes_with_reasons, merged_files, open_example, open_with, press_at, set_last_day,
-  set_limit, set_places, show,
+  count_doubts, figures, holes_with_reasons, merged_files, open_example, open_with, press_at,
+  set_last_day, set_limit, set_places, show,
 }
 
 with test_tabs
@@ -90,11 +90,6 @@ fn late_counts(tab: BrowserTab) -> List<Text> { tab.texts(css(".late")) }
 fn reasons(tab: BrowserTab) -> List<Text> {
   show(tab, "Side by side")
   tab.texts(css(".compare td:last-child"))
-}
-
-fn count_doubts(tab: BrowserTab) -> Int {
-  show(tab, "Doubts")
-  tab.count(css("[aria-label=Doubts] button"))
 }
 
 test "a late capture isn't kept or offered" {

@@ -1,7 +1,8 @@
 import test_tabs { BrowserTab, css, open_tab }
 import ../rules/downloads { columns_of, rows_of }
 import ./helpers {
-  figures, holes_sheet, merged_files, merged_sheet, open_with, press_at, set_places, show,
+  figures, holes_sheet, holes_with_reasons, merged_files, merged_sheet, open_with, press_at,
+  set_last_day, set_places, show,
 }
 
 with test_tabs
@@ -140,6 +141,24 @@ test "a dialog closes for good when another tab takes its address away" {
   expect tab.count(css(".file-dialog")) == 0
   other.click("Undo")
   expect tab.value(field) == both_places and tab.count(css(".file-dialog")) == 0
+}
+
+test "a # names a file on the mirror, until that file's only capture is late" {
+  tab = open_with(
+    "a.html,2004-03-01,900,aa,song#1.mp3",
+    "http://mirror.example/ann/song%231.mp3,2009-10-01,9000,t1\nb.pdf,2004-03-01,90,bb",
+  )
+  set_places(tab, "old.example/ann/\nmirror.example/ann/")
+  (home, headings) = ("http://old.example/ann", ["address", "embeds", "marks"])
+  expect columns_of(merged_sheet(tab), headings)
+    == ["{home}/a.html,{home}/song%231.mp3,mixed", "{home}/b.pdf,,", "{home}/song%231.mp3,,"]
+  expect holes_with_reasons(tab).is_empty()
+
+  set_last_day(tab, "2006-06-30")
+  expect columns_of(merged_sheet(tab), headings)
+    == ["{home}/a.html,{home}/song,incomplete", "{home}/b.pdf,,"]
+  expect holes_with_reasons(tab)
+    == ["{home}/song,Never captured", "{home}/song%231.mp3,Only late captures"]
 }
 
 fn left_out(tab: BrowserTab) -> List<Text> {
