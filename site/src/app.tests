@@ -9,13 +9,13 @@ import ./views/helpers {
 with test_tabs
 
 type Day = Int where 1 <= it <= 28
-type Name = home | about | style | photo | logo
+type Name = front | about | style | photo | logo
 data Line { name: Name, day: Day, is_error: Bool, embeds: [Name; 2] }
 
 const limit_days = 7
 
 table address_of(name: Name) -> Str {
-  :home  => "/"
+  :front => "/"
   :about => "/about.html"
   :style => "/style.css"
   :photo => "/photo.jpg"

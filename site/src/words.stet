@@ -47,8 +47,8 @@ pub fn evidence(sign: Sign, title: Str) -> Text {
     :status(code) if 300 <= code < 400 => "The server sent a redirect ({code})."
     :status(code) => "The request failed with status {code}."
     :title => "Its title is “{title}”."
-    :page_in_disguise => "It's a web page, at a picture's address."
-    :served_as_page => "Its type is text/html, but its address is that of another kind of file."
+    :page_as_picture => "It's a web page, at a picture's address."
+    :page_as_asset => "Its type is text/html, but its address is that of another kind of file."
     :same_as_error(address) => "It's identical to the error page at {address}."
     :repeated(count) => "The very same content is at {count.with_commas()} addresses."
     :empty => "It's empty."

@@ -7,7 +7,7 @@ import ./views/helpers { holes_with_reasons, merged_sheet, open_with, press_at, 
 with test_tabs
 
 table Name | address: Str  | sort: Str {
-  home     | "/"           | "page"
+  front    | "/"           | "page"
   about    | "/about.html" | "page"
   logo     | "/logo.gif"   | "picture"
   style    | "/style.css"  | "style"
@@ -99,13 +99,13 @@ fn Model.twins(self, at: At) -> List<At> {
 fn Model.evidence(self, at: At) -> Grade {
   if @is_plain_error(at) { return :error }
   same = @in_time(@alike(at))
-  places = Set.of(same.map(it => @lines[it].name)).size
-  if places >= 3 or same.any(it => @is_plain_error(it)) {
-    return if @lines[at].name == :home { :suspect } else { :error }
+  addresses = Set.of(same.map(it => @lines[it].name)).size
+  if addresses >= 3 or same.any(it => @is_plain_error(it)) {
+    return if @lines[at].name == :front { :suspect } else { :error }
   }
 
   is_doubted = @in_time(@twins(at)).any(it => @lines[it].mark == :suspect)
-  if places == 2 or is_doubted { :suspect } else { :good }
+  if addresses == 2 or is_doubted { :suspect } else { :good }
 }
 
 fn Model.grade(self, at: At) -> Grade { @work.said.get(at) else @evidence(at) }
@@ -114,7 +114,7 @@ fn Model.grade(self, at: At) -> Grade { @work.said.get(at) else @evidence(at) }
 fn Model.is_front_page_apart(self, at: At) -> Bool {
   is_suspect = @in_time(@twins(at)).any(it => @evidence(it) == :suspect)
   was_judged_apart = @alike(at).any(it => @work.said.get(it) != @work.said.get(at))
-  @lines[at].name == :home and (is_suspect or was_judged_apart)
+  @lines[at].name == :front and (is_suspect or was_judged_apart)
 }
 
 // The lines that a verdict on this one holds for.

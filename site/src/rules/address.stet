@@ -6,17 +6,17 @@ import url
 const no_host = "site.invalid"
 const common_endings = [".com", ".org", ".net", ".edu", ".gov", ".info"]
 
-// `home` is the site's own host, which its addresses leave out. What's written with neither a host
-// nor a leading slash starts from the folder `top`.
-pub fn spell(written: Str, home: Str, top: Str = "/") -> Text {
+// The site's addresses leave out `site_host`. What's written with neither a host nor a leading
+// slash starts from the folder `top`.
+pub fn spell(written: Str, site_host: Str, top: Str = "/") -> Text {
   bare = without_wayback(with_forward_slashes(written))
-  full = if starts_with_host(bare, home) { "//{bare}" } else { Text(bare) }
-  resolve(full, top, home)
+  full = if starts_with_host(bare, site_host) { "//{bare}" } else { Text(bare) }
+  resolve(full, top, site_host)
 }
 
 // It begins with a host, as "example.com/a.gif" does, with no scheme or slashes before it.
-pub fn has_bare_host(written: Str, home: Str) -> Bool {
-  starts_with_host(without_wayback(with_forward_slashes(written)), home)
+pub fn has_bare_host(written: Str, site_host: Str) -> Bool {
+  starts_with_host(without_wayback(with_forward_slashes(written)), site_host)
 }
 
 // The file that a line's references begin at. It `is_rooted` if the line wrote its address from a
@@ -47,7 +47,7 @@ fn starts_with_scheme(written: Str) -> Bool {
 }
 
 // Follows a reference from the file at `base`, as a browser would.
-pub fn resolve(reference: Str, base: Str, home: Str) -> Text {
+pub fn resolve(reference: Str, base: Str, site_host: Str) -> Text {
   plain = with_forward_slashes(reference)
 
   // "//cdn.net/a.js" is on the web, even if the page that embeds it is on a disk.
@@ -59,18 +59,18 @@ pub fn resolve(reference: Str, base: Str, home: Str) -> Text {
 
   path = with_plain_escapes(with_one_leading_slash(parts.path))
   query = if parts.query is some(asked) and not asked.is_empty() { "?{asked}" } else { "" }
-  if host == no_host or host == home { "{path}{query}" } else { "//{host}{path}{query}" }
+  if host == no_host or host == site_host { "{path}{query}" } else { "//{host}{path}{query}" }
 }
 
 // The address that's at `path` below a folder. At the top of a host, two slashes in a row are
 // spelled another way than further down.
-pub fn under(folder: Str, path: Str, home: Str) -> Text {
+pub fn under(folder: Str, path: Str, site_host: Str) -> Text {
   has_two_slashes = path.starts_with("/") or path.contains("//")
-  if has_two_slashes { resolve("./{path}", folder, home) } else { "{folder}{path}" }
+  if has_two_slashes { resolve("./{path}", folder, site_host) } else { "{folder}{path}" }
 }
 
 // Guesses the site's own host from each inventory's addresses, or gives "" if there's no telling.
-pub fn guess_home(inventories: [List<Text>]) -> Text {
+pub fn guess_host(inventories: [List<Text>]) -> Text {
   var counts = Map<Text, Int>()
   for addresses in inventories {
     hosts = addresses.filter_map(written => host_of(written))
@@ -90,22 +90,26 @@ fn host_of(written: Str) -> Text? {
 }
 
 // The whole URL, if it's known which host the address is on.
-pub fn full_url(address: Str, home: Str) -> Text? {
+pub fn full_url(address: Str, site_host: Str) -> Text? {
   if address.starts_with("//") { return "http:{address}" }
-  if address.starts_with("/") and not home.is_empty() { "http://{home}{address}" } else { none }
+  if address.starts_with("/") and not site_host.is_empty() {
+    "http://{site_host}{address}"
+  } else {
+    none
+  }
 }
 
 // "/a.html" is "//club.org/a.html" if that's the site's own host.
-pub fn with_host(address: Str, home: Str) -> Text {
+pub fn with_host(address: Str, site_host: Str) -> Text {
   if address.starts_with("/") and not address.starts_with("//") {
-    "//{home}{address}"
+    "//{site_host}{address}"
   } else {
     address
   }
 }
 
-pub fn without_host(address: Str, home: Str) -> Text {
-  if address.strip_prefix("//{home}/") is some(path) { "/{path}" } else { address }
+pub fn without_host(address: Str, site_host: Str) -> Text {
+  if address.strip_prefix("//{site_host}/") is some(path) { "/{path}" } else { address }
 }
 
 pub fn without_query(address: Str) -> Str { address.cut('?').0 }
@@ -136,8 +140,8 @@ fn is_before_a_host(start: Str) -> Bool {
 }
 
 // Tells "example.com/a.gif" from "images/a.gif", and "example.com" from "about.html".
-fn starts_with_host(written: Str, home: Str) -> Bool {
-  if not home.is_empty() and written.equals_no_case_ascii(home) { return true }
+fn starts_with_host(written: Str, site_host: Str) -> Bool {
+  if not site_host.is_empty() and written.equals_no_case_ascii(site_host) { return true }
   (first, rest) = written.cut('/')
   if not first.has('.') or first.starts_with(".") or first.has('?') { return false }
   if first.cut(':').1 is some(port) and port.parse_digits(10) is none { return false }

@@ -1,10 +1,10 @@
 // Turns the entries of both inventories into captures, whose addresses can be compared.
 import time { Date }
 import ./address { Base }
+import ./catalog { Catalog }
 import ./health { Health }
 import ./inventory { Entry, Inventory, Problem, Word }
 import ./kind
-import ./listing { Listed }
 import ./places { Places }
 import ./verdicts { Reach, Subject }
 
@@ -26,6 +26,9 @@ pub data Capture {
   reach: Reach = :everywhere,
 }
 
+// Twins are identical copies at one address, and this is what they share.
+pub data TwinKey { address: Text, content: Text }
+
 // `unread` has the addresses that are named on lines which couldn't be read.
 pub data Crawls { places: Places, captures: List<Capture>, unread: List<Text> }
 
@@ -44,18 +47,18 @@ pub fn collect(
   claim is_covered(a, :a, result) and is_covered(b, :b, result)
 
   // Nor is any file that a line embeds.
-  claim if listed_in(a, b, result.places, last_day) returns listed {
+  claim if catalog_of(a, b, result.places, last_day) returns catalog {
     (every it in result.captures {
       names_all(
         it.embeds,
         it.entry.embeds,
         result.places.base_of(it.entry.address),
         result.places,
-        listed,
+        catalog,
       )
     })
-      and has_unread_embeds(result.unread, a.problems, result.places, listed)
-      and has_unread_embeds(result.unread, b.problems, result.places, listed)
+      and has_unread_embeds(result.unread, a.problems, result.places, catalog)
+      and has_unread_embeds(result.unread, b.problems, result.places, catalog)
   }
 
   // Identical copies embed the same files, whichever of their lines lists them.
@@ -74,8 +77,8 @@ pub fn collect(
   claim every it in result.captures { it.is_late() == is_on_a_later_day(it.entry.time, last_day) }
 
   places = places_for(a, b, given)
-  listed = listed_in(a, b, places, last_day)
-  embeds = embeds_by_version(a.entries + b.entries, places, listed)
+  catalog = catalog_of(a, b, places, last_day)
+  embeds = embeds_of_twins(a.entries + b.entries, places, catalog)
   captures = a.entries.map(entry => capture_of(entry, :a, places, embeds, last_day))
     + b.entries.map(entry => capture_of(entry, :b, places, embeds, last_day))
   prove every i, entry in a.entries { captures[i].side == :a and captures[i].entry == entry }
@@ -89,11 +92,11 @@ pub fn collect(
     it.address == places.address_of(it.entry.address) and it.content == content_of(it.entry)
   }
 
-  prove every it in captures { has_embeds_of(it.entry, embeds, places, listed) }
+  prove every it in captures { has_embeds_of(it.entry, embeds, places, catalog) }
   prove every it in captures {
-    names_all(it.embeds, it.entry.embeds, places.base_of(it.entry.address), places, listed)
+    names_all(it.embeds, it.entry.embeds, places.base_of(it.entry.address), places, catalog)
   } by {
-    embeds_reach_their_capture(it, embeds, places, listed)
+    embeds_reach_their_capture(it, embeds, places, catalog)
   }
 
   prove every entry in a.entries {
@@ -104,7 +107,7 @@ pub fn collect(
     any it in captures { it.side == :b and it.entry == entry }
   }
 
-  Crawls { places, captures, unread: unread_addresses(a.problems + b.problems, places, listed) }
+  Crawls { places, captures, unread: unread_addresses(a.problems + b.problems, places, catalog) }
 }
 
 pub fn places_for(a: Inventory, b: Inventory, given: Places) -> Places {
@@ -112,9 +115,9 @@ pub fn places_for(a: Inventory, b: Inventory, given: Places) -> Places {
 }
 
 // A late line doesn't change where a reference leads.
-pub fn listed_in(a: Inventory, b: Inventory, places: Places, last_day: Date?) -> Listed {
+pub fn catalog_of(a: Inventory, b: Inventory, places: Places, last_day: Date?) -> Catalog {
   in_time = (a.entries + b.entries).filter(entry => not is_after(entry.time, last_day))
-  Listed(
+  Catalog(
     in_time.map(entry => places.address_of(entry.address)),
     mirrors: places.mirrors.map(mirror => address.without_host(mirror, places.host)),
   )
@@ -156,7 +159,7 @@ pub spec fn has_unread_embeds(
   found: [Text],
   problems: [Problem],
   places: Places,
-  listed: Listed,
+  catalog: Catalog,
 ) -> Bool {
   every problem in problems {
     names_all(
@@ -164,7 +167,7 @@ pub spec fn has_unread_embeds(
       problem.embeds,
       places.base_of(problem.address else places.home),
       places,
-      listed,
+      catalog,
     )
   }
 }
@@ -175,12 +178,12 @@ pub spec fn names_all(
   words: [Word],
   base: Base,
   places: Places,
-  listed: Listed,
+  catalog: Catalog,
 ) -> Bool {
   opaque
 
   every i in 0..words.size {
-    any piece in found { is_named_at(piece, i, words, base, places, listed) }
+    any piece in found { is_named_at(piece, i, words, base, places, catalog) }
   }
 }
 
@@ -191,26 +194,23 @@ spec fn is_named_at(
   words: [Word],
   base: Base,
   places: Places,
-  listed: Listed,
+  catalog: Catalog,
 ) -> Bool {
   opaque
 
   0 <= i < words.size
-    and (piece == locate_word(words[i], base, places, listed) or any from in 0..=i {
+    and (piece == locate_word(words[i], base, places, catalog) or any from in 0..=i {
       any to in i + 1..=words.size {
-        locate_joined(words, from, to, base, places, listed) == piece
+        locate_joined(words, from, to, base, places, catalog) == piece
       }
     })
 }
-
-// An address and a content.
-type Version = (Text, Text)
 
 fn capture_of(
   entry: Entry,
   side: Side,
   places: Places,
-  embeds: Map<Version, Set<Text>>,
+  embeds: Map<TwinKey, Set<Text>>,
   last_day: Date?,
 ) -> Capture {
   claim result.side == side and result.entry == entry
@@ -221,17 +221,17 @@ fn capture_of(
 
   origin = places.spell(entry.address)
   (moved, content) = (places.moved(origin), content_of(entry))
-  pieces = embeds.get((moved, content))?.keys() else []
+  pieces = embeds.get(TwinKey { address: moved, content })?.keys() else []
   health: Health = if is_after(entry.time, last_day) { :late } else { :good }
   Capture { side, entry, origin, address: moved, content, embeds: pieces, health }
 }
 
-spec fn has_pieces_from(it: Capture, embeds: Map<Version, Set<Text>>) -> Bool {
-  named = embeds.get((it.address, it.content)) else return it.embeds.is_empty()
+spec fn has_pieces_from(it: Capture, embeds: Map<TwinKey, Set<Text>>) -> Bool {
+  named = embeds.get(it.twin_key()) else return it.embeds.is_empty()
   (every piece in named { it.embeds.has(piece) }) and every piece in it.embeds { named.has(piece) }
 }
 
-proof fn twins_share_their_pieces(captures: [Capture], embeds: Map<Version, Set<Text>>) {
+proof fn twins_share_their_pieces(captures: [Capture], embeds: Map<TwinKey, Set<Text>>) {
   require every it in captures { has_pieces_from(it, embeds) }
   claim every one in captures {
     every other in captures {
@@ -244,16 +244,19 @@ proof fn twins_share_their_pieces(captures: [Capture], embeds: Map<Version, Set<
 
 // Identical copies embed the same files, even if only one inventory lists them. Without this, a
 // page could avoid being marked as mixed by being kept from the crawl that says less about it.
-fn embeds_by_version(entries: [Entry], places: Places, listed: Listed) -> Map<Version, Set<Text>> {
-  claim every entry in entries { has_embeds_of(entry, result, places, listed) }
+fn embeds_of_twins(entries: [Entry], places: Places, catalog: Catalog) -> Map<TwinKey, Set<Text>> {
+  claim every entry in entries { has_embeds_of(entry, result, places, catalog) }
 
-  var embeds = Map<Version, Set<Text>>()
+  var embeds = Map<TwinKey, Set<Text>>()
   for at, entry in entries {
-    invariant every done in entries[..at] { has_embeds_of(done, embeds, places, listed) }
+    invariant every done in entries[..at] { has_embeds_of(done, embeds, places, catalog) }
 
     base = places.base_of(entry.address)
-    edit named = embeds.get_or_insert((places.moved(base.address), content_of(entry)), Set())
-    add_all(edit named, locate_all(entry.embeds, base, places, listed))
+    edit named = embeds.get_or_insert(
+      TwinKey { address: places.moved(base.address), content: content_of(entry) },
+      Set(),
+    )
+    add_all(edit named, locate_all(entry.embeds, base, places, catalog))
   }
 
   embeds
@@ -268,34 +271,35 @@ fn add_all(edit named: Set<Text>, pieces: [Text]) {
 
 spec fn has_embeds_of(
   entry: Entry,
-  embeds: Map<Version, Set<Text>>,
+  embeds: Map<TwinKey, Set<Text>>,
   places: Places,
-  listed: Listed,
+  catalog: Catalog,
 ) -> Bool {
   base = places.base_of(entry.address)
-  embeds.get((places.moved(base.address), content_of(entry))) is some(named)
-    and locate_all(entry.embeds, base, places, listed) returns _
-    and every piece in locate_all(entry.embeds, base, places, listed) { named.has(piece) }
+  embeds.get(TwinKey { address: places.moved(base.address), content: content_of(entry) })
+      is some(named)
+    and locate_all(entry.embeds, base, places, catalog) returns _
+    and every piece in locate_all(entry.embeds, base, places, catalog) { named.has(piece) }
 }
 
 proof fn embeds_reach_their_capture(
   it: Capture,
-  embeds: Map<Version, Set<Text>>,
+  embeds: Map<TwinKey, Set<Text>>,
   places: Places,
-  listed: Listed,
+  catalog: Catalog,
 ) {
   require it.address == places.address_of(it.entry.address) and it.content == content_of(it.entry)
-  require has_embeds_of(it.entry, embeds, places, listed) and has_pieces_from(it, embeds)
-  claim names_all(it.embeds, it.entry.embeds, places.base_of(it.entry.address), places, listed)
+  require has_embeds_of(it.entry, embeds, places, catalog) and has_pieces_from(it, embeds)
+  claim names_all(it.embeds, it.entry.embeds, places.base_of(it.entry.address), places, catalog)
 
-  located = locate_all(it.entry.embeds, places.base_of(it.entry.address), places, listed)
+  located = locate_all(it.entry.embeds, places.base_of(it.entry.address), places, catalog)
   more_pieces_name_all(
     located,
     it.embeds,
     it.entry.embeds,
     places.base_of(it.entry.address),
     places,
-    listed,
+    catalog,
   )
 }
 
@@ -305,29 +309,30 @@ proof fn more_pieces_name_all(
   words: [Word],
   base: Base,
   places: Places,
-  listed: Listed,
+  catalog: Catalog,
 ) {
-  require names_all(found, words, base, places, listed) and every piece in found { more.has(piece) }
-  claim names_all(more, words, base, places, listed)
+  require names_all(found, words, base, places, catalog)
+    and every piece in found { more.has(piece) }
+  claim names_all(more, words, base, places, catalog)
 }
 
 // Spaces part the references, so "my photo.jpg" arrives as two. The longest listed name wins.
-fn locate_all(words: [Word], base: Base, places: Places, listed: Listed) -> List<Text> {
-  claim names_all(result, words, base, places, listed)
+fn locate_all(words: [Word], base: Base, places: Places, catalog: Catalog) -> List<Text> {
+  claim names_all(result, words, base, places, catalog)
 
   var found = List<Text>()
   var at = 0
   while at < words.size {
     invariant every i in 0..at {
-      any piece in found { is_named_at(piece, i, words, base, places, listed) }
+      any piece in found { is_named_at(piece, i, words, base, places, catalog) }
     }
 
-    var located = locate_word(words[at], base, places, listed), next = at + 1
+    var located = locate_word(words[at], base, places, catalog), next = at + 1
     for end in at + 2..=words.size {
-      if not may_go_on(as_written(words[at..end - 1]), base, places, listed) { break }
-      if locate_joined(words, at, end, base, places, listed) is some(joined) {
-        prove every i in at..end { is_named_at(joined, i, words, base, places, listed) } by {
-          words_name_their_file(joined, i, at, end, words, base, places, listed)
+      if not may_go_on(as_written(words[at..end - 1]), base, places, catalog) { break }
+      if locate_joined(words, at, end, base, places, catalog) is some(joined) {
+        prove every i in at..end { is_named_at(joined, i, words, base, places, catalog) } by {
+          words_name_their_file(joined, i, at, end, words, base, places, catalog)
         }
 
         (located, next) = (joined, end)
@@ -349,14 +354,14 @@ proof fn words_name_their_file(
   words: [Word],
   base: Base,
   places: Places,
-  listed: Listed,
+  catalog: Catalog,
 ) {
   require 0 <= from <= i < to <= words.size
-  require locate_joined(words, from, to, base, places, listed) == piece
-  claim is_named_at(piece, i, words, base, places, listed)
+  require locate_joined(words, from, to, base, places, catalog) == piece
+  claim is_named_at(piece, i, words, base, places, catalog)
 
   prove any end in i + 1..=words.size {
-    locate_joined(words, from, end, base, places, listed) == piece
+    locate_joined(words, from, end, base, places, catalog) == piece
   }
 }
 
@@ -369,10 +374,10 @@ fn as_written(words: [Word]) -> Text {
   name
 }
 
-fn may_go_on(start: Str, base: Base, places: Places, listed: Listed) -> Bool {
+fn may_go_on(start: Str, base: Base, places: Places, catalog: Catalog) -> Bool {
   name = as_a_name(start, base)
-  is_an_opening(address.resolve(name, base.address, places.host), places, listed)
-    or is_an_opening(places.from_the_top(name), places, listed)
+  is_an_opening(address.resolve(name, base.address, places.host), places, catalog)
+    or is_an_opening(places.from_the_top(name), places, catalog)
 }
 
 // In a listing of a folder, a "#" may be part of a file's name.
@@ -381,26 +386,26 @@ fn as_a_name(reference: Str, base: Base) -> Text {
 }
 
 // It's one if the whole name is listed, and otherwise it begins a fragment.
-fn as_meant(reference: Str, base: Base, places: Places, listed: Listed) -> Text {
+fn as_meant(reference: Str, base: Base, places: Places, catalog: Catalog) -> Text {
   claim result == reference
-    or (not base.is_rooted and listed.has(locate(result, base, places, listed)))
+    or (not base.is_rooted and catalog.has(locate(result, base, places, catalog)))
 
   name = as_a_name(reference, base)
-  if name != reference and listed.has(locate(name, base, places, listed)) {
+  if name != reference and catalog.has(locate(name, base, places, catalog)) {
     name
   } else {
     reference
   }
 }
 
-fn locate_word(word: Word, base: Base, places: Places, listed: Listed) -> Text {
-  locate(as_meant(word.text, base, places, listed), base, places, listed)
+fn locate_word(word: Word, base: Base, places: Places, catalog: Catalog) -> Text {
+  locate(as_meant(word.text, base, places, catalog), base, places, catalog)
 }
 
 // The start of a name may move though the whole doesn't, as in "index.html old.gif".
-fn is_an_opening(start: Str, places: Places, listed: Listed) -> Bool {
+fn is_an_opening(start: Str, places: Places, catalog: Catalog) -> Bool {
   moved = places.moved(start)
-  listed.goes_on_from(moved) or (moved != start and listed.goes_on_from(places.at_home(start)))
+  catalog.goes_on_from(moved) or (moved != start and catalog.goes_on_from(places.at_home(start)))
 }
 
 fn locate_joined(
@@ -409,15 +414,15 @@ fn locate_joined(
   to: Int,
   base: Base,
   places: Places,
-  listed: Listed,
+  catalog: Catalog,
 ) -> Text? {
-  claim if result is some(joined) { listed.has(joined) }
+  claim if result is some(joined) { catalog.has(joined) }
 
   written = as_written(words[from..to])
-  meant = as_meant(written, base, places, listed)
-  joined = locate(meant, base, places, listed)
+  meant = as_meant(written, base, places, catalog)
+  joined = locate(meant, base, places, catalog)
   is_whole = meant != written
-  if listed.has(joined) and is_one_name(words[from..to], is_whole, base, places) {
+  if catalog.has(joined) and is_one_name(words[from..to], is_whole, base, places) {
     joined
   } else {
     none
@@ -443,20 +448,20 @@ fn is_one_name(words: [Word], is_whole: Bool, base: Base, places: Places) -> Boo
 // A reference is read as a browser would read it, and then moved. If that finds nothing, it may be
 // written as the inventory's addresses are: from its host, or in a listing of a folder, from the
 // top of the site. But none of those begins with "..".
-fn locate(reference: Str, base: Base, places: Places, listed: Listed) -> Text {
+fn locate(reference: Str, base: Base, places: Places, catalog: Catalog) -> Text {
   spec in_browser = places.moved(address.resolve(reference, base.address, places.host))
   claim result == in_browser
-    or (not listed.has(in_browser) and result == places.moved(places.from_the_top(reference)))
+    or (not catalog.has(in_browser) and result == places.moved(places.from_the_top(reference)))
   claim if base.is_rooted and not address.has_bare_host(reference, places.host) {
     result == in_browser
   }
 
   followed = places.moved(address.resolve(reference, base.address, places.host))
-  if listed.has(followed) or reference.starts_with("..") { return followed }
+  if catalog.has(followed) or reference.starts_with("..") { return followed }
   if base.is_rooted and not address.has_bare_host(reference, places.host) { return followed }
   spelled = places.from_the_top(reference)
   as_address = places.moved(spelled)
-  if listed.has(as_address) or names_the_site(reference, spelled, places) {
+  if catalog.has(as_address) or names_the_site(reference, spelled, places) {
     as_address
   } else {
     followed
@@ -470,17 +475,17 @@ fn names_the_site(reference: Str, spelled: Str, places: Places) -> Bool {
 }
 
 // On a line that has no address, references are followed from the top of the site.
-fn unread_addresses(problems: [Problem], places: Places, listed: Listed) -> List<Text> {
+fn unread_addresses(problems: [Problem], places: Places, catalog: Catalog) -> List<Text> {
   claim every problem in problems {
     if problem.address is some(written) { result.has(places.address_of(written)) }
   }
 
-  claim has_unread_embeds(result, problems, places, listed)
+  claim has_unread_embeds(result, problems, places, catalog)
 
   var addresses = List<Text>()
   for problem in problems {
     base = places.base_of(problem.address else places.home)
-    addresses.extend(locate_all(problem.embeds, base, places, listed))
+    addresses.extend(locate_all(problem.embeds, base, places, catalog))
     if problem.address is some(written) { addresses.push(places.address_of(written)) }
   }
 
@@ -509,6 +514,8 @@ pub fn Crawls.count_late(self, side: Side) -> Int {
 pub fn Capture.is_late(self) -> Bool { @health is :late }
 
 pub fn Capture.is_moved(self) -> Bool { @origin != @address }
+
+pub fn Capture.twin_key(self) -> TwinKey { TwinKey { address: @address, content: @content } }
 
 // What a verdict on this copy is about.
 pub fn Capture.subject(self) -> Subject { Subject { content: @content, reach: @reach } }

@@ -10,8 +10,8 @@ pub type Sign =
   | earlier_suspect
   | status(Int)
   | title
-  | page_in_disguise
-  | served_as_page
+  | page_as_picture
+  | page_as_asset
   | same_as_error(address: Text)
   | repeated(addresses: Int)
   | empty

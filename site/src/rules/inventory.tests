@@ -1,6 +1,6 @@
 import time
 
-fn home_page(line: Int) -> Entry {
+fn front_page(line: Int) -> Entry {
   Entry {
     line,
     address: "/index.html",
@@ -13,7 +13,7 @@ fn home_page(line: Int) -> Entry {
 
 // The same, from an inventory that has no column of embeds.
 fn without_embeds(line: Int) -> Entry {
-  Entry { ..home_page(line), embeds: [], has_embeds_column: false }
+  Entry { ..front_page(line), embeds: [], has_embeds_column: false }
 }
 
 fn texts(words: [Word]) -> List<Text> { words.map(word => word.text) }
@@ -34,7 +34,7 @@ test "a line needs no headings, whatever separates its cells" {
       for edit word in entry.embeds { word.gap = " " }
     }
 
-    expect inventory == Inventory { entries: [home_page(1)] }
+    expect inventory == Inventory { entries: [front_page(1)] }
   }
 }
 
@@ -46,7 +46,7 @@ test "headings put the columns in any order, and add more" {
     ab12,fine,/index.html,a.css /b.gif,2004-03-01T12:30Z,5120,200 OK,"Home, sweet home"
     """
   expect read(text)
-    == Inventory { entries: [Entry { ..home_page(4), status: 200, title: "Home, sweet home" }] }
+    == Inventory { entries: [Entry { ..front_page(4), status: 200, title: "Home, sweet home" }] }
 }
 
 // `has_title` puts the title last, where it needs no quotes. `turns` moves the other columns along.
@@ -65,7 +65,7 @@ table Delimiter | written: Str {
   tab           | "\t"
 }
 
-// The headings and the cells of the home page's line.
+// The headings and the cells of the front page's line.
 fn columns_in(shape: Shape) -> List<(Text, Text)> {
   var all: List<(Text, Text)> = [("url", "/index.html"), ("size", "5120"), ("hash", "ab12")]
   if shape.splits_time {
@@ -102,7 +102,7 @@ test "every cell counts, whatever the columns are" (shape: Shape) {
     == Entry { ..without_embeds(2), has_embeds_column: shape.has_embeds }
   expect entry.title == title.replace(mark, "")
   expect texts(entry.embeds).sorted()
-    == if shape.has_embeds { texts(home_page(2).embeds).sorted() } else { [] }
+    == if shape.has_embeds { texts(front_page(2).embeds).sorted() } else { [] }
 
   // One more cell has to change the entry, or be reported.
   expect read("{text}{mark}c.gif").entries != [entry]
@@ -183,7 +183,7 @@ test "whatever a CSV writer quotes is read back" (
     var cells = columns.map(it => it.1.replace(" /", "\n/"))
     cells.insert(at, title.written)
     sheet.write_row(cells)
-    expected.push(Entry { ..home_page(line), title: title.as_read })
+    expected.push(Entry { ..front_page(line), title: title.as_read })
     line += 1 + cells.join("").bytes.count(byte => byte == '\n')
   }
 
@@ -232,7 +232,7 @@ test "a bad line is reported with its addresses, and spoils no other" {
     /index.html,2004-03-01 12:30,5120,ab12,a.css /b.gif
     """
   inventory = read(text)
-  expect inventory.entries == [home_page(6)]
+  expect inventory.entries == [front_page(6)]
   expect inventory.problems.map(it => (it.line, it.reason)) == [
     (1, "“last spring” isn't a time such as 2004-03-01 12:30."),
     (2, "“big” isn't a size in bytes."),
@@ -260,7 +260,7 @@ test "a capture's line always gives its address and embeds" (mark: Delimiter, da
   fingerprint = if damage == :no_fingerprint { "" } else { "ff" }
   for address in ["/index.html", "club.org", "about", "?page=2"] {
     line = [address, time, size, fingerprint, "a.css /b.gif"].join(mark.written)
-    named: List<(Text?, List<Text>)> = [(some(Text(address)), texts(home_page(1).embeds))]
+    named: List<(Text?, List<Text>)> = [(some(Text(address)), texts(front_page(1).embeds))]
     expect named_in(line) == named
     for (heading, first) in [("title", "#1 fan"), ("title", "CDX player"), ("notes", "# 7")] {
       headings = [heading, "url", "time", "size", "hash", "embeds"].join(mark.written)

@@ -19,8 +19,8 @@ pub fn is_asset(spelled: Str) -> Bool {
   ending_of(spelled) is some("css" | "js" | "pdf" | "doc" | "zip" | "swf" | "mp3" | "wav" | "mid")
 }
 
-// "/docs/", "/docs/index.html" and "/docs/?a=1" are one place, which may well have one content.
-pub fn place(spelled: Str) -> Text {
+// "/docs/", "/docs/index.html" and "/docs/?a=1" have one stem, so they may well have one content.
+pub fn stem(spelled: Str) -> Text {
   folder = without_index(spelled)
   folder.strip_suffix("/") else folder
 }
@@ -61,8 +61,8 @@ expect ["/", "/v1.2/about", "/a.PHP?x=b.gif"].all(it => of(it) == :page)
 expect of("/a.JPG") == :picture and of("//cdn.net/a.css?v=2") == :style and of("/a.pdf") == :other
 expect ["/a.css", "/a.b.Js?v=2", "//cdn.net/A.PDF?from=/a.html"].all(it => is_asset(it))
 expect not ["/css", "/a.pdf/", "/get.do?a.pdf", "/a.docx", "/a.mjs"].any(it => is_asset(it))
-expect ["/docs", "/docs/", "/docs/Index.html", "/docs/?a=1"].all(it => place(it) == "/docs")
-expect place("/docs/index.gif") == "/docs/index.gif"
+expect ["/docs", "/docs/", "/docs/Index.html", "/docs/?a=1"].all(it => stem(it) == "/docs")
+expect stem("/docs/index.gif") == "/docs/index.gif"
 expect is_front_page("/default.asp", "/") and not is_front_page("/?page=2", "/")
 expect ["/ann/", "/ann/index.html"].all(it => is_front_page(it, "/ann/"))
 expect not ["/", "/ann", "/ann/d/", "//cdn.net/ann/"].any(it => is_front_page(it, "/ann/"))
@@ -70,7 +70,7 @@ expect not ["/", "/ann", "/ann/d/", "//cdn.net/ann/"].any(it => is_front_page(it
 test "what follows a file's name doesn't change what it is, or where" {
   path = each("/", "/docs/index.jsp", "/a", "/a.gif", "/a;b.gif", "/a.css", "/a.js", "/a.pdf")
   longer = path + each(";jsessionid=1F", ";sid=1.node2;x=y", ";sid=1?a=b.gif", "?a=1;b=c.gif")
-  expect (of(longer), is_asset(longer), place(longer)) == (of(path), is_asset(path), place(path))
+  expect (of(longer), is_asset(longer), stem(longer)) == (of(path), is_asset(path), stem(path))
 }
 
 expect of("/a;b.gif") == :picture

@@ -6,17 +6,17 @@ import ./kind
 import ./site
 import ./verdicts { Verdict }
 
-table Place | address: Str {
-  front     | "/"
-  index     | "/index.html"
-  query     | "/?page=2"
-  article   | "/a.html"
-  picture   | "/c.gif"
+table Spot | address: Str {
+  front    | "/"
+  index    | "/index.html"
+  query    | "/?page=2"
+  article  | "/a.html"
+  picture  | "/c.gif"
 }
 
 type Content = ff | aa
 type Flaw = refused | odd_title | small
-data Line { place: Place, content: Content, flaw: Flaw? }
+data Line { spot: Spot, content: Content, flaw: Flaw? }
 
 // A press of one row's button. With no verdict, it takes back what was said.
 data Press { row: u8, verdict: Verdict? }
@@ -31,7 +31,7 @@ fn crawls_of(lines: [Line]) -> Crawls {
       some(:small) => "10,200,"
     }
 
-    text.add("{line.place.address},2004-03-01,{line.content.name},{facts}\n")
+    text.add("{line.spot.address},2004-03-01,{line.content.name},{facts}\n")
   }
 
   crawls_from(text, "")

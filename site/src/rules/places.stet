@@ -39,7 +39,7 @@ pub fn Places.or_guess(self, inventories: [List<Text>]) -> Places {
   claim if not @host.is_empty() { result == self }
 
   has_home = not @host.is_empty() or @home != "/"
-  if has_home { self } else { Places { ..self, host: addresses.guess_home(inventories) } }
+  if has_home { self } else { Places { ..self, host: addresses.guess_host(inventories) } }
 }
 
 // Where a line with this address was captured.

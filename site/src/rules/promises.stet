@@ -3,9 +3,9 @@
 import time { Date }
 import ./assembly { Limit }
 import ./capture { Capture, Crawls }
+import ./catalog { Catalog }
 import ./inventory { Inventory }
 import ./kind
-import ./listing { Listed }
 import ./merge { Choices, Outcomes }
 import ./places { Places }
 import ./plan { Plan }
@@ -200,7 +200,7 @@ pub proof fn kept_copies_are_as_listed(
   at: Text,
 ) {
   claim if capture.collect(a, b, given: given, last_day: last_day) returns crawls
-      and capture.listed_in(a, b, crawls.places, last_day) returns listed {
+      and capture.catalog_of(a, b, crawls.places, last_day) returns catalog {
     if site.survey(crawls, verdicts) returns files {
       if plan.make(files, choices, limit, era) returns made
           and made.outcomes.get(at) is some(:kept(it)) {
@@ -211,7 +211,7 @@ pub proof fn kept_copies_are_as_listed(
             it.entry.embeds,
             crawls.places.base_of(it.entry.address),
             crawls.places,
-            listed,
+            catalog,
           )
       }
     }
@@ -312,10 +312,10 @@ pub proof fn no_embed_is_lost(
   era: Era,
 ) {
   claim if capture.collect(a, b, given: given, last_day: last_day) returns crawls
-      and capture.listed_in(a, b, crawls.places, last_day) returns listed {
+      and capture.catalog_of(a, b, crawls.places, last_day) returns catalog {
     if site.survey(crawls, verdicts) returns files {
       if plan.make(files, choices, limit, era) returns made {
-        lists_embeds_once(a, crawls, listed, made) and lists_embeds_once(b, crawls, listed, made)
+        lists_embeds_once(a, crawls, catalog, made) and lists_embeds_once(b, crawls, catalog, made)
       }
     }
   }
@@ -345,7 +345,7 @@ pub proof fn rows_follow_the_plan(
 spec fn lists_embeds_once(
   inventory: Inventory,
   crawls: Crawls,
-  listed: Listed,
+  catalog: Catalog,
   made: Plan,
 ) -> Bool {
   (every entry in inventory.entries {
@@ -356,12 +356,12 @@ spec fn lists_embeds_once(
           entry.embeds,
           crawls.places.base_of(entry.address),
           crawls.places,
-          listed,
+          catalog,
         )
         and every embed in it.embeds { plan.times_listed(embed, made) == 1 }
     }
   })
-    and capture.has_unread_embeds(crawls.unread, inventory.problems, crawls.places, listed)
+    and capture.has_unread_embeds(crawls.unread, inventory.problems, crawls.places, catalog)
     and every named in crawls.unread { plan.times_listed(named, made) == 1 }
 }
 

@@ -1,13 +1,13 @@
 // Recognizes error pages that were saved as though they were content. An inventory doesn't have
 // the files themselves, so this goes by each line's own facts, and by fingerprints that repeat.
-import ./capture { Capture }
+import ./capture { Capture, TwinKey }
 import ./health { Health, Sign }
 import ./kind { Kind }
 import ./titles
 import ./verdicts { Reach, Subject, Verdict, Verdicts }
 
 // Two pages may be copies of each other, but three seldom are.
-const places_for_an_error = 3
+const stems_for_an_error = 3
 
 // A copy is suspect if another is more than this many times its size.
 const shrink_factor = 4
@@ -15,7 +15,7 @@ const shrink_factor = 4
 // Where one content has been seen.
 type Sightings {
   addresses: Set<Text> = Set(),
-  places: Set<Text> = Set(),
+  stems: Set<Text> = Set(),
   kinds: Set<Kind> = Set(),
   error_at: Text? = none,
 }
@@ -161,17 +161,16 @@ pub spec fn answers_to_its_line(it: Capture, verdicts: Verdicts) -> Bool {
 
 // The same goes for what a twin's line says.
 pub spec fn answers_to_its_twins(it: Capture, captures: [Capture], verdicts: Verdicts) -> Bool {
-  if it.health == :good and is_tainted(it.address, it.content, captures) {
+  if it.health == :good and is_tainted(it.twin_key(), captures) {
     verdicts.on(it.subject()) == some(:real)
   }
 }
 
-spec fn is_tainted(address: Str, content: Str, captures: [Capture]) -> Bool {
-  any twin in captures {
-    twin.address == address and twin.content == content and taints_its_twins(twin)
-  }
+spec fn is_tainted(twins: TwinKey, captures: [Capture]) -> Bool {
+  any it in captures { it.twin_key() == twins and taints_its_twins(it) }
 }
 
+// A web page at the address of a picture or an asset.
 spec fn is_disguised(it: Capture) -> Bool {
   it.is_served_as_page() and (kind.is_asset(it.address) or kind.of(it.address) == :picture)
 }
@@ -189,7 +188,7 @@ pub spec fn is_marked(it: Capture) -> Bool {
   it.entry.marks.has(:error_page) or it.entry.marks.has(:suspect)
 }
 
-// Twins are identical copies at one address. What this line says of one is true of them all.
+// What this line says of its copy is true of all its twins.
 pub spec fn taints_its_twins(it: Capture) -> Bool {
   not it.is_late()
     and (it.entry.marks.has(:suspect) or (it.is_served_as_page() and kind.is_asset(it.address)))
@@ -235,7 +234,7 @@ pub fn by_evidence(captures: [Capture], home: Str) -> List<Health> {
 
   claim every i, it in captures {
     if result[i] == :good {
-      has_clean_line(it) and not is_tainted(it.address, it.content, captures)
+      has_clean_line(it) and not is_tainted(it.twin_key(), captures)
     }
   }
 
@@ -243,10 +242,7 @@ pub fn by_evidence(captures: [Capture], home: Str) -> List<Health> {
   taints = taints_in(captures)
   found = captures.map(it => {
     if it.is_late() { return Health.late }
-    at_least_suspect(
-      taints.get((it.address, it.content)),
-      by_signs(it, home, sightings[it.content]),
-    )
+    at_least_suspect(taints.get(it.twin_key()), by_signs(it, home, sightings[it.content]))
   })
 
   largest = largest_good_copies(captures, found)
@@ -263,29 +259,29 @@ fn reaches_of(captures: [Capture], home: Str, found: [Health], verdicts: Verdict
   claim result.size == captures.size and sets_front_pages_apart(captures, home, found, result)
   claim every i, it in captures { result[i] == reach_of(it, captures, home, found, verdicts) }
 
-  var front_pages = Set<(Text, Text)>(), suspects = Set<Text>()
+  var front_pages = Set<TwinKey>(), suspects = Set<Text>()
   for i, it in captures {
-    invariant every page in front_pages { kind.is_front_page(page.0, home) }
+    invariant every page in front_pages { kind.is_front_page(page.address, home) }
     invariant every page in front_pages {
-      reach_if_apart(page.0, page.1, captures, home, found) == :front_page
+      reach_if_apart(page.address, page.content, captures, home, found) == :front_page
     }
 
     invariant every content in suspects { is_suspect_at_front(content, captures, home, found) }
     invariant every j, seen in captures[..i] {
       if not is_refused(seen, found[j]) and kind.is_front_page(seen.address, home) {
-        front_pages.has((seen.address, seen.content))
+        front_pages.has(seen.twin_key())
       }
     }
 
     invariant every j, seen in captures[..i] {
       if found[j] is :suspect(_) and kind.is_front_page(seen.address, home) {
-        front_pages.has((seen.address, seen.content)) and suspects.has(seen.content)
+        front_pages.has(seen.twin_key()) and suspects.has(seen.content)
       }
     }
 
     // An /index.html that the server refused is just one more missing address.
     if is_refused(it, found[i]) or not kind.is_front_page(it.address, home) { continue }
-    front_pages.add((it.address, it.content))
+    front_pages.add(it.twin_key())
     if found[i] is :suspect(_) { suspects.add(it.content) }
   }
 
@@ -293,7 +289,7 @@ fn reaches_of(captures: [Capture], home: Str, found: [Health], verdicts: Verdict
     if verdicts.is_apart(it.content, it.address) { return Reach.only_at(it.address) }
     is_apart = suspects.has(it.content) or verdicts.at_front_page.has(it.content)
     if not is_apart { return Reach.everywhere }
-    if front_pages.has((it.address, it.content)) { :front_page } else { :other_addresses }
+    if front_pages.has(it.twin_key()) { :front_page } else { :other_addresses }
   })
 }
 
@@ -312,7 +308,7 @@ fn sightings_of(captures: [Capture]) -> Map<Text, Sightings> {
     if it.is_late() { continue }
     edit seen = sightings.get_or_insert(it.content, Sightings {})
     seen.addresses.add(it.address)
-    seen.places.add(kind.place(it.address))
+    seen.stems.add(kind.stem(it.address))
     seen.kinds.add(kind.of(it.address))
     if seen.error_at is none and by_own_line(it).is_error() { seen.error_at = it.address }
   }
@@ -330,7 +326,7 @@ spec fn accuses_no_innocent(seen: Sightings, content: Str, captures: [Capture]) 
 spec fn is_only_at(address: Str, seen: Sightings) -> Bool {
   seen.error_at is none
     and (seen.addresses.size == 0 or (seen.addresses.size == 1 and seen.addresses.has(address)))
-    and (seen.places.size == 0 or (seen.places.size == 1 and seen.places.has(kind.place(address))))
+    and (seen.stems.size == 0 or (seen.stems.size == 1 and seen.stems.has(kind.stem(address))))
 }
 
 fn by_signs(it: Capture, home: Str, seen: Sightings) -> Health {
@@ -340,7 +336,7 @@ fn by_signs(it: Capture, home: Str, seen: Sightings) -> Health {
   // All empty files share a fingerprint, so that says nothing about them.
   if it.entry.size == 0 { return :suspect(:empty) }
   match by_company(seen) {
-    // Some servers answer every missing address with the front page, which is still real at home.
+    // Some servers answer every missing address with the front page, which is still real there.
     :error(sign) if kind.is_front_page(it.address, home) => :suspect(sign)
     :good => own
     shared => shared
@@ -355,7 +351,7 @@ pub fn by_own_line(it: Capture) -> Health {
   if status < 200 or (status >= 300 and status != 304) { return :error(:status(status)) }
   tone = titles.tone(it.entry.title)
   if tone == :error { return :error(:title) }
-  if it.is_served_as_page() and kind.of(it.address) == :picture { return :error(:page_in_disguise) }
+  if it.is_served_as_page() and kind.of(it.address) == :picture { return :error(:page_as_picture) }
 
   // These two answers hold only a part of the file, or none of it.
   if status is 206 | 304 { return :suspect(:status(status)) }
@@ -368,27 +364,27 @@ fn by_company(seen: Sightings) -> Health {
   // A picture is often copied from folder to folder, so that alone is weaker evidence.
   is_unlikely = seen.kinds.has(:page) or seen.kinds.size > 1
   repeated = Sign.repeated(seen.addresses.size)
-  if is_unlikely and seen.places.size >= places_for_an_error { return :error(repeated) }
-  if is_unlikely and seen.places.size > 1 { return :suspect(repeated) }
-  if seen.addresses.size >= places_for_an_error { :suspect(repeated) } else { :good }
+  if is_unlikely and seen.stems.size >= stems_for_an_error { return :error(repeated) }
+  if is_unlikely and seen.stems.size > 1 { return :suspect(repeated) }
+  if seen.addresses.size >= stems_for_an_error { :suspect(repeated) } else { :good }
 }
 
-// The signs that tell against every twin, by address and content.
-fn taints_in(captures: [Capture]) -> Map<(Text, Text), Sign> {
+// The signs that tell against every twin.
+fn taints_in(captures: [Capture]) -> Map<TwinKey, Sign> {
   claim every it in captures {
-    if taints_its_twins(it) { result.has((it.address, it.content)) }
+    if taints_its_twins(it) { result.has(it.twin_key()) }
   }
 
-  claim every version, _ in result { is_tainted(version.0, version.1, captures) }
+  claim every twins, _ in result { is_tainted(twins, captures) }
 
-  var taints = Map<(Text, Text), Sign>()
+  var taints = Map<TwinKey, Sign>()
   for it in captures {
     if it.is_late() { continue }
     if it.entry.marks.has(:suspect) {
-      taints[(it.address, it.content)] = :earlier_suspect
+      taints[it.twin_key()] = :earlier_suspect
     } else if it.is_served_as_page() and kind.is_asset(it.address) {
       // Some servers mislabel real files, so this isn't an error page.
-      _ = taints.get_or_insert((it.address, it.content), :served_as_page)
+      _ = taints.get_or_insert(it.twin_key(), :page_as_asset)
     }
   }
 

@@ -24,7 +24,7 @@ test "so does a title, or a page at a picture's address" {
     "/a,9,a,200,Page not found",
     "/b,9,b,200,404 Squadron",
     "/c.gif,9,c,200,,text/html",
-  ]) == [:error(:title), :suspect(:title), :error(:page_in_disguise)]
+  ]) == [:error(:title), :suspect(:title), :error(:page_as_picture)]
 }
 
 test "a copy of an error page is one too, though its server said 200" {
@@ -32,7 +32,7 @@ test "a copy of an error page is one too, though its server said 200" {
     == [:error(:same_as_error("/b")), :error(:status(404))]
 }
 
-test "one content at three places is an error page, and at two is suspect" {
+test "one content at three addresses is an error page, and at two is suspect" {
   expect healths(["/a,9,x", "/b.gif,9,x", "/c,9,x"]).all(it => it == :error(:repeated(3)))
   expect healths(["/a.css,9,x", "/b.gif,9,x", "/c.js,9,x"]).all(it => it == :error(:repeated(3)))
   expect healths(["/a,9,x", "/b,9,x"]).all(it => it == :suspect(:repeated(2)))
@@ -46,7 +46,7 @@ test "innocent repeats aren't called error pages" {
   expect healths(["/a.css,0,x", "/b,0,x,404"])[0] == :suspect(:empty)
 }
 
-test "a front page that stands in for missing pages is only suspect at home" {
+test "a front page that stands in for missing pages is only a suspect there" {
   expect healths(["/,9,x", "/a,9,x", "/b,9,x"])
     == [:suspect(:repeated(3)), :error(:repeated(3)), :error(:repeated(3))]
 }
@@ -72,16 +72,16 @@ test "a web page served as another kind of file is suspect, and doesn't make the
   media_type = each("text/html", "Text/HTML; charset=utf-8")
   address = "/a.{if is_in_capitals { ending.upper_ascii() } else { Text(ending) }}{query}"
   expect healths(["{address},900,x", "{address},5000,y,200,,{media_type}"])
-    == [:good, :suspect(:served_as_page)]
+    == [:good, :suspect(:page_as_asset)]
 }
 
 test "its type is the evidence against it, unless it's an error page on other evidence" {
   for rest in ["0,x,200,", "9,x,206,", "9,x,200,Under construction"] {
-    expect healths(["/a.css,{rest},text/html"]) == [:suspect(:served_as_page)]
+    expect healths(["/a.css,{rest},text/html"]) == [:suspect(:page_as_asset)]
   }
 
   css = "/a.css,9,x,200,,text/html"
-  expect healths([css, "/b,9,x"]) == [:suspect(:served_as_page), :suspect(:repeated(2))]
+  expect healths([css, "/b,9,x"]) == [:suspect(:page_as_asset), :suspect(:repeated(2))]
   expect healths([css, "/b,9,x", "/c,9,x"])[0] == :error(:repeated(3))
   expect healths([css, "/b,9,x,404"])[0] == :error(:same_as_error("/b"))
   expect healths(["/a.css,9,x,404,,text/html"]) == [:error(:status(404))]
@@ -115,18 +115,18 @@ test "/index.html is the front page too, unless it was refused" {
 }
 
 // What README.md says of each address, written out so that the model below shares no code.
-table Spot  | address: Str     | place: Str | sort: Str {
-  front     | "/"              | "front"    | "page"
-  index     | "/index.html"    | "front"    | "page"
-  article   | "/a.html"        | "a"        | "page"
-  printable | "/a.html?print"  | "a"        | "page"
-  visit     | "/a.html;sid=1"  | "a"        | "page"
-  stamped   | "/s.css;v=1.2"   | "s"        | "asset"
-  tracked   | "/bar.gif;sid=1" | "bar"      | "picture"
-  style     | "/s.css"         | "s"        | "asset"
-  dot       | "/dot.gif"       | "dot"      | "picture"
-  bar       | "/bar.gif"       | "bar"      | "picture"
-  logo      | "/logo.gif"      | "logo"     | "picture"
+table Spot  | address: Str     | stem: Str | sort: Str {
+  front     | "/"              | "front"   | "page"
+  index     | "/index.html"    | "front"   | "page"
+  article   | "/a.html"        | "a"       | "page"
+  printable | "/a.html?print"  | "a"       | "page"
+  visit     | "/a.html;sid=1"  | "a"       | "page"
+  stamped   | "/s.css;v=1.2"   | "s"       | "asset"
+  tracked   | "/bar.gif;sid=1" | "bar"     | "picture"
+  style     | "/s.css"         | "s"       | "asset"
+  dot       | "/dot.gif"       | "dot"     | "picture"
+  bar       | "/bar.gif"       | "bar"     | "picture"
+  logo      | "/logo.gif"      | "logo"    | "picture"
 }
 
 table Facts | size: Int | rest: Str {
@@ -163,13 +163,13 @@ fn grade_apart_from_size(line: Line, lines: [Line]) -> Str {
   if line.facts == :empty { return "suspect" }
 
   same = lines.filter(it => it.content == line.content)
-  places = Set.of(same.map(it => Text(it.spot.place))).size
+  stems = Set.of(same.map(it => Text(it.spot.stem))).size
   is_unlikely = same.any(it => it.spot.sort == "page" or it.spot.sort != line.spot.sort)
-  if same.any(gives_itself_away) or (is_unlikely and places >= 3) {
-    return if line.spot.place == "front" { "suspect" } else { "error" }
+  if same.any(gives_itself_away) or (is_unlikely and stems >= 3) {
+    return if line.spot.stem == "front" { "suspect" } else { "error" }
   }
 
-  is_repeated = (is_unlikely and places == 2) or Set.of(same.map(it => it.spot)).size >= 3
+  is_repeated = (is_unlikely and stems == 2) or Set.of(same.map(it => it.spot)).size >= 3
   twins = same.filter(it => it.spot == line.spot)
   is_mislabeled = twins.any(it => it.facts == :html and it.spot.sort == "asset")
   is_doubted = twins.any(it => it.marks == :doubted)

@@ -65,34 +65,34 @@ const merged_headings: List<Text> = [
 ]
 
 // This can be pasted back in as a crawl, to be merged with a third.
-pub fn merged_csv(plan: Plan, home: Str) -> Text {
-  claim if merged_rows(plan, home) returns rows { is_sheet(result, merged_headings, rows) }
+pub fn merged_csv(plan: Plan, site_host: Str) -> Text {
+  claim if merged_rows(plan, site_host) returns rows { is_sheet(result, merged_headings, rows) }
 
-  sheet_of(merged_headings, merged_rows(plan, home))
+  sheet_of(merged_headings, merged_rows(plan, site_host))
 }
 
-pub fn merged_rows(plan: Plan, home: Str) -> List<Row> {
+pub fn merged_rows(plan: Plan, site_host: Str) -> List<Row> {
   claim result.size == plan.kept.size
   claim every i, address in plan.kept {
-    plan.outcomes.get(address) is some(:kept(kept)) and is_row_for(result[i], kept, plan, home)
+    plan.outcomes.get(address) is some(:kept(kept)) and is_row_for(result[i], kept, plan, site_host)
   }
 
   plan.kept.map(address => {
     kept = plan.outcomes[address].kept_copy() else panic("the plan lists it as kept")
-    merged_row(kept, plan, home)
+    merged_row(kept, plan, site_host)
   })
 }
 
-fn merged_row(kept: Capture, plan: Plan, home: Str) -> Row {
-  claim is_row_for(result, kept, plan, home)
+fn merged_row(kept: Capture, plan: Plan, site_host: Str) -> Row {
+  claim is_row_for(result, kept, plan, site_host)
 
   entry = kept.entry
   [
-    in_full(kept.address, home),
+    in_full(kept.address, site_host),
     timestamp(entry.time),
     "{entry.size}",
     entry.fingerprint,
-    kept.embeds.map(embed => in_full(embed, home)).join(" "),
+    kept.embeds.map(embed => in_full(embed, site_host)).join(" "),
     marks(plan, kept).join("; "),
     kept.side.letter,
     "{entry.line}",
@@ -104,9 +104,9 @@ fn merged_row(kept: Capture, plan: Plan, home: Str) -> Row {
 }
 
 // The row names this copy, says where to find it, and has its marks.
-pub spec fn is_row_for(row: [Text], kept: Capture, plan: Plan, home: Str) -> Bool {
+pub spec fn is_row_for(row: [Text], kept: Capture, plan: Plan, site_host: Str) -> Bool {
   row.size == merged_headings.size
-    and row[0] == in_full(kept.address, home)
+    and row[0] == in_full(kept.address, site_host)
     and row[1] == timestamp(kept.entry.time)
     and row[2] == "{kept.entry.size}"
     and row[3] == kept.entry.fingerprint
@@ -175,16 +175,16 @@ spec fn is_sheet(text: Str, headings: Row, rows: [Row]) -> Bool {
 }
 
 // Asks the Wayback Machine for the copy nearest to the wanted time, or else for all that it has.
-pub fn wayback_url(hole: Hole, home: Str) -> Text? {
-  target = try addresses.full_url(hole.address, home)
+pub fn wayback_url(hole: Hole, site_host: Str) -> Text? {
+  target = try addresses.full_url(hole.address, site_host)
   day = hole.wanted_at.map(moment => "{time.date(moment)}".replace("-", "")) else "*"
   "https://web.archive.org/web/{day}/{target}"
 }
 
-fn in_full(address: Str, home: Str) -> Text {
+fn in_full(address: Str, site_host: Str) -> Text {
   claim result.ends_with(address)
 
-  addresses.full_url(address, home) else address
+  addresses.full_url(address, site_host) else address
 }
 
 fn timestamp(moment: Moment) -> Text { time.format_ms(moment).replace(".000Z", "Z") }

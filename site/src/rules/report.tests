@@ -127,7 +127,7 @@ test "a download pastes back to the same addresses and embeds" (
   has_host: Bool,
 ) {
   host = if has_host { "http://club.org" } else { "" }
-  var references = List<Text>(), listing = "url\ttime\tsize\thash\tstatus\n"
+  var references = List<Text>(), listed = "url\ttime\tsize\thash\tstatus\n"
   for i, it in pieces {
     escaped = "{i}.a{it.marks.map(mark => "%{mark.hex(2)}").join("")}b.gif"
     plain = "{i}.a{it.marks.map(mark => "{Char(mark)}").join("")}b.gif"
@@ -136,11 +136,11 @@ test "a download pastes back to the same addresses and embeds" (
     status = if it.fate == :refused { 404 } else { 200 }
     references.push(escaped)
     if it.fate != :missing {
-      listing.add("{host}/d/{name}\t2005-03-01\t90\tc{i}\t{status}\n")
+      listed.add("{host}/d/{name}\t2005-03-01\t90\tc{i}\t{status}\n")
     }
   }
 
-  sheet = merged("{host}/d/page.html,2004-03-01,900,aa,{references.join(" ")}", listing)
+  sheet = merged("{host}/d/page.html,2004-03-01,900,aa,{references.join(" ")}", listed)
   page = rows_of(sheet).last() else panic("the page is kept")
   expect page["marks"].contains("mixed") == pieces.any(it => it.fate == :listed)
   expect page["marks"].contains("incomplete") == pieces.any(it => it.fate != :listed)
@@ -235,7 +235,7 @@ fn meant(spot: Spot, leaf: Leaf, has_switch: Bool) -> Text {
 }
 
 // `write` gives a line's own address, or the one that a link on it names.
-fn listing_of(lines: [Caught], side: Str, write: fn(Caught, Link) -> Text) -> Text {
+fn inventory_of(lines: [Caught], side: Str, write: fn(Caught, Link) -> Text) -> Text {
   var text = "url,time,size,hash,status,embeds\n"
   for i, it in lines {
     time = if it.flaw is some(:unreadable) {
@@ -262,11 +262,15 @@ test "crawls of mirrors merge as if they'd been moved by hand, and paste back th
 ) {
   crawls = [(a, "a"), (b, "b")]
   written = crawls.map(((lines, side)) => {
-    listing_of(lines, side, (_, link) => "{link.spot?.folder else ""}{link.leaf.written}")
+    inventory_of(lines, side, (_, link) => "{link.spot?.folder else ""}{link.leaf.written}")
   })
 
   by_hand = crawls.map(((lines, side)) => {
-    listing_of(lines, side, (line, link) => meant(link.spot else line.spot, link.leaf, has_switch))
+    inventory_of(
+      lines,
+      side,
+      (line, link) => meant(link.spot else line.spot, link.leaf, has_switch),
+    )
   })
 
   given = places.of(

@@ -77,12 +77,12 @@ test "each reference means its own file, however its neighbors are written" (
   references: [Reference; 4],
   is_readable: Bool,
 ) {
-  var written = List<Text>(), meant = List<Text>(), listing = "club.org/,2004-03-01,10,aa\n"
+  var written = List<Text>(), meant = List<Text>(), listed = "club.org/,2004-03-01,10,aa\n"
   for i, it in references {
     name = if it.fate == :listed_with_a_space { "my {i}.gif" } else { "{i}.gif" }
     path = "{it.folder.path}{name}"
     meant.push(path.replace(" ", "%20"))
-    if it.fate != :missing { listing.add("club.org{path},2004-03-01,10,{i}\n") }
+    if it.fate != :missing { listed.add("club.org{path},2004-03-01,10,{i}\n") }
     written.push(match it.form {
       :relative => "{it.folder.from_page}{name}"
       :from_top => path
@@ -93,7 +93,7 @@ test "each reference means its own file, however its neighbors are written" (
   }
 
   time = if is_readable { "2004-03-01" } else { "soon" }
-  files = files_of("/a/b/page.html,{time},10,ff,{written.join(" ")}", listing)
+  files = files_of("/a/b/page.html,{time},10,ff,{written.join(" ")}", listed)
   expect files.keys().sorted() == (meant + ["/", "/a/b/page.html"]).sorted()
   if is_readable { expect files["/a/b/page.html"][0].embeds == meant }
 }

@@ -119,7 +119,6 @@ pub proof fn real_copies_fill_holes(crawls: Crawls, decided: Decisions, real: Ca
   verdicts_reach_the_files(crawls, decided, real, :real)
 }
 
-// Twins are identical copies at one address.
 proof fn twins_are_judged_together(crawls: Crawls, decided: Decisions, one: Capture) {
   claim if site.survey(crawls, decided.verdicts.value) returns files and site.is_filed(one, files) {
     every it in files[one.address] {

@@ -4,7 +4,7 @@ import json { Json }
 pub type Verdict = real | error
 
 // Which of a content's copies are judged together. Some servers answer every missing address with
-// the front page, so that can be real at home and an error page everywhere else. An address
+// the front page, so that can be real there and an error page everywhere else. An address
 // that has a verdict of its own, as a former front page may, is outside the first three.
 pub type Reach = everywhere | front_page | other_addresses | only_at(Text)
 pub data Subject { content: Text, reach: Reach }

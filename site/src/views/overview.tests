@@ -63,9 +63,9 @@ test "the quilt has a column for each address, with what each crawl has there" {
     (3, "/c.gif: a hole", ".nothing + .nothing + .nothing"),
   ]
   expect tab.count(css(".column")) == 3
-  for (place, tip, scraps) in columns {
-    expect tab.attribute(css(".column:nth-child({place})"), "data-tip") == tip
-    expect tab.count(css(".column:nth-child({place}) {scraps}")) == 1
+  for (position, tip, scraps) in columns {
+    expect tab.attribute(css(".column:nth-child({position})"), "data-tip") == tip
+    expect tab.count(css(".column:nth-child({position}) {scraps}")) == 1
   }
 }
 

@@ -2,11 +2,11 @@
 import url
 
 // `openings` has each address up to each of its separators, such as "/my" for "/my%20photo.jpg".
-pub type Listed { addresses: Set<Text>, openings: Set<Text> }
+pub type Catalog { addresses: Set<Text>, openings: Set<Text> }
 
 // A name may begin with one of the `mirrors`, though no listed address does once it's moved.
-pub fn Listed.new(addresses: [Text], mirrors: [Text] = []) -> Listed {
-  Listed {
+pub fn Catalog.new(addresses: [Text], mirrors: [Text] = []) -> Catalog {
+  Catalog {
     addresses: Set.of(addresses),
     openings: Set.of(
       addresses.flat_map(it => openings_of(it)) + mirrors.flat_map(it => openings_of(it))
@@ -14,10 +14,10 @@ pub fn Listed.new(addresses: [Text], mirrors: [Text] = []) -> Listed {
   }
 }
 
-pub fn Listed.has(self, address: Str) -> Bool { @addresses.has(address) }
+pub fn Catalog.has(self, address: Str) -> Bool { @addresses.has(address) }
 
 // Some listed address begins with this one, and goes on after a separator.
-pub fn Listed.goes_on_from(self, address: Str) -> Bool { @openings.has(as_opening(address)) }
+pub fn Catalog.goes_on_from(self, address: Str) -> Bool { @openings.has(as_opening(address)) }
 
 fn openings_of(address: Str) -> List<Text> {
   var openings = List<Text>()
@@ -37,4 +37,4 @@ fn as_opening(start: Str) -> Text {
 
 expect openings_of("/a%20b,c%7Cd?%20e") == ["/a", "/a%20b", "/a%20b,c", "/a%20b,c%7Cd"]
 expect openings_of("/a%2Cb%2F") == ["/a"]
-expect Listed(["/a%7Cb%20c"]).goes_on_from("/a|b") and not Listed(["/ab"]).goes_on_from("/a")
+expect Catalog(["/a%7Cb%20c"]).goes_on_from("/a|b") and not Catalog(["/ab"]).goes_on_from("/a")
