@@ -19,10 +19,7 @@ pub fn has_bare_host(written: Str, site_host: Str) -> Bool {
   starts_with_host(without_wayback(with_forward_slashes(written)), site_host)
 }
 
-// The file that a line's references begin at. It `is_rooted` if the line wrote its address from a
-// slash or a scheme, as a listing of a folder doesn't.
-pub data Base { address: Text, is_rooted: Bool }
-
+// It's written from a slash or a scheme, as an address in a listing of a folder isn't.
 pub fn is_rooted(written: Str) -> Bool {
   written.starts_with("/") or written.starts_with(`\`) or starts_with_scheme(written)
 }

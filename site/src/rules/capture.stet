@@ -1,11 +1,12 @@
 // Turns the entries of both inventories into captures, whose addresses can be compared.
 import time { Date }
-import ./address { Base }
+import ./address
 import ./catalog { Catalog }
 import ./health { Health }
-import ./inventory { Entry, Inventory, Problem, Word }
+import ./inventory { Entry, Inventory, Problem }
 import ./kind
 import ./places { Places }
+import ./references { Finder }
 import ./verdicts { Reach, Subject }
 
 pub table Side | letter: Str {
@@ -48,15 +49,7 @@ pub fn collect(
 
   // Nor is any file that a line embeds.
   claim if catalog_of(a, b, result.places, last_day) returns catalog {
-    (every it in result.captures {
-      names_all(
-        it.embeds,
-        it.entry.embeds,
-        result.places.base_of(it.entry.address),
-        result.places,
-        catalog,
-      )
-    })
+    (every it in result.captures { has_its_embeds(it, result.places, catalog) })
       and has_unread_embeds(result.unread, a.problems, result.places, catalog)
       and has_unread_embeds(result.unread, b.problems, result.places, catalog)
   }
@@ -93,9 +86,7 @@ pub fn collect(
   }
 
   prove every it in captures { has_embeds_of(it.entry, embeds, places, catalog) }
-  prove every it in captures {
-    names_all(it.embeds, it.entry.embeds, places.base_of(it.entry.address), places, catalog)
-  } by {
+  prove every it in captures { has_its_embeds(it, places, catalog) } by {
     embeds_reach_their_capture(it, embeds, places, catalog)
   }
 
@@ -155,6 +146,11 @@ pub spec fn is_from_a_line(it: Capture, a: Inventory, b: Inventory, places: Plac
     and it.content == content_of(it.entry)
 }
 
+// It embeds every file that its line names.
+pub spec fn has_its_embeds(it: Capture, places: Places, catalog: Catalog) -> Bool {
+  Finder(it.entry.address, places, catalog).names_all(it.embeds, it.entry.embeds)
+}
+
 pub spec fn has_unread_embeds(
   found: [Text],
   problems: [Problem],
@@ -162,48 +158,8 @@ pub spec fn has_unread_embeds(
   catalog: Catalog,
 ) -> Bool {
   every problem in problems {
-    names_all(
-      found,
-      problem.embeds,
-      places.base_of(problem.address else places.home),
-      places,
-      catalog,
-    )
+    Finder(problem.address else places.home, places, catalog).names_all(found, problem.embeds)
   }
-}
-
-// Each word is part of a reference whose address was found.
-pub spec fn names_all(
-  found: [Text],
-  words: [Word],
-  base: Base,
-  places: Places,
-  catalog: Catalog,
-) -> Bool {
-  opaque
-
-  every i in 0..words.size {
-    any piece in found { is_named_at(piece, i, words, base, places, catalog) }
-  }
-}
-
-// The word at `i` names this piece, alone or as part of a longer name.
-spec fn is_named_at(
-  piece: Str,
-  i: Int,
-  words: [Word],
-  base: Base,
-  places: Places,
-  catalog: Catalog,
-) -> Bool {
-  opaque
-
-  0 <= i < words.size
-    and (piece == locate_word(words[i], base, places, catalog) or any from in 0..=i {
-      any to in i + 1..=words.size {
-        locate_joined(words, from, to, base, places, catalog) == piece
-      }
-    })
 }
 
 fn capture_of(
@@ -251,12 +207,12 @@ fn embeds_of_twins(entries: [Entry], places: Places, catalog: Catalog) -> Map<Tw
   for at, entry in entries {
     invariant every done in entries[..at] { has_embeds_of(done, embeds, places, catalog) }
 
-    base = places.base_of(entry.address)
+    finder = Finder(entry.address, places, catalog)
     edit named = embeds.get_or_insert(
-      TwinKey { address: places.moved(base.address), content: content_of(entry) },
+      TwinKey { address: places.moved(finder.base), content: content_of(entry) },
       Set(),
     )
-    add_all(edit named, locate_all(entry.embeds, base, places, catalog))
+    add_all(edit named, finder.locate_all(entry.embeds))
   }
 
   embeds
@@ -275,11 +231,11 @@ spec fn has_embeds_of(
   places: Places,
   catalog: Catalog,
 ) -> Bool {
-  base = places.base_of(entry.address)
-  embeds.get(TwinKey { address: places.moved(base.address), content: content_of(entry) })
+  finder = Finder(entry.address, places, catalog)
+  embeds.get(TwinKey { address: places.moved(finder.base), content: content_of(entry) })
       is some(named)
-    and locate_all(entry.embeds, base, places, catalog) returns _
-    and every piece in locate_all(entry.embeds, base, places, catalog) { named.has(piece) }
+    and finder.locate_all(entry.embeds) returns _
+    and every piece in finder.locate_all(entry.embeds) { named.has(piece) }
 }
 
 proof fn embeds_reach_their_capture(
@@ -290,188 +246,11 @@ proof fn embeds_reach_their_capture(
 ) {
   require it.address == places.address_of(it.entry.address) and it.content == content_of(it.entry)
   require has_embeds_of(it.entry, embeds, places, catalog) and has_pieces_from(it, embeds)
-  claim names_all(it.embeds, it.entry.embeds, places.base_of(it.entry.address), places, catalog)
+  claim has_its_embeds(it, places, catalog)
 
-  located = locate_all(it.entry.embeds, places.base_of(it.entry.address), places, catalog)
-  more_pieces_name_all(
-    located,
-    it.embeds,
-    it.entry.embeds,
-    places.base_of(it.entry.address),
-    places,
-    catalog,
-  )
-}
-
-proof fn more_pieces_name_all(
-  found: [Text],
-  more: [Text],
-  words: [Word],
-  base: Base,
-  places: Places,
-  catalog: Catalog,
-) {
-  require names_all(found, words, base, places, catalog)
-    and every piece in found { more.has(piece) }
-  claim names_all(more, words, base, places, catalog)
-}
-
-// Spaces part the references, so "my photo.jpg" arrives as two. The longest listed name wins.
-fn locate_all(words: [Word], base: Base, places: Places, catalog: Catalog) -> List<Text> {
-  claim names_all(result, words, base, places, catalog)
-
-  var found = List<Text>()
-  var at = 0
-  while at < words.size {
-    invariant every i in 0..at {
-      any piece in found { is_named_at(piece, i, words, base, places, catalog) }
-    }
-
-    var located = locate_word(words[at], base, places, catalog), next = at + 1
-    for end in at + 2..=words.size {
-      if not may_go_on(as_written(words[at..end - 1]), base, places, catalog) { break }
-      if locate_joined(words, at, end, base, places, catalog) is some(joined) {
-        prove every i in at..end { is_named_at(joined, i, words, base, places, catalog) } by {
-          words_name_their_file(joined, i, at, end, words, base, places, catalog)
-        }
-
-        (located, next) = (joined, end)
-      }
-    }
-
-    found.push(located)
-    at = next
-  }
-
-  found
-}
-
-proof fn words_name_their_file(
-  piece: Str,
-  i: Int,
-  from: Int,
-  to: Int,
-  words: [Word],
-  base: Base,
-  places: Places,
-  catalog: Catalog,
-) {
-  require 0 <= from <= i < to <= words.size
-  require locate_joined(words, from, to, base, places, catalog) == piece
-  claim is_named_at(piece, i, words, base, places, catalog)
-
-  prove any end in i + 1..=words.size {
-    locate_joined(words, from, end, base, places, catalog) == piece
-  }
-}
-
-fn as_written(words: [Word]) -> Text {
-  var name = ""
-  for i, word in words {
-    name.add(if i == 0 { word.text } else { "{word.gap}{word.text}" })
-  }
-
-  name
-}
-
-fn may_go_on(start: Str, base: Base, places: Places, catalog: Catalog) -> Bool {
-  name = as_a_name(start, base)
-  is_an_opening(address.resolve(name, base.address, places.host), places, catalog)
-    or is_an_opening(places.from_the_top(name), places, catalog)
-}
-
-// In a listing of a folder, a "#" may be part of a file's name.
-fn as_a_name(reference: Str, base: Base) -> Text {
-  if base.is_rooted { reference } else { address.with_hashes_escaped(reference) }
-}
-
-// It's one if the whole name is listed, and otherwise it begins a fragment.
-fn as_meant(reference: Str, base: Base, places: Places, catalog: Catalog) -> Text {
-  claim result == reference
-    or (not base.is_rooted and catalog.has(locate(result, base, places, catalog)))
-
-  name = as_a_name(reference, base)
-  if name != reference and catalog.has(locate(name, base, places, catalog)) {
-    name
-  } else {
-    reference
-  }
-}
-
-fn locate_word(word: Word, base: Base, places: Places, catalog: Catalog) -> Text {
-  locate(as_meant(word.text, base, places, catalog), base, places, catalog)
-}
-
-// The start of a name may move though the whole doesn't, as in "index.html old.gif".
-fn is_an_opening(start: Str, places: Places, catalog: Catalog) -> Bool {
-  moved = places.moved(start)
-  catalog.goes_on_from(moved) or (moved != start and catalog.goes_on_from(places.at_home(start)))
-}
-
-fn locate_joined(
-  words: [Word],
-  from: Int,
-  to: Int,
-  base: Base,
-  places: Places,
-  catalog: Catalog,
-) -> Text? {
-  claim if result is some(joined) { catalog.has(joined) }
-
-  written = as_written(words[from..to])
-  meant = as_meant(written, base, places, catalog)
-  joined = locate(meant, base, places, catalog)
-  is_whole = meant != written
-  if catalog.has(joined) and is_one_name(words[from..to], is_whole, base, places) {
-    joined
-  } else {
-    none
-  }
-}
-
-// Every gap between the words has to end up in the address, so widening them all must lengthen it.
-// Read as one name, "lost.gif ../../a.css" would be just "a.css". With `is_whole`, a "#" is part of
-// the name.
-fn is_one_name(words: [Word], is_whole: Bool, base: Base, places: Places) -> Bool {
-  texts = words.map(word => word.text)
-  var narrow = texts.join("_"), wide = texts.join("__")
-  if is_whole {
-    (narrow, wide) = (as_a_name(narrow, base), as_a_name(wide, base))
-  }
-
-  gaps = words.size - 1
-  address.resolve(wide, base.address, places.host).size
-      == address.resolve(narrow, base.address, places.host).size + gaps
-    and places.from_the_top(wide).size == places.from_the_top(narrow).size + gaps
-}
-
-// A reference is read as a browser would read it, and then moved. If that finds nothing, it may be
-// written as the inventory's addresses are: from its host, or in a listing of a folder, from the
-// top of the site. But none of those begins with "..".
-fn locate(reference: Str, base: Base, places: Places, catalog: Catalog) -> Text {
-  spec in_browser = places.moved(address.resolve(reference, base.address, places.host))
-  claim result == in_browser
-    or (not catalog.has(in_browser) and result == places.moved(places.from_the_top(reference)))
-  claim if base.is_rooted and not address.has_bare_host(reference, places.host) {
-    result == in_browser
-  }
-
-  followed = places.moved(address.resolve(reference, base.address, places.host))
-  if catalog.has(followed) or reference.starts_with("..") { return followed }
-  if base.is_rooted and not address.has_bare_host(reference, places.host) { return followed }
-  spelled = places.from_the_top(reference)
-  as_address = places.moved(spelled)
-  if catalog.has(as_address) or names_the_site(reference, spelled, places) {
-    as_address
-  } else {
-    followed
-  }
-}
-
-// It names the home's host or a mirror's, so that's no folder, even if the file is missing.
-fn names_the_site(reference: Str, spelled: Str, places: Places) -> Bool {
-  if spelled.strip_prefix("//") is some(rest) { return places.has_mirror_on(rest.cut('/').0) }
-  not places.host.is_empty() and reference.contains("{places.host}/")
+  finder = Finder(it.entry.address, places, catalog)
+  located = finder.locate_all(it.entry.embeds)
+  references.more_pieces_name_all(finder, located, it.embeds, it.entry.embeds)
 }
 
 // On a line that has no address, references are followed from the top of the site.
@@ -484,8 +263,8 @@ fn unread_addresses(problems: [Problem], places: Places, catalog: Catalog) -> Li
 
   var addresses = List<Text>()
   for problem in problems {
-    base = places.base_of(problem.address else places.home)
-    addresses.extend(locate_all(problem.embeds, base, places, catalog))
+    finder = Finder(problem.address else places.home, places, catalog)
+    addresses.extend(finder.locate_all(problem.embeds))
     if problem.address is some(written) { addresses.push(places.address_of(written)) }
   }
 

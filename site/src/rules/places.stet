@@ -1,7 +1,7 @@
 // Where the site lived. A place is a folder, spelled with its host and its last slash, as in
 // "//old.example/ann/". So one address lies under a place just when it begins with it.
 import url
-import ./address as addresses { Base }
+import ./address as addresses
 
 // The last three name an earlier place.
 pub type Refusal = no_host | has_query | equals(Text) | contains(Text) | lies_inside(Text)
@@ -124,13 +124,6 @@ pub fn without_index_page(address: Str) -> Text {
   path = addresses.without_query(address)
   folder = path.strip_suffix("/index.html") else return address
   "{folder}/{address[path.size..]}"
-}
-
-pub fn Places.base_of(self, written: Str) -> Base {
-  claim result.address == @spell(written)
-  claim if written.starts_with("/") { result.is_rooted }
-
-  Base { address: @spell(written), is_rooted: addresses.is_rooted(written) }
 }
 
 // Reads "Where the site lived", leaving out its blank lines.

@@ -206,13 +206,7 @@ pub proof fn kept_copies_are_as_listed(
           and made.outcomes.get(at) is some(:kept(it)) {
         it.address == at
           and capture.is_from_a_line(it, a, b, crawls.places)
-          and capture.names_all(
-            it.embeds,
-            it.entry.embeds,
-            crawls.places.base_of(it.entry.address),
-            crawls.places,
-            catalog,
-          )
+          and capture.has_its_embeds(it, crawls.places, catalog)
       }
     }
   }
@@ -351,13 +345,7 @@ spec fn lists_embeds_once(
   (every entry in inventory.entries {
     any it in crawls.captures {
       it.entry == entry
-        and capture.names_all(
-          it.embeds,
-          entry.embeds,
-          crawls.places.base_of(entry.address),
-          crawls.places,
-          catalog,
-        )
+        and capture.has_its_embeds(it, crawls.places, catalog)
         and every embed in it.embeds { plan.times_listed(embed, made) == 1 }
     }
   })
