@@ -9,6 +9,7 @@ import ./rules/merge { Choice }
 import ./rules/plan as planning
 import ./rules/reasons { Reason }
 import ./rules/refiling { Change }
+import ./rules/saved_work { SavedWork }
 import ./rules/site
 import ./rules/verdicts as verdict_rules { Subject, Verdict }
 
@@ -22,7 +23,7 @@ live saved_b =
   storage.slot("crawl-b", Text(""), shows_notice: false, on.outside_change: @edition += 1)
 
 live saved_decisions =
-  storage.slot("decisions", Decisions {}, shows_notice: false, on.outside_change: @history.clear())
+  storage.slot("decisions", SavedWork {}, shows_notice: false, on.outside_change: @history.clear())
 
 // It's cleared when another tab decides something, so that Undo can't erase that tab's work.
 var history = undo.History<Decisions>.new()
@@ -42,25 +43,26 @@ pub live is_ready = not @inventory_a.entries.is_empty() and not @inventory_b.ent
 pub live has_save_failed = @saved_a.has_failed or @saved_b.has_failed or @saved_decisions.has_failed
 
 live saved = @saved_decisions.value
-pub live decided = @saved.caught_up(@crawls)
+pub live decided = @saved.open(@crawls)
+pub live settings = @saved.settings.value
 
 // The places, the last day and the verdicts have names of their own so that other decisions don't
 // collect or survey the site again.
-live given = @saved.given()
-live last_day = @saved.last_day
+live given = @settings.given()
+live last_day = @settings.last_day
 pub live crawls = capture.collect(@inventory_a, @inventory_b, given: @given, last_day: @last_day)
-pub live verdicts = @decided.verdicts.value
+pub live verdicts = @decided.verdicts
 pub live files = site.survey(@crawls, @verdicts)
-pub live plan = planning.make(@files, @decided.choices, @decided.limit(), @decided.era)
+pub live plan = planning.make(@files, @decided.choices, @settings.limit(), @settings.era)
 pub live mixed_pages = @plan.mixed_pages()
-pub live open_doubts = doubts.find(@files, @decided.choices, @plan, @decided.limit())
+pub live open_doubts = doubts.find(@files, @decided.choices, @plan, @settings.limit())
 pub live set_aside = refiling.count_set_aside(@decided.choices, @crawls)
 
 live unread = Set.of(@crawls.unread)
 
 pub fn reason_for(address: Str) -> Reason {
   choice = @decided.choices.get(address)
-  reasons.of(@plan.outcomes[address], @files[address], choice, @decided.era, @unread.has(address))
+  reasons.of(@plan.outcomes[address], @files[address], choice, @settings.era, @unread.has(address))
 }
 
 pub fn decide(change: fn(edit Decisions)) {
@@ -68,14 +70,16 @@ pub fn decide(change: fn(edit Decisions)) {
   change(edit changed)
   if changed == @decided { return }
   @history.record(@decided)
-  @saved_decisions.set(changed)
+  save(changed)
 }
+
+fn save(changed: Decisions) { @saved_decisions.set(saved_work.of(changed)) }
 
 pub fn set_places(text: Str, moves_index_pages: Bool) {
   decide(it => {
-    it.places = text
-    it.moves_index_pages = moves_index_pages
-    now = capture.places_for(@inventory_a, @inventory_b, it.given())
+    it.settings.places = text
+    it.settings.moves_index_pages = moves_index_pages
+    now = capture.places_for(@inventory_a, @inventory_b, it.settings.given())
     it.refile(@crawls.captures, Change { was: @crawls.places, now })
   })
 }
@@ -101,12 +105,12 @@ pub live can_redo = @history.can_redo()
 
 pub fn undo_decision() {
   var restored = copy @decided
-  if @history.undo(edit restored) { @saved_decisions.set(restored) }
+  if @history.undo(edit restored) { save(restored) }
 }
 
 pub fn redo_decision() {
   var restored = copy @decided
-  if @history.redo(edit restored) { @saved_decisions.set(restored) }
+  if @history.redo(edit restored) { save(restored) }
 }
 
 pub fn text_of(side: Side) -> Text {
@@ -121,9 +125,7 @@ pub fn write(side: Side, text: Text) {
   if text == text_of(side) { return }
 
   // Older saved work has no record of the site's name, which this edit may change.
-  if @saved.site_name is none and not @saved.is_blank() and @is_ready {
-    @saved_decisions.set(@decided)
-  }
+  if @saved.site_name is none and not @saved.is_blank() and @is_ready { save(@decided) }
 
   if side == :a { @saved_a.set(text) } else { @saved_b.set(text) }
 }
@@ -140,6 +142,6 @@ pub fn clear() { start_with("", "") }
 fn start_with(a: Text, b: Text) {
   replace_inventory(:a, a)
   replace_inventory(:b, b)
-  @saved_decisions.set(Decisions {})
+  @saved_decisions.set(SavedWork {})
   @history.clear()
 }

@@ -10,7 +10,13 @@ pub data Forecast { mended: List<Text>, spoiled: List<Text> }
 pub fn of(files: Files, decided: Decisions, now: Plan, address: Str, choice: Choice) -> Forecast {
   var choices = decided.choices
   choices[address] = choice
-  then = plan.make(files, choices, decided.limit(), decided.era, known_order: now.order)
+  then = plan.make(
+    files,
+    choices,
+    decided.settings.limit(),
+    decided.settings.era,
+    known_order: now.order,
+  )
   Forecast {
     mended: now.mixed_pages().filter(page => not then.is_mixed(page)),
     spoiled: then.mixed_pages().filter(page => not now.is_mixed(page)),

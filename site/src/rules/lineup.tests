@@ -72,14 +72,14 @@ test "what's said of a row holds for all its copies and no others, until it's ta
 ) {
   crawls = crawls_of(lines)
   var decided = Decisions {}
-  var files = site.survey(crawls, decided.verdicts.value)
+  var files = site.survey(crawls, decided.verdicts)
   unjudged = copies_in(files)
-  rows = of(files, decided.verdicts.value).map(group => group.addresses)
+  rows = of(files, decided.verdicts).map(group => group.addresses)
   if rows.is_empty() { return }
 
   var expected: List<Health> = unjudged.map(it => it.health)
   for press in presses {
-    group = of(files, decided.verdicts.value)[press.row % rows.size]
+    group = of(files, decided.verdicts)[press.row % rows.size]
     match press.verdict {
       some(verdict) => decided.pass_verdict(group.subject, verdict, files, crawls.places)
       none => decided.forget_verdict(group.subject)
@@ -94,8 +94,8 @@ test "what's said of a row holds for all its copies and no others, until it's ta
       }
     }
 
-    files = site.survey(crawls, decided.verdicts.value)
+    files = site.survey(crawls, decided.verdicts)
     expect copies_in(files).map(it => it.health) == expected
-    expect of(files, decided.verdicts.value).map(row => row.addresses) == rows
+    expect of(files, decided.verdicts).map(row => row.addresses) == rows
   }
 }

@@ -259,11 +259,11 @@ fn crawls_seen(lines: [Seen], decided: Decisions, is_crowded: Bool) -> Crawls {
     text.add("mirror.example/{i},2004-03-01,9,{i},200\n")
   }
 
-  crawls_from(text, "", given: decided.given())
+  crawls_from(text, "", given: decided.settings.given())
 }
 
 fn judged_lines(crawls: Crawls, decided: Decisions) -> List<Capture> {
-  site.survey(crawls, decided.verdicts.value).values().flatten().sorted_by(it => it.entry.line)
+  site.survey(crawls, decided.verdicts).values().flatten().sorted_by(it => it.entry.line)
 }
 
 test "a verdict stays with the copies that it was given for, however the places change" (
@@ -289,8 +289,8 @@ test "a verdict stays with the copies that it was given for, however the places 
         }
       }
       :set(setting) => {
-        decided.places = setting.given.lines
-        decided.moves_index_pages = setting.has_switch
+        decided.settings.places = setting.given.lines
+        decided.settings.moves_index_pages = setting.has_switch
         now = crawls_seen(lines, decided, is_crowded).places
         decided.refile(crawls.captures, Change { was: crawls.places, now })
       }
@@ -304,7 +304,7 @@ test "a verdict stays with the copies that it was given for, however the places 
       met = copies
         .filter(twin => twin.address == it.address and twin.content == it.content)
         .filter_map(twin => said[twin.entry.line - 2])
-      expect decided.verdicts.value.on(it.subject())
+      expect decided.verdicts.on(it.subject())
         == if met.has(:error) { some(:error) } else { met.first() }
     }
   }
@@ -341,7 +341,8 @@ test "a verdict holds when the lines are rewritten with another name for the sit
 test "a verdict stays put, though its lines were away while the home was given" {
   listed = stand_ins_from("http://club.org/")
   var saved = with_real_front_page(listed)
-  saved.places = "club.org/ann"
-  saved.refile([], Change { was: listed.places, now: saved.given() })
-  expect good_addresses(Crawls { ..listed, places: saved.given() }, saved) == ["/index.html"]
+  saved.settings.places = "club.org/ann"
+  saved.refile([], Change { was: listed.places, now: saved.settings.given() })
+  expect good_addresses(Crawls { ..listed, places: saved.settings.given() }, saved)
+    == ["/index.html"]
 }

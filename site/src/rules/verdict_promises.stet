@@ -40,9 +40,9 @@ pub proof fn verdicts_take_effect(
 ) {
   require target < captures.size and i < captures.size
   claim if recognize.by_evidence(captures, places.home) returns found
-      and recognize.judge(captures, places.home, decided.verdicts.value) returns before {
+      and recognize.judge(captures, places.home, decided.verdicts) returns before {
     if press(decided, before[target].subject(), verdict, files, places) returns changed {
-      if recognize.judge(captures, places.home, changed.verdicts.value) returns after {
+      if recognize.judge(captures, places.home, changed.verdicts) returns after {
         after[i].health == match verdict {
           _ if captures[i].is_late() => Health.late
           _ if before[i].subject() != before[target].subject() => before[i].health
@@ -74,9 +74,9 @@ pub proof fn front_page_is_judged_apart(
   spec bystander = if is_on_front { other } else { front }
   claim if recognize.by_evidence(captures, places.home) returns found
       and found[front] is :suspect(_) {
-    if recognize.judge(captures, places.home, decided.verdicts.value) returns before {
+    if recognize.judge(captures, places.home, decided.verdicts) returns before {
       if press(decided, before[target].subject(), verdict, files, places) returns changed {
-        if recognize.judge(captures, places.home, changed.verdicts.value) returns after {
+        if recognize.judge(captures, places.home, changed.verdicts) returns after {
           after[bystander].health == before[bystander].health
         }
       }
@@ -87,11 +87,15 @@ pub proof fn front_page_is_judged_apart(
 // Once a copy is called an error page, its content isn't kept at that address, even if it had been
 // kept there by hand.
 pub proof fn marked_copies_are_let_go(crawls: Crawls, decided: Decisions, marked: Capture) {
-  claim if site.survey(crawls, decided.verdicts.value) returns before
-      and site.is_filed(marked, before) {
+  claim if site.survey(crawls, decided.verdicts) returns before and site.is_filed(marked, before) {
     if press(decided, marked.subject(), some(:error), before, crawls.places) returns changed {
-      if site.survey(crawls, changed.verdicts.value) returns after {
-        if plan.make(after, changed.choices, changed.limit(), changed.era) returns made {
+      if site.survey(crawls, changed.verdicts) returns after {
+        if plan.make(
+          after,
+          changed.choices,
+          changed.settings.limit(),
+          changed.settings.era,
+        ) returns made {
           if made.outcomes.get(marked.address) is some(:kept(it)) { it.content != marked.content }
         }
       }
@@ -105,11 +109,15 @@ pub proof fn marked_copies_are_let_go(crawls: Crawls, decided: Decisions, marked
 // Once a copy is called real, a good copy is kept at its address, unless there's a choice there.
 pub proof fn real_copies_fill_holes(crawls: Crawls, decided: Decisions, real: Capture) {
   require not decided.choices.has(real.address) and not real.is_late()
-  claim if site.survey(crawls, decided.verdicts.value) returns before
-      and site.is_filed(real, before) {
+  claim if site.survey(crawls, decided.verdicts) returns before and site.is_filed(real, before) {
     if press(decided, real.subject(), some(:real), before, crawls.places) returns changed {
-      if site.survey(crawls, changed.verdicts.value) returns after {
-        if plan.make(after, changed.choices, changed.limit(), changed.era) returns made {
+      if site.survey(crawls, changed.verdicts) returns after {
+        if plan.make(
+          after,
+          changed.choices,
+          changed.settings.limit(),
+          changed.settings.era,
+        ) returns made {
           made.outcomes.get(real.address) is some(:kept(it)) and it.health == :good
         }
       }
@@ -120,7 +128,7 @@ pub proof fn real_copies_fill_holes(crawls: Crawls, decided: Decisions, real: Ca
 }
 
 proof fn twins_are_judged_together(crawls: Crawls, decided: Decisions, one: Capture) {
-  claim if site.survey(crawls, decided.verdicts.value) returns files and site.is_filed(one, files) {
+  claim if site.survey(crawls, decided.verdicts) returns files and site.is_filed(one, files) {
     every it in files[one.address] {
       if it.content == one.content { it.reach == one.reach }
     }
@@ -133,10 +141,9 @@ proof fn verdicts_reach_the_files(
   on: Capture,
   verdict: Verdict,
 ) {
-  claim if site.survey(crawls, decided.verdicts.value) returns before
-      and site.is_filed(on, before) {
+  claim if site.survey(crawls, decided.verdicts) returns before and site.is_filed(on, before) {
     if press(decided, on.subject(), verdict, before, crawls.places) returns changed {
-      if site.survey(crawls, changed.verdicts.value) returns after {
+      if site.survey(crawls, changed.verdicts) returns after {
         after.get(on.address) is some(copies)
           and (any it in copies { it.content == on.content and it.is_late() == on.is_late() })
           and every it in copies {
@@ -148,11 +155,11 @@ proof fn verdicts_reach_the_files(
     }
   }
 
-  files = site.survey(crawls, decided.verdicts.value)
+  files = site.survey(crawls, decided.verdicts)
   if site.is_filed(on, files) {
-    judged = recognize.judge(crawls.captures, crawls.places.home, decided.verdicts.value)
+    judged = recognize.judge(crawls.captures, crawls.places.home, decided.verdicts)
     prove judged.has(on)
-    verdicts = press(decided, on.subject(), verdict, files, crawls.places).verdicts.value
+    verdicts = press(decided, on.subject(), verdict, files, crawls.places).verdicts
     again = recognize.judge(crawls.captures, crawls.places.home, verdicts)
     prove any it in again {
       it.address == on.address and it.content == on.content and it.is_late() == on.is_late()

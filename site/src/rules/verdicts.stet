@@ -1,5 +1,4 @@
 // What the volunteer has said of each content, which overrules every sign.
-import json { Json }
 
 pub type Verdict = real | error
 
@@ -29,8 +28,6 @@ pub data Verdicts {
   at_front_page: Map<Text, Verdict?> = Map(),
   apart: Map<Text, Map<Text, Apart>> = Map(),
 }
-
-pub Verdicts is Json { by_content as "verdicts" }
 
 pub fn Verdicts.on(self, subject: Subject) -> Verdict? {
   if subject.reach is :only_at(address) {

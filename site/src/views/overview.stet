@@ -1,8 +1,8 @@
 // The top of the workbench: the merge at a glance, and the settings that shape it.
 import time { Date }
 import ../rules/capture { Side }
-import ../rules/decisions { Amount, Unit }
 import ../rules/propose { Era }
+import ../rules/settings { Amount, Unit }
 import ../workspace
 import ./quilt { Quilt }
 import ./whereabouts { Whereabouts }
@@ -80,9 +80,9 @@ view Figures() {
 }
 
 view Settings() {
-  fn set_amount(amount: Amount) { workspace.decide(it => it.amount = amount) }
-  fn set_unit(unit: Unit) { workspace.decide(it => it.unit = unit) }
-  fn set_era(era: Era) { workspace.decide(it => it.era = era) }
+  fn set_amount(amount: Amount) { workspace.decide(it => it.settings.amount = amount) }
+  fn set_unit(unit: Unit) { workspace.decide(it => it.settings.unit = unit) }
+  fn set_era(era: Era) { workspace.decide(it => it.settings.era = era) }
 
   <div class="settings">
     <span>
@@ -90,12 +90,12 @@ view Settings() {
       <input
         aria-label="Limit"
         inputmode="numeric"
-        value={workspace.decided.amount}
+        value={workspace.settings.amount}
         on.change={set_amount(value)}
       />
       <select
         aria-label="Unit of the limit"
-        value={workspace.decided.unit}
+        value={workspace.settings.unit}
         on.change={set_unit(value)}
       >
         for unit in Unit.all { <option value={unit.name}>{unit.name}</option> }
@@ -104,7 +104,7 @@ view Settings() {
     </span>
     <span>
       "Where either copy would do, keep"
-      <select aria-label="Preferred copy" value={workspace.decided.era} on.change={set_era(value)}>
+      <select aria-label="Preferred copy" value={workspace.settings.era} on.change={set_era(value)}>
         for era in Era.all { <option value={era.name}>"the {era.name} one"</option> }
       </select>
     </span>
@@ -115,7 +115,7 @@ view Settings() {
 view LastDay() {
   live late = Side.all.map(side => workspace.crawls.count_late(side))
 
-  fn set_last_day(day: Date?) { workspace.decide(it => it.last_day = day) }
+  fn set_last_day(day: Date?) { workspace.decide(it => it.settings.last_day = day) }
 
   // A date picker would apply each year on the way to 2006, and take half a date for a blank.
   <span class="last-day">
@@ -123,10 +123,10 @@ view LastDay() {
     <input
       aria-label="Ignore captures after"
       placeholder="YYYY-MM-DD"
-      value={workspace.decided.last_day}
+      value={workspace.settings.last_day}
       on.change={set_last_day(value)}
     />
-    if workspace.decided.last_day is not none {
+    if workspace.settings.last_day is not none {
       <span class="late muted" role="status">
         "{@late[0].with_noun("capture", "captures")} of A and {@late[1].with_commas()} of B are late."
       </span>

@@ -54,7 +54,7 @@ fn why_unchecked(page: Str, unknown: [Text]) -> Text {
 }
 
 view PageDetail(page: Str) {
-  live line = timeline.of(page, workspace.files, workspace.plan, workspace.decided.limit())
+  live line = timeline.of(page, workspace.files, workspace.plan, workspace.settings.limit())
 
   assembled = workspace.plan.pages.get(page) else return
   unknown = assembled.pieces.filter(piece => workspace.plan.unknown.has(piece))
@@ -67,7 +67,7 @@ view PageDetail(page: Str) {
       <p class="verdict">
         if assembled.is_mixed {
           "Its pieces were captured {words.length(assembled.spread)} apart, "
-          "which is over your limit of {workspace.decided.limit_in_words()}."
+          "which is over your limit of {workspace.settings.limit_in_words()}."
         } else if assembled.pieces.size == 1 {
           "No embedded files are listed for it."
         } else {
@@ -90,7 +90,7 @@ view Chart(line: Timeline) {
   <p class="key">
     <span><i class="dot kept"></i>"Kept copy"</span>
     <span><i class="dot"></i>"Spare copy"</span>
-    <span><i class="swatch"></i>"Your limit of {workspace.decided.limit_in_words()}"</span>
+    <span><i class="swatch"></i>"Your limit of {workspace.settings.limit_in_words()}"</span>
   </p>
 }
 

@@ -4,7 +4,7 @@ import ../rules/places { Refusal }
 import ../workspace
 
 pub view Whereabouts() {
-  live lines = places.read(workspace.decided.places)
+  live lines = places.read(workspace.settings.places)
   live home_line = @lines.find_where(line => line.reading is :place(_))
 
   <div class="whereabouts">
@@ -15,8 +15,8 @@ pub view Whereabouts() {
         placeholder="old.example/ann/\nmirror.example/sites/ann/"
         spellcheck="false"
         autocapitalize="off"
-        value={workspace.decided.places}
-        on.change={workspace.set_places(value, workspace.decided.moves_index_pages)}
+        value={workspace.settings.places}
+        on.change={workspace.set_places(value, workspace.settings.moves_index_pages)}
       ></textarea>
       <small>"One place a line, home first. Leave the field to apply them."</small>
     </label>
@@ -24,8 +24,8 @@ pub view Whereabouts() {
       <input
         type="checkbox"
         role="switch"
-        checked={workspace.decided.moves_index_pages}
-        on.change={workspace.set_places(workspace.decided.places, checked)}
+        checked={workspace.settings.moves_index_pages}
+        on.change={workspace.set_places(workspace.settings.places, checked)}
       />
       "Take index.html for its folder"
     </label>
