@@ -21,7 +21,7 @@ pub fn of(files: Files, verdicts: Verdicts) -> List<Group> {
 
   var groups = List<Group>()
   for subject, copies in by_subject {
-    is_split_off = subject.reach is :front_page | :only_at(_) and rows[subject.content] > 1
+    is_split_off = subject.reach is :only(_) and rows[subject.content] > 1
 
     // Such a front page is shown as a suspect, even if the server once refused it.
     example =

@@ -3,8 +3,9 @@
 import ./capture { Capture, TwinKey }
 import ./health { Health, Sign }
 import ./kind { Kind }
+import ./reaches
 import ./titles
-import ./verdicts { Reach, Subject, Verdict, Verdicts }
+import ./verdicts { Subject, Verdict, Verdicts }
 
 // Two pages may be copies of each other, but three seldom are.
 const stems_for_an_error = 3
@@ -55,20 +56,20 @@ pub fn judge(captures: [Capture], home: Str, verdicts: Verdicts) -> List<Capture
   claim if by_evidence(captures, home) returns found {
     (every i in 0..captures.size {
       result[i].health == overruled(found[i], verdicts.on(result[i].subject()))
-    }) and sets_front_pages_apart(captures, home, found, result.map(it => it.reach))
+    }) and reaches.sets_front_pages_apart(captures, home, found, result.map(it => it.reach))
   }
 
   claim if by_evidence(captures, home) returns found {
     every i, it in captures {
-      result[i].reach == reach_of(it, captures, home, found, verdicts)
+      result[i].reach == reaches.reach_of(it, captures, home, found, verdicts)
     }
   }
 
   found = by_evidence(captures, home)
-  reaches = reaches_of(captures, home, found, verdicts)
+  reach_at = reaches.of_all(captures, home, found, verdicts)
   List.filled_by(captures.size, i => {
     it = captures[i]
-    reach = reaches[i]
+    reach = reach_at[i]
     health = overruled(found[i], verdicts.on(Subject { content: it.content, reach }))
     Capture { ..it, health, reach }
   })
@@ -80,67 +81,6 @@ fn overruled(found: Health, verdict: Verdict?) -> Health {
     some(:real) => :good
     some(:error) => :error(:marked_by_hand)
     none => found
-  }
-}
-
-pub spec fn reach_of(
-  it: Capture,
-  captures: [Capture],
-  home: Str,
-  found: [Health],
-  verdicts: Verdicts,
-) -> Reach {
-  if verdicts.is_apart(it.content, it.address) { return :only_at(it.address) }
-  is_apart =
-    is_suspect_at_front(it.content, captures, home, found) or verdicts.at_front_page.has(it.content)
-  if is_apart {
-    reach_if_apart(it.address, it.content, captures, home, found)
-  } else {
-    :everywhere
-  }
-}
-
-spec fn is_suspect_at_front(content: Str, captures: [Capture], home: Str, found: [Health]) -> Bool {
-  any i, it in captures {
-    it.content == content
-      and kind.is_front_page(it.address, home)
-      and found.get(i) is some(:suspect(_))
-  }
-}
-
-pub spec fn reach_if_apart(
-  address: Str,
-  content: Str,
-  captures: [Capture],
-  home: Str,
-  found: [Health],
-) -> Reach {
-  is_front_page = kind.is_front_page(address, home) and any i, it in captures {
-    it.address == address
-      and it.content == content
-      and not (found.get(i) is some(health) and is_refused(it, health))
-  }
-
-  if is_front_page { :front_page } else { :other_addresses }
-}
-
-// Only a front page has that reach. A suspect one always does, unless its address has a verdict of
-// its own, and no other copy's reach covers it.
-spec fn sets_front_pages_apart(
-  captures: [Capture],
-  home: Str,
-  found: [Health],
-  reaches: [Reach],
-) -> Bool {
-  every i, it in captures {
-    if not kind.is_front_page(it.address, home) {
-      reaches[i] != :front_page and (if reaches[i] is :only_at(address) { address == it.address })
-    } else if found[i] is :suspect(_) {
-      (reaches[i] == :front_page or reaches[i] == :only_at(it.address))
-        and every j, other in captures {
-          if other.content == it.content { reaches[j] != :everywhere }
-        }
-    }
   }
 }
 
@@ -230,6 +170,11 @@ pub fn by_evidence(captures: [Capture], home: Str) -> List<Health> {
     if is_plainly_an_error(it) { result[i] is :error(_) | :late }
   }
 
+  // Nothing else makes an error page of the front page.
+  claim every i, it in captures {
+    if result[i] is :error(_) and kind.is_front_page(it.address, home) { is_plainly_an_error(it) }
+  }
+
   claim every i, it in captures { (result[i] is :late) == it.is_late() }
 
   claim every i, it in captures {
@@ -250,52 +195,6 @@ pub fn by_evidence(captures: [Capture], home: Str) -> List<Health> {
     it = captures[i]
     if found[i] == :good { by_size(it, largest[it.address]) } else { found[i] }
   })
-}
-
-// A suspect front page is judged apart from its content's other copies. If their verdicts differ,
-// it stays apart however the inventories are edited.
-fn reaches_of(captures: [Capture], home: Str, found: [Health], verdicts: Verdicts) -> List<Reach> {
-  require found.size == captures.size
-  claim result.size == captures.size and sets_front_pages_apart(captures, home, found, result)
-  claim every i, it in captures { result[i] == reach_of(it, captures, home, found, verdicts) }
-
-  var front_pages = Set<TwinKey>(), suspects = Set<Text>()
-  for i, it in captures {
-    invariant every page in front_pages { kind.is_front_page(page.address, home) }
-    invariant every page in front_pages {
-      reach_if_apart(page.address, page.content, captures, home, found) == :front_page
-    }
-
-    invariant every content in suspects { is_suspect_at_front(content, captures, home, found) }
-    invariant every j, seen in captures[..i] {
-      if not is_refused(seen, found[j]) and kind.is_front_page(seen.address, home) {
-        front_pages.has(seen.twin_key())
-      }
-    }
-
-    invariant every j, seen in captures[..i] {
-      if found[j] is :suspect(_) and kind.is_front_page(seen.address, home) {
-        front_pages.has(seen.twin_key()) and suspects.has(seen.content)
-      }
-    }
-
-    // An /index.html that the server refused is just one more missing address.
-    if is_refused(it, found[i]) or not kind.is_front_page(it.address, home) { continue }
-    front_pages.add(it.twin_key())
-    if found[i] is :suspect(_) { suspects.add(it.content) }
-  }
-
-  captures.map(it => {
-    if verdicts.is_apart(it.content, it.address) { return Reach.only_at(it.address) }
-    is_apart = suspects.has(it.content) or verdicts.at_front_page.has(it.content)
-    if not is_apart { return Reach.everywhere }
-    if front_pages.has(it.twin_key()) { :front_page } else { :other_addresses }
-  })
-}
-
-// A late copy goes by its own line, so that a verdict is about the same copies whatever the date.
-fn is_refused(it: Capture, found: Health) -> Bool {
-  found.is_error() or (found is :late and by_own_line(it).is_error())
 }
 
 fn sightings_of(captures: [Capture]) -> Map<Text, Sightings> {

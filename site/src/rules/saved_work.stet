@@ -5,14 +5,14 @@ import ./capture { Crawls }
 import ./decisions { Decisions }
 import ./merge { Choices }
 import ./settings { Settings }
-import ./verdicts { Apart, Verdict, Verdicts }
+import ./verdicts { Exception, Said, Verdict, Verdicts }
 
-// The verdicts go by content, and those in `apart` then go by address.
+// `at_front_page` and `apart` have the exceptions to `verdicts`, by content, and then by address.
 pub data SavedWork {
   choices: Choices = Map(),
   verdicts: Map<Text, Verdict> = Map(),
   at_front_page: Map<Text, Verdict?> = Map(),
-  apart: Map<Text, Map<Text, Apart>> = Map(),
+  apart: Map<Text, Map<Text, Exception>> = Map(),
   settings: Flat<Settings> = Flat(Settings {}),
   site_name: Text? = none,
 }
@@ -20,14 +20,25 @@ pub data SavedWork {
 pub SavedWork is Json
 
 pub fn of(decided: Decisions) -> SavedWork {
-  SavedWork {
+  var saved = SavedWork {
     choices: decided.choices,
     verdicts: decided.verdicts.by_content,
-    at_front_page: decided.verdicts.at_front_page,
-    apart: decided.verdicts.apart,
+    at_front_page: Map(),
+    apart: Map(),
     settings: Flat(decided.settings),
     site_name: decided.site_name,
   }
+
+  for content, exceptions in decided.verdicts.exceptions {
+    for location, it in exceptions {
+      match location {
+        :front_page => saved.at_front_page[content] = it.verdict
+        :address(address) => saved.apart.get_or_insert(content, Map())[address] = it
+      }
+    }
+  }
+
+  saved
 }
 
 pub fn SavedWork.is_blank(self) -> Bool { self == SavedWork { site_name: @site_name } }
@@ -36,10 +47,28 @@ pub fn SavedWork.is_blank(self) -> Bool { self == SavedWork { site_name: @site_n
 pub fn SavedWork.open(self, crawls: Crawls) -> Decisions {
   decided = Decisions {
     choices: @choices,
-    verdicts: Verdicts { by_content: @verdicts, at_front_page: @at_front_page, apart: @apart },
+    verdicts: @read_verdicts(),
     settings: @settings.value,
     site_name: @site_name,
   }
 
   decided.caught_up(crawls)
+}
+
+fn SavedWork.read_verdicts(self) -> Verdicts {
+  var found = Verdicts { by_content: copy @verdicts, exceptions: Map() }
+  for content, verdict in @at_front_page {
+    found.exceptions.get_or_insert(content, Map())[:front_page] = Exception {
+      verdict,
+      by_line: Said(),
+    }
+  }
+
+  for content, by_address in @apart {
+    for address, it in by_address {
+      found.exceptions.get_or_insert(content, Map())[:address(address)] = it
+    }
+  }
+
+  found
 }

@@ -1,100 +1,94 @@
-// A verdict that's apart from the rest of its content is filed by address, or under the front page.
-// A change of places can alter both, so each line takes its verdict along, and they're filed anew.
+// An exception to a verdict is filed by its location, and a change of places can alter what's
+// there. So each line takes its verdict along, and the exceptions are made anew.
 import ./address as addresses
-import ./capture { Capture }
+import ./capture { Capture, TwinKey }
 import ./kind
 import ./places { Places }
-import ./recognize
+import ./reaches { FrontPages }
 import ./refiling { Change }
-import ./verdicts { Apart, Reach, Said, Subject, Verdict, Verdicts }
+import ./verdicts { Exception, Location, Said, Subject, Verdict, Verdicts }
 
 pub fn refiled(verdicts: Verdicts, captures: [Capture], change: Change) -> Verdicts {
-  var copies = Map.of(
-    verdicts.at_front_page.keys() + verdicts.apart.keys(),
-    content => (content, List<Capture>()),
-  )
+  var copies = Map.of(verdicts.exceptions.keys(), content => (content, List<Capture>()))
   for it in captures {
     if edit copies.get(it.content) is some(same) { same.push(it) }
   }
 
-  var filed = Verdicts { by_content: copy verdicts.by_content, at_front_page: Map(), apart: Map() }
+  var filed = Verdicts { by_content: copy verdicts.by_content, exceptions: Map() }
   for content, same in copies {
     // If the lines have been rewritten, they can only be read under the new name.
     is_rewritten = change.cause == :rename and not front_pages(same, change.was).values().has(true)
     said = said_of(content, same, verdicts, if is_rewritten { change.now } else { change.was })
-    file(edit filed, content, said, same, change.now)
+    exceptions = exceptions_for(content, said, verdicts.by_content.get(content), same, change.now)
+    if not exceptions.is_empty() { filed.exceptions[content] = exceptions }
   }
 
   filed
 }
 
-// The addresses of these copies that are the front page by name, and whether each is judged as it.
-// One that the server only ever refused isn't.
-fn front_pages(copies: [Capture], places: Places) -> Map<Text, Bool> {
-  var found = Map<Text, Bool>()
-  for it in copies {
-    address = places.address_of(it.entry.address)
-    if not kind.is_front_page(address, places.home) { continue }
-    found[address] = (found.get(address) else false) or not recognize.by_own_line(it).is_error()
-  }
-
-  found
+fn front_pages(copies: [Capture], places: Places) -> FrontPages {
+  reaches.front_pages(copies, places.home, it => places.address_of(it.entry.address))
 }
 
 // What's been said of each line that has this content, or that had it.
 fn said_of(content: Str, copies: [Capture], verdicts: Verdicts, places: Places) -> Said {
-  apart = verdicts.apart.get(content) else Map()
+  exceptions = verdicts.exceptions[content]
   var said = Said()
-  for _, it in apart {
+  for _, it in exceptions {
     for written, verdict in it.by_line { said[written] = verdict }
   }
 
   front = front_pages(copies, places)
   for it in copies {
-    address = places.address_of(it.entry.address)
-    reach: Reach = if apart.has(address) {
-      :only_at(address)
-    } else if front.get(address) == true {
-      :front_page
-    } else {
-      :other_addresses
-    }
-
+    twins = TwinKey { address: places.address_of(it.entry.address), content }
+    reach = reaches.of(twins, front, verdicts)
     _ = said.get_or_insert(it.entry.address, verdicts.on(Subject { content, reach }))
   }
 
   // A front page that isn't listed just now may be pasted back, most likely under these names.
-  if verdicts.at_front_page.get(content) is some(verdict) and front.is_empty() {
+  if exceptions.get(:front_page) is some(own) and front.is_empty() {
     home = addresses.full_url(places.home, places.host) else places.home
-    for written in [home, "{home}index.html"] { _ = said.get_or_insert(written, verdict) }
+    for written in [home, "{home}index.html"] { _ = said.get_or_insert(written, own.verdict) }
   }
 
   said
 }
 
-fn file(edit filed: Verdicts, content: Str, said: Said, copies: [Capture], places: Places) {
+// Wherever a line has another verdict than the usual one, there's an exception.
+fn exceptions_for(
+  content: Str,
+  said: Said,
+  usual: Verdict?,
+  copies: [Capture],
+  places: Places,
+) -> Map<Location, Exception> {
   var by_address = Map<Text, Said>()
   for written, verdict in said {
     by_address.get_or_insert(places.address_of(written), Said())[written] = verdict
   }
 
-  // The front page has one row, unless different things have been said of its lines.
-  usual = filed.by_content.get(content)
+  // An address that isn't listed just now goes by its name alone.
   listed = front_pages(copies, places)
-  front = by_address.keys().filter(it => listed.get(it) else kind.is_front_page(it, places.home))
-  at_front = front.flat_map(address => by_address[address].values())
-  if at_front.first() is some(verdict) and at_front.all(it => it == verdict) {
-    if verdict != usual { filed.at_front_page[content] = verdict }
-    by_address.retain((address, _) => not front.has(address))
-  }
+  front = by_address.keys().filter(address => {
+    listed.get(TwinKey { address, content }) else kind.is_front_page(address, places.home)
+  })
 
+  // The front page's addresses are one location, unless different things were said of their lines.
+  at_front = front.flat_map(address => by_address[address].values())
+  is_agreed = at_front.all(verdict => verdict == at_front[0])
+
+  var exceptions = Map<Location, Exception>()
   for address, by_line in by_address {
     if by_line.all((_, verdict) => verdict == usual) { continue }
-    filed.apart.get_or_insert(content, Map())[address] = Apart {
-      verdict: strongest(by_line),
-      by_line,
+    verdict = strongest(by_line)
+    if is_agreed and front.has(address) {
+      exceptions[:front_page] = Exception { verdict, by_line: Said() }
+    } else {
+      exceptions[:address(address)] = Exception { verdict, by_line }
     }
   }
+
+  exceptions
 }
 
 // Where verdicts meet, the safer one holds.

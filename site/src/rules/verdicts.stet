@@ -2,53 +2,54 @@
 
 pub type Verdict = real | error
 
-// Which of a content's copies are judged together. Some servers answer every missing address with
-// the front page, so that can be real there and an error page everywhere else. An address
-// that has a verdict of its own, as a former front page may, is outside the first three.
-pub type Reach = everywhere | front_page | other_addresses | only_at(Text)
+// Where some copies can have a verdict of their own. Some servers answer every missing address with
+// the front page, so that can be real there and an error page everywhere else. A former front page
+// keeps its verdict at its address.
+pub type Location = front_page | address(Text)
+
+// Which of a content's copies are judged together. An address that has an exception is in no reach
+// but its own.
+pub type Reach = everywhere | other_addresses | only(Location)
 pub data Subject { content: Text, reach: Reach }
 
 // A verdict on this subject is one on the other too.
 pub spec fn Subject.covers(self, other: Subject) -> Bool {
-  if @reach is :only_at(_) or other.reach is :only_at(_) { return self == other }
+  if @reach is :only(:address(_)) or other.reach is :only(:address(_)) { return self == other }
   @content == other.content
-    and (@reach == :everywhere or (@reach == :front_page) == (other.reach == :front_page))
+    and (@reach is :everywhere or (@reach is :only(_)) == (other.reach is :only(_)))
 }
 
 // The verdict on each line, by its address as that's written.
 pub type Said = Map<Text, Verdict?>
 
-// One address's own verdict, or lack of one. `by_line` is for when the places change again.
-pub data Apart { verdict: Verdict?, by_line: Said }
+// One location's own verdict, or lack of one. An address has `by_line`, for when the places change
+// again.
+pub data Exception { verdict: Verdict?, by_line: Said }
 
-// `at_front_page` has only the contents whose verdict there, or lack of one, differs from the rest.
-// `apart` goes by content, and then by address.
+// `exceptions` goes by content too.
 pub data Verdicts {
   by_content: Map<Text, Verdict> = Map(),
-  at_front_page: Map<Text, Verdict?> = Map(),
-  apart: Map<Text, Map<Text, Apart>> = Map(),
+  exceptions: Map<Text, Map<Location, Exception>> = Map(),
 }
 
 pub fn Verdicts.on(self, subject: Subject) -> Verdict? {
-  if subject.reach is :only_at(address) {
-    return (try @apart.get(subject.content)?.get(address)).verdict
-  }
+  if subject.reach is :only(location) {
+    if @exceptions.get(subject.content)?.get(location) is some(own) { return own.verdict }
 
-  if subject.reach == :front_page and @at_front_page.get(subject.content) is some(own) {
-    return own
+    // An address is only a subject while it has an exception.
+    if location is :address(_) { return none }
   }
 
   @by_content.get(subject.content)
 }
 
-pub fn Verdicts.is_apart(self, content: Str, address: Str) -> Bool {
-  @apart.get(content) is some(own) and own.has(address)
+pub fn Verdicts.has_exception(self, content: Str, location: Location) -> Bool {
+  @exceptions.get(content) is some(own) and own.has(location)
 }
 
 pub spec fn Verdicts.calls_an_error(self, content: Str) -> Bool {
   @by_content.get(content) is some(:error)
-    or @at_front_page.get(content) is some(some(:error))
-    or (@apart.get(content) is some(own) and any _, it in own { it.verdict is some(:error) })
+    or (@exceptions.get(content) is some(own) and any _, it in own { it.verdict is some(:error) })
 }
 
 // With no verdict, this takes back what was said.
@@ -57,56 +58,57 @@ pub fn Verdicts.set(edit self, subject: Subject, verdict: Verdict?) {
     @on(other) == if subject.covers(other) { verdict } else { (old self).on(other) }
   }
 
-  // No other address is set apart, and one only rejoins the rest if nothing is said of those.
+  // No other address gets an exception, and one only loses its own if nothing is said of the rest.
   claim every named: Text {
     every address: Text {
-      if (old self).is_apart(named, address) {
-        @is_apart(named, address) or not (@by_content.has(named) or @at_front_page.has(named))
+      if (old self).has_exception(named, :address(address)) {
+        @has_exception(named, :address(address))
+          or not (@by_content.has(named) or @has_exception(named, :front_page))
       } else {
-        not @is_apart(named, address)
-          or subject == Subject { content: named, reach: :only_at(address) }
+        not @has_exception(named, :address(address))
+          or subject == Subject { content: named, reach: :only(:address(address)) }
       }
     }
   }
 
   content = subject.content
-  if subject.reach is :only_at(address) {
-    edit own = @apart
-      .get_or_insert(content, Map())
-      .get_or_insert(address, Apart { verdict, by_line: Said() })
-    own = Apart { verdict, by_line: Map.of(own.by_line.keys(), written => (written, verdict)) }
-  } else {
-    @set_for_the_rest(subject, verdict)
-  }
-
-  // An address of which nothing is said rejoins the rest, once nothing is said of those.
-  if not @by_content.has(content)
-      and not @at_front_page.has(content)
-      and edit @apart.get(content) is some(own) {
-    own.retain((_, it) => it.verdict is not none)
-    if own.is_empty() { _ = @apart.swap_remove(content) }
-  }
-}
-
-fn Verdicts.set_for_the_rest(edit self, subject: Subject, verdict: Verdict?) {
-  content = subject.content
-  at_front_page = if subject.reach == :other_addresses {
-    @on(Subject { content, reach: :front_page })
-  } else {
-    verdict
-  }
-
-  if subject.reach != :front_page {
-    if verdict is some(given) {
-      @by_content[content] = given
-    } else {
-      _ = @by_content.swap_remove(content)
+  match subject.reach {
+    :only(location) => @set_at(content, location, verdict)
+    :everywhere => {
+      @set_at(content, :front_page, verdict)
+      @set_usual(content, verdict)
+    }
+    :other_addresses => {
+      @set_at(content, :front_page, @on(Subject { content, reach: :only(:front_page) }))
+      @set_usual(content, verdict)
     }
   }
 
-  if at_front_page == @by_content.get(content) {
-    _ = @at_front_page.swap_remove(content)
+  @drop_needless_exceptions(content)
+}
+
+fn Verdicts.set_at(edit self, content: Str, location: Location, verdict: Verdict?) {
+  edit own = @exceptions.get_or_insert(content, Map())
+  lines = own.get(location)?.by_line.keys() else []
+  own[location] = Exception { verdict, by_line: Map.of(lines, written => (written, verdict)) }
+}
+
+fn Verdicts.set_usual(edit self, content: Str, verdict: Verdict?) {
+  if verdict is some(given) {
+    @by_content[content] = given
   } else {
-    @at_front_page[content] = at_front_page
+    _ = @by_content.swap_remove(content)
+  }
+}
+
+// An exception goes when it agrees with the usual verdict. But an address's also gives it a row in
+// Error pages, so that stays while anything is said of the rest.
+fn Verdicts.drop_needless_exceptions(edit self, content: Str) {
+  usual = copy @by_content.get(content)
+  at_front_page = @on(Subject { content, reach: :only(:front_page) })
+  is_any_said = usual is not none or at_front_page is not none
+  if edit @exceptions.get(content) is some(own) {
+    own.retain((location, it) => it.verdict != usual or (location is :address(_) and is_any_said))
+    if own.is_empty() { _ = @exceptions.swap_remove(content) }
   }
 }
