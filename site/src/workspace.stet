@@ -6,6 +6,7 @@ import ./rules/decisions { Decisions }
 import ./rules/doubts
 import ./rules/inventory { Inventory }
 import ./rules/merge { Choice }
+import ./rules/older_work
 import ./rules/plan as planning
 import ./rules/reasons { Reason }
 import ./rules/refiling { Change }
@@ -123,10 +124,7 @@ pub fn inventory_of(side: Side) -> Inventory {
 
 pub fn write(side: Side, text: Text) {
   if text == text_of(side) { return }
-
-  // Older saved work has no record of the site's name, which this edit may change.
-  if @saved.site_name is none and not @saved.is_blank() and @is_ready { save(@decided) }
-
+  if older_work.needs_saving(@saved) and @is_ready { save(@decided) }
   if side == :a { @saved_a.set(text) } else { @saved_b.set(text) }
 }
 

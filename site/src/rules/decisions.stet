@@ -1,5 +1,4 @@
 // Everything that the volunteer has decided. It's one value, so that it can be saved and undone.
-import ./address as addresses
 import ./capture { Capture, Crawls }
 import ./merge { Choices }
 import ./places { Places }
@@ -14,16 +13,13 @@ pub data Decisions {
   verdicts: Verdicts = Verdicts {},
   settings: Settings = Settings {},
   // The name that these addresses leave out, which an edit may have changed since they were saved.
-  site_name: Text? = none,
+  site_name: Text = "",
 }
 
 // Saved decisions, as they apply to the inventories now. An edit doesn't rewrite what's saved, so
 // nothing is lost to the states that a text goes through as it's typed.
 pub fn Decisions.caught_up(self, crawls: Crawls) -> Decisions {
-  // Older saved work may spell an address's punctuation another way.
-  var decided = Decisions { ..self, choices: Choices() }
-  for address, choice in @choices { decided.choices[addresses.respell(address)] = choice }
-
+  var decided = self
   host = crawls.places.host
   has_waiting = @choices.any((address, _) => refiling.is_waiting(address, host))
   if @site_name != host or (has_waiting and @settings.given().host.is_empty()) {

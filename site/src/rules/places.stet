@@ -15,8 +15,6 @@ pub data Places {
   home: Text = "/",
   mirrors: List<Text> = [],
   moves_index_pages: Bool = false,
-  // Older saved work was filed when every "#" began a fragment.
-  cuts_every_fragment: Bool = false,
 }
 
 // The first place is the home, and the rest are mirrors.
@@ -43,9 +41,7 @@ pub fn Places.or_guess(self, inventories: [List<Text>]) -> Places {
 }
 
 // Where a line with this address was captured.
-pub fn Places.spell(self, written: Str) -> Text {
-  @from_the_top(if @cuts_every_fragment { Text(written) } else { addresses.as_listed(written) })
-}
+pub fn Places.spell(self, written: Str) -> Text { @from_the_top(addresses.as_listed(written)) }
 
 // Follows a reference from the top of the site. A mirror's bare name isn't taken for a file's.
 pub fn Places.from_the_top(self, written: Str) -> Text {

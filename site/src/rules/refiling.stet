@@ -6,21 +6,33 @@ import ./capture { Capture, Crawls }
 import ./merge { Choice, Choices, CopyId }
 import ./places { Places }
 
-// The places that the decisions were filed under, and those that take over.
-pub data Change { was: Places, now: Places, cause: Cause = :by_hand }
+// The places that the decisions were filed under, and those that take over. `as_read` gives a
+// line's address as it was read at the time.
+pub data Change {
+  was: Places,
+  now: Places,
+  cause: Cause = :by_hand,
+  as_read: fn(Str) -> Text = addresses.as_listed,
+}
 
 // After a `rename`, no line is written with the old name, so the lines may have been rewritten.
-// `older_work` was saved with no record of the name.
-pub type Cause = by_hand | new_guess | rename | older_work
+pub type Cause = by_hand | new_guess | rename
 
 // What has changed since the decisions were saved under this name.
-pub fn since(site_name: Text?, crawls: Crawls) -> Change {
+pub fn since(site_name: Str, crawls: Crawls) -> Change {
   now = crawls.places
-  host = site_name
-    else return Change { was: Places { ..now, cuts_every_fragment: true }, now, cause: :older_work }
   is_renamed =
-    host != now.host and not crawls.captures.any(it => it.origin.starts_with("//{host}/"))
-  Change { was: Places { ..now, host }, now, cause: if is_renamed { :rename } else { :new_guess } }
+    site_name != now.host and not crawls.captures.any(it => it.origin.starts_with("//{site_name}/"))
+  Change {
+    was: Places { ..now, host: site_name },
+    now,
+    cause: if is_renamed { :rename } else { :new_guess },
+  }
+}
+
+// Where a line was taken to have been captured, before the change.
+pub fn Change.old_origin(self, line: Capture) -> Text {
+  @was.from_the_top(@as_read(line.entry.address))
 }
 
 // A choice whose copy has left its inventory has lapsed, so it isn't counted.
@@ -52,10 +64,25 @@ table standing_of(is_waiting: Bool, keeps_its_address: Bool, keeps_its_path: Boo
 
 // The same choices, for after the change.
 pub fn refiled(choices: Choices, captures: [Capture], change: Change) -> Choices {
+  refiled_by(choices, captures, change, (address, own, named) => match change.cause {
+    // The copy may be a mirror's.
+    :by_hand => if named.is_empty() { none } else { Text(own) }
+    :new_guess => none
+    :rename => if address == path_of(address) { namesake(address, named) } else { none }
+  })
+}
+
+// `seek` says where a choice's copy is, if no line of it was captured at the choice's address.
+pub fn refiled_by(
+  choices: Choices,
+  captures: [Capture],
+  change: Change,
+  seek: fn(Str, Str, [Capture]) -> Text?,
+) -> Choices {
   if choices.is_empty() { return choices }
   copies = copies_named_in(choices, captures)
   filings = choices.map(
-    (address, choice) => filing_of(address, choice, copies[copy_named_by(choice)], change)
+    (address, choice) => filing_of(address, choice, copies[copy_named_by(choice)], change, seek)
   )
 
   var filed = Choices()
@@ -69,11 +96,17 @@ pub fn refiled(choices: Choices, captures: [Capture], change: Change) -> Choices
 
 // `own` is the choice's address, as that will be spelled. The choice is `wanted` at another if its
 // copy's line has no host, since such a line goes wherever the home does.
-fn filing_of(address: Str, choice: Choice, named: [Capture], change: Change) -> Filing {
+fn filing_of(
+  address: Str,
+  choice: Choice,
+  named: [Capture],
+  change: Change,
+  seek: fn(Str, Str, [Capture]) -> Text?,
+) -> Filing {
   in_full = addresses.with_host(address, change.was.host)
   own = addresses.without_host(in_full, change.now.host)
   found = named.filter_map(it => with_its_line(in_full, it, change)).first()
-    else among_namesakes(address, own, named, change)
+    else seek(address, own, named)
   wanted = found else return Filing { choice, addresses: [own, in_full], standing: :lapsed }
 
   standing = standing_of(is_waiting(address, change.was.host), wanted == own, wanted == address)
@@ -88,8 +121,14 @@ fn filing_of(address: Str, choice: Choice, named: [Capture], change: Change) -> 
 // waiting under an empty host is known by its line's path, before the change or after it.
 fn with_its_line(in_full: Str, it: Capture, change: Change) -> Text? {
   origin = change.now.spell(it.entry.address)
-  for then in [change.was, Places { ..change.was, host: "" }, Places { ..change.now, host: "" }] {
-    earlier = addresses.with_host(then.spell(it.entry.address), then.host)
+  for earlier in [
+    addresses.with_host(change.old_origin(it), change.was.host),
+    addresses.with_host(
+      Places { ..change.was, host: "" }.from_the_top(change.as_read(it.entry.address)),
+      "",
+    ),
+    addresses.with_host(Places { ..change.now, host: "" }.spell(it.entry.address), ""),
+  ] {
     if in_full == earlier { return origin }
     if in_full == places.without_index_page(earlier) { return places.without_index_page(origin) }
   }
@@ -97,17 +136,10 @@ fn with_its_line(in_full: Str, it: Capture, change: Change) -> Text? {
   none
 }
 
-// Where the copy is, given that no line of it was captured at this address. It may be a mirror's.
-// If the name that the address leaves out can't be relied on, the same path on any host will do.
-fn among_namesakes(address: Str, own: Str, named: [Capture], change: Change) -> Text? {
+// The address of a copy that has the same path, on any host.
+pub fn namesake(address: Str, named: [Capture]) -> Text? {
   path = path_of(address)
-  namesake = named.first_where(it => path_of(it.address) == path)?.address
-  match change.cause {
-    :by_hand => if named.is_empty() { none } else { own }
-    :new_guess => none
-    :rename => if address == path { namesake } else { none }
-    :older_work => if named.any(it => it.address == own) { own } else { namesake }
-  }
+  named.first_where(it => path_of(it.address) == path)?.address
 }
 
 fn path_of(address: Str) -> Text {

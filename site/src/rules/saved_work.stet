@@ -4,6 +4,7 @@ import json { Json }
 import ./capture { Crawls }
 import ./decisions { Decisions }
 import ./merge { Choices }
+import ./older_work
 import ./settings { Settings }
 import ./verdicts { Exception, Said, Verdict, Verdicts }
 
@@ -46,13 +47,13 @@ pub fn SavedWork.is_blank(self) -> Bool { self == SavedWork { site_name: @site_n
 // The decisions, as they apply to the inventories now.
 pub fn SavedWork.open(self, crawls: Crawls) -> Decisions {
   decided = Decisions {
-    choices: @choices,
+    choices: older_work.respelled(@choices),
     verdicts: @read_verdicts(),
     settings: @settings.value,
-    site_name: @site_name,
+    site_name: @site_name else crawls.places.host,
   }
 
-  decided.caught_up(crawls)
+  if @site_name is none { older_work.caught_up(decided, crawls) } else { decided.caught_up(crawls) }
 }
 
 fn SavedWork.read_verdicts(self) -> Verdicts {

@@ -17,8 +17,9 @@ pub fn refiled(verdicts: Verdicts, captures: [Capture], change: Change) -> Verdi
   var filed = Verdicts { by_content: copy verdicts.by_content, exceptions: Map() }
   for content, same in copies {
     // If the lines have been rewritten, they can only be read under the new name.
-    is_rewritten = change.cause == :rename and not front_pages(same, change.was).values().has(true)
-    said = said_of(content, same, verdicts, if is_rewritten { change.now } else { change.was })
+    is_rewritten = change.cause == :rename and not old_front_pages(same, change).values().has(true)
+    was = if is_rewritten { change.now } else { change.was }
+    said = said_of(content, same, verdicts, Change { ..change, was })
     exceptions = exceptions_for(content, said, verdicts.by_content.get(content), same, change.now)
     if not exceptions.is_empty() { filed.exceptions[content] = exceptions }
   }
@@ -26,28 +27,30 @@ pub fn refiled(verdicts: Verdicts, captures: [Capture], change: Change) -> Verdi
   filed
 }
 
-fn front_pages(copies: [Capture], places: Places) -> FrontPages {
-  reaches.front_pages(copies, places.home, it => places.address_of(it.entry.address))
+fn old_address(it: Capture, change: Change) -> Text { change.was.moved(change.old_origin(it)) }
+
+fn old_front_pages(copies: [Capture], change: Change) -> FrontPages {
+  reaches.front_pages(copies, change.was.home, it => old_address(it, change))
 }
 
 // What's been said of each line that has this content, or that had it.
-fn said_of(content: Str, copies: [Capture], verdicts: Verdicts, places: Places) -> Said {
+fn said_of(content: Str, copies: [Capture], verdicts: Verdicts, change: Change) -> Said {
   exceptions = verdicts.exceptions[content]
   var said = Said()
   for _, it in exceptions {
     for written, verdict in it.by_line { said[written] = verdict }
   }
 
-  front = front_pages(copies, places)
+  front = old_front_pages(copies, change)
   for it in copies {
-    twins = TwinKey { address: places.address_of(it.entry.address), content }
+    twins = TwinKey { address: old_address(it, change), content }
     reach = reaches.of(twins, front, verdicts)
     _ = said.get_or_insert(it.entry.address, verdicts.on(Subject { content, reach }))
   }
 
   // A front page that isn't listed just now may be pasted back, most likely under these names.
   if exceptions.get(:front_page) is some(own) and front.is_empty() {
-    home = addresses.full_url(places.home, places.host) else places.home
+    home = addresses.full_url(change.was.home, change.was.host) else change.was.home
     for written in [home, "{home}index.html"] { _ = said.get_or_insert(written, own.verdict) }
   }
 
@@ -68,7 +71,7 @@ fn exceptions_for(
   }
 
   // An address that isn't listed just now goes by its name alone.
-  listed = front_pages(copies, places)
+  listed = reaches.front_pages(copies, places.home, it => places.address_of(it.entry.address))
   front = by_address.keys().filter(address => {
     listed.get(TwinKey { address, content }) else kind.is_front_page(address, places.home)
   })

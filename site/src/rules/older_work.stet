@@ -1,0 +1,36 @@
+// All that's known of work that earlier builds of the page saved. It has today's form, but its
+// addresses were spelled by other rules, and it has no record of the site's name.
+import ./address as addresses
+import ./capture { Crawls }
+import ./decisions { Decisions }
+import ./merge { Choices }
+import ./refiling { Change }
+import ./saved_work { SavedWork }
+import ./verdict_refiling
+
+// It has to be saved afresh before an inventory is edited, since that may change the site's name.
+pub fn needs_saving(saved: SavedWork) -> Bool { saved.site_name is none and not saved.is_blank() }
+
+// An address's punctuation may have been escaped another way.
+pub fn respelled(choices: Choices) -> Choices {
+  var found = Choices()
+  for address, choice in choices { found[addresses.respell(address)] = choice }
+
+  found
+}
+
+// Brings up to date decisions whose name for the site wasn't recorded, and is taken to be today's.
+pub fn caught_up(decided: Decisions, crawls: Crawls) -> Decisions {
+  change = Change { was: crawls.places, now: crawls.places, as_read: with_fragment }
+
+  // The name may have been another, so the same path on any host will do.
+  choices = refiling.refiled_by(decided.choices, crawls.captures, change, (address, own, named) => {
+    if named.any(it => it.address == own) { Text(own) } else { refiling.namesake(address, named) }
+  })
+
+  verdicts = verdict_refiling.refiled(decided.verdicts, crawls.captures, change)
+  Decisions { ..decided, choices, verdicts }
+}
+
+// Every "#" used to begin a fragment, even in a listing of a folder.
+fn with_fragment(written: Str) -> Text { written }
