@@ -53,16 +53,17 @@ live given = @settings.given()
 live last_day = @settings.last_day
 pub live crawls = capture.collect(@inventory_a, @inventory_b, given: @given, last_day: @last_day)
 pub live verdicts = @decided.verdicts
+pub live choices = @decided.choices()
 pub live files = site.survey(@crawls, @verdicts)
-pub live plan = planning.make(@files, @decided.choices, @settings.limit(), @settings.era)
+pub live plan = planning.make(@files, @choices, @settings.limit(), @settings.era)
 pub live mixed_pages = @plan.mixed_pages()
-pub live open_doubts = doubts.find(@files, @decided.choices, @plan, @settings.limit())
-pub live set_aside = refiling.count_set_aside(@decided.choices, @crawls)
+pub live open_doubts = doubts.find(@files, @choices, @plan, @settings.limit())
+pub live set_aside = refiling.count_set_aside(@decided.filed, @crawls)
 
 live unread = Set.of(@crawls.unread)
 
 pub fn reason_for(address: Str) -> Reason {
-  choice = @decided.choices.get(address)
+  choice = @choices.get(address)
   reasons.of(@plan.outcomes[address], @files[address], choice, @settings.era, @unread.has(address))
 }
 
@@ -85,9 +86,9 @@ pub fn set_places(text: Str, moves_index_pages: Bool) {
   })
 }
 
-pub fn choose(address: Str, choice: Choice) { decide(it => it.choices[address] = choice) }
+pub fn choose(address: Str, choice: Choice) { decide(it => it.choose(address, choice)) }
 
-pub fn forget_choice(address: Str) { decide(it => _ = it.choices.swap_remove(address)) }
+pub fn forget_choice(address: Str) { decide(it => it.forget_choice(address)) }
 
 pub fn pass_verdict(subject: Subject, verdict: Verdict) {
   claim Decisions.pass_verdict(_, subject, verdict, _, _) called

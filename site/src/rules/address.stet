@@ -96,13 +96,16 @@ pub fn full_url(address: Str, site_host: Str) -> Text? {
   }
 }
 
+pub fn is_path(address: Str) -> Bool { address.starts_with("/") and not address.starts_with("//") }
+
 // "/a.html" is "//club.org/a.html" if that's the site's own host.
 pub fn with_host(address: Str, site_host: Str) -> Text {
-  if address.starts_with("/") and not address.starts_with("//") {
-    "//{site_host}{address}"
-  } else {
-    address
-  }
+  if is_path(address) { "//{site_host}{address}" } else { address }
+}
+
+// The same, except that a path stays one if the site has no name.
+pub fn in_full(address: Str, site_host: Str) -> Text {
+  if site_host.is_empty() { address } else { with_host(address, site_host) }
 }
 
 pub fn without_host(address: Str, site_host: Str) -> Text {

@@ -1,19 +1,31 @@
 // Everything that the volunteer has decided. It's one value, so that it can be saved and undone.
 import ./capture { Capture, Crawls }
-import ./merge { Choices }
+import ./merge { Choice, Choices }
 import ./places { Places }
 import ./refiling { Change }
 import ./settings { Settings }
 import ./site { Files }
+import ./slots { Filed, Slot }
 import ./verdict_refiling
 import ./verdicts { Subject, Verdict, Verdicts }
 
 pub data Decisions {
-  choices: Choices = Map(),
+  filed: Filed = Map(),
   verdicts: Verdicts = Verdicts {},
   settings: Settings = Settings {},
   // The name that these addresses leave out, which an edit may have changed since they were saved.
   site_name: Text = "",
+}
+
+// The choices that the merge goes by.
+pub fn Decisions.choices(self) -> Choices { slots.holding(@filed) }
+
+pub fn Decisions.choose(edit self, address: Str, choice: Choice) {
+  @filed[:holding(address)] = choice
+}
+
+pub fn Decisions.forget_choice(edit self, address: Str) {
+  _ = @filed.swap_remove(:holding(address))
 }
 
 // Saved decisions, as they apply to the inventories now. An edit doesn't rewrite what's saved, so
@@ -21,7 +33,7 @@ pub data Decisions {
 pub fn Decisions.caught_up(self, crawls: Crawls) -> Decisions {
   var decided = self
   host = crawls.places.host
-  has_waiting = @choices.any((address, _) => refiling.is_waiting(address, host))
+  has_waiting = @filed.any((slot, _) => slot is not :holding(_))
   if @site_name != host or (has_waiting and @settings.given().host.is_empty()) {
     decided.refile(crawls.captures, refiling.since(@site_name, crawls))
   }
@@ -30,7 +42,7 @@ pub fn Decisions.caught_up(self, crawls: Crawls) -> Decisions {
 }
 
 pub fn Decisions.refile(edit self, captures: [Capture], change: Change) {
-  @choices = refiling.refiled(@choices, captures, change)
+  @filed = refiling.refiled(@filed, captures, change)
   if change.was != change.now {
     @verdicts = verdict_refiling.refiled(@verdicts, captures, change)
   }
@@ -47,31 +59,33 @@ pub fn Decisions.pass_verdict(
   places: Places,
 ) {
   claim has_only_judged(self, old self, subject, verdict)
-  claim every address: Text {
-    @choices.get(address)
-      == if verdict == :error and keeps_by_hand(old self, address, subject, files, places) {
+  claim every slot: Slot {
+    @filed.get(slot)
+      == if verdict == :error and keeps_by_hand(old self, slot, subject, files, places) {
         none
       } else {
-        (old @choices).get(address)
+        (old @filed).get(slot)
       }
   }
 
   @verdicts.set(subject, verdict)
   if verdict != :error { return }
-  @choices.retain((address, choice) => {
-    is_judged_apart = files.get(where_copies_are(address, files, places)) is some(copies)
+  @filed.retain((slot, choice) => {
+    is_judged_apart = copies_for(slot, files, places) is some(copies)
       and copies.any(it => it.content == subject.content and it.reach != subject.reach)
     is_judged_apart or not (choice is :keep(id) and id.content == subject.content)
   })
 }
 
-// A choice that's set aside has its copy at the moved address.
-fn where_copies_are(address: Str, files: Files, places: Places) -> Text {
-  if files.has(address) { address } else { places.moved(address) }
+// A choice that's set aside has its copy at the moved address. A path alone leads to none.
+fn copies_for(slot: Slot, files: Files, places: Places) -> read List<Capture>? {
+  if slot is :waiting_by_path(_) { return none }
+  address = slot.address()
+  if files.has(address) { files.get(address) } else { files.get(places.moved(address)) }
 }
 
 pub fn Decisions.forget_verdict(edit self, subject: Subject) {
-  claim has_only_judged(self, old self, subject, none) and identical(@choices, old @choices)
+  claim has_only_judged(self, old self, subject, none) and identical(@filed, old @filed)
 
   @verdicts.set(subject, none)
 }
@@ -90,14 +104,14 @@ spec fn has_only_judged(
 
 spec fn keeps_by_hand(
   decided: Decisions,
-  address: Str,
+  slot: Slot,
   subject: Subject,
   files: Files,
   places: Places,
 ) -> Bool {
-  decided.choices.get(address) is some(:keep(id))
+  decided.filed.get(slot) is some(:keep(id))
     and id.content == subject.content
-    and if files.get(where_copies_are(address, files, places)) is some(copies) {
+    and if copies_for(slot, files, places) is some(copies) {
       every it in copies {
         if it.content == id.content { it.subject() == subject }
       }

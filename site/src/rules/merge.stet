@@ -23,6 +23,12 @@ pub fn id_of(it: Capture) -> CopyId {
   CopyId { side: it.side, time: it.entry.time, content: it.content }
 }
 
+pub fn Choice.copy_id(self) -> CopyId {
+  match self {
+    :keep(id) | :give_up(id) => id
+  }
+}
+
 pub fn merge(files: Files, choices: Choices, wishes: Wishes) -> Outcomes {
   claim every address: Text { result.has(address) == files.has(address) }
   claim every address, copies in files { is_fair(result[address], copies, choices.get(address)) }

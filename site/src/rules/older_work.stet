@@ -24,12 +24,14 @@ pub fn caught_up(decided: Decisions, crawls: Crawls) -> Decisions {
   change = Change { was: crawls.places, now: crawls.places, as_read: with_fragment }
 
   // The name may have been another, so the same path on any host will do.
-  choices = refiling.refiled_by(decided.choices, crawls.captures, change, (address, own, named) => {
-    if named.any(it => it.address == own) { Text(own) } else { refiling.namesake(address, named) }
+  filed = refiling.refiled_by(decided.filed, crawls.captures, change, (slot, copies) => {
+    as_before = change.same_address(slot)
+    is_there = copies.any(it => as_before == :holding(it.address))
+    if is_there { as_before } else { refiling.at_a_namesake(slot, copies) }
   })
 
   verdicts = verdict_refiling.refiled(decided.verdicts, crawls.captures, change)
-  Decisions { ..decided, choices, verdicts }
+  Decisions { ..decided, filed, verdicts }
 }
 
 // Every "#" used to begin a fragment, even in a listing of a folder.

@@ -43,10 +43,16 @@ pub fn Places.or_guess(self, inventories: [List<Text>]) -> Places {
 // Where a line with this address was captured.
 pub fn Places.spell(self, written: Str) -> Text { @from_the_top(addresses.as_listed(written)) }
 
-// Follows a reference from the top of the site. A mirror's bare name isn't taken for a file's.
-pub fn Places.from_the_top(self, written: Str) -> Text {
-  if @has_mirror_on(written) { return addresses.spell("//{written}", @host) }
-  addresses.spell(written, @host, top: @home)
+// Follows a reference from the top of the site.
+pub fn Places.from_the_top(self, written: Str) -> Text { @spell_without(@host, written) }
+
+// The same, but with just the host that it's written with, or as a path if it has none.
+pub fn Places.as_written(self, written: Str) -> Text { @spell_without("", written) }
+
+// A mirror's bare name isn't taken for a file's.
+fn Places.spell_without(self, host: Str, written: Str) -> Text {
+  if @has_mirror_on(written) { return addresses.spell("//{written}", host) }
+  addresses.spell(written, host, top: @home)
 }
 
 pub fn Places.has_mirror_on(self, host: Str) -> Bool {

@@ -1,10 +1,10 @@
-// Choices are filed by address, and what an address means depends on the places and on the site's
-// name. A choice at one that's now moved stays filed there, where the merge doesn't look, until
-// it's no longer moved.
+// What an address means depends on the places and on the site's name. When those change, each
+// choice is traced to where its copy now is, and then they take their new slots in turn.
 import ./address as addresses
 import ./capture { Capture, Crawls }
-import ./merge { Choice, Choices, CopyId }
+import ./merge { Choice, CopyId }
 import ./places { Places }
+import ./slots { Filed, Slot }
 
 // The places that the decisions were filed under, and those that take over. `as_read` gives a
 // line's address as it was read at the time.
@@ -35,125 +35,123 @@ pub fn Change.old_origin(self, line: Capture) -> Text {
   @was.from_the_top(@as_read(line.entry.address))
 }
 
-// A choice whose copy has left its inventory has lapsed, so it isn't counted.
-pub fn count_set_aside(choices: Choices, crawls: Crawls) -> Int {
-  moved = choices.keys().filter(address => crawls.places.moved(address) != address)
+// A choice at an address that's now moved stays filed there, where the merge doesn't look, until
+// it's no longer moved. One whose copy has left its inventory has lapsed, so it isn't counted.
+pub fn count_set_aside(filed: Filed, crawls: Crawls) -> Int {
+  moved = filed.keys().filter(slot => slot.is_moved(crawls.places))
   if moved.is_empty() { return 0 }
-  copies = copies_named_in(choices, crawls.captures)
-  moved.count(address => not copies[copy_named_by(choices[address])].is_empty())
+  copies = copies_named_in(filed, crawls.captures)
+  moved.count(slot => not copies[filed[slot].copy_id()].is_empty())
 }
 
-// A choice that has lost its address to another waits where the merge doesn't look: under the
-// site's own host, or under an empty one if its line has none.
-pub fn is_waiting(address: Str, host: Str) -> Bool {
-  address.starts_with("//{host}/") or address.starts_with("///")
-}
+// One choice on its way. It's going `to` the slot where its copy now is, unless it has lapsed.
+data Filing { choice: Choice, from: Slot, to: Slot?, turn: Turn }
 
-// The choice goes to the first of `addresses` that's free.
-data Filing { choice: Choice, addresses: List<Text>, standing: Standing }
-
-// If two choices want one address, the earlier of these gets it.
-type Standing = staying | changing_host | changing_folder | waiting | lapsed
-
-table standing_of(is_waiting: Bool, keeps_its_address: Bool, keeps_its_path: Bool) -> Standing {
-  true  | _     | _     => :waiting
-  false | true  | _     => :staying
-  false | false | true  => :changing_host
-  false | false | false => :changing_folder
-}
+// The choices take their slots in this order, so of two that want one, the less disturbed gets it.
+type Turn = staying | changing_host | changing_folder | waiting | lapsed
 
 // The same choices, for after the change.
-pub fn refiled(choices: Choices, captures: [Capture], change: Change) -> Choices {
-  refiled_by(choices, captures, change, (address, own, named) => match change.cause {
-    // The copy may be a mirror's.
-    :by_hand => if named.is_empty() { none } else { Text(own) }
-    :new_guess => none
-    :rename => if address == path_of(address) { namesake(address, named) } else { none }
+pub fn refiled(filed: Filed, captures: [Capture], change: Change) -> Filed {
+  refiled_by(filed, captures, change, (slot, copies) => match change.cause {
+    // The copy may be a mirror's, which was moved to this address.
+    :by_hand => if copies.is_empty() { none } else { change.same_address(slot) }
+    // The lines that were on the site may have been rewritten with its new name.
+    :rename if slot is :holding(address) and address == path_of(address) =>
+      at_a_namesake(slot, copies)
+    :rename | :new_guess => none
   })
 }
 
-// `seek` says where a choice's copy is, if no line of it was captured at the choice's address.
+// A choice's copy is traced by its line if it can be, and otherwise by `seek`.
 pub fn refiled_by(
-  choices: Choices,
+  filed: Filed,
   captures: [Capture],
   change: Change,
-  seek: fn(Str, Str, [Capture]) -> Text?,
-) -> Choices {
-  if choices.is_empty() { return choices }
-  copies = copies_named_in(choices, captures)
-  filings = choices.map(
-    (address, choice) => filing_of(address, choice, copies[copy_named_by(choice)], change, seek)
-  )
+  seek: fn(Slot, [Capture]) -> Slot?,
+) -> Filed {
+  if filed.is_empty() { return filed }
+  named = copies_named_in(filed, captures)
+  filings = filed.map((from, choice) => {
+    copies = named[choice.copy_id()]
+    to = copies.filter_map(it => with_its_line(from, it, change)).first() else seek(from, copies)
+    Filing { choice, from, to, turn: turn_of(from, to, change) }
+  })
 
-  var filed = Choices()
-  for it in filings.sorted_by(it => Int(it.standing)) {
-    address = it.addresses.first_where(address => not filed.has(address)) else continue
-    filed[address] = it.choice
+  var taken = Filed()
+  for filing in filings.sorted_by(it => Int(it.turn)) {
+    if free_slot(filing, taken, change) is some(slot) { taken[slot] = filing.choice }
   }
 
-  filed
+  taken
 }
 
-// `own` is the choice's address, as that will be spelled. The choice is `wanted` at another if its
-// copy's line has no host, since such a line goes wherever the home does.
-fn filing_of(
-  address: Str,
-  choice: Choice,
-  named: [Capture],
-  change: Change,
-  seek: fn(Str, Str, [Capture]) -> Text?,
-) -> Filing {
-  in_full = addresses.with_host(address, change.was.host)
-  own = addresses.without_host(in_full, change.now.host)
-  found = named.filter_map(it => with_its_line(in_full, it, change)).first()
-    else seek(address, own, named)
-  wanted = found else return Filing { choice, addresses: [own, in_full], standing: :lapsed }
+// The slot that has the same address after the change.
+pub fn Change.same_address(self, slot: Slot) -> Slot {
+  slots.at(slot.in_full(@was.host), @now.host)
+}
 
-  standing = standing_of(is_waiting(address, change.was.host), wanted == own, wanted == address)
-  if standing == :changing_host {
-    Filing { choice, addresses: [wanted, addresses.with_host(wanted, ""), own], standing }
+// Where this line has gone, if it was captured at the slot's address.
+fn with_its_line(slot: Slot, line: Capture, change: Change) -> Slot? {
+  in_full = slot.in_full(change.was.host)
+  written = line.entry.address
+  origin = change.now.spell(written)
+
+  // A choice that waits by its path may have its line's from before the change, or from after it.
+  follow(in_full, addresses.in_full(change.old_origin(line), change.was.host), origin)
+    else follow(in_full, change.was.as_written(change.as_read(written)), origin)
+    else follow(in_full, change.now.as_written(addresses.as_listed(written)), origin)
+}
+
+// A line has gone `from` one address `to` another. A choice may be at an index page's folder.
+fn follow(in_full: Str, from: Str, to: Str) -> Slot? {
+  if in_full == from { return :holding(to) }
+  if in_full == places.without_index_page(from) {
+    :holding(places.without_index_page(to))
   } else {
-    Filing { choice, addresses: [wanted, own, in_full], standing }
+    none
   }
 }
 
-// What this address becomes, if the copy was captured there or is its index page. A choice that's
-// waiting under an empty host is known by its line's path, before the change or after it.
-fn with_its_line(in_full: Str, it: Capture, change: Change) -> Text? {
-  origin = change.now.spell(it.entry.address)
-  for earlier in [
-    addresses.with_host(change.old_origin(it), change.was.host),
-    addresses.with_host(
-      Places { ..change.was, host: "" }.from_the_top(change.as_read(it.entry.address)),
-      "",
-    ),
-    addresses.with_host(Places { ..change.now, host: "" }.spell(it.entry.address), ""),
-  ] {
-    if in_full == earlier { return origin }
-    if in_full == places.without_index_page(earlier) { return places.without_index_page(origin) }
-  }
+fn turn_of(from: Slot, to: Slot?, change: Change) -> Turn {
+  wanted = to else return :lapsed
+  if from is not :holding(_) { return :waiting }
+  if wanted == change.same_address(from) { return :staying }
 
-  none
+  // A line with no host goes wherever the home does.
+  if wanted == from { :changing_host } else { :changing_folder }
 }
 
-// The address of a copy that has the same path, on any host.
-pub fn namesake(address: Str, named: [Capture]) -> Text? {
-  path = path_of(address)
-  named.first_where(it => path_of(it.address) == path)?.address
+fn free_slot(filing: Filing, taken: Filed, change: Change) -> Slot? {
+  if filing.to is some(wanted) and not taken.has(wanted) { return wanted }
+
+  // Another choice has that address. If this one's line has no host, it waits by that line's path.
+  if filing.turn == :changing_host and filing.from is :holding(path) and addresses.is_path(path) {
+    by_path = Slot.waiting_by_path(path)
+    if not taken.has(by_path) { return by_path }
+  }
+
+  // Otherwise it stays at its old address, in case its copy comes back there.
+  as_before = change.same_address(filing.from)
+  if not taken.has(as_before) { return as_before }
+
+  // If that's taken too, it waits there, and with nowhere to wait it's dropped.
+  behind = try slots.behind(filing.from.in_full(change.was.host), change.now.host)
+  if taken.has(behind) { none } else { behind }
+}
+
+// The slot of a copy that has the same path, on any host.
+pub fn at_a_namesake(slot: Slot, copies: [Capture]) -> Slot? {
+  path = path_of(slot.address())
+  namesake = try copies.first_where(it => path_of(it.address) == path)
+  :holding(namesake.address)
 }
 
 fn path_of(address: Str) -> Text {
   addresses.without_host(address, address.strip_prefix("//")?.cut('/').0 else "")
 }
 
-fn copy_named_by(choice: Choice) -> CopyId {
-  match choice {
-    :keep(id) | :give_up(id) => id
-  }
-}
-
-fn copies_named_in(choices: Choices, captures: [Capture]) -> Map<CopyId, List<Capture>> {
-  var copies = Map.of(choices.values(), choice => (copy_named_by(choice), List<Capture>()))
+fn copies_named_in(filed: Filed, captures: [Capture]) -> Map<CopyId, List<Capture>> {
+  var copies = Map.of(filed.values(), choice => (choice.copy_id(), List<Capture>()))
   for it in captures {
     if edit copies.get(merge.id_of(it)) is some(same) { same.push(it) }
   }

@@ -1,5 +1,7 @@
 import ./decisions { Decisions }
 import ./helpers { crawls_from, plan_for }
+import ./merge { Choices }
+import ./saved_work
 import ./site
 import ./verdicts { Verdict }
 
@@ -44,16 +46,16 @@ fn left_out(crawls: Crawls, choices: Choices) -> List<Text> {
   made.holes.filter(address => made.outcomes[address] is :hole(:given_up))
 }
 
-fn choices_of(lines: [Line], crawls: Crawls) -> Choices {
-  var choices = Choices()
+fn choices_of(lines: [Line], crawls: Crawls) -> Filed {
+  var choices = Filed()
   for i, it in crawls.captures {
-    if lines[i].is_chosen { choices[it.address] = :give_up(merge.id_of(it)) }
+    if lines[i].is_chosen { choices[:holding(it.address)] = :give_up(merge.id_of(it)) }
   }
 
   choices
 }
 
-fn moved_from(before: Crawls, after: Crawls, choices: Choices) -> Choices {
+fn moved_from(before: Crawls, after: Crawls, choices: Filed) -> Filed {
   refiled(choices, before.captures, Change { was: before.places, now: after.places })
 }
 
@@ -94,7 +96,8 @@ test "a choice holds just while its address isn't moved, whatever places came be
       if not is_moved_by(setting, url) { holding.add(url) }
     }
 
-    found = left_out(crawls, choices).filter_map(it => addresses.full_url(it, crawls.places.host))
+    found = left_out(crawls, slots.holding(choices))
+      .filter_map(it => addresses.full_url(it, crawls.places.host))
     expect Set.of(found) == holding
     expect count_set_aside(choices, crawls) == chosen.size - holding.size
   }
@@ -173,7 +176,7 @@ test "no edit that leaves a copy listed drops its choice, or passes it to anothe
         id = merge.id_of(line)
         chosen[at] = if step is :keep(_) { :keep(id) } else { :give_up(id) }
         saved = saved.caught_up(before)
-        saved.choices[line.address] = chosen[at]
+        saved.choose(line.address, chosen[at])
         for it in before.captures {
           if it.address == line.address { holding.swap_remove(it.entry.line - 1) }
         }
@@ -183,13 +186,14 @@ test "no edit that leaves a copy listed drops its choice, or passes it to anothe
     }
 
     crawls = crawls_with(copies, struck, crowd)
-    choices = saved.caught_up(crawls).choices
+    choices = saved.caught_up(crawls).choices()
+    expect saved_work.of(saved).open(crawls) == saved.caught_up(crawls)
     for address, here in site.gather(crawls) {
       rivals = here.filter_map(it => chosen.get(it.entry.line - 1))
       is_settled = merge.is_settled(here, choices.get(address))
       if here.any(it => holding.has(it.entry.line - 1)) { expect is_settled }
       if is_settled {
-        expect rivals.any(it => copy_named_by(it) == copy_named_by(choices[address]))
+        expect rivals.any(it => it.copy_id() == choices[address].copy_id())
       }
 
       if is_settled and rivals.size == 1 and here.any(it => holding.has(it.entry.line - 1)) {
@@ -204,8 +208,8 @@ test "a choice holds when the lines are rewritten with another name for the site
   before = crawls_from("{each(starts)}a.pdf,2004-03-01,90,aa", "")
   after = crawls_from("{each(starts)}a.pdf,2004-03-01,90,aa", "")
   var saved = Decisions {}.caught_up(before)
-  saved.choices["/a.pdf"] = :give_up(merge.id_of(before.captures[0]))
-  expect left_out(after, saved.caught_up(after).choices) == ["/a.pdf"]
+  saved.choose("/a.pdf", :give_up(merge.id_of(before.captures[0])))
+  expect left_out(after, saved.caught_up(after).choices()) == ["/a.pdf"]
 }
 
 test "where an edit brings two choices together, the one that was there holds until they part" {
@@ -213,10 +217,10 @@ test "where an edit brings two choices together, the one that was there holds un
   (apart, together) =
     (crawls_from(lines, ""), crawls_from("{lines}ads.example/z,2004-03-01,9,z", ""))
   var saved = Decisions {}.caught_up(apart)
-  for it in apart.captures { saved.choices[it.address] = :keep(merge.id_of(it)) }
+  for it in apart.captures { saved.choose(it.address, :keep(merge.id_of(it))) }
 
   met = saved.caught_up(together)
-  expect copy_named_by(met.choices["/a.pdf"]).content == "bb"
+  expect met.choices()["/a.pdf"].copy_id().content == "bb"
   expect met.caught_up(together) == met and met.caught_up(apart) == saved
 }
 
@@ -226,10 +230,10 @@ test "a choice that had lapsed doesn't outrank the one that was made after it" {
   first = crawls_from("{line}\n{club}\n{club}", "")
   id = merge.id_of(first.captures[0])
   var saved = Decisions {}.caught_up(first)
-  saved.choices["/a.pdf"] = :give_up(id)
+  saved.choose("/a.pdf", :give_up(id))
   saved = saved.caught_up(crawls_from("{club}\n{pictures}\n{pictures}", ""))
-  saved.choices["/a.pdf"] = :keep(id)
-  expect saved.caught_up(crawls_from("{line}\n{club}\n{pictures}", "")).choices["/a.pdf"]
+  saved.choose("/a.pdf", :keep(id))
+  expect saved.caught_up(crawls_from("{line}\n{club}\n{pictures}", "")).choices()["/a.pdf"]
     == :keep(id)
 }
 
@@ -298,6 +302,7 @@ test "a verdict stays with the copies that it was given for, however the places 
     }
 
     crawls = crawls_seen(lines, decided, is_crowded)
+    expect saved_work.of(decided).open(crawls) == decided.caught_up(crawls)
     decided = decided.caught_up(crawls)
     copies = judged_lines(crawls, decided)[..lines.size]
     for it in copies {

@@ -30,7 +30,7 @@ pub view FileDialog(address: Str) {
 pub view FileCase(address: Str, takes_focus: Bool = false, children: view(), on.settle) {
   live copies = workspace.files.get(address) else []
   live offered = @copies.filter(it => not it.is_late())
-  live choice = workspace.decided.choices.get(address)
+  live choice = workspace.choices.get(address)
   live is_settled = merge.is_settled(@copies, @choice)
   live users = workspace.plan.pages_using(address)
   live kept = workspace.plan.outcomes.get(address)?.kept_copy()
