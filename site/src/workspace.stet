@@ -53,8 +53,8 @@ live given = @settings.given()
 live last_day = @settings.last_day
 pub live crawls = capture.collect(@inventory_a, @inventory_b, given: @given, last_day: @last_day)
 pub live verdicts = @decided.verdicts
-pub live choices = @decided.choices()
 pub live files = site.survey(@crawls, @verdicts)
+pub live choices = @decided.choices(@files)
 pub live plan = planning.make(@files, @choices, @settings.limit(), @settings.era)
 pub live mixed_pages = @plan.mixed_pages()
 pub live open_doubts = doubts.find(@files, @choices, @plan, @settings.limit())

@@ -103,11 +103,6 @@ pub fn with_host(address: Str, site_host: Str) -> Text {
   if is_path(address) { "//{site_host}{address}" } else { address }
 }
 
-// The same, except that a path stays one if the site has no name.
-pub fn in_full(address: Str, site_host: Str) -> Text {
-  if site_host.is_empty() { address } else { with_host(address, site_host) }
-}
-
 pub fn without_host(address: Str, site_host: Str) -> Text {
   if address.strip_prefix("//{site_host}/") is some(path) { "/{path}" } else { address }
 }

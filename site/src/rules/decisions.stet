@@ -18,14 +18,14 @@ pub data Decisions {
 }
 
 // The choices that the merge goes by.
-pub fn Decisions.choices(self) -> Choices { slots.holding(@filed) }
+pub fn Decisions.choices(self, files: Files) -> Choices { slots.in_force(@filed, files) }
 
 pub fn Decisions.choose(edit self, address: Str, choice: Choice) {
-  @filed[:holding(address)] = choice
+  @filed[slots.of(address, @site_name)] = choice
 }
 
 pub fn Decisions.forget_choice(edit self, address: Str) {
-  _ = @filed.swap_remove(:holding(address))
+  _ = @filed.swap_remove(slots.of(address, @site_name))
 }
 
 // Saved decisions, as they apply to the inventories now. An edit doesn't rewrite what's saved, so
@@ -33,7 +33,7 @@ pub fn Decisions.forget_choice(edit self, address: Str) {
 pub fn Decisions.caught_up(self, crawls: Crawls) -> Decisions {
   var decided = self
   host = crawls.places.host
-  has_waiting = @filed.any((slot, _) => slot is not :holding(_))
+  has_waiting = @filed.any((slot, _) => slot is :waiting(_))
   if @site_name != host or (has_waiting and @settings.given().host.is_empty()) {
     decided.refile(crawls.captures, refiling.since(@site_name, crawls))
   }
@@ -71,17 +71,15 @@ pub fn Decisions.pass_verdict(
   @verdicts.set(subject, verdict)
   if verdict != :error { return }
   @filed.retain((slot, choice) => {
-    is_judged_apart = copies_for(slot, files, places) is some(copies)
+    is_judged_apart = files.get(where_copies_are(slot, files, places)) is some(copies)
       and copies.any(it => it.content == subject.content and it.reach != subject.reach)
     is_judged_apart or not (choice is :keep(id) and id.content == subject.content)
   })
 }
 
-// A choice that's set aside has its copy at the moved address. A path alone leads to none.
-fn copies_for(slot: Slot, files: Files, places: Places) -> read List<Capture>? {
-  if slot is :waiting_by_path(_) { return none }
-  address = slot.address()
-  if files.has(address) { files.get(address) } else { files.get(places.moved(address)) }
+// A choice that's set aside has its copy at the moved address.
+fn where_copies_are(slot: Slot, files: Files, places: Places) -> Text {
+  if files.has(slot.key()) { slot.key() } else { places.moved(slot.key()) }
 }
 
 pub fn Decisions.forget_verdict(edit self, subject: Subject) {
@@ -111,7 +109,7 @@ spec fn keeps_by_hand(
 ) -> Bool {
   decided.filed.get(slot) is some(:keep(id))
     and id.content == subject.content
-    and if copies_for(slot, files, places) is some(copies) {
+    and if files.get(where_copies_are(slot, files, places)) is some(copies) {
       every it in copies {
         if it.content == id.content { it.subject() == subject }
       }

@@ -8,7 +8,7 @@ import ./site { Files }
 pub data Forecast { mended: List<Text>, spoiled: List<Text> }
 
 pub fn of(files: Files, decided: Decisions, now: Plan, address: Str, choice: Choice) -> Forecast {
-  var choices = decided.choices()
+  var choices = decided.choices(files)
   choices[address] = choice
   then = plan.make(
     files,

@@ -3,7 +3,6 @@
 import ./address as addresses
 import ./capture { Crawls }
 import ./decisions { Decisions }
-import ./merge { Choices }
 import ./refiling { Change }
 import ./saved_work { SavedWork }
 import ./verdict_refiling
@@ -12,12 +11,7 @@ import ./verdict_refiling
 pub fn needs_saving(saved: SavedWork) -> Bool { saved.site_name is none and not saved.is_blank() }
 
 // An address's punctuation may have been escaped another way.
-pub fn respelled(choices: Choices) -> Choices {
-  var found = Choices()
-  for address, choice in choices { found[addresses.respell(address)] = choice }
-
-  found
-}
+pub fn respelled(key: Str) -> Text { addresses.respell(key) }
 
 // Brings up to date decisions whose name for the site wasn't recorded, and is taken to be today's.
 pub fn caught_up(decided: Decisions, crawls: Crawls) -> Decisions {
@@ -26,8 +20,8 @@ pub fn caught_up(decided: Decisions, crawls: Crawls) -> Decisions {
   // The name may have been another, so the same path on any host will do.
   filed = refiling.refiled_by(decided.filed, crawls.captures, change, (slot, copies) => {
     as_before = change.same_address(slot)
-    is_there = copies.any(it => as_before == :holding(it.address))
-    if is_there { as_before } else { refiling.at_a_namesake(slot, copies) }
+    is_there = copies.any(it => it.address == as_before.key())
+    if is_there { as_before } else { refiling.at_a_namesake(slot, copies, change) }
   })
 
   verdicts = verdict_refiling.refiled(decided.verdicts, crawls.captures, change)

@@ -4,7 +4,7 @@ import ./address as addresses
 import ./capture { Capture, Crawls }
 import ./merge { Choice, CopyId }
 import ./places { Places }
-import ./slots { Filed, Slot }
+import ./slots { Filed, InFull, Slot }
 
 // The places that the decisions were filed under, and those that take over. `as_read` gives a
 // line's address as it was read at the time.
@@ -38,7 +38,7 @@ pub fn Change.old_origin(self, line: Capture) -> Text {
 // A choice at an address that's now moved stays filed there, where the merge doesn't look, until
 // it's no longer moved. One whose copy has left its inventory has lapsed, so it isn't counted.
 pub fn count_set_aside(filed: Filed, crawls: Crawls) -> Int {
-  moved = filed.keys().filter(slot => slot.is_moved(crawls.places))
+  moved = filed.keys().filter(slot => crawls.places.moved(slot.key()) != slot.key())
   if moved.is_empty() { return 0 }
   copies = copies_named_in(filed, crawls.captures)
   moved.count(slot => not copies[filed[slot].copy_id()].is_empty())
@@ -57,7 +57,7 @@ pub fn refiled(filed: Filed, captures: [Capture], change: Change) -> Filed {
     :by_hand => if copies.is_empty() { none } else { change.same_address(slot) }
     // The lines that were on the site may have been rewritten with its new name.
     :rename if slot is :holding(address) and address == path_of(address) =>
-      at_a_namesake(slot, copies)
+      at_a_namesake(slot, copies, change)
     :rename | :new_guess => none
   })
 }
@@ -86,35 +86,32 @@ pub fn refiled_by(
 }
 
 // The slot that has the same address after the change.
-pub fn Change.same_address(self, slot: Slot) -> Slot {
-  slots.at(slot.in_full(@was.host), @now.host)
-}
+pub fn Change.same_address(self, slot: Slot) -> Slot { slot.in_full(@was.host).slot(@now.host) }
 
 // Where this line has gone, if it was captured at the slot's address.
 fn with_its_line(slot: Slot, line: Capture, change: Change) -> Slot? {
-  in_full = slot.in_full(change.was.host)
+  filed_at = slot.in_full(change.was.host)
   written = line.entry.address
   origin = change.now.spell(written)
 
   // A choice that waits by its path may have its line's from before the change, or from after it.
-  follow(in_full, addresses.in_full(change.old_origin(line), change.was.host), origin)
-    else follow(in_full, change.was.as_written(change.as_read(written)), origin)
-    else follow(in_full, change.now.as_written(addresses.as_listed(written)), origin)
+  address = follow(filed_at, change.old_origin(line), change.was.host, origin)
+    else follow(filed_at, change.was.as_written(change.as_read(written)), "", origin)
+    else follow(filed_at, change.now.as_written(addresses.as_listed(written)), "", origin)
+  slots.of(try address, change.now.host)
 }
 
-// A line has gone `from` one address `to` another. A choice may be at an index page's folder.
-fn follow(in_full: Str, from: Str, to: Str) -> Slot? {
-  if in_full == from { return :holding(to) }
-  if in_full == places.without_index_page(from) {
-    :holding(places.without_index_page(to))
-  } else {
-    none
-  }
+// A line has gone `from` one address, which leaves out `host`, `to` another. A choice goes along if
+// it was at the first, or at the folder that an index page there stands for.
+fn follow(filed_at: InFull, from: Str, host: Str, to: Str) -> Text? {
+  if filed_at == slots.in_full(from, host) { return to }
+  is_at_folder = filed_at == slots.in_full(places.without_index_page(from), host)
+  if is_at_folder { places.without_index_page(to) } else { none }
 }
 
 fn turn_of(from: Slot, to: Slot?, change: Change) -> Turn {
   wanted = to else return :lapsed
-  if from is not :holding(_) { return :waiting }
+  if from is :waiting(_) { return :waiting }
   if wanted == change.same_address(from) { return :staying }
 
   // A line with no host goes wherever the home does.
@@ -126,7 +123,7 @@ fn free_slot(filing: Filing, taken: Filed, change: Change) -> Slot? {
 
   // Another choice has that address. If this one's line has no host, it waits by that line's path.
   if filing.turn == :changing_host and filing.from is :holding(path) and addresses.is_path(path) {
-    by_path = Slot.waiting_by_path(path)
+    by_path = Slot.waiting(:path_only(path))
     if not taken.has(by_path) { return by_path }
   }
 
@@ -135,15 +132,16 @@ fn free_slot(filing: Filing, taken: Filed, change: Change) -> Slot? {
   if not taken.has(as_before) { return as_before }
 
   // If that's taken too, it waits there, and with nowhere to wait it's dropped.
-  behind = try slots.behind(filing.from.in_full(change.was.host), change.now.host)
-  if taken.has(behind) { none } else { behind }
+  filed_at = filing.from.in_full(change.was.host)
+  waiting = Slot.waiting(filed_at)
+  if filed_at.can_wait(change.now.host) and not taken.has(waiting) { waiting } else { none }
 }
 
 // The slot of a copy that has the same path, on any host.
-pub fn at_a_namesake(slot: Slot, copies: [Capture]) -> Slot? {
-  path = path_of(slot.address())
+pub fn at_a_namesake(slot: Slot, copies: [Capture], change: Change) -> Slot? {
+  path = path_of(slot.key())
   namesake = try copies.first_where(it => path_of(it.address) == path)
-  :holding(namesake.address)
+  slots.of(namesake.address, change.now.host)
 }
 
 fn path_of(address: Str) -> Text {

@@ -41,8 +41,10 @@ fn crawls_of(lines: [Line], setting: Setting) -> Crawls {
   crawls_from(text, "", given: given)
 }
 
-fn left_out(crawls: Crawls, choices: Choices) -> List<Text> {
-  made = plan_for(crawls, choices: choices)
+fn in_force(crawls: Crawls, filed: Filed) -> Choices { slots.in_force(filed, site.gather(crawls)) }
+
+fn left_out(crawls: Crawls, filed: Filed) -> List<Text> {
+  made = plan_for(crawls, choices: in_force(crawls, filed))
   made.holes.filter(address => made.outcomes[address] is :hole(:given_up))
 }
 
@@ -96,8 +98,7 @@ test "a choice holds just while its address isn't moved, whatever places came be
       if not is_moved_by(setting, url) { holding.add(url) }
     }
 
-    found = left_out(crawls, slots.holding(choices))
-      .filter_map(it => addresses.full_url(it, crawls.places.host))
+    found = left_out(crawls, choices).filter_map(it => addresses.full_url(it, crawls.places.host))
     expect Set.of(found) == holding
     expect count_set_aside(choices, crawls) == chosen.size - holding.size
   }
@@ -186,7 +187,7 @@ test "no edit that leaves a copy listed drops its choice, or passes it to anothe
     }
 
     crawls = crawls_with(copies, struck, crowd)
-    choices = saved.caught_up(crawls).choices()
+    choices = in_force(crawls, saved.caught_up(crawls).filed)
     expect saved_work.of(saved).open(crawls) == saved.caught_up(crawls)
     for address, here in site.gather(crawls) {
       rivals = here.filter_map(it => chosen.get(it.entry.line - 1))
@@ -209,7 +210,7 @@ test "a choice holds when the lines are rewritten with another name for the site
   after = crawls_from("{each(starts)}a.pdf,2004-03-01,90,aa", "")
   var saved = Decisions {}.caught_up(before)
   saved.choose("/a.pdf", :give_up(merge.id_of(before.captures[0])))
-  expect left_out(after, saved.caught_up(after).choices()) == ["/a.pdf"]
+  expect left_out(after, saved.caught_up(after).filed) == ["/a.pdf"]
 }
 
 test "where an edit brings two choices together, the one that was there holds until they part" {
@@ -220,7 +221,7 @@ test "where an edit brings two choices together, the one that was there holds un
   for it in apart.captures { saved.choose(it.address, :keep(merge.id_of(it))) }
 
   met = saved.caught_up(together)
-  expect met.choices()["/a.pdf"].copy_id().content == "bb"
+  expect met.filed[:holding("/a.pdf")].copy_id().content == "bb"
   expect met.caught_up(together) == met and met.caught_up(apart) == saved
 }
 
@@ -233,7 +234,7 @@ test "a choice that had lapsed doesn't outrank the one that was made after it" {
   saved.choose("/a.pdf", :give_up(id))
   saved = saved.caught_up(crawls_from("{club}\n{pictures}\n{pictures}", ""))
   saved.choose("/a.pdf", :keep(id))
-  expect saved.caught_up(crawls_from("{line}\n{club}\n{pictures}", "")).choices()["/a.pdf"]
+  expect saved.caught_up(crawls_from("{line}\n{club}\n{pictures}", "")).filed[:holding("/a.pdf")]
     == :keep(id)
 }
 

@@ -1,17 +1,16 @@
 // The decisions as the browser keeps them. This form has to stay readable, however they're held.
 import format { Flat }
 import json { Json }
-import ./address as addresses
 import ./capture { Crawls }
 import ./decisions { Decisions }
-import ./merge { Choices, CopyId }
+import ./merge { Choices }
 import ./older_work
-import ./places
 import ./settings { Settings }
-import ./slots { Filed, Slot }
+import ./slots { Filed }
 import ./verdicts { Exception, Said, Verdict, Verdicts }
 
-// `at_front_page` and `apart` have the exceptions to `verdicts`, by content, and then by address.
+// `choices` goes by each slot's key. `at_front_page` and `apart` have the exceptions to `verdicts`,
+// by content, and then by address.
 pub data SavedWork {
   choices: Choices = Map(),
   verdicts: Map<Text, Verdict> = Map(),
@@ -25,7 +24,7 @@ pub SavedWork is Json
 
 pub fn of(decided: Decisions) -> SavedWork {
   var saved = SavedWork {
-    choices: Map.of(decided.filed.keys(), slot => (key_of(slot), decided.filed[slot])),
+    choices: Map.of(decided.filed.keys(), slot => (slot.key(), decided.filed[slot])),
     verdicts: decided.verdicts.by_content,
     at_front_page: Map(),
     apart: Map(),
@@ -51,7 +50,7 @@ pub fn SavedWork.is_blank(self) -> Bool { self == SavedWork { site_name: @site_n
 pub fn SavedWork.open(self, crawls: Crawls) -> Decisions {
   site_name = @site_name else crawls.places.host
   decided = Decisions {
-    filed: @read_choices(site_name, crawls),
+    filed: @read_choices(site_name),
     verdicts: @read_verdicts(),
     settings: @settings.value,
     site_name,
@@ -60,46 +59,13 @@ pub fn SavedWork.open(self, crawls: Crawls) -> Decisions {
   if @site_name is none { older_work.caught_up(decided, crawls) } else { decided.caught_up(crawls) }
 }
 
-// A choice that waits is saved with the host that the site's addresses leave out, or with an empty
-// one, as in "///a.pdf".
-fn key_of(slot: Slot) -> Text {
-  if slot is :waiting_by_path(path) { addresses.with_host(path, "") } else { slot.address() }
-}
-
-fn is_waiting(key: Str, site_name: Str) -> Bool {
-  key.starts_with("//{site_name}/") or key.starts_with("///")
-}
-
-fn waiting_slot(key: Str) -> Slot {
-  if key.starts_with("///") {
-    :waiting_by_path(addresses.without_host(key, ""))
-  } else {
-    :waiting(key)
-  }
-}
-
-fn SavedWork.read_choices(self, site_name: Str, crawls: Crawls) -> Filed {
-  choices = older_work.respelled(@choices)
-  has_waiting = choices.any((key, _) => is_waiting(key, site_name))
-  lookalikes = if has_waiting { lookalikes_in(crawls) } else { Set() }
+fn SavedWork.read_choices(self, site_name: Str) -> Filed {
   var filed = Filed()
-  for key, choice in choices {
-    waits = is_waiting(key, site_name) and not lookalikes.has((key, choice.copy_id()))
-    filed[if waits { waiting_slot(key) } else { :holding(key) }] = choice
+  for key, choice in @choices {
+    filed[slots.of(older_work.respelled(key), site_name)] = choice
   }
 
   filed
-}
-
-// A malformed address stays as it was written, so a choice there can look like one that waits.
-fn lookalikes_in(crawls: Crawls) -> Set<(Text, CopyId)> {
-  var found = Set<(Text, CopyId)>()
-  for it in crawls.captures {
-    if not is_waiting(it.origin, crawls.places.host) { continue }
-    for key in [it.origin, places.without_index_page(it.origin)] { found.add((key, merge.id_of(it))) }
-  }
-
-  found
 }
 
 fn SavedWork.read_verdicts(self) -> Verdicts {

@@ -2,52 +2,77 @@
 // site's name brings two together, one of them waits.
 import ./address as addresses
 import ./merge { Choice, Choices }
-import ./places { Places }
+import ./site { Files }
 
-// The merge only sees a choice that's `holding` its address. One that's `waiting` remembers the
-// address with its host, as in "//club.org/a.pdf", or just the path if its line has no host.
-pub type Slot = holding(address: Text) | waiting(in_full: Text) | waiting_by_path(path: Text)
+pub type Slot = holding(address: Text) | waiting(InFull)
 pub type Filed = Map<Slot, Choice>
 
-pub fn holding(filed: Filed) -> Choices {
-  claim every address: Text { result.get(address) == filed.get(:holding(address)) }
+// An address in a form that means the same whatever the site is called. That's with its host, as in
+// "//club.org/a.pdf", or as a path if no host is known.
+pub type InFull = with_host(Text) | path_only(Text)
+
+pub fn in_full(address: Str, site_host: Str) -> InFull {
+  whole = addresses.with_host(address, site_host)
+  if whole.starts_with("///") {
+    :path_only(addresses.without_host(whole, ""))
+  } else {
+    :with_host(whole)
+  }
+}
+
+pub fn Slot.in_full(self, site_host: Str) -> InFull {
+  match self {
+    :holding(address) => in_full(address, site_host)
+    :waiting(address) => address
+  }
+}
+
+// The slot at this address. A path isn't known to be on a site that has a name, so there it waits.
+pub fn InFull.slot(self, site_host: Str) -> Slot {
+  match self {
+    :with_host(address) => :holding(addresses.without_host(address, site_host))
+    :path_only(path) => if site_host.is_empty() { :holding(path) } else { :waiting(self) }
+  }
+}
+
+// Another host's address has no slot to wait in.
+pub fn InFull.can_wait(self, site_host: Str) -> Bool {
+  match self {
+    :with_host(address) => address.starts_with("//{site_host}/")
+    :path_only(_) => true
+  }
+}
+
+// What a slot is saved under. A waiting one has the host that the site's addresses leave out, or an
+// empty one.
+pub fn Slot.key(self) -> Text {
+  match self {
+    :holding(address) | :waiting(:with_host(address)) => address
+    :waiting(:path_only(path)) => addresses.with_host(path, "")
+  }
+}
+
+// The slot for a saved key, or for one of the site's addresses. Such an address only gets a waiting
+// slot if it's malformed, and so was left as it was written.
+pub fn of(key: Str, site_host: Str) -> Slot {
+  if key.starts_with("///") or key.starts_with("//{site_host}/") {
+    :waiting(in_full(key, site_host))
+  } else {
+    :holding(key)
+  }
+}
+
+// The choices that the merge goes by. One that waits isn't among them, unless its slot is that of a
+// malformed address.
+pub fn in_force(filed: Filed, files: Files) -> Choices {
+  claim every address, choice in result {
+    any slot, it in filed { slot.key() == address and it == choice }
+  }
 
   var choices = Choices()
   for slot, choice in filed {
-    if slot is :holding(address) { choices[address] = choice }
+    if slot is :holding(_) or files.has(slot.key()) { choices[slot.key()] = choice }
   }
 
   choices
-}
-
-pub fn Slot.address(self) -> Text {
-  match self {
-    :holding(address) | :waiting(address) | :waiting_by_path(address) => address
-  }
-}
-
-// The address with its host, which means the same whatever the site is called. It's a path if no
-// host is known.
-pub fn Slot.in_full(self, site_host: Str) -> Text {
-  if self is :holding(address) { addresses.in_full(address, site_host) } else { @address() }
-}
-
-// The slot for an address in full. A path isn't known to be on a site that has a name, so it waits.
-pub fn at(in_full: Str, site_host: Str) -> Slot {
-  if addresses.is_path(in_full) and not site_host.is_empty() { return :waiting_by_path(in_full) }
-  :holding(addresses.without_host(in_full, site_host))
-}
-
-// Where a choice waits if that slot is taken. Only the site's own addresses have such a slot.
-pub fn behind(in_full: Str, site_host: Str) -> Slot? {
-  if addresses.is_path(in_full) { return :waiting_by_path(in_full) }
-  if in_full.starts_with("//{site_host}/") { :waiting(in_full) } else { none }
-}
-
-pub fn Slot.is_moved(self, given: Places) -> Bool {
-  match self {
-    :holding(address) | :waiting(address) => given.moved(address) != address
-    // With no host, it's under no mirror.
-    :waiting_by_path(path) => given.moves_index_pages and places.without_index_page(path) != path
-  }
 }

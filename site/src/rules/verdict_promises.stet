@@ -92,7 +92,7 @@ pub proof fn marked_copies_are_let_go(crawls: Crawls, decided: Decisions, marked
       if site.survey(crawls, changed.verdicts) returns after {
         if plan.make(
           after,
-          changed.choices(),
+          changed.choices(after),
           changed.settings.limit(),
           changed.settings.era,
         ) returns made {
@@ -108,13 +108,13 @@ pub proof fn marked_copies_are_let_go(crawls: Crawls, decided: Decisions, marked
 
 // Once a copy is called real, a good copy is kept at its address, unless there's a choice there.
 pub proof fn real_copies_fill_holes(crawls: Crawls, decided: Decisions, real: Capture) {
-  require not decided.filed.has(:holding(real.address)) and not real.is_late()
+  require (every slot, _ in decided.filed { slot.key() != real.address }) and not real.is_late()
   claim if site.survey(crawls, decided.verdicts) returns before and site.is_filed(real, before) {
     if press(decided, real.subject(), some(:real), before, crawls.places) returns changed {
       if site.survey(crawls, changed.verdicts) returns after {
         if plan.make(
           after,
-          changed.choices(),
+          changed.choices(after),
           changed.settings.limit(),
           changed.settings.era,
         ) returns made {
