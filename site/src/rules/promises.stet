@@ -1,5 +1,5 @@
-// The rules that must always hold, each stated from the inventories to the plan that the page
-// shows.
+// The second and third rules, and those on unchecked pages, late captures and the download. Each is
+// stated from the inventories to the plan that the page shows. The first is in error_promises.stet.
 import time { Date }
 import ./assembly { Limit }
 import ./capture { Capture, Crawls }
@@ -10,133 +10,9 @@ import ./merge { Choices, Outcomes }
 import ./places { Places }
 import ./plan { Plan }
 import ./propose { Era }
-import ./recognize
 import ./report
 import ./site { Files }
 import ./verdicts { Verdicts }
-
-// A recognized error page never displaces a good capture automatically.
-pub proof fn good_copies_win(files: Files, choices: Choices, limit: Limit, era: Era, at: Text) {
-  require files.get(at) is some(copies) and any it in copies { it.health == :good }
-  require not choices.has(at)
-  claim if plan.make(files, choices, limit, era) returns made {
-    made.outcomes.get(at) is some(:kept(it)) and it.health == :good
-  }
-}
-
-// The same from the inventories, in terms of what their lines say. Where a line has no sign against
-// it, what's kept has a clean line too, unless the volunteer has said otherwise.
-pub proof fn clean_lines_win(
-  a: Inventory,
-  b: Inventory,
-  given: Places,
-  last_day: Date?,
-  verdicts: Verdicts,
-  choices: Choices,
-  limit: Limit,
-  era: Era,
-  clean: Capture,
-) {
-  require not choices.has(clean.address) and not verdicts.calls_an_error(clean.content)
-  claim if capture.collect(a, b, given: given, last_day: last_day) returns crawls
-      and crawls.captures.has(clean)
-      and recognize.has_no_sign(clean, crawls.captures) {
-    if site.survey(crawls, verdicts) returns files {
-      if plan.make(files, choices, limit, era) returns made {
-        made.outcomes.get(clean.address) is some(:kept(it))
-          and it.health == :good
-          and (recognize.has_clean_line(it) or verdicts.on(it.subject()) == some(:real))
-      }
-    }
-  }
-
-  crawls = capture.collect(a, b, given: given, last_day: last_day)
-  if crawls.captures.has(clean) and recognize.has_no_sign(clean, crawls.captures) {
-    files = site.survey(crawls, verdicts)
-    good_copies_win(files, choices, limit, era, clean.address)
-  }
-}
-
-// A line that gives itself away as an error page is never kept, unless it's chosen or called real.
-pub proof fn plain_errors_are_never_kept(
-  crawls: Crawls,
-  verdicts: Verdicts,
-  choices: Choices,
-  limit: Limit,
-  era: Era,
-  at: Text,
-) {
-  require not choices.has(at)
-  claim if site.survey(crawls, verdicts) returns files {
-    if plan.make(files, choices, limit, era) returns made
-        and made.outcomes.get(at) is some(:kept(it)) {
-      not recognize.is_plainly_an_error(it) or verdicts.on(it.subject()) == some(:real)
-    }
-  }
-}
-
-// A web page that's served as another kind of file never displaces a good copy, unless the
-// volunteer chooses it or calls it real.
-pub proof fn disguised_pages_lose(
-  crawls: Crawls,
-  verdicts: Verdicts,
-  choices: Choices,
-  limit: Limit,
-  era: Era,
-  at: Text,
-) {
-  require not choices.has(at)
-  claim if site.survey(crawls, verdicts) returns files {
-    if files.get(at) is some(copies) and any it in copies { it.health == :good } {
-      if plan.make(files, choices, limit, era) returns made {
-        made.outcomes.get(at) is some(:kept(it))
-          and it.health == :good
-          and recognize.is_honest(it, verdicts)
-      }
-    }
-  }
-}
-
-// Nor does a line that an earlier merge marked as an error page or a suspect.
-pub proof fn marked_lines_lose(
-  crawls: Crawls,
-  verdicts: Verdicts,
-  choices: Choices,
-  limit: Limit,
-  era: Era,
-  at: Text,
-) {
-  require not choices.has(at)
-  claim if site.survey(crawls, verdicts) returns files {
-    if files.get(at) is some(copies) and any it in copies { it.health == :good } {
-      if plan.make(files, choices, limit, era) returns made {
-        made.outcomes.get(at) is some(:kept(it))
-          and (not recognize.is_marked(it) or verdicts.on(it.subject()) == some(:real))
-      }
-    }
-  }
-}
-
-// Nor does the same content on any other line at that address, however often it was captured.
-pub proof fn suspect_content_loses(
-  crawls: Crawls,
-  verdicts: Verdicts,
-  choices: Choices,
-  limit: Limit,
-  era: Era,
-  accused: Capture,
-) {
-  require crawls.captures.has(accused) and recognize.taints_its_twins(accused)
-  require not choices.has(accused.address)
-  claim if site.survey(crawls, verdicts) returns files {
-    if plan.make(files, choices, limit, era) returns made
-        and made.outcomes.get(accused.address) is some(:kept(it))
-        and it.content == accused.content
-        and verdicts.on(it.subject()) != some(:real) {
-      it.health is :suspect(_) and every other in files[accused.address] { other.health != :good }
-    }
-  }
-}
 
 // A page whose pieces were captured further apart than the limit is always marked as mixed. Each
 // trail leads from the page to one of its pieces, through any number of stylesheets or frames.

@@ -32,17 +32,7 @@ pub fn judge(captures: [Capture], home: Str, verdicts: Verdicts) -> List<Capture
   // No verdict changes whether a copy is late.
   claim every i, it in captures { result[i].is_late() == it.is_late() }
 
-  // Unless the volunteer says otherwise, whatever a server refused in time is an error page.
-  claim every it in result {
-    if it.entry.status is some(status)
-        and status >= 400
-        and not it.is_late()
-        and verdicts.on(it.subject()) != some(:real) {
-      it.health.is_error()
-    }
-  }
-
-  claim every it in result { is_honest(it, verdicts) }
+  // Only the volunteer's word makes a copy count for more than its line, or a twin's, allows.
   claim every it in result { answers_to_its_line(it, verdicts) }
   claim every it in result { answers_to_its_twins(it, captures, verdicts) }
 
@@ -53,16 +43,12 @@ pub fn judge(captures: [Capture], home: Str, verdicts: Verdicts) -> List<Capture
     }
   }
 
+  // Each copy goes by the verdict on its own reach, or else by the evidence.
   claim if by_evidence(captures, home) returns found {
-    (every i in 0..captures.size {
+    (every i, it in captures {
       result[i].health == overruled(found[i], verdicts.on(result[i].subject()))
+        and result[i].reach == reaches.reach_of(it, captures, home, found, verdicts)
     }) and reaches.sets_front_pages_apart(captures, home, found, result.map(it => it.reach))
-  }
-
-  claim if by_evidence(captures, home) returns found {
-    every i, it in captures {
-      result[i].reach == reaches.reach_of(it, captures, home, found, verdicts)
-    }
   }
 
   found = by_evidence(captures, home)
@@ -82,11 +68,6 @@ fn overruled(found: Health, verdict: Verdict?) -> Health {
     some(:error) => :error(:marked_by_hand)
     none => found
   }
-}
-
-// A web page at another kind of file's address only counts as good on the volunteer's word.
-pub spec fn is_honest(it: Capture, verdicts: Verdicts) -> Bool {
-  if is_disguised(it) and it.health == :good { verdicts.on(it.subject()) == some(:real) }
 }
 
 // Only the volunteer's word can make a copy count for more than its own line allows.
@@ -124,7 +105,7 @@ pub spec fn is_plainly_an_error(it: Capture) -> Bool {
 }
 
 // An earlier merge called it an error page or a suspect.
-pub spec fn is_marked(it: Capture) -> Bool {
+spec fn is_marked(it: Capture) -> Bool {
   it.entry.marks.has(:error_page) or it.entry.marks.has(:suspect)
 }
 
