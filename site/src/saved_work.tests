@@ -58,10 +58,11 @@ test "a saved choice that waits holds again once the two part" {
 }
 
 test "a choice holds at an address that only looks like a waiting choice's" {
-  tab = open_with("///a.pdf,2004-03-01,90,aa", "/b.pdf,2004-03-01,90,bb")
-  press_at(tab, "///a.pdf", "Leave a hole")
+  address = each("///a.pdf", "////a.pdf")
+  tab = open_with("{address},2004-03-01,90,aa", "/b.pdf,2004-03-01,90,bb")
+  press_at(tab, address, "Leave a hole")
   for home in ["", "club.org"] {
     set_places(tab, home)
-    expect holes_with_reasons(tab) == ["http:///a.pdf,Left out by you"]
+    expect holes_with_reasons(tab) == ["http:{address},Left out by you"]
   }
 }

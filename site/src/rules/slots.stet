@@ -48,7 +48,7 @@ pub fn InFull.can_wait(self, site_host: Str) -> Bool {
 pub fn Slot.key(self) -> Text {
   match self {
     :holding(address) | :waiting(:with_host(address)) => address
-    :waiting(:path_only(path)) => addresses.with_host(path, "")
+    :waiting(:path_only(path)) => "//{path}"
   }
 }
 
