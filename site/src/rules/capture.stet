@@ -259,6 +259,10 @@ fn unread_addresses(problems: [Problem], places: Places, catalog: Catalog) -> Li
     if problem.address is some(written) { result.has(places.address_of(written)) }
   }
 
+  claim every problem in problems {
+    Finder(problem.address else places.home, places, catalog) returns _
+  }
+
   claim has_unread_embeds(result, problems, places, catalog)
 
   var addresses = List<Text>()

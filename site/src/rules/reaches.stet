@@ -12,6 +12,23 @@ pub type FrontPages = Map<TwinKey, Bool>
 // `address_of` lets this be asked under other places than the copies were collected with. A late
 // copy counts, so that a verdict is about the same copies whatever the date.
 pub fn front_pages(copies: [Capture], home: Str, address_of: fn(Capture) -> Text) -> FrontPages {
+  claim every it in copies {
+    if kind.is_front_page(address_of(it), home) and not recognize.is_plainly_an_error(it) {
+      result.get(TwinKey { address: address_of(it), content: it.content }) == true
+    }
+  }
+
+  claim every twins, is_judged_so in result {
+    kind.is_front_page(twins.address, home)
+      and if is_judged_so {
+        any it in copies {
+          address_of(it) == twins.address
+            and it.content == twins.content
+            and not recognize.is_plainly_an_error(it)
+        }
+      }
+  }
+
   var found = FrontPages()
   for it in copies {
     address = address_of(it)
@@ -54,6 +71,13 @@ pub fn of_all(captures: [Capture], home: Str, found: [Health], verdicts: Verdict
 
   var suspects = Set<Text>()
   for i, it in captures {
+    invariant every content in suspects { has_suspect_front_page(content, captures, home, found) }
+    invariant every j, seen in captures[..i] {
+      if found[j] is :suspect(_) and kind.is_front_page(seen.address, home) {
+        suspects.has(seen.content)
+      }
+    }
+
     if found[i] is :suspect(_) and kind.is_front_page(it.address, home) { suspects.add(it.content) }
   }
 

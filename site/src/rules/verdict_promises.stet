@@ -82,6 +82,8 @@ pub proof fn front_page_is_judged_apart(
       }
     }
   }
+
+  verdicts_take_effect(captures, places, decided, files, verdict, target, bystander)
 }
 
 // Once a copy is called an error page, its content isn't kept at that address, even if it had been
@@ -104,6 +106,13 @@ pub proof fn marked_copies_are_let_go(crawls: Crawls, decided: Decisions, marked
 
   twins_are_judged_together(crawls, decided, marked)
   verdicts_reach_the_files(crawls, decided, marked, :error)
+  files = site.survey(crawls, decided.verdicts)
+  if site.is_filed(marked, files) {
+    no_choice_keeps_it(decided, marked, files, crawls.places)
+    pressed = press(decided, marked.subject(), some(:error), files, crawls.places)
+    choices = pressed.choices(site.survey(crawls, pressed.verdicts))
+    prove if choices.get(marked.address) is some(:keep(id)) { id.content != marked.content }
+  }
 }
 
 // Once a copy is called real, a good copy is kept at its address, unless there's a choice there.
@@ -131,6 +140,18 @@ proof fn twins_are_judged_together(crawls: Crawls, decided: Decisions, one: Capt
   claim if site.survey(crawls, decided.verdicts) returns files and site.is_filed(one, files) {
     every it in files[one.address] {
       if it.content == one.content { it.reach == one.reach }
+    }
+  }
+}
+
+proof fn no_choice_keeps_it(decided: Decisions, marked: Capture, files: Files, places: Places) {
+  require files.get(marked.address) is some(copies) and every it in copies {
+    if it.content == marked.content { it.reach == marked.reach }
+  }
+
+  claim if press(decided, marked.subject(), some(:error), files, places) returns changed {
+    every slot, choice in changed.filed {
+      if slot.key() == marked.address and choice is :keep(id) { id.content != marked.content }
     }
   }
 }

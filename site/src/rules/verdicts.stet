@@ -34,7 +34,7 @@ pub data Verdicts {
 
 pub fn Verdicts.on(self, subject: Subject) -> Verdict? {
   if subject.reach is :only(location) {
-    if @exceptions.get(subject.content)?.get(location) is some(own) { return own.verdict }
+    if @exception(subject.content, location) is some(own) { return own }
 
     // An address is only a subject while it has an exception.
     if location is :address(_) { return none }
@@ -43,8 +43,13 @@ pub fn Verdicts.on(self, subject: Subject) -> Verdict? {
   @by_content.get(subject.content)
 }
 
+// The verdict of the exception at this location, if there's an exception.
+fn Verdicts.exception(self, content: Str, location: Location) -> Verdict?? {
+  some((try @exceptions.get(content)?.get(location)).verdict)
+}
+
 pub fn Verdicts.has_exception(self, content: Str, location: Location) -> Bool {
-  @exceptions.get(content) is some(own) and own.has(location)
+  @exception(content, location) is not none
 }
 
 pub spec fn Verdicts.calls_an_error(self, content: Str) -> Bool {
@@ -88,6 +93,18 @@ pub fn Verdicts.set(edit self, subject: Subject, verdict: Verdict?) {
 }
 
 fn Verdicts.set_at(edit self, content: Str, location: Location, verdict: Verdict?) {
+  claim identical(@by_content, old @by_content)
+  claim every named: Text {
+    every at: Location {
+      @exception(named, at)
+        == if named == content and at == location {
+          some(verdict)
+        } else {
+          (old self).exception(named, at)
+        }
+    }
+  }
+
   edit own = @exceptions.get_or_insert(content, Map())
   lines = own.get(location)?.by_line.keys() else []
   own[location] = Exception { verdict, by_line: Map.of(lines, written => (written, verdict)) }
@@ -104,6 +121,18 @@ fn Verdicts.set_usual(edit self, content: Str, verdict: Verdict?) {
 // An exception goes when it agrees with the usual verdict. But an address's also gives it a row in
 // Error pages, so that stays while anything is said of the rest.
 fn Verdicts.drop_needless_exceptions(edit self, content: Str) {
+  claim identical(@by_content, old @by_content)
+  claim every named: Text {
+    every at: Location {
+      @exception(named, at)
+        == if named == content and (old self).is_needless(content, at) {
+          none
+        } else {
+          (old self).exception(named, at)
+        }
+    }
+  }
+
   usual = copy @by_content.get(content)
   at_front_page = @on(Subject { content, reach: :only(:front_page) })
   is_any_said = usual is not none or at_front_page is not none
@@ -111,4 +140,11 @@ fn Verdicts.drop_needless_exceptions(edit self, content: Str) {
     own.retain((location, it) => it.verdict != usual or (location is :address(_) and is_any_said))
     if own.is_empty() { _ = @exceptions.swap_remove(content) }
   }
+}
+
+spec fn Verdicts.is_needless(self, content: Str, location: Location) -> Bool {
+  usual = @by_content.get(content)
+  @exception(content, location) == some(usual)
+    and (location is :front_page
+      or (usual is none and @exception(content, :front_page) is not some(some(_))))
 }
