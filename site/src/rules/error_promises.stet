@@ -85,6 +85,13 @@ pub proof fn suspect_content_loses(
       it.health is :suspect(_) and every other in files[accused.address] { other.health != :good }
     }
   }
+
+  files = site.survey(crawls, verdicts)
+  prove every it in files[accused.address] {
+    if it.content == accused.content and it.health == :good {
+      verdicts.on(it.subject()) == some(:real)
+    }
+  }
 }
 
 // A line that has no sign against it is good. So what's kept at its address has a clean line too,
