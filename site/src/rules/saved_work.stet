@@ -24,13 +24,15 @@ pub SavedWork is Json
 
 pub fn of(decided: Decisions) -> SavedWork {
   var saved = SavedWork {
-    choices: Map.of(decided.filed.keys(), slot => (slot.key(), decided.filed[slot])),
+    choices: Map(),
     verdicts: decided.verdicts.by_content,
     at_front_page: Map(),
     apart: Map(),
     settings: Flat(decided.settings),
     site_name: decided.site_name,
   }
+
+  for slot, choice in decided.filed { saved.choices[slot.key()] = choice }
 
   for content, exceptions in decided.verdicts.exceptions {
     for location, it in exceptions {
