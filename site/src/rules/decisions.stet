@@ -33,6 +33,8 @@ pub fn Decisions.forget_choice(edit self, address: Str) {
 pub fn Decisions.caught_up(self, crawls: Crawls) -> Decisions {
   var decided = self
   host = crawls.places.host
+
+  // While the name is a guess, a choice that waits may take over from one that has since gone.
   has_waiting = @filed.any((slot, _) => slot is :waiting(_))
   if @site_name != host or (has_waiting and @settings.given().host.is_empty()) {
     decided.refile(crawls.captures, refiling.since(@site_name, crawls))

@@ -1,5 +1,10 @@
 // What an address means depends on the places and on the site's name. When those change, each
 // choice is traced to where its copy now is, and then they take their new slots in turn.
+//
+// Say that a site with no name has a choice at "/a.pdf", and another at "//club.org/a.pdf". An edit
+// names it club.org, so `with_its_line` traces both to "/a.pdf". The second has always meant that
+// file, so `turn_of` lets it go first, and `free_slot` has the other wait by its path. Once the
+// name is gone again, each is traced to an address of its own.
 import ./address as addresses
 import ./capture { Capture, Crawls }
 import ./merge { Choice, CopyId }
